@@ -1,0 +1,189 @@
+// Decides what becomes of each credit on one student's transcript.
+import ./credits { Credits, Split }
+import ./equivalences { Equivalences }
+import ./fit { Pairing, best_fit, fills, has_no_clash, is_fit }
+import ./records { Amount, Attempt, Degree }
+
+pub table Refusal | label: Str {
+  low_grade       | "Grade below C"
+  retaken         | "Taken again later"
+  no_equivalence  | "No equivalence on file"
+}
+
+// All that an audit depends on, apart from the equivalences.
+pub data Case { transcript: List<Attempt>, degree: Degree }
+
+// `splits` has an item for each line of the transcript.
+pub data Audit { fit: List<Pairing>, splits: List<Split>, total: Split }
+
+// A course that was passed twice is accepted only the last time.
+pub fn Case.refusal(self, at: Size, equivalences: Equivalences) -> Refusal? {
+  require at < @transcript.size
+
+  attempt = @transcript[at]
+  if not attempt.grade.transfers { return :low_grade }
+  if @transcript[at + 1..].any(
+    later => later.course.id == attempt.course.id and later.grade.transfers
+  ) {
+    return :retaken
+  }
+
+  if equivalences.accepts(attempt.course.id) { none } else { :no_equivalence }
+}
+
+pub spec fn Case.allows(self, pairing: Pairing, equivalences: Equivalences) -> Bool {
+  pairing.course < @transcript.size
+    and pairing.place < @degree.places.size
+    and @refusal(pairing.course, equivalences) is none
+    and equivalences.codes_for(@transcript[pairing.course].course.id).has(pairing.counts_as)
+    and @degree.places[pairing.place].courses.has(pairing.counts_as)
+}
+
+// Any way of using the student's courses that the rules allow, whether or not it's the best.
+pub spec fn Case.allows_fit(self, fit: [Pairing], equivalences: Equivalences) -> Bool {
+  has_no_clash(fit) and every pairing in fit { @allows(pairing, equivalences) }
+}
+
+pub spec fn Case.is_best(self, fit: [Pairing], equivalences: Equivalences) -> Bool {
+  @allows_fit(fit, equivalences) and every rival: List<Pairing> {
+    if @allows_fit(rival, equivalences) { rival.size <= fit.size }
+  }
+}
+
+// Every place that each course could fill.
+pub fn Case.options(self, equivalences: Equivalences) -> List<Pairing> {
+  claim every pairing: Pairing { result.has(pairing) == @allows(pairing, equivalences) }
+
+  var options = List<Pairing>()
+  for course, attempt in @transcript {
+    invariant every pairing: Pairing {
+      options.has(pairing) == (pairing.course < course and @allows(pairing, equivalences))
+    }
+
+    if @refusal(course, equivalences) is not none { continue }
+    codes = equivalences.codes_for(attempt.course.id)
+    options += codes.flat_map(code => options_as(course, code, @degree))
+  }
+
+  options
+}
+
+fn options_as(course: Size, counts_as: Str, degree: Degree) -> List<Pairing> {
+  claim every pairing: Pairing {
+    result.has(pairing)
+      == (pairing.course == course
+        and pairing.counts_as == counts_as
+        and pairing.place < degree.places.size
+        and degree.places[pairing.place].courses.has(counts_as))
+  }
+
+  var options = List<Pairing>()
+  for place, wanted in degree.places {
+    invariant every pairing: Pairing {
+      options.has(pairing)
+        == (pairing.course == course
+          and pairing.counts_as == counts_as
+          and pairing.place < place
+          and degree.places[pairing.place].courses.has(counts_as))
+    }
+
+    if wanted.courses.has(counts_as) { options.push(Pairing { course, counts_as, place }) }
+  }
+
+  options
+}
+
+// `earlier` is the student's fit from before some of these equivalences were added, if any were.
+pub fn Case.audit(self, equivalences: Equivalences, earlier: [Pairing] = []) -> Audit {
+  // No course fills two requirements, and no other use of the courses would meet more.
+  claim @is_best(result.fit, equivalences)
+  claim every pairing in earlier { fills(result.fit, pairing.place) }
+
+  // Each course's credits add up across the four outcomes, and so do the student's.
+  claim result.splits.size == @transcript.size
+  claim every at, split in result.splits { accounts_for(split, @transcript[at].credits) }
+  claim accounts_for(result.total, @transcript.sum(attempt => attempt.credits))
+
+  // Credit is required just when it's in the fit, and refused just when there's a reason.
+  claim every at, split in result.splits { @is_right_outcome(at, split, result.fit, equivalences) }
+
+  // Nobody is promised more electives than the degree has, or loses credit while there's room.
+  claim result.total.elective <= @degree.elective_room
+  claim result.total.surplus == 0 or result.total.elective == @degree.elective_room
+
+  weights = @transcript.map(attempt => attempt.credits.units)
+  fit = best_fit(@options(equivalences), weights, earlier)
+  var splits = List<Split>(), total = Split {}
+  for at, attempt in @transcript {
+    split = if @refusal(at, equivalences) is not none {
+      Split { refused: attempt.credits }
+    } else if fit.any(pairing => pairing.course == at) {
+      Split { required: attempt.credits }
+    } else {
+      elective = min(attempt.credits, @degree.elective_room - total.elective)
+      Split { elective, surplus: attempt.credits - elective }
+    }
+
+    total.add(split)
+    splits.push(split)
+  }
+
+  Audit { fit, splits, total }
+}
+
+pub spec fn Case.is_right_outcome(
+  self,
+  at: Size,
+  split: Split,
+  fit: [Pairing],
+  equivalences: Equivalences,
+) -> Bool {
+  require at < @transcript.size
+
+  credits = @transcript[at].credits
+  split.required == (if fit.any(pairing => pairing.course == at) { credits } else { 0 })
+    and split.refused == (if @refusal(at, equivalences) is none { 0 } else { credits })
+}
+
+pub spec fn accounts_for(split: Split, earned: Credits) -> Bool {
+  split.required + split.elective + split.surplus + split.refused == earned
+    and split.required >= 0
+    and split.elective >= 0
+    and split.surplus >= 0
+    and split.refused >= 0
+}
+
+// Adding equivalences never reduces the requirements met.
+pub proof fn more_equivalences_meet_no_fewer(
+  case: Case,
+  fewer: Equivalences,
+  more: Equivalences,
+  before: List<Pairing>,
+  after: List<Pairing>,
+) {
+  require more.includes(fewer) and case.is_best(before, fewer) and case.is_best(after, more)
+  claim after.size >= before.size
+}
+
+// A course never sits in a place that an unused course is waiting for, if it could move to a place
+// that's open. The only thing that stops such a move is that it would award one of our courses
+// twice.
+pub proof fn no_flexible_course_blocks(
+  case: Case,
+  equivalences: Equivalences,
+  fit: List<Pairing>,
+  at: Size,
+  moved: Pairing,
+  waiting: Pairing,
+) {
+  require case.is_best(fit, equivalences) and at < fit.size
+  require case.allows(moved, equivalences) and case.allows(waiting, equivalences)
+  require moved.course == fit[at].course and not fills(fit, moved.place)
+  require waiting.place == fit[at].place and every other in fit { other.course != waiting.course }
+  claim moved.counts_as == waiting.counts_as or any i, other in fit {
+    i != at and (other.counts_as == moved.counts_as or other.counts_as == waiting.counts_as)
+  }
+
+  pigeonhole_in_range(fit + [waiting], pairing => pairing.course, 0, case.transcript.size)
+  prove not case.allows_fit(fit.with_item_at(at, moved) + [waiting], equivalences)
+}

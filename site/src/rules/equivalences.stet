@@ -1,0 +1,40 @@
+// Which outside courses we accept, and which of our own courses they count as.
+import json { Json }
+import ./records { CourseId }
+
+// `counts_as` is the code of one of our courses, or none for plain elective credit.
+pub data Equivalence { course: CourseId, counts_as: Text? }
+pub Equivalence is Json
+
+pub type Equivalences { by_course: Map<CourseId, List<Text>> = Map() }
+
+pub fn Equivalences.new(list: [Equivalence]) -> Equivalences {
+  var equivalences = Equivalences {}
+  for equivalence in list { equivalences.add(equivalence) }
+  equivalences
+}
+
+pub fn Equivalences.accepts(self, course: CourseId) -> Bool { @by_course.has(course) }
+
+pub fn Equivalences.codes_for(self, course: CourseId) -> List<Text> {
+  @by_course.get(course) else []
+}
+
+// Whether adding this would change nothing. Any accepted course can already be an elective.
+pub fn Equivalences.covers(self, equivalence: Equivalence) -> Bool {
+  code = equivalence.counts_as else return @accepts(equivalence.course)
+  @codes_for(equivalence.course).has(code)
+}
+
+pub fn Equivalences.add(edit self, equivalence: Equivalence) {
+  claim @covers(equivalence) and @includes(old self)
+
+  edit codes = @by_course.get_or_insert(equivalence.course, [])
+  if equivalence.counts_as is some(code) and not codes.has(code) { codes.push(code) }
+}
+
+pub spec fn Equivalences.includes(self, other: Equivalences) -> Bool {
+  every course: CourseId {
+    every code in other.codes_for(course) { @codes_for(course).has(code) }
+  }
+}
