@@ -1,0 +1,144 @@
+// Turns the four files into records, and refuses files that contradict each other.
+import ../rules/credits { Credits }
+import ../rules/equivalences { Equivalence, Equivalences }
+import ../rules/records {
+  Amount, Attempt, Course, CourseId, Degree, Grade, OwnCourse, Place, Records, Student,
+}
+import ./sheets { Problem, Row, Sheets }
+
+// This stands where a course's code would, for elective credit.
+pub const elective = "ELECTIVE"
+const all_majors = "All majors"
+const unearned_grades: List<Text> = ["F", "W", "I", "NP"]
+
+// No course or degree comes near this, and it keeps every total far from overflowing.
+const max_credits: Credits = 1000
+
+type Catalog = Map<Text, OwnCourse>
+
+pub fn read(sheets: Sheets) -> Records fails Problem {
+  catalog = read_catalog(sheets.rows(:catalog))
+  var records = Records {
+    catalog,
+    degrees: read_degrees(sheets.rows(:requirements), catalog),
+    equivalences: Equivalences(
+      sheets.rows(:equivalences).map(row => read_equivalence(row, catalog))
+    ),
+    courses: Map(),
+    students: [],
+  }
+
+  read_transcripts(edit records, sheets.rows(:transcripts))
+  records
+}
+
+fn read_catalog(rows: [Row]) -> Catalog {
+  var catalog = Map<Text, OwnCourse>()
+  for row in rows {
+    code = row.cell("course")
+    if code == elective { fail row.problem("{elective} can't be a course's code.") }
+    if catalog.has(code) { fail row.problem("{code} is listed twice.") }
+    catalog[code] = OwnCourse { code, title: row.cell("title"), subject: row.cell("subject") }
+  }
+
+  catalog
+}
+
+fn known_code(row: Row, code: Str, catalog: Catalog) -> Text {
+  if not catalog.has(code) { fail row.problem("“{code}” isn't in the catalog.") }
+  code
+}
+
+fn read_amount(row: Row, column: Str) -> Amount {
+  text = row.cell(column)
+  if Credits.read(text) is some(credits) and 0 <= credits <= max_credits { return credits }
+  fail row.problem("“{text}” isn't a number of credits, such as 3 or 2.67.")
+}
+
+fn read_course_id(row: Row) -> CourseId {
+  CourseId { college: row.cell("college"), code: row.cell("course") }
+}
+
+fn read_equivalence(row: Row, catalog: Catalog) -> Equivalence {
+  code = row.cell("counts as")
+  counts_as: Text? = if code == elective { none } else { known_code(row, code, catalog) }
+  Equivalence { course: read_course_id(row), counts_as }
+}
+
+// A major's own requirements come first, so a course that could go either way goes to the major.
+fn read_degrees(rows: [Row], catalog: Catalog) -> Map<Text, Degree> {
+  var degrees = Map<Text, Degree>(), seen = Set<(Text, Text)>()
+  for row in rows {
+    (major, name) = (row.cell("major"), row.cell("requirement"))
+    if not seen.add((major, name)) { fail row.problem("{name} is listed twice for {major}.") }
+    edit degree = degrees.get_or_insert(major, Degree { places: [], elective_room: 0 })
+    if row.cell("courses") == elective {
+      degree.elective_room += read_amount(row, "needs")
+    } else {
+      degree.places += read_places(row, catalog)
+    }
+  }
+
+  shared = copy degrees.get(all_majors) else return degrees
+  degrees.retain((major, _) => major != all_majors)
+  for _, edit degree in degrees {
+    degree.places += shared.places
+    degree.elective_room += shared.elective_room
+  }
+
+  degrees
+}
+
+fn read_places(row: Row, catalog: Catalog) -> List<Place> {
+  listed = row.cell("courses")
+  courses = listed.split(';').map(code => known_code(row, code.trim(), catalog))
+  choices = Set.of(courses).size
+  needs = row.cell("needs").to_int() else 0
+  if not (1 <= needs <= choices) {
+    fail row.problem(
+      "“needs” has to be from 1 to the number of courses listed, which is {choices}."
+    )
+  }
+
+  name = row.cell("requirement")
+  List.filled_by(needs, at => Place {
+    name: if needs == 1 { name } else { "{name} ({at + 1} of {needs})" },
+    courses,
+  })
+}
+
+fn read_transcripts(edit records: Records, rows: [Row]) {
+  var students = Map<Text, Student>()
+  for row in rows {
+    (id, name, major) = (row.cell("student"), row.cell("name"), row.cell("major"))
+    if not records.degrees.has(major) { fail row.problem("there are no requirements for {major}.") }
+    edit student = students.get_or_insert(id, Student { id, name, major, transcript: [] })
+    if student.name != name or student.major != major {
+      fail row.problem("student {id} has another name or major on an earlier line.")
+    }
+
+    attempt = read_attempt(row) else continue
+    if records.courses.get_or_insert(attempt.course.id, attempt.course) != attempt.course {
+      fail row.problem("{attempt.course.id.code} has another title or subject on an earlier line.")
+    }
+
+    student.transcript.push(attempt)
+  }
+
+  records.students = students.values()
+}
+
+// Returns none for a course that earned nothing, since it has no credits to lose.
+fn read_attempt(row: Row) -> Attempt? {
+  label = row.cell("grade").upper_ascii()
+  if unearned_grades.has(label) { return none }
+  grade =
+    Grade.all.first_where(it => it.label == label) else fail row.problem("“{label}” isn't a grade.")
+  course = Course {
+    id: read_course_id(row),
+    title: row.cell("title"),
+    subject: row.cell("subject"),
+  }
+
+  Attempt { course, credits: read_amount(row, "credits"), grade }
+}

@@ -1,0 +1,72 @@
+import ../small_college { small_records, small_sheets }
+import ./sheets { Sheet }
+
+fn changed(sheet: Sheet, from: Str, to: Str) -> Sheets {
+  var sheets = small_sheets
+  sheets.text_of(sheet) = sheets.text_of(sheet).replace(from, to)
+  sheets
+}
+
+fn complaint(sheet: Sheet, from: Str, to: Str) -> Text {
+  _ = read(changed(sheet, from, to)) catch problem { return problem.sentence() }
+  "none"
+}
+
+test "a degree has its own requirements, and then those of all majors" {
+  degree = small_records().degrees["Psychology"]
+  expect degree.places.map(it => it.name)
+    == ["Foundations (1 of 2)", "Foundations (2 of 2)", "Writing"]
+  expect degree.elective_room == 6
+  expect small_records().degrees.keys() == ["Engineering", "Psychology"]
+}
+
+test "each student gets their own lines, apart from those that earned nothing" {
+  expect small_records().students.map(it => it.transcript.size) == [4, 3, 4]
+  failed = read(changed(:transcripts, "Trades,2,A", "Trades,2,f"))
+  expect failed.students.map(it => it.transcript.size) == [4, 3, 3]
+}
+
+test "a spreadsheet's habits make no difference" {
+  expect read(
+    changed(:catalog, "course,title,subject\n", "\u{feff}Course, Title ,SUBJECT\r\n,,\r\n")
+  ) == small_records()
+}
+
+test "a mistake is reported with its file and line" {
+  expect complaint(:catalog, "title", "name")
+    == "Catalog, line 1: there's no column called “title”."
+  expect complaint(:catalog, "STAT 200", "MATH 151") == "Catalog, line 3: MATH 151 is listed twice."
+  expect complaint(:equivalences, "STAT 200", "STAT 2")
+    == "Equivalences, line 6: “STAT 2” isn't in the catalog."
+  expect complaint(:requirements, "Any mathematics", "Calculus")
+    == "Requirements, line 4: Calculus is listed twice for Engineering."
+  expect complaint(:requirements, "Foundations,2", "Foundations,3")
+    == "Requirements, line 6: “needs” has to be from 1 to the number of courses listed, which is 2."
+  expect complaint(:transcripts, "Ben,Psychology", "Ben,Law")
+    == "Transcripts, line 6: there are no requirements for Law."
+  expect complaint(:transcripts, "2,Ben", "1,Ben")
+    == "Transcripts, line 6: student 1 has another name or major on an earlier line."
+  expect complaint(:transcripts, "WLD 1", "WRT 1")
+    == "Transcripts, line 12: WRT 1 has another title or subject on an earlier line."
+  expect complaint(:transcripts, "Pottery", "") == "Transcripts, line 5: “title” is blank."
+  expect complaint(:transcripts, "2.5,B", "2.5,Z") == "Transcripts, line 5: “Z” isn't a grade."
+  expect complaint(:transcripts, "Pottery", "Pots, pans").starts_with("Transcripts, line 5: ")
+}
+
+test "credits have to be a sensible number" {
+  credits = each("-1", "three", "2.675", "90000000000000000")
+  expect complaint(:transcripts, "2.5", credits)
+    == "Transcripts, line 5: “{credits}” isn't a number of credits, such as 3 or 2.67."
+}
+
+test "a damaged file is read or refused, and never causes a panic" (
+  sheet: Sheet,
+  at: u16,
+  junk: Text,
+) {
+  var sheets = small_sheets
+  text = small_sheets.text_of(sheet)
+  cut = Int(at) % text.size
+  sheets.text_of(sheet) = "{text[..cut]}{junk}{text[cut + 1..]}"
+  _ = read(sheets) catch _ { return }
+}

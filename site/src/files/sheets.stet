@@ -1,0 +1,70 @@
+// The four CSV files that hold a college's records, and how to read their rows.
+import csv
+import json { Json }
+import unicode
+
+pub table Sheet | title: Str     | header: Str {
+  transcripts   | "Transcripts"  | "student,name,major,college,course,title,subject,credits,grade"
+  equivalences  | "Equivalences" | "college,course,counts as"
+  requirements  | "Requirements" | "major,requirement,needs,courses"
+  catalog       | "Catalog"      | "course,title,subject"
+}
+
+pub fn Sheet.file_name(self) -> Text { "{@name}.csv" }
+pub fn Sheet.columns(self) -> List<Text> { @header.split(',').map(name => Text(name)) }
+
+// The text of each file.
+pub data Sheets { transcripts: Text, equivalences: Text, requirements: Text, catalog: Text }
+pub Sheets is Json
+
+pub fn Sheets.text_of(self, sheet: Sheet) -> edit Text {
+  match sheet {
+    :transcripts => @transcripts
+    :equivalences => @equivalences
+    :requirements => @requirements
+    :catalog => @catalog
+  }
+}
+
+pub data Problem { sheet: Sheet, line: Size, message: Text }
+
+pub fn Problem.sentence(self) -> Text { "{@sheet.title}, line {@line}: {@message}" }
+
+pub type Row { sheet: Sheet, line: Size, cells: Map<Text, Text> }
+
+pub fn Row.problem(self, message: Str) -> Problem {
+  Problem { sheet: @sheet, line: @line, message }
+}
+
+pub fn Row.cell(self, column: Str) -> Text fails Problem {
+  text = @cells[column]
+  if text.is_empty() { fail @problem("“{column}” is blank.") }
+  text
+}
+
+// Columns may be in any order and any case. Extra columns and empty rows are passed over.
+pub fn Sheets.rows(self, sheet: Sheet) -> List<Row> fails Problem {
+  read_rows(sheet, @text_of(sheet)) catch csv.ParseError(error) {
+    fail Problem { sheet, line: error.line, message: "{error.kind.message()}." }
+  }
+}
+
+fn read_rows(sheet: Sheet, text: Str) -> List<Row> {
+  var reader = csv.named_reader(text, ',')
+  names = reader.names.map(name => name.trim().lower_ascii())
+  var positions = Map<Text, Size>()
+  for column in sheet.columns() {
+    positions[column] = names.find(column)
+      else fail Problem { sheet, line: 1, message: "there's no column called “{column}”." }
+  }
+
+  var rows = List<Row>()
+  while reader.next() {
+    if reader.row.all(cell => cell.is_blank()) { continue }
+    var cells = Map<Text, Text>()
+    for column, at in positions { cells[column] = unicode.trim(reader.row[at]) }
+    rows.push(Row { sheet, line: reader.line, cells })
+  }
+
+  rows
+}
