@@ -7,7 +7,8 @@
 //   All       15         5        3.5      12     35.5   4 of 9
 import ./files/reading
 import ./files/sheets { Sheets }
-import ./rules/records { Records }
+import ./rules/equivalences { Equivalence }
+import ./rules/records { CourseId, Records }
 
 pub const small_sheets = Sheets {
   catalog: """
@@ -52,3 +53,7 @@ pub const small_sheets = Sheets {
 }
 
 pub fn small_records() -> Records { reading.read(small_sheets) }
+
+pub fn equivalence(college: Str, code: Str, counts_as: Text?) -> Equivalence {
+  Equivalence { course: CourseId { college, code }, counts_as }
+}
