@@ -1,0 +1,50 @@
+// Judges from two titles whether their courses might be the same. It only suggests, and an
+// evaluator who has read the syllabus decides.
+import unicode
+
+const filler: List<Text> = [
+  "a", "an", "and", "college", "elementary", "elements", "for", "foundations", "fundamentals",
+  "general", "in", "intro", "introduction", "introductory", "of", "principles", "survey", "the",
+  "to", "with",
+]
+
+// Words count as the same if they begin alike, as "Statistics" and "Statistical" do.
+const stem_size = 6
+
+// `part` is the course's number in a sequence, such as 2 for "Calculus II".
+pub type Title { stems: List<Text> = [], part: Int = 1 }
+
+table part_number(word: Str) -> Int? {
+  "i" or "1"   => 1
+  "ii" or "2"  => 2
+  "iii" or "3" => 3
+  "iv" or "4"  => 4
+  else         => none
+}
+
+pub fn Title.new(text: Str) -> Title {
+  var plain = unicode.lower(text), title = Title {}
+  for mark in [",", ":", "&", "-", "/", "(", ")", "."] { plain = plain.replace(mark, " ") }
+  for word in plain.words() {
+    stem = word.first_bytes(stem_size)
+    if part_number(word) is some(part) {
+      title.part = part
+    } else if not filler.has(word) and not title.stems.has(stem) {
+      title.stems.push(stem)
+    }
+  }
+
+  title
+}
+
+// Titles are alike if they're the same part of a sequence, and share over half of their words.
+pub fn Title.is_like(self, other: Title) -> Bool {
+  shared = @stems.count(stem => other.stems.has(stem))
+  @part == other.part and 4 * shared > @stems.size + other.stems.size
+}
+
+expect Title("Intro. to Statistical Methods").is_like(Title("Statistics"))
+expect Title("Calculus 1").is_like(Title("CALCULUS"))
+expect not Title("Calculus II").is_like(Title("Calculus I"))
+expect not Title("World History").is_like(Title("Art History"))
+expect not Title("Introduction").is_like(Title("Introduction"))
