@@ -1,0 +1,14 @@
+import json
+import test_tabs { BrowserTab, css, open_blank_tab }
+import ./files/sheets { Sheets }
+import ./small_college { small_sheets }
+
+pub fn open_college(files: Sheets = small_sheets) -> BrowserTab {
+  tab = open_blank_tab()
+  tab.store(:local, "opened", "\{\"sheets\":{json.encode(files)}}")
+  tab.visit("/")
+  tab
+}
+
+// The required, elective, surplus and refused credits that the flow ends in.
+pub fn outcomes(tab: BrowserTab) -> List<Text> { tab.texts(css(".outcome b")) }

@@ -1,0 +1,40 @@
+import ./credits { Split }
+
+fn is_near(a: F64, b: F64) -> Bool { (a - b).abs() < 0.000001 }
+
+expect lay_out([Group { name: "Elm", split: Split {} }]) is none
+
+test "all the credit is drawn, in proportion, inside the picture" (amounts: List<[u8; 4]>) {
+  groups = List.filled_by(amounts.size, at => {
+    parts = amounts[at].map(units => Credits.units(units))
+    Group {
+      name: "{at}",
+      split: Split { required: parts[0], elective: parts[1], surplus: parts[2], refused: parts[3] },
+    }
+  })
+
+  flow = lay_out(groups) else return
+  expect flow.sources.size <= 10
+  expect flow.sources.sum(source => source.bar.credits) == total(groups).earned()
+
+  var bottom = 0.0
+  for source in flow.sources {
+    expect source.bar.top > bottom
+    bottom = source.bar.top + source.bar.height
+  }
+
+  expect bottom <= 100.0
+
+  // The ribbons that join the trunk tile it, with each outcome's together.
+  var edge = trunk_top
+  for outcome, bar in flow.outcomes {
+    [outflow, ..] = flow.ribbons.filter(it => it.outcome == outcome) else panic("it has a ribbon")
+    expect is_near(outflow.from, edge) and outflow.to == bar.top
+    for inflow in flow.ribbons.filter(it => it.outcome == outcome and it != outflow) {
+      expect is_near(inflow.to, edge)
+      edge += inflow.height
+    }
+
+    expect is_near(edge, outflow.from + bar.height) and bar.top + bar.height <= 100.0
+  }
+}

@@ -1,0 +1,34 @@
+// What the page remembers, and all that follows from it.
+import json { Json }
+import storage
+import ./files/reading
+import ./files/sheets { Sheets }
+import ./rules/cohort { Cohort }
+import ./rules/focus { Facet, Focus, Group, total }
+import ./rules/records { Records }
+import ./sample/sample
+
+data Opened { sheets: Sheets? = none }
+Opened is Json
+
+live opened = storage.slot("opened", Opened {})
+
+// Saved files that can't be read give way to the sample.
+live own_records = if @opened.value.sheets is some(own) { records_in(own) } else { none }
+pub live is_sample = @own_records is none
+
+pub live college: Records =
+  @own_records else records_in(sample.sheets()) else panic("the sample can't be read")
+
+pub live on_file = Cohort(@college)
+
+pub var in_focus = Focus {}
+pub live totals = total(groups(:college, @in_focus))
+
+fn records_in(files: Sheets) -> Records? {
+  reading.read(files) catch _ { none }
+}
+
+pub fn groups(facet: Facet, within: Focus) -> List<Group> {
+  within.groups(facet, @college.students, @on_file.audits)
+}

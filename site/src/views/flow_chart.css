@@ -1,0 +1,50 @@
+.chart {
+  --left-gutter: 7.6rem;
+  --right-gutter: 6.6rem;
+  position: relative;
+  height: 25rem;
+  margin: 0.25rem var(--right-gutter) 0.5rem var(--left-gutter);
+}
+
+svg { position: absolute; width: 100%; height: 100%; overflow: visible }
+.ribbon { fill: var(--tone); opacity: 0.62 }
+.ribbon:hover { opacity: 0.9 }
+
+.bar { position: absolute; width: 8px; border-radius: 2px; background: var(--tone, var(--foreground)) }
+.label { position: absolute; font-size: 0.8125rem; line-height: 1.25; white-space: nowrap }
+.label b { color: var(--foreground); font-variant-numeric: tabular-nums }
+
+.source { right: 100% }
+.source .label {
+  top: 50%;
+  right: 14px;
+  translate: 0 -50%;
+  display: block;
+  width: max-content;
+  max-width: calc(var(--left-gutter) - 10px);
+  overflow: hidden;
+  text-overflow: ellipsis;
+}
+
+.stage { translate: -50% }
+.stage .label { bottom: calc(100% + 6px); left: 50%; translate: -50%; text-align: center; color: var(--muted-foreground) }
+.stage b { display: block; font: 600 1.3rem/1.2 var(--font-heading) }
+
+.outcome { left: 100% }
+.outcome .label { top: 50%; left: 16px; translate: 0 -50%; color: var(--muted-foreground) }
+.outcome strong { display: block; color: var(--tone-text) }
+.outcome b { font-size: 1rem }
+
+@media (prefers-reduced-motion: no-preference) {
+  .ribbon { transition: d 0.45s, opacity 0.15s }
+  .bar { transition: top 0.45s, height 0.45s }
+}
+
+@media (width < 36rem) {
+  .chart { --left-gutter: 4.6rem; --right-gutter: 4.6rem; height: 23rem }
+  .label { font-size: 0.6875rem }
+  .source .label { right: 11px }
+  .stage .label { font-size: 0.625rem }
+  .outcome .label { left: 12px }
+  .stage b, .outcome b { font-size: 0.75rem }
+}

@@ -1,0 +1,79 @@
+// The ribbons are SVG, stretched to fit. The bars and labels are HTML, so that they keep their
+// size.
+import ../rules/flow { Flow, lay_out }
+import ../rules/focus { Facet }
+import ../state
+import ./words { amount, credit_count, percent }
+
+pub view FlowChart() {
+  var facet = Facet.college
+  live layout = lay_out(state.groups(@facet, state.in_focus))
+
+  <section class="panel" aria-labelledby="flow-heading">
+    <header>
+      <h2 id="flow-heading">"Where the credits go"</h2>
+      <div class="segmented" role="group" aria-label="Start the flow from">
+        for choice in Facet.all {
+          <button class="small" aria-pressed={choice == @facet} on.click={@facet = choice}>
+            "By {choice.name}"
+          </button>
+        }
+      </div>
+    </header>
+    if @layout is some(layout) {
+      <div class="chart">
+        <Ribbons layout={layout}/>
+        <Sources layout={layout}/>
+        <Stages layout={layout}/>
+        <Outcomes layout={layout}/>
+      </div>
+    } else {
+      <p class="empty">"There are no credits to follow here."</p>
+    }
+  </section>
+}
+
+view Ribbons(layout: Flow) {
+  <svg viewBox="0 0 100 100" preserveAspectRatio="none" aria-hidden="true">
+    for ribbon in layout.ribbons {
+      <path
+        class="ribbon is-{ribbon.outcome.name}"
+        d={ribbon.path()}
+        data-tip="{ribbon.label}: {credit_count(ribbon.credits)}"
+      />
+    }
+  </svg>
+}
+
+view Sources(layout: Flow) {
+  for source in layout.sources {
+    <div class="bar source" style.top="{source.bar.top}%" style.height="{source.bar.height}%">
+      <span class="label">{source.name}</span>
+    </div>
+  }
+}
+
+view Stages(layout: Flow) {
+  for stage, bar in layout.stages {
+    <div
+      class="bar stage"
+      style.left="{stage.x}%"
+      style.top="{bar.top}%"
+      style.height="{bar.height}%"
+    >
+      <span class="label">"{stage.label} " <b>{amount(bar.credits)}</b></span>
+    </div>
+  }
+}
+
+view Outcomes(layout: Flow) {
+  for outcome, bar in layout.outcomes {
+    <div class="bar outcome is-{outcome.name}" style.top="{bar.top}%" style.height="{bar.height}%">
+      <span class="label">
+        <strong>"{outcome.label} "</strong>
+        <b>{amount(bar.credits)}</b>
+        " {percent(bar.credits, layout.stages[:earned].credits)}"
+      </span>
+    </div>
+  }
+}
