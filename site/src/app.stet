@@ -1,6 +1,8 @@
 import icons { Icon }
 import widgets/tooltips
+import ./rules/focus { Facet }
 import ./state
+import ./views/facets { FacetList }
 import ./views/flow_chart { FlowChart }
 import ./views/summary { Summary }
 
@@ -14,6 +16,9 @@ view Page() {
     </header>
     <main class="dashboard">
       <div class="area-summary"><Summary/></div>
+      <div class="area-facets">
+        for facet in Facet.all { <FacetList facet={facet}/> }
+      </div>
       <div class="area-flow stack"><FlowChart/></div>
     </main>
     <tooltips.Tooltips/>

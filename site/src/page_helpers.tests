@@ -10,5 +10,7 @@ pub fn open_college(files: Sheets = small_sheets) -> BrowserTab {
   tab
 }
 
+pub fn choose(tab: BrowserTab, name: Str) { tab.click(css(".choice .name", text: name)) }
+
 // The required, elective, surplus and refused credits that the flow ends in.
 pub fn outcomes(tab: BrowserTab) -> List<Text> { tab.texts(css(".outcome b")) }

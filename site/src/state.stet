@@ -32,3 +32,6 @@ fn records_in(files: Sheets) -> Records? {
 pub fn groups(facet: Facet, within: Focus) -> List<Group> {
   within.groups(facet, @college.students, @on_file.audits)
 }
+
+pub fn toggle_focus(facet: Facet, name: Str) { @in_focus.toggle(facet, name) }
+pub fn clear_focus() { @in_focus = Focus {} }

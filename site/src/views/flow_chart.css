@@ -26,6 +26,9 @@ svg { position: absolute; width: 100%; height: 100%; overflow: visible }
   text-overflow: ellipsis;
 }
 
+.source .label:enabled:hover { text-decoration: underline }
+.source [aria-pressed="true"] { font-weight: 600 }
+
 .stage { translate: -50% }
 .stage .label { bottom: calc(100% + 6px); left: 50%; translate: -50%; text-align: center; color: var(--muted-foreground) }
 .stage b { display: block; font: 600 1.3rem/1.2 var(--font-heading) }
@@ -34,6 +37,11 @@ svg { position: absolute; width: 100%; height: 100%; overflow: visible }
 .outcome .label { top: 50%; left: 16px; translate: 0 -50%; color: var(--muted-foreground) }
 .outcome strong { display: block; color: var(--tone-text) }
 .outcome b { font-size: 1rem }
+
+.legend { display: grid; grid-template-columns: repeat(auto-fit, minmax(8.5rem, 1fr)); gap: 0.5rem; margin: 0; font-size: 0.75rem; line-height: 1.35 }
+.legend div { display: block; padding-left: 0.5rem; border-left: 3px solid var(--tone) }
+.legend dt { font-weight: 600; color: var(--tone-text) }
+.legend dd { margin: 0; color: var(--muted-foreground) }
 
 @media (prefers-reduced-motion: no-preference) {
   .ribbon { transition: d 0.45s, opacity 0.15s }

@@ -1,8 +1,10 @@
 // The ribbons are SVG, stretched to fit. The bars and labels are HTML, so that they keep their
 // size.
+import ../rules/credits { Outcome }
 import ../rules/flow { Flow, lay_out }
 import ../rules/focus { Facet }
 import ../state
+import ./facets { FocusChips }
 import ./words { amount, credit_count, percent }
 
 pub view FlowChart() {
@@ -20,16 +22,22 @@ pub view FlowChart() {
         }
       </div>
     </header>
+    <FocusChips/>
     if @layout is some(layout) {
       <div class="chart">
         <Ribbons layout={layout}/>
-        <Sources layout={layout}/>
+        <Sources layout={layout} facet={@facet}/>
         <Stages layout={layout}/>
         <Outcomes layout={layout}/>
       </div>
     } else {
       <p class="empty">"There are no credits to follow here."</p>
     }
+    <dl class="legend">
+      for outcome in Outcome.all {
+        <div class="is-{outcome.name}"><dt>{outcome.label}</dt><dd>{outcome.meaning}</dd></div>
+      }
+    </dl>
   </section>
 }
 
@@ -45,10 +53,17 @@ view Ribbons(layout: Flow) {
   </svg>
 }
 
-view Sources(layout: Flow) {
+view Sources(layout: Flow, facet: Facet) {
   for source in layout.sources {
     <div class="bar source" style.top="{source.bar.top}%" style.height="{source.bar.height}%">
-      <span class="label">{source.name}</span>
+      <button
+        class="plain label"
+        disabled={source.is_merged}
+        aria-pressed={state.in_focus.is_on(facet, source.name)}
+        on.click={state.toggle_focus(facet, source.name)}
+      >
+        {source.name}
+      </button>
     </div>
   }
 }
