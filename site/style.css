@@ -29,6 +29,13 @@ body { background: var(--paper) }
 .panel > header { display: flex; flex-wrap: wrap; align-items: center; justify-content: space-between; gap: 0.5rem; margin-bottom: 0.5rem }
 .panel h2 { margin: 0; font-size: 1.1rem }
 
+.hint { margin: 0 0 0.6rem; font-size: 0.8125rem; line-height: 1.4; color: var(--muted-foreground) }
+
+/* A name with its details, each on a line of its own. */
+.lines { display: grid; min-width: 0; font-size: 0.8125rem; line-height: 1.35; overflow-wrap: anywhere }
+.lines strong { font-size: 0.875rem; font-weight: 600 }
+.lines small { font-size: 0.75rem; color: var(--muted-foreground) }
+
 .dashboard {
   display: grid;
   grid-template:
@@ -41,7 +48,7 @@ body { background: var(--paper) }
 
 .area-summary { grid-area: summary }
 .area-facets { grid-area: facets }
-.area-flow { grid-area: flow }
+.area-flow { grid-area: flow; display: flex; flex-direction: column; gap: 1rem }
 .area-gaps { grid-area: gaps }
 .area-tables { grid-area: tables }
 

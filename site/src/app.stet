@@ -4,7 +4,9 @@ import ./rules/focus { Facet }
 import ./state
 import ./views/facets { FacetList }
 import ./views/flow_chart { FlowChart }
+import ./views/ranking { Ranking }
 import ./views/summary { Summary }
+import ./views/trials { Trials }
 
 view Page() {
   <div class="page">
@@ -19,7 +21,8 @@ view Page() {
       <div class="area-facets">
         for facet in Facet.all { <FacetList facet={facet}/> }
       </div>
-      <div class="area-flow stack"><FlowChart/></div>
+      <div class="area-flow"><FlowChart/><Trials/></div>
+      <div class="area-gaps"><Ranking/></div>
     </main>
     <tooltips.Tooltips/>
   </div>

@@ -12,5 +12,8 @@ pub fn open_college(files: Sheets = small_sheets) -> BrowserTab {
 
 pub fn choose(tab: BrowserTab, name: Str) { tab.click(css(".choice .name", text: name)) }
 
+// The repeats spared, the credits recovered and the requirements met.
+pub fn scores(tab: BrowserTab) -> List<Text> { tab.texts(css(".scores dd")) }
+
 // The required, elective, surplus and refused credits that the flow ends in.
 pub fn outcomes(tab: BrowserTab) -> List<Text> { tab.texts(css(".outcome b")) }

@@ -4,6 +4,9 @@ import storage
 import ./files/reading
 import ./files/sheets { Sheets }
 import ./rules/cohort { Cohort }
+import ./rules/equivalences { Equivalence }
+import ./rules/gaps
+import ./rules/plan { Plan }
 import ./rules/focus { Facet, Focus, Group, total }
 import ./rules/records { Records }
 import ./sample/sample
@@ -22,16 +25,37 @@ pub live college: Records =
 
 pub live on_file = Cohort(@college)
 
+live saved_plan = storage.slot("plan", Plan {})
+pub live plan = @saved_plan.value.within(@college)
+pub live trial = @on_file.trying(@plan.tried)
+
+live lookalikes = gaps.lookalikes(@college)
+live missing = gaps.measure(@lookalikes.filter(it => not @plan.ruled_out.has(it)), @trial.cohort)
+
 pub var in_focus = Focus {}
 pub live totals = total(groups(:college, @in_focus))
+pub live totals_on_file = total(@in_focus.groups(:college, @college.students, @on_file.audits))
+pub live ranking = gaps.rank(@missing, @college, @in_focus)
 
 fn records_in(files: Sheets) -> Records? {
   reading.read(files) catch _ { none }
 }
 
 pub fn groups(facet: Facet, within: Focus) -> List<Group> {
-  within.groups(facet, @college.students, @on_file.audits)
+  within.groups(facet, @college.students, @trial.cohort.audits)
 }
+
+pub fn start_trial(equivalence: Equivalence) { @saved_plan.change(it => it.add_trial(equivalence)) }
+
+pub fn stop_trial(equivalence: Equivalence) {
+  @saved_plan.change(it => it.tried.retain(other => other != equivalence))
+}
+
+pub fn rule_out(equivalence: Equivalence) {
+  @saved_plan.change(it => it.ruled_out.push(equivalence))
+}
+
+pub fn restore_ruled_out() { @saved_plan.change(it => it.ruled_out.clear()) }
 
 pub fn toggle_focus(facet: Facet, name: Str) { @in_focus.toggle(facet, name) }
 pub fn clear_focus() { @in_focus = Focus {} }

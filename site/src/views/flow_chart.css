@@ -1,6 +1,6 @@
 .chart {
   --left-gutter: 7.6rem;
-  --right-gutter: 6.6rem;
+  --right-gutter: 7.2rem;
   position: relative;
   height: 25rem;
   margin: 0.25rem var(--right-gutter) 0.5rem var(--left-gutter);
@@ -38,6 +38,8 @@ svg { position: absolute; width: 100%; height: 100%; overflow: visible }
 .outcome strong { display: block; color: var(--tone-text) }
 .outcome b { font-size: 1rem }
 
+.change { position: absolute; top: 0; left: 3.9rem; padding: 0 0.3rem; border-radius: 1rem; font-size: 0.6875rem; font-weight: 600; line-height: 1.45; color: var(--card); background: var(--tone-text) }
+
 .legend { display: grid; grid-template-columns: repeat(auto-fit, minmax(8.5rem, 1fr)); gap: 0.5rem; margin: 0; font-size: 0.75rem; line-height: 1.35 }
 .legend div { display: block; padding-left: 0.5rem; border-left: 3px solid var(--tone) }
 .legend dt { font-weight: 600; color: var(--tone-text) }
@@ -54,5 +56,6 @@ svg { position: absolute; width: 100%; height: 100%; overflow: visible }
   .source .label { right: 11px }
   .stage .label { font-size: 0.625rem }
   .outcome .label { left: 12px }
+  .change { top: 0.4rem; left: auto; right: calc(100% + 16px) }
   .stage b, .outcome b { font-size: 0.75rem }
 }

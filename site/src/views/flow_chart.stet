@@ -5,7 +5,7 @@ import ../rules/flow { Flow, lay_out }
 import ../rules/focus { Facet }
 import ../state
 import ./facets { FocusChips }
-import ./words { amount, credit_count, percent }
+import ./words { amount, credit_count, percent, signed }
 
 pub view FlowChart() {
   var facet = Facet.college
@@ -88,6 +88,12 @@ view Outcomes(layout: Flow) {
         <strong>"{outcome.label} "</strong>
         <b>{amount(bar.credits)}</b>
         " {percent(bar.credits, layout.stages[:earned].credits)}"
+        change = bar.credits - state.totals_on_file.part(outcome)
+        if change != 0 {
+          <span class="change" data-tip="Compared with the equivalences on file">
+            " {signed(change)}"
+          </span>
+        }
       </span>
     </div>
   }

@@ -13,6 +13,10 @@ pub fn amount(value: Credits) -> Text {
   }
 }
 
+pub fn signed(value: Credits) -> Text {
+  if value > 0 { "+{amount(value)}" } else { amount(value) }
+}
+
 pub fn credit_count(value: Credits) -> Text {
   if value == 1 { "1 credit" } else { "{amount(value)} credits" }
 }

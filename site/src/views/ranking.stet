@@ -1,0 +1,62 @@
+// The missing equivalences, with the costliest first.
+import icons { Icon }
+import ../rules/cohort { Effect }
+import ../state
+import ./equivalence_name { EquivalenceName, short_name }
+import ./words { credit_count }
+
+pub view Ranking() {
+  <section class="panel ranking" aria-labelledby="ranking-heading">
+    <header><h2 id="ranking-heading">"Missing equivalences"</h2></header>
+    <p class="hint">
+      "These courses look like ours, but aren't on file as ours. The ones that make students repeat the most come first."
+    </p>
+    if state.ranking.is_empty() {
+      <p class="empty">"No lookalike course costs these students anything."</p>
+    }
+    <ol tabindex="-1">
+      for at, gap in state.ranking key short_name(gap.equivalence) {
+        <Gap gap={gap} rank={at + 1} most={state.ranking.first()?.spared() else 0}/>
+      }
+    </ol>
+    if not state.plan.ruled_out.is_empty() {
+      <button class="small ghost" on.click={state.restore_ruled_out()}>
+        "Bring back {state.plan.ruled_out.size} ruled out"
+      </button>
+    }
+  </section>
+}
+
+// Either button takes the row away, so the second half of a double click would land on the next.
+view Gap(gap: Effect, rank: Int, most: Int) {
+  name = short_name(gap.equivalence)
+
+  <li class="gap">
+    <span class="rank" aria-hidden="true">"{rank}"</span>
+    <EquivalenceName equivalence={gap.equivalence}/>
+    <span class="buttons">
+      <button
+        class="small"
+        aria-label="Try {name}"
+        on.click={if event.click_count < 2 { state.start_trial(gap.equivalence) }}
+      >
+        "Try"
+      </button>
+      <button
+        class="small ghost icon"
+        aria-label="Rule out {name}"
+        data-tip="They aren't the same course"
+        on.click={if event.click_count < 2 { state.rule_out(gap.equivalence) }}
+      >
+        <Icon name={icons.x}/>
+      </button>
+    </span>
+    <span class="cost">
+      <span class="track"><span style.width="{100 * gap.spared() / max(most, 1)}%"></span></span>
+      <span class="figures">
+        <b>{gap.spared().with_noun("repeat", "repeats")}</b>
+        " · {credit_count(gap.recovered())} lost"
+      </span>
+    </span>
+  </li>
+}

@@ -1,0 +1,65 @@
+// The equivalences that are being tried, and what they'd spare.
+import icons { Icon }
+import ../rules/cohort { Effect }
+import ../state
+import ./equivalence_name { EquivalenceName, short_name }
+import ./words { amount, credit_count }
+
+pub view Trials() {
+  <section class="panel trials" aria-labelledby="trials-heading" tabindex="-1">
+    <header>
+      <h2 id="trials-heading">"What if?"</h2>
+    </header>
+    <Scores/>
+    if state.trial.effects.is_empty() {
+      <p class="empty">
+        "Try a missing equivalence, and everyone who took that course is fitted again. Nothing on file changes."
+      </p>
+    }
+    <ul>
+      for effect in state.trial.effects.reversed() key short_name(effect.equivalence) {
+        <TrialRow effect={effect}/>
+      }
+    </ul>
+  </section>
+}
+
+// These are for all students, whatever the focus.
+view Scores() {
+  effects = state.trial.effects
+  met = state.trial.cohort.audits.sum(audit => audit.fit.size)
+  places = state.on_file.cases.sum(case => case.degree.places.size)
+
+  <dl class="scores" class.is-idle={effects.is_empty()}>
+    <div>
+      <dt>"Repeated courses spared"</dt><dd>{effects.sum(it => it.spared()).with_commas()}</dd>
+    </div>
+    <div><dt>"Lost credits recovered"</dt><dd>{amount(effects.sum(it => it.recovered()))}</dd></div>
+    <div>
+      <dt>"Requirements met, all students"</dt>
+      <dd>{met.with_commas()}<small>" of {places.with_commas()}"</small></dd>
+    </div>
+  </dl>
+}
+
+view TrialRow(effect: Effect) {
+  <li class="trial">
+    <EquivalenceName equivalence={effect.equivalence}/>
+    <span class="lines effect">
+      <strong>"Spares {effect.spared().with_noun("repeated course", "repeated courses")} "</strong>
+      <small>
+        "{effect.gains.size.with_noun("student", "students")} refitted · {credit_count(effect.recovered())} recovered"
+      </small>
+    </span>
+    <span class="buttons">
+      <button
+        class="small ghost icon"
+        aria-label="Stop trying {short_name(effect.equivalence)}"
+        data-tip="Stop trying this"
+        on.click={if event.click_count < 2 { state.stop_trial(effect.equivalence) }}
+      >
+        <Icon name={icons.x}/>
+      </button>
+    </span>
+  </li>
+}
