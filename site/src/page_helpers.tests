@@ -17,3 +17,11 @@ pub fn scores(tab: BrowserTab) -> List<Text> { tab.texts(css(".scores dd")) }
 
 // The required, elective, surplus and refused credits that the flow ends in.
 pub fn outcomes(tab: BrowserTab) -> List<Text> { tab.texts(css(".outcome b")) }
+
+// The cells of each row of the table inside `within`, with a bar between them.
+pub fn rows(tab: BrowserTab, within: Str) -> List<Text> {
+  List.filled_by(tab.count(css("{within} tbody tr")), at => {
+    cells = tab.texts(css("{within} tbody tr:nth-child({at + 1}) :is(td, th)"))
+    cells.filter(cell => not cell.is_blank()).join(" | ")
+  })
+}

@@ -33,6 +33,11 @@ pub data Attempt { course: Course, credits: Amount, grade: Grade }
 
 pub data Student { id: Text, name: Text, major: Text, transcript: List<Attempt> }
 
+// The colleges on the transcript, in the order that they first appear.
+pub fn Student.colleges(self) -> List<Text> {
+  Map.of(@transcript, attempt => (attempt.course.id.college, true)).keys()
+}
+
 // A course in our own catalog.
 pub data OwnCourse { code: Text, title: Text, subject: Text }
 

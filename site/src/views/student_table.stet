@@ -1,0 +1,67 @@
+// The students in focus, with those who lose the most first.
+import fields
+import extra/data_table { DataTable, column }
+import ../rules/credits { Credits, Split }
+import ../rules/roster { Standing, standings }
+import ../state
+import ./split_bar { SplitBar }
+import ./words { amount }
+
+data StudentRow {
+  id: Text,
+  name: Text,
+  college: Text,
+  major: Text,
+  met: Int,
+  places: Int,
+  earned: Credits,
+  lost: Credits,
+  split: Split,
+}
+
+StudentRow is fields.Fields
+
+fn row_for(standing: Standing) -> StudentRow {
+  Standing { student, split, met, places } = standing
+  StudentRow {
+    id: student.id,
+    name: student.name,
+    college: student.colleges().join(", "),
+    major: student.major,
+    met,
+    places,
+    earned: split.earned(),
+    lost: split.lost(),
+    split,
+  }
+}
+
+pub view StudentTable() {
+  live rows = standings(state.college.students, state.trial.cohort, state.in_focus).map(row_for)
+  live columns = [
+    column("name", "Student", also_shows: ["id"]),
+    column("college", "From"),
+    column("major", "Major"),
+    column("met", "Requirements met"),
+    column("earned", "Earned"),
+    column("lost", "Lost"),
+    column("bar", "Where it went", has_data: false),
+  ]
+  live table = data_table.table(@rows, row => row.id, @columns, default_sort: "-lost")
+
+  <p class="hint">
+    "The credits here are those in the flow above, so they follow what you've clicked."
+  </p>
+  <DataTable table={@table} label="Students" empty="There are no students to show.">
+    view cell(row, field) {
+      match field {
+        "name" => <span>"{row.name} " <small class="muted">{row.id}</small></span>
+        "met" => "{row.met} of {row.places}"
+        "earned" => "{amount(row.earned)}"
+        "lost" => "{amount(row.lost)}"
+        "bar" => <SplitBar split={row.split}/>
+        else => "{@table.cell_text(row, field)}"
+      }
+    }
+  </DataTable>
+}
