@@ -27,7 +27,6 @@ pub view Ranking() {
   </section>
 }
 
-// Either button takes the row away, so the second half of a double click would land on the next.
 view Gap(gap: Effect, rank: Int, most: Int) {
   name = short_name(gap.equivalence)
 
@@ -35,18 +34,14 @@ view Gap(gap: Effect, rank: Int, most: Int) {
     <span class="rank" aria-hidden="true">"{rank}"</span>
     <EquivalenceName equivalence={gap.equivalence}/>
     <span class="buttons">
-      <button
-        class="small"
-        aria-label="Try {name}"
-        on.click={if event.click_count < 2 { state.start_trial(gap.equivalence) }}
-      >
+      <button class="small" aria-label="Try {name}" on.click={state.start_trial(gap.equivalence)}>
         "Try"
       </button>
       <button
         class="small ghost icon"
         aria-label="Rule out {name}"
         data-tip="They aren't the same course"
-        on.click={if event.click_count < 2 { state.rule_out(gap.equivalence) }}
+        on.click={state.rule_out(gap.equivalence)}
       >
         <Icon name={icons.x}/>
       </button>

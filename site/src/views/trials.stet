@@ -56,7 +56,7 @@ view TrialRow(effect: Effect) {
         class="small ghost icon"
         aria-label="Stop trying {short_name(effect.equivalence)}"
         data-tip="Stop trying this"
-        on.click={if event.click_count < 2 { state.stop_trial(effect.equivalence) }}
+        on.click={state.stop_trial(effect.equivalence)}
       >
         <Icon name={icons.x}/>
       </button>
