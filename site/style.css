@@ -25,9 +25,13 @@ body { background: var(--paper) }
 .masthead { display: flex; align-items: center; gap: 1rem; min-height: 3.5rem; border-bottom: 1px solid var(--border) }
 .masthead h1 { display: flex; align-items: center; gap: 0.5rem; margin: 0 auto 0 0; font-size: 1.1rem; color: var(--primary-text) }
 
-.panel { padding: 1rem; border: 1px solid var(--border); border-radius: 0.75rem; background: var(--card) }
+.panel { --background: var(--card); padding: 1rem; border: 1px solid var(--border); border-radius: 0.75rem; background: var(--card) }
 .panel > header { display: flex; flex-wrap: wrap; align-items: center; justify-content: space-between; gap: 0.5rem; margin-bottom: 0.5rem }
 .panel h2 { margin: 0; font-size: 1.1rem }
+
+.dialog-head { display: flex; align-items: start; justify-content: space-between; gap: 1rem; margin-bottom: 1rem }
+.dialog-head h2 { margin: 0; font-size: 1.4rem }
+dialog h3 { margin: 0 0 0.5rem; font-size: 1rem }
 
 .hint { margin: 0 0 0.6rem; font-size: 0.8125rem; line-height: 1.4; color: var(--muted-foreground) }
 

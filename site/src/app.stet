@@ -5,6 +5,7 @@ import ./state
 import ./views/facets { FacetList }
 import ./views/flow_chart { FlowChart }
 import ./views/ranking { Ranking }
+import ./views/student_sheet { StudentSheet }
 import ./views/student_table { StudentTable }
 import ./views/summary { Summary }
 import ./views/trials { Trials }
@@ -26,6 +27,7 @@ view Page() {
       <div class="area-gaps"><Ranking/></div>
       <div class="area-tables panel"><StudentTable/></div>
     </main>
+    <StudentSheet/>
     <tooltips.Tooltips/>
   </div>
 }

@@ -30,7 +30,7 @@ pub live plan = @saved_plan.value.within(@college)
 pub live trial = @on_file.trying(@plan.tried)
 
 live lookalikes = gaps.lookalikes(@college)
-live missing = gaps.measure(@lookalikes.filter(it => not @plan.ruled_out.has(it)), @trial.cohort)
+pub live missing = gaps.measure(@lookalikes.filter(it => not @plan.ruled_out.has(it)), @trial.cohort)
 
 pub var in_focus = Focus {}
 pub live totals = total(groups(:college, @in_focus))

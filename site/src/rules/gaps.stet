@@ -40,3 +40,10 @@ pub fn rank(gaps: [Effect], records: Records, focus: Focus) -> List<Effect> {
     .filter(gap => gap.spared() > 0 or gap.recovered() > 0)
     .sorted_by(gap => (-gap.spared(), -gap.recovered().units))
 }
+
+// The gaps that would each, by itself, meet one of a student's open requirements.
+pub fn that_would_meet(gaps: [Effect], student: Size, place: Size) -> List<Equivalence> {
+  gaps
+    .filter(gap => gap.gains.any(gain => gain.student == student and gain.newly_met.has(place)))
+    .map(gap => gap.equivalence)
+}

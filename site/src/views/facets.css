@@ -14,6 +14,6 @@ header > * { margin: 0; font: 600 0.6875rem/1.4 var(--font-sans); letter-spacing
 
 @media (width < 52rem) {
   .facet { margin-bottom: 0.4rem }
-  .choices { display: flex; gap: 0.25rem; overflow-x: auto }
+  .facet-choices { display: flex; gap: 0.25rem; overflow-x: auto }
   .choice { flex: 0 0 10rem; padding-block: 0.45rem 0.6rem; background: var(--card) }
 }

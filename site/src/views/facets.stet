@@ -11,7 +11,7 @@ pub view FacetList(facet: Facet) {
 
   <section class="facet facet-{facet.name}" aria-label={facet.heading}>
     <header><h2>{facet.heading}</h2><span>"Lost"</span></header>
-    <div class="choices">
+    <div class="facet-choices">
       for group in @groups {
         <button
           class="plain choice"

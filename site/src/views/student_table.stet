@@ -1,10 +1,11 @@
 // The students in focus, with those who lose the most first.
 import fields
-import extra/data_table { DataTable, column }
+import extra/data_table { DataTable, Query, column }
 import ../rules/credits { Credits, Split }
 import ../rules/roster { Standing, standings }
 import ../state
 import ./split_bar { SplitBar }
+import ./student_sheet { StudentLink }
 import ./words { amount }
 
 data StudentRow {
@@ -37,6 +38,7 @@ fn row_for(standing: Standing) -> StudentRow {
 }
 
 pub view StudentTable() {
+  var query = Query { page_size: 10 }
   live rows = standings(state.college.students, state.trial.cohort, state.in_focus).map(row_for)
   live columns = [
     column("name", "Student", also_shows: ["id"]),
@@ -47,15 +49,25 @@ pub view StudentTable() {
     column("lost", "Lost"),
     column("bar", "Where it went", has_data: false),
   ]
-  live table = data_table.table(@rows, row => row.id, @columns, default_sort: "-lost")
+  live table = data_table.table(
+    @rows,
+    row => row.id,
+    @columns,
+    @query,
+    default_sort: "-lost",
+    on.query: @query = value,
+  )
 
   <p class="hint">
-    "The credits here are those in the flow above, so they follow what you've clicked."
+    "Click a student to see their transcript. The credits here are just those in the flow above."
   </p>
   <DataTable table={@table} label="Students" empty="There are no students to show.">
     view cell(row, field) {
       match field {
-        "name" => <span>"{row.name} " <small class="muted">{row.id}</small></span>
+        "name" => <span>
+          <StudentLink id={row.id} name={row.name} class="row-link"/>
+          <small class="muted">" {row.id}"</small>
+        </span>
         "met" => "{row.met} of {row.places}"
         "earned" => "{amount(row.earned)}"
         "lost" => "{amount(row.lost)}"

@@ -1,4 +1,4 @@
-// How numbers are written on the page.
+// How numbers and lists are written on the page.
 import ../rules/credits { Credits }
 
 // Whole amounts have no decimals, as in 1,200 and 2.5.
@@ -29,5 +29,12 @@ pub fn percent(part: Credits, whole: Credits) -> Text {
   "{share(part, whole).round().to_fixed(0)}%"
 }
 
+pub fn any_of(choices: [Text]) -> Text {
+  if choices.size <= 2 { return choices.join(" or ") }
+  last = choices.size - 1
+  "{choices[..last].join(", ")} or {choices[last]}"
+}
+
+expect [any_of(["A"]), any_of(["A", "B"]), any_of(["A", "B", "C"])] == ["A", "A or B", "A, B or C"]
 expect [amount(1200), amount(2.5), amount(2.05), amount(-0.5)] == ["1,200", "2.5", "2.05", "−0.5"]
 expect percent(1, 8) == "13%" and percent(0, 0) == "0%"

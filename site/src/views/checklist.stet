@@ -1,0 +1,54 @@
+// A student's requirements, each with the course that meets it or the gaps that keep it open.
+import icons { Icon }
+import ../rules/fit { fills }
+import ../rules/gaps
+import ../rules/records { Place }
+import ../state
+import ./equivalence_name { course_title, short_name }
+import ./words { any_of }
+
+pub view Checklist(student: Size) {
+  places = state.on_file.cases[student].degree.places
+  met = state.trial.cohort.audits[student].fit.size
+
+  <section class="checklist">
+    <h3>"Requirements " <small class="muted">"{met} of {places.size} met"</small></h3>
+    <ul tabindex="-1">
+      for at, place in places key at { <Requirement student={student} at={at} place={place}/> }
+    </ul>
+  </section>
+}
+
+view Requirement(student: Size, at: Size, place: Place) {
+  pairing = state.trial.cohort.audits[student].fit.first_where(it => it.place == at)
+
+  <li class.is-met={pairing is not none}>
+    <Icon name={if pairing is none { icons.circle_dashed } else { icons.circle_check }}/>
+    <span class="lines">
+      <strong>
+        "{place.name} "
+        if pairing is not none and not fills(state.on_file.audits[student].fit, at) {
+          <span class="badge success">"Repeat spared "</span>
+        }
+      </strong>
+      if pairing is some(used) {
+        course = state.on_file.cases[student].transcript[used.course].course
+        <small>"Met by {course.title}, as {used.counts_as}"</small>
+      } else {
+        <small>"Needs {any_of(place.courses)}"</small>
+        <Remedies student={student} place={at}/>
+      }
+    </span>
+  </li>
+}
+
+view Remedies(student: Size, place: Size) {
+  for remedy in gaps.that_would_meet(state.missing, student, place) key short_name(remedy) {
+    <span class="remedy">
+      <span>" Met if {course_title(remedy.course)} counts as {remedy.counts_as else ""} "</span>
+      <button class="small" aria-label="Try {short_name(remedy)}" on.click={state.start_trial(remedy)}>
+        "Try"
+      </button>
+    </span>
+  }
+}

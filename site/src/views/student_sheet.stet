@@ -1,0 +1,55 @@
+// One student's audit: what became of each course, and which requirements are still open.
+import icons { Icon }
+import widgets/dialog
+import ../rules/credits { Credits, Outcome, Split }
+import ../state
+import ./checklist { Checklist }
+import ./split_bar { SplitBar }
+import ./transcript { Transcript }
+import ./words { amount }
+
+// This is an id and not a position, since another tab may open other files.
+var shown_id: Text? = none
+
+pub view StudentLink(id: Str, name: Str, ...button) {
+  <button type="button" class="link" on.click={@shown_id = id} ...>"{name}"</button>
+}
+
+pub view StudentSheet() {
+  position = state.college.students.find_where(student => @shown_id == student.id) else return
+  student = state.college.students[position]
+  total = state.trial.cohort.audits[position].total
+
+  <dialog.Sheet side={:right} class="student" aria-label={student.name} on.close={@shown_id = none}>
+    <header class="dialog-head">
+      <hgroup>
+        <h2>{student.name}</h2>
+        <p>{([student.id, student.major] + student.colleges()).join(" · ")}</p>
+      </hgroup>
+      <button class="ghost icon" aria-label="Close" on.click={@shown_id = none}>
+        <Icon name={icons.x}/>
+      </button>
+    </header>
+    <Totals total={total} room={state.on_file.cases[position].degree.elective_room}/>
+    <div class="halves">
+      <Checklist student={position}/>
+      <Transcript student={position}/>
+    </div>
+  </dialog.Sheet>
+}
+
+view Totals(total: Split, room: Credits) {
+  <SplitBar split={total}/>
+  <dl class="totals">
+    <div><dt>"Earned"</dt><dd>{amount(total.earned())}</dd></div>
+    for outcome in Outcome.all {
+      <div class="is-{outcome.name}">
+        <dt>{outcome.label}</dt>
+        <dd>
+          {amount(total.part(outcome))}
+          if outcome == :elective { <small>" of {amount(room)} allowed"</small> }
+        </dd>
+      </div>
+    }
+  </dl>
+}

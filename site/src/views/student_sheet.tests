@@ -1,0 +1,70 @@
+import json
+import test_tabs { css }
+import ../files/sheets { Sheets }
+import ../page_helpers { choose, open_college, rows }
+import ../small_college { small_sheets }
+
+with test_tabs
+
+test "a student's sheet says what became of each course, whatever the focus" {
+  tab = open_college()
+  choose(tab, "Arts")
+  tab.click("Ada")
+  expect tab.texts(css(".student hgroup p")) == ["1 · Engineering · Elm"]
+  expect tab.texts(css(".totals dd")) == ["12.5", "4", "2 of 2 allowed", "3.5", "3"]
+  expect rows(tab, ".transcript") == [
+    "Calculus I Elm MTH 1 | A | 4 | Required Any mathematics",
+    "Elementary Statistics Elm MTH 2 | B | 3 | 2 Elective 1 Surplus No elective room left",
+    "Composition Elm ENG 1 | D | 3 | Refused Grade below C",
+    "Pottery Elm ART 1 | B | 2.5 | Surplus No elective room left",
+  ]
+  tab.press("escape")
+  expect tab.count(css(".student")) == 0
+}
+
+test "an open requirement offers the gap that would meet it, and the flexible course moves over" {
+  tab = open_college()
+  tab.click("Ada")
+  expect tab.texts(css(".checklist :is(h3, li)")) == [
+    "Requirements 1 of 3 met",
+    "Any mathematics Met by Calculus I, as MATH 151",
+    "Calculus Needs MATH 151 Met if Elementary Statistics counts as STAT 200 Try",
+    "Writing Needs ENGL 101",
+  ]
+  tab.click(css(".remedy button"))
+  expect tab.texts(css(".checklist :is(h3, li)")) == [
+    "Requirements 2 of 3 met",
+    "Any mathematics Met by Elementary Statistics, as STAT 200",
+    "Calculus Repeat spared Met by Calculus I, as MATH 151",
+    "Writing Needs ENGL 101",
+  ]
+  expect tab.texts(css(".totals dd")) == ["12.5", "7", "2 of 2 allowed", "0.5", "3"]
+}
+
+test "each student gets their own sheet" {
+  tab = open_college()
+  tab.click("Ada")
+  tab.click("Close")
+  tab.click("Ben")
+  expect rows(tab, ".transcript") == [
+    "Elementary Statistics Elm MTH 2 | B | 3 | Elective Matches no course of ours",
+    "Composition Elm ENG 1 | A | 3 | Required Writing",
+    "Introduction to Psychology Elm PSY 1 | B | 4 | Refused No equivalence on file",
+  ]
+}
+
+test "a course that counts as one of ours is an elective if the degree has no place for that" {
+  equivalences = small_sheets.equivalences.replace("MTH 2,ELECTIVE", "MTH 2,MATH 151")
+  tab = open_college(files: Sheets { ..small_sheets, equivalences })
+  tab.click("Ben")
+  expect rows(tab, ".transcript")[0].ends_with("| Elective Not needed as MATH 151")
+}
+
+test "the sheet stays with its student when another tab opens other files" {
+  tab = open_college()
+  tab.click("Cy")
+  others = small_sheets.transcripts.lines().filter(line => not line.contains("Ada"))
+  files = Sheets { ..small_sheets, transcripts: others.join("\n") }
+  tab.store(:local, "opened", "\{\"sheets\":{json.encode(files)}}")
+  expect tab.texts(css(".totals dd")) == ["13", "8", "0 of 2 allowed", "0", "5"]
+}

@@ -1,0 +1,86 @@
+// A student's transcript, with what became of each course and why.
+import extra/data_table { Query, column }
+import fields
+import ../rules/credits { Credits, Outcome, Split }
+import ../state
+import ./words { amount, any_of }
+
+data Line {
+  at: Int,
+  title: Text,
+  code: Text,
+  grade: Text,
+  credits: Credits,
+  split: Split,
+  reason: Text,
+}
+Line is fields.Fields
+
+fn lines_of(student: Size) -> List<Line> {
+  transcript = state.on_file.cases[student].transcript
+  List.filled_by(transcript.size, at => Line {
+    at,
+    title: transcript[at].course.title,
+    code: "{transcript[at].course.id.college} {transcript[at].course.id.code}",
+    grade: transcript[at].grade.label,
+    credits: transcript[at].credits,
+    split: state.trial.cohort.audits[student].splits[at],
+    reason: reason_for(student, at),
+  })
+}
+
+fn reason_for(student: Size, at: Size) -> Text {
+  cohort = state.trial.cohort
+  (case, audit) = (cohort.cases[student], cohort.audits[student])
+  if case.refusal(at, cohort.equivalences) is some(refusal) { return refusal.label }
+  if audit.fit.first_where(pairing => pairing.course == at) is some(used) {
+    return case.degree.places[used.place].name
+  }
+
+  if audit.splits[at].surplus > 0 { return "No elective room left" }
+  codes = cohort.equivalences.codes_for(case.transcript[at].course.id)
+  if codes.is_empty() { "Matches no course of ours" } else { "Not needed as {any_of(codes)}" }
+}
+
+pub view Transcript(student: Size) {
+  live columns = [
+    column("title", "Course", sortable: false, cell_class: "wrap"),
+    column("grade", "Grade", sortable: false),
+    column("credits", "Credits", sortable: false),
+    column("reason", "Outcome", sortable: false, cell_class: "wrap"),
+  ]
+  live lines = lines_of(student)
+  live one_page = Query { page_size: max(@lines.size, 1) }
+  live table = data_table.table(@lines, line => "{line.at}", @columns, @one_page)
+
+  <section class="transcript">
+    <h3>"Transcript"</h3>
+    <data_table.Table table={@table} label="Transcript" empty="No course earned any credit.">
+      view cell(line, field) {
+        match field {
+          "title" => <span class="lines"><strong>"{line.title} "</strong><small>{line.code}</small></span>
+          "credits" => "{amount(line.credits)}"
+          "reason" => <Fate line={line}/>
+          else => "{@table.cell_text(line, field)}"
+        }
+      }
+    </data_table.Table>
+  </section>
+}
+
+// A course that straddles the end of the elective room has two outcomes, so each gives its amount.
+view Fate(line: Line) {
+  outcomes = Outcome.all.filter(outcome => line.split.part(outcome) > 0)
+
+  <span class="lines">
+    <span>
+      for outcome in outcomes {
+        <b class="outcome-name is-{outcome.name}">
+          if outcomes.size > 1 { "{amount(line.split.part(outcome))} " }
+          "{outcome.label} "
+        </b>
+      }
+    </span>
+    <small>{line.reason}</small>
+  </span>
+}
