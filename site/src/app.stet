@@ -6,8 +6,8 @@ import ./views/facets { FacetList }
 import ./views/flow_chart { FlowChart }
 import ./views/ranking { Ranking }
 import ./views/student_sheet { StudentSheet }
-import ./views/student_table { StudentTable }
 import ./views/summary { Summary }
+import ./views/tables { Tables }
 import ./views/trials { Trials }
 
 view Page() {
@@ -25,7 +25,7 @@ view Page() {
       </div>
       <div class="area-flow"><FlowChart/><Trials/></div>
       <div class="area-gaps"><Ranking/></div>
-      <div class="area-tables panel"><StudentTable/></div>
+      <div class="area-tables"><Tables/></div>
     </main>
     <StudentSheet/>
     <tooltips.Tooltips/>

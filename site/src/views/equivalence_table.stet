@@ -1,0 +1,67 @@
+// Each outside course in focus, with what it counts as here.
+import extra/data_table { DataTable, Query, column }
+import fields
+import ../rules/credits { Credits, Split }
+import ../rules/roster { Uptake, uptakes }
+import ../state
+import ./equivalence_name { counted_as }
+import ./split_bar { SplitBar }
+import ./words { amount }
+
+data CourseRow {
+  title: Text,
+  college: Text,
+  code: Text,
+  counts_as: Text,
+  is_tried: Bool,
+  students: Int,
+  lost: Credits,
+  split: Split,
+}
+CourseRow is fields.Fields
+
+fn row_for(uptake: Uptake) -> CourseRow {
+  id = uptake.course.id
+  CourseRow {
+    title: uptake.course.title,
+    college: id.college,
+    code: id.code,
+    counts_as: counted_as(id),
+    is_tried: state.plan.tried.any(it => it.course == id),
+    students: uptake.students.size,
+    lost: uptake.split.lost(),
+    split: uptake.split,
+  }
+}
+
+fn key_of(row: CourseRow) -> Text { "{row.college}\n{row.code}" }
+
+pub view EquivalenceTable() {
+  var query = Query { page_size: 10 }
+  live rows = uptakes(state.college.students, state.trial.cohort, state.in_focus).map(row_for)
+  live columns = [
+    column("title", "Their course", also_shows: ["code"]),
+    column("college", "From"),
+    column("counts_as", "Counts as", cell_class: "wrap"),
+    column("students", "Students"),
+    column("lost", "Lost"),
+    column("bar", "Where it went", has_data: false),
+  ]
+  live table = data_table.table(@rows, key_of, @columns, @query, default_sort: "-lost", on.query: @query = value)
+
+  <p class="hint">"These are the courses that the students above took, and what each counts as here."</p>
+  <DataTable table={@table} label="Equivalences" empty="There are no courses to show.">
+    view cell(row, field) {
+      match field {
+        "title" => <span>{row.title}<small class="muted">" {row.code}"</small></span>
+        "counts_as" => <span>
+          "{row.counts_as} "
+          if row.is_tried { <span class="badge success">"On trial"</span> }
+        </span>
+        "lost" => "{amount(row.lost)}"
+        "bar" => <SplitBar split={row.split}/>
+        else => "{@table.cell_text(row, field)}"
+      }
+    }
+  </DataTable>
+}
