@@ -4,6 +4,7 @@ import ./rules/focus { Facet }
 import ./state
 import ./views/facets { FacetList }
 import ./views/flow_chart { FlowChart }
+import ./views/proposal { ProposalDialog }
 import ./views/ranking { Ranking }
 import ./views/student_sheet { StudentSheet }
 import ./views/summary { Summary }
@@ -27,6 +28,7 @@ view Page() {
       <div class="area-gaps"><Ranking/></div>
       <div class="area-tables"><Tables/></div>
     </main>
+    <ProposalDialog/>
     <StudentSheet/>
     <tooltips.Tooltips/>
   </div>

@@ -7,7 +7,11 @@ import ./records { Records }
 pub data Plan { tried: List<Equivalence> = [], ruled_out: List<Equivalence> = [] }
 pub Plan is Json
 
+// Trying an equivalence overrides having ruled it out.
 pub fn Plan.add_trial(edit self, equivalence: Equivalence) {
+  claim @tried.has(equivalence) and not @ruled_out.has(equivalence)
+
+  @ruled_out.retain(other => other != equivalence)
   if not @tried.has(equivalence) { @tried.push(equivalence) }
 }
 

@@ -2,9 +2,11 @@
 import extra/data_table { DataTable, Query, column }
 import fields
 import ../rules/credits { Credits, Split }
+import ../rules/records { CourseId }
 import ../rules/roster { Uptake, uptakes }
 import ../state
 import ./equivalence_name { counted_as }
+import ./proposal
 import ./split_bar { SplitBar }
 import ./words { amount }
 
@@ -49,11 +51,14 @@ pub view EquivalenceTable() {
   ]
   live table = data_table.table(@rows, key_of, @columns, @query, default_sort: "-lost", on.query: @query = value)
 
-  <p class="hint">"These are the courses that the students above took, and what each counts as here."</p>
+  <p class="hint">"These are the courses that the students above took. Click one to try it as something else."</p>
   <DataTable table={@table} label="Equivalences" empty="There are no courses to show.">
     view cell(row, field) {
       match field {
-        "title" => <span>{row.title}<small class="muted">" {row.code}"</small></span>
+        "title" => <span>
+          <button class="link row-link" on.click={proposal.open(course: CourseId { college: row.college, code: row.code })}>{row.title}</button>
+          <small class="muted">" {row.code}"</small>
+        </span>
         "counts_as" => <span>
           "{row.counts_as} "
           if row.is_tried { <span class="badge success">"On trial"</span> }

@@ -3,12 +3,14 @@ import icons { Icon }
 import ../rules/cohort { Effect }
 import ../state
 import ./equivalence_name { EquivalenceName, short_name }
+import ./proposal
 import ./words { amount, credit_count }
 
 pub view Trials() {
   <section class="panel trials" aria-labelledby="trials-heading" tabindex="-1">
     <header>
       <h2 id="trials-heading">"What if?"</h2>
+      <button class="small" on.click={proposal.open()}><Icon name={icons.plus}/>"Try any equivalence"</button>
     </header>
     <Scores/>
     if state.trial.effects.is_empty() {

@@ -1,0 +1,111 @@
+// A form for trying any equivalence, which says what it would do before it's tried.
+import icons { Icon }
+import widgets/dialog
+import ../rules/cohort { Effect }
+import ../rules/equivalences { Equivalence }
+import ../rules/records { CourseId }
+import ../state
+import ./equivalence_name { counted_as, course_title, target_name }
+import ./picker { Picker }
+import ./words { credit_count }
+
+var is_open = false
+
+// These are what's in the two fields. Each means something only while it's one of the labels.
+var theirs = ""
+var ours = ""
+
+live courses =
+  Map.of(state.college.courses.keys().sorted_by(course_label), id => (course_label(id), id))
+
+live course = @courses.get(@theirs)
+live targets = targets_for(@course)
+live proposed = equivalence_of(@course, @ours)
+live is_new = @proposed is some(it) and not state.trial.cohort.equivalences.covers(it)
+
+fn course_label(id: CourseId) -> Text { "{id.college} · {id.code} {course_title(id)}" }
+
+// Our courses in the same subject are the likeliest, so they come first. Elective credit is last.
+fn targets_for(chosen: CourseId?) -> List<Text?> {
+  subject = chosen.map(id => state.college.courses[id].subject)
+  catalog = state.college.catalog.values().sorted_by(own => subject != own.subject)
+  catalog.map(own => some(own.code)) + [none]
+}
+
+fn equivalence_of(chosen: CourseId?, label: Str) -> Equivalence? {
+  at = try @targets.find_where(target => target_name(target) == label)
+  Equivalence { course: try chosen, counts_as: @targets[at] }
+}
+
+pub fn open(course: CourseId? = none, counts_as: Text? = none) {
+  @theirs = course.map(id => course_label(id)) else ""
+  @ours = counts_as.map(code => target_name(code)) else ""
+  @is_open = true
+}
+
+fn submit() {
+  if @is_new and @proposed is some(equivalence) {
+    state.start_trial(copy equivalence)
+    @is_open = false
+  }
+}
+
+pub view ProposalDialog() {
+  if not @is_open { return }
+
+  <dialog.Dialog class="proposal" aria-labelledby="proposal-heading" on.close={@is_open = false}>
+    <header class="dialog-head">
+      <h2 id="proposal-heading">"Try an equivalence"</h2>
+      <button class="ghost icon" aria-label="Close" on.click={@is_open = false}>
+        <Icon name={icons.x}/>
+      </button>
+    </header>
+    <form on.submit={submit()}>
+      <label>
+        "Their course"
+        <Picker
+          labels={@courses.keys()}
+          text={edit @theirs}
+          placeholder="A college, a code or a title"
+          autofocus={@theirs == ""}
+        />
+      </label>
+      <label>
+        "Would count as"
+        <Picker
+          labels={@targets.map(target_name)}
+          text={edit @ours}
+          placeholder="One of our courses, or elective credit"
+        />
+      </label>
+      <div class="forecast" role="status"><Verdict/></div>
+      <footer>
+        <button type="button" on.click={@is_open = false}>"Cancel"</button>
+        <button class="primary" disabled={not @is_new}>"Try it"</button>
+      </footer>
+    </form>
+  </dialog.Dialog>
+}
+
+view Verdict() {
+  if @course is none {
+    <p class="muted">"Choose one of their courses from the list."</p>
+  } else if @proposed is some(equivalence) {
+    if @is_new {
+      <Forecast effect={state.trial.cohort.preview(equivalence)}/>
+    } else {
+      <p class="muted">"It already counts as that, so nothing would change."</p>
+    }
+  } else if @course is some(id) {
+    <p class="muted">"Today: {counted_as(id)}. Choose what else it might count as."</p>
+  }
+}
+
+view Forecast(effect: Effect) {
+  <p>
+    <strong>
+      "It would spare {effect.spared().with_noun("repeated course", "repeated courses")}"
+    </strong>
+    " and recover {credit_count(effect.recovered())}, for the {effect.gains.size.with_noun("student", "students")} who took it."
+  </p>
+}
