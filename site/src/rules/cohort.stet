@@ -24,6 +24,10 @@ pub data Effect { equivalence: Equivalence, gains: List<Gain> }
 pub fn Effect.spared(self) -> Int { @gains.sum(gain => gain.newly_met.size) }
 pub fn Effect.recovered(self) -> Credits { @gains.sum(gain => gain.recovered) }
 
+pub fn Effect.helped(self) -> List<Gain> {
+  @gains.filter(gain => not gain.newly_met.is_empty() or gain.recovered > 0)
+}
+
 pub fn Cohort.new(records: Records) -> Cohort {
   cases = records.students.map(student => Case {
     transcript: student.transcript,

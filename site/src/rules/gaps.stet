@@ -37,7 +37,7 @@ pub fn rank(gaps: [Effect], records: Records, focus: Focus) -> List<Effect> {
       equivalence: gap.equivalence,
       gains: gap.gains.filter(gain => focus.allows(:major, records.students[gain.student].major)),
     })
-    .filter(gap => gap.spared() > 0 or gap.recovered() > 0)
+    .filter(gap => not gap.helped().is_empty())
     .sorted_by(gap => (-gap.spared(), -gap.recovered().units))
 }
 

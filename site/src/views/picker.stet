@@ -6,7 +6,7 @@ const max_offered = 100
 
 // A field that suggests the labels which have every word typed, in any order.
 pub view Picker(labels: [Text], edit text: Text, ...combobox.Combobox) {
-  live matches = if labels.has(@text) { labels } else { labels.filter(it => has_words(it, @text)) }
+  live matches = matching(labels, @text)
 
   <combobox.Combobox
     text={@text}
@@ -20,6 +20,8 @@ pub view Picker(labels: [Text], edit text: Text, ...combobox.Combobox) {
   </combobox.Combobox>
 }
 
-fn has_words(label: Str, typed: Str) -> Bool {
-  typed.words().all(word => text_search.contains(label, word))
+// Once a label is chosen the rest are offered too, but it stays first, so that Enter keeps it.
+fn matching(labels: [Text], typed: Str) -> List<Text> {
+  if labels.has(typed) { return labels.sorted_by(label => label != typed) }
+  labels.filter(label => typed.words().all(word => text_search.contains(label, word)))
 }

@@ -6,6 +6,7 @@ import ../rules/equivalences { Equivalence }
 import ../rules/records { CourseId }
 import ../state
 import ./equivalence_name { counted_as, course_title, target_name }
+import ./gains { Gains }
 import ./picker { Picker }
 import ./words { credit_count }
 
@@ -108,4 +109,5 @@ view Forecast(effect: Effect) {
     </strong>
     " and recover {credit_count(effect.recovered())}, for the {effect.gains.size.with_noun("student", "students")} who took it."
   </p>
+  <Gains effect={effect}/>
 }

@@ -3,13 +3,14 @@ import icons { Icon }
 import ../rules/cohort { Effect }
 import ../state
 import ./equivalence_name { EquivalenceName, short_name }
+import ./proposal
 import ./words { credit_count }
 
 pub view Ranking() {
   <section class="panel ranking" aria-labelledby="ranking-heading">
     <header><h2 id="ranking-heading">"Missing equivalences"</h2></header>
     <p class="hint">
-      "These courses look like ours, but aren't on file as ours. The ones that make students repeat the most come first."
+      "These courses look like ours, but aren't on file as ours. The ones that make students repeat the most come first. Click one to see who."
     </p>
     if state.ranking.is_empty() {
       <p class="empty">"No lookalike course costs these students anything."</p>
@@ -32,7 +33,13 @@ view Gap(gap: Effect, rank: Int, most: Int) {
 
   <li class="gap">
     <span class="rank" aria-hidden="true">"{rank}"</span>
-    <EquivalenceName equivalence={gap.equivalence}/>
+    <button
+      class="plain name"
+      aria-label="Who would gain from {name}"
+      on.click={proposal.open(course: gap.equivalence.course, counts_as: gap.equivalence.counts_as)}
+    >
+      <EquivalenceName equivalence={gap.equivalence}/>
+    </button>
     <span class="buttons">
       <button class="small" aria-label="Try {name}" on.click={state.start_trial(gap.equivalence)}>
         "Try"

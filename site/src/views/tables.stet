@@ -13,7 +13,7 @@ table Kind     | label: Str {
 pub view Tables() {
   var shown = Kind.students
 
-  <section class="panel tables" aria-label="Records">
+  <section class="panel card tables" aria-label="Records">
     <tabs.Tabs
       id="records"
       aria-label="Records"

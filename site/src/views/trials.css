@@ -13,6 +13,7 @@ ul { margin: 0; padding: 0; list-style: none }
 .trial { display: grid; grid-template-columns: 1fr 1fr auto; align-items: center; gap: 0.25rem 0.75rem; margin: 0; padding: 0.55rem 0 }
 .trial + .trial { border-top: 1px solid var(--border) }
 .effect strong { color: var(--required-text) }
+.who { grid-column: 1 / -1 }
 .buttons { display: flex; align-items: center; gap: 2px }
 
 @container (width < 32rem) {

@@ -3,6 +3,7 @@ import icons { Icon }
 import ../rules/cohort { Effect }
 import ../state
 import ./equivalence_name { EquivalenceName, short_name }
+import ./gains { Gains }
 import ./proposal
 import ./words { amount, credit_count }
 
@@ -45,6 +46,8 @@ view Scores() {
 }
 
 view TrialRow(effect: Effect) {
+  var is_open = false
+
   <li class="trial">
     <EquivalenceName equivalence={effect.equivalence}/>
     <span class="lines effect">
@@ -54,6 +57,9 @@ view TrialRow(effect: Effect) {
       </small>
     </span>
     <span class="buttons">
+      <button class="small ghost" aria-label="Who gains from {short_name(effect.equivalence)}" aria-expanded={@is_open} on.click={@is_open = not @is_open}>
+        "Who"<Icon name={if @is_open { icons.chevron_up } else { icons.chevron_down }}/>
+      </button>
       <button
         class="small ghost icon"
         aria-label="Stop trying {short_name(effect.equivalence)}"
@@ -63,5 +69,6 @@ view TrialRow(effect: Effect) {
         <Icon name={icons.x}/>
       </button>
     </span>
+    if @is_open { <div class="who"><Gains effect={effect}/></div> }
   </li>
 }

@@ -1,0 +1,2 @@
+.tables { padding-top: 0.5rem }
+.tables :global([role="tabpanel"]) { padding-top: 0.75rem }
