@@ -26,6 +26,29 @@ pub fn Sheets.text_of(self, sheet: Sheet) -> edit Text {
   }
 }
 
+// Tells from its header which of the four a file is. A header that's nearly right is enough, so
+// that reading the file can then say what's wrong with it.
+pub fn recognize(text: Str) -> Sheet? {
+  names = column_names(open_reader(text) catch _ { return none })
+  best = try Sheet.all.max_by(sheet => sheet.likeness(names))
+  if best.likeness(names) > 0 { best } else { none }
+}
+
+fn Sheet.likeness(self, names: [Text]) -> Int {
+  @columns().sum(column => if names.has(column) { 1 } else { -1 })
+}
+
+// A spreadsheet may save with semicolons or tabs. Only the header is asked which, since a list of
+// courses has semicolons too.
+fn open_reader(text: Str) -> csv.Reader {
+  (header, _) = text.trim().cut('\n')
+  csv.named_reader(text, csv.guess_separator(header))
+}
+
+fn column_names(reader: csv.Reader) -> List<Text> {
+  reader.names.map(name => name.trim().lower_ascii())
+}
+
 pub data Problem { sheet: Sheet, line: Size, message: Text }
 
 pub fn Problem.sentence(self) -> Text { "{@sheet.title}, line {@line}: {@message}" }
@@ -50,8 +73,8 @@ pub fn Sheets.rows(self, sheet: Sheet) -> List<Row> fails Problem {
 }
 
 fn read_rows(sheet: Sheet, text: Str) -> List<Row> {
-  var reader = csv.named_reader(text, ',')
-  names = reader.names.map(name => name.trim().lower_ascii())
+  var reader = open_reader(text)
+  names = column_names(reader)
   var positions = Map<Text, Size>()
   for column in sheet.columns() {
     positions[column] = names.find(column)

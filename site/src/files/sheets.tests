@@ -1,0 +1,20 @@
+import ../small_college { small_sheets }
+
+test "each of the four files is known by its header" {
+  sheet = each(Sheet.all)
+  expect recognize(small_sheets.text_of(sheet)) == sheet
+}
+
+test "a header with a column too few or too many is still known" {
+  expect recognize("student,name,major,college,course,title,subject,credits") == Sheet.transcripts
+  expect recognize("Course,Title,Subject,Credits") == Sheet.catalog
+  expect recognize("college,course,equivalent") == Sheet.equivalences
+}
+
+expect recognize(each("", "course", "date,amount\n1,2", "\"unclosed")) is none
+
+test "cells may be separated by semicolons or tabs" {
+  catalog = small_sheets.catalog.replace(",", each(";", "\t"))
+  expect recognize(catalog) == Sheet.catalog
+  expect Sheets { ..small_sheets, catalog }.rows(:catalog) == small_sheets.rows(:catalog)
+}
