@@ -3,6 +3,7 @@ import widgets/tooltips
 import ./rules/focus { Facet }
 import ./state
 import ./views/facets { FacetList }
+import ./views/files_dialog { FilesButton }
 import ./views/flow_chart { FlowChart }
 import ./views/proposal { ProposalDialog }
 import ./views/ranking { Ranking }
@@ -18,6 +19,7 @@ view Page() {
       <span class="source-name muted wide-only">
         if state.is_sample { "Larkfield University, a made-up sample" } else { "Your own files" }
       </span>
+      <FilesButton/>
     </header>
     <main class="dashboard">
       <div class="area-summary"><Summary/></div>

@@ -20,8 +20,8 @@ live opened = storage.slot("opened", Opened {})
 live own_records = if @opened.value.sheets is some(own) { records_in(own) } else { none }
 pub live is_sample = @own_records is none
 
-pub live college: Records =
-  @own_records else records_in(sample.sheets()) else panic("the sample can't be read")
+pub live files: Sheets = if not @is_sample and @opened.value.sheets is some(own) { own } else { sample.sheets() }
+pub live college: Records = @own_records else records_in(@files) else panic("the sample can't be read")
 
 pub live on_file = Cohort(@college)
 
@@ -37,12 +37,18 @@ pub live totals = total(groups(:college, @in_focus))
 pub live totals_on_file = total(@in_focus.groups(:college, @college.students, @on_file.audits))
 pub live ranking = gaps.rank(@missing, @college, @in_focus)
 
-fn records_in(files: Sheets) -> Records? {
-  reading.read(files) catch _ { none }
+fn records_in(sheets: Sheets) -> Records? {
+  reading.read(sheets) catch _ { none }
 }
 
 pub fn groups(facet: Facet, within: Focus) -> List<Group> {
   within.groups(facet, @college.students, @trial.cohort.audits)
+}
+
+// With none, this goes back to the sample.
+pub fn open_files(sheets: Sheets?) {
+  @opened.set(Opened { sheets })
+  clear_focus()
 }
 
 pub fn start_trial(equivalence: Equivalence) { @saved_plan.change(it => it.add_trial(equivalence)) }
