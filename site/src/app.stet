@@ -1,4 +1,5 @@
 import icons { Icon }
+import widgets/toasts
 import widgets/tooltips
 import ./rules/focus { Facet }
 import ./state
@@ -32,6 +33,7 @@ view Page() {
     </main>
     <ProposalDialog/>
     <StudentSheet/>
+    <toasts.ToastList/>
     <tooltips.Tooltips/>
   </div>
 }

@@ -51,10 +51,16 @@ pub fn open_files(sheets: Sheets?) {
   clear_focus()
 }
 
-pub fn start_trial(equivalence: Equivalence) { @saved_plan.change(it => it.add_trial(equivalence)) }
+pub fn start_trial(equivalence: Equivalence) { start_trials([equivalence]) }
 
-pub fn stop_trial(equivalence: Equivalence) {
-  @saved_plan.change(it => it.tried.retain(other => other != equivalence))
+pub fn start_trials(equivalences: [Equivalence]) {
+  @saved_plan.change(it => {
+    for equivalence in equivalences { it.add_trial(equivalence) }
+  })
+}
+
+pub fn stop_trials(equivalences: [Equivalence]) {
+  @saved_plan.change(it => it.tried.retain(other => not equivalences.has(other)))
 }
 
 pub fn rule_out(equivalence: Equivalence) {

@@ -1,5 +1,8 @@
 // The equivalences that are being tried, and what they'd spare.
+import browser
 import icons { Icon }
+import widgets/toasts
+import ../files/writing
 import ../rules/cohort { Effect }
 import ../state
 import ./equivalence_name { EquivalenceName, short_name }
@@ -11,7 +14,21 @@ pub view Trials() {
   <section class="panel trials" aria-labelledby="trials-heading" tabindex="-1">
     <header>
       <h2 id="trials-heading">"What if?"</h2>
-      <button class="small" on.click={proposal.open()}><Icon name={icons.plus}/>"Try any equivalence"</button>
+      if not state.plan.tried.is_empty() {
+        <button
+          class="small ghost"
+          data-tip="Save the equivalences, with these added"
+          on.click={download()}
+        >
+          <Icon name={icons.download}/>"Download"
+        </button>
+        <button class="small ghost" on.click={stop_all()}>
+          <Icon name={icons.rotate_ccw}/>"Stop all"
+        </button>
+      }
+      <button class="small" on.click={proposal.open()}>
+        <Icon name={icons.plus}/>"Try any equivalence"
+      </button>
     </header>
     <Scores/>
     if state.trial.effects.is_empty() {
@@ -25,6 +42,23 @@ pub view Trials() {
       }
     </ul>
   </section>
+}
+
+fn download() {
+  text = writing.equivalences_with(state.trial.effects, state.files) catch _ {
+    panic("the files in use have been read before")
+  }
+
+  Files.download(File([text], "proposed-equivalences.csv"))
+}
+
+action stop_all() {
+  overlap if running
+
+  stopped = copy state.plan.tried
+  state.stop_trials(stopped)
+  notice = "Stopped {stopped.size.with_noun("trial", "trials")}."
+  if await toasts.show_with_button(notice, "Undo") { state.start_trials(stopped) }
 }
 
 // These are for all students, whatever the focus.
@@ -57,14 +91,19 @@ view TrialRow(effect: Effect) {
       </small>
     </span>
     <span class="buttons">
-      <button class="small ghost" aria-label="Who gains from {short_name(effect.equivalence)}" aria-expanded={@is_open} on.click={@is_open = not @is_open}>
+      <button
+        class="small ghost"
+        aria-label="Who gains from {short_name(effect.equivalence)}"
+        aria-expanded={@is_open}
+        on.click={@is_open = not @is_open}
+      >
         "Who"<Icon name={if @is_open { icons.chevron_up } else { icons.chevron_down }}/>
       </button>
       <button
         class="small ghost icon"
         aria-label="Stop trying {short_name(effect.equivalence)}"
         data-tip="Stop trying this"
-        on.click={state.stop_trial(effect.equivalence)}
+        on.click={state.stop_trials([effect.equivalence])}
       >
         <Icon name={icons.x}/>
       </button>
