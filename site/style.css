@@ -29,8 +29,6 @@ body { background: var(--paper) }
 .panel > header { display: flex; flex-wrap: wrap; align-items: center; justify-content: space-between; gap: 0.5rem; margin-bottom: 0.5rem }
 .panel h2 { margin: 0; font-size: 1.1rem }
 
-.dialog-head { display: flex; align-items: start; justify-content: space-between; gap: 1rem; margin-bottom: 1rem }
-.dialog-head h2 { margin: 0; font-size: 1.4rem }
 dialog h3 { margin: 0 0 0.5rem; font-size: 1rem }
 
 .hint { margin: 0 0 0.6rem; font-size: 0.8125rem; line-height: 1.4; color: var(--muted-foreground) }

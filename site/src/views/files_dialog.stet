@@ -6,6 +6,7 @@ import widgets/dialog
 import ../files/reading
 import ../files/sheets { Sheet, Sheets, recognize }
 import ../state
+import ./dialog_head { DialogHead }
 
 data Chosen { name: Text, text: Text }
 type Verdict = unchanged | sound(students: Int) | faulty(problem: Text)
@@ -47,13 +48,8 @@ view FilesDialog(on.close) {
     on.close()
   }
 
-  <dialog.Dialog class="files" aria-labelledby="files-heading" on.close={on.close()}>
-    <header class="dialog-head">
-      <h2 id="files-heading">"Open your own records"</h2>
-      <button class="ghost icon" aria-label="Close" on.click={on.close()}>
-        <Icon name={icons.x}/>
-      </button>
-    </header>
+  <dialog.Dialog class="files" aria-label="Open your own records" on.close={on.close()}>
+    <DialogHead title="Open your own records" on.close={on.close()}/>
     <p class="hint">
       "The page reads four CSV files, which never leave this browser. Download them to see how they're laid out, and replace any or all."
     </p>

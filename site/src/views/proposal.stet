@@ -1,10 +1,10 @@
 // A form for trying any equivalence, which says what it would do before it's tried.
-import icons { Icon }
 import widgets/dialog
 import ../rules/cohort { Effect }
 import ../rules/equivalences { Equivalence }
 import ../rules/records { CourseId }
 import ../state
+import ./dialog_head { DialogHead }
 import ./equivalence_name { counted_as, course_title, target_name }
 import ./gains { Gains }
 import ./picker { Picker }
@@ -54,13 +54,8 @@ fn submit() {
 pub view ProposalDialog() {
   if not @is_open { return }
 
-  <dialog.Dialog class="proposal" aria-labelledby="proposal-heading" on.close={@is_open = false}>
-    <header class="dialog-head">
-      <h2 id="proposal-heading">"Try an equivalence"</h2>
-      <button class="ghost icon" aria-label="Close" on.click={@is_open = false}>
-        <Icon name={icons.x}/>
-      </button>
-    </header>
+  <dialog.Dialog class="proposal" aria-label="Try an equivalence" on.close={@is_open = false}>
+    <DialogHead title="Try an equivalence" on.close={@is_open = false}/>
     <form on.submit={submit()}>
       <label>
         "Their course"

@@ -1,9 +1,9 @@
 // One student's audit: what became of each course, and which requirements are still open.
-import icons { Icon }
 import widgets/dialog
 import ../rules/credits { Credits, Outcome, Split }
 import ../state
 import ./checklist { Checklist }
+import ./dialog_head { DialogHead }
 import ./split_bar { SplitBar }
 import ./transcript { Transcript }
 import ./words { amount }
@@ -21,15 +21,11 @@ pub view StudentSheet() {
   total = state.trial.cohort.audits[position].total
 
   <dialog.Sheet side={:right} class="student" aria-label={student.name} on.close={@shown_id = none}>
-    <header class="dialog-head">
-      <hgroup>
-        <h2>{student.name}</h2>
-        <p>{([student.id, student.major] + student.colleges()).join(" · ")}</p>
-      </hgroup>
-      <button class="ghost icon" aria-label="Close" on.click={@shown_id = none}>
-        <Icon name={icons.x}/>
-      </button>
-    </header>
+    <DialogHead
+      title={student.name}
+      detail={([student.id, student.major] + student.colleges()).join(" · ")}
+      on.close={@shown_id = none}
+    />
     <Totals total={total} room={state.on_file.cases[position].degree.elective_room}/>
     <div class="halves">
       <Checklist student={position}/>

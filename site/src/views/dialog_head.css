@@ -1,0 +1,2 @@
+header { display: flex; align-items: start; justify-content: space-between; gap: 1rem; margin-bottom: 1rem }
+h2 { margin: 0; font-size: 1.4rem }
