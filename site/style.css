@@ -59,5 +59,7 @@ dialog h3 { margin: 0 0 0.5rem; font-size: 1rem }
 }
 
 @media (width < 52rem) {
+  .masthead { flex-wrap: wrap; row-gap: 0; padding-block: 0.5rem }
+  .source-name { order: 1; width: 100%; font-size: 0.75rem }
   .dashboard { grid-template: "summary" "facets" "flow" "gaps" "tables" / minmax(0, 1fr) }
 }

@@ -17,7 +17,7 @@ view Page() {
   <div class="page">
     <header class="masthead">
       <h1><Icon name={icons.graduation_cap}/>"Credits Lost in Transfer"</h1>
-      <span class="source-name muted wide-only">
+      <span class="source-name muted">
         if state.is_sample { "Larkfield University, a made-up sample" } else { "Your own files" }
       </span>
       <FilesButton/>

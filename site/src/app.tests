@@ -39,3 +39,24 @@ test "saved files that can't be read give way to the sample" {
   tab = open_college(files: Sheets { ..small_sheets, catalog: "" })
   expect tab.is_visible("Larkfield University, a made-up sample")
 }
+
+test "the page and its dialogs fit a phone" {
+  tab = open_college()
+  tab.resize(360, 740)
+  tab.click("Try Elm MTH 2 as STAT 200")
+  for name in ["Equivalences", "Requirements", "Students"] {
+    tab.click(name)
+    expect not tab.overflows_horizontally(css("html"))
+  }
+
+  for name in ["Files", "Try any equivalence", "Ada"] {
+    tab.click(name)
+    expect not tab.overflows_horizontally(css("dialog"))
+    tab.press("escape")
+  }
+}
+
+test "clicking and typing at random never breaks the page" {
+  set_time_limit(120s)
+  open_college().run_random_steps(80)
+}

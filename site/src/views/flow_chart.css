@@ -53,7 +53,7 @@ svg { position: absolute; width: 100%; height: 100%; overflow: visible }
 @media (width < 36rem) {
   .chart { --left-gutter: 4.6rem; --right-gutter: 4.6rem; height: 23rem }
   .label { font-size: 0.6875rem }
-  .source .label { right: 11px }
+  .source .label { right: 11px; line-height: 1.05; text-align: end; white-space: normal }
   .stage .label { font-size: 0.625rem }
   .outcome .label { left: 12px }
   .change { top: 0.4rem; left: auto; right: calc(100% + 16px) }

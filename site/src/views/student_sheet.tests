@@ -47,7 +47,7 @@ test "each student gets their own sheet" {
   tab.click("Close")
   tab.click("Ben")
   expect rows(tab, ".transcript") == [
-    "Elementary Statistics Elm MTH 2 | B | 3 | Elective Matches no course of ours",
+    "Elementary Statistics Elm MTH 2 | B | 3 | Elective Not on file as one of ours",
     "Composition Elm ENG 1 | A | 3 | Required Writing",
     "Introduction to Psychology Elm PSY 1 | B | 4 | Refused No equivalence on file",
   ]

@@ -42,10 +42,10 @@ pub view StudentTable() {
   live rows = standings(state.college.students, state.trial.cohort, state.in_focus).map(row_for)
   live columns = [
     column("name", "Student", also_shows: ["id"]),
-    column("college", "From"),
+    column("college", "From", cell_class: "wide-only"),
     column("major", "Major"),
     column("met", "Requirements met"),
-    column("earned", "Earned"),
+    column("earned", "Earned", cell_class: "wide-only"),
     column("lost", "Lost"),
     column("bar", "Where it went", has_data: false),
   ]

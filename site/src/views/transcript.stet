@@ -39,7 +39,7 @@ fn reason_for(student: Size, at: Size) -> Text {
 
   if audit.splits[at].surplus > 0 { return "No elective room left" }
   codes = cohort.equivalences.codes_for(case.transcript[at].course.id)
-  if codes.is_empty() { "Matches no course of ours" } else { "Not needed as {any_of(codes)}" }
+  if codes.is_empty() { "Not on file as one of ours" } else { "Not needed as {any_of(codes)}" }
 }
 
 pub view Transcript(student: Size) {
@@ -55,7 +55,7 @@ pub view Transcript(student: Size) {
 
   <section class="transcript">
     <h3>"Transcript"</h3>
-    <data_table.Table table={@table} label="Transcript" empty="No course earned any credit.">
+    <data_table.Table table={@table} label="Transcript" cards={false} empty="No course earned any credit.">
       view cell(line, field) {
         match field {
           "title" => <span class="lines"><strong>"{line.title} "</strong><small>{line.code}</small></span>

@@ -1,5 +1,5 @@
 .trials { flex: 1; outline: none; container-type: inline-size }
-header h2 { margin-right: auto }
+#trials-heading { margin-right: auto }
 .empty { padding-block: 2.5rem }
 
 .scores { display: grid; grid-template-columns: repeat(3, 1fr); gap: 0.5rem; margin: 0 0 0.25rem }
