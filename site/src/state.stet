@@ -20,8 +20,14 @@ live opened = storage.slot("opened", Opened {})
 live own_records = if @opened.value.sheets is some(own) { records_in(own) } else { none }
 pub live is_sample = @own_records is none
 
-pub live files: Sheets = if not @is_sample and @opened.value.sheets is some(own) { own } else { sample.sheets() }
-pub live college: Records = @own_records else records_in(@files) else panic("the sample can't be read")
+pub live files: Sheets = if not @is_sample and @opened.value.sheets is some(own) {
+  own
+} else {
+  sample.sheets()
+}
+
+pub live college: Records =
+  @own_records else records_in(@files) else panic("the sample can't be read")
 
 pub live on_file = Cohort(@college)
 
@@ -30,7 +36,9 @@ pub live plan = @saved_plan.value.within(@college)
 pub live trial = @on_file.trying(@plan.tried)
 
 live lookalikes = gaps.lookalikes(@college)
-pub live missing = gaps.measure(@lookalikes.filter(it => not @plan.ruled_out.has(it)), @trial.cohort)
+
+pub live missing =
+  gaps.measure(@lookalikes.filter(it => not @plan.ruled_out.has(it)), @trial.cohort)
 
 pub var in_focus = Focus {}
 pub live totals = total(groups(:college, @in_focus))

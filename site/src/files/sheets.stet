@@ -85,7 +85,10 @@ fn read_rows(sheet: Sheet, text: Str) -> List<Row> {
   while reader.next() {
     if reader.row.all(cell => cell.is_blank()) { continue }
     var cells = Map<Text, Text>()
-    for column, at in positions { cells[column] = unicode.trim(csv.unescape_formula(reader.row[at])) }
+    for column, at in positions {
+      cells[column] = unicode.trim(csv.unescape_formula(reader.row[at]))
+    }
+
     rows.push(Row { sheet, line: reader.line, cells })
   }
 

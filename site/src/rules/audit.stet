@@ -95,26 +95,18 @@ fn options_as(course: Size, counts_as: Str, degree: Degree) -> List<Pairing> {
 
 // `earlier` is the student's fit from before some of these equivalences were added, if any were.
 pub fn Case.audit(self, equivalences: Equivalences, earlier: [Pairing] = []) -> Audit {
-  // No course fills two requirements, and no other use of the courses would meet more.
-  claim @is_best(result.fit, equivalences)
+  claim @is_right(result, equivalences)
   claim every pairing in earlier { fills(result.fit, pairing.place) }
-
-  // Each course's credits add up across the four outcomes, and so do the student's.
-  claim result.splits.size == @transcript.size
-  claim every at, split in result.splits { accounts_for(split, @transcript[at].credits) }
-  claim accounts_for(result.total, @transcript.sum(attempt => attempt.credits))
-
-  // Credit is required just when it's in the fit, and refused just when there's a reason.
-  claim every at, split in result.splits { @is_right_outcome(at, split, result.fit, equivalences) }
-
-  // Nobody is promised more electives than the degree has, or loses credit while there's room.
-  claim result.total.elective <= @degree.elective_room
-  claim result.total.surplus == 0 or result.total.elective == @degree.elective_room
 
   weights = @transcript.map(attempt => attempt.credits.units)
   fit = best_fit(@options(equivalences), weights, earlier)
   var splits = List<Split>(), total = Split {}
   for at, attempt in @transcript {
+    invariant splits.size == at and adds_up(splits, total) and @uses_room(total)
+    invariant every done, split in splits { accounts_for(split, @transcript[done].credits) }
+    invariant every done, split in splits { @is_right_outcome(done, split, fit, equivalences) }
+    invariant accounts_for(total, @transcript[..at].sum(it => it.credits))
+
     split = if @refusal(at, equivalences) is not none {
       Split { refused: attempt.credits }
     } else if fit.any(pairing => pairing.course == at) {
@@ -131,6 +123,25 @@ pub fn Case.audit(self, equivalences: Equivalences, earlier: [Pairing] = []) -> 
   Audit { fit, splits, total }
 }
 
+pub spec fn Case.is_right(self, audit: Audit, equivalences: Equivalences) -> Bool {
+  // No course fills two requirements, and no other use of the courses would meet more.
+  @is_best(audit.fit, equivalences)
+    // Each course's credits add up across the four outcomes, and so do the student's.
+    and audit.splits.size == @transcript.size
+    and (every at, split in audit.splits { accounts_for(split, @transcript[at].credits) })
+    and accounts_for(audit.total, @transcript.sum(attempt => attempt.credits))
+    and adds_up(audit.splits, audit.total)
+    and @uses_room(audit.total)
+    and every at, split in audit.splits { @is_right_outcome(at, split, audit.fit, equivalences) }
+}
+
+// Nobody is promised more electives than the degree has, or loses credit while there's room.
+pub spec fn Case.uses_room(self, total: Split) -> Bool {
+  total.elective <= @degree.elective_room
+    and (total.surplus == 0 or total.elective == @degree.elective_room)
+}
+
+// Credit is required just when it's in the fit, and refused just when there's a reason.
 pub spec fn Case.is_right_outcome(
   self,
   at: Size,
@@ -151,6 +162,25 @@ pub spec fn accounts_for(split: Split, earned: Credits) -> Bool {
     and split.elective >= 0
     and split.surplus >= 0
     and split.refused >= 0
+}
+
+pub spec fn adds_up(splits: [Split], total: Split) -> Bool {
+  total.required == splits.sum(it => it.required)
+    and total.elective == splits.sum(it => it.elective)
+    and total.surplus == splits.sum(it => it.surplus)
+    and total.refused == splits.sum(it => it.refused)
+}
+
+// An audit isn't affected by the equivalences of courses that the student didn't take.
+pub proof fn other_courses_change_nothing(
+  case: Case,
+  audit: Audit,
+  before: Equivalences,
+  after: Equivalences,
+) {
+  require case.is_right(audit, before)
+  require every attempt in case.transcript { after.agrees_on(attempt.course.id, before) }
+  claim case.is_right(audit, after)
 }
 
 // Adding equivalences never reduces the requirements met.

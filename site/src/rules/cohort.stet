@@ -1,9 +1,9 @@
 // Every student's audit, and what one more equivalence would change.
-import ./audit { Audit, Case }
+import ./audit { Audit, Case, other_courses_change_nothing }
 import ./credits { Credits }
 import ./equivalences { Equivalence, Equivalences }
 import ./fit { fills }
-import ./records { CourseId, Records }
+import ./records { Attempt, CourseId, Records }
 
 // `cases` and `audits` are in the order of the records' students. `takers` has the positions of
 // the students who took each course.
@@ -12,6 +12,16 @@ pub type Cohort {
   pub readonly audits: List<Audit>,
   pub readonly equivalences: Equivalences,
   takers: Map<CourseId, Set<Size>>,
+}
+  // However many equivalences have been added, nobody's audit is out of date.
+  claim @audits.size == @cases.size
+  claim every student, case in @cases { case.is_right(@audits[student], @equivalences) }
+  claim every student, case in @cases { is_listed(@takers, student, case.transcript) }
+
+spec fn is_listed(takers: Map<CourseId, Set<Size>>, student: Size, attempts: [Attempt]) -> Bool {
+  every attempt in attempts {
+    takers.get(attempt.course.id) is some(listed) and listed.has(student)
+  }
 }
 
 // What an equivalence does for one student. Each place that's newly met is a course that they
@@ -29,38 +39,59 @@ pub fn Effect.helped(self) -> List<Gain> {
 }
 
 pub fn Cohort.new(records: Records) -> Cohort {
+  claim result.cases.size == records.students.size
+  claim every at, student in records.students {
+    result.cases[at].transcript == student.transcript
+      and records.degrees.get(student.major) == result.cases[at].degree
+  }
+
   cases = records.students.map(student => Case {
     transcript: student.transcript,
     degree: records.degrees[student.major],
   })
 
+  audits = cases.map(case => case.audit(records.equivalences))
+  Cohort { cases, audits, equivalences: records.equivalences, takers: takers_in(cases) }
+}
+
+fn takers_in(cases: [Case]) -> Map<CourseId, Set<Size>> {
+  claim every student, case in cases { is_listed(result, student, case.transcript) }
+
   var takers = Map<CourseId, Set<Size>>()
   for student, case in cases {
-    for attempt in case.transcript {
+    invariant every done in 0..student { is_listed(takers, done, cases[done].transcript) }
+
+    for at, attempt in case.transcript {
+      invariant every done in 0..student { is_listed(takers, done, cases[done].transcript) }
+      invariant is_listed(takers, student, case.transcript[..at])
+
       _ = takers.get_or_insert(attempt.course.id, Set()).add(student)
     }
   }
 
-  audits = cases.map(case => case.audit(records.equivalences))
-  Cohort { cases, audits, equivalences: records.equivalences, takers }
+  takers
 }
 
 // Adds an equivalence, and refits everyone who took its course.
 pub fn Cohort.add(edit self, equivalence: Equivalence) -> Effect {
+  claim @equivalences.covers(equivalence) and @cases == old @cases
+
   // Every requirement that a student had met is still met.
-  claim @audits.size == old @audits.size
   claim every student, audit in @audits { keeps_places((old @audits)[student], audit) }
 
-  refits = @refits(equivalence)
+  var equivalences = copy @equivalences
+  equivalences.add(equivalence)
+  refits = @refits(equivalence.course, equivalences)
   effect = @effect_of(equivalence, refits)
-  @equivalences.add(equivalence)
-  for (student, audit) in refits {
-    invariant @audits.size == old @audits.size
-    invariant every at, kept in @audits { keeps_places((old @audits)[at], kept) }
+  audits = List.filled_by(@audits.size, student => refits.get(student) else @audits[student])
 
-    @audits[student] = audit
+  prove every student, case in @cases { case.is_right(audits[student], equivalences) } by {
+    if not refits.has(student) {
+      other_courses_change_nothing(case, @audits[student], @equivalences, equivalences)
+    }
   }
 
+  (@audits, @equivalences) = (audits, equivalences)
   effect
 }
 
@@ -70,26 +101,38 @@ pub spec fn keeps_places(before: Audit, after: Audit) -> Bool {
 
 // Says what `add` would do.
 pub fn Cohort.preview(self, equivalence: Equivalence) -> Effect {
-  @effect_of(equivalence, @refits(equivalence))
+  var equivalences = copy @equivalences
+  equivalences.add(equivalence)
+  @effect_of(equivalence, @refits(equivalence.course, equivalences))
 }
 
-fn Cohort.refits(self, equivalence: Equivalence) -> List<(Size, Audit)> {
-  claim every (student, audit) in result {
-    student < @audits.size and keeps_places(@audits[student], audit)
+// Returns a new audit for each student who took the course.
+fn Cohort.refits(self, course: CourseId, equivalences: Equivalences) -> Map<Size, Audit> {
+  claim every student, audit in result { @is_refit(student, audit, equivalences) }
+  claim every student, case in @cases {
+    result.has(student) or every attempt in case.transcript { attempt.course.id != course }
   }
 
-  takers = @takers.get(equivalence.course) else return []
-  var equivalences = copy @equivalences, refits = List<(Size, Audit)>()
-  equivalences.add(equivalence)
+  takers = @takers.get(course) else return Map()
+  var refits = Map<Size, Audit>()
   for student in takers {
-    refits.push((student, @cases[student].audit(equivalences, earlier: @audits[student].fit)))
+    invariant every done, audit in refits { @is_refit(done, audit, equivalences) }
+    invariant every taker in takers { refits.has(taker) or _rest.has(taker) }
+
+    refits[student] = @cases[student].audit(equivalences, earlier: @audits[student].fit)
   }
 
   refits
 }
 
-fn Cohort.effect_of(self, equivalence: Equivalence, refits: [(Size, Audit)]) -> Effect {
-  gains = refits.map(((student, after)) => {
+spec fn Cohort.is_refit(self, student: Size, audit: Audit, equivalences: Equivalences) -> Bool {
+  student < @cases.size
+    and @cases[student].is_right(audit, equivalences)
+    and keeps_places(@audits[student], audit)
+}
+
+fn Cohort.effect_of(self, equivalence: Equivalence, refits: Map<Size, Audit>) -> Effect {
+  gains = refits.map((student, after) => {
     before = @audits[student]
     Gain {
       student,
@@ -105,6 +148,9 @@ fn Cohort.effect_of(self, equivalence: Equivalence, refits: [(Size, Audit)]) -> 
 pub data Trial { cohort: Cohort, effects: List<Effect> }
 
 pub fn Cohort.trying(self, equivalences: [Equivalence]) -> Trial {
+  claim result.cohort.cases == @cases
+  claim every student, audit in result.cohort.audits { keeps_places(@audits[student], audit) }
+
   var cohort = copy self, effects = List<Effect>()
   for equivalence in equivalences { effects.push(cohort.add(equivalence)) }
   Trial { cohort, effects }

@@ -28,9 +28,14 @@ pub fn Equivalences.covers(self, equivalence: Equivalence) -> Bool {
 
 pub fn Equivalences.add(edit self, equivalence: Equivalence) {
   claim @covers(equivalence) and @includes(old self)
+  claim every course: CourseId { course == equivalence.course or @agrees_on(course, old self) }
 
   edit codes = @by_course.get_or_insert(equivalence.course, [])
   if equivalence.counts_as is some(code) and not codes.has(code) { codes.push(code) }
+}
+
+pub spec fn Equivalences.agrees_on(self, course: CourseId, other: Equivalences) -> Bool {
+  @accepts(course) == other.accepts(course) and @codes_for(course) == other.codes_for(course)
 }
 
 pub spec fn Equivalences.includes(self, other: Equivalences) -> Bool {

@@ -46,7 +46,11 @@ view Remedies(student: Size, place: Size) {
   for remedy in gaps.that_would_meet(state.missing, student, place) key short_name(remedy) {
     <span class="remedy">
       <span>" Met if {course_title(remedy.course)} counts as {remedy.counts_as else ""} "</span>
-      <button class="small" aria-label="Try {short_name(remedy)}" on.click={state.start_trial(remedy)}>
+      <button
+        class="small"
+        aria-label="Try {short_name(remedy)}"
+        on.click={state.start_trial(remedy)}
+      >
         "Try"
       </button>
     </span>

@@ -1,6 +1,6 @@
 // Each outside course in focus, with what it counts as here.
-import extra/data_table { DataTable, Query, column }
 import fields
+import extra/data_table { DataTable, Query, column }
 import ../rules/credits { Credits, Split }
 import ../rules/records { CourseId }
 import ../rules/roster { Uptake, uptakes }
@@ -20,6 +20,7 @@ data CourseRow {
   lost: Credits,
   split: Split,
 }
+
 CourseRow is fields.Fields
 
 fn row_for(uptake: Uptake) -> CourseRow {
@@ -49,14 +50,28 @@ pub view EquivalenceTable() {
     column("lost", "Lost"),
     column("bar", "Where it went", has_data: false),
   ]
-  live table = data_table.table(@rows, key_of, @columns, @query, default_sort: "-lost", on.query: @query = value)
+  live table = data_table.table(
+    @rows,
+    key_of,
+    @columns,
+    @query,
+    default_sort: "-lost",
+    on.query: @query = value,
+  )
 
-  <p class="hint">"These are the courses that the students above took. Click one to try it as something else."</p>
+  <p class="hint">
+    "These are the courses that the students above took. Click one to try it as something else."
+  </p>
   <DataTable table={@table} label="Equivalences" empty="There are no courses to show.">
     view cell(row, field) {
       match field {
         "title" => <span>
-          <button class="link row-link" on.click={proposal.open(course: CourseId { college: row.college, code: row.code })}>{row.title}</button>
+          <button
+            class="link row-link"
+            on.click={proposal.open(course: CourseId { college: row.college, code: row.code })}
+          >
+            {row.title}
+          </button>
           <small class="muted">" {row.code}"</small>
         </span>
         "counts_as" => <span>

@@ -1,6 +1,6 @@
 // Each degree's requirements, with how many of its students arrive having met them.
-import extra/data_table { DataTable, Query, column }
 import fields
+import extra/data_table { DataTable, Query, column }
 import ../rules/roster { Progress, progress }
 import ../state
 import ./words { any_of, credit_count }
@@ -15,6 +15,7 @@ data RequirementRow {
   students: Int,
   share: F64,
 }
+
 RequirementRow is fields.Fields
 
 fn rows_for(of: Progress) -> List<RequirementRow> {
@@ -33,7 +34,15 @@ fn rows_for(of: Progress) -> List<RequirementRow> {
 
 fn row_for(of: Progress, at: Size, name: Str, courses: Str, met: Int) -> RequirementRow {
   share = 100.0 * F64(met) / F64(max(of.students, 1))
-  RequirementRow { key: "{at} {of.major}", name, major: of.major, courses, met, students: of.students, share }
+  RequirementRow {
+    key: "{at} {of.major}",
+    name,
+    major: of.major,
+    courses,
+    met,
+    students: of.students,
+    share,
+  }
 }
 
 pub view RequirementTable() {
@@ -47,7 +56,9 @@ pub view RequirementTable() {
   ]
   live table = data_table.table(@rows, row => row.key, @columns, @query, on.query: @query = value)
 
-  <p class="hint">"This is what each degree asks for, and how many of the students above arrive with it."</p>
+  <p class="hint">
+    "This is what each degree asks for, and how many of the students above arrive with it."
+  </p>
   <DataTable table={@table} label="Requirements" empty="There are no requirements to show.">
     view cell(row, field) {
       if field == "share" {

@@ -22,7 +22,9 @@ pub view Summary() {
         "That's {percent(totals.lost(), totals.earned())} lost, or {credit_count(totals.lost().div(@students, :half_up))} a student: "
         "{amount(totals.refused)} refused, and {amount(totals.surplus)} accepted with nowhere to go. "
         if not state.plan.tried.is_empty() {
-          <span class="badge success">"With {state.plan.tried.size.with_noun("equivalence", "equivalences")} on trial"</span>
+          <span class="badge success">
+            "With {state.plan.tried.size.with_noun("equivalence", "equivalences")} on trial"
+          </span>
         }
       </p>
     }

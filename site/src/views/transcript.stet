@@ -1,6 +1,6 @@
 // A student's transcript, with what became of each course and why.
-import extra/data_table { Query, column }
 import fields
+import extra/data_table { Query, column }
 import ../rules/credits { Credits, Outcome, Split }
 import ../state
 import ./words { amount, any_of }
@@ -14,6 +14,7 @@ data Line {
   split: Split,
   reason: Text,
 }
+
 Line is fields.Fields
 
 fn lines_of(student: Size) -> List<Line> {
@@ -55,10 +56,17 @@ pub view Transcript(student: Size) {
 
   <section class="transcript">
     <h3>"Transcript"</h3>
-    <data_table.Table table={@table} label="Transcript" cards={false} empty="No course earned any credit.">
+    <data_table.Table
+      table={@table}
+      label="Transcript"
+      cards={false}
+      empty="No course earned any credit."
+    >
       view cell(line, field) {
         match field {
-          "title" => <span class="lines"><strong>"{line.title} "</strong><small>{line.code}</small></span>
+          "title" => <span class="lines">
+            <strong>"{line.title} "</strong><small>{line.code}</small>
+          </span>
           "credits" => "{amount(line.credits)}"
           "reason" => <Fate line={line}/>
           else => "{@table.cell_text(line, field)}"
