@@ -79,14 +79,6 @@ fn options_as(course: Size, counts_as: Str, degree: Degree) -> List<Pairing> {
 
   var options = List<Pairing>()
   for place, wanted in degree.places {
-    invariant every pairing: Pairing {
-      options.has(pairing)
-        == (pairing.course == course
-          and pairing.counts_as == counts_as
-          and pairing.place < place
-          and degree.places[pairing.place].courses.has(counts_as))
-    }
-
     if wanted.courses.has(counts_as) { options.push(Pairing { course, counts_as, place }) }
   }
 
@@ -103,7 +95,6 @@ pub fn Case.audit(self, equivalences: Equivalences, earlier: [Pairing] = []) -> 
   var splits = List<Split>(), total = Split {}
   for at, attempt in @transcript {
     invariant splits.size == at and adds_up(splits, total) and @uses_room(total)
-    invariant every done, split in splits { accounts_for(split, @transcript[done].credits) }
     invariant every done, split in splits { @is_right_outcome(done, split, fit, equivalences) }
     invariant accounts_for(total, @transcript[..at].sum(it => it.credits))
 

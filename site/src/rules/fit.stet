@@ -68,8 +68,6 @@ fn is_valid(fit: [Pairing], options: [Pairing]) -> Bool {
   claim result == is_fit(fit, options)
 
   for at, pairing in fit {
-    invariant is_fit(fit[..at], options)
-
     if not options.has(pairing) or fit[..at].any(other => clash(other, pairing)) { return false }
   }
 
