@@ -18,6 +18,12 @@ pub fn scores(tab: BrowserTab) -> List<Text> { tab.texts(css(".scores dd")) }
 // The required, elective, surplus and refused credits that the flow ends in.
 pub fn outcomes(tab: BrowserTab) -> List<Text> { tab.texts(css(".outcome b")) }
 
+// The width of the bar in the `row`th item that matches, as a percentage.
+pub fn bar_width(tab: BrowserTab, item: Str, row: Int) -> F64? {
+  style = try tab.attribute(css("{item}:nth-child({row}) .track span"), "style")
+  style.replace("width:", "").cut('%').0.trim().to_float()
+}
+
 // The cells of each row of the table inside `within`, with a bar between them.
 pub fn rows(tab: BrowserTab, within: Str) -> List<Text> {
   List.filled_by(tab.count(css("{within} tbody tr")), at => {

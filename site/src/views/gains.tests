@@ -27,6 +27,7 @@ test "a trial says who it helped, and counts those that it didn't" {
   tab.type("Would count as", "PSYC 100 General Psychology")
   tab.press("enter")
   tab.click("Try it")
+  expect tab.texts(css(".effect small")) == ["2 students refitted · 0 credits recovered"]
   expect tab.count(css(".gains")) == 0
   tab.click("Who gains from Elm MTH 2 as PSYC 100")
   expect tab.texts(css(".gains li"))

@@ -23,6 +23,19 @@ test "any course can be tried as any of ours, and does what was forecast" {
   expect scores(tab) == ["1", "2", "5 of 9"] and tab.count(css(".proposal")) == 0
 }
 
+test "a forecast is on top of the trials, and counts everyone who took the course" {
+  tab = open_college()
+  tab.click("Try Oak WRT 1 as ENGL 101")
+  tab.click("Try any equivalence")
+  pick(tab, "Their course", "welding")
+  pick(tab, "Would count as", "engl")
+  expect forecast(tab)
+    == "It would spare 0 repeated courses and recover 2 credits, for the 1 student who took it."
+  pick(tab, "Their course", "elm statistics")
+  expect forecast(tab)
+    == "It would spare 1 repeated course and recover 3 credits, for the 2 students who took it."
+}
+
 test "a course from the table can be tried as elective credit" {
   tab = open_college()
   tab.click("Equivalences")

@@ -1,6 +1,6 @@
 import json
 import test_tabs { css, open_tab }
-import ../page_helpers { choose, open_college, outcomes, scores }
+import ../page_helpers { bar_width, choose, open_college, outcomes, scores }
 import ../rules/plan { Plan }
 import ../small_college { equivalence }
 
@@ -15,6 +15,7 @@ test "the ranking gives each gap's cost, and follows the focus" {
   ]
   expect tab.texts(css(".figures"))
     == ["2 repeats · 3 credits lost", "1 repeat · 4 credits lost", "1 repeat · 3 credits lost"]
+  expect bar_width(tab, ".gap", 1) == 100.0 and bar_width(tab, ".gap", 2) == 50.0
   choose(tab, "Psychology")
   expect tab.texts(css(".figures")) == ["1 repeat · 4 credits lost", "1 repeat · 0 credits lost"]
   choose(tab, "Mathematics")

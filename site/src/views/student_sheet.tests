@@ -39,6 +39,12 @@ test "an open requirement offers the gap that would meet it, and the flexible co
     "Writing Needs ENGL 101",
   ]
   expect tab.texts(css(".totals dd")) == ["12.5", "7", "2 of 2 allowed", "0.5", "3"]
+  expect tab.texts(css(".transcript td:last-child")) == [
+    "Required Calculus",
+    "Required Any mathematics",
+    "Refused Grade below C",
+    "2 Elective 0.5 Surplus No elective room left",
+  ]
 }
 
 test "each student gets their own sheet" {

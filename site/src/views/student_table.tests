@@ -1,5 +1,7 @@
 import test_tabs { css }
+import ../files/sheets { Sheets }
 import ../page_helpers { choose, open_college, rows }
+import ../small_college { small_sheets }
 
 with test_tabs
 
@@ -24,6 +26,13 @@ test "the table has just the students and the credits in focus" {
   expect rows(tab, ".area-tables") == ["Ada 1 | Elm | Engineering | 1 of 3 | 2.5 | 2.5"]
   choose(tab, "Oak")
   expect tab.is_visible("There are no students to show.")
+}
+
+test "a student from two colleges shows under each, with the credit from that one" {
+  more = "\n2,Ben,Psychology,Oak,MTH 1,Statistics,Mathematics,3,A"
+  tab = open_college(files: Sheets { ..small_sheets, transcripts: small_sheets.transcripts + more })
+  choose(tab, "Oak")
+  expect rows(tab, ".area-tables")[1] == "Ben 2 | Elm, Oak | Psychology | 2 of 3 | 3 | 0"
 }
 
 test "a student can be found by name" {

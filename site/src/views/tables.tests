@@ -1,6 +1,6 @@
 import test_tabs { css }
 import ../files/sheets { Sheets }
-import ../page_helpers { choose, open_college, rows }
+import ../page_helpers { bar_width, choose, open_college, rows }
 import ../small_college { small_sheets }
 
 with test_tabs
@@ -52,6 +52,7 @@ test "each requirement shows how many of its major's students meet it" {
     "Writing | Psychology | ENGL 101 | 1 of 1",
     "Free electives | Psychology | Any accepted courses, up to 6 credits | 0 of 1",
   ]
+  expect [1, 2, 3].map(row => bar_width(tab, "tr", row) else -1.0) == [100.0, 50.0, 0.0]
   choose(tab, "Engineering")
   choose(tab, "Oak")
   tab.click("Try Oak WRT 1 as ENGL 101")
