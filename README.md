@@ -3,19 +3,40 @@
 A dashboard that follows transfer students' credits from earned to accepted to useful, and ranks
 the missing course equivalences that cost them most. It opens on a made-up university.
 
-- Click a sending college, a major or a subject to redraw the flow and the ranking.
+- Click a sending college, a major or a subject to redraw the flow, the ranking and the tables.
 - Press **Try** on a missing equivalence to refit its students and see the repeats that it spares.
+  Click its name first to see who would gain, or use **Try any equivalence** for one of your own.
+- Click a student to see what became of each course, and which requirements are still open.
+- **Download** saves the equivalences with your trials added, and **Files** opens other records.
 
-Run it with `stet run`. It has no server, and keeps your trials in the browser. It's written in
-Stet, whose pages are experimental.
+Run it with `stet run`. It has no server, and keeps your files and trials in the browser. It's
+written in Stet, whose pages are experimental.
+
+## Your own files
+
+There are four, in CSV. The page tells them apart by their headers, and uses them only once they
+agree. Download the sample's to see how they look.
+
+| File | Columns | Notes |
+|-|-|-|
+| Transcripts | student, name, major, college, course, title, subject, credits, grade | Grades are A+ to D-, or P. A line with F, W, I or NP earned nothing, and is passed over. |
+| Equivalences | college, course, counts as | It counts as one of our codes, or as `ELECTIVE`. It may have several lines. |
+| Requirements | major, requirement, needs, courses | It needs that many of the courses, which have `;` between them. With `ELECTIVE` for the courses, `needs` is in credits. The major `All majors` adds to every degree. |
+| Catalog | course, title, subject | These are our own courses. |
+
+A browser keeps about 5 MB, or some 3,000 students. Larger files last until the page is reloaded,
+and it warns that they couldn't be saved.
 
 ## The rules
 
-These are proved of each student's audit, in site/src/rules:
+These are proved, in site/src/rules, of every student and after any number of trials:
 
 - Each course's credits, and each student's, add up exactly across required, elective, surplus and
   refused, and none of the four is negative.
 - Electives never exceed the degree's room, and nothing is surplus while there's room.
+- Trying an equivalence leaves nobody with an audit that's out of date.
+- The totals by college, major or subject count each credit in focus once. Which credits are in
+  focus, and which name each goes under, is only tested.
 
 The search for a fit isn't proved. Its answer is **checked on every call**, and a wrong one would
 panic rather than be shown. It's proved of any answer that passes that:
@@ -26,17 +47,33 @@ panic rather than be shown. It's proved of any answer that passes that:
 - Adding an equivalence never reduces the requirements met, and each one that was met stays met.
 
 These are only tested: that the search passes its check and picks the most credits (against trying
-every fit), which courses are refused, which students are refitted, reading the files, the totals
-across students, the ranking, and all that's drawn.
+every fit), which courses are refused, reading and writing the files, the repeats spared and the
+credits recovered, the ranking, the tables, and all that's drawn.
 
 ## Decisions
 
 The brief leaves these open.
 
 - A course is refused if its grade is below C, it was passed again later, or it has no equivalence.
+  "Later" means further down the transcript.
 - "Two humanities courses" is two requirements. Each one newly met is a repeated course spared.
 - Spare courses fill the elective room in transcript order, and one may straddle its end.
 - An equivalence is suggested when the subjects match and the titles are alike. It's one course for
   one, and the course keeps the credits that it earned.
 - Each gap is measured on top of the current trials, so the ranking's figures can't be added up.
+- The ranking counts just the major that's been clicked. A trial, and its forecast, count everyone.
+- Trials carry over to other files, wherever those have both of their courses.
 - Percentages are rounded one by one, so they may not come to 100.
+
+## Stet's parts
+
+The page uses the starter's look, data_table, uploads, icons, dialog, tabs, combobox, toasts and
+tooltips. Stet has no part for charts, so the flow is drawn here. These might have fitted:
+
+- data_table, for the ranking and a student's requirements. Each is a list in a fixed order, whose
+  items have several lines and their own buttons, and it has no columns to sort by.
+- combobox's SearchableSelect, which gives its value when a form is sent. The forecast needs the
+  choice as it's made, so the fields are plain Comboboxes.
+- uploads' queue and list, since no file is sent anywhere.
+- sortable, for the trials. Their order changes which one gets the credit, but not the totals.
+- panes and zoomable, since the flow always fits its panel, and a click narrows it down.
