@@ -43,7 +43,7 @@ view Requirement(student: Size, at: Size, place: Place) {
 }
 
 view Remedies(student: Size, place: Size) {
-  for remedy in gaps.that_would_meet(state.missing, student, place) key short_name(remedy) {
+  for remedy in gaps.that_would_meet(state.missing, student, place) key remedy {
     <span class="remedy">
       <span>" Met if {course_title(remedy.course)} counts as {remedy.counts_as else ""} "</span>
       <button

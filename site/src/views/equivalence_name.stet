@@ -3,7 +3,8 @@ import ../rules/records { CourseId }
 import ../state
 import ./words { any_of }
 
-// Names an equivalence in a few words, as for a button's label.
+// Names an equivalence in a few words, as for a button's label. Two may share a name, so it's no
+// use as a key.
 pub fn short_name(equivalence: Equivalence) -> Text {
   "{equivalence.course.college} {equivalence.course.code} as {equivalence.counts_as else "an elective"}"
 }

@@ -1,5 +1,6 @@
 // Each outside course in focus, with what it counts as here.
 import fields
+import json
 import extra/data_table { DataTable, Query, column }
 import ../rules/credits { Credits, Split }
 import ../rules/records { CourseId }
@@ -37,7 +38,13 @@ fn row_for(uptake: Uptake) -> CourseRow {
   }
 }
 
-fn key_of(row: CourseRow) -> Text { "{row.college}\n{row.code}" }
+// A name may have any character in it, so no separator would keep these two apart.
+fn key_of(college: Str, code: Str) -> Text { json.encode(CourseId { college, code }) }
+
+test "different courses have different keys, whatever is in their names" {
+  mark = each("", " ", "\n", ",", "\"")
+  expect key_of("Elm{mark}A", "B") != key_of("Elm", "A{mark}B")
+}
 
 pub view EquivalenceTable() {
   var query = Query { page_size: 10 }
@@ -52,7 +59,7 @@ pub view EquivalenceTable() {
   ]
   live table = data_table.table(
     @rows,
-    key_of,
+    row => key_of(row.college, row.code),
     @columns,
     @query,
     default_sort: "-lost",

@@ -16,7 +16,7 @@ pub view Ranking() {
       <p class="empty">"No lookalike course costs these students anything."</p>
     }
     <ol tabindex="-1">
-      for at, gap in state.ranking key short_name(gap.equivalence) {
+      for at, gap in state.ranking key gap.equivalence {
         <Gap gap={gap} rank={at + 1} most={state.ranking.first()?.spared() else 0}/>
       }
     </ol>

@@ -37,7 +37,7 @@ pub view Trials() {
       </p>
     }
     <ul>
-      for effect in state.trial.effects.reversed() key short_name(effect.equivalence) {
+      for effect in state.trial.effects.reversed() key effect.equivalence {
         <TrialRow effect={effect}/>
       }
     </ul>

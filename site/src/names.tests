@@ -1,0 +1,39 @@
+// Names come from a college's own files, so two different things may be written the same way.
+import test_tabs { BrowserTab, css }
+import ./files/sheets { Sheet, Sheets }
+import ./page_helpers { open_college }
+import ./small_college { small_sheets }
+
+with test_tabs
+
+// Each line is a college, a course and a title, which Ada took for 1 credit, then 2, and so on.
+fn open_with_courses(lines: [Text]) -> BrowserTab {
+  var transcripts = Text(Sheet.transcripts.header)
+  for at, line in lines {
+    transcripts.add("\n1,Ada,Psychology,{line},Mathematics,{at + 1},A")
+  }
+
+  open_college(files: Sheets { ..small_sheets, transcripts })
+}
+
+// Both of these are "Elm A B".
+fn open_twins() -> BrowserTab {
+  open_with_courses(["Elm A,B,Statistics", "Elm,A B,Statistics"])
+}
+
+test "a gap's button doesn't pass, with the focus, to another gap of the same name" {
+  tab = open_twins()
+  tab.press_in(css(".gap:first-child [aria-label^=Rule]"), "enter")
+  tab.press("enter")
+  expect tab.texts(css(".gap small")) == ["Elm A · B"]
+}
+
+test "a trial that's been opened stays the open one, when another of the same name is added" {
+  tab = open_twins()
+  tab.click(css(".gap:last-child [aria-label^=Try]"))
+  tab.click("Who gains from Elm A B as STAT 200")
+  tab.click(css(".gap [aria-label^=Try]"))
+  expect tab.texts(css(".trial:first-child .gains")) == []
+  expect tab.texts(css(".trial:last-child .gains"))
+    == ["Ada meets Foundations (1 of 2), recovers 1 credit"]
+}
