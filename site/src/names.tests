@@ -37,3 +37,19 @@ test "a trial that's been opened stays the open one, when another of the same na
   expect tab.texts(css(".trial:last-child .gains"))
     == ["Ada meets Foundations (1 of 2), recovers 1 credit"]
 }
+
+test "a gap opens its own course, though another has the same code and title run together" {
+  tab = open_with_courses(["Elm,MTH 5,A Statistics", "Elm,MTH 5 A,Statistics"])
+  (code, credits) = each(("MTH 5", "1 credit"), ("MTH 5 A", "2 credits"))
+  tab.click("Who would gain from Elm {code} as STAT 200")
+  expect tab.has_text(css(".forecast p"), "recover {credits},")
+  tab.click("Try it")
+  expect tab.texts(css(".trial .lines:first-child small")) == ["Elm · {code}"]
+}
+
+test "a gap opens its own course of ours, though another has the same code and title run together" {
+  catalog = small_sheets.catalog.replace("subject\n", "subject\nSTAT,200 Statistics,Mathematics\n")
+  tab = open_college(files: Sheets { ..small_sheets, catalog })
+  tab.click("Who would gain from Elm MTH 2 as STAT 200")
+  expect tab.has_text(css(".forecast p"), "It would spare 2 repeated courses")
+}

@@ -2,6 +2,7 @@
 // of the drawing's width or height, and every height is in proportion to the credit that it shows.
 import ./credits { Credits, Outcome }
 import ./focus { Group, total }
+import ./labels
 
 const trunk_top = 15.0
 const trunk_height = 58.0
@@ -125,8 +126,8 @@ fn Flow.add_sources(edit self, groups: [Group], edit inlets: Map<Outcome, F64>, 
 fn with_smallest_merged(groups: [Group]) -> List<Group> {
   if groups.size <= max_sources { return groups }
   small = groups.sorted_by(group => group.split.earned())[..groups.size - max_sources + 1]
-  groups.filter(group => not small.has(group))
-    + [Group { name: "{small.size} others", split: total(small) }]
+  name = labels.unused("{small.size} others", it => groups.any(group => group.name == it))
+  groups.filter(group => not small.has(group)) + [Group { name, split: total(small) }]
 }
 
 pub fn Ribbon.path(self) -> Text {

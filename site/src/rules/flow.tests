@@ -38,3 +38,15 @@ test "all the credit is drawn, in proportion, inside the picture" (amounts: List
     expect is_near(edge, outflow.from + bar.height) and bar.top + bar.height <= 100.0
   }
 }
+
+test "the smallest sources are merged, under a name that no other source has" {
+  groups = List.filled_by(11, at => Group {
+    name: if at == 0 { "2 others" } else { "{at}" },
+    split: Split { required: Credits.units(20 - at) },
+  })
+
+  flow = lay_out(groups) else panic("there's credit")
+  expect flow.sources.map(it => it.name)
+    == ["2 others", "1", "2", "3", "4", "5", "6", "7", "8", "2 others (2)"]
+  expect flow.sources.filter(it => it.is_merged).map(it => it.bar.credits) == [0.21]
+}

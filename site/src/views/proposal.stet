@@ -2,6 +2,7 @@
 import widgets/dialog
 import ../rules/cohort { Effect }
 import ../rules/equivalences { Equivalence }
+import ../rules/labels { label_of, labeled }
 import ../rules/records { CourseId }
 import ../state
 import ./dialog_head { DialogHead }
@@ -16,31 +17,31 @@ var is_open = false
 var theirs = ""
 var ours = ""
 
-live courses =
-  Map.of(state.college.courses.keys().sorted_by(course_label), id => (course_label(id), id))
+live courses = labeled(state.college.courses.keys().sorted_by(course_label), course_label)
+live targets = labeled(state.college.catalog.keys().map(code => some(code)) + [none], target_name)
 
 live course = @courses.get(@theirs)
-live targets = targets_for(@course)
 live proposed = equivalence_of(@course, @ours)
 live is_new = @proposed is some(it) and not state.trial.cohort.equivalences.covers(it)
 
 fn course_label(id: CourseId) -> Text { "{id.college} · {id.code} {course_title(id)}" }
 
 // Our courses in the same subject are the likeliest, so they come first. Elective credit is last.
-fn targets_for(chosen: CourseId?) -> List<Text?> {
+fn target_labels(chosen: CourseId?) -> List<Text> {
   subject = chosen.map(id => state.college.courses[id].subject)
-  catalog = state.college.catalog.values().sorted_by(own => subject != own.subject)
-  catalog.map(own => some(own.code)) + [none]
+  @targets.keys().sorted_by(label => {
+    code = @targets[label] else return true
+    subject != state.college.catalog[code].subject
+  })
 }
 
 fn equivalence_of(chosen: CourseId?, label: Str) -> Equivalence? {
-  at = try @targets.find_where(target => target_name(target) == label)
-  Equivalence { course: try chosen, counts_as: @targets[at] }
+  Equivalence { course: try chosen, counts_as: try @targets.get(label) }
 }
 
 pub fn open(course: CourseId? = none, counts_as: Text? = none) {
-  @theirs = course.map(id => course_label(id)) else ""
-  @ours = counts_as.map(code => target_name(code)) else ""
+  @theirs = course.map(id => label_of(id, @courses)) else ""
+  @ours = counts_as.map(code => label_of(some(code), @targets)) else ""
   @is_open = true
 }
 
@@ -69,7 +70,7 @@ pub view ProposalDialog() {
       <label>
         "Would count as"
         <Picker
-          labels={@targets.map(target_name)}
+          labels={target_labels(@course)}
           text={edit @ours}
           placeholder="One of our courses, or elective credit"
         />
