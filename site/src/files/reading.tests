@@ -1,3 +1,5 @@
+import ../rules/cohort { Cohort }
+import ../rules/credits { Split }
 import ../small_college { small_records, small_sheets }
 import ./sheets { Sheet }
 
@@ -69,4 +71,31 @@ test "a damaged file is read or refused, and never causes a panic" (
   cut = Int(at) % text.size
   sheets.text_of(sheet) = "{text[..cut]}{junk}{text[cut + 1..]}"
   _ = read(sheets) catch _ { return }
+}
+
+test "the elective room of all majors is added to each degree's own" {
+  more =
+    "All majors,Open choice,3,ELECTIVE\nAll majors,Wellness,0.5,ELECTIVE\nArt,Studio,1,ENGL 101"
+  records = read(changed(:requirements, "All majors", "{more}\nAll majors"))
+  expect records.degrees.map((major, degree) => "{major}: {degree.elective_room}")
+    == ["Art: 3.50", "Engineering: 5.50", "Psychology: 9.50"]
+}
+
+// Cy's calculus is on file, and is worth 5 credits.
+fn calculus_with(grade: Str) -> Split {
+  Cohort(read(changed(:transcripts, "5,B\n3,Cy", "5,{grade}\n3,Cy"))).audits[2].splits[0]
+}
+
+test "a course transfers with a C or better, or with a pass" {
+  grade = each("A+", "A", "A-", "B+", "B", "B-", "C+", "C", "P", "p")
+  expect calculus_with(grade) == Split { required: 5 }
+}
+
+test "a course with a grade below C is earned, but refused" {
+  expect calculus_with(each("C-", "D+", "D", "D-")) == Split { refused: 5 }
+}
+
+test "a line with F, W, I or NP is passed over" {
+  failed = read(changed(:transcripts, "Trades,2,A", "Trades,2,{each("F", "W", "I", "NP")}"))
+  expect failed.students[2].transcript.map(it => it.course.id.code) == ["MTH 9", "MTH 1", "WRT 1"]
 }

@@ -2,7 +2,7 @@
 import ./credits { Credits, Split }
 import ./equivalences { Equivalences }
 import ./fit { Pairing, best_fit, fills, has_no_clash, is_fit }
-import ./records { Amount, Attempt, Degree }
+import ./records { Amount, Attempt, CourseId, Degree }
 
 pub table Refusal | label: Str {
   low_grade       | "Grade below C"
@@ -19,6 +19,7 @@ pub data Audit { fit: List<Pairing>, splits: List<Split>, total: Split }
 // A course that was passed twice is accepted only the last time.
 pub fn Case.refusal(self, at: Size, equivalences: Equivalences) -> Refusal? {
   require at < @transcript.size
+  claim (result is none) == (@is_last_pass(at) and equivalences.accepts(@transcript[at].course.id))
 
   attempt = @transcript[at]
   if not attempt.grade.transfers { return :low_grade }
@@ -29,6 +30,41 @@ pub fn Case.refusal(self, at: Size, equivalences: Equivalences) -> Refusal? {
   }
 
   if equivalences.accepts(attempt.course.id) { none } else { :no_equivalence }
+}
+
+spec fn Case.is_last_pass(self, at: Size) -> Bool {
+  require at < @transcript.size
+
+  not @transcript[at].grade.is_below_c() and every later, attempt in @transcript {
+    later <= at or attempt.course.id != @transcript[at].course.id or attempt.grade.is_below_c()
+  }
+}
+
+// However often a course was taken, its credit is accepted no more than once. If it's on file and
+// was ever passed with a C or better, then taking it again never costs the student that credit.
+pub proof fn accepted_just_once(case: Case, equivalences: Equivalences, course: CourseId) {
+  spec is_passed = any attempt in case.transcript {
+    attempt.course.id == course and not attempt.grade.is_below_c()
+  }
+
+  claim every i in 0..case.transcript.size {
+    every j in 0..i {
+      not (case.accepts(i, course, equivalences) and case.accepts(j, course, equivalences))
+    }
+  }
+
+  claim (is_passed and equivalences.accepts(course))
+    == any at in 0..case.transcript.size { case.accepts(at, course, equivalences) }
+
+  spec last =
+    case.transcript.find_last_where(it => it.course.id == course and not it.grade.is_below_c())
+  if last is some(at) { prove case.is_last_pass(at) }
+}
+
+spec fn Case.accepts(self, at: Size, course: CourseId, equivalences: Equivalences) -> Bool {
+  require at < @transcript.size
+
+  @transcript[at].course.id == course and @refusal(at, equivalences) is none
 }
 
 pub spec fn Case.allows(self, pairing: Pairing, equivalences: Equivalences) -> Bool {

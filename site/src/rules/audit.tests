@@ -1,5 +1,5 @@
 import ./equivalences { Equivalence }
-import ./records { Course, CourseId, Grade, Place }
+import ./records { Course, Grade, Place }
 
 fn attempt(code: Str, credits: Amount, grade: Grade = :b) -> Attempt {
   course = Course { id: CourseId { college: "Elm", code }, title: code, subject: "Any" }

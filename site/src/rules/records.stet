@@ -26,6 +26,10 @@ pub table Grade | label: Str | transfers: Bool {
   d_minus       | "D-"       | false
 }
 
+claim every grade: Grade { grade.transfers == not grade.is_below_c() }
+
+pub spec fn Grade.is_below_c(self) -> Bool { self is :c_minus | :d_plus | :d | :d_minus }
+
 pub type Amount = Credits where it >= 0, "can't be negative"
 
 // One line of a transcript.
