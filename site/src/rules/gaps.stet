@@ -2,16 +2,27 @@
 import ./cohort { Cohort, Effect }
 import ./equivalences { Equivalence }
 import ./focus { Focus }
-import ./records { Records }
+import ./records { Course, OwnCourse, Records }
 import ./titles { Title }
 
 // Pairs each course on a transcript with those of ours that have its subject and a similar title.
 pub fn lookalikes(records: Records) -> List<Equivalence> {
+  claim every found in result { is_lookalike(found, records) }
+  claim every id, course in records.courses {
+    every _, own in records.catalog {
+      if look_alike(course, own) { result.has(Equivalence { course: id, counts_as: own.code }) }
+    }
+  }
+
   ours = records.catalog.map((_, own) => (own, Title(own.title)))
   var found = List<Equivalence>()
   for id, course in records.courses {
+    invariant every done in found { is_lookalike(done, records) }
+
     title = Title(course.title)
     for (own, own_title) in ours {
+      invariant every done in found { is_lookalike(done, records) }
+
       if own.subject == course.subject and title.is_like(own_title) {
         found.push(Equivalence { course: id, counts_as: own.code })
       }
@@ -19,6 +30,16 @@ pub fn lookalikes(records: Records) -> List<Equivalence> {
   }
 
   found
+}
+
+spec fn is_lookalike(equivalence: Equivalence, records: Records) -> Bool {
+  records.courses.get(equivalence.course) is some(course) and any _, own in records.catalog {
+    equivalence.counts_as == own.code and look_alike(course, own)
+  }
+}
+
+spec fn look_alike(theirs: Course, ours: OwnCourse) -> Bool {
+  theirs.subject == ours.subject and Title(theirs.title).is_like(Title(ours.title))
 }
 
 // Tries each lookalike by itself, unless its course already counts as one of ours.
@@ -31,14 +52,43 @@ pub fn measure(lookalikes: [Equivalence], cohort: Cohort) -> List<Effect> {
 // Puts first those that spare the most repeats, and then those that recover the most credit. Only
 // students of the major in focus are counted, and a gap that costs them nothing is left out.
 pub fn rank(gaps: [Effect], records: Records, focus: Focus) -> List<Effect> {
-  gaps
-    .filter(gap => focus.shows_course(records.courses[gap.equivalence.course]))
-    .map(gap => Effect {
-      equivalence: gap.equivalence,
-      gains: gap.gains.filter(gain => focus.allows(:major, records.students[gain.student].major)),
-    })
-    .filter(gap => not gap.helped().is_empty())
-    .sorted_by(gap => (-gap.spared(), -gap.recovered().units))
+  claim every later, gap in result {
+    every above in result[..later] {
+      above.spared() > gap.spared()
+        or (above.spared() == gap.spared() and above.recovered() >= gap.recovered())
+    }
+  }
+
+  // The ranking has every gap in focus that costs its students something, and nothing else.
+  claim every listed: Effect {
+    result.has(listed) == any gap in gaps { is_listed_as(listed, gap, records, focus) }
+  }
+
+  var ranking = List<Effect>()
+  for at, gap in gaps {
+    invariant every listed: Effect {
+      ranking.has(listed) == any done in gaps[..at] { is_listed_as(listed, done, records, focus) }
+    }
+
+    if not focus.shows_course(records.courses[gap.equivalence.course]) { continue }
+    gains = gap.gains.filter(gain => focus.allows(:major, records.students[gain.student].major))
+    narrowed = Effect { equivalence: gap.equivalence, gains }
+    if not narrowed.helped().is_empty() { ranking.push(narrowed) }
+  }
+
+  ranking.sorted_by(gap => (-gap.spared(), -gap.recovered().units))
+}
+
+spec fn is_listed_as(listed: Effect, gap: Effect, records: Records, focus: Focus) -> Bool {
+  course = records.courses.get(gap.equivalence.course) else return false
+  gains = gap.gains.filter(gain => {
+    records.students.get(gain.student) is some(student) and focus.allows(:major, student.major)
+  })
+
+  focus.shows_course(course)
+    and listed.equivalence == gap.equivalence
+    and listed.gains == gains
+    and any gain in gains { gain.newly_met.size > 0 or gain.recovered > 0 }
 }
 
 // The gaps that would each, by itself, meet one of a student's open requirements.

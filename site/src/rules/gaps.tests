@@ -1,4 +1,6 @@
-import ../small_college { equivalence, small_records }
+import ../files/reading { read }
+import ../files/sheets { Sheet, Sheets }
+import ../small_college { equivalence, small_records, small_sheets }
 
 fn ranking(focus: Focus, tried: [Equivalence] = []) -> List<Text> {
   records = small_records()
@@ -18,4 +20,23 @@ test "a major's ranking counts only its own students" {
 test "a gap goes once its course counts as one of ours, and shrinks once its place is filled" {
   tried = [equivalence("Elm", "PSY 1", "STAT 200"), equivalence("Oak", "WLD 1", "ENGL 101")]
   expect ranking(Focus {}, tried: tried) == ["MTH 2: 1, 3.00", "WRT 1: 0, 3.00"]
+}
+
+fn suggested(subject: Str, title: Str) -> List<Text> {
+  transcripts = "{Sheet.transcripts.header}\n1,Ada,Psychology,Elm,X 1,{title},{subject},3,A"
+  lookalikes(read(Sheets { ..small_sheets, transcripts })).filter_map(it => it.counts_as)
+}
+
+test "a course is suggested only if both its subject and its title are like ours" {
+  expect suggested("English", "College Composition") == ["ENGL 101"]
+  expect suggested("Music", "Composition") == []
+  expect suggested("English", "Poetry") == []
+}
+
+test "repeats outrank credits, and credits settle a tie, whichever gap was found first" {
+  transcripts = small_sheets.transcripts.replace("English,3,A", "English,9,A")
+  records = read(Sheets { ..small_sheets, transcripts })
+  gaps = measure(lookalikes(records), Cohort(records))
+  ranked = rank(each(gaps, gaps.reversed()), records, Focus {})
+  expect ranked.map(gap => (gap.spared(), gap.recovered())) == [(2, 3), (1, 9), (1, 4)]
 }
