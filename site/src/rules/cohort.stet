@@ -39,6 +39,7 @@ pub fn Effect.helped(self) -> List<Gain> {
 }
 
 pub fn Cohort.new(records: Records) -> Cohort {
+  claim result.equivalences == records.equivalences
   claim result.cases.size == records.students.size
   claim every at, student in records.students {
     result.cases[at].transcript == student.transcript
@@ -75,6 +76,7 @@ fn takers_in(cases: [Case]) -> Map<CourseId, Set<Size>> {
 // Adds an equivalence, and refits everyone who took its course.
 pub fn Cohort.add(edit self, equivalence: Equivalence) -> Effect {
   claim @equivalences.covers(equivalence) and @cases == old @cases
+  claim @equivalences.extends(old @equivalences, [equivalence])
 
   // Every requirement that a student had met is still met.
   claim every student, audit in @audits { keeps_places((old @audits)[student], audit) }
@@ -148,10 +150,17 @@ fn Cohort.effect_of(self, equivalence: Equivalence, refits: Map<Size, Audit>) ->
 pub data Trial { cohort: Cohort, effects: List<Effect> }
 
 pub fn Cohort.trying(self, equivalences: [Equivalence]) -> Trial {
+  // It adds what was tried, and nothing else.
+  claim result.cohort.equivalences.extends(@equivalences, equivalences)
   claim result.cohort.cases == @cases
   claim every student, audit in result.cohort.audits { keeps_places(@audits[student], audit) }
 
   var cohort = copy self, effects = List<Effect>()
-  for equivalence in equivalences { effects.push(cohort.add(equivalence)) }
+  for at, equivalence in equivalences {
+    invariant cohort.equivalences.extends(@equivalences, equivalences[..at])
+
+    effects.push(cohort.add(equivalence))
+  }
+
   Trial { cohort, effects }
 }

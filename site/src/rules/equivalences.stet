@@ -9,8 +9,20 @@ pub Equivalence is Json
 pub type Equivalences { by_course: Map<CourseId, List<Text>> = Map() }
 
 pub fn Equivalences.new(list: [Equivalence]) -> Equivalences {
+  claim every course: CourseId { result.accepts(course) == is_named(course, list) }
+  claim every course: CourseId {
+    every code: Text {
+      result.codes_for(course).has(code) == list.has(Equivalence { course, counts_as: code })
+    }
+  }
+
   var equivalences = Equivalences {}
-  for equivalence in list { equivalences.add(equivalence) }
+  for at, equivalence in list {
+    invariant equivalences.extends(Equivalences {}, list[..at])
+
+    equivalences.add(equivalence)
+  }
+
   equivalences
 }
 
@@ -28,10 +40,26 @@ pub fn Equivalences.covers(self, equivalence: Equivalence) -> Bool {
 
 pub fn Equivalences.add(edit self, equivalence: Equivalence) {
   claim @covers(equivalence) and @includes(old self)
+  claim @extends(old self, [equivalence])
   claim every course: CourseId { course == equivalence.course or @agrees_on(course, old self) }
 
   edit codes = @by_course.get_or_insert(equivalence.course, [])
   if equivalence.counts_as is some(code) and not codes.has(code) { codes.push(code) }
+}
+
+// Whether these are the ones from `before`, with all of `added` and nothing else.
+pub spec fn Equivalences.extends(self, before: Equivalences, added: [Equivalence]) -> Bool {
+  every course: CourseId {
+    @accepts(course) == (before.accepts(course) or is_named(course, added)) and every code: Text {
+      @codes_for(course).has(code)
+        == (before.codes_for(course).has(code)
+          or added.has(Equivalence { course, counts_as: code }))
+    }
+  }
+}
+
+spec fn is_named(course: CourseId, list: [Equivalence]) -> Bool {
+  any equivalence in list { equivalence.course == course }
 }
 
 pub spec fn Equivalences.agrees_on(self, course: CourseId, other: Equivalences) -> Bool {

@@ -10,6 +10,11 @@ pub Plan is Json
 // Trying an equivalence overrides having ruled it out.
 pub fn Plan.add_trial(edit self, equivalence: Equivalence) {
   claim @tried.has(equivalence) and not @ruled_out.has(equivalence)
+  claim @tried
+    == if (old @tried).has(equivalence) { old @tried } else { old @tried + [equivalence] }
+  claim every other: Equivalence {
+    other == equivalence or @ruled_out.has(other) == (old @ruled_out).has(other)
+  }
 
   @ruled_out.retain(other => other != equivalence)
   if not @tried.has(equivalence) { @tried.push(equivalence) }
