@@ -1,6 +1,6 @@
 // Writes the equivalences out again with the trials added, as a file that the page can open.
 import csv
-import ../rules/cohort { Effect }
+import ../rules/effect { Effect }
 import ./reading { elective }
 import ./sheets { Problem, Sheet, Sheets }
 

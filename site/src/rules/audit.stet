@@ -32,6 +32,10 @@ pub fn Case.refusal(self, at: Size, equivalences: Equivalences) -> Refusal? {
   if equivalences.accepts(attempt.course.id) { none } else { :no_equivalence }
 }
 
+pub spec fn Case.took(self, course: CourseId) -> Bool {
+  any attempt in @transcript { attempt.course.id == course }
+}
+
 spec fn Case.is_last_pass(self, at: Size) -> Bool {
   require at < @transcript.size
 

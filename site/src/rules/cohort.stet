@@ -1,8 +1,10 @@
 // Every student's audit, and what one more equivalence would change.
 import ./audit { Audit, Case, other_courses_change_nothing }
 import ./credits { Credits }
+import ./effect {
+  Effect, Gain, follows, gains_add_up, keeps_places, lost_in, met_in, recovered_by, spared_by,
+}
 import ./equivalences { Equivalence, Equivalences }
-import ./fit { fills }
 import ./records { Attempt, CourseId, Records }
 
 // `cases` and `audits` are in the order of the records' students. `takers` has the positions of
@@ -17,6 +19,7 @@ pub type Cohort {
   claim @audits.size == @cases.size
   claim every student, case in @cases { case.is_right(@audits[student], @equivalences) }
   claim every student, case in @cases { is_listed(@takers, student, case.transcript) }
+  claim lists_only_takers(@takers, @cases)
 
 spec fn is_listed(takers: Map<CourseId, Set<Size>>, student: Size, attempts: [Attempt]) -> Bool {
   every attempt in attempts {
@@ -24,18 +27,10 @@ spec fn is_listed(takers: Map<CourseId, Set<Size>>, student: Size, attempts: [At
   }
 }
 
-// What an equivalence does for one student. Each place that's newly met is a course that they
-// needn't repeat, and `recovered` is the credit that stops being surplus or refused.
-pub data Gain { student: Size, newly_met: List<Size>, recovered: Credits }
-
-// There's a gain for each student who took the course, even if it does nothing for them.
-pub data Effect { equivalence: Equivalence, gains: List<Gain> }
-
-pub fn Effect.spared(self) -> Int { @gains.sum(gain => gain.newly_met.size) }
-pub fn Effect.recovered(self) -> Credits { @gains.sum(gain => gain.recovered) }
-
-pub fn Effect.helped(self) -> List<Gain> {
-  @gains.filter(gain => not gain.newly_met.is_empty() or gain.recovered > 0)
+spec fn lists_only_takers(takers: Map<CourseId, Set<Size>>, cases: [Case]) -> Bool {
+  every course, listed in takers {
+    every student in listed { student < cases.size and cases[student].took(course) }
+  }
 }
 
 pub fn Cohort.new(records: Records) -> Cohort {
@@ -57,20 +52,30 @@ pub fn Cohort.new(records: Records) -> Cohort {
 
 fn takers_in(cases: [Case]) -> Map<CourseId, Set<Size>> {
   claim every student, case in cases { is_listed(result, student, case.transcript) }
+  claim lists_only_takers(result, cases)
 
   var takers = Map<CourseId, Set<Size>>()
   for student, case in cases {
     invariant every done in 0..student { is_listed(takers, done, cases[done].transcript) }
+    invariant lists_only_takers(takers, cases)
 
     for at, attempt in case.transcript {
       invariant every done in 0..student { is_listed(takers, done, cases[done].transcript) }
       invariant is_listed(takers, student, case.transcript[..at])
+      invariant lists_only_takers(takers, cases)
 
       _ = takers.get_or_insert(attempt.course.id, Set()).add(student)
     }
   }
 
   takers
+}
+
+// The requirements that are met, by all the students together.
+pub fn Cohort.met(self) -> Int {
+  claim result == met_in(@audits)
+
+  @audits.sum(audit => audit.fit.size)
 }
 
 // Adds an equivalence, and refits everyone who took its course.
@@ -80,6 +85,16 @@ pub fn Cohort.add(edit self, equivalence: Equivalence) -> Effect {
 
   // Every requirement that a student had met is still met.
   claim every student, audit in @audits { keeps_places((old @audits)[student], audit) }
+
+  // Each student who took the course has one gain, which is the change in their audit. Nobody
+  // else's audit changes.
+  claim result.equivalence == equivalence and result.explains(old @audits, @audits)
+  claim every student, case in @cases { result.lists(student) == case.took(equivalence.course) }
+
+  // The repeats spared are the rise in requirements met, and the credits recovered are the fall in
+  // credits lost.
+  claim result.spared() == met_in(@audits) - met_in(old @audits)
+  claim result.recovered() == lost_in(old @audits) - lost_in(@audits)
 
   var equivalences = copy @equivalences
   equivalences.add(equivalence)
@@ -93,12 +108,11 @@ pub fn Cohort.add(edit self, equivalence: Equivalence) -> Effect {
     }
   }
 
+  prove effect.explains(@audits, audits)
+  prove every student, audit in audits { follows(@audits[student], audit) }
+  proof gains_add_up(effect.gains, @audits, audits)
   (@audits, @equivalences) = (audits, equivalences)
   effect
-}
-
-pub spec fn keeps_places(before: Audit, after: Audit) -> Bool {
-  every pairing in before.fit { fills(after.fit, pairing.place) }
 }
 
 // Says what `add` would do.
@@ -111,15 +125,14 @@ pub fn Cohort.preview(self, equivalence: Equivalence) -> Effect {
 // Returns a new audit for each student who took the course.
 fn Cohort.refits(self, course: CourseId, equivalences: Equivalences) -> Map<Size, Audit> {
   claim every student, audit in result { @is_refit(student, audit, equivalences) }
-  claim every student, case in @cases {
-    result.has(student) or every attempt in case.transcript { attempt.course.id != course }
-  }
+  claim every student, case in @cases { result.has(student) == case.took(course) }
 
   takers = @takers.get(course) else return Map()
   var refits = Map<Size, Audit>()
   for student in takers {
     invariant every done, audit in refits { @is_refit(done, audit, equivalences) }
     invariant every taker in takers { refits.has(taker) or _rest.has(taker) }
+    invariant every done, _ in refits { takers.has(done) }
 
     refits[student] = @cases[student].audit(equivalences, earlier: @audits[student].fit)
   }
@@ -134,20 +147,24 @@ spec fn Cohort.is_refit(self, student: Size, audit: Audit, equivalences: Equival
 }
 
 fn Cohort.effect_of(self, equivalence: Equivalence, refits: Map<Size, Audit>) -> Effect {
-  gains = refits.map((student, after) => {
-    before = @audits[student]
-    Gain {
-      student,
-      newly_met: after.fit.map(it => it.place).filter(place => not fills(before.fit, place)),
-      recovered: after.total.useful() - before.total.useful(),
-    }
-  })
+  proved require every student, _ in refits { student < @audits.size }
+  claim result.equivalence == equivalence
+  claim result.gains.all_distinct(gain => gain.student)
+  claim every gain in result.gains {
+    refits.get(gain.student) is some(after) and gain.is_between(@audits[gain.student], after)
+  }
 
+  claim every student, _ in refits { result.gains.any(gain => gain.student == student) }
+
+  gains = refits.map((student, after) => Gain(student, @audits[student], after))
   Effect { equivalence, gains }
 }
 
 // The cohort once some equivalences have been tried, and what each added to those before it.
 pub data Trial { cohort: Cohort, effects: List<Effect> }
+
+pub fn Trial.spared(self) -> Int { @effects.sum(effect => effect.spared()) }
+pub fn Trial.recovered(self) -> Credits { @effects.sum(effect => effect.recovered()) }
 
 pub fn Cohort.trying(self, equivalences: [Equivalence]) -> Trial {
   // It adds what was tried, and nothing else.
@@ -155,9 +172,17 @@ pub fn Cohort.trying(self, equivalences: [Equivalence]) -> Trial {
   claim result.cohort.cases == @cases
   claim every student, audit in result.cohort.audits { keeps_places(@audits[student], audit) }
 
+  // Together the effects count each repeat and each credit once.
+  claim result.effects.map(effect => effect.equivalence) == equivalences
+  claim result.spared() == met_in(result.cohort.audits) - met_in(@audits)
+  claim result.recovered() == lost_in(@audits) - lost_in(result.cohort.audits)
+
   var cohort = copy self, effects = List<Effect>()
   for at, equivalence in equivalences {
     invariant cohort.equivalences.extends(@equivalences, equivalences[..at])
+    invariant effects.map(it => it.equivalence) == equivalences[..at]
+    invariant effects.sum(it => spared_by(it.gains)) == met_in(cohort.audits) - met_in(@audits)
+    invariant effects.sum(it => recovered_by(it.gains)) == lost_in(@audits) - lost_in(cohort.audits)
 
     effects.push(cohort.add(equivalence))
   }

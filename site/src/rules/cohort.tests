@@ -1,5 +1,6 @@
 import ../small_college { equivalence, small_records }
 import ./credits { Split }
+import ./fit { fills }
 
 test "each student is audited against their own degree" {
   expect Cohort(small_records()).audits.map(audit => audit.total) == [

@@ -1,5 +1,6 @@
 // Finds the equivalences that seem to be missing, and ranks them by what they cost students.
-import ./cohort { Cohort, Effect }
+import ./cohort { Cohort }
+import ./effect { Effect }
 import ./equivalences { Equivalence }
 import ./focus { Focus }
 import ./records { Course, OwnCourse, Records }

@@ -1,5 +1,5 @@
 // Who an equivalence helps, and how.
-import ../rules/cohort { Effect, Gain }
+import ../rules/effect { Effect, Gain }
 import ../state
 import ./student_sheet { StudentLink }
 import ./words { credit_count }

@@ -1,6 +1,6 @@
 // A form for trying any equivalence, which says what it would do before it's tried.
 import widgets/dialog
-import ../rules/cohort { Effect }
+import ../rules/effect { Effect }
 import ../rules/equivalences { Equivalence }
 import ../rules/labels { label_of, labeled }
 import ../rules/records { CourseId }

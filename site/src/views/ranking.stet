@@ -1,6 +1,6 @@
 // The missing equivalences, with the costliest first.
 import icons { Icon }
-import ../rules/cohort { Effect }
+import ../rules/effect { Effect }
 import ../state
 import ./equivalence_name { EquivalenceName, short_name }
 import ./proposal

@@ -3,7 +3,7 @@ import browser
 import icons { Icon }
 import widgets/toasts
 import ../files/writing
-import ../rules/cohort { Effect }
+import ../rules/effect { Effect }
 import ../state
 import ./equivalence_name { EquivalenceName, short_name }
 import ./gains { Gains }
@@ -63,18 +63,15 @@ action stop_all() {
 
 // These are for all students, whatever the focus.
 view Scores() {
-  effects = state.trial.effects
-  met = state.trial.cohort.audits.sum(audit => audit.fit.size)
+  trial = state.trial
   places = state.on_file.cases.sum(case => case.degree.places.size)
 
-  <dl class="scores" class.is-idle={effects.is_empty()}>
-    <div>
-      <dt>"Repeated courses spared"</dt><dd>{effects.sum(it => it.spared()).with_commas()}</dd>
-    </div>
-    <div><dt>"Lost credits recovered"</dt><dd>{amount(effects.sum(it => it.recovered()))}</dd></div>
+  <dl class="scores" class.is-idle={trial.effects.is_empty()}>
+    <div><dt>"Repeated courses spared"</dt><dd>{trial.spared().with_commas()}</dd></div>
+    <div><dt>"Lost credits recovered"</dt><dd>{amount(trial.recovered())}</dd></div>
     <div>
       <dt>"Requirements met, all students"</dt>
-      <dd>{met.with_commas()}<small>" of {places.with_commas()}"</small></dd>
+      <dd>{trial.cohort.met().with_commas()}<small>" of {places.with_commas()}"</small></dd>
     </div>
   </dl>
 }
