@@ -96,6 +96,9 @@ pub fn Cohort.add(edit self, equivalence: Equivalence) -> Effect {
   claim result.spared() == met_in(@audits) - met_in(old @audits)
   claim result.recovered() == lost_in(old @audits) - lost_in(@audits)
 
+  // It does just what was forecast.
+  claim result == (old self).preview(equivalence)
+
   var equivalences = copy @equivalences
   equivalences.add(equivalence)
   refits = @refits(equivalence.course, equivalences)
@@ -188,4 +191,24 @@ pub fn Cohort.trying(self, equivalences: [Equivalence]) -> Trial {
   }
 
   Trial { cohort, effects }
+}
+
+// The page forecasts on top of the trials so far, and then runs them all again with one more.
+pub proof fn a_trial_does_what_was_forecast(on_file: Cohort, tried: List<Equivalence>) {
+  require tried.size > 0
+
+  spec last = tried.size - 1
+  claim if on_file.trying(tried[..last]) returns before and on_file.trying(tried) returns after {
+    after.effects == before.effects + [before.cohort.preview(tried[last])]
+  }
+
+  // The two runs agree for as long as they're trying the same equivalences.
+  prove every n in 0..=last {
+    identical(
+      Cohort.trying.given(on_file, tried).after(n).cohort,
+      Cohort.trying.given(on_file, tried[..last]).after(n).cohort,
+    )
+      and Cohort.trying.given(on_file, tried).after(n).effects
+        == Cohort.trying.given(on_file, tried[..last]).after(n).effects
+  }
 }
