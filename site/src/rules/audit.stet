@@ -127,6 +127,7 @@ fn options_as(course: Size, counts_as: Str, degree: Degree) -> List<Pairing> {
 
 // `earlier` is the student's fit from before some of these equivalences were added, if any were.
 pub fn Case.audit(self, equivalences: Equivalences, earlier: [Pairing] = []) -> Audit {
+  proved require @allows_fit(earlier, equivalences)
   claim @is_right(result, equivalences)
   claim every pairing in earlier { fills(result.fit, pairing.place) }
 

@@ -127,6 +127,7 @@ pub fn Cohort.preview(self, equivalence: Equivalence) -> Effect {
 
 // Returns a new audit for each student who took the course.
 fn Cohort.refits(self, course: CourseId, equivalences: Equivalences) -> Map<Size, Audit> {
+  proved require equivalences.includes(@equivalences)
   claim every student, audit in result { @is_refit(student, audit, equivalences) }
   claim every student, case in @cases { result.has(student) == case.took(course) }
 

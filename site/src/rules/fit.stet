@@ -22,9 +22,12 @@ pub fn clash(a: Pairing, b: Pairing) -> Bool {
 }
 
 // No course fills two places, no place is filled twice, and none of our courses is awarded twice.
+// This doesn't call `clash`, so that a slip in the check can't change what it's checked for.
 pub spec fn has_no_clash(fit: [Pairing]) -> Bool {
   every i, a in fit {
-    every j, b in fit { i == j or not clash(a, b) }
+    every j, b in fit {
+      i == j or (a.course != b.course and a.place != b.place and a.counts_as != b.counts_as)
+    }
   }
 }
 
@@ -32,14 +35,28 @@ pub spec fn is_fit(fit: [Pairing], options: [Pairing]) -> Bool {
   has_no_clash(fit) and every pairing in fit { options.has(pairing) }
 }
 
-pub fn fills(fit: [Pairing], place: Size) -> Bool { fit.any(pairing => pairing.place == place) }
+// Any course that counts as one of ours is offered every place that ours can fill.
+spec fn is_even_handed(options: [Pairing]) -> Bool {
+  every a in options {
+    every b in options {
+      a.counts_as != b.counts_as or options.has(Pairing { ..a, place: b.place })
+    }
+  }
+}
+
+pub fn fills(fit: [Pairing], place: Size) -> Bool {
+  claim result == any pairing in fit { pairing.place == place }
+
+  fit.any(pairing => pairing.place == place)
+}
 
 // Fills as many places as the options allow, including every place that `earlier` filled. Of the
 // fits that do, it picks one whose courses weigh the most, and then prefers the first places.
-//
-// `earlier` has to be a fit of these options. Any course that counts as one of ours has to be
-// offered every place that ours can fill, as it is when the options come from equivalences.
 pub fn best_fit(options: [Pairing], weights: [Int], earlier: [Pairing]) -> List<Pairing> {
+  // The search relies on these, and could fail its check without them.
+  proved require is_fit(earlier, options) and is_even_handed(options)
+  proved require every option in options { option.course < weights.size }
+
   claim is_fit(result, options)
   claim every rival: List<Pairing> {
     if is_fit(rival, options) { rival.size <= result.size }
