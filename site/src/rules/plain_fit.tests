@@ -13,7 +13,14 @@ const sink = 1
 pub fn plain_best(ways: [Way], of_course: fn(Int) -> Int, of_place: fn(Int) -> Int) -> (Int, Int) {
   var nodes: List<Text> = ["source", "sink"], pipes = List<Pipe>()
   for (course, code, place) in ways {
-    names: List<Text> = ["source", "course {course}", "in {code}", "out {code}", "place {place}", "sink"]
+    names: List<Text> = [
+      "source",
+      "course {course}",
+      "in {code}",
+      "out {code}",
+      "place {place}",
+      "sink",
+    ]
     stops = names.map(name => position_of(name, edit nodes))
     for at, worth in [of_course(course), 0, 0, 0, of_place(place)] {
       pipe = Pipe { from: stops[at], to: stops[at + 1], worth }

@@ -1,0 +1,93 @@
+// From the files to the figures, on drawn students of real size.
+import random
+import ./files/reading { read }
+import ./files/sheets { Sheets }
+import ./files/writing { equivalences_with }
+import ./plain_college { College, Line, student_count }
+import ./rules/audit { Audit }
+import ./rules/cohort { Cohort }
+import ./rules/credits { Credits, Split }
+import ./rules/focus { Facet, Focus }
+import ./rules/records { Records }
+
+// Checks each audit, and returns the requirements that are met and the credits that are lost.
+fn compare(college: College, records: Records, audits: [Audit]) -> (Int, Credits) {
+  expect audits.size == student_count
+  var met = 0, lost: Credits = 0
+  for at, audit in audits {
+    student = records.students[at].id.to_int() else panic("the ids are numbers")
+    expect (audit.fit.size, audit.total.required) == college.best_for(student)
+    expect audit.splits == college.splits_for(student, audit.fit.map(it => it.course))
+    met += audit.fit.size
+    lost += audit.splits.sum(it => it.surplus + it.refused)
+  }
+
+  (met, lost)
+}
+
+test "audits, forecasts and the download agree with a plain model, through many trials" (
+  seed: Int,
+) {
+  set_time_limit(120s)
+
+  var rng = random.new(seed)
+  var college = College(edit rng)
+  files = college.sheets()
+  records = read(files)
+  var trial = Cohort(records).trying([])
+  var before = compare(college, records, trial.cohort.audits)
+  for _ in 0..20 {
+    next = college.any_equivalence(edit rng)
+    forecast = trial.cohort.preview(next)
+    trial.effects.push(trial.cohort.add(next))
+    college.equivalences.push(next)
+    after = compare(college, records, trial.cohort.audits)
+    expect (forecast.spared(), forecast.recovered()) == (after.0 - before.0, before.1 - after.1)
+
+    // Nobody pays for another's gain.
+    expect forecast.gains.all(gain => gain.recovered >= 0)
+    before = after
+  }
+
+  reopened = read(Sheets { ..files, equivalences: equivalences_with(trial.effects, files) })
+  expect compare(college, reopened, Cohort(reopened).audits) == before
+}
+
+fn name_of(line: Line, facet: Facet) -> Text {
+  match facet {
+    :college => line.course.college
+    :major => line.major
+    :subject => line.subject
+  }
+}
+
+test "each credit in focus goes under its own college, major or subject" (
+  seed: Int,
+  clicked: [Facet; 3],
+  facet: Facet,
+) {
+  var rng = random.new(seed)
+  college = College(edit rng)
+  records = read(college.sheets())
+  audits = Cohort(records).audits
+
+  var focus = Focus {}, chosen = Map<Facet, Text>()
+  for click in clicked[..rng.below(4)] {
+    name = name_of(college.lines[rng.below(college.lines.size)], click)
+    focus.toggle(click, name)
+    if chosen.get(click) == name { _ = chosen.swap_remove(click) } else { chosen[click] = name }
+  }
+
+  var expected = Map<Text, Split>()
+  for position, student in records.students {
+    for at, line in college.earned_by(student.id.to_int() else panic("the ids are numbers")) {
+      edit split = expected.get_or_insert(name_of(line, facet), Split {})
+      if chosen.all((it, name) => name_of(line, it) == name) {
+        split.add(audits[position].splits[at])
+      }
+    }
+  }
+
+  expect Map.of(focus.groups(facet, records.students, audits), it => (it.name, it.split))
+    == expected
+}
