@@ -63,3 +63,8 @@ test "each refusal has its reason" {
     == [some(:retaken), none, none, some(:low_grade), some(:no_equivalence)]
   expect case.audit(on_file()).total == Split { required: 7, refused: 12 }
 }
+
+test "of two courses that suit one place, the one with more credits is used, however few more" {
+  audit = case_of([attempt("calculus", 2.66), attempt("honors calculus", 2.67)]).audit(on_file())
+  expect audit.total == Split { required: 2.67, elective: 2.66 }
+}

@@ -41,6 +41,7 @@ pub fn Equivalences.covers(self, equivalence: Equivalence) -> Bool {
 pub fn Equivalences.add(edit self, equivalence: Equivalence) {
   claim @covers(equivalence) and @includes(old self)
   claim @extends(old self, [equivalence])
+  claim (old self).covers(equivalence) == @agrees_on(equivalence.course, old self)
   claim every course: CourseId { course == equivalence.course or @agrees_on(course, old self) }
 
   edit codes = @by_course.get_or_insert(equivalence.course, [])

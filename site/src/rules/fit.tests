@@ -128,3 +128,9 @@ test "a hundred courses all move over, to make room for one more" {
   fit = best_fit(chain + [pairing(100, "new", 0)], weights, earlier)
   expect fit.size == 101 and fit.all(it => it.place == (it.course + 1) % 101)
 }
+
+test "a refit that gains nothing leaves the courses where they were" {
+  earlier = [pairing(1, "B", 0)]
+  options = [pairing(0, "A", 0), pairing(1, "A", 0), pairing(1, "B", 0)]
+  expect best_fit(options, [3, 3], earlier) == earlier
+}

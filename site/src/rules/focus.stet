@@ -37,6 +37,9 @@ pub fn Focus.allows(self, facet: Facet, name: Str) -> Bool {
 }
 
 pub fn Focus.shows(self, student: Student, course: Course) -> Bool {
+  // The ranking asks about the course and the major apart, and comes to the same answer.
+  claim result == (@shows_course(course) and @allows(:major, student.major))
+
   @chosen.all((facet, name) => facet.name_of(student, course) == name)
 }
 

@@ -40,3 +40,8 @@ test "repeats outrank credits, and credits settle a tie, whichever gap was found
   ranked = rank(each(gaps, gaps.reversed()), records, Focus {})
   expect ranked.map(gap => (gap.spared(), gap.recovered())) == [(2, 3), (1, 9), (1, 4)]
 }
+
+test "a course that counts as one of ours isn't suggested as another, though it would help" {
+  expect ranking(Focus {}, tried: [equivalence("Oak", "WRT 1", "PSYC 100")])
+    == ["MTH 2: 2, 3.00", "PSY 1: 1, 4.00"]
+}
