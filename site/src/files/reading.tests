@@ -1,5 +1,7 @@
 import ../rules/cohort { Cohort }
 import ../rules/credits { Split }
+import ../rules/focus { Focus }
+import ../rules/gaps
 import ../small_college { small_records, small_sheets }
 import ./sheets { Sheet }
 
@@ -70,7 +72,10 @@ test "a damaged file is read or refused, and never causes a panic" (
   text = small_sheets.text_of(sheet)
   cut = Int(at) % text.size
   sheets.text_of(sheet) = "{text[..cut]}{junk}{text[cut + 1..]}"
-  _ = read(sheets) catch _ { return }
+  records = read(sheets) catch _ { return }
+
+  // The rest of the page relies on whatever is let through.
+  _ = gaps.rank(gaps.measure(gaps.lookalikes(records), Cohort(records)), records, Focus {})
 }
 
 test "the elective room of all majors is added to each degree's own" {
@@ -99,3 +104,28 @@ test "a line with F, W, I or NP is passed over" {
   failed = read(changed(:transcripts, "Trades,2,A", "Trades,2,{each("F", "W", "I", "NP")}"))
   expect failed.students[2].transcript.map(it => it.course.id.code) == ["MTH 9", "MTH 1", "WRT 1"]
 }
+
+test "a requirement that could never be met, or needs nothing, is refused" {
+  expect complaint(:requirements, "PSYC 100;", "PSYC 999;")
+    == "Requirements, line 6: “PSYC 999” isn't in the catalog."
+  expect complaint(:requirements, "PSYC 100;", "STAT 200;")
+    == "Requirements, line 6: “needs” has to be from 1 to the number of courses listed, which is 1."
+  expect complaint(:requirements, "Foundations,2", "Foundations,{each("0", "-1", "1.5", "two")}")
+    == "Requirements, line 6: “needs” has to be from 1 to the number of courses listed, which is 2."
+}
+
+test "lines that disagree about a student or a course are refused, even in just one cell" {
+  expect complaint(
+    :transcripts,
+    "Cy,Engineering,Oak,WLD",
+    "{each("Di,Engineering", "Cy,Psychology")},Oak,WLD",
+  ) == "Transcripts, line 12: student 3 has another name or major on an earlier line."
+  expect complaint(
+    :transcripts,
+    "Composition,English,3,D",
+    "{each("Prose,English", "Composition,Arts")},3,D",
+  ) == "Transcripts, line 7: ENG 1 has another title or subject on an earlier line."
+}
+
+expect complaint(:catalog, "STAT 200", "ELECTIVE")
+  == "Catalog, line 3: ELECTIVE can't be a course's code."

@@ -18,3 +18,9 @@ test "cells may be separated by semicolons or tabs" {
   expect recognize(catalog) == Sheet.catalog
   expect Sheets { ..small_sheets, catalog }.rows(:catalog) == small_sheets.rows(:catalog)
 }
+
+test "columns may be in any order, with others among them, and cells are trimmed" {
+  catalog = "Subject,notes,course,title\nArts,new,\u{a0}ART 1 , Pottery"
+  [row] = Sheets { ..small_sheets, catalog }.rows(:catalog) else panic("there's one row")
+  expect Sheet.catalog.columns().map(column => row.cell(column)) == ["ART 1", "Pottery", "Arts"]
+}
