@@ -20,8 +20,14 @@ pub fn outcomes(tab: BrowserTab) -> List<Text> { tab.texts(css(".outcome b")) }
 
 // The width of the bar in the `row`th item that matches, as a percentage.
 pub fn bar_width(tab: BrowserTab, item: Str, row: Int) -> F64? {
-  style = try tab.attribute(css("{item}:nth-child({row}) .track span"), "style")
-  style.replace("width:", "").cut('%').0.trim().to_float()
+  percentage(tab, "{item}:nth-child({row}) .track span", "width")
+}
+
+// One property of an element's own style.
+pub fn percentage(tab: BrowserTab, selector: Str, property: Str) -> F64? {
+  style = try tab.attribute(css(selector), "style")
+  value = try style.cut_text("{property}:").1
+  value.cut('%').0.trim().to_float()
 }
 
 // The cells of each row of the table inside `within`, with a bar between them.
