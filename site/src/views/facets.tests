@@ -49,3 +49,11 @@ test "choices that nobody matches get a sentence, and can be undone" {
   choose(tab, "Oak")
   expect outcomes(tab) == ["3", "3", "0", "4"]
 }
+
+test "the loss for each student is shared among just those in focus" {
+  tab = open_college()
+  choose(tab, "Elm")
+  expect tab.texts(css(".summary .detail")) == [
+    "That's 47% lost, or 5.25 credits a student: 7 refused, and 3.5 accepted with nowhere to go.",
+  ]
+}

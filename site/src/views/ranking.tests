@@ -78,3 +78,29 @@ test "a saved trial is passed over if its courses are unknown, or it's on file b
   tab.store(:local, "plan", json.encode(Plan { tried }))
   expect tab.count(css(".trial")) == 1 and scores(tab) == ["0", "2", "4 of 9"]
 }
+
+test "ruling out a second gap keeps the first out, and the rest are numbered from one" {
+  tab = open_college()
+  tab.click("Rule out Elm MTH 2 as STAT 200")
+  tab.click("Rule out Oak WRT 1 as ENGL 101")
+  expect tab.texts(css(".gap strong")) == ["Introduction to Psychology"]
+  expect tab.is_visible("Bring back 2 ruled out") and tab.texts(css(".rank")) == ["1"]
+}
+
+fn first_number(text: Str) -> Int {
+  text.cut(' ').0.replace(",", "").to_int() else panic("{text} doesn't begin with a number")
+}
+
+test "on the sample, each top gap in turn meets as many more requirements as it promised" {
+  tab = open_tab("/")
+  on_file = first_number(scores(tab)[2])
+  var promised = 0
+  for _ in 0..10 {
+    promised += first_number(tab.texts(css(".figures"))[0])
+    tab.press_in(css(".gap:first-child [aria-label^=Try]"), "enter")
+    expect (first_number(scores(tab)[0]), first_number(scores(tab)[2]))
+      == (promised, on_file + promised)
+  }
+
+  expect promised >= 10 and tab.count(css(".trial")) == 10
+}

@@ -74,3 +74,19 @@ test "the sheet stays with its student when another tab opens other files" {
   tab.store(:local, "opened", "\{\"sheets\":{json.encode(files)}}")
   expect tab.texts(css(".totals dd")) == ["13", "8", "0 of 2 allowed", "0", "5"]
 }
+
+test "a later student's sheet has their own degree, gaps and trials, whatever the focus" {
+  tab = open_college()
+  choose(tab, "English")
+  tab.click("Ben")
+  tab.click(css(`.student li:first-child [aria-label="Try Elm PSY 1 as PSYC 100"]`))
+  expect tab.texts(css(".checklist :is(h3, li)")) == [
+    "Requirements 2 of 3 met",
+    "Foundations (1 of 2) Repeat spared Met by Introduction to Psychology, as PSYC 100",
+    "Foundations (2 of 2) Needs PSYC 100 or STAT 200 Met if Elementary Statistics counts as STAT 200 Try",
+    "Writing Met by Composition, as ENGL 101",
+  ]
+  expect rows(tab, ".transcript")[2].ends_with("| Required Foundations (1 of 2)")
+  expect tab.attribute(css(".student .split-bar"), "aria-label")
+    == "7 required, 3 elective, 0 surplus, 0 refused"
+}

@@ -40,3 +40,8 @@ test "a student can be found by name" {
   tab.type(css(".area-tables input[type=search]"), "ben")
   expect rows(tab, ".area-tables") == ["Ben 2 | Elm | Psychology | 1 of 3 | 10 | 4"]
 }
+
+test "a student's bar shows where their credits went" {
+  expect open_college().attribute(css(".area-tables tbody tr:first-child .split-bar"), "aria-label")
+    == "4 required, 2 elective, 3.5 surplus, 3 refused"
+}

@@ -1,7 +1,9 @@
+import json
 import test_tabs { css }
 import ../files/sheets { Sheets }
 import ../page_helpers { bar_width, choose, open_college, rows }
-import ../small_college { small_sheets }
+import ../rules/plan { Plan }
+import ../small_college { equivalence, small_sheets }
 
 with test_tabs
 
@@ -57,4 +59,24 @@ test "each requirement shows how many of its major's students meet it" {
   choose(tab, "Oak")
   tab.click("Try Oak WRT 1 as ENGL 101")
   expect tab.texts(css(".reach")) == ["1 of 1", "1 of 1", "1 of 1", "0 of 1"]
+}
+
+test "a trial shows beside what its course already counts as, and only at its own college" {
+  tab = open_college()
+  tab.store(:local, "plan", json.encode(Plan { tried: [equivalence("Elm", "MTH 1", "PSYC 100")] }))
+  tab.click("Equivalences")
+  expect rows(tab, ".tables").filter(row => row.contains("MTH 1")) == [
+    "Calculus I MTH 1 | Elm | MATH 151 Calculus I or PSYC 100 General Psychology On trial | 1 | 0",
+    "Statistics MTH 1 | Oak | STAT 200 Statistics | 1 | 0",
+  ]
+  expect tab.attribute(css(".tables tbody tr:nth-child(2) .split-bar"), "aria-label")
+    == "3 required, 0 elective, 0 surplus, 3 refused"
+}
+
+test "a degree with no elective room has no row for it" {
+  requirements = small_sheets.requirements.replace("2,ELECTIVE", "0,ELECTIVE")
+  tab = open_college(files: Sheets { ..small_sheets, requirements })
+  tab.click("Requirements")
+  expect rows(tab, ".tables").filter(row => row.starts_with("Free electives"))
+    == ["Free electives | Psychology | Any accepted courses, up to 6 credits | 0 of 1"]
 }

@@ -24,3 +24,14 @@ test "all the trials can be stopped, and Undo keeps one that was begun since" {
   tab.click("Undo")
   expect scores(tab) == ["4", "10", "8 of 9"]
 }
+
+test "Undo keeps the trials in order, and the download has each with its own figures" {
+  tab = open_college()
+  tab.click("Try Elm MTH 2 as STAT 200")
+  tab.click("Try Oak WRT 1 as ENGL 101")
+  tab.click("Stop all")
+  tab.click("Undo")
+  tab.click("Download")
+  expect tab.downloads()[0].text().lines()[1..3]
+    == ["Elm,MTH 2,STAT 200,Proposed,2,3.00", "Oak,WRT 1,ENGL 101,Proposed,1,3.00"]
+}
