@@ -59,10 +59,6 @@ pub proof fn accepted_just_once(case: Case, equivalences: Equivalences, course: 
 
   claim (is_passed and equivalences.accepts(course))
     == any at in 0..case.transcript.size { case.accepts(at, course, equivalences) }
-
-  spec last =
-    case.transcript.find_last_where(it => it.course.id == course and not it.grade.is_below_c())
-  if last is some(at) { prove case.is_last_pass(at) }
 }
 
 spec fn Case.accepts(self, at: Size, course: CourseId, equivalences: Equivalences) -> Bool {

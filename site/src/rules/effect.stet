@@ -95,8 +95,6 @@ pub proof fn gains_add_up(gains: [Gain], before: [Audit], after: [Audit]) {
       before,
       after.with_item_at(last.student, before[last.student]),
     )
-  } else {
-    prove after == before
   }
 }
 

@@ -17,11 +17,7 @@ pub fn Equivalences.new(list: [Equivalence]) -> Equivalences {
   }
 
   var equivalences = Equivalences {}
-  for at, equivalence in list {
-    invariant equivalences.extends(Equivalences {}, list[..at])
-
-    equivalences.add(equivalence)
-  }
+  for equivalence in list { equivalences.add(equivalence) }
 
   equivalences
 }

@@ -18,12 +18,8 @@ pub fn lookalikes(records: Records) -> List<Equivalence> {
   ours = records.catalog.map((_, own) => (own, Title(own.title)))
   var found = List<Equivalence>()
   for id, course in records.courses {
-    invariant every done in found { is_lookalike(done, records) }
-
     title = Title(course.title)
     for (own, own_title) in ours {
-      invariant every done in found { is_lookalike(done, records) }
-
       if own.subject == course.subject and title.is_like(own_title) {
         found.push(Equivalence { course: id, counts_as: own.code })
       }
