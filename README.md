@@ -29,26 +29,58 @@ and it warns that they couldn't be saved.
 
 ## The rules
 
-These are proved, in site/src/rules, of every student and after any number of trials:
+The proofs are in site/src/rules. They begin with records that have been read, and end with the
+figures that are handed to the views. They cover the calls that return, and don't rule out a panic.
+
+### Proved
+
+Of every student, after any number of trials:
 
 - Each course's credits, and each student's, add up exactly across required, elective, surplus and
   refused, and none of the four is negative.
 - Electives never exceed the degree's room, and nothing is surplus while there's room.
-- Trying an equivalence leaves nobody with an audit that's out of date.
-- The totals by college, major or subject count each credit in focus once. Which credits are in
-  focus, and which name each goes under, is only tested.
+- A course is refused just when one of the three reasons under Decisions applies. One that was taken
+  several times is accepted once, if it's on file and any of its grades transfers.
 
-The search for a fit isn't proved. Its answer is **checked on every call**, and a wrong one would
-panic rather than be shown. It's proved of any answer that passes that:
+Of trials:
+
+- They add the equivalences that were tried, and nothing else.
+- Everyone who took the course is refitted, and listed once. Nobody else's audit changes, and
+  nobody's is out of date.
+- The repeats spared are the rise in requirements met, and the credits recovered are the fall in
+  credits lost. That holds for each trial, and for all of them together.
+- A trial does just what was forecast for it, student by student, if it's the next to be tried.
+
+Of the ranking, the totals and the form:
+
+- The lookalikes are just the pairs of courses whose subjects match and whose titles are alike.
+  Judging titles, and leaving out what's ruled out or already counts as ours, are only tested.
+- The ranking is in order of repeats, and then of credits. Of the gaps that it's given, it has just
+  those in focus that cost their students something.
+- The totals by college, major or subject count each credit in focus once. What's in focus, here
+  and in the ranking, and which name each credit goes under, are only tested.
+- Each course in the form has a label of its own, so none hides another.
+
+### Checked on every call
+
+The search for a fit isn't proved. Its answer is checked, and a wrong one would panic rather than be
+shown. It's proved that the search is only given what it relies on, and of any answer that passes:
 
 - No course fills two requirements, and no other use of the courses would meet more.
 - A flexible course never blocks a place that an unused course could fill, unless moving it would
   award one of our courses twice.
 - Adding an equivalence never reduces the requirements met, and each one that was met stays met.
 
-These are only tested: that the search passes its check and picks the most credits (against trying
-every fit), which courses are refused, reading and writing the files, the repeats spared and the
-credits recovered, the ranking, the tables, and all that's drawn.
+### Only tested
+
+- That the search passes its check, and picks the most credits and then the first places. It's
+  compared with trying every fit for six courses, and with a plain model for 15 to 30 courses and
+  places, through 30 refits.
+- That no trial costs a student credit, and that electives go in transcript order. Drawn colleges
+  are compared with a plain model, from their files through 20 trials to the download.
+- Reading and writing the files, and which reason is shown for a refusal.
+- Keeping the trials, and handing the right ones to the rules.
+- The tables, the flow, and all that's drawn.
 
 ## Decisions
 
@@ -60,9 +92,11 @@ The brief leaves these open.
 - Spare courses fill the elective room in transcript order, and one may straddle its end.
 - An equivalence is suggested when the subjects match and the titles are alike. It's one course for
   one, and the course keeps the credits that it earned.
+- A course that already counts as one of ours gets no suggestion, but can be tried as another.
 - Each gap is measured on top of the current trials, so the ranking's figures can't be added up.
 - The ranking counts just the major that's been clicked. A trial, and its forecast, count everyone.
 - Trials carry over to other files, wherever those have both of their courses.
+- If two choices in the form would read the same, the second has "(2)" after it.
 - Percentages are rounded one by one, so they may not come to 100.
 
 ## Stet's parts
