@@ -129,3 +129,21 @@ test "lines that disagree about a student or a course are refused, even in just 
 
 expect complaint(:catalog, "STAT 200", "ELECTIVE")
   == "Catalog, line 3: ELECTIVE can't be a course's code."
+
+fn totals_in(sheets: Sheets) -> List<Split> { Cohort(read(sheets)).audits.map(it => it.total) }
+
+test "a student gets the same credit when one file writes a name in other capitals or spaces" {
+  expect totals_in(
+    each(
+      changed(:requirements, "All majors", "All Majors"),
+      changed(:requirements, "Engineering,Calculus", "engineering,Calculus"),
+      changed(:equivalences, "Elm", "ELM"),
+      changed(:equivalences, "MTH 1", "MTH1"),
+    )
+  ) == totals_in(small_sheets)
+}
+
+test "a gap is found when the catalog writes its subject in other capitals" {
+  records = read(changed(:catalog, "Social science", "Social Science"))
+  expect gaps.lookalikes(records) == gaps.lookalikes(small_records())
+}
