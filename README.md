@@ -24,6 +24,9 @@ agree. Download the sample's to see how they look.
 | Requirements | major, requirement, needs, courses | It needs that many of the courses, which have `;` between them. With `ELECTIVE` for the courses, `needs` is in credits. The major `All majors` adds to every degree. |
 | Catalog | course, title, subject | These are our own courses. |
 
+Capitals and spaces don't matter in a name or a code, so `MTH 1` and `mth1` are one course. The page
+shows the first spelling that it reads. Student ids have to match exactly.
+
 A browser keeps about 5 MB, or some 3,000 students. Larger files last until the page is reloaded,
 and it warns that they couldn't be saved.
 
@@ -95,7 +98,7 @@ The brief leaves these open.
 - A course that already counts as one of ours gets no suggestion, but can be tried as another.
 - Each gap is measured on top of the current trials, so the ranking's figures can't be added up.
 - The ranking counts just the major that's been clicked. A trial, and its forecast, count everyone.
-- Trials carry over to other files, wherever those have both of their courses.
+- Trials carry over to other files, wherever those have both of their courses, spelled the same.
 - If two choices in the form would read the same, the second has "(2)" after it.
 - Percentages are rounded one by one, so they may not come to 100.
 

@@ -5,6 +5,7 @@ import ../rules/records {
   Amount, Attempt, Course, CourseId, Degree, Grade, OwnCourse, Place, Records, Student,
 }
 import ./sheets { Problem, Row, Sheets }
+import ./spellings { Spellings }
 
 // This stands where a course's code would, for elective credit.
 pub const elective = "ELECTIVE"
@@ -16,29 +17,28 @@ const max_credits: Credits = 1000
 
 type Catalog = Map<Text, OwnCourse>
 
+// A name keeps its first spelling. The transcripts are read before the equivalences, so that new
+// equivalences can't respell a course that's on trial.
 pub fn read(sheets: Sheets) -> Records fails Problem {
-  catalog = read_catalog(sheets.rows(:catalog))
-  var records = Records {
-    catalog,
-    degrees: read_degrees(sheets.rows(:requirements), catalog),
-    equivalences: Equivalences(
-      sheets.rows(:equivalences).map(row => read_equivalence(row, catalog))
-    ),
-    courses: Map(),
-    students: [],
-  }
+  var names = Spellings()
+  _ = names.settle(:our_code, elective)
+  _ = names.settle(:major, all_majors)
 
-  read_transcripts(edit records, sheets.rows(:transcripts))
-  records
+  catalog = read_catalog(sheets.rows(:catalog), edit names)
+  degrees = read_degrees(sheets.rows(:requirements), catalog, edit names)
+  (courses, students) = read_transcripts(sheets.rows(:transcripts), degrees, edit names)
+  equivalences = sheets.rows(:equivalences).map(row => read_equivalence(row, catalog, edit names))
+  Records { catalog, degrees, courses, students, equivalences: Equivalences(equivalences) }
 }
 
-fn read_catalog(rows: [Row]) -> Catalog {
+fn read_catalog(rows: [Row], edit names: Spellings) -> Catalog {
   var catalog = Map<Text, OwnCourse>()
   for row in rows {
-    code = row.cell("course")
+    code = names.settle(:our_code, row.cell("course"))
     if code == elective { fail row.problem("{elective} can't be a course's code.") }
     if catalog.has(code) { fail row.problem("{code} is listed twice.") }
-    catalog[code] = OwnCourse { code, title: row.cell("title"), subject: row.cell("subject") }
+    subject = names.settle(:subject, row.cell("subject"))
+    catalog[code] = OwnCourse { code, title: row.cell("title"), subject }
   }
 
   catalog
@@ -55,27 +55,29 @@ fn read_amount(row: Row, column: Str) -> Amount {
   fail row.problem("“{text}” isn't a number of credits, such as 3 or 2.67.")
 }
 
-fn read_course_id(row: Row) -> CourseId {
-  CourseId { college: row.cell("college"), code: row.cell("course") }
+fn read_course_id(row: Row, edit names: Spellings) -> CourseId {
+  college = names.settle(:college, row.cell("college"))
+  CourseId { college, code: names.settle(:code_at(college), row.cell("course")) }
 }
 
-fn read_equivalence(row: Row, catalog: Catalog) -> Equivalence {
-  code = row.cell("counts as")
+fn read_equivalence(row: Row, catalog: Catalog, edit names: Spellings) -> Equivalence {
+  code = names.settle(:our_code, row.cell("counts as"))
   counts_as: Text? = if code == elective { none } else { known_code(row, code, catalog) }
-  Equivalence { course: read_course_id(row), counts_as }
+  Equivalence { course: read_course_id(row, edit names), counts_as }
 }
 
 // A major's own requirements come first, so a course that could go either way goes to the major.
-fn read_degrees(rows: [Row], catalog: Catalog) -> Map<Text, Degree> {
+fn read_degrees(rows: [Row], catalog: Catalog, edit names: Spellings) -> Map<Text, Degree> {
   var degrees = Map<Text, Degree>(), seen = Set<(Text, Text)>()
   for row in rows {
-    (major, name) = (row.cell("major"), row.cell("requirement"))
+    major = names.settle(:major, row.cell("major"))
+    name = names.settle(:requirement_of(major), row.cell("requirement"))
     if not seen.add((major, name)) { fail row.problem("{name} is listed twice for {major}.") }
     edit degree = degrees.get_or_insert(major, Degree { places: [], elective_room: 0 })
-    if row.cell("courses") == elective {
+    if names.settle(:our_code, row.cell("courses")) == elective {
       degree.elective_room += read_amount(row, "needs")
     } else {
-      degree.places += read_places(row, catalog)
+      degree.places += read_places(row, catalog, edit names)
     }
   }
 
@@ -89,9 +91,10 @@ fn read_degrees(rows: [Row], catalog: Catalog) -> Map<Text, Degree> {
   degrees
 }
 
-fn read_places(row: Row, catalog: Catalog) -> List<Place> {
+fn read_places(row: Row, catalog: Catalog, edit names: Spellings) -> List<Place> {
   listed = row.cell("courses")
-  courses = listed.split(';').map(code => known_code(row, code.trim(), catalog))
+  courses =
+    listed.split(';').map(code => known_code(row, names.settle(:our_code, code.trim()), catalog))
   choices = Set.of(courses).size
   needs = row.cell("needs").to_int() else 0
   if not (1 <= needs <= choices) {
@@ -107,37 +110,44 @@ fn read_places(row: Row, catalog: Catalog) -> List<Place> {
   })
 }
 
-fn read_transcripts(edit records: Records, rows: [Row]) {
-  var students = Map<Text, Student>()
+fn read_transcripts(
+  rows: [Row],
+  degrees: Map<Text, Degree>,
+  edit names: Spellings,
+) -> (Map<CourseId, Course>, List<Student>) {
+  var courses = Map<CourseId, Course>(), students = Map<Text, Student>()
   for row in rows {
-    (id, name, major) = (row.cell("student"), row.cell("name"), row.cell("major"))
-    if not records.degrees.has(major) { fail row.problem("there are no requirements for {major}.") }
+    id = row.cell("student")
+    name = names.settle(:name_of(id), row.cell("name"))
+    major = names.settle(:major, row.cell("major"))
+    if not degrees.has(major) { fail row.problem("there are no requirements for {major}.") }
     edit student = students.get_or_insert(id, Student { id, name, major, transcript: [] })
     if student.name != name or student.major != major {
       fail row.problem("student {id} has another name or major on an earlier line.")
     }
 
-    attempt = read_attempt(row) else continue
-    if records.courses.get_or_insert(attempt.course.id, attempt.course) != attempt.course {
+    attempt = read_attempt(row, edit names) else continue
+    if courses.get_or_insert(attempt.course.id, attempt.course) != attempt.course {
       fail row.problem("{attempt.course.id.code} has another title or subject on an earlier line.")
     }
 
     student.transcript.push(attempt)
   }
 
-  records.students = students.values()
+  (courses, students.values())
 }
 
 // Returns none for a course that earned nothing, since it has no credits to lose.
-fn read_attempt(row: Row) -> Attempt? {
+fn read_attempt(row: Row, edit names: Spellings) -> Attempt? {
   label = row.cell("grade").upper_ascii()
   if unearned_grades.has(label) { return none }
   grade =
     Grade.all.first_where(it => it.label == label) else fail row.problem("“{label}” isn't a grade.")
+  id = read_course_id(row, edit names)
   course = Course {
-    id: read_course_id(row),
-    title: row.cell("title"),
-    subject: row.cell("subject"),
+    id,
+    title: names.settle(:title_of(id), row.cell("title")),
+    subject: names.settle(:subject, row.cell("subject")),
   }
 
   Attempt { course, credits: read_amount(row, "credits"), grade }

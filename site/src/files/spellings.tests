@@ -13,11 +13,12 @@ import ./sheets { Sheet, Sheets }
 // Every other column holds words.
 const exact_columns: List<Text> = ["student", "credits", "grade", "needs"]
 
-fn respelled(name: Str, edit rng: Rng) -> Text {
+// Titles are compared word by word, so their words aren't run together.
+fn respelled(column: Str, name: Str, edit rng: Rng) -> Text {
   match rng.below(8) {
     0 => unicode.upper(name)
     1 => unicode.lower(name)
-    2 => name.replace(" ", "")
+    2 if column != "title" => name.replace(" ", "")
     3 => name.replace(" ", "  ")
     4 => name.replace(" ", "\u{a0}")
     5 => unicode.nfd(name)
@@ -25,13 +26,13 @@ fn respelled(name: Str, edit rng: Rng) -> Text {
   }
 }
 
-fn with_cells_changed(files: Sheets, change: fn(Str) -> Text) -> Sheets {
+fn with_cells_changed(files: Sheets, change: fn(Str, Str) -> Text) -> Sheets {
   var changed = copy files
   for sheet in Sheet.all {
     var text = Text(sheet.header)
     for row in files.rows(sheet) {
       cells = sheet.columns().map(column => {
-        if exact_columns.has(column) { row.cell(column) } else { change(row.cell(column)) }
+        if exact_columns.has(column) { row.cell(column) } else { change(column, row.cell(column)) }
       })
 
       text.add("\n{cells.join(",")}")
@@ -65,7 +66,32 @@ test "no figure depends on the capitals or spaces in any name, or on how an acce
 ) {
   var rng = random.new(seed)
   for plain in [small_sheets, College(edit rng).sheets()] {
-    files = with_cells_changed(plain, name => name.replace("Elm", "Élm Hill"))
-    expect figures(with_cells_changed(files, name => respelled(name, edit rng))) == figures(files)
+    files = with_cells_changed(
+      plain,
+      (_, name) => name.replace("Elm", "Élm Hill").replace("Stat", "Stát"),
+    )
+    mixed = with_cells_changed(files, (column, name) => respelled(column, name, edit rng))
+    expect figures(mixed) == figures(files)
   }
+}
+
+test "their courses are spelled as in the transcripts, and ours as in the catalog" {
+  equivalences = unicode.lower(small_sheets.equivalences)
+  expect read(Sheets { ..small_sheets, equivalences }) == read(small_sheets)
+}
+
+test "each college keeps its own spelling of a code, and each student their own id" {
+  transcripts = small_sheets.transcripts
+    .replace("Oak,MTH 1", "Oak,Mth1")
+    .replace("1,Ada", "t,Ada")
+    .replace("2,Ben", "T,Ben")
+  records = read(Sheets { ..small_sheets, transcripts })
+  expect records.students.map(it => (it.id, it.transcript[1].course.id.code))
+    == [("t", "MTH 2"), ("T", "ENG 1"), ("3", "Mth1")]
+}
+
+test "a course that's taken again under another spelling is accepted once" {
+  again = "\n3,Cy,Engineering,OAK,mth9,CALCULUS I,Mathematics,5,A"
+  records = read(Sheets { ..small_sheets, transcripts: small_sheets.transcripts + again })
+  expect Cohort(records).audits[2].total == Split { required: 8, refused: 10 }
 }

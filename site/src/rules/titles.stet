@@ -23,9 +23,9 @@ table part_number(word: Str) -> Int? {
 }
 
 pub fn Title.new(text: Str) -> Title {
-  var plain = unicode.lower(text), title = Title {}
+  var plain = unicode.name_key(text), title = Title {}
   for mark in [",", ":", "&", "-", "/", "(", ")", "."] { plain = plain.replace(mark, " ") }
-  for word in plain.words() {
+  for word in unicode.words(plain) {
     stem = word.first_bytes(stem_size)
     if part_number(word) is some(part) {
       title.part = part

@@ -19,3 +19,5 @@ test "punctuation separates words" {
   mark = each(",", ":", "&", "-", "/", "(", ")", ".")
   expect are_alike("Art{mark}Law", "Law and Art")
 }
+
+expect are_alike("Cafe\u{301}\u{a0}Culture", "café culture")
