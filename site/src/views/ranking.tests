@@ -1,8 +1,9 @@
 import json
-import test_tabs { css, open_tab }
+import test_tabs { BrowserTab, css, open_tab }
+import ../files/sheets { Sheets }
 import ../page_helpers { bar_width, choose, open_college, outcomes, scores }
 import ../rules/plan { Plan }
-import ../small_college { equivalence }
+import ../small_college { equivalence, small_sheets }
 
 with test_tabs
 
@@ -103,4 +104,18 @@ test "on the sample, each top gap in turn meets as many more requirements as it 
   }
 
   expect promised >= 10 and tab.count(css(".trial")) == 10
+}
+
+fn store_files(tab: BrowserTab, files: Sheets?) {
+  tab.store(:local, "opened", "\{\"sheets\":{json.encode(files)}}")
+}
+
+test "bringing back what's ruled out in the sample leaves what was ruled out in your own files" {
+  tab = open_college()
+  tab.click("Rule out Elm PSY 1 as PSYC 100")
+  store_files(tab, none)
+  tab.press_in(css(".gap:first-child [aria-label^=Rule]"), "enter")
+  tab.click("Bring back 1 ruled out")
+  store_files(tab, small_sheets)
+  expect tab.texts(css(".gap strong")) == ["Elementary Statistics", "College Composition"]
 }
