@@ -75,7 +75,9 @@ pub fn rule_out(equivalence: Equivalence) {
   @saved_plan.change(it => it.ruled_out.push(equivalence))
 }
 
-pub fn restore_ruled_out() { @saved_plan.change(it => it.ruled_out.clear()) }
+pub fn bring_back(equivalences: [Equivalence]) {
+  @saved_plan.change(it => it.ruled_out.retain(other => not equivalences.has(other)))
+}
 
 pub fn toggle_focus(facet: Facet, name: Str) { @in_focus.toggle(facet, name) }
 pub fn clear_focus() { @in_focus = Focus {} }

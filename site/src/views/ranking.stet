@@ -21,7 +21,7 @@ pub view Ranking() {
       }
     </ol>
     if not state.plan.ruled_out.is_empty() {
-      <button class="small ghost" on.click={state.restore_ruled_out()}>
+      <button class="small ghost" on.click={state.bring_back(copy state.plan.ruled_out)}>
         "Bring back {state.plan.ruled_out.size} ruled out"
       </button>
     }
