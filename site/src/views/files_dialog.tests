@@ -95,3 +95,23 @@ test "each file in use can be downloaded" {
   expect tab.downloads().map(file => (file.name, file.text()))
     == [("requirements.csv", small_sheets.requirements)]
 }
+
+// Each file is called by its position, as in "0.csv".
+fn drop_together(tab: BrowserTab, texts: [Text]) {
+  names = List.filled_by(texts.size, at => "{at}.csv")
+  for at, text in texts { tab.add_file(names[at], "text/csv", text.bytes) }
+  tab.drop_files(css(".drop-zone"), names)
+}
+
+fn transcripts_without(college: Str) -> Text {
+  small_sheets.transcripts.lines().filter(line => not line.contains(college)).join("\n")
+}
+
+test "transcripts from two colleges, chosen together, aren't taken as if one were all of them" {
+  tab = open_college()
+  tab.click("Files")
+  drop_together(tab, [transcripts_without("Oak"), transcripts_without("Elm")])
+  expect findings(tab)
+    == ["More than one file holds transcripts: 0.csv, 1.csv. Join them, or choose just one."]
+  expect tab.is_disabled("Use these files")
+}
