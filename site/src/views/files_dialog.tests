@@ -115,3 +115,21 @@ test "transcripts from two colleges, chosen together, aren't taken as if one wer
     == ["More than one file holds transcripts: 0.csv, 1.csv. Join them, or choose just one."]
   expect tab.is_disabled("Use these files")
 }
+
+test "of any files chosen together, each is either taken or named in a warning" (
+  kinds: [Sheet?; 4],
+) {
+  set_time_limit(120s)
+
+  tab = open_college()
+  tab.click("Files")
+  drop_together(
+    tab,
+    kinds.map(kind => kind.map(it => copy small_sheets.text_of(it)) else "date,amount"),
+  )
+  for at, kind in kinds {
+    is_taken = tab.texts(css(".origin")).has("{at}.csv")
+    expect is_taken != tab.texts(css(".findings .warning")).any(it => it.contains("{at}.csv"))
+    if kind is not none and kinds.count(it => it == kind) == 1 { expect is_taken }
+  }
+}
