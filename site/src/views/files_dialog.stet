@@ -28,6 +28,7 @@ view FilesDialog(on.close) {
     queue if running
 
     @complaints = []
+    var found = Map<Sheet, List<Chosen>>()
     for file in files {
       name = Files.name(file)
       text = await Files.read_text(file) else {
@@ -36,9 +37,20 @@ view FilesDialog(on.close) {
       }
 
       if recognize(text) is some(sheet) {
-        @chosen[sheet] = Chosen { name, text }
+        found.get_or_insert(sheet, []).push(Chosen { name, text })
       } else {
         @complaints.push("{name} doesn't begin with the columns of any of these files.")
+      }
+    }
+
+    for sheet, rivals in found {
+      if rivals is [only] {
+        @chosen[sheet] = only
+      } else {
+        names = rivals.map(it => it.name).join(", ")
+        @complaints.push(
+          "More than one file holds {sheet.name}: {names}. Join them, or choose just one."
+        )
       }
     }
   }
