@@ -24,3 +24,15 @@ test "columns may be in any order, with others among them, and cells are trimmed
   [row] = Sheets { ..small_sheets, catalog }.rows(:catalog) else panic("there's one row")
   expect Sheet.catalog.columns().map(column => row.cell(column)) == ["ART 1", "Pottery", "Arts"]
 }
+
+test "a file isn't taken for transcripts because its extra columns are among theirs" {
+  expect recognize("college,course,counts as,title,subject,credits,grade") == Sheet.equivalences
+  expect recognize("course,title,subject,college,major,credits") == Sheet.catalog
+}
+
+test "equivalences with both courses' titles are known, and can be read" {
+  equivalences = "college,course,title,counts as,title\nElm,MTH 1,Calculus,MATH 151,Calculus I"
+  expect recognize(equivalences) == Sheet.equivalences
+  expect Sheets { ..small_sheets, equivalences }.rows(:equivalences).map(it => it.cell("counts as"))
+    == ["MATH 151"]
+}
