@@ -36,3 +36,22 @@ test "equivalences with both courses' titles are known, and can be read" {
   expect Sheets { ..small_sheets, equivalences }.rows(:equivalences).map(it => it.cell("counts as"))
     == ["MATH 151"]
 }
+
+// These describe a course or a degree, so any file might have them.
+type Extra = college | course | credits | grade | major | name | notes | subject | title
+
+test "a file with all of its columns is known and read the same, whatever else it has" (
+  sheet: Sheet,
+  drawn: List<Extra>,
+) {
+  // A catalog with grades can't be told from transcripts that lack a column.
+  extras = drawn
+    .filter(it => not sheet.columns().has(it.name) and (sheet, it) != (:catalog, :grade))
+    .map(it => "{it.name},")
+    .join("")
+
+  var wider = small_sheets
+  wider.text_of(sheet) = small_sheets.text_of(sheet).lines().map(line => extras + line).join("\n")
+  expect recognize(wider.text_of(sheet)) == sheet
+  expect wider.rows(sheet) == small_sheets.rows(sheet)
+}
