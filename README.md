@@ -15,7 +15,7 @@ written in Stet, whose pages are experimental.
 ## Your own files
 
 There are four, in CSV. The page tells them apart by their headers, and uses them only once they
-agree. Download the sample's to see how they look.
+agree. Extra columns are passed over. Download the sample's to see how they look.
 
 | File | Columns | Notes |
 |-|-|-|

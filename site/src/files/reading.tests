@@ -147,3 +147,10 @@ test "a gap is found when the catalog writes its subject in other capitals" {
   records = read(changed(:catalog, "Social science", "Social Science"))
   expect gaps.lookalikes(records) == gaps.lookalikes(small_records())
 }
+
+test "a column that's needed can't be there twice, and a line can't be short or long" {
+  expect complaint(:catalog, "subject", "subject,{each("title", "Title")}")
+    == "Catalog, line 1: more than one column is called “title”."
+  expect complaint(:catalog, "Statistics,", each("", "Statistics,,"))
+    == "Catalog, line 3: a row has a different number of cells than the header."
+}

@@ -29,9 +29,17 @@ pub fn Sheets.text_of(self, sheet: Sheet) -> edit Text {
 // Tells from its header which of the four a file is. A header that's nearly right is enough, so
 // that reading the file can then say what's wrong with it.
 pub fn recognize(text: Str) -> Sheet? {
-  names = column_names(open_reader(text) catch _ { return none })
+  var reader = open_reader(text)
+  names = read_header(edit reader) catch _ { return none }
+  if Sheet.all.first_where(sheet => sheet.is_surely(names)) is some(sheet) { return sheet }
   best = try Sheet.all.max_by(sheet => sheet.likeness(names))
   if best.likeness(names) > 0 { best } else { none }
+}
+
+// Transcripts have all of a catalog's columns, even if they lack one of their own.
+fn Sheet.is_surely(self, names: [Text]) -> Bool {
+  if self == :catalog and (names.has("student") or names.has("grade")) { return false }
+  @columns().all(column => names.has(column))
 }
 
 fn Sheet.likeness(self, names: [Text]) -> Int {
@@ -42,11 +50,13 @@ fn Sheet.likeness(self, names: [Text]) -> Int {
 // courses has semicolons too.
 fn open_reader(text: Str) -> csv.Reader {
   (header, _) = text.trim().cut('\n')
-  csv.named_reader(text, csv.guess_separator(header))
+  csv.reader(text, csv.guess_separator(header))
 }
 
-fn column_names(reader: csv.Reader) -> List<Text> {
-  reader.names.map(name => name.trim().lower_ascii())
+// A named reader would refuse extra columns that share a name.
+fn read_header(edit reader: csv.Reader) -> List<Text> {
+  if not reader.next() { return [] }
+  reader.row.map(name => name.trim().lower_ascii())
 }
 
 pub data Problem { sheet: Sheet, line: Size, message: Text }
@@ -74,16 +84,23 @@ pub fn Sheets.rows(self, sheet: Sheet) -> List<Row> fails Problem {
 
 fn read_rows(sheet: Sheet, text: Str) -> List<Row> {
   var reader = open_reader(text)
-  names = column_names(reader)
+  names = read_header(edit reader)
   var positions = Map<Text, Size>()
   for column in sheet.columns() {
     positions[column] = names.find(column)
       else fail Problem { sheet, line: 1, message: "there's no column called “{column}”." }
+    if names.count(name => name == column) > 1 {
+      fail Problem { sheet, line: 1, message: "more than one column is called “{column}”." }
+    }
   }
 
   var rows = List<Row>()
   while reader.next() {
     if reader.row.all(cell => cell.is_blank()) { continue }
+    if reader.row.size != names.size {
+      fail csv.ParseError { line: reader.line, kind: :wrong_cell_count }
+    }
+
     var cells = Map<Text, Text>()
     for column, at in positions {
       cells[column] = unicode.trim(csv.unescape_formula(reader.row[at]))
