@@ -45,3 +45,17 @@ test "a course that counts as one of ours isn't suggested as another, though it 
   expect ranking(Focus {}, tried: [equivalence("Oak", "WRT 1", "PSYC 100")])
     == ["MTH 2: 2, 3.00", "PSY 1: 1, 4.00"]
 }
+
+// Each of 6,000 students took a statistics course at a college of their own, which has 20 other
+// courses on file.
+test "thousands of gaps are measured in seconds, with 120,000 equivalences on file" {
+  var transcripts = Text(Sheet.transcripts.header), equivalences = Text(Sheet.equivalences.header)
+  for at in 0..6000 {
+    transcripts.add("\n{at},Any,Psychology,College {at},MTH 2,Statistics,Mathematics,3,A")
+    for other in 0..20 { equivalences.add("\nCollege {at},ENG {other},ENGL 101") }
+  }
+
+  records = read(Sheets { ..small_sheets, transcripts, equivalences })
+  gaps = measure(lookalikes(records), Cohort(records))
+  expect gaps.size == 6000 and gaps.all(gap => (gap.spared(), gap.recovered()) == (1, 3))
+}
