@@ -45,5 +45,6 @@ test "a name with any marks in it comes back from the written file as it was" (m
   name = records.students[0].colleges()[0]
   trial = Cohort(records).trying([equivalence(name, "MTH 2", "STAT 200")])
   reopened = read(Sheets { ..files, equivalences: equivalences_with(trial.effects, files) })
-  expect reopened.equivalences == trial.cohort.equivalences
+  by_hand = Sheets { ..files, equivalences: "{files.equivalences}\n{cell},MTH 2,STAT 200" }
+  expect reopened == read(by_hand)
 }

@@ -6,7 +6,11 @@ import ./records { CourseId }
 pub data Equivalence { course: CourseId, counts_as: Text? }
 pub Equivalence is Json
 
-pub type Equivalences { by_course: Map<CourseId, List<Text>> = Map() }
+type CodesByCourse = Map<CourseId, List<Text>>
+
+// Every forecast works on a copy, so copies share what's on file. `changed` has all the codes of
+// each course that has been added to since.
+pub type Equivalences { on_file: Frozen<CodesByCourse>, changed: CodesByCourse = Map() }
 
 pub fn Equivalences.new(list: [Equivalence]) -> Equivalences {
   claim every course: CourseId { result.accepts(course) == is_named(course, list) }
@@ -16,16 +20,16 @@ pub fn Equivalences.new(list: [Equivalence]) -> Equivalences {
     }
   }
 
-  var equivalences = Equivalences {}
-  for equivalence in list { equivalences.add(equivalence) }
+  var gathered = Equivalences { on_file: Frozen.of(CodesByCourse()) }
+  for equivalence in list { gathered.add(equivalence) }
 
-  equivalences
+  Equivalences { on_file: Frozen.of(gathered.changed) }
 }
 
-pub fn Equivalences.accepts(self, course: CourseId) -> Bool { @by_course.has(course) }
+pub fn Equivalences.accepts(self, course: CourseId) -> Bool { @changed.has(course) or @on_file.has(course) }
 
 pub fn Equivalences.codes_for(self, course: CourseId) -> List<Text> {
-  @by_course.get(course) else []
+  @changed.get(course) else @on_file.get(course) else []
 }
 
 // Whether adding this would change nothing. Any accepted course can already be an elective.
@@ -40,8 +44,9 @@ pub fn Equivalences.add(edit self, equivalence: Equivalence) {
   claim (old self).covers(equivalence) == @agrees_on(equivalence.course, old self)
   claim every course: CourseId { course == equivalence.course or @agrees_on(course, old self) }
 
-  edit codes = @by_course.get_or_insert(equivalence.course, [])
+  var codes = @codes_for(equivalence.course)
   if equivalence.counts_as is some(code) and not codes.has(code) { codes.push(code) }
+  @changed[equivalence.course] = codes
 }
 
 // Whether these are the ones from `before`, with all of `added` and nothing else.
