@@ -26,7 +26,9 @@ pub fn Equivalences.new(list: [Equivalence]) -> Equivalences {
   Equivalences { on_file: Frozen.of(gathered.changed) }
 }
 
-pub fn Equivalences.accepts(self, course: CourseId) -> Bool { @changed.has(course) or @on_file.has(course) }
+pub fn Equivalences.accepts(self, course: CourseId) -> Bool {
+  @changed.has(course) or @on_file.has(course)
+}
 
 pub fn Equivalences.codes_for(self, course: CourseId) -> List<Text> {
   @changed.get(course) else @on_file.get(course) else []
