@@ -12,6 +12,20 @@ the missing course equivalences that cost them most. It opens on a made-up unive
 Run it with `stet run`. It has no server, and keeps your files and trials in the browser. It's
 written in Stet, whose pages are experimental.
 
+## Questions for the owner
+
+1. **Should a retake be able to cost credit?** Only the last pass is accepted, with its own credits.
+   A student who passes for 5 credits and later for 0 loses all 5. A course that's meant to be
+   repeated, such as a choir, counts once. The page could take the pass with the most credits.
+2. **Should the same course from two colleges count twice?** Two that count as ENGL 101 meet one
+   requirement, and the other is an elective. A registrar might call it a duplicate, and refuse it.
+3. **Should the page warn of names that match nothing?** `All degrees` is read as one more major,
+   and `MTH-1` as another course than `MTH 1`, so students lose credit though "the files agree".
+   Sound files have unused majors and equivalences too, so they could be listed but not refused.
+4. **Is the download meant to replace the file of equivalences?** It leaves out extra columns, such
+   as who approved each. If it's opened here, its "Proposed" lines count as on file, and the next
+   download calls them that.
+
 ## Your own files
 
 There are four, in CSV. The page tells them apart by their headers, and uses them only once they
@@ -28,12 +42,13 @@ Capitals and spaces don't matter in a name or a code, so `MTH 1` and `mth1` are 
 shows the first spelling that it reads. Student ids have to match exactly.
 
 A browser keeps about 5 MB, or some 3,000 students. Larger files last until the page is reloaded,
-and it warns that they couldn't be saved.
+and it warns that they couldn't be saved. At 3,000 students, a trial takes about a second.
 
 ## The rules
 
-The proofs are in site/src/rules. They begin with records that have been read, and end with the
-figures that are handed to the views. They cover the calls that return, and don't rule out a panic.
+The proofs are in site/src/rules. They begin with records that have been read, and end with
+each student's audit, the trials, the ranking and the totals. They cover the calls that return, and
+don't rule out a panic.
 
 ### Proved
 
@@ -43,7 +58,8 @@ Of every student, after any number of trials:
   refused, and none of the four is negative.
 - Electives never exceed the degree's room, and nothing is surplus while there's room.
 - A course is refused just when one of the three reasons under Decisions applies. One that was taken
-  several times is accepted once, if it's on file and any of its grades transfers.
+  several times is accepted once, if it's on file and any of its grades transfers. It gets the
+  credits of the last such pass, even if they're fewer.
 
 Of trials:
 
@@ -72,7 +88,8 @@ shown. It's proved that the search is only given what it relies on, and of any a
 - No course fills two requirements, and no other use of the courses would meet more.
 - A flexible course never blocks a place that an unused course could fill, unless moving it would
   award one of our courses twice.
-- Adding an equivalence never reduces the requirements met, and each one that was met stays met.
+- Adding an equivalence never reduces the requirements met. In a trial, each one that was met stays
+  met. Added to the file, it meets as many as it did on trial, but they may be different ones.
 
 ### Only tested
 
@@ -81,16 +98,16 @@ shown. It's proved that the search is only given what it relies on, and of any a
   places, through 30 refits.
 - That no trial costs a student credit, and that electives go in transcript order. Drawn colleges
   are compared with a plain model, from their files through 20 trials to the download.
-- Reading and writing the files, and which reason is shown for a refusal.
-- Keeping the trials, and handing the right ones to the rules.
-- The tables, the flow, and all that's drawn.
+- Reading and writing the files, matching their names, and which reason is shown for a refusal.
+- Keeping the trials and what's ruled out, and handing the right ones to the rules.
+- The tables, the flow, the credits shown as earned, accepted, useful or lost, and all that's drawn.
 
 ## Decisions
 
 The brief leaves these open.
 
-- A course is refused if its grade is below C, it was passed again later, or it has no equivalence.
-  "Later" means further down the transcript.
+- A course is refused if its grade is below C, it was taken again later with a grade that transfers,
+  or it has no equivalence. "Later" means further down the transcript.
 - "Two humanities courses" is two requirements. Each one newly met is a repeated course spared.
 - Spare courses fill the elective room in transcript order, and one may straddle its end.
 - An equivalence is suggested when the subjects match and the titles are alike. It's one course for
@@ -98,7 +115,9 @@ The brief leaves these open.
 - A course that already counts as one of ours gets no suggestion, but can be tried as another.
 - Each gap is measured on top of the current trials, so the ranking's figures can't be added up.
 - The ranking counts just the major that's been clicked. A trial, and its forecast, count everyone.
-- Trials carry over to other files, wherever those have both of their courses, spelled the same.
+- Trials, and what's ruled out, carry over to other files that have both of their courses, spelled
+  the same. Otherwise they're kept out of sight, and no button changes them.
+- If two files of one kind are chosen together, neither is taken.
 - If two choices in the form would read the same, the second has "(2)" after it.
 - Percentages are rounded one by one, so they may not come to 100.
 

@@ -45,7 +45,8 @@ spec fn Case.is_last_pass(self, at: Size) -> Bool {
 }
 
 // However often a course was taken, its credit is accepted no more than once. If it's on file and
-// was ever passed with a C or better, then taking it again never costs the student that credit.
+// was ever passed with a C or better, then one of its passes is accepted, though it may not be the
+// one with the most credits.
 pub proof fn accepted_just_once(case: Case, equivalences: Equivalences, course: CourseId) {
   spec is_passed = any attempt in case.transcript {
     attempt.course.id == course and not attempt.grade.is_below_c()
