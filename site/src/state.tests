@@ -1,4 +1,4 @@
-import test_tabs { css }
+import test_tabs { BrowserTab, css }
 import ./page_helpers { open_college }
 import ./small_college { equivalence }
 
@@ -19,15 +19,24 @@ const for_other_files = Plan {
   ruled_out: [equivalence("Elm", "MTH 2", "STAT 999"), equivalence("Oak", "MTH 1", "STAT 200")],
 }
 
-test "no button changes a decision that was made for other files" (presses: [Button; 10]) {
-  tab = open_college()
+fn press_in_turn(tab: BrowserTab, buttons: [Button]) {
   tab.store(:local, "plan", json.encode(for_other_files))
-  for button in presses {
+  for button in buttons {
     if tab.count(css(button.selector)) == 0 { continue }
     tab.press_in(css(button.selector), "enter")
     saved = json.decode<Plan>(tab.stored(:local, "plan") else "")
     expect saved.tried.filter(it => for_other_files.tried.has(it)) == for_other_files.tried
     expect saved.ruled_out.filter(it => for_other_files.ruled_out.has(it))
       == for_other_files.ruled_out
+  }
+}
+
+test "no button changes a decision that was made for other files" {
+  set_time_limit(120s)
+
+  tab = open_college()
+  first = each(Button.all)
+  for second in Button.all {
+    for third in Button.all { press_in_turn(tab, [first, second, third]) }
   }
 }

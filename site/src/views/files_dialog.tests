@@ -116,20 +116,30 @@ test "transcripts from two colleges, chosen together, aren't taken as if one wer
   expect tab.is_disabled("Use these files")
 }
 
-test "of any files chosen together, each is either taken or named in a warning" (
-  kinds: [Sheet?; 4],
-) {
-  set_time_limit(120s)
-
-  tab = open_college()
-  tab.click("Files")
+// A kind that's none stands for a file of some other sort.
+fn choose_and_cancel(tab: BrowserTab, kinds: [Sheet?]) {
+  tab.press_in("Files", "enter")
   drop_together(
     tab,
     kinds.map(kind => kind.map(it => copy small_sheets.text_of(it)) else "date,amount"),
   )
+  (taken, warnings) = (tab.texts(css(".origin")), tab.texts(css(".findings .warning")))
   for at, kind in kinds {
-    is_taken = tab.texts(css(".origin")).has("{at}.csv")
-    expect is_taken != tab.texts(css(".findings .warning")).any(it => it.contains("{at}.csv"))
+    is_taken = taken.has("{at}.csv")
+    expect is_taken != warnings.any(it => it.contains("{at}.csv"))
     if kind is not none and kinds.count(it => it == kind) == 1 { expect is_taken }
+  }
+
+  tab.press("escape")
+}
+
+test "of any three files chosen together, each is either taken or named in a warning" {
+  set_time_limit(120s)
+
+  tab = open_college()
+  kinds = Sheet.all.map(it => some(it)) + [none]
+  first = each(kinds)
+  for second in kinds {
+    for third in kinds { choose_and_cancel(tab, [first, second, third]) }
   }
 }
