@@ -1,7 +1,8 @@
 import json
-import test_tabs { css }
+import test_tabs { BrowserTab, css }
 import ../files/sheets { Sheets }
-import ../page_helpers { choose, open_college, rows }
+import ../one_student { ada_sheets }
+import ../page_helpers { choose, open_college, outcomes, rows, scores }
 import ../small_college { small_sheets }
 
 with test_tabs
@@ -89,4 +90,29 @@ test "a later student's sheet has their own degree, gaps and trials, whatever th
   expect rows(tab, ".transcript")[2].ends_with("| Required Foundations (1 of 2)")
   expect tab.attribute(css(".student .split-bar"), "aria-label")
     == "7 required, 3 elective, 0 surplus, 0 refused"
+}
+
+// Each retake is the credits and the grade of another line for Ada's calculus.
+fn open_with_retakes(retakes: [Text]) -> BrowserTab {
+  lines = retakes.map(retake => "\n1,Ada,Biology,Elm,MTH 1,Calculus I,Math,{retake}")
+  open_college(files: Sheets { ..ada_sheets, transcripts: ada_sheets.transcripts + lines.join("") })
+}
+
+test "passing a course again for no credits doesn't cost the credits of the first pass" {
+  tab = open_with_retakes(["0,A"])
+  expect outcomes(tab) == ["5", "0", "0", "3"] and scores(tab)[2] == "1 of 2"
+  tab.click("Ada")
+  expect rows(tab, ".transcript")[2] == "Calculus I Elm MTH 1 | A | 0 | Taken more than once"
+}
+
+test "of passes with equal credits the last is accepted, and a low grade doesn't displace it" {
+  tab = open_with_retakes(["5,A", "6,D"])
+  expect outcomes(tab) == ["5", "0", "0", "14"]
+  tab.click("Ada")
+  expect rows(tab, ".transcript") == [
+    "Calculus I Elm MTH 1 | B | 5 | Refused Taken more than once",
+    "Composition Elm ENG 1 | A | 3 | Refused No equivalence on file",
+    "Calculus I Elm MTH 1 | A | 5 | Required Calculus",
+    "Calculus I Elm MTH 1 | D | 6 | Refused Grade below C",
+  ]
 }
