@@ -212,6 +212,20 @@ pub proof fn other_courses_change_nothing(
   claim case.is_right(audit, after)
 }
 
+// Another line, wherever it goes in a transcript, never lowers the credits accepted.
+pub proof fn another_line_accepts_no_less(
+  case: Case,
+  longer: Case,
+  added: Size,
+  equivalences: Equivalences,
+  before: Audit,
+  after: Audit,
+) {
+  require added < longer.transcript.size and longer.transcript.without(added) == case.transcript
+  require case.is_right(before, equivalences) and longer.is_right(after, equivalences)
+  claim after.total.accepted() >= before.total.accepted()
+}
+
 // Adding equivalences never reduces the requirements met.
 pub proof fn more_equivalences_meet_no_fewer(
   case: Case,
