@@ -14,15 +14,10 @@ written in Stet, whose pages are experimental.
 
 ## Questions for the owner
 
-1. **Should a retake be able to cost credit?** Only the last pass is accepted, with its own credits.
-   A student who passes for 5 credits and later for 0 loses all 5. A course that's meant to be
-   repeated, such as a choir, counts once. The page could take the pass with the most credits.
-2. **Should the same course from two colleges count twice?** Two that count as ENGL 101 meet one
-   requirement, and the other is an elective. A registrar might call it a duplicate, and refuse it.
-3. **Should the page warn of names that match nothing?** `All degrees` is read as one more major,
+1. **Should the page warn of names that match nothing?** `All degrees` is read as one more major,
    and `MTH-1` as another course than `MTH 1`, so students lose credit though "the files agree".
    Sound files have unused majors and equivalences too, so they could be listed but not refused.
-4. **Is the download meant to replace the file of equivalences?** It leaves out extra columns, such
+2. **Is the download meant to replace the file of equivalences?** It leaves out extra columns, such
    as who approved each. If it's opened here, its "Proposed" lines count as on file, and the next
    download calls them that.
 
@@ -59,7 +54,8 @@ Of every student, after any number of trials:
 - Electives never exceed the degree's room, and nothing is surplus while there's room.
 - A course is refused just when one of the three reasons under Decisions applies. One that was taken
   several times is accepted once, if it's on file and any of its grades transfers. It gets the
-  credits of the last such pass, even if they're fewer.
+  credits of the pass that has the most.
+- Another line in a transcript, wherever it goes, never lowers the credits accepted.
 
 Of trials:
 
@@ -106,8 +102,12 @@ shown. It's proved that the search is only given what it relies on, and of any a
 
 The brief leaves these open.
 
-- A course is refused if its grade is below C, it was taken again later with a grade that transfers,
-  or it has no equivalence. "Later" means further down the transcript.
+- A course is refused if its grade is below C, it was taken more than once and another line is
+  preferred, or it has no equivalence. Of a course's lines with a grade that transfers, the one with
+  the most credits is preferred, and of equals the last in the transcript.
+- A course that's meant to be repeated, such as a choir, counts once.
+- The same course from two colleges earns credit twice. Two that count as ENGL 101 meet one
+  requirement, and the other is spare.
 - "Two humanities courses" is two requirements. Each one newly met is a repeated course spared.
 - Spare courses fill the elective room in transcript order, and one may straddle its end.
 - An equivalence is suggested when the subjects match and the titles are alike. It's one course for

@@ -117,7 +117,9 @@ fn College.needs_of(self, student: Int) -> List<Need> {
 
 fn College.is_accepted(self, lines: [Line], at: Size) -> Bool {
   course = lines[at].course
-  lines.find_last_where(it => it.course == course and good_grades.has(it.grade)) == at
+  passes = lines.filter(it => it.course == course and good_grades.has(it.grade))
+  most = passes.map(it => it.credits).max() else return false
+  lines.find_last_where(it => passes.has(it) and it.credits == most) == at
     and @equivalences.any(it => it.course == course)
 }
 

@@ -6,7 +6,7 @@ import ./records { Amount, Attempt, CourseId, Degree }
 
 pub table Refusal | label: Str {
   low_grade       | "Grade below C"
-  retaken         | "Taken again later"
+  retaken         | "Taken more than once"
   no_equivalence  | "No equivalence on file"
 }
 
@@ -16,17 +16,18 @@ pub data Case { transcript: List<Attempt>, degree: Degree }
 // `splits` has an item for each line of the transcript.
 pub data Audit { fit: List<Pairing>, splits: List<Split>, total: Split }
 
-// A course that was passed twice is accepted only the last time.
+// Of the passes of one course, only the one with the most credits is accepted, and of equals the
+// last.
 pub fn Case.refusal(self, at: Size, equivalences: Equivalences) -> Refusal? {
   require at < @transcript.size
-  claim (result is none) == (@is_last_pass(at) and equivalences.accepts(@transcript[at].course.id))
+  claim (result is none)
+    == (@is_best_pass(at, @transcript.size) and equivalences.accepts(@transcript[at].course.id))
 
   attempt = @transcript[at]
   if not attempt.grade.transfers { return :low_grade }
-  if @transcript[at + 1..].any(
-    later => later.course.id == attempt.course.id and later.grade.transfers
-  ) {
-    return :retaken
+  for other_at, other in @transcript {
+    if other.course.id != attempt.course.id or not other.grade.transfers { continue }
+    if (other.credits, other_at) > (attempt.credits, at) { return :retaken }
   }
 
   if equivalences.accepts(attempt.course.id) { none } else { :no_equivalence }
@@ -36,17 +37,27 @@ pub spec fn Case.took(self, course: CourseId) -> Bool {
   any attempt in @transcript { attempt.course.id == course }
 }
 
-spec fn Case.is_last_pass(self, at: Size) -> Bool {
+spec fn Case.passes(self, at: Size, course: CourseId) -> Bool {
   require at < @transcript.size
 
-  not @transcript[at].grade.is_below_c() and every later, attempt in @transcript {
-    later <= at or attempt.course.id != @transcript[at].course.id or attempt.grade.is_below_c()
+  @transcript[at].course.id == course and not @transcript[at].grade.is_below_c()
+}
+
+// Whether a line is the best pass of its course, among the first `count` lines.
+spec fn Case.is_best_pass(self, at: Size, count: Size) -> Bool {
+  require at < count <= @transcript.size
+
+  pass = @transcript[at]
+  not pass.grade.is_below_c() and every other in 0..count {
+    if @passes(other, pass.course.id) {
+      credits = @transcript[other].credits
+      if other > at { credits < pass.credits } else { credits <= pass.credits }
+    }
   }
 }
 
 // However often a course was taken, its credit is accepted no more than once. If it's on file and
-// was ever passed with a C or better, then one of its passes is accepted, though it may not be the
-// one with the most credits.
+// was ever passed with a C or better, then one of its passes is accepted.
 pub proof fn accepted_just_once(case: Case, equivalences: Equivalences, course: CourseId) {
   spec is_passed = any attempt in case.transcript {
     attempt.course.id == course and not attempt.grade.is_below_c()
@@ -60,6 +71,20 @@ pub proof fn accepted_just_once(case: Case, equivalences: Equivalences, course: 
 
   claim (is_passed and equivalences.accepts(course))
     == any at in 0..case.transcript.size { case.accepts(at, course, equivalences) }
+
+  one_pass_is_best(case, course, case.transcript.size)
+}
+
+// Among the first `count` lines, a course that has any pass has a best one.
+proof fn one_pass_is_best(case: Case, course: CourseId, count: Size) {
+  require count <= case.transcript.size
+  claim if any at in 0..count { case.passes(at, course) } {
+    any at in 0..count {
+      case.transcript[at].course.id == course and case.is_best_pass(at, count)
+    }
+  }
+
+  if count > 0 { one_pass_is_best(case, course, count - 1) }
 }
 
 spec fn Case.accepts(self, at: Size, course: CourseId, equivalences: Equivalences) -> Bool {
@@ -224,6 +249,38 @@ pub proof fn another_line_accepts_no_less(
   require added < longer.transcript.size and longer.transcript.without(added) == case.transcript
   require case.is_right(before, equivalences) and longer.is_right(after, equivalences)
   claim after.total.accepted() >= before.total.accepted()
+
+  displaces_one_line_at_most(case, longer, added, equivalences, before, after, case.transcript.size)
+  prove before.splits[..case.transcript.size] == before.splits
+  prove after.splits.without(added)[..case.transcript.size] == after.splits.without(added)
+  sum_without(after.splits, added, it => it.refused.units)
+  sum_without(longer.transcript, added, it => it.credits.units)
+}
+
+// Among the first `count` lines, the added one displaces no more than the accepted pass of its own
+// course, and is then accepted for as much.
+proof fn displaces_one_line_at_most(
+  case: Case,
+  longer: Case,
+  added: Size,
+  equivalences: Equivalences,
+  before: Audit,
+  after: Audit,
+  count: Size,
+) {
+  require added < longer.transcript.size and longer.transcript.without(added) == case.transcript
+  require case.is_right(before, equivalences) and longer.is_right(after, equivalences)
+  require count <= case.transcript.size
+
+  spec line = longer.transcript[added]
+  spec has_rival = any at in 0..count { case.accepts(at, line.course.id, equivalences) }
+  claim after.splits.without(added)[..count].sum(it => it.refused)
+    <= before.splits[..count].sum(it => it.refused)
+      + (if has_rival { line.credits - after.splits[added].refused } else { 0 })
+
+  if count > 0 {
+    displaces_one_line_at_most(case, longer, added, equivalences, before, after, count - 1)
+  }
 }
 
 // Adding equivalences never reduces the requirements met.
