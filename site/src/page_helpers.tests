@@ -12,6 +12,12 @@ pub fn open_college(files: Sheets = small_sheets) -> BrowserTab {
 
 pub fn choose(tab: BrowserTab, name: Str) { tab.click(css(".choice .name", text: name)) }
 
+// The dialog for files has to be open.
+pub fn drop(tab: BrowserTab, name: Str, bytes: [u8]) {
+  tab.add_file(name, "text/csv", bytes)
+  tab.drop_files(css(".drop-zone"), [name])
+}
+
 // The repeats spared, the credits recovered and the requirements met.
 pub fn scores(tab: BrowserTab) -> List<Text> { tab.texts(css(".scores dd")) }
 

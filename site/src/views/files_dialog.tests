@@ -1,14 +1,9 @@
 import test_tabs { BrowserTab, css, open_tab }
 import ../files/sheets { Sheet }
-import ../page_helpers { choose, open_college, outcomes, scores }
+import ../page_helpers { choose, drop, open_college, outcomes, scores }
 import ../small_college { small_sheets }
 
 with test_tabs
-
-fn drop(tab: BrowserTab, name: Str, bytes: [u8]) {
-  tab.add_file(name, "text/csv", bytes)
-  tab.drop_files(css(".drop-zone"), [name])
-}
 
 fn findings(tab: BrowserTab) -> List<Text> { tab.texts(css(".findings p")) }
 
