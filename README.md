@@ -17,14 +17,11 @@ written in Stet, whose pages are experimental.
 1. **Should the page warn of names that match nothing?** `All degrees` is read as one more major,
    and `MTH-1` as another course than `MTH 1`, so students lose credit though "the files agree".
    Sound files have unused majors and equivalences too, so they could be listed but not refused.
-2. **Is the download meant to replace the file of equivalences?** It leaves out extra columns, such
-   as who approved each. If it's opened here, its "Proposed" lines count as on file, and the next
-   download calls them that.
 
 ## Your own files
 
 There are four, in CSV. The page tells them apart by their headers, and uses them only once they
-agree. Extra columns are passed over. Download the sample's to see how they look.
+agree. Extra columns change no figure. Download the sample's to see how they look.
 
 | File | Columns | Notes |
 |-|-|-|
@@ -32,6 +29,9 @@ agree. Extra columns are passed over. Download the sample's to see how they look
 | Equivalences | college, course, counts as | It counts as one of our codes, or as `ELECTIVE`. It may have several lines. |
 | Requirements | major, requirement, needs, courses | It needs that many of the courses, which have `;` between them. With `ELECTIVE` for the courses, `needs` is in credits. The major `All majors` adds to every degree. |
 | Catalog | course, title, subject | These are our own courses. |
+
+Every line of the equivalences counts, whatever its status. So a line that says "Proposed" or "Under
+review" gives credit as soon as its file is opened.
 
 Capitals and spaces don't matter in a name or a code, so `MTH 1` and `mth1` are one course. The page
 shows the first spelling that it reads. Student ids have to match exactly.
@@ -94,6 +94,7 @@ shown. It's proved that the search is only given what it relies on, and of any a
   places, through 30 refits.
 - That no trial costs a student credit, and that electives go in transcript order. Drawn colleges
   are compared with a plain model, from their files through 20 trials to the download.
+- That the download loses nothing. Drawn files are compared with it, cell by cell.
 - Reading and writing the files, matching their names, and which reason is shown for a refusal.
 - Keeping the trials and what's ruled out, and handing the right ones to the rules.
 - The tables, the flow, the credits shown as earned, accepted, useful or lost, and all that's drawn.
@@ -117,6 +118,12 @@ The brief leaves these open.
 - The ranking counts just the major that's been clicked. A trial, and its forecast, count everyone.
 - Trials, and what's ruled out, carry over to other files that have both of their courses, spelled
   the same. Otherwise they're kept out of sight, and no button changes them.
+- The download can replace the file of equivalences. It keeps every column, in order, and every cell
+  of each line that isn't empty. It adds "status", "repeats spared" and "credits recovered" at the
+  end if they're missing, and uses the first if one is there twice. Only a blank status becomes "On
+  file". The trials come first, as "Proposed", with their figures, and blank in any extra columns.
+- The download has commas between its cells. One that a spreadsheet would run as a formula gets a `'`
+  before it, just once, which the page passes over.
 - If two files of one kind are chosen together, neither is taken.
 - If two choices in the form would read the same, the second has "(2)" after it.
 - Percentages are rounded one by one, so they may not come to 100.

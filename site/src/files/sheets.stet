@@ -56,7 +56,25 @@ fn open_reader(text: Str) -> csv.Reader {
 // A named reader would refuse extra columns that share a name.
 fn read_header(edit reader: csv.Reader) -> List<Text> {
   if not reader.next() { return [] }
-  reader.row.map(name => name.trim().lower_ascii())
+  reader.row.map(name => column_name(name))
+}
+
+pub fn column_name(heading: Str) -> Text { heading.trim().lower_ascii() }
+
+// Moves on to the next line that isn't empty.
+fn next_line(edit reader: csv.Reader) -> Bool {
+  while reader.next() {
+    if not reader.row.all(cell => cell.is_blank()) { return true }
+  }
+
+  false
+}
+
+// Every cell of each line that isn't empty, just as it's written. The header comes first.
+pub fn read_cells(text: Str) -> List<List<Text>> fails csv.ParseError {
+  var reader = open_reader(text), lines = List<List<Text>>()
+  while next_line(edit reader) { lines.push(reader.row) }
+  lines
 }
 
 pub data Problem { sheet: Sheet, line: Size, message: Text }
@@ -95,8 +113,7 @@ fn read_rows(sheet: Sheet, text: Str) -> List<Row> {
   }
 
   var rows = List<Row>()
-  while reader.next() {
-    if reader.row.all(cell => cell.is_blank()) { continue }
+  while next_line(edit reader) {
     if reader.row.size != names.size {
       fail csv.ParseError { line: reader.line, kind: :wrong_cell_count }
     }

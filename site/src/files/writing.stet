@@ -1,30 +1,60 @@
-// Writes the equivalences out again with the trials added, as a file that the page can open.
+// Writes the equivalences out again with the trials added, as a file that can replace the old one.
 import csv
+import unicode
 import ../rules/effect { Effect }
+import ../rules/equivalences { Equivalence }
 import ./reading { elective }
-import ./sheets { Problem, Sheet, Sheets }
+import ./sheets { Sheets, column_name, read_cells }
+
+const added_columns: List<Text> = ["status", "repeats spared", "credits recovered"]
 
 // The trials come first, with their figures, since they're what a committee will want to read.
-pub fn equivalences_with(trials: [Effect], files: Sheets) -> Text fails Problem {
-  columns = Sheet.equivalences.columns()
-  var file = csv.Writer.for_people(',')
-  file.write_row(columns + ["status", "repeats spared", "credits recovered"])
-  for trial in trials {
-    course = trial.equivalence.course
-    file.write_row([
-      course.college,
-      course.code,
-      trial.equivalence.counts_as else elective,
-      "Proposed",
-      "{trial.spared()}",
-      "{trial.recovered()}",
-    ])
-  }
-
-  for row in files.rows(:equivalences) {
-    file.write_row(columns.map(column => row.cell(column)) + ["On file", "", ""])
-  }
+// The files have to be sound.
+pub fn equivalences_with(trials: [Effect], files: Sheets) -> Text fails csv.ParseError {
+  lines = read_cells(files.equivalences)
+  found = lines[0].map(heading => column_name(heading))
+  added = added_columns.filter(name => not found.has(name))
+  columns = found + added
 
   // Excel needs this mark to know that the file is UTF-8.
-  "\u{feff}{file.take_text()}"
+  var file = "\u{feff}{rewritten(lines[0] + added)}"
+  for trial in trials { file.add(proposal(trial, columns)) }
+  status = position("status", columns)
+  for line in lines[1..] {
+    var cells = line + added.map(_ => Text(""))
+    if unicode.trim(cells[status]).is_empty() { cells[status] = "On file" }
+    file.add(rewritten(cells))
+  }
+
+  file
+}
+
+// If a column is there twice, this is the first.
+fn position(name: Str, columns: [Text]) -> Size {
+  columns.find(name) else panic("the download has no column called {name}")
+}
+
+fn proposal(trial: Effect, columns: [Text]) -> Text {
+  Equivalence { course, counts_as } = trial.equivalence
+  var cells = columns.map(_ => Text(""))
+  cells[position("college", columns)] = course.college
+  cells[position("course", columns)] = course.code
+  cells[position("counts as", columns)] = counts_as else elective
+  cells[position("status", columns)] = "Proposed"
+  cells[position("repeats spared", columns)] = "{trial.spared()}"
+  cells[position("credits recovered", columns)] = "{trial.recovered()}"
+
+  var line = csv.Writer.for_people(',')
+  line.write_row(cells)
+  line.take_text()
+}
+
+// Writes cells as they were read, with a ' before any formula that has none. Unescaping stops a '
+// from being doubled, and :codes puts back one that wasn't there for a formula, as in '007.
+fn rewritten(cells: [Text]) -> Text {
+  formats: List<csv.ColumnFormat> =
+    cells.map(cell => if cell.starts_with("'") { :codes } else { :general })
+  var line = csv.Writer.for_people(',', formats)
+  line.write_row(cells.map(cell => csv.unescape_formula(cell)))
+  line.take_text()
 }

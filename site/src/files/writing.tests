@@ -82,7 +82,7 @@ table trial_cell(column: Str) -> Str {
   "counts as"         => "STAT 200"
   "status"            => "Proposed"
   "repeats spared"    => "2"
-  "credits recovered" => "0.00"
+  "credits recovered" => "1.00"
   else                => ""
 }
 
