@@ -1,4 +1,6 @@
+import random { Rng }
 import test_tabs { BrowserTab, css }
+import ../files/sheets { Sheet, Sheets }
 import ../one_student { ada_sheets }
 import ../page_helpers { drop, open_college, outcomes, scores }
 
@@ -32,8 +34,8 @@ test "a college with no equivalence is named, and so are the first five majors t
   drop(tab, "new.csv", ada_sheets.equivalences.replace("Elm", "Elm College"))
   expect warnings(tab) == ["The college “Elm” has no equivalence at all."]
 
-  majors = ["Law", "Art", "Music", "Dance", "Physics", "Drama", "Botany"]
-  lines = majors.map(major => "\n{major},Calculus,1,MATH 101").join("")
+  unused = ["Law", "Art", "Music", "Dance", "Physics", "Drama", "Botany"]
+  lines = unused.map(major => "\n{major},Calculus,1,MATH 101").join("")
   drop(tab, "needs.csv", ada_sheets.requirements + lines)
   expect warnings(tab) == [
     "No student has the major “Law”.",
@@ -44,4 +46,112 @@ test "a college with no equivalence is named, and so are the first five majors t
     "And 2 more majors that no student has.",
     "The college “Elm” has no equivalence at all.",
   ]
+}
+
+// Two codes are alike just if they have the same number here.
+const codes: List<(Text, Int)> = [
+  ("MTH 1", 1), ("mth-1", 1), ("M.T.H./1", 1), ("MTH 10", 2), ("MTH 1.0", 2), ("ÉCO 1", 3),
+  ("éco_1", 3), ("CO 1", 4), ("MTH 1A", 5),
+]
+
+const majors: List<Text> = ["Law", "Art", "Zoology", "All degrees", "Music", "Dance", "Physics"]
+const colleges: List<Text> = ["Oak", "Elm", "Elm College", "Yew", "Ash", "Fir", "Box", "Pine"]
+
+data Listed { college: Text, code: Text, number: Int }
+data Taken { student: Int, course: Listed, credits: Int, grade: Text }
+
+// Each student's id is the position of their major.
+data Drawn { taken: List<Taken>, on_file: List<Listed> }
+
+fn any_course(college_count: Int, edit rng: Rng) -> Listed {
+  (code, number) = codes[rng.below(codes.size)]
+  Listed { college: colleges[rng.below(college_count)], code, number }
+}
+
+fn draw(edit rng: Rng) -> Drawn {
+  (students, college_count) = (rng.between(1, 4), rng.between(1, colleges.size))
+  taken = List.filled_by(rng.below(30), _ => Taken {
+    student: rng.below(students),
+    course: any_course(college_count, edit rng),
+    credits: rng.below(4),
+    grade: ["A", "P", "D", "F", "W"][rng.below(5)],
+  })
+
+  Drawn { taken, on_file: List.filled_by(rng.below(10), _ => any_course(2, edit rng)) }
+}
+
+fn Drawn.sheets(self) -> Sheets {
+  taken = @taken.map(it => {
+    "\n{it.student},Any,{majors[it.student]},{it.course.college},{it.course.code},Any,Any,{it.credits},{it.grade}"
+  })
+
+  needs = (majors + ["ALL MAJORS"]).map(major => "\n{major},Any,1000,ELECTIVE")
+  on_file = @on_file.map(it => "\n{it.college},{it.code},ELECTIVE")
+  Sheets {
+    ..ada_sheets,
+    transcripts: "{Sheet.transcripts.header}{taken.join("")}",
+    requirements: "{Sheet.requirements.header}{needs.join("")}",
+    equivalences: "{Sheet.equivalences.header}{on_file.join("")}",
+  }
+}
+
+fn first_five(sentences: [Text], one: Str, many: Str) -> List<Text> {
+  distinct = Map.of(sentences, it => (it, true)).keys()
+  if distinct.size <= 5 { return distinct }
+  distinct[..5].map(it => it)
+    + ["And {distinct.size - 5} more {if distinct.size == 6 { one } else { many }}."]
+}
+
+// A slow model of what README.md says is listed.
+fn Drawn.warnings(self) -> List<Text> {
+  earned = @taken.filter(it => it.grade != "F" and it.grade != "W")
+  unused = majors.filter(major => not @taken.any(it => majors[it.student] == major))
+  strangers = earned.map(it => it.course.college).filter(college => {
+    earned.any(it => it.course.college == college and it.credits > 0)
+      and not @on_file.any(it => it.college == college)
+  })
+
+  near = earned.map(it => it.course).filter(it => not @on_file.has(it)).filter_map(course => {
+    like =
+      try @on_file.first_where(it => it.college == course.college and it.number == course.number)
+    some("At {course.college}, “{course.code}” has no equivalence, though “{like.code}” has.")
+  })
+
+  first_five(
+    unused.map(it => "No student has the major “{it}”."),
+    "major that no student has",
+    "majors that no student has",
+  )
+    + first_five(
+      strangers.map(it => "The college “{it}” has no equivalence at all."),
+      "college with no equivalence",
+      "colleges with no equivalence",
+    )
+    + first_five(
+      near,
+      "course with a code like one on file",
+      "courses with a code like one on file",
+    )
+}
+
+test "any sound files get just the warnings that they should, and then the figures of their names" {
+  set_time_limit(120s)
+
+  var rng = random.new(each(0..4))
+  tab = open_college(files: ada_sheets)
+  for _ in 0..10 {
+    drawn = draw(edit rng)
+    tab.press_in("Files", "enter")
+    for sheet in Sheet.all { drop(tab, sheet.file_name(), drawn.sheets().text_of(sheet)) }
+    expect warnings(tab) == drawn.warnings()
+
+    // Only a course that's on file under its own code is accepted, for its best pass.
+    tab.press_in("Use these files", "enter")
+    var best = Map<(Int, Listed), Int>()
+    for it in drawn.taken.filter(it => ["A", "P"].has(it.grade) and drawn.on_file.has(it.course)) {
+      best[(it.student, it.course)] = max(it.credits, best.get((it.student, it.course)) else 0)
+    }
+
+    expect (outcomes(tab).get(1) else "0") == "{best.values().sum()}"
+  }
 }
