@@ -12,12 +12,6 @@ the missing course equivalences that cost them most. It opens on a made-up unive
 Run it with `stet run`. It has no server, and keeps your files and trials in the browser. It's
 written in Stet, whose pages are experimental.
 
-## Questions for the owner
-
-1. **Should the page warn of names that match nothing?** `All degrees` is read as one more major,
-   and `MTH-1` as another course than `MTH 1`, so students lose credit though "the files agree".
-   Sound files have unused majors and equivalences too, so they could be listed but not refused.
-
 ## Your own files
 
 There are four, in CSV. The page tells them apart by their headers, and uses them only once they
@@ -35,6 +29,18 @@ review" gives credit as soon as its file is opened.
 
 Capitals and spaces don't matter in a name or a code, so `MTH 1` and `mth1` are one course. The page
 shows the first spelling that it reads. Student ids have to match exactly.
+
+Beside its verdict on sound files, the page warns of three kinds of name that may be mistyped:
+
+- a major in the requirements, other than `All majors`, that no student has;
+- a college with earned credit on a transcript, and no equivalence at all. A low grade still earns
+  credit, but a line for 0 credits doesn't;
+- an earned course with no equivalence, where its college has one for a code with the same letters
+  and digits, in any capitals, as with `MTH 1` and `MTH-1`. If it has several, the first is given.
+
+It lists the first five of each kind, in the order of their file, and counts the rest. The files can
+be used all the same, and the names stay different. **Other slips go unnoticed,** such as `MHT 1`
+for `MTH 1`, or a college that's misspelled on only some of its equivalences.
 
 A browser keeps about 5 MB, or some 3,000 students. Larger files last until the page is reloaded,
 and it warns that they couldn't be saved. At 3,000 students, a trial takes about a second.
@@ -76,6 +82,11 @@ Of the ranking, the totals and the form:
   and in the ranking, and which name each credit goes under, are only tested.
 - Each course in the form has a label of its own, so none hides another.
 
+Of the warnings:
+
+- The majors, colleges and courses that are found are just those of the three kinds above. Picking
+  out a code's letters and digits, the order, and showing five of each are only tested.
+
 ### Checked on every call
 
 The search for a fit isn't proved. Its answer is checked, and a wrong one would panic rather than be
@@ -95,6 +106,7 @@ shown. It's proved that the search is only given what it relies on, and of any a
 - That no trial costs a student credit, and that electives go in transcript order. Drawn colleges
   are compared with a plain model, from their files through 20 trials to the download.
 - That the download loses nothing. Drawn files are compared with it, cell by cell.
+- That a warning changes no figure, and never stops files from being used.
 - Reading and writing the files, matching their names, and which reason is shown for a refusal.
 - Keeping the trials and what's ruled out, and handing the right ones to the rules.
 - The tables, the flow, the credits shown as earned, accepted, useful or lost, and all that's drawn.

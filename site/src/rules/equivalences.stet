@@ -30,6 +30,13 @@ pub fn Equivalences.accepts(self, course: CourseId) -> Bool {
   @changed.has(course) or @on_file.has(course)
 }
 
+// The courses that are accepted, in the order that they were first named.
+pub fn Equivalences.courses(self) -> List<CourseId> {
+  claim every course: CourseId { result.has(course) == @accepts(course) }
+
+  @on_file.keys() + @changed.keys().filter(course => not @on_file.has(course))
+}
+
 pub fn Equivalences.codes_for(self, course: CourseId) -> List<Text> {
   @changed.get(course) else @on_file.get(course) else []
 }

@@ -7,9 +7,10 @@ import ../files/reading
 import ../files/sheets { Sheet, Sheets, recognize }
 import ../state
 import ./dialog_head { DialogHead }
+import ./warnings { Warnings, warnings_for }
 
 data Chosen { name: Text, text: Text }
-type Verdict = unchanged | sound(students: Int) | faulty(problem: Text)
+type Verdict = unchanged | sound(students: Int, warnings: List<Text>) | faulty(problem: Text)
 
 pub view FilesButton() {
   var is_open = false
@@ -84,7 +85,7 @@ view FilesDialog(on.close) {
       <button on.click={on.close()}>"Cancel"</button>
       <button
         class="primary"
-        disabled={@verdict is not :sound(_) or choose.running}
+        disabled={@verdict is not :sound(_, _) or choose.running}
         on.click={use_files(@draft)}
       >
         "Use these files"
@@ -101,7 +102,7 @@ fn with_chosen(current: Sheets, chosen: Map<Sheet, Chosen>) -> Sheets {
 
 fn judge(files: Sheets) -> Verdict {
   records = reading.read(files) catch problem { return :faulty(problem.sentence()) }
-  :sound(records.students.size)
+  :sound(records.students.size, warnings_for(records))
 }
 
 view SheetRow(sheet: Sheet, chosen: Chosen?) {
@@ -138,9 +139,12 @@ view Findings(complaints: [Text], verdict: Verdict) {
     for at, complaint in complaints key at { <p class="alert warning">{complaint}</p> }
     match verdict {
       :unchanged => {}
-      :sound(students) => <p class="alert success">
-        "The files agree, and have {students.with_noun("student", "students")}."
-      </p>
+      :sound(students, warnings) => {
+        <p class="alert success">
+          "The files agree, and have {students.with_noun("student", "students")}."
+        </p>
+        <Warnings warnings={warnings}/>
+      }
       :faulty(problem) => <p class="alert danger">{problem}</p>
     }
   </div>

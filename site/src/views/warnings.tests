@@ -48,6 +48,28 @@ test "a college with no equivalence is named, and so are the first five majors t
   ]
 }
 
+test "each kind has its own five, and its own count of the rest" {
+  var transcripts = ada_sheets.transcripts, equivalences = ada_sheets.equivalences
+  for at in reverse 0..8 {
+    transcripts.add("\n1,Ada,Biology,Elm,ART {at},Art,Arts,1,A")
+    equivalences.add("\nElm,art.{at},ELECTIVE,")
+    if at < 6 {
+      transcripts.add("\n1,Ada,Biology,Oak {at},ART 1,Art,Arts,1,A")
+    }
+  }
+
+  tab = open_dialog()
+  drop(tab, "transcripts.csv", transcripts)
+  drop(tab, "equivalences.csv", equivalences)
+  expect warnings(tab).size == 12
+  expect warnings(tab)[4..7] == [
+    "The college “Oak 1” has no equivalence at all.",
+    "And 1 more college with no equivalence.",
+    "At Elm, “ART 7” has no equivalence, though “art.7” has.",
+  ]
+  expect warnings(tab)[11] == "And 3 more courses with a code like one on file."
+}
+
 // Two codes are alike just if they have the same number here.
 const codes: List<(Text, Int)> = [
   ("MTH 1", 1), ("mth-1", 1), ("M.T.H./1", 1), ("MTH 10", 2), ("MTH 1.0", 2), ("ÉCO 1", 3),
