@@ -1,8 +1,9 @@
 // Real colleges have long names, which may differ only at the end.
-import test_tabs { BrowserTab, css }
-import ./files/sheets { Sheets }
+import random { Rng }
+import test_tabs { BrowserTab, css, open_blank_tab, role, wait }
+import ./files/sheets { Sheet, Sheets }
 import ./one_student { ada_sheets }
-import ./page_helpers { open_college }
+import ./page_helpers { open_college, store_files }
 
 with test_tabs
 
@@ -13,8 +14,8 @@ const alexandria = "Northern Virginia Community College at Alexandria"
 fn is_whole(tab: BrowserTab, name: Str) -> Bool {
   label = css(".source button", text: name)
   if tab.overflows_horizontally(label) { return false }
-  (frame, words) = (tab.bounding_box(label), tab.bounding_box(css(".source bdi", text: name)))
-  words.width <= frame.width + 1.0 and words.y + words.height <= frame.y + frame.height + 2.0
+  (frame, text) = (tab.bounding_box(label), tab.bounding_box(css(".source bdi", text: name)))
+  text.width <= frame.width + 1.0 and text.y + text.height <= frame.y + frame.height + 2.0
 }
 
 test "two campuses of one college can be told apart, in the list and in the flow" {
@@ -31,4 +32,78 @@ test "two campuses of one college can be told apart, in the list and in the flow
   expect not tab.overflows_horizontally(css(".facet-college .name"))
   expect is_whole(tab, annandale) and is_whole(tab, alexandria)
   expect not tab.overflows_horizontally(css("html"))
+}
+
+const words: List<Text> = [
+  "Elm", "of", "Northern", "Virginia", "Community", "College", "Institute", "WWW",
+  "Llanfairpwllgwyngyllgogerychwyrndrobwll",
+]
+
+// Up to 14 colleges, whose names are short or long, and whose bands are hairlines or most of it.
+fn drawn_sheets(edit rng: Rng) -> Sheets {
+  var transcripts = Text(Sheet.transcripts.header), equivalences = Text(Sheet.equivalences.header)
+  for at in 0..rng.between(1, 14) {
+    name = "{rng.sample(words, rng.between(1, 8)).join(" ")} {at}"
+    (count, credits) =
+      [(1, "0.01"), (1, "30"), (1, "300"), (1, "999.99"), (150, "999.99")][rng.below(5)]
+    for student in 0..count {
+      transcripts.add("\n{student},Any,Biology,{name},MTH 1,Calculus I,Math,{credits},A")
+    }
+
+    if rng.chance(0.5) { equivalences.add("\n{name},MTH 1,MATH 101") }
+  }
+
+  Sheets { ..ada_sheets, transcripts, equivalences }
+}
+
+fn tip(tab: BrowserTab) -> List<Text> {
+  wait(1s)
+  tab.texts(role(:tooltip))
+}
+
+fn check_labels(tab: BrowserTab) {
+  expect not tab.overflows_horizontally(css("html"))
+  expect not tab.overflows_horizontally(css(".choice .name"))
+  labels = tab.bounding_boxes(css(".chart .label"))
+  for at, label in labels { expect not labels[..at].any(other => other.overlaps(label)) }
+
+  bands = tab.bounding_boxes(css(".source"))
+  for at, name in tab.texts(css(".source")) {
+    if is_whole(tab, name) { continue }
+    expect tab.bounding_box(css(".source bdi", text: name)).height > bands[at].height
+    expect tab.attribute(css(".source button", text: name), "data-tip") == name
+  }
+}
+
+test "labels never overlap, and a name is cut short only if its band has no room for it" {
+  set_time_limit(120s)
+
+  var rng = random.new(each(0..4))
+  tab = open_blank_tab()
+  tab.set_reduced_motion(true)
+  tab.visit("/")
+  for _ in 0..4 {
+    store_files(tab, drawn_sheets(edit rng))
+    for width in [1280, 840, 580, 390, 360] {
+      tab.resize(width, 800)
+      check_labels(tab)
+    }
+  }
+}
+
+test "a name that's cut short is shown whole on hover, and on keyboard focus" {
+  others = "\n1,Ada,Biology,{annandale},ART 1,Art,Arts,0.1,A"
+  tab = open_college(files: Sheets { ..ada_sheets, transcripts: ada_sheets.transcripts + others })
+  tab.resize(each(1280, 390), 1600)
+  expect not is_whole(tab, annandale)
+  tab.press_in(css(".source button", text: "Elm"), "tab")
+  expect tip(tab) == [annandale]
+  tab.press("escape")
+  expect tip(tab) == []
+  tab.hover(css(".source button", text: annandale))
+  expect tip(tab) == [annandale] and not tab.overflows_horizontally(role(:tooltip))
+
+  // The name is then in the button that lets it go, too.
+  tab.click(css(".source button", text: annandale))
+  expect not tab.overflows_horizontally(css("html, .chips, .chips button"))
 }

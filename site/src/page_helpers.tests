@@ -5,9 +5,13 @@ import ./small_college { small_sheets }
 
 pub fn open_college(files: Sheets = small_sheets) -> BrowserTab {
   tab = open_blank_tab()
-  tab.store(:local, "opened", "\{\"sheets\":{json.encode(files)}}")
+  store_files(tab, files)
   tab.visit("/")
   tab
+}
+
+pub fn store_files(tab: BrowserTab, files: Sheets?) {
+  tab.store(:local, "opened", "\{\"sheets\":{json.encode(files)}}")
 }
 
 pub fn choose(tab: BrowserTab, name: Str) { tab.click(css(".choice .name", text: name)) }

@@ -1,7 +1,7 @@
 import json
 import test_tabs { BrowserTab, css, open_tab }
 import ../files/sheets { Sheets }
-import ../page_helpers { bar_width, choose, open_college, outcomes, scores }
+import ../page_helpers { bar_width, choose, open_college, outcomes, scores, store_files }
 import ../rules/plan { Plan }
 import ../small_college { equivalence, small_sheets }
 
@@ -104,10 +104,6 @@ test "on the sample, each top gap in turn meets as many more requirements as it 
   }
 
   expect promised >= 10 and tab.count(css(".trial")) == 10
-}
-
-fn store_files(tab: BrowserTab, files: Sheets?) {
-  tab.store(:local, "opened", "\{\"sheets\":{json.encode(files)}}")
 }
 
 test "bringing back what's ruled out in the sample leaves what was ruled out in your own files" {
