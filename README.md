@@ -110,6 +110,7 @@ shown. It's proved that the search is only given what it relies on, and of any a
 - Reading and writing the files, matching their names, and which reason is shown for a refusal.
 - Keeping the trials and what's ruled out, and handing the right ones to the rules.
 - The tables, the flow, the credits shown as earned, accepted, useful or lost, and all that's drawn.
+  The flow's labels are measured in Chromium, at widths from 360 to 1,280 pixels.
 
 ## Decisions
 
@@ -138,6 +139,8 @@ The brief leaves these open.
   before it, just once, which the page passes over.
 - If two files of one kind are chosen together, neither is taken.
 - If two choices in the form would read the same, the second has "(2)" after it.
+- The lists show whole names. In the flow, a name takes as many lines as its band has room for, and
+  is shown whole on hover and on keyboard focus.
 - Percentages are rounded one by one, so they may not come to 100.
 
 ## Stet's parts

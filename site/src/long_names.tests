@@ -1,9 +1,12 @@
 // Real colleges have long names, which may differ only at the end.
+import json
 import random { Rng }
 import test_tabs { BrowserTab, css, open_blank_tab, role, wait }
 import ./files/sheets { Sheet, Sheets }
 import ./one_student { ada_sheets }
 import ./page_helpers { open_college, store_files }
+import ./rules/plan { Plan }
+import ./small_college { equivalence }
 
 with test_tabs
 
@@ -39,15 +42,16 @@ const words: List<Text> = [
   "Llanfairpwllgwyngyllgogerychwyrndrobwll",
 ]
 
-// Up to 14 colleges, whose names are short or long, and whose bands are hairlines or most of it.
+// Ada's college and up to 14 more, with names short or long, and bands from a hairline to nearly
+// all.
 fn drawn_sheets(edit rng: Rng) -> Sheets {
-  var transcripts = Text(Sheet.transcripts.header), equivalences = Text(Sheet.equivalences.header)
+  var transcripts = ada_sheets.transcripts, equivalences = Text(Sheet.equivalences.header)
   for at in 0..rng.between(1, 14) {
     name = "{rng.sample(words, rng.between(1, 8)).join(" ")} {at}"
     (count, credits) =
       [(1, "0.01"), (1, "30"), (1, "300"), (1, "999.99"), (150, "999.99")][rng.below(5)]
     for student in 0..count {
-      transcripts.add("\n{student},Any,Biology,{name},MTH 1,Calculus I,Math,{credits},A")
+      transcripts.add("\nS{student},Any,Biology,{name},MTH 1,Calculus I,Math,{credits},A")
     }
 
     if rng.chance(0.5) { equivalences.add("\n{name},MTH 1,MATH 101") }
@@ -66,6 +70,9 @@ fn check_labels(tab: BrowserTab) {
   expect not tab.overflows_horizontally(css(".choice .name"))
   labels = tab.bounding_boxes(css(".chart .label"))
   for at, label in labels { expect not labels[..at].any(other => other.overlaps(label)) }
+  for change in tab.bounding_boxes(css(".change")) {
+    expect not tab.bounding_boxes(css(".stage .label")).any(label => label.overlaps(change))
+  }
 
   bands = tab.bounding_boxes(css(".source"))
   for at, name in tab.texts(css(".source")) {
@@ -78,8 +85,11 @@ fn check_labels(tab: BrowserTab) {
 test "labels never overlap, and a name is cut short only if its band has no room for it" {
   set_time_limit(120s)
 
-  var rng = random.new(each(0..4))
+  seed = each(0..4)
+  var rng = random.new(seed)
   tab = open_blank_tab()
+  if seed % 2 == 1 { tab.add_touch_screen() }
+  tab.store(:local, "plan", json.encode(Plan { tried: [equivalence("Elm", "ENG 1", "ENGL 101")] }))
   tab.set_reduced_motion(true)
   tab.visit("/")
   for _ in 0..4 {

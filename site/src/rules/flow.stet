@@ -28,8 +28,9 @@ table last_stage(outcome: Outcome) -> Stage {
 
 pub data Bar { credits: Credits, top: F64, height: F64 }
 
-// A source that `is_merged` stands for several small ones.
-pub data Source { key name: Text, is_merged: Bool, bar: Bar }
+// A source that `is_merged` stands for several small ones. Its label is centered on its bar, and
+// may be `label_room` high, which takes in half of the gap on each side.
+pub data Source { key name: Text, is_merged: Bool, bar: Bar, label_room: F64 }
 
 // A band that's level at `from`, bends between the two x's of `bend`, and is then level at `to`.
 pub data Ribbon {
@@ -99,7 +100,8 @@ fn Flow.add_sources(edit self, groups: [Group], edit inlets: Map<Outcome, F64>, 
   var top = max(gap / 2.0, trunk_top - gap * F64(shown.size - 1) / 2.0)
   for group in shown {
     bar = bar_of(group.split.earned(), top, scale)
-    @sources.push(Source { name: group.name, is_merged: not groups.has(group), bar })
+    is_merged = not groups.has(group)
+    @sources.push(Source { name: group.name, is_merged, bar, label_room: bar.height + gap })
     for outcome in Outcome.all {
       Bar { credits, height, .. } = bar_of(group.split.part(outcome), top, scale)
       span = (0.0, Stage.earned.x)

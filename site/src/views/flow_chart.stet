@@ -58,20 +58,25 @@ view Sources(layout: Flow, facet: Facet) {
     <div class="bar source" style.top="{source.bar.top}%" style.height="{source.bar.height}%">
       <button
         class="plain label"
+        style.--room={source.label_room}
+        data-tip={source.name}
         disabled={source.is_merged}
         aria-pressed={state.in_focus.is_on(facet, source.name)}
         on.click={state.toggle_focus(facet, source.name)}
       >
-        {source.name}
+        <span class="name"><bdi>{source.name}</bdi></span>
       </button>
     </div>
   }
 }
 
 view Stages(layout: Flow) {
+  longest = layout.stages.values().map(bar => amount(bar.credits).size).max()
+
   for stage, bar in layout.stages {
     <div
       class="bar stage"
+      style.--figure-length={longest}
       style.left="{stage.x}%"
       style.top="{bar.top}%"
       style.height="{bar.height}%"

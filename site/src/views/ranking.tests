@@ -1,6 +1,5 @@
 import json
 import test_tabs { BrowserTab, css, open_tab }
-import ../files/sheets { Sheets }
 import ../page_helpers { bar_width, choose, open_college, outcomes, scores, store_files }
 import ../rules/plan { Plan }
 import ../small_college { equivalence, small_sheets }
