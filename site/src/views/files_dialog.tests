@@ -1,5 +1,6 @@
 import test_tabs { BrowserTab, css, open_tab }
 import ../files/sheets { Sheet }
+import ../one_student { ada_sheets }
 import ../page_helpers { choose, drop, open_college, outcomes, scores }
 import ../small_college { small_sheets }
 
@@ -137,4 +138,21 @@ test "of any three files chosen together, each is either taken or named in a war
   for second in kinds {
     for third in kinds { choose_and_cancel(tab, [first, second, third]) }
   }
+}
+
+test "a file is read if its lines end in carriage returns, or it has empty cells above its header" {
+  equivalences = each(ada_sheets.equivalences.replace("\n", "\r"), ",,,\n{ada_sheets.equivalences}")
+  tab = open_college(files: Sheets { ..ada_sheets, equivalences: Sheet.equivalences.header })
+  tab.click("Files")
+  drop(tab, "new.csv", equivalences)
+  expect findings(tab) == ["The files agree, and have 1 student."]
+  tab.click("Use these files")
+  expect outcomes(tab) == ["5", "0", "0", "3"]
+}
+
+test "a row of empty cells above the header counts in a problem's line number" {
+  tab = open_college(files: ada_sheets)
+  tab.click("Files")
+  drop(tab, "new.csv", ",,,\n{ada_sheets.equivalences.replace("MATH 101", "MATH 999")}")
+  expect findings(tab) == ["Equivalences, line 3: “MATH 999” isn't in the catalog."]
 }
