@@ -55,3 +55,87 @@ test "a file with all of its columns is known and read the same, whatever else i
   expect recognize(wider.text_of(sheet)) == sheet
   expect wider.rows(sheet) == small_sheets.rows(sheet)
 }
+
+// How a program might save a file. Each line may have a note of two lines, and empty rows above it.
+table Ending | text: Str {
+  lf         | "\n"
+  crlf       | "\r\n"
+  cr         | "\r"
+}
+
+table Between | text: Str {
+  comma       | ","
+  semicolon   | ";"
+  tab         | "\t"
+}
+
+type Empty = blank_line | cells | spaces | quoted_cells
+data Extras { above: List<Empty>, break_in_note: Ending? }
+
+data Layout {
+  ending: Ending,
+  between: Between,
+  has_mark: Bool,
+  ends_last_line: Bool,
+  extras: [Extras; 4],
+}
+
+// Returns the file, and the line of it on which each row begins.
+fn Layout.save(self, rows: [List<Text>]) -> (Text, List<Int>) {
+  var lines = List<Text>(), starts = List<Int>(), number = 1
+  for at, row in rows {
+    extras = @extras[at % 4]
+    for empty in extras.above {
+      cell = match empty {
+        :spaces => " "
+        :quoted_cells => "\"\""
+        else => ""
+      }
+
+      lines.push(if empty == :blank_line { "" } else { row.map(_ => cell).join(@between.text) })
+    }
+
+    starts.push(number + extras.above.size)
+    number += extras.above.size + 1
+    var note = "\"note\""
+    if extras.break_in_note is some(inner) {
+      note = "\"two{inner.text}lines\""
+
+      // A carriage return is a line end only in a file that ends its lines that way.
+      if inner != :cr or @ending == :cr { number += 1 }
+    }
+
+    lines.push((row.map(cell => "\"{cell}\"") + [note]).join(@between.text))
+  }
+
+  if @ends_last_line { lines.push("") }
+  ("{if @has_mark { "\u{feff}" } else { "" }}{lines.join(@ending.text)}", starts)
+}
+
+fn problem_line(sheet: Sheet, text: Str) -> Int? {
+  var files = small_sheets
+  files.text_of(sheet) = text
+  _ = files.rows(sheet) catch problem { return problem.line }
+  none
+}
+
+test "however a file is laid out, it has the same rows, and each is at its line in the file" (
+  sheet: Sheet,
+  layout: Layout,
+) {
+  rows = csv.rows(small_sheets.text_of(sheet), ',')
+  (text, starts) = layout.save(rows)
+  var files = small_sheets
+  files.text_of(sheet) = text
+  expect recognize(text) == sheet
+  expect files.rows(sheet).map(it => it.cells) == small_sheets.rows(sheet).map(it => it.cells)
+  expect files.rows(sheet).map(it => Int(it.line)) == starts[1..]
+
+  // A column is missing, or else the last row has a cell too many or a stray quote.
+  last = rows.size - 1
+  for (at, cell) in [(0, "unknown"), (last, "a\"{layout.between.text}\"b"), (last, "a\"b")] {
+    var damaged = copy rows
+    damaged[at][0] = cell
+    expect problem_line(sheet, layout.save(damaged).0) == starts[at]
+  }
+}
