@@ -15,7 +15,9 @@ written in Stet, whose pages are experimental.
 ## Your own files
 
 There are four, in CSV. The page tells them apart by their headers, and uses them only once they
-agree. Extra columns change no figure. Download the sample's to see how they look.
+agree. Extra columns change no figure. Download the sample's to see how they look. Lines may end in
+LF, CR LF or CR alone, and empty rows are passed over, even above the header. A problem's line number
+counts every line of the file.
 
 | File | Columns | Notes |
 |-|-|-|

@@ -29,8 +29,7 @@ pub fn Sheets.text_of(self, sheet: Sheet) -> edit Text {
 // Tells from its header which of the four a file is. A header that's nearly right is enough, so
 // that reading the file can then say what's wrong with it.
 pub fn recognize(text: Str) -> Sheet? {
-  var reader = open_reader(text)
-  names = read_header(edit reader) catch _ { return none }
+  names = column_names(read_header(text) catch _ { return none })
   if Sheet.all.first_where(sheet => sheet.is_surely(names)) is some(sheet) { return sheet }
   best = try Sheet.all.max_by(sheet => sheet.likeness(names))
   if best.likeness(names) > 0 { best } else { none }
@@ -46,36 +45,64 @@ fn Sheet.likeness(self, names: [Text]) -> Int {
   @columns().sum(column => if names.has(column) { 1 } else { -1 })
 }
 
-// A spreadsheet may save with semicolons or tabs. Only the header is asked which, since a list of
-// courses has semicolons too.
-fn open_reader(text: Str) -> csv.Reader {
-  (header, _) = text.trim().cut('\n')
-  csv.reader(text, csv.guess_separator(header))
-}
+// A line that isn't empty, with its cells just as they're written.
+pub data Line { number: Size, cells: List<Text> }
 
-// A named reader would refuse extra columns that share a name.
-fn read_header(edit reader: csv.Reader) -> List<Text> {
-  if not reader.next() { return [] }
-  reader.row.map(name => column_name(name))
-}
+// Reads up to `most` lines, of which the first is the header. Empty ones are passed over. A named
+// reader would refuse extra columns that share a name.
+pub fn read_lines(text: Str, most: Int = Int.max_value()) -> List<Line> fails csv.ParseError {
+  // A spreadsheet may save with semicolons or tabs. Only the header is asked which, since a list of
+  // courses has semicolons too.
+  separator = csv.guess_separator(header_text(text))
+  repaired = csv.repair(text, separator)
+  has_cr_line_ends = repaired != text
 
-pub fn column_name(heading: Str) -> Text { heading.trim().lower_ascii() }
+  // The reader doesn't count a carriage return in a cell as the end of a line.
+  var reader = csv.reader(repaired, separator), lines = List<Line>(), uncounted = 0
+  while lines.size < most {
+    has_row = reader.next() catch error {
+      fail csv.ParseError { ..error, line: error.line + uncounted }
+    }
 
-// Moves on to the next line that isn't empty.
-fn next_line(edit reader: csv.Reader) -> Bool {
-  while reader.next() {
-    if not reader.row.all(cell => cell.is_blank()) { return true }
+    if not has_row { break }
+    line = Line { number: reader.line + uncounted, cells: reader.row }
+    if has_cr_line_ends { uncounted += line.cells.sum(cell => lone_returns(cell)) }
+    if line.cells.all(cell => cell.is_blank()) { continue }
+    if lines.first() is some(header) and line.cells.size != header.cells.size {
+      fail csv.ParseError { line: line.number, kind: :wrong_cell_count }
+    }
+
+    lines.push(line)
   }
 
-  false
-}
-
-// Every cell of each line that isn't empty, just as it's written. The header comes first.
-pub fn read_cells(text: Str) -> List<List<Text>> fails csv.ParseError {
-  var reader = open_reader(text), lines = List<List<Text>>()
-  while next_line(edit reader) { lines.push(reader.row) }
   lines
 }
+
+fn lone_returns(cell: Str) -> Int { cell.replace("\r\n", "").bytes.count(byte => byte == '\r') }
+
+// All that a row of empty cells can be made of.
+const padding = ascii_set(",;\t| \"\r\n")
+
+// Finds the first row that has something in it, before it's known what separates the cells.
+fn header_text(text: Str) -> Str {
+  body = text.strip_prefix("\u{feff}") else text
+  content = body.bytes.skip(0, padding)
+  var start = 0, is_quoted = false
+  for at, byte in body.bytes {
+    if byte == '"' { is_quoted = not is_quoted }
+    if is_quoted or byte is not '\r' | '\n' { continue }
+    if at > content { return body[start..at] }
+    start = at + 1
+  }
+
+  body[start..]
+}
+
+fn read_header(text: Str) -> Line fails csv.ParseError {
+  read_lines(text, most: 1).first() else Line { number: 1, cells: [] }
+}
+
+pub fn column_names(header: Line) -> List<Text> { header.cells.map(it => it.trim().lower_ascii()) }
 
 pub data Problem { sheet: Sheet, line: Size, message: Text }
 
@@ -101,29 +128,25 @@ pub fn Sheets.rows(self, sheet: Sheet) -> List<Row> fails Problem {
 }
 
 fn read_rows(sheet: Sheet, text: Str) -> List<Row> {
-  var reader = open_reader(text)
-  names = read_header(edit reader)
+  header = read_header(text)
+  (names, line) = (column_names(header), header.number)
   var positions = Map<Text, Size>()
   for column in sheet.columns() {
     positions[column] = names.find(column)
-      else fail Problem { sheet, line: 1, message: "there's no column called “{column}”." }
+      else fail Problem { sheet, line, message: "there's no column called “{column}”." }
     if names.count(name => name == column) > 1 {
-      fail Problem { sheet, line: 1, message: "more than one column is called “{column}”." }
+      fail Problem { sheet, line, message: "more than one column is called “{column}”." }
     }
   }
 
   var rows = List<Row>()
-  while next_line(edit reader) {
-    if reader.row.size != names.size {
-      fail csv.ParseError { line: reader.line, kind: :wrong_cell_count }
-    }
-
+  for row in read_lines(text)[1..] {
     var cells = Map<Text, Text>()
     for column, at in positions {
-      cells[column] = unicode.trim(csv.unescape_formula(reader.row[at]))
+      cells[column] = unicode.trim(csv.unescape_formula(row.cells[at]))
     }
 
-    rows.push(Row { sheet, line: reader.line, cells })
+    rows.push(Row { sheet, line: row.number, cells })
   }
 
   rows

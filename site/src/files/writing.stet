@@ -4,24 +4,24 @@ import unicode
 import ../rules/effect { Effect }
 import ../rules/equivalences { Equivalence }
 import ./reading { elective }
-import ./sheets { Sheets, column_name, read_cells }
+import ./sheets { Sheets, column_names, read_lines }
 
 const added_columns: List<Text> = ["status", "repeats spared", "credits recovered"]
 
 // The trials come first, with their figures, since they're what a committee will want to read.
 // The files have to be sound.
 pub fn equivalences_with(trials: [Effect], files: Sheets) -> Text fails csv.ParseError {
-  lines = read_cells(files.equivalences)
-  found = lines[0].map(heading => column_name(heading))
+  lines = read_lines(files.equivalences)
+  found = column_names(lines[0])
   added = added_columns.filter(name => not found.has(name))
   columns = found + added
 
   // Excel needs this mark to know that the file is UTF-8.
-  var file = "\u{feff}{rewritten(lines[0] + added)}"
+  var file = "\u{feff}{rewritten(lines[0].cells + added)}"
   for trial in trials { file.add(proposal(trial, columns)) }
   status = position("status", columns)
   for line in lines[1..] {
-    var cells = line + added.map(_ => Text(""))
+    var cells = line.cells + added.map(_ => Text(""))
     if unicode.trim(cells[status]).is_empty() { cells[status] = "On file" }
     file.add(rewritten(cells))
   }
