@@ -1,10 +1,10 @@
 // Real colleges have long names, which may differ only at the end.
 import json
 import random { Rng }
-import test_tabs { BrowserTab, css, open_blank_tab, role, wait }
+import test_tabs { BrowserTab, css, open_blank_tab, role }
 import ./files/sheets { Sheet, Sheets }
 import ./one_student { ada_sheets }
-import ./page_helpers { open_college, store_files }
+import ./page_helpers { open_college, store_files, tip }
 import ./rules/plan { Plan }
 import ./small_college { equivalence }
 
@@ -58,11 +58,6 @@ fn drawn_sheets(edit rng: Rng) -> Sheets {
   }
 
   Sheets { ..ada_sheets, transcripts, equivalences }
-}
-
-fn tip(tab: BrowserTab) -> List<Text> {
-  wait(1s)
-  tab.texts(role(:tooltip))
 }
 
 fn check_labels(tab: BrowserTab) {

@@ -1,5 +1,5 @@
 import json
-import test_tabs { BrowserTab, css, open_blank_tab }
+import test_tabs { BrowserTab, css, open_blank_tab, role, wait }
 import ./files/sheets { Sheets }
 import ./small_college { small_sheets }
 
@@ -27,6 +27,12 @@ pub fn scores(tab: BrowserTab) -> List<Text> { tab.texts(css(".scores dd")) }
 
 // The required, elective, surplus and refused credits that the flow ends in.
 pub fn outcomes(tab: BrowserTab) -> List<Text> { tab.texts(css(".outcome b")) }
+
+// The tooltip that shows once the pointer or the focus has rested.
+pub fn tip(tab: BrowserTab) -> List<Text> {
+  wait(1s)
+  tab.texts(role(:tooltip))
+}
 
 // The width of the bar in the `row`th item that matches, as a percentage.
 pub fn bar_width(tab: BrowserTab, item: Str, row: Int) -> F64? {
