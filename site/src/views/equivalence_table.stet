@@ -8,7 +8,7 @@ import ../rules/roster { Uptake, uptakes }
 import ../state
 import ./equivalence_name { counted_as }
 import ./proposal
-import ./split_bar { SplitBar }
+import ./split_bar { RowBar }
 import ./words { amount }
 
 data CourseRow {
@@ -37,6 +37,8 @@ fn row_for(uptake: Uptake) -> CourseRow {
     split: uptake.split,
   }
 }
+
+fn open(row: CourseRow) { proposal.open(course: CourseId { college: row.college, code: row.code }) }
 
 // A name may have any character in it, so no separator would keep these two apart.
 fn key_of(college: Str, code: Str) -> Text { json.encode(CourseId { college, code }) }
@@ -73,12 +75,7 @@ pub view EquivalenceTable() {
     view cell(row, field) {
       match field {
         "title" => <span>
-          <button
-            class="link row-link"
-            on.click={proposal.open(course: CourseId { college: row.college, code: row.code })}
-          >
-            {row.title}
-          </button>
+          <button class="link row-link" on.click={open(row)}>{row.title}</button>
           <small class="muted">" {row.code}"</small>
         </span>
         "counts_as" => <span>
@@ -86,7 +83,7 @@ pub view EquivalenceTable() {
           if row.is_tried { <span class="badge success">"On trial"</span> }
         </span>
         "lost" => "{amount(row.lost)}"
-        "bar" => <SplitBar split={row.split}/>
+        "bar" => <RowBar split={row.split} on.open={open(row)}/>
         else => "{@table.cell_text(row, field)}"
       }
     }

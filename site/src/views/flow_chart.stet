@@ -95,7 +95,7 @@ view Outcomes(layout: Flow) {
         " {percent(bar.credits, layout.stages[:earned].credits)}"
         change = bar.credits - state.totals_on_file.part(outcome)
         if change != 0 {
-          <span class="change" data-tip="Compared with the equivalences on file">
+          <span class="change" tabindex="0" data-tip="Compared with the equivalences on file">
             " {signed(change)}"
           </span>
         }

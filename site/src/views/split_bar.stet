@@ -14,3 +14,8 @@ pub view SplitBar(split: Split) {
     }
   </span>
 }
+
+// This stands above its row's link, so that its tooltip shows. So it has to open the row itself.
+pub view RowBar(split: Split, on.open) {
+  <span class="above-link" role="presentation" on.click={on.open()}><SplitBar split={split}/></span>
+}

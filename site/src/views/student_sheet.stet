@@ -11,8 +11,10 @@ import ./words { amount }
 // This is an id and not a position, since another tab may open other files.
 var shown_id: Text? = none
 
+pub fn show_student(id: Str) { @shown_id = id }
+
 pub view StudentLink(id: Str, name: Str, ...button) {
-  <button type="button" class="link" on.click={@shown_id = id} ...>"{name}"</button>
+  <button type="button" class="link" on.click={show_student(id)} ...>"{name}"</button>
 }
 
 pub view StudentSheet() {

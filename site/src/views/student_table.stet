@@ -4,8 +4,8 @@ import extra/data_table { DataTable, Query, column }
 import ../rules/credits { Credits, Split }
 import ../rules/roster { Standing, standings }
 import ../state
-import ./split_bar { SplitBar }
-import ./student_sheet { StudentLink }
+import ./split_bar { RowBar }
+import ./student_sheet { StudentLink, show_student }
 import ./words { amount }
 
 data StudentRow {
@@ -71,7 +71,7 @@ pub view StudentTable() {
         "met" => "{row.met} of {row.places}"
         "earned" => "{amount(row.earned)}"
         "lost" => "{amount(row.lost)}"
-        "bar" => <SplitBar split={row.split}/>
+        "bar" => <RowBar split={row.split} on.open={show_student(row.id)}/>
         else => "{@table.cell_text(row, field)}"
       }
     }
