@@ -21,6 +21,12 @@ fn open_twins() -> BrowserTab {
   open_with_courses(["Elm A,B,Statistics", "Elm,A B,Statistics"])
 }
 
+test "the buttons for two such courses say where the college's name ends" {
+  tab = open_twins()
+  expect [1, 2].map(row => tab.name_of(css(".gap:nth-child({row}) [aria-label^=Try]")))
+    == ["Try Elm, course A B as STAT 200", "Try Elm A, course B as STAT 200"]
+}
+
 test "a gap's button doesn't pass, with the focus, to another gap of the same name" {
   tab = open_twins()
   tab.press_in(css(".gap:first-child [aria-label^=Rule]"), "enter")
