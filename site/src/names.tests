@@ -59,3 +59,46 @@ test "a gap opens its own course of ours, though another has the same code and t
   tab.click("Who would gain from Elm MTH 2 as STAT 200")
   expect tab.has_text(css(".forecast p"), "It would spare 2 repeated courses")
 }
+
+// The names of the buttons that match in each row of a list.
+fn spoken(tab: BrowserTab, row: Str, buttons: [Str]) -> List<Text> {
+  var names = List<Text>()
+  for at in 1..=tab.count(css(row)) {
+    for button in buttons {
+      names.push(tab.name_of(css("{row}:nth-child({at}) {button}")))
+    }
+  }
+
+  names
+}
+
+test "no two buttons for gaps or trials are spoken alike, however their names run together" {
+  set_time_limit(120s)
+
+  var lines = List<Text>()
+  for college in ["Elm", "Elm A", "Elm, course A"] {
+    for code in ["B", "a b", "B as C", "A B as C", "a, course B", "B as D (2)"] {
+      lines.push("\n1,Ada,Psychology,\"{college}\",\"{code}\",Logic,Mathematics,0.25,A")
+    }
+  }
+
+  ours = ["D", "C as D", "D (2)"].map(code => "\n{code},Logic,Mathematics")
+  tab = open_college(files: Sheets {
+    ..small_sheets,
+    catalog: small_sheets.catalog + ours.join(""),
+    transcripts: "{Sheet.transcripts.header}{lines.join("")}",
+  })
+
+  // Each trial takes its course's three gaps off the list.
+  for trials in [0, 6, 6, 6] {
+    for _ in 0..trials {
+      tab.press_in(css(".gap:first-child [aria-label^=Try]"), "enter")
+    }
+
+    names = spoken(tab, ".gap", [".name", "[aria-label^=Try]", "[aria-label^=Rule]"])
+      + spoken(tab, ".trial", ["[aria-label^=Who]", "[aria-label^=Stop]"])
+    expect names.filter(name => names.count(it => it.equals_no_case_ascii(name)) > 1) == []
+  }
+
+  expect tab.count(css(".trial")) == 18
+}
