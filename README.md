@@ -141,6 +141,8 @@ The brief leaves these open.
   before it, just once, which the page passes over.
 - If two files of one kind are chosen together, neither is taken.
 - If two choices in the form would read the same, the second has "(2)" after it.
+- If the buttons for two equivalences would be spoken alike, each says where its college ends, as in
+  "Elm A, course B". If they're still alike, the second has "(2)" after it.
 - The lists show whole names. In the flow, a name takes as many lines as its band has room for, and
   is shown whole on hover and on keyboard focus.
 - Percentages are rounded one by one, so they may not come to 100.

@@ -16,7 +16,7 @@ fn open_with_courses(lines: [Text]) -> BrowserTab {
   open_college(files: Sheets { ..small_sheets, transcripts })
 }
 
-// Both of these are "Elm A B".
+// Run together, both of these are "Elm A B".
 fn open_twins() -> BrowserTab {
   open_with_courses(["Elm A,B,Statistics", "Elm,A B,Statistics"])
 }
@@ -37,7 +37,7 @@ test "a gap's button doesn't pass, with the focus, to another gap of the same na
 test "a trial that's been opened stays the open one, when another of the same name is added" {
   tab = open_twins()
   tab.click(css(".gap:last-child [aria-label^=Try]"))
-  tab.click("Who gains from Elm A B as STAT 200")
+  tab.click("Who gains from Elm A, course B as STAT 200")
   tab.click(css(".gap [aria-label^=Try]"))
   expect tab.texts(css(".trial:first-child .gains")) == []
   expect tab.texts(css(".trial:last-child .gains"))

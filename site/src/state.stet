@@ -35,7 +35,7 @@ live saved_plan = storage.slot("plan", Plan {})
 pub live plan = @saved_plan.value.within(@college)
 pub live trial = @on_file.trying(@plan.tried)
 
-live lookalikes = gaps.lookalikes(@college)
+pub live lookalikes = gaps.lookalikes(@college)
 
 pub live missing =
   gaps.measure(@lookalikes.filter(it => not @plan.ruled_out.has(it)), @trial.cohort)

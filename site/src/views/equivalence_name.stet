@@ -1,12 +1,41 @@
+import unicode
 import ../rules/equivalences { Equivalence }
+import ../rules/labels
 import ../rules/records { CourseId }
 import ../state
 import ./words { any_of }
 
-// Names an equivalence in a few words, as for a button's label. Two may share a name, so it's no
-// use as a key.
-pub fn short_name(equivalence: Equivalence) -> Text {
-  "{equivalence.course.college} {equivalence.course.code} as {equivalence.counts_as else "an elective"}"
+live short_names = names_for(Set.of(state.lookalikes + state.plan.tried))
+
+// Names a gap or a trial in a few words, as for a button's label. No two share a name, but a name
+// may change as others come and go, so it's no use as a key.
+pub fn short_name(equivalence: Equivalence) -> Text { @short_names[equivalence] }
+
+// Names that would be spoken alike say where the college ends, and if need be get a number too.
+fn names_for(equivalences: Set<Equivalence>) -> Map<Equivalence, Text> {
+  var sharers = Map<Text, List<Equivalence>>()
+  for it in equivalences { sharers.get_or_insert(unicode.name_key(phrase(it, " ")), []).push(it) }
+
+  var names = Map<Equivalence, Text>(), taken = Set.of(sharers.keys())
+  for _, alike in sharers {
+    if alike is [only] {
+      names[only] = phrase(only, " ")
+      continue
+    }
+
+    for it in alike {
+      name = labels.unused(phrase(it, ", course "), label => taken.has(unicode.name_key(label)))
+      _ = taken.add(unicode.name_key(name))
+      names[it] = name
+    }
+  }
+
+  names
+}
+
+fn phrase(equivalence: Equivalence, before_code: Str) -> Text {
+  Equivalence { course, counts_as } = equivalence
+  "{course.college}{before_code}{course.code} as {counts_as else "an elective"}"
 }
 
 pub fn course_title(course: CourseId) -> Text { state.college.courses.get(course)?.title else "" }
