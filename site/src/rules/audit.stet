@@ -251,10 +251,6 @@ pub proof fn another_line_accepts_no_less(
   claim after.total.accepted() >= before.total.accepted()
 
   displaces_one_line_at_most(case, longer, added, equivalences, before, after, case.transcript.size)
-  prove before.splits[..case.transcript.size] == before.splits
-  prove after.splits.without(added)[..case.transcript.size] == after.splits.without(added)
-  sum_without(after.splits, added, it => it.refused.units)
-  sum_without(longer.transcript, added, it => it.credits.units)
 }
 
 // Among the first `count` lines, the added one displaces no more than the accepted pass of its own
