@@ -53,8 +53,12 @@ pub data Line { number: Size, cells: List<Text> }
 pub fn read_lines(text: Str, most: Int = Int.max_value()) -> List<Line> fails csv.ParseError {
   // A spreadsheet may save with semicolons or tabs. Only the header is asked which, since a list of
   // courses has semicolons too.
-  separator = csv.guess_separator(header_text(text))
-  repaired = csv.repair(text, separator)
+  (header_text, rest) = cut_after_header(text)
+  separator = csv.guess_separator(header_text)
+
+  // Repairing a large file is slow, and few need it.
+  may_need_repair = rest.starts_with("\r") and not rest.starts_with("\r\n")
+  repaired = if may_need_repair { csv.repair(text, separator) } else { Text(text) }
   has_cr_line_ends = repaired != text
 
   // The reader doesn't count a carriage return in a cell as the end of a line.
@@ -83,19 +87,20 @@ fn lone_returns(cell: Str) -> Int { cell.replace("\r\n", "").bytes.count(byte =>
 // All that a row of empty cells can be made of.
 const padding = ascii_set(",;\t| \"\r\n")
 
-// Finds the first row that has something in it, before it's known what separates the cells.
-fn header_text(text: Str) -> Str {
+// Returns the first row that has something in it, and all that follows. It isn't yet known what
+// separates the cells.
+fn cut_after_header(text: Str) -> (Str, Str) {
   body = text.strip_prefix("\u{feff}") else text
   content = body.bytes.skip(0, padding)
   var start = 0, is_quoted = false
   for at, byte in body.bytes {
     if byte == '"' { is_quoted = not is_quoted }
     if is_quoted or byte is not '\r' | '\n' { continue }
-    if at > content { return body[start..at] }
+    if at > content { return (body[start..at], body[at..]) }
     start = at + 1
   }
 
-  body[start..]
+  (body[start..], "")
 }
 
 fn read_header(text: Str) -> Line fails csv.ParseError {
