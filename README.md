@@ -16,8 +16,8 @@ written in Stet, whose pages are experimental.
 
 There are four, in CSV. The page tells them apart by their headers, and uses them only once they
 agree. Extra columns change no figure. Download the sample's to see how they look. Lines may end in
-LF, CR LF or CR alone, and empty rows are passed over, even above the header. A problem's line number
-counts every line of the file.
+LF, CR LF or CR alone, and empty rows are passed over, even above the header. A problem's line
+number counts every line of the file.
 
 | File | Columns | Notes |
 |-|-|-|
@@ -113,6 +113,7 @@ shown. It's proved that the search is only given what it relies on, and of any a
 - Keeping the trials and what's ruled out, and handing the right ones to the rules.
 - The tables, the flow, the credits shown as earned, accepted, useful or lost, and all that's drawn.
   The flow's labels are measured in Chromium, at widths from 360 to 1,280 pixels.
+- That the tables' tooltips can be hovered, and that no two gaps or trials are spoken alike.
 
 ## Decisions
 
@@ -145,6 +146,7 @@ The brief leaves these open.
   "Elm A, course B". If they're still alike, the second has "(2)" after it.
 - The lists show whole names. In the flow, a name takes as many lines as its band has room for, and
   is shown whole on hover and on keyboard focus.
+- A bar's or a ribbon's tooltip shows on hover only. Every other shows on keyboard focus too.
 - Percentages are rounded one by one, so they may not come to 100.
 
 ## Stet's parts
