@@ -59,7 +59,7 @@ view Sources(layout: Flow, facet: Facet) {
       <button
         class="plain label"
         style.--room={source.label_room}
-        data-tip={source.name}
+        data-tip={if source.is_merged { none } else { source.name }}
         disabled={source.is_merged}
         aria-pressed={state.in_focus.is_on(facet, source.name)}
         on.click={state.toggle_focus(facet, source.name)}
