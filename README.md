@@ -22,7 +22,7 @@ number counts every line of the file.
 | File | Columns | Notes |
 |-|-|-|
 | Transcripts | student, name, major, college, course, title, subject, credits, grade | Grades are A+ to D-, or P. A line with F, W, I or NP earned nothing, and is passed over. |
-| Equivalences | college, course, counts as | It counts as one of our codes, or as `ELECTIVE`. It may have several lines. |
+| Equivalences | college, course, counts as | A course, or a set such as `BIO 1 + BIO 1L`, counts as one of our codes, or as `ELECTIVE`. It may have several lines. |
 | Requirements | major, requirement, needs, courses | It needs that many of the courses, which have `;` between them. With `ELECTIVE` for the courses, `needs` is in credits. The major `All majors` adds to every degree. |
 | Catalog | course, title, subject | These are our own courses. |
 
@@ -46,6 +46,32 @@ for `MTH 1`, or a college that's misspelled on only some of its equivalences.
 
 A browser keeps about 5 MB, or some 3,000 students. Larger files last until the page is reloaded,
 and it warns that they couldn't be saved. At 3,000 students, a trial takes about a second.
+
+## Sets
+
+An equivalence may name a set of two to four of its college's courses, in any order, as in
+`BIO 1 + BIO 1L`. The plus needs a space on each side, so `C++ 1` is one code. A course that's named
+twice, a blank one or a fifth is a problem on that line. A course may be in several sets, and have
+equivalences of its own. For the warnings, a course in a set has an equivalence.
+
+- **Credit.** A set is complete for a student who has a grade that transfers in each of its courses.
+  Each is then accepted once. An incomplete set gives nothing, and a course with only those is
+  refused as "Needs BIO 1L too". That names what's missing from the set that lacks fewest, and of
+  equals the first. A low grade or a retake is given as the reason before that.
+- **The fit.** A complete set can fill one requirement, and all its credits are then required, each
+  under its own subject. Otherwise its courses use their other equivalences, or are spare. The fit
+  meets the most requirements, then has the most required credits, then, in a trial, keeps the most
+  that were met, and then meets the first in the degree. None of our courses is awarded twice.
+- **The limit.** So that the fit can be exact, **a student may have at most 12 complete sets.** Files
+  or a trial that would pass that are refused, and the student is named. A set counts once, however
+  many lines it has, and even if it's only `ELECTIVE`.
+- **Trials.** For a student with a complete set, a trial may reopen a requirement, or cost credit to
+  meet more requirements. The forecast and the trial say whose. Repeats spared and credits recovered
+  are net, so the credits may be negative. For any other student, neither can happen.
+- **Labs.** A lab is a course whose title ends in the word "Lab" or "Laboratory", in any capitals,
+  without "with" just before it. It's never suggested alone as a course of ours that isn't a lab. A
+  lecture that's suggested is also suggested with each lab at its college that has the same subject
+  and, but for that last word, the same title.
 
 ## The rules
 
@@ -127,9 +153,10 @@ The brief leaves these open.
   requirement, and the other is spare.
 - "Two humanities courses" is two requirements. Each one newly met is a repeated course spared.
 - Spare courses fill the elective room in transcript order, and one may straddle its end.
-- An equivalence is suggested when the subjects match and the titles are alike. It's one course for
-  one, and the course keeps the credits that it earned.
-- A course that already counts as one of ours gets no suggestion, but can be tried as another.
+- An equivalence is suggested when the subjects match and the titles are alike. Each course keeps
+  the credits that it earned.
+- A course that already counts as one of ours, alone or in a set, is in no suggestion, but can be
+  tried as another.
 - Each gap is measured on top of the current trials, so the ranking's figures can't be added up.
 - The ranking counts just the major that's been clicked. A trial, and its forecast, count everyone.
 - Trials, and what's ruled out, carry over to other files that have both of their courses, spelled
