@@ -1,24 +1,40 @@
 // What it means to fit a student's courses into a degree, and why no other fit could do better.
-// The search proposes a fit along with its bottlenecks, and the small check here decides.
-import ./search
+// The search proposes a fit along with a ceiling on its size, and the small check here decides.
+import ./packing
 
-// One way to use a course: it counts as one of our courses, and so fills a place in the degree.
-// `course` is a position in the transcript, and `place` is a position in the degree.
-pub data Pairing { course: Size, counts_as: Text, place: Size }
+// One way to use a course, or a set of them: it counts as one of our courses, and so fills a place
+// in the degree. `course` is a position in the transcript, `partners` are those of the rest of its
+// set, and `place` is a position in the degree.
+pub data Pairing { course: Size, partners: List<Size> = [], counts_as: Text, place: Size }
+
+pub fn Pairing.is_set(self) -> Bool { not @partners.is_empty() }
+pub fn Pairing.courses(self) -> List<Size> { [@course] + @partners }
+pub fn Pairing.uses(self, course: Size) -> Bool { @course == course or @partners.has(course) }
+
+pub fn Pairing.overlaps(self, other: Pairing) -> Bool {
+  other.uses(@course) or @partners.any(course => other.uses(course))
+}
+
+pub fn Pairing.has_courses_of(self, other: Pairing) -> Bool {
+  @course == other.course and @partners == other.partners
+}
+
+// Whether this puts any of a set's courses to some other use.
+pub fn Pairing.rivals(self, set: Pairing) -> Bool { @overlaps(set) and not @has_courses_of(set) }
 
 // Something that a fit can use only once.
 pub type Resource = course(Size) | equivalent(Text) | place(Size)
 
 pub fn Pairing.needs(self, resource: Resource) -> Bool {
   match resource {
-    :course(course) => @course == course
+    :course(course) => @uses(course)
     :equivalent(code) => @counts_as == code
     :place(place) => @place == place
   }
 }
 
 pub fn clash(a: Pairing, b: Pairing) -> Bool {
-  a.course == b.course or a.counts_as == b.counts_as or a.place == b.place
+  a.overlaps(b) or a.counts_as == b.counts_as or a.place == b.place
 }
 
 // No course fills two places, no place is filled twice, and none of our courses is awarded twice.
@@ -26,16 +42,23 @@ pub fn clash(a: Pairing, b: Pairing) -> Bool {
 pub spec fn has_no_clash(fit: [Pairing]) -> Bool {
   every i, a in fit {
     every j, b in fit {
-      i == j or (a.course != b.course and a.place != b.place and a.counts_as != b.counts_as)
+      i == j or (share_no_course(a, b) and a.place != b.place and a.counts_as != b.counts_as)
     }
   }
+}
+
+pub spec fn share_no_course(a: Pairing, b: Pairing) -> Bool {
+  a.course != b.course
+    and not a.partners.has(b.course)
+    and not b.partners.has(a.course)
+    and every course in a.partners { not b.partners.has(course) }
 }
 
 pub spec fn is_fit(fit: [Pairing], options: [Pairing]) -> Bool {
   has_no_clash(fit) and every pairing in fit { options.has(pairing) }
 }
 
-// Any course that counts as one of ours is offered every place that ours can fill.
+// Any course or set that counts as one of ours is offered every place that ours can fill.
 spec fn is_even_handed(options: [Pairing]) -> Bool {
   every a in options {
     every b in options {
@@ -50,32 +73,33 @@ pub fn fills(fit: [Pairing], place: Size) -> Bool {
   fit.any(pairing => pairing.place == place)
 }
 
-// Fills as many places as the options allow, including every place that `earlier` filled. Of the
-// fits that do, it picks one whose courses weigh the most, and then prefers the first places.
+// Fills as many places as the options allow. Of the fits that do, it picks one whose courses weigh
+// the most, then keeps the most places that `earlier` filled, and then prefers the first places.
 pub fn best_fit(options: [Pairing], weights: [Int], earlier: [Pairing]) -> List<Pairing> {
   // The search relies on these, and could fail its check without them.
   proved require is_fit(earlier, options) and is_even_handed(options)
-  proved require every option in options { option.course < weights.size }
+  proved require every option in options {
+    option.course < weights.size and every course in option.partners { course < weights.size }
+  }
 
   claim is_fit(result, options)
   claim every rival: List<Pairing> {
     if is_fit(rival, options) { rival.size <= result.size }
   }
 
-  claim every pairing in earlier { fills(result, pairing.place) }
+  // Only a set can make it worth giving up a place.
+  claim if every option in options { option.partners.is_empty() } {
+    every pairing in earlier { fills(result, pairing.place) }
+  }
 
-  (fit, bottlenecks) = search.propose(options, weights, earlier)
+  (fit, ceiling) = packing.propose(options, weights, earlier)
   if not is_valid(fit, options) { panic("the search used something twice") }
-  if bottlenecks.size > fit.size or not all_need_one_of(options, bottlenecks) {
+  if height(ceiling, options) > fit.size {
     panic("the search can't show that its fit is the largest")
   }
 
-  if not earlier.all(pairing => fills(fit, pairing.place)) { panic("the search gave up a place") }
-
-  prove every rival: List<Pairing> {
-    if is_fit(rival, options) { rival.size <= fit.size }
-  } by {
-    bottlenecks_limit_every_fit(rival, options, bottlenecks)
+  if not options.any(it => it.is_set()) and not earlier.all(it => fills(fit, it.place)) {
+    panic("the search gave up a place")
   }
 
   fit
@@ -89,6 +113,40 @@ fn is_valid(fit: [Pairing], options: [Pairing]) -> Bool {
   }
 
   true
+}
+
+// A reason that no fit can be larger than some size.
+pub type Ceiling =
+  // Every option needs one of these.
+  | bottlenecks(List<Resource>)
+  // A fit is its pairings at these places, and the rest.
+  | apart(places: List<Size>, inside: Ceiling, outside: Ceiling)
+  // A fit uses this set's courses together, or it doesn't.
+  | either(set: Pairing, used: Ceiling, unused: Ceiling)
+
+fn height(ceiling: Ceiling, options: [Pairing]) -> Int {
+  claim every fit: List<Pairing> {
+    if is_fit(fit, options) { fit.size <= result }
+  }
+
+  match ceiling {
+    :bottlenecks(bottlenecks) => {
+      if not all_need_one_of(options, bottlenecks) { panic("the search missed a bottleneck") }
+      prove every fit: List<Pairing> {
+        if is_fit(fit, options) { fit.size <= bottlenecks.size }
+      } by {
+        bottlenecks_limit_every_fit(fit, options, bottlenecks)
+      }
+
+      bottlenecks.size
+    }
+    :apart(places, inside, outside) => height(inside, options.filter(it => places.has(it.place)))
+      + height(outside, options.filter(it => not places.has(it.place)))
+    :either(set, used, unused) => max(
+      height(used, options.filter(it => not it.rivals(set))),
+      height(unused, options.filter(it => not it.has_courses_of(set))),
+    )
+  }
 }
 
 fn all_need_one_of(options: [Pairing], bottlenecks: [Resource]) -> Bool {

@@ -134,3 +134,84 @@ test "a refit that gains nothing leaves the courses where they were" {
   options = [pairing(0, "A", 0), pairing(1, "A", 0), pairing(1, "B", 0)]
   expect best_fit(options, [3, 3], earlier) == earlier
 }
+
+fn set(courses: [Size], counts_as: Str, place: Size) -> Pairing {
+  Pairing { course: courses[0], partners: courses[1..], counts_as, place }
+}
+
+test "a set is used for its weight, but is broken up if its courses can fill more places" {
+  (whole, lecture, lab) = (set([0, 1], "A", 2), pairing(0, "B", 0), pairing(1, "C", 1))
+  expect best_fit([lecture, whole], [3, 1], [lecture]) == [whole]
+  expect best_fit([lecture, lab, whole], [3, 1], [whole]).sorted_by(it => it.place)
+    == [lecture, lab]
+}
+
+test "of three sets that each share a course with the others, one is used" {
+  options = [set([0, 1], "A", 0), set([1, 2], "B", 1), set([0, 2], "C", 2)]
+  expect best_fit(options, [1, 2, 3], []) == [options[1]]
+  expect best_fit(options, [1, 1, 1], []) == [options[0]]
+  expect best_fit(options, [1, 1, 1], [options[2]]) == [options[2]]
+}
+
+// Each entry is some courses, and a code that they count as together.
+fn options_for(entries: [(List<Size>, Int)], listings: [(Int, Int)]) -> List<Pairing> {
+  entries.flat_map(((courses, code)) => {
+    listings.filter(it => it.0 == code).map(it => set(courses, "{code}", it.1))
+  })
+}
+
+// What README.md judges a fit by, in order.
+fn merit(fit: [Pairing], weights: [Int], earlier: [Pairing]) -> List<Int> {
+  [
+    fit.size,
+    fit.sum(it => weights[it.course] + it.partners.sum(course => weights[course])),
+    fit.count(it => earlier.any(other => other.place == it.place)),
+    fit.sum(it => priority(it.place, 30)),
+    fit.count(
+      it => earlier.any(other => (other.course, other.partners) == (it.course, it.partners))
+    ),
+    -fit.sum(it => Int(it.course)),
+  ]
+}
+
+fn every_fit(options: [Pairing]) -> List<List<Pairing>> {
+  first = options.first() else return [[]]
+  every_fit(options.filter(other => not clash(first, other))).map(rest => rest + [first])
+    + every_fit(options[1..])
+}
+
+test "with sets, each fit is the best of all that there are, down to the last tie" (seed: Int) {
+  var rng = random.new(seed)
+  weights = List.filled_by(7, _ => rng.below(3))
+  listings = List.filled_by(rng.between(4, 9), _ => (rng.below(6), rng.below(5)))
+  var entries = List<(List<Size>, Int)>(), fit = List<Pairing>()
+  for _ in 0..4 {
+    for _ in 0..rng.between(1, 5) {
+      size = if rng.chance(0.5) { 1 } else { rng.between(2, 4) }
+      entries.push((rng.sample(List.filled_by(7, at => Size(at)), size).sorted(), rng.below(6)))
+    }
+
+    options = options_for(entries, listings)
+    earlier = replace(edit fit, [])
+    fit = best_fit(options, weights, earlier)
+    expect merit(fit, weights, earlier)
+      == every_fit(options).map(it => merit(it, weights, earlier)).max()
+  }
+}
+
+test "twelve sets are fitted when every course could fill any place" {
+  set_time_limit(120s)
+
+  places = each(6, 12, 18, 24)
+  var entries = List<(List<Size>, Int)>()
+  for lecture in 0..24 by 2 {
+    entries.push(([lecture], lecture))
+    entries.push(([lecture + 1], lecture + 1))
+    entries.push(([lecture, lecture + 1], 24 + lecture / 2))
+  }
+
+  listings = List.filled_by(36 * places, at => (at % 36, at / 36))
+  weights = List.filled_by(24, at => if at % 2 == 0 { 3 } else { 1 })
+  fit = best_fit(options_for(entries, listings), weights, [])
+  expect merit(fit, weights, [])[..2] == [places, 4 * min(places, 12)]
+}
