@@ -1,6 +1,7 @@
 // Turns the four files into records, and refuses files that contradict each other.
+import unicode
 import ../rules/credits { Credits }
-import ../rules/equivalences { Equivalence, Equivalences }
+import ../rules/equivalences { Equivalence, Equivalences, max_set_size }
 import ../rules/records {
   Amount, Attempt, Course, CourseId, Degree, Grade, OwnCourse, Place, Records, Student,
 }
@@ -63,7 +64,34 @@ fn read_course_id(row: Row, edit names: Spellings) -> CourseId {
 fn read_equivalence(row: Row, catalog: Catalog, edit names: Spellings) -> Equivalence {
   code = names.settle(:our_code, row.cell("counts as"))
   counts_as: Text? = if code == elective { none } else { known_code(row, code, catalog) }
-  Equivalence { course: read_course_id(row, edit names), counts_as }
+  college = names.settle(:college, row.cell("college"))
+  var codes = List<Text>()
+  for written in codes_in(row.cell("course")) {
+    if written.is_empty() { fail row.problem("a course in the set is blank.") }
+    theirs = names.settle(:code_at(college), written)
+    if codes.has(theirs) { fail row.problem("{theirs} is named twice in the set.") }
+    if codes.size == max_set_size {
+      fail row.problem("a set can't have more than {max_set_size} courses.")
+    }
+
+    codes.push(theirs)
+  }
+
+  Equivalence { course: CourseId { college, code: codes[0] }, partners: codes[1..], counts_as }
+}
+
+// Cuts a cell at each plus that has a space, of any kind, on both sides.
+fn codes_in(cell: Str) -> List<Text> {
+  if not cell.has('+') { return [cell] }
+  words = unicode.words(cell)
+  var codes = List<Text>(), start = 0
+  for at, word in words {
+    if word != "+" or at == 0 or at == words.size - 1 { continue }
+    codes.push(words[start..at].join(" "))
+    start = at + 1
+  }
+
+  codes + [words[start..].join(" ")]
 }
 
 // A major's own requirements come first, so a course that could go either way goes to the major.

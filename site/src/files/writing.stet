@@ -35,7 +35,7 @@ fn position(name: Str, columns: [Text]) -> Size {
 }
 
 fn proposal(trial: Effect, columns: [Text]) -> Text {
-  Equivalence { course, counts_as } = trial.equivalence
+  Equivalence { course, counts_as, .. } = trial.equivalence
   var cells = columns.map(_ => Text(""))
   cells[position("college", columns)] = course.college
   cells[position("course", columns)] = course.code

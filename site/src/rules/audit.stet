@@ -1,14 +1,11 @@
 // Decides what becomes of each credit on one student's transcript.
 import ./credits { Credits, Split }
-import ./equivalences { Equivalences }
-import ./fit { Pairing, best_fit, fills, has_no_clash, is_fit }
+import ./equivalences { Equivalence, Equivalences }
+import ./fit { Pairing, best_fit, fills, has_no_clash, is_fit, share_no_course }
 import ./records { Amount, Attempt, CourseId, Degree }
 
-pub table Refusal | label: Str {
-  low_grade       | "Grade below C"
-  retaken         | "Taken more than once"
-  no_equivalence  | "No equivalence on file"
-}
+// A course that's only in incomplete sets has the codes of what's missing from the nearest.
+pub type Refusal = low_grade | retaken | no_equivalence | incomplete(missing: List<Text>)
 
 // All that an audit depends on, apart from the equivalences.
 pub data Case { transcript: List<Attempt>, degree: Degree }
@@ -16,21 +13,96 @@ pub data Case { transcript: List<Attempt>, degree: Degree }
 // `splits` has an item for each line of the transcript.
 pub data Audit { fit: List<Pairing>, splits: List<Split>, total: Split }
 
-// Of the passes of one course, only the one with the most credits is accepted, and of equals the
-// last.
 pub fn Case.refusal(self, at: Size, equivalences: Equivalences) -> Refusal? {
   require at < @transcript.size
   claim (result is none)
-    == (@is_best_pass(at, @transcript.size) and equivalences.accepts(@transcript[at].course.id))
+    == (@is_best_pass(at, @transcript.size)
+      and @has_equivalence(@transcript[at].course.id, equivalences))
 
   attempt = @transcript[at]
   if not attempt.grade.transfers { return :low_grade }
+  if not @is_preferred(at) { return :retaken }
+  if equivalences.accepts(attempt.course.id) { return none }
+
+  sets = equivalences.sets_with(attempt.course.id)
+  if sets.any(set => @completes(set)) { return none }
+  nearest = sets.min_by(set => @missing_from(set).size) else return :no_equivalence
+  :incomplete(@missing_from(nearest))
+}
+
+// Of the passes of one course, only the one with the most credits is accepted, and of equals the
+// last.
+fn Case.is_preferred(self, at: Size) -> Bool {
+  require at < @transcript.size
+  claim result == @is_best_pass(at, @transcript.size)
+
+  attempt = @transcript[at]
   for other_at, other in @transcript {
     if other.course.id != attempt.course.id or not other.grade.transfers { continue }
-    if (other.credits, other_at) > (attempt.credits, at) { return :retaken }
+    if (other.credits, other_at) > (attempt.credits, at) { return false }
   }
 
-  if equivalences.accepts(attempt.course.id) { none } else { :no_equivalence }
+  attempt.grade.transfers
+}
+
+fn Case.has_passed(self, college: Str, code: Str) -> Bool {
+  @transcript.any(it => {
+    it.course.id.code == code and it.course.id.college == college and it.grade.transfers
+  })
+}
+
+pub fn Case.completes(self, set: Equivalence) -> Bool {
+  claim result == every course: CourseId {
+    if set.names(course) { @passed(course) }
+  }
+
+  college = set.course.college
+  @has_passed(college, set.course.code) and set.partners.all(code => @has_passed(college, code))
+}
+
+// The codes of a set's courses in which the student has no grade that transfers.
+pub fn Case.missing_from(self, set: Equivalence) -> List<Text> {
+  claim every code: Text {
+    spec course = CourseId { college: set.course.college, code }
+    result.has(code) == (set.names(course) and not @passed(course))
+  }
+
+  set.codes().filter(code => not @has_passed(set.course.college, code))
+}
+
+// The lines that stand for a set's courses. They're in the transcript's order, so that a set is the
+// same however it was named.
+pub fn Case.lines_of(self, set: Equivalence) -> List<Size> {
+  claim every at: Size {
+    result.has(at)
+      == (at < @transcript.size
+        and set.names(@transcript[at].course.id)
+        and @is_best_pass(at, @transcript.size))
+  }
+
+  var lines = List<Size>()
+  for at, attempt in @transcript {
+    if set.names(attempt.course.id) and @is_preferred(at) { lines.push(at) }
+  }
+
+  lines
+}
+
+spec fn Case.passed(self, course: CourseId) -> Bool {
+  any attempt in @transcript {
+    attempt.course.id == course and not attempt.grade.is_below_c()
+  }
+}
+
+// An incomplete set gives nothing.
+spec fn Case.has_equivalence(self, course: CourseId, equivalences: Equivalences) -> Bool {
+  equivalences.accepts(course) or any set in equivalences.sets_with(course) { @completes(set) }
+}
+
+pub spec fn Case.has_complete_set(self, equivalences: Equivalences) -> Bool {
+  any attempt in @transcript {
+    any set in equivalences.sets_with(attempt.course.id) { @completes(set) }
+  }
 }
 
 pub spec fn Case.took(self, course: CourseId) -> Bool {
@@ -56,20 +128,17 @@ spec fn Case.is_best_pass(self, at: Size, count: Size) -> Bool {
   }
 }
 
-// However often a course was taken, its credit is accepted no more than once. If it's on file and
-// was ever passed with a C or better, then one of its passes is accepted.
+// However often a course was taken, its credit is accepted no more than once. If it's on file,
+// alone or in a complete set, and was ever passed with a C or better, one of its passes is
+// accepted.
 pub proof fn accepted_just_once(case: Case, equivalences: Equivalences, course: CourseId) {
-  spec is_passed = any attempt in case.transcript {
-    attempt.course.id == course and not attempt.grade.is_below_c()
-  }
-
   claim every i in 0..case.transcript.size {
     every j in 0..i {
       not (case.accepts(i, course, equivalences) and case.accepts(j, course, equivalences))
     }
   }
 
-  claim (is_passed and equivalences.accepts(course))
+  claim (case.passed(course) and case.has_equivalence(course, equivalences))
     == any at in 0..case.transcript.size { case.accepts(at, course, equivalences) }
 
   one_pass_is_best(case, course, case.transcript.size)
@@ -97,8 +166,24 @@ pub spec fn Case.allows(self, pairing: Pairing, equivalences: Equivalences) -> B
   pairing.course < @transcript.size
     and pairing.place < @degree.places.size
     and @refusal(pairing.course, equivalences) is none
-    and equivalences.codes_for(@transcript[pairing.course].course.id).has(pairing.counts_as)
     and @degree.places[pairing.place].courses.has(pairing.counts_as)
+    and (@counts_alone(pairing, equivalences)
+      or any set in equivalences.sets_with(@transcript[pairing.course].course.id) {
+        @counts_by(pairing, set)
+      })
+}
+
+spec fn Case.counts_alone(self, pairing: Pairing, equivalences: Equivalences) -> Bool {
+  require pairing.course < @transcript.size
+
+  pairing.partners.is_empty()
+    and equivalences.codes_for(@transcript[pairing.course].course.id).has(pairing.counts_as)
+}
+
+spec fn Case.counts_by(self, pairing: Pairing, set: Equivalence) -> Bool {
+  set.counts_as == pairing.counts_as
+    and @completes(set)
+    and @lines_of(set) == [pairing.course] + pairing.partners
 }
 
 // Any way of using the student's courses that the rules allow, whether or not it's the best.
@@ -112,7 +197,7 @@ pub spec fn Case.is_best(self, fit: [Pairing], equivalences: Equivalences) -> Bo
   }
 }
 
-// Every place that each course could fill.
+// Every place that each course, or complete set, could fill.
 pub fn Case.options(self, equivalences: Equivalences) -> List<Pairing> {
   claim every pairing: Pairing { result.has(pairing) == @allows(pairing, equivalences) }
 
@@ -124,16 +209,35 @@ pub fn Case.options(self, equivalences: Equivalences) -> List<Pairing> {
 
     if @refusal(course, equivalences) is not none { continue }
     codes = equivalences.codes_for(attempt.course.id)
-    options += codes.flat_map(code => options_as(course, code, @degree))
+    options += codes.flat_map(code => options_as(course, [], code, @degree))
+    options += equivalences.sets_with(attempt.course.id).flat_map(set => @options_by(set, course))
   }
 
   options
 }
 
-fn options_as(course: Size, counts_as: Str, degree: Degree) -> List<Pairing> {
+// A set's options are listed under the first of its lines.
+fn Case.options_by(self, set: Equivalence, course: Size) -> List<Pairing> {
   claim every pairing: Pairing {
     result.has(pairing)
       == (pairing.course == course
+        and @counts_by(pairing, set)
+        and pairing.place < @degree.places.size
+        and @degree.places[pairing.place].courses.has(pairing.counts_as))
+  }
+
+  code = set.counts_as else return []
+  if not @completes(set) { return [] }
+  lines = @lines_of(set)
+  if lines.first() != course { return [] }
+  options_as(course, lines[1..], code, @degree)
+}
+
+fn options_as(course: Size, partners: [Size], counts_as: Str, degree: Degree) -> List<Pairing> {
+  claim every pairing: Pairing {
+    result.has(pairing)
+      == (pairing.course == course
+        and pairing.partners == partners
         and pairing.counts_as == counts_as
         and pairing.place < degree.places.size
         and degree.places[pairing.place].courses.has(counts_as))
@@ -141,7 +245,9 @@ fn options_as(course: Size, counts_as: Str, degree: Degree) -> List<Pairing> {
 
   var options = List<Pairing>()
   for place, wanted in degree.places {
-    if wanted.courses.has(counts_as) { options.push(Pairing { course, counts_as, place }) }
+    if wanted.courses.has(counts_as) {
+      options.push(Pairing { course, partners, counts_as, place })
+    }
   }
 
   options
@@ -151,7 +257,9 @@ fn options_as(course: Size, counts_as: Str, degree: Degree) -> List<Pairing> {
 pub fn Case.audit(self, equivalences: Equivalences, earlier: [Pairing] = []) -> Audit {
   proved require @allows_fit(earlier, equivalences)
   claim @is_right(result, equivalences)
-  claim every pairing in earlier { fills(result.fit, pairing.place) }
+  claim result.fit.size >= earlier.size
+  claim @has_complete_set(equivalences)
+    or every pairing in earlier { fills(result.fit, pairing.place) }
 
   weights = @transcript.map(attempt => attempt.credits.units)
   fit = best_fit(@options(equivalences), weights, earlier)
@@ -163,7 +271,7 @@ pub fn Case.audit(self, equivalences: Equivalences, earlier: [Pairing] = []) -> 
 
     split = if @refusal(at, equivalences) is not none {
       Split { refused: attempt.credits }
-    } else if fit.any(pairing => pairing.course == at) {
+    } else if fit.any(pairing => pairing.uses(at)) {
       Split { required: attempt.credits }
     } else {
       elective = min(attempt.credits, @degree.elective_room - total.elective)
@@ -206,7 +314,7 @@ pub spec fn Case.is_right_outcome(
   require at < @transcript.size
 
   credits = @transcript[at].credits
-  split.required == (if fit.any(pairing => pairing.course == at) { credits } else { 0 })
+  split.required == (if fit.any(pairing => pairing.uses(at)) { credits } else { 0 })
     and split.refused == (if @refusal(at, equivalences) is none { 0 } else { credits })
 }
 
@@ -291,9 +399,9 @@ pub proof fn more_equivalences_meet_no_fewer(
   claim after.size >= before.size
 }
 
-// A course never sits in a place that an unused course is waiting for, if it could move to a place
-// that's open. The only thing that stops such a move is that it would award one of our courses
-// twice.
+// A course or a set never sits in a place that an unused one is waiting for, if it could move to a
+// place that's open. The only thing that stops such a move is that it would award one of our
+// courses twice.
 pub proof fn no_flexible_course_blocks(
   case: Case,
   equivalences: Equivalences,
@@ -304,8 +412,8 @@ pub proof fn no_flexible_course_blocks(
 ) {
   require case.is_best(fit, equivalences) and at < fit.size
   require case.allows(moved, equivalences) and case.allows(waiting, equivalences)
-  require moved.course == fit[at].course and not fills(fit, moved.place)
-  require waiting.place == fit[at].place and every other in fit { other.course != waiting.course }
+  require moved.has_courses_of(fit[at]) and not fills(fit, moved.place)
+  require waiting.place == fit[at].place and every other in fit { share_no_course(other, waiting) }
   claim moved.counts_as == waiting.counts_as or any i, other in fit {
     i != at and (other.counts_as == moved.counts_as or other.counts_as == waiting.counts_as)
   }

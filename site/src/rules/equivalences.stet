@@ -2,47 +2,108 @@
 import json { Json }
 import ./records { CourseId }
 
-// `counts_as` is the code of one of our courses, or none for plain elective credit.
-pub data Equivalence { course: CourseId, counts_as: Text? }
+// `counts_as` is the code of one of our courses, or none for plain elective credit. If it's for a
+// set, `partners` has the codes of the other courses, which are at the same college.
+pub data Equivalence { course: CourseId, partners: List<Text> = [], counts_as: Text? }
 pub Equivalence is Json
 
-type CodesByCourse = Map<CourseId, List<Text>>
+pub const max_set_size = 4
 
-// Every forecast works on a copy, so copies share what's on file. `changed` has all the codes of
+pub fn Equivalence.is_set(self) -> Bool { not @partners.is_empty() }
+pub fn Equivalence.codes(self) -> List<Text> { [@course.code] + @partners }
+
+pub fn Equivalence.courses(self) -> List<CourseId> {
+  claim every course: CourseId { result.has(course) == @names(course) }
+
+  [@course] + @partners.map(code => CourseId { college: @course.college, code })
+}
+
+pub fn Equivalence.names(self, course: CourseId) -> Bool {
+  (course.code == @course.code or @partners.has(course.code)) and course.college == @course.college
+}
+
+// The order in which a set's courses are named doesn't matter.
+pub fn Equivalence.has_courses_of(self, other: Equivalence) -> Bool {
+  claim result == every course: CourseId { @names(course) == other.names(course) }
+
+  other.names(@course)
+    and @courses().all(course => other.names(course))
+    and other.courses().all(course => @names(course))
+}
+
+// What's known of one course: whether it's accepted by itself, the codes that it then counts as,
+// and the lines of the sets that it's in.
+type Entry { is_accepted: Bool = false, codes: List<Text> = [], sets: List<Equivalence> = [] }
+type Entries = Map<CourseId, Entry>
+
+// Every forecast works on a copy, so copies share what's on file. `changed` has the whole entry of
 // each course that has been added to since.
-pub type Equivalences { on_file: Frozen<CodesByCourse>, changed: CodesByCourse = Map() }
+pub type Equivalences { on_file: Frozen<Entries>, changed: Entries = Map() }
 
 pub fn Equivalences.new(list: [Equivalence]) -> Equivalences {
-  claim every course: CourseId { result.accepts(course) == is_named(course, list) }
+  claim every course: CourseId { result.accepts(course) == is_named_alone(course, list) }
   claim every course: CourseId {
     every code: Text {
       result.codes_for(course).has(code) == list.has(Equivalence { course, counts_as: code })
     }
   }
 
-  var gathered = Equivalences { on_file: Frozen.of(CodesByCourse()) }
+  claim every course: CourseId {
+    every set: Equivalence {
+      result.sets_with(course).has(set) == adds_set(list, set, course)
+    }
+  }
+
+  var gathered = Equivalences { on_file: Frozen.of(Entries()) }
   for equivalence in list { gathered.add(equivalence) }
 
   Equivalences { on_file: Frozen.of(gathered.changed) }
 }
 
+fn Equivalences.entry(self, course: CourseId) -> read Entry? {
+  if @changed.get(course) is some(entry) { return entry }
+  @on_file.get(course)
+}
+
+// Whether a course has an equivalence of its own, and so needs no other.
 pub fn Equivalences.accepts(self, course: CourseId) -> Bool {
-  @changed.has(course) or @on_file.has(course)
+  @entry(course) is some(entry) and entry.is_accepted
 }
 
-// The courses that are accepted, in the order that they were first named.
+// Whether a course has any equivalence, of its own or in a set.
+pub fn Equivalences.names(self, course: CourseId) -> Bool {
+  @accepts(course) or not @sets_with(course).is_empty()
+}
+
+// The courses that have any equivalence, in the order that they were first named.
 pub fn Equivalences.courses(self) -> List<CourseId> {
-  claim every course: CourseId { result.has(course) == @accepts(course) }
+  claim every course: CourseId { result.has(course) == @names(course) }
 
-  @on_file.keys() + @changed.keys().filter(course => not @on_file.has(course))
+  known = @on_file.keys() + @changed.keys().filter(course => not @on_file.has(course))
+  known.filter(course => @names(course))
 }
 
+// What a course counts as by itself.
 pub fn Equivalences.codes_for(self, course: CourseId) -> List<Text> {
-  @changed.get(course) else @on_file.get(course) else []
+  entry = @entry(course) else return []
+  entry.codes
 }
 
-// Whether adding this would change nothing. Any accepted course can already be an elective.
+// The lines of the sets that a course is in, in the order that they were added.
+pub fn Equivalences.sets_with(self, course: CourseId) -> [Equivalence] {
+  entry = @entry(course) else return []
+  entry.sets
+}
+
+// Whether adding this would change nothing. Whatever is accepted can already be an elective.
 pub fn Equivalences.covers(self, equivalence: Equivalence) -> Bool {
+  if equivalence.is_set() {
+    return @sets_with(equivalence.course).any(set => {
+      set.has_courses_of(equivalence)
+        and (equivalence.counts_as is none or set.counts_as == equivalence.counts_as)
+    })
+  }
+
   code = equivalence.counts_as else return @accepts(equivalence.course)
   @codes_for(equivalence.course).has(code)
 }
@@ -50,35 +111,57 @@ pub fn Equivalences.covers(self, equivalence: Equivalence) -> Bool {
 pub fn Equivalences.add(edit self, equivalence: Equivalence) {
   claim @covers(equivalence) and @includes(old self)
   claim @extends(old self, [equivalence])
-  claim (old self).covers(equivalence) == @agrees_on(equivalence.course, old self)
-  claim every course: CourseId { course == equivalence.course or @agrees_on(course, old self) }
+  claim equivalence.is_set()
+    or (old self).covers(equivalence) == @agrees_on(equivalence.course, old self)
+  claim every course: CourseId { equivalence.names(course) or @agrees_on(course, old self) }
 
-  var codes = @codes_for(equivalence.course)
-  if equivalence.counts_as is some(code) and not codes.has(code) { codes.push(code) }
-  @changed[equivalence.course] = codes
+  for course in equivalence.courses() {
+    edit entry = @changed.get_or_insert(course, @on_file.get(course) else Entry {})
+    if equivalence.is_set() {
+      entry.sets.push(equivalence)
+    } else {
+      entry.is_accepted = true
+      if equivalence.counts_as is some(code) and not entry.codes.has(code) {
+        entry.codes.push(code)
+      }
+    }
+  }
 }
 
 // Whether these are the ones from `before`, with all of `added` and nothing else.
 pub spec fn Equivalences.extends(self, before: Equivalences, added: [Equivalence]) -> Bool {
   every course: CourseId {
-    @accepts(course) == (before.accepts(course) or is_named(course, added)) and every code: Text {
-      @codes_for(course).has(code)
-        == (before.codes_for(course).has(code)
-          or added.has(Equivalence { course, counts_as: code }))
-    }
+    @accepts(course) == (before.accepts(course) or is_named_alone(course, added))
+      and (every code: Text {
+        @codes_for(course).has(code)
+          == (before.codes_for(course).has(code)
+            or added.has(Equivalence { course, counts_as: code }))
+      })
+      and every set: Equivalence {
+        @sets_with(course).has(set)
+          == (before.sets_with(course).has(set) or adds_set(added, set, course))
+      }
   }
 }
 
-spec fn is_named(course: CourseId, list: [Equivalence]) -> Bool {
-  any equivalence in list { equivalence.course == course }
+spec fn is_named_alone(course: CourseId, list: [Equivalence]) -> Bool {
+  any equivalence in list { equivalence.course == course and not equivalence.is_set() }
+}
+
+spec fn adds_set(list: [Equivalence], set: Equivalence, course: CourseId) -> Bool {
+  list.has(set) and set.is_set() and set.names(course)
 }
 
 pub spec fn Equivalences.agrees_on(self, course: CourseId, other: Equivalences) -> Bool {
-  @accepts(course) == other.accepts(course) and @codes_for(course) == other.codes_for(course)
+  @accepts(course) == other.accepts(course)
+    and @codes_for(course) == other.codes_for(course)
+    and @sets_with(course) == other.sets_with(course)
 }
 
 pub spec fn Equivalences.includes(self, other: Equivalences) -> Bool {
   every course: CourseId {
-    every code in other.codes_for(course) { @codes_for(course).has(code) }
+    (if other.accepts(course) { @accepts(course) })
+      and (every code in other.codes_for(course) { @codes_for(course).has(code) })
+      and every set in other.sets_with(course) { @sets_with(course).has(set) }
   }
 }

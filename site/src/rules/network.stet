@@ -49,12 +49,12 @@ pub fn Network.new(options: [Pairing], weights: [Int], earlier: [Pairing]) -> Ne
     network.uses.push(Use { pairing: option, pipe })
   }
 
-  network.exits = network.exits.sorted_by(node => {
+  exits = network.exits.sorted_by(node => {
     place = network.place_at(node)
     (not fills(earlier, place), place)
   })
 
-  network
+  Network { ..network, exits }
 }
 
 // Any of a set's courses would do. The one that's most in demand leaves the fewest to use twice.
@@ -90,7 +90,9 @@ fn Network.place_at(self, node: Size) -> Size {
 pub fn Network.fill(self, uses: [Use]) -> (List<Pairing>, List<Resource>) {
   var pipes = uses.map(it => it.pipe) + @pipes, open = copy @exits
   var starts: List<Path?> = List.filled(@nodes.size, none)
-  for it in uses { starts[it.pipe.from] = Path { worth: Worth {}, last_pipe: none } }
+  for it in uses {
+    starts[it.pipe.from] = Path { worth: Worth {}, last_pipe: none }
+  }
 
   var paths = best_paths(starts, pipes)
   while best_exit(open, paths) is some(at) {

@@ -21,7 +21,7 @@ pub fn unknown_colleges(records: Records) -> List<Text> {
       == ((any student in records.students { gave_credit(college, student.transcript) })
         and (any course in records.courses.keys() { course.college == college })
         and every course: CourseId {
-          course.college != college or not records.equivalences.accepts(course)
+          course.college != college or not records.equivalences.names(course)
         })
   }
 
@@ -74,12 +74,12 @@ pub fn near_misses(records: Records) -> List<NearMiss> {
   for course, _ in records.courses {
     invariant every done, _ in records.courses {
       _rest.has(done)
-        or records.equivalences.accepts(done)
+        or records.equivalences.names(done)
         or not spellings.has((done.college, bare(done.code)))
         or misses.any(miss => miss.course == done)
     }
 
-    if records.equivalences.accepts(course) { continue }
+    if records.equivalences.names(course) { continue }
     like = spellings.get((course.college, bare(course.code))) else continue
     misses.push(NearMiss { course, like })
   }
@@ -103,8 +103,8 @@ fn by_bare_code(courses: [CourseId]) -> Map<(Text, Text), CourseId> {
 
 spec fn is_near_miss(course: CourseId, like: CourseId, records: Records) -> Bool {
   records.courses.has(course)
-    and not records.equivalences.accepts(course)
-    and records.equivalences.accepts(like)
+    and not records.equivalences.names(course)
+    and records.equivalences.names(like)
     and like.college == course.college
     and bare(like.code) == bare(course.code)
 }

@@ -34,7 +34,7 @@ fn names_for(equivalences: Set<Equivalence>) -> Map<Equivalence, Text> {
 }
 
 fn phrase(equivalence: Equivalence, before_code: Str) -> Text {
-  Equivalence { course, counts_as } = equivalence
+  Equivalence { course, counts_as, .. } = equivalence
   "{course.college}{before_code}{course.code} as {counts_as else "an elective"}"
 }
 

@@ -1,9 +1,10 @@
 // A student's transcript, with what became of each course and why.
 import fields
 import extra/data_table { Query, column }
+import ../rules/audit { Refusal }
 import ../rules/credits { Credits, Outcome, Split }
 import ../state
-import ./words { amount, any_of }
+import ./words { all_of, amount, any_of, distinct }
 
 data Line {
   at: Int,
@@ -33,14 +34,28 @@ fn lines_of(student: Size) -> List<Line> {
 fn reason_for(student: Size, at: Size) -> Text {
   cohort = state.trial.cohort
   (case, audit) = (cohort.cases[student], cohort.audits[student])
-  if case.refusal(at, cohort.equivalences) is some(refusal) { return refusal.label }
-  if audit.fit.first_where(pairing => pairing.course == at) is some(used) {
+  if case.refusal(at, cohort.equivalences) is some(refusal) { return wording(refusal) }
+  if audit.fit.first_where(pairing => pairing.uses(at)) is some(used) {
     return case.degree.places[used.place].name
   }
 
   if audit.splits[at].surplus > 0 { return "No elective room left" }
-  codes = cohort.equivalences.codes_for(case.transcript[at].course.id)
-  if codes.is_empty() { "Not on file as one of ours" } else { "Not needed as {any_of(codes)}" }
+  course = case.transcript[at].course.id
+  sets = cohort.equivalences.sets_with(course).filter(set => set.counts_as is not none)
+  codes = cohort.equivalences.codes_for(course)
+    + sets.filter(set => case.completes(set)).filter_map(set => set.counts_as)
+  if not codes.is_empty() { return "Not needed as {any_of(distinct(codes))}" }
+  nearest = sets.min_by(set => case.missing_from(set).size) else return "Not on file as one of ours"
+  "Not one of ours without {all_of(case.missing_from(nearest))}"
+}
+
+fn wording(refusal: Refusal) -> Text {
+  match refusal {
+    :low_grade => "Grade below C"
+    :retaken => "Taken more than once"
+    :no_equivalence => "No equivalence on file"
+    :incomplete(missing) => "Needs {all_of(missing)} too"
+  }
 }
 
 pub view Transcript(student: Size) {

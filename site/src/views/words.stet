@@ -29,10 +29,15 @@ pub fn percent(part: Credits, whole: Credits) -> Text {
   "{share(part, whole).round().to_fixed(0)}%"
 }
 
-pub fn any_of(choices: [Text]) -> Text {
-  if choices.size <= 2 { return choices.join(" or ") }
-  last = choices.size - 1
-  "{choices[..last].join(", ")} or {choices[last]}"
+pub fn any_of(choices: [Text]) -> Text { listed(choices, "or") }
+pub fn all_of(items: [Text]) -> Text { listed(items, "and") }
+
+pub fn distinct(items: [Text]) -> List<Text> { Map.of(items, item => (item, true)).keys() }
+
+fn listed(items: [Text], word: Str) -> Text {
+  if items.size <= 2 { return items.join(" {word} ") }
+  last = items.size - 1
+  "{items[..last].join(", ")} {word} {items[last]}"
 }
 
 expect [any_of(["A"]), any_of(["A", "B"]), any_of(["A", "B", "C"])] == ["A", "A or B", "A, B or C"]

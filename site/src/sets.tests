@@ -1,0 +1,110 @@
+// A lecture and its lab, from the files to a student's sheet.
+import test_tabs { BrowserTab, css }
+import ./files/sheets { Sheets }
+import ./lab_college { lab_sheets, lab_sheets_with }
+import ./page_helpers { choose, drop, open_college, outcomes, scores }
+
+with test_tabs
+
+const set = "BIO 1 + BIO 1L,BIOL 110"
+
+// What a student's sheet says in the last column of the transcript.
+fn fates(tab: BrowserTab, student: Str) -> List<Text> {
+  tab.press_in(student, "enter")
+  found = tab.texts(css(".transcript td:last-child"))
+  tab.press("escape")
+  found
+}
+
+test "a complete set meets a requirement, and an incomplete one gives nothing" {
+  tab = open_college(files: lab_sheets_with([each(set, "bio1l + BIO 1,BIOL 110")]))
+  expect outcomes(tab) == ["4", "0", "0", "3"] and scores(tab)[2] == "1 of 6"
+  expect fates(tab, "Ada") == ["Required Biology", "Required Biology"]
+  expect fates(tab, "Ben") == ["Refused Needs BIO 1L too"]
+}
+
+test "a low grade leaves a set incomplete, until the course is passed" {
+  transcripts = lab_sheets.transcripts.replace("1,A\n", "1,D\n")
+  tab = open_college(files: Sheets { ..lab_sheets, transcripts })
+  expect outcomes(tab) == ["0", "0", "0", "7"]
+  expect fates(tab, "Ada") == ["Refused Needs BIO 1L too", "Refused Grade below C"]
+
+  tab.click("Files")
+  drop(tab, "again.csv", "{transcripts}\n1,Ada,Nursing,Elm,BIO 1L,Biology I Lab,Biology,1,C")
+  tab.click("Use these files")
+  expect outcomes(tab) == ["4", "0", "0", "4"] and scores(tab)[2] == "1 of 6"
+}
+
+test "a set is used in place of its lecture alone, since it uses more credit" {
+  tab = open_college(files: lab_sheets_with([set, "BIO 1,BIOL 100"]))
+  expect outcomes(tab) == ["7", "0", "0", "0"] and scores(tab)[2] == "2 of 6"
+  expect fates(tab, "Ada") == ["Required Biology", "Required Biology"]
+  expect fates(tab, "Ben") == ["Required Science"]
+}
+
+test "a refusal names what's missing from the set that lacks fewest, and of equals the first" {
+  tab = open_college(
+    files: lab_sheets_with(
+      ["BIO 1 + X + Y + Z,BIOL 110", "V + BIO 1 + W,ELECTIVE", "BIO 1 + X + Y,BIOL 110"],
+      ada_took: ["BIO 1,Biology I,Biology,3,A", "Y,Any,Any,1,A"],
+    )
+  )
+
+  expect fates(tab, "Ben") == ["Refused Needs V and W too"]
+  expect fates(tab, "Ada") == [
+    "Refused Taken more than once",
+    "Refused No equivalence on file",
+    "Refused Needs X too",
+    "Refused Needs X too",
+  ]
+}
+
+test "each credit of a set is required under its own subject" {
+  tab = open_college(files: lab_sheets_with(["BIO 1 + MTH 1,SCI 105"], ["MTH 1,Logic,Math,2,A"]))
+  choose(tab, "Math")
+  expect outcomes(tab) == ["2", "0", "0", "0"]
+  choose(tab, "Biology")
+  expect outcomes(tab) == ["3", "0", "0", "4"]
+}
+
+test "a spare course says whether its set is an elective, isn't needed or is incomplete" {
+  files = lab_sheets_with(
+    [set, "BIO 1L + BIO 1,BIOL 110", "BIO 1,ELECTIVE", "BIO 2,BIOL 110", "A + B,ELECTIVE"],
+    ada_took: ["BIO 2,Biology II,Biology,5,A", "A,Any,Any,1,A", "B,Any,Any,1,A"],
+  )
+  requirements = "{files.requirements}\nNursing,Room,20,ELECTIVE"
+  tab = open_college(files: Sheets { ..files, requirements })
+  expect fates(tab, "Ada") == [
+    "Elective Not needed as BIOL 110",
+    "Elective Not needed as BIOL 110",
+    "Required Biology",
+    "Elective Not on file as one of ours",
+    "Elective Not on file as one of ours",
+  ]
+  expect fates(tab, "Ben") == ["Elective Not one of ours without BIO 1L"]
+}
+
+test "a set with a course twice, or with five, is a problem on its line" {
+  (codes, problem) = each(
+    ("BIO 1 + bio1", "BIO 1 is named twice in the set."),
+    ("A + B + C + D + E", "a set can't have more than 4 courses."),
+    ("A + + B", "a course in the set is blank."),
+  )
+  tab = open_college(files: lab_sheets)
+  tab.click("Files")
+  drop(tab, "new.csv", lab_sheets_with(["{codes},BIOL 110"]).equivalences)
+  expect tab.texts(css(".findings")) == ["Equivalences, line 2: {problem}"]
+  expect tab.is_disabled("Use these files")
+}
+
+test "for the warnings, a course in a set has an equivalence" {
+  tab = open_college(files: lab_sheets)
+  tab.click("Files")
+  drop(tab, "same.csv", lab_sheets.equivalences)
+  expect tab.texts(css(".findings")) == ["The files agree, and have 2 students."]
+  drop(tab, "new.csv", lab_sheets.equivalences.replace("BIO 1L", "BIO-1L"))
+  expect tab.texts(css(".findings li"))
+    == ["At Elm, “BIO 1L” has no equivalence, though “BIO-1L” has."]
+  tab.click("Use these files")
+  expect outcomes(tab) == ["0", "0", "0", "7"]
+}
