@@ -22,6 +22,12 @@ pub fn drop(tab: BrowserTab, name: Str, bytes: [u8]) {
   tab.drop_files(css(".drop-zone"), [name])
 }
 
+// Types in one of the fields of "Try any equivalence", and takes the first choice that's offered.
+pub fn pick(tab: BrowserTab, field: Str, words: Str) {
+  tab.type(field, words)
+  tab.press("enter")
+}
+
 // The repeats spared, the credits recovered and the requirements met.
 pub fn scores(tab: BrowserTab) -> List<Text> { tab.texts(css(".scores dd")) }
 

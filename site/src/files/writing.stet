@@ -1,6 +1,7 @@
 // Writes the equivalences out again with the trials added, as a file that can replace the old one.
 import csv
 import unicode
+import ../rules/credits { Credits }
 import ../rules/effect { Effect }
 import ../rules/equivalences { Equivalence }
 import ./reading { elective }
@@ -43,10 +44,7 @@ fn proposal(trial: Effect, columns: [Text]) -> Text {
   cells[position("status", columns)] = "Proposed"
   cells[position("repeats spared", columns)] = "{trial.spared()}"
   cells[position("credits recovered", columns)] = "{trial.recovered()}"
-
-  var line = csv.Writer.for_people(',')
-  line.write_row(cells)
-  line.take_text()
+  written(cells)
 }
 
 // Writes cells as they were read, with a ' before any formula that has none. Unescaping stops a '
@@ -54,7 +52,24 @@ fn proposal(trial: Effect, columns: [Text]) -> Text {
 fn rewritten(cells: [Text]) -> Text {
   formats: List<csv.ColumnFormat> =
     cells.map(cell => if cell.starts_with("'") { :codes } else { :general })
+  written(cells.map(cell => Text(csv.unescape_formula(cell))), formats)
+}
+
+// The writer puts a whole row in quotes for the sake of one minus sign. A negative figure needs
+// none, unless it begins a row, which a spreadsheet set to another separator would then run.
+fn written(cells: [Text], formats: [csv.ColumnFormat] = []) -> Text {
+  if cells[1..].any(cell => is_negative(cell)) and not is_negative(cells[0]) {
+    unsigned = cells.map(cell => Text(if is_negative(cell) { cell[1..] } else { cell }))
+    if escaped(unsigned, formats) == "{unsigned.join(",")}\r\n" { return "{cells.join(",")}\r\n" }
+  }
+
+  escaped(cells, formats)
+}
+
+fn is_negative(cell: Str) -> Bool { cell.starts_with("-") and Credits.read(cell) is not none }
+
+fn escaped(cells: [Text], formats: [csv.ColumnFormat]) -> Text {
   var line = csv.Writer.for_people(',', formats)
-  line.write_row(cells.map(cell => csv.unescape_formula(cell)))
+  line.write_row(cells)
   line.take_text()
 }

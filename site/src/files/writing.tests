@@ -69,6 +69,7 @@ table Cell | text: Str         | written: Str {
   quoted   | "Ng, \"Jo\"; Ito" | "Ng, \"Jo\"; Ito"
   lines    | "one\r\ntwo"      | "one\r\ntwo"
   zeros    | "007"             | "007"
+  negative | "-3.00"           | "-3.00"
   year     | "'24 catalog"     | "'24 catalog"
   formula  | "=1+1"            | "'=1+1"
   guarded  | "'=1+1"           | "'=1+1"
@@ -140,4 +141,10 @@ test "the download has every column and cell of the file, in order, however ofte
   download = equivalences_with(trial.effects, files)
   expect csv.rows(download, ',') == expected
   expect equivalences_with([], Sheets { ..files, equivalences: download }) == download
+}
+
+test "a negative figure is written plainly, but not first in its row or beside a formula" {
+  expect written(["Elm", "", "-3.00"]) == "Elm,,-3.00\r\n"
+  expect written(["-3.00", "Elm", "-3.00"]) == "\"-3.00\",\"Elm\",\"-3.00\"\r\n"
+  expect csv.rows(written(["Elm", "-1+1", "-3.00"]), ',') == [["Elm", "'-1+1", "-3.00"]]
 }

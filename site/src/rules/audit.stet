@@ -109,6 +109,15 @@ pub spec fn Case.took(self, course: CourseId) -> Bool {
   any attempt in @transcript { attempt.course.id == course }
 }
 
+// Whether the student took every course that an equivalence names, with any grade.
+pub fn Case.took_all(self, equivalence: Equivalence) -> Bool {
+  claim result == every course: CourseId {
+    if equivalence.names(course) { @took(course) }
+  }
+
+  equivalence.courses().all(course => @transcript.any(attempt => attempt.course.id == course))
+}
+
 spec fn Case.passes(self, at: Size, course: CourseId) -> Bool {
   require at < @transcript.size
 
@@ -333,15 +342,16 @@ pub spec fn adds_up(splits: [Split], total: Split) -> Bool {
     and total.refused == splits.sum(it => it.refused)
 }
 
-// An audit isn't affected by the equivalences of courses that the student didn't take.
+// An audit isn't affected by an equivalence that names a course which the student didn't take.
 pub proof fn other_courses_change_nothing(
   case: Case,
   audit: Audit,
   before: Equivalences,
   after: Equivalences,
+  added: Equivalence,
 ) {
   require case.is_right(audit, before)
-  require every attempt in case.transcript { after.agrees_on(attempt.course.id, before) }
+  require after.extends(before, [added]) and not case.took_all(added)
   claim case.is_right(audit, after)
 }
 

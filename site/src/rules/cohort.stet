@@ -78,18 +78,19 @@ pub fn Cohort.met(self) -> Int {
   @audits.sum(audit => audit.fit.size)
 }
 
-// Adds an equivalence, and refits everyone who took its course.
+// Adds an equivalence, and refits everyone who took its course, or all the courses of its set.
 pub fn Cohort.add(edit self, equivalence: Equivalence) -> Effect {
   claim @equivalences.covers(equivalence) and @cases == old @cases
   claim @equivalences.extends(old @equivalences, [equivalence])
 
-  // Every requirement that a student had met is still met.
-  claim every student, audit in @audits { keeps_places((old @audits)[student], audit) }
+  claim every student, audit in @audits {
+    is_no_worse(@cases[student], (old @audits)[student], audit, @equivalences)
+  }
 
-  // Each student who took the course has one gain, which is the change in their audit. Nobody
+  // Each student who took the courses has one gain, which is the change in their audit. Nobody
   // else's audit changes.
   claim result.equivalence == equivalence and result.explains(old @audits, @audits)
-  claim every student, case in @cases { result.lists(student) == case.took(equivalence.course) }
+  claim every student, case in @cases { result.lists(student) == case.took_all(equivalence) }
 
   // The repeats spared are the rise in requirements met, and the credits recovered are the fall in
   // credits lost.
@@ -101,13 +102,13 @@ pub fn Cohort.add(edit self, equivalence: Equivalence) -> Effect {
 
   var equivalences = copy @equivalences
   equivalences.add(equivalence)
-  refits = @refits(equivalence.course, equivalences)
+  refits = @refits(equivalence, equivalences)
   effect = @effect_of(equivalence, refits)
   audits = List.filled_by(@audits.size, student => refits.get(student) else @audits[student])
 
   prove every student, case in @cases { case.is_right(audits[student], equivalences) } by {
     if not refits.has(student) {
-      other_courses_change_nothing(case, @audits[student], @equivalences, equivalences)
+      other_courses_change_nothing(case, @audits[student], @equivalences, equivalences, equivalence)
     }
   }
 
@@ -122,22 +123,26 @@ pub fn Cohort.add(edit self, equivalence: Equivalence) -> Effect {
 pub fn Cohort.preview(self, equivalence: Equivalence) -> Effect {
   var equivalences = copy @equivalences
   equivalences.add(equivalence)
-  @effect_of(equivalence, @refits(equivalence.course, equivalences))
+  @effect_of(equivalence, @refits(equivalence, equivalences))
 }
 
-// Returns a new audit for each student who took the course.
-fn Cohort.refits(self, course: CourseId, equivalences: Equivalences) -> Map<Size, Audit> {
+// Returns a new audit for each student who took the courses of `added`.
+fn Cohort.refits(self, added: Equivalence, equivalences: Equivalences) -> Map<Size, Audit> {
   proved require equivalences.includes(@equivalences)
   claim every student, audit in result { @is_refit(student, audit, equivalences) }
-  claim every student, case in @cases { result.has(student) == case.took(course) }
+  claim every student, case in @cases { result.has(student) == case.took_all(added) }
 
-  takers = @takers.get(course) else return Map()
+  takers = @takers.get(added.course) else return Map()
   var refits = Map<Size, Audit>()
   for student in takers {
     invariant every done, audit in refits { @is_refit(done, audit, equivalences) }
-    invariant every taker in takers { refits.has(taker) or _rest.has(taker) }
-    invariant every done, _ in refits { takers.has(done) }
+    invariant every taker in takers {
+      refits.has(taker) or _rest.has(taker) or not @cases[taker].took_all(added)
+    }
 
+    invariant every done, _ in refits { @cases[done].took_all(added) }
+
+    if added.is_set() and not @cases[student].took_all(added) { continue }
     refits[student] = @cases[student].audit(equivalences, earlier: @audits[student].fit)
   }
 
@@ -147,7 +152,13 @@ fn Cohort.refits(self, course: CourseId, equivalences: Equivalences) -> Map<Size
 spec fn Cohort.is_refit(self, student: Size, audit: Audit, equivalences: Equivalences) -> Bool {
   student < @cases.size
     and @cases[student].is_right(audit, equivalences)
-    and keeps_places(@audits[student], audit)
+    and is_no_worse(@cases[student], @audits[student], audit, equivalences)
+}
+
+// A student meets no fewer requirements. With no complete set, each one that was met is still met.
+spec fn is_no_worse(case: Case, before: Audit, after: Audit, equivalences: Equivalences) -> Bool {
+  after.fit.size >= before.fit.size
+    and (case.has_complete_set(equivalences) or keeps_places(before, after))
 }
 
 fn Cohort.effect_of(self, equivalence: Equivalence, refits: Map<Size, Audit>) -> Effect {
@@ -174,7 +185,9 @@ pub fn Cohort.trying(self, equivalences: [Equivalence]) -> Trial {
   // It adds what was tried, and nothing else.
   claim result.cohort.equivalences.extends(@equivalences, equivalences)
   claim result.cohort.cases == @cases
-  claim every student, audit in result.cohort.audits { keeps_places(@audits[student], audit) }
+  claim every student, audit in result.cohort.audits {
+    is_no_worse(@cases[student], @audits[student], audit, result.cohort.equivalences)
+  }
 
   // Together the effects count each repeat and each credit once.
   claim result.effects.map(effect => effect.equivalence) == equivalences

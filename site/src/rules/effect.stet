@@ -5,37 +5,55 @@ import ./equivalences { Equivalence }
 import ./fit { Pairing, fills, has_no_clash }
 
 // What an equivalence does for one student. Each place that's newly met is a course that they
-// needn't repeat, and `recovered` is the credit that stops being surplus or refused.
-pub data Gain { student: Size, newly_met: List<Size>, recovered: Credits }
+// needn't repeat, and each that's reopened is one that they now must. `recovered` is the fall in
+// credit that's surplus or refused, and is negative if that rises.
+pub data Gain {
+  student: Size,
+  newly_met: List<Size>,
+  reopened: List<Size> = [],
+  recovered: Credits,
+}
 
 pub fn Gain.new(student: Size, before: Audit, after: Audit) -> Gain {
   claim result.student == student and result.is_between(before, after)
 
   Gain {
     student,
-    newly_met: after.fit.filter(it => not fills(before.fit, it.place)).map(it => it.place),
+    newly_met: places_only_in(after.fit, before.fit),
+    reopened: places_only_in(before.fit, after.fit),
     recovered: after.total.useful() - before.total.useful(),
   }
 }
 
-pub spec fn Gain.is_between(self, before: Audit, after: Audit) -> Bool {
+fn places_only_in(fit: [Pairing], other: [Pairing]) -> List<Size> {
+  claim are_only_in(result, fit, other)
+
+  fit.filter(it => not fills(other, it.place)).map(it => it.place).sorted()
+}
+
+spec fn are_only_in(places: [Size], fit: [Pairing], other: [Pairing]) -> Bool {
   (every place: Size {
-    @newly_met.has(place) == (fills(after.fit, place) and not fills(before.fit, place))
-  })
-    and @newly_met.size == after.fit.count(it => not fills(before.fit, it.place))
+    places.has(place) == (fills(fit, place) and not fills(other, place))
+  }) and places.size == fit.count(it => not fills(other, it.place))
+}
+
+pub spec fn Gain.is_between(self, before: Audit, after: Audit) -> Bool {
+  are_only_in(@newly_met, after.fit, before.fit)
+    and are_only_in(@reopened, before.fit, after.fit)
     and @recovered
       == after.total.required + after.total.elective - before.total.required - before.total.elective
 }
 
-// There's a gain for each student who took the course, even if it does nothing for them.
+pub fn Gain.spared(self) -> Int { Int(@newly_met.size) - @reopened.size }
+pub fn Gain.helps(self) -> Bool { @spared() > 0 or @recovered > 0 }
+pub fn Gain.has_a_price(self) -> Bool { not @reopened.is_empty() or @recovered < 0 }
+
+// There's a gain for each student who took the course, or every course of the set, even if it does
+// nothing for them.
 pub data Effect { equivalence: Equivalence, gains: List<Gain> }
 
-pub fn Effect.spared(self) -> Int { @gains.sum(gain => gain.newly_met.size) }
+pub fn Effect.spared(self) -> Int { @gains.sum(gain => gain.spared()) }
 pub fn Effect.recovered(self) -> Credits { @gains.sum(gain => gain.recovered) }
-
-pub fn Effect.helped(self) -> List<Gain> {
-  @gains.filter(gain => not gain.newly_met.is_empty() or gain.recovered > 0)
-}
 
 pub spec fn Effect.lists(self, student: Int) -> Bool { has_gain(@gains, student) }
 
@@ -56,7 +74,7 @@ spec fn explain(gains: [Gain], before: [Audit], after: [Audit]) -> Bool {
 }
 
 // These are the same sums as an Effect's, but in numbers that can't overflow.
-pub spec fn spared_by(gains: [Gain]) -> Int { gains.sum(gain => gain.newly_met.size) }
+pub spec fn spared_by(gains: [Gain]) -> Int { gains.sum(gain => gain.spared()) }
 pub spec fn recovered_by(gains: [Gain]) -> Credits { gains.sum(gain => gain.recovered) }
 
 pub spec fn met_in(audits: [Audit]) -> Int { audits.sum(audit => audit.fit.size) }
@@ -77,7 +95,6 @@ spec fn earned_in(split: Split) -> Credits {
 pub spec fn follows(before: Audit, after: Audit) -> Bool {
   has_no_clash(before.fit)
     and has_no_clash(after.fit)
-    and keeps_places(before, after)
     and earned_in(before.total) == earned_in(after.total)
 }
 
@@ -98,12 +115,15 @@ pub proof fn gains_add_up(gains: [Gain], before: [Audit], after: [Audit]) {
   }
 }
 
-// No place is filled twice or given up, so the places that aren't new are as many as before.
+// No place is filled twice, so the places that are in both fits are as many in one as in the other.
 proof fn new_places_are_the_rise(before: Audit, after: Audit) {
   require follows(before, after)
-  claim after.fit.count(it => not fills(before.fit, it.place)) == after.fit.size - before.fit.size
+  claim after.fit.count(it => not fills(before.fit, it.place))
+      - before.fit.count(it => not fills(after.fit, it.place))
+    == after.fit.size - before.fit.size
 
   spec kept = after.fit.filter(it => fills(before.fit, it.place))
-  pigeonhole(kept, it => it.place, before.fit.map(it => it.place))
-  pigeonhole(before.fit, it => it.place, kept.map(it => it.place))
+  spec had = before.fit.filter(it => fills(after.fit, it.place))
+  pigeonhole(kept, it => it.place, had.map(it => it.place))
+  pigeonhole(had, it => it.place, kept.map(it => it.place))
 }

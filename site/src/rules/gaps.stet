@@ -70,7 +70,7 @@ pub fn rank(gaps: [Effect], records: Records, focus: Focus) -> List<Effect> {
     if not focus.shows_course(records.courses[gap.equivalence.course]) { continue }
     gains = gap.gains.filter(gain => focus.allows(:major, records.students[gain.student].major))
     narrowed = Effect { equivalence: gap.equivalence, gains }
-    if not narrowed.helped().is_empty() { ranking.push(narrowed) }
+    if gains.any(gain => gain.helps()) { ranking.push(narrowed) }
   }
 
   ranking.sorted_by(gap => (-gap.spared(), -gap.recovered().units))
@@ -85,7 +85,9 @@ spec fn is_listed_as(listed: Effect, gap: Effect, records: Records, focus: Focus
   focus.shows_course(course)
     and listed.equivalence == gap.equivalence
     and listed.gains == gains
-    and any gain in gains { gain.newly_met.size > 0 or gain.recovered > 0 }
+    and any gain in gains {
+      gain.newly_met.size > gain.reopened.size or gain.recovered > 0
+    }
 }
 
 // The gaps that would each, by itself, meet one of a student's open requirements.

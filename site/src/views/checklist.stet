@@ -21,14 +21,17 @@ pub view Checklist(student: Size) {
 
 view Requirement(student: Size, at: Size, place: Place) {
   pairing = state.trial.cohort.audits[student].fit.first_where(it => it.place == at)
+  was_met = fills(state.on_file.audits[student].fit, at)
 
   <li class.is-met={pairing is not none}>
     <Icon name={if pairing is none { icons.circle_dashed } else { icons.circle_check }}/>
     <span class="lines">
       <strong>
         "{place.name} "
-        if pairing is not none and not fills(state.on_file.audits[student].fit, at) {
+        if pairing is not none and not was_met {
           <span class="badge success">"Repeat spared "</span>
+        } else if pairing is none and was_met {
+          <span class="badge warning">"Reopened "</span>
         }
       </strong>
       if pairing is some(used) {

@@ -1,17 +1,22 @@
-// Who an equivalence helps, and how.
-import ../rules/effect { Effect, Gain }
+// Who an equivalence helps, how, and at what price.
+import ../rules/effect { Gain }
 import ../state
 import ./student_sheet { StudentLink }
-import ./words { credit_count }
+import ./words { all_of, credit_count }
 
-pub view Gains(effect: Effect) {
-  helped = effect.helped()
-  others = effect.gains.size - helped.size
+// A long list scrolls, so those who give something up come first.
+pub view Gains(gains: [Gain]) {
+  changed =
+    gains.filter(it => it.has_a_price()) + gains.filter(it => it.helps() and not it.has_a_price())
+  others = gains.size - changed.size
 
   <ul class="gains">
-    for gain in helped key gain.student {
+    for gain in changed key gain.student {
       student = state.college.students[gain.student]
-      <li><StudentLink id={student.id} name={student.name}/><span>" {describe(gain)}"</span></li>
+      <li>
+        <StudentLink id={student.id} name={student.name}/><span>" {benefit(gain)}"</span>
+        if gain.has_a_price() { <span class="price">", but {price(gain)}"</span> }
+      </li>
     }
     if others > 0 {
       <li class="muted">"{others.with_noun("student gains", "students gain")} nothing."</li>
@@ -19,9 +24,16 @@ pub view Gains(effect: Effect) {
   </ul>
 }
 
-fn describe(gain: Gain) -> Text {
+fn benefit(gain: Gain) -> Text {
   places = state.on_file.cases[gain.student].degree.places
   var parts = gain.newly_met.map(place => "meets {places[place].name}")
   if gain.recovered > 0 { parts.push("recovers {credit_count(gain.recovered)}") }
   parts.join(", ")
+}
+
+fn price(gain: Gain) -> Text {
+  places = state.on_file.cases[gain.student].degree.places
+  var parts = gain.reopened.map(place => "{places[place].name} reopens")
+  if gain.recovered < 0 { parts.push("it costs {credit_count(gain.recovered.abs())}") }
+  all_of(parts)
 }

@@ -99,11 +99,14 @@ view Verdict() {
 }
 
 view Forecast(effect: Effect) {
+  credits = "{if effect.recovered() < 0 { "cost" } else { "recover" }} {credit_count(effect.recovered().abs())}"
+  students = effect.gains.size.with_noun("student", "students")
+
   <p>
     <strong>
       "It would spare {effect.spared().with_noun("repeated course", "repeated courses")}"
     </strong>
-    " and recover {credit_count(effect.recovered())}, for the {effect.gains.size.with_noun("student", "students")} who took it."
+    " and {credits}, for the {students} who took it."
   </p>
-  <Gains effect={effect}/>
+  <Gains gains={effect.gains}/>
 }

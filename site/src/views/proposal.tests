@@ -1,12 +1,7 @@
 import test_tabs { BrowserTab, css, role }
-import ../page_helpers { open_college, outcomes, scores }
+import ../page_helpers { open_college, outcomes, pick, scores }
 
 with test_tabs
-
-fn pick(tab: BrowserTab, field: Str, words: Str) {
-  tab.type(field, words)
-  tab.press("enter")
-}
 
 fn forecast(tab: BrowserTab) -> Text { tab.texts(css(".forecast p")).join("") }
 

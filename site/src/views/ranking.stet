@@ -57,7 +57,11 @@ view Gap(gap: Effect, rank: Int, most: Int) {
       <span class="track"><span style.width="{100 * gap.spared() / max(most, 1)}%"></span></span>
       <span class="figures">
         <b>{gap.spared().with_noun("repeat", "repeats")}</b>
-        " · {credit_count(gap.recovered())} lost"
+        if gap.recovered() < 0 {
+          " · would cost {credit_count(gap.recovered().abs())}"
+        } else {
+          " · {credit_count(gap.recovered())} lost"
+        }
       </span>
     </span>
   </li>

@@ -105,6 +105,8 @@ view TrialRow(effect: Effect) {
         <Icon name={icons.x}/>
       </button>
     </span>
-    if @is_open { <div class="who"><Gains effect={effect}/></div> }
+    // What a trial takes from a student shows without being asked for.
+    shown = effect.gains.filter(gain => @is_open or gain.has_a_price())
+    if @is_open or not shown.is_empty() { <div class="who"><Gains gains={shown}/></div> }
   </li>
 }

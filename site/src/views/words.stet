@@ -18,7 +18,7 @@ pub fn signed(value: Credits) -> Text {
 }
 
 pub fn credit_count(value: Credits) -> Text {
-  if value == 1 { "1 credit" } else { "{amount(value)} credits" }
+  if value.abs() == 1 { "{amount(value)} credit" } else { "{amount(value)} credits" }
 }
 
 pub fn share(part: Credits, whole: Credits) -> F64 {
