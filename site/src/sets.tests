@@ -2,7 +2,7 @@
 import test_tabs { BrowserTab, css }
 import ./files/sheets { Sheets }
 import ./lab_college { lab_sheets, lab_sheets_with }
-import ./page_helpers { choose, drop, open_college, outcomes, scores }
+import ./page_helpers { choose, drop, open_college, outcomes, rows, scores }
 
 with test_tabs
 
@@ -107,4 +107,60 @@ test "for the warnings, a course in a set has an equivalence" {
     == ["At Elm, “BIO 1L” has no equivalence, though “BIO-1L” has."]
   tab.click("Use these files")
   expect outcomes(tab) == ["0", "0", "0", "7"]
+}
+
+fn checklist(tab: BrowserTab, student: Str) -> List<Text> {
+  tab.press_in(student, "enter")
+  found = tab.texts(css(".checklist li"))
+  tab.press("escape")
+  found
+}
+
+test "a sheet names every course that met a requirement, and what's missing from a begun set" {
+  tab = open_college(files: lab_sheets)
+  expect tab.count(css(".gap")) == 0
+  expect checklist(tab, "Ada")[0] == "Biology Met by Biology I and Biology I Lab, as BIOL 110"
+  expect checklist(tab, "Ben") == [
+    "Biology Needs BIOL 110 BIO 1L is missing from Elm BIO 1 + BIO 1L",
+    "Science Needs BIOL 100",
+    "Methods Needs SCI 105",
+  ]
+}
+
+test "each begun set is given once, and none that's complete, unbegun or already awarded" {
+  files = lab_sheets_with(
+    [
+      "BIO 1 + X + Y,BIOL 110",
+      set,
+      "BIO 1L + BIO 1,BIOL 100",
+      "BIO 1 + Z,ELECTIVE",
+      "LOW + Z,BIOL 100",
+    ],
+    ada_took: ["LOW,Any,Any,1,D"],
+  )
+  requirements = "major,requirement,needs,courses\nNursing,Life,2,BIOL 110; BIOL 100"
+  tab = open_college(files: Sheets { ..files, requirements })
+  tab.click("Ben")
+  expect tab.texts(css(".checklist li:first-child .begun"))
+    == ["BIO 1L is missing from Elm BIO 1 + BIO 1L", "X and Y are missing from Elm BIO 1 + X + Y"]
+  tab.press("escape")
+  expect checklist(tab, "Ada") == [
+    "Life (1 of 2) Met by Biology I and Biology I Lab, as BIOL 110",
+    "Life (2 of 2) Needs BIOL 110 or BIOL 100",
+  ]
+}
+
+test "the table of equivalences says what each course counts as, and with which others" {
+  tab = open_college(files: lab_sheets_with([
+    set,
+    "BIO 1L + BIO 1,ELECTIVE",
+    "BIO 1,ELECTIVE",
+    "BIO 1L + X + Y,ELECTIVE",
+  ]))
+
+  tab.click("Equivalences")
+  expect rows(tab, ".tables") == [
+    "Biology I BIO 1 | Elm | Elective credit or BIOL 110 Biology I (with BIO 1L) | 2 | 3",
+    "Biology I Lab BIO 1L | Elm | BIOL 110 Biology I (with BIO 1) or Elective credit (with X and Y) | 1 | 0",
+  ]
 }

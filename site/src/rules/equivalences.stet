@@ -31,6 +31,13 @@ pub fn Equivalence.has_courses_of(self, other: Equivalence) -> Bool {
     and other.courses().all(course => @names(course))
 }
 
+// The first line for each set, of those in the list.
+pub fn distinct_sets(lines: [Equivalence]) -> List<Equivalence> {
+  var firsts = Map<(Text, List<Text>), Equivalence>()
+  for line in lines { _ = firsts.get_or_insert((line.course.college, line.codes().sorted()), line) }
+  firsts.values()
+}
+
 // What's known of one course: whether it's accepted by itself, the codes that it then counts as,
 // and the lines of the sets that it's in.
 type Entry { is_accepted: Bool = false, codes: List<Text> = [], sets: List<Equivalence> = [] }
@@ -93,6 +100,10 @@ pub fn Equivalences.codes_for(self, course: CourseId) -> List<Text> {
 pub fn Equivalences.sets_with(self, course: CourseId) -> [Equivalence] {
   entry = @entry(course) else return []
   entry.sets
+}
+
+pub fn Equivalences.counts_as_ours(self, course: CourseId) -> Bool {
+  not @codes_for(course).is_empty() or @sets_with(course).any(set => set.counts_as is not none)
 }
 
 // Whether adding this would change nothing. Whatever is accepted can already be an elective.

@@ -1,7 +1,7 @@
 // Finds the equivalences that seem to be missing, and ranks them by what they cost students.
 import ./cohort { Cohort }
 import ./effect { Effect }
-import ./equivalences { Equivalence }
+import ./equivalences { Equivalence, distinct_sets }
 import ./focus { Focus }
 import ./records { Course, OwnCourse, Records }
 import ./titles { Title }
@@ -39,10 +39,10 @@ spec fn look_alike(theirs: Course, ours: OwnCourse) -> Bool {
   theirs.subject == ours.subject and Title(theirs.title).is_like(Title(ours.title))
 }
 
-// Tries each lookalike by itself, unless its course already counts as one of ours.
-pub fn measure(lookalikes: [Equivalence], cohort: Cohort) -> List<Effect> {
-  lookalikes
-    .filter(it => cohort.equivalences.codes_for(it.course).is_empty())
+// Tries each suggestion by itself, unless any of its courses already counts as one of ours.
+pub fn measure(suggestions: [Equivalence], cohort: Cohort) -> List<Effect> {
+  suggestions
+    .filter(it => not it.courses().any(course => cohort.equivalences.counts_as_ours(course)))
     .map(it => cohort.preview(it))
 }
 
@@ -95,4 +95,16 @@ pub fn that_would_meet(gaps: [Effect], student: Size, place: Size) -> List<Equiv
   gaps
     .filter(gap => gap.gains.any(gain => gain.student == student and gain.newly_met.has(place)))
     .map(gap => gap.equivalence)
+}
+
+// The sets that a student has passed only some of, and that would meet one of their open
+// requirements. Those that lack fewest come first. None of our courses can be awarded again.
+pub fn begun_sets(cohort: Cohort, student: Size, place: Size) -> List<Equivalence> {
+  (case, fit) = (cohort.cases[student], cohort.audits[student].fit)
+  wanted = case.degree.places[place].courses.filter(code => not fit.any(it => it.counts_as == code))
+  begun = case.transcript
+    .filter(attempt => attempt.grade.transfers)
+    .flat_map(attempt => cohort.equivalences.sets_with(attempt.course.id))
+    .filter(set => set.counts_as is some(code) and wanted.has(code) and not case.completes(set))
+  distinct_sets(begun).sorted_by(set => case.missing_from(set).size)
 }

@@ -1,11 +1,11 @@
-// A student's requirements, each with the course that meets it or the gaps that keep it open.
+// A student's requirements, each with the courses that meet it or what keeps it open.
 import icons { Icon }
 import ../rules/fit { fills }
 import ../rules/gaps
 import ../rules/records { Place }
 import ../state
-import ./equivalence_name { course_title, short_name }
-import ./words { any_of }
+import ./equivalence_name { course_title, short_name, their_codes }
+import ./words { all_of, any_of }
 
 pub view Checklist(student: Size) {
   places = state.on_file.cases[student].degree.places
@@ -35,14 +35,26 @@ view Requirement(student: Size, at: Size, place: Place) {
         }
       </strong>
       if pairing is some(used) {
-        course = state.on_file.cases[student].transcript[used.course].course
-        <small>"Met by {course.title}, as {used.counts_as}"</small>
+        transcript = state.on_file.cases[student].transcript
+        titles = used.courses().map(line => transcript[line].course.title)
+        <small>"Met by {all_of(titles)}, as {used.counts_as}"</small>
       } else {
         <small>"Needs {any_of(place.courses)}"</small>
+        <BegunSets student={student} place={at}/>
         <Remedies student={student} place={at}/>
       }
     </span>
   </li>
+}
+
+view BegunSets(student: Size, place: Size) {
+  for set in gaps.begun_sets(state.trial.cohort, student, place) key set {
+    missing = state.on_file.cases[student].missing_from(set)
+    verb = if missing.size == 1 { "is" } else { "are" }
+    <small class="begun">
+      " {all_of(missing)} {verb} missing from {set.course.college} {their_codes(set)}"
+    </small>
+  }
 }
 
 view Remedies(student: Size, place: Size) {

@@ -1,9 +1,9 @@
 import unicode
-import ../rules/equivalences { Equivalence }
+import ../rules/equivalences { Equivalence, distinct_sets }
 import ../rules/labels
 import ../rules/records { CourseId }
 import ../state
-import ./words { any_of }
+import ./words { all_of, any_of, distinct }
 
 live short_names = names_for(Set.of(state.lookalikes + state.plan.tried))
 
@@ -38,6 +38,8 @@ fn phrase(equivalence: Equivalence, before_code: Str) -> Text {
   "{course.college}{before_code}{course.code} as {counts_as else "an elective"}"
 }
 
+pub fn their_codes(equivalence: Equivalence) -> Text { equivalence.codes().join(" + ") }
+
 pub fn course_title(course: CourseId) -> Text { state.college.courses.get(course)?.title else "" }
 
 pub fn target_name(counts_as: Text?) -> Text {
@@ -45,12 +47,24 @@ pub fn target_name(counts_as: Text?) -> Text {
   "{code} {state.college.catalog.get(code)?.title else ""}"
 }
 
-// What a course counts as, with the trials included.
+// What a course counts as, alone and in each of its sets, with the trials included.
 pub fn counted_as(course: CourseId) -> Text {
   equivalences = state.trial.cohort.equivalences
-  if not equivalences.accepts(course) { return "Not accepted" }
-  codes = equivalences.codes_for(course)
-  if codes.is_empty() { target_name(none) } else { any_of(codes.map(code => target_name(code))) }
+  if not equivalences.names(course) { return "Not accepted" }
+  var ways = List<Text>()
+  if equivalences.accepts(course) { ways += target_names(equivalences.codes_for(course)) }
+  lines = equivalences.sets_with(course)
+  for set in distinct_sets(lines) {
+    others = all_of(set.codes().filter(code => code != course.code))
+    codes = lines.filter(it => it.has_courses_of(set)).filter_map(it => it.counts_as)
+    ways += target_names(distinct(codes)).map(name => "{name} (with {others})")
+  }
+
+  any_of(ways)
+}
+
+fn target_names(codes: [Text]) -> List<Text> {
+  if codes.is_empty() { [target_name(none)] } else { codes.map(code => target_name(code)) }
 }
 
 pub view EquivalenceName(equivalence: Equivalence) {

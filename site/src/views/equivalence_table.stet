@@ -31,7 +31,7 @@ fn row_for(uptake: Uptake) -> CourseRow {
     college: id.college,
     code: id.code,
     counts_as: counted_as(id),
-    is_tried: state.plan.tried.any(it => it.course == id),
+    is_tried: state.plan.tried.any(it => it.names(id)),
     students: uptake.students.size,
     lost: uptake.split.lost(),
     split: uptake.split,
