@@ -1,6 +1,7 @@
 // Trials where sets are involved.
 import test_tabs { BrowserTab, css }
-import ./lab_college { lab_sheets_with, second_lecture }
+import ./files/sheets { Sheets }
+import ./lab_college { lab_sheets, lab_sheets_with, second_lecture }
 import ./page_helpers { open_college, outcomes, pick, scores }
 
 with test_tabs
@@ -52,4 +53,65 @@ test "a trial may cost credit to meet more requirements, and says so" {
   expect tab.texts(css(".trial :is(.effect, li)"))
     == ["Spares 1 repeated course 1 student refitted · −3 credits recovered", ada]
   expect downloaded_line(tab) == "Elm,BIO 1L,SCI 105,Proposed,1,-3.00"
+}
+
+fn propose(tab: BrowserTab, courses: [Text], ours: Str) {
+  tab.click("Try any equivalence")
+  pick(tab, "Their course", courses[0])
+  for course in courses[1..] { pick(tab, "Together with", course) }
+  pick(tab, "Would count as", ours)
+}
+
+test "a set can be picked in the form, and a lab serves only one of its sets" {
+  tab = open_college(files: lab_sheets_with([set], [second_lecture]))
+  expect outcomes(tab) == ["4", "0", "0", "6"]
+  propose(tab, ["BIO 1L", "BIO 2"], "BIOL 100")
+  expect tab.texts(css(".forecast p")) == [
+    "It would spare 0 repeated courses and recover 0 credits, for the 1 student who took the whole set.",
+  ]
+  tab.click("Try it")
+  expect outcomes(tab) == ["4", "0", "3", "3"] and scores(tab) == ["0", "0", "1 of 6"]
+  expect tab.texts(css(".trial .lines:first-child"))
+    == ["Elm · BIO 1L + BIO 2 Biology I Lab + Biology II → BIOL 100 Life on Earth"]
+  tab.click("Ada")
+  expect tab.texts(css(".checklist .is-met strong")) == ["Biology"]
+  tab.press("escape")
+
+  tab.click("Equivalences")
+  expect tab.count(css(".tables .badge")) == 2
+  tab.click("Stop trying Elm BIO 1L + BIO 2 as BIOL 100")
+  expect outcomes(tab) == ["4", "0", "0", "6"]
+}
+
+test "a set that's on file can't be tried in another order, or as an elective" {
+  tab = open_college(files: lab_sheets)
+  propose(tab, ["BIO 1L", "BIO 1"], each("BIOL 110", "elective"))
+  expect tab.is_visible("It already counts as that, so nothing would change.")
+  expect tab.is_disabled("Try it")
+}
+
+test "a set is offered only the other courses of its college, and no fifth" {
+  files = lab_sheets_with([set], ["X 1,Any,Any,1,A", "X 2,Any,Any,1,A", "X 3,Any,Any,1,A"])
+  transcripts = "{files.transcripts}\n2,Ben,Nursing,Oak,X 4,Any,Any,1,A"
+  tab = open_college(files: Sheets { ..files, transcripts })
+  tab.click("Try any equivalence")
+  pick(tab, "Their course", "X 1")
+  tab.type("Together with", "any")
+  expect tab.texts(css(".proposal [role=option]")) == ["Elm · X 2 Any", "Elm · X 3 Any"]
+  for course in ["X 2", "X 3", "BIO 1L"] { pick(tab, "Together with", course) }
+  tab.type("Together with", "BIO")
+  expect tab.texts(css(".proposal [role=option]")) == []
+
+  // With another college's course in the first field, Elm's are no longer in the set.
+  pick(tab, "Their course", "X 4")
+  pick(tab, "Would count as", "SCI 105")
+  tab.click("Try it")
+  expect downloaded_line(tab) == "Oak,X 4,SCI 105,Proposed,1,1.00"
+}
+
+test "a trial that was saved before there were sets still opens" {
+  tab = open_college(files: lab_sheets)
+  saved = `{"tried":[{"course":{"college":"Elm","code":"BIO 1"},"counts_as":"BIOL 100"}]}`
+  tab.store(:local, "plan", saved)
+  expect scores(tab) == ["1", "3", "2 of 6"]
 }

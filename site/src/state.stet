@@ -6,7 +6,7 @@ import ./files/sheets { Sheets }
 import ./rules/cohort { Cohort }
 import ./rules/equivalences { Equivalence }
 import ./rules/gaps
-import ./rules/plan { Plan }
+import ./rules/plan { Plan, is_among }
 import ./rules/focus { Facet, Focus, Group, total }
 import ./rules/records { Records }
 import ./sample/sample
@@ -38,7 +38,7 @@ pub live trial = @on_file.trying(@plan.tried)
 pub live lookalikes = gaps.lookalikes(@college)
 
 pub live missing =
-  gaps.measure(@lookalikes.filter(it => not @plan.ruled_out.has(it)), @trial.cohort)
+  gaps.measure(@lookalikes.filter(it => not is_among(it, @plan.ruled_out)), @trial.cohort)
 
 pub var in_focus = Focus {}
 pub live totals = total(groups(:college, @in_focus))

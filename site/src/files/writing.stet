@@ -3,7 +3,6 @@ import csv
 import unicode
 import ../rules/credits { Credits }
 import ../rules/effect { Effect }
-import ../rules/equivalences { Equivalence }
 import ./reading { elective }
 import ./sheets { Sheets, column_names, read_lines }
 
@@ -36,15 +35,22 @@ fn position(name: Str, columns: [Text]) -> Size {
 }
 
 fn proposal(trial: Effect, columns: [Text]) -> Text {
-  Equivalence { course, counts_as, .. } = trial.equivalence
+  equivalence = trial.equivalence
   var cells = columns.map(_ => Text(""))
-  cells[position("college", columns)] = course.college
-  cells[position("course", columns)] = course.code
-  cells[position("counts as", columns)] = counts_as else elective
+  cells[position("college", columns)] = equivalence.course.college
+  cells[position("course", columns)] = equivalence.codes().map(unsplittable).join(" + ")
+  cells[position("counts as", columns)] = equivalence.counts_as else elective
   cells[position("status", columns)] = "Proposed"
   cells[position("repeats spared", columns)] = "{trial.spared()}"
   cells[position("credits recovered", columns)] = "{trial.recovered()}"
   written(cells)
+}
+
+// A transcript may have a code such as "A + B", which would be read back as a set. Spaces don't
+// matter in a code, so it's written without them.
+fn unsplittable(code: Str) -> Text {
+  words = unicode.words(code)
+  if words.has("+") { words.join("") } else { code }
 }
 
 // Writes cells as they were read, with a ' before any formula that has none. Unescaping stops a '

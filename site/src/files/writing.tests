@@ -1,4 +1,5 @@
 import random
+import ../lab_college { at_elm, lab_sheets_with }
 import ../rules/cohort { Cohort }
 import ../small_college { equivalence, small_sheets }
 import ./reading { read }
@@ -147,4 +148,14 @@ test "a negative figure is written plainly, but not first in its row or beside a
   expect written(["Elm", "", "-3.00"]) == "Elm,,-3.00\r\n"
   expect written(["-3.00", "Elm", "-3.00"]) == "\"-3.00\",\"Elm\",\"-3.00\"\r\n"
   expect csv.rows(written(["Elm", "-1+1", "-3.00"]), ',') == [["Elm", "'-1+1", "-3.00"]]
+}
+
+test "a code with a plus in it comes back as one course, alone or in a set" {
+  code = each("C++ 1", "A + B", "A +", "+ B")
+  files = lab_sheets_with([], ["{code},Any,Any,2,A"])
+  for tried in [at_elm([code], "SCI 105"), at_elm(["BIO 1", code, "BIO 1L"], "SCI 105")] {
+    trial = Cohort(read(files)).trying([tried])
+    reopened = read(Sheets { ..files, equivalences: equivalences_with(trial.effects, files) })
+    expect reopened.equivalences.covers(tried)
+  }
 }

@@ -31,6 +31,10 @@ pub fn Equivalence.has_courses_of(self, other: Equivalence) -> Bool {
     and other.courses().all(course => @names(course))
 }
 
+pub fn Equivalence.is_same(self, other: Equivalence) -> Bool {
+  @counts_as == other.counts_as and @has_courses_of(other)
+}
+
 // The first line for each set, of those in the list.
 pub fn distinct_sets(lines: [Equivalence]) -> List<Equivalence> {
   var firsts = Map<(Text, List<Text>), Equivalence>()

@@ -4,7 +4,7 @@ import ../rules/fit { fills }
 import ../rules/gaps
 import ../rules/records { Place }
 import ../state
-import ./equivalence_name { course_title, short_name, their_codes }
+import ./equivalence_name { short_name, their_codes, their_titles }
 import ./words { all_of, any_of }
 
 pub view Checklist(student: Size) {
@@ -60,7 +60,7 @@ view BegunSets(student: Size, place: Size) {
 view Remedies(student: Size, place: Size) {
   for remedy in gaps.that_would_meet(state.missing, student, place) key remedy {
     <span class="remedy">
-      <span>" Met if {course_title(remedy.course)} counts as {remedy.counts_as else ""} "</span>
+      <span>" Met if {their_titles(remedy)} counts as {remedy.counts_as else ""} "</span>
       <button
         class="small"
         aria-label="Try {short_name(remedy)}"

@@ -34,13 +34,17 @@ fn names_for(equivalences: Set<Equivalence>) -> Map<Equivalence, Text> {
 }
 
 fn phrase(equivalence: Equivalence, before_code: Str) -> Text {
-  Equivalence { course, counts_as, .. } = equivalence
-  "{course.college}{before_code}{course.code} as {counts_as else "an elective"}"
+  ours = equivalence.counts_as else "an elective"
+  "{equivalence.course.college}{before_code}{their_codes(equivalence)} as {ours}"
 }
 
 pub fn their_codes(equivalence: Equivalence) -> Text { equivalence.codes().join(" + ") }
 
 pub fn course_title(course: CourseId) -> Text { state.college.courses.get(course)?.title else "" }
+
+pub fn their_titles(equivalence: Equivalence) -> Text {
+  equivalence.courses().map(course_title).join(" + ")
+}
 
 pub fn target_name(counts_as: Text?) -> Text {
   code = counts_as else return "Elective credit"
@@ -69,8 +73,8 @@ fn target_names(codes: [Text]) -> List<Text> {
 
 pub view EquivalenceName(equivalence: Equivalence) {
   <span class="lines">
-    <small>"{equivalence.course.college} · {equivalence.course.code} "</small>
-    <strong>"{course_title(equivalence.course)} "</strong>
+    <small>"{equivalence.course.college} · {their_codes(equivalence)} "</small>
+    <strong>"{their_titles(equivalence)} "</strong>
     <span>"→ {target_name(equivalence.counts_as)}"</span>
   </span>
 }

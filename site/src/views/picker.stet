@@ -10,7 +10,7 @@ pub view Picker(labels: [Text], edit text: Text, ...combobox.Combobox) {
 
   <combobox.Combobox
     text={@text}
-    options={@matches[..min(@matches.size, max_offered)]}
+    options={first_few(@matches)}
     mode={:auto_highlight}
     on.input={@text = value}
     on.pick={@text = value}
@@ -19,6 +19,25 @@ pub view Picker(labels: [Text], edit text: Text, ...combobox.Combobox) {
     view row(label) { {label} }
   </combobox.Combobox>
 }
+
+// A field for several of the labels, which offers no more once it has `most`.
+pub view MultiPicker(labels: [Text], chosen: [Text], most: Int, on.choose: List<Text>, ...combobox.MultiSelect) {
+  var typed = ""
+  live is_full = chosen.size >= most
+  live matches = if @is_full { [] } else { matching(labels, @typed) }
+
+  <combobox.MultiSelect
+    chosen={chosen.map(option_for)}
+    options={first_few(@matches).map(option_for)}
+    no_options={if @is_full { "There's no room for more." } else { "Nothing matches." }}
+    on.search={@typed = value}
+    on.change={on.choose(value.map(option => option.value))}
+    ...
+  />
+}
+
+fn option_for(label: Str) -> combobox.Option { combobox.Option { value: label, label } }
+fn first_few(labels: [Text]) -> List<Text> { labels[..min(labels.size, max_offered)] }
 
 // Once a label is chosen the rest are offered too, but it stays first, so that Enter keeps it.
 fn matching(labels: [Text], typed: Str) -> List<Text> {

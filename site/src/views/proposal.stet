@@ -1,27 +1,32 @@
 // A form for trying any equivalence, which says what it would do before it's tried.
 import widgets/dialog
 import ../rules/effect { Effect }
-import ../rules/equivalences { Equivalence }
+import ../rules/equivalences { Equivalence, max_set_size }
 import ../rules/labels { label_of, labeled }
 import ../rules/records { CourseId }
 import ../state
 import ./dialog_head { DialogHead }
 import ./equivalence_name { counted_as, course_title, target_name }
 import ./gains { Gains }
-import ./picker { Picker }
+import ./picker { MultiPicker, Picker }
 import ./words { credit_count }
 
 var is_open = false
 
-// These are what's in the two fields. Each means something only while it's one of the labels.
+// These are what's in the fields. Each means something only while it's one of the labels.
 var theirs = ""
+var partners = List<Text>()
 var ours = ""
 
 live courses = labeled(state.college.courses.keys().sorted_by(course_label), course_label)
 live targets = labeled(state.college.catalog.keys().map(code => some(code)) + [none], target_name)
 
 live course = @courses.get(@theirs)
-live proposed = equivalence_of(@course, @ours)
+live partner_labels = @courses.keys().filter(label => can_join(@courses[label], @course))
+
+// Those that were picked for another college's course drop out.
+live joining = @partners.filter(label => @partner_labels.has(label))
+live proposed = equivalence_of(@course, @joining, @ours)
 live is_new = @proposed is some(it) and not state.trial.cohort.equivalences.covers(it)
 
 fn course_label(id: CourseId) -> Text { "{id.college} · {id.code} {course_title(id)}" }
@@ -35,14 +40,27 @@ fn target_labels(chosen: CourseId?) -> List<Text> {
   })
 }
 
-fn equivalence_of(chosen: CourseId?, label: Str) -> Equivalence? {
-  Equivalence { course: try chosen, counts_as: try @targets.get(label) }
+fn can_join(partner: CourseId, chosen: CourseId?) -> Bool {
+  chosen is some(id) and partner.college == id.college and partner != id
 }
 
-pub fn open(course: CourseId? = none, counts_as: Text? = none) {
+fn equivalence_of(chosen: CourseId?, others: [Text], label: Str) -> Equivalence? {
+  Equivalence {
+    course: try chosen,
+    partners: others.map(other => @courses[other].code),
+    counts_as: try @targets.get(label),
+  }
+}
+
+pub fn open(course: CourseId? = none) {
   @theirs = course.map(id => label_of(id, @courses)) else ""
-  @ours = counts_as.map(code => label_of(some(code), @targets)) else ""
-  @is_open = true
+  (@partners, @ours, @is_open) = ([], "", true)
+}
+
+pub fn open_on(equivalence: Equivalence) {
+  open(course: equivalence.course)
+  @partners = equivalence.courses()[1..].map(id => label_of(id, @courses))
+  @ours = label_of(equivalence.counts_as, @targets)
 }
 
 fn submit() {
@@ -67,6 +85,17 @@ pub view ProposalDialog() {
           autofocus={@theirs == ""}
         />
       </label>
+      <div class="field">
+        <label for="partners">"Together with"</label>
+        <MultiPicker
+          id="partners"
+          labels={@partner_labels}
+          chosen={@joining}
+          most={max_set_size - 1}
+          placeholder="Optional: its lab, or up to three others"
+          on.choose={@partners = value}
+        />
+      </div>
       <label>
         "Would count as"
         <Picker
@@ -101,12 +130,13 @@ view Verdict() {
 view Forecast(effect: Effect) {
   credits = "{if effect.recovered() < 0 { "cost" } else { "recover" }} {credit_count(effect.recovered().abs())}"
   students = effect.gains.size.with_noun("student", "students")
+  taken = if effect.equivalence.is_set() { "the whole set" } else { "it" }
 
   <p>
     <strong>
       "It would spare {effect.spared().with_noun("repeated course", "repeated courses")}"
     </strong>
-    " and {credits}, for the {students} who took it."
+    " and {credits}, for the {students} who took {taken}."
   </p>
   <Gains gains={effect.gains}/>
 }

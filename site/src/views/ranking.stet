@@ -36,7 +36,7 @@ view Gap(gap: Effect, rank: Int, most: Int) {
     <button
       class="plain name"
       aria-label="Who would gain from {name}"
-      on.click={proposal.open(course: gap.equivalence.course, counts_as: gap.equivalence.counts_as)}
+      on.click={proposal.open_on(gap.equivalence)}
     >
       <EquivalenceName equivalence={gap.equivalence}/>
     </button>
