@@ -2,7 +2,7 @@
 import test_tabs { BrowserTab, css }
 import ./files/sheets { Sheets }
 import ./lab_college { lab_sheets, lab_sheets_with, second_lecture }
-import ./page_helpers { open_college, outcomes, pick, scores }
+import ./page_helpers { drop, open_college, outcomes, pick, scores }
 
 with test_tabs
 
@@ -114,4 +114,57 @@ test "a trial that was saved before there were sets still opens" {
   saved = `{"tried":[{"course":{"college":"Elm","code":"BIO 1"},"counts_as":"BIOL 100"}]}`
   tab.store(:local, "plan", saved)
   expect scores(tab) == ["1", "3", "2 of 6"]
+}
+
+fn open_with_gaps() -> BrowserTab { open_college(files: lab_sheets_with(["ART 1,ELECTIVE"])) }
+
+test "a lecture is ranked alone and with its lab, and the set lasts through a reload and a download" {
+  tab = open_with_gaps()
+  expect tab.texts(css(".gap :is(.lines, .figures)")) == [
+    "Elm · BIO 1 Biology I → BIOL 110 Biology I",
+    "2 repeats · 6 credits lost",
+    "Elm · BIO 1 + BIO 1L Biology I + Biology I Lab → BIOL 110 Biology I",
+    "1 repeat · 4 credits lost",
+  ]
+  tab.click("Try Elm BIO 1 + BIO 1L as BIOL 110")
+  tab.reload()
+  expect outcomes(tab) == ["4", "0", "0", "3"] and scores(tab) == ["1", "4", "1 of 6"]
+  expect tab.count(css(".gap")) == 0
+  expect downloaded_line(tab) == "Elm,BIO 1 + BIO 1L,BIOL 110,Proposed,1,4.00"
+
+  tab.press_in("Stop all", "enter")
+  tab.press_in("Files", "enter")
+  drop(tab, "proposed.csv", tab.downloads()[0].body)
+  tab.click("Use these files")
+  expect outcomes(tab) == ["4", "0", "0", "3"] and scores(tab) == ["0", "0", "1 of 6"]
+}
+
+test "a suggested set opens in the form, and is offered on a student's sheet" {
+  tab = open_with_gaps()
+  tab.click("Who would gain from Elm BIO 1 + BIO 1L as BIOL 110")
+  expect tab.texts(css(".gains li")) == ["Ada meets Biology, recovers 4 credits"]
+  tab.click(css(".gains button"))
+  expect tab.texts(css(".remedy span")) == [
+    "Met if Biology I counts as BIOL 110",
+    "Met if Biology I + Biology I Lab counts as BIOL 110",
+  ]
+}
+
+test "a set is ruled out apart from its lecture, and trying it in another order brings it back" {
+  tab = open_with_gaps()
+  tab.click("Rule out Elm BIO 1 + BIO 1L as BIOL 110")
+  expect tab.texts(css(".gap small")) == ["Elm · BIO 1"]
+  propose(tab, ["BIO 1L", "BIO 1"], "BIOL 110")
+  tab.click("Try it")
+  tab.click("Stop trying Elm BIO 1L + BIO 1 as BIOL 110")
+  tab.click("Rule out Elm BIO 1 as BIOL 110")
+  expect tab.texts(css(".gap small")) == ["Elm · BIO 1 + BIO 1L"]
+}
+
+test "a gap that would cost credit says so in the ranking" {
+  files = lab_sheets_with(
+    ["BIO 1 + BIO 1L + BIO 2,BIOL 110", "BIO 1,BIOL 100"],
+    [second_lecture, "X 1,Biology I,Biology,1,A"],
+  )
+  expect open_college(files: files).texts(css(".figures")) == ["1 repeat · would cost 3 credits"]
 }

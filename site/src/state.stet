@@ -35,10 +35,10 @@ live saved_plan = storage.slot("plan", Plan {})
 pub live plan = @saved_plan.value.within(@college)
 pub live trial = @on_file.trying(@plan.tried)
 
-pub live lookalikes = gaps.lookalikes(@college)
+pub live suggestions = gaps.suggestions(@college)
 
 pub live missing =
-  gaps.measure(@lookalikes.filter(it => not is_among(it, @plan.ruled_out)), @trial.cohort)
+  gaps.measure(@suggestions.filter(it => not is_among(it, @plan.ruled_out)), @trial.cohort)
 
 pub var in_focus = Focus {}
 pub live totals = total(groups(:college, @in_focus))

@@ -75,7 +75,7 @@ test "a damaged file is read or refused, and never causes a panic" (
   records = read(sheets) catch _ { return }
 
   // The rest of the page relies on whatever is let through.
-  _ = gaps.rank(gaps.measure(gaps.lookalikes(records), Cohort(records)), records, Focus {})
+  _ = gaps.rank(gaps.measure(gaps.suggestions(records), Cohort(records)), records, Focus {})
 }
 
 test "the elective room of all majors is added to each degree's own" {

@@ -61,18 +61,21 @@ fn rewritten(cells: [Text]) -> Text {
   written(cells.map(cell => Text(csv.unescape_formula(cell))), formats)
 }
 
-// The writer puts a whole row in quotes for the sake of one minus sign. A negative figure needs
-// none, unless it begins a row, which a spreadsheet set to another separator would then run.
+// The writer puts a whole row in quotes for the sake of one sign. A set's plus needs none. Nor does
+// a figure's minus, unless it begins the row, which a spreadsheet set to another separator would
+// run.
 fn written(cells: [Text], formats: [csv.ColumnFormat] = []) -> Text {
-  if cells[1..].any(cell => is_negative(cell)) and not is_negative(cells[0]) {
-    unsigned = cells.map(cell => Text(if is_negative(cell) { cell[1..] } else { cell }))
-    if escaped(unsigned, formats) == "{unsigned.join(",")}\r\n" { return "{cells.join(",")}\r\n" }
-  }
-
-  escaped(cells, formats)
+  unsigned = cells.map(without_signs)
+  is_plain = unsigned != cells
+    and not cells[0].starts_with("-")
+    and escaped(unsigned, formats) == "{unsigned.join(",")}\r\n"
+  if is_plain { "{cells.join(",")}\r\n" } else { escaped(cells, formats) }
 }
 
-fn is_negative(cell: Str) -> Bool { cell.starts_with("-") and Credits.read(cell) is not none }
+fn without_signs(cell: Str) -> Text {
+  if cell.starts_with("-") and Credits.read(cell) is not none { return cell[1..] }
+  cell.replace(" + ", " and ")
+}
 
 fn escaped(cells: [Text], formats: [csv.ColumnFormat]) -> Text {
   var line = csv.Writer.for_people(',', formats)

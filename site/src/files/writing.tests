@@ -144,10 +144,13 @@ test "the download has every column and cell of the file, in order, however ofte
   expect equivalences_with([], Sheets { ..files, equivalences: download }) == download
 }
 
-test "a negative figure is written plainly, but not first in its row or beside a formula" {
-  expect written(["Elm", "", "-3.00"]) == "Elm,,-3.00\r\n"
-  expect written(["-3.00", "Elm", "-3.00"]) == "\"-3.00\",\"Elm\",\"-3.00\"\r\n"
-  expect csv.rows(written(["Elm", "-1+1", "-3.00"]), ',') == [["Elm", "'-1+1", "-3.00"]]
+test "a set and a negative figure are written plainly, unless that could be run as a formula" {
+  expect written(["Elm", "A + B", "", "-3.00"]) == "Elm,A + B,,-3.00\r\n"
+  for risky in ["-1+1", "+ A + B", " + B", "A; + B", "A, + B", "A\t + B", "=A + B"] {
+    expect written(["Elm", risky, "-3.00"]) == escaped(["Elm", risky, "-3.00"], [])
+  }
+
+  expect written(["-3.00", "A + B"]) == escaped(["-3.00", "A + B"], [])
 }
 
 test "a code with a plus in it comes back as one course, alone or in a set" {

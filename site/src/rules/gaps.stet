@@ -3,10 +3,62 @@ import ./cohort { Cohort }
 import ./effect { Effect }
 import ./equivalences { Equivalence, distinct_sets }
 import ./focus { Focus }
-import ./records { Course, OwnCourse, Records }
-import ./titles { Title }
+import ./records { Course, CourseId, OwnCourse, Records }
+import ./titles { Title, is_lab, key_of, lecture_key }
+
+// The lookalikes, and then each lecture among them with each of its labs.
+pub fn suggestions(records: Records) -> List<Equivalence> {
+  claim every found in result { is_lookalike(found, records) or is_with_lab(found, records) }
+  claim every lecture: Equivalence {
+    if is_lookalike(lecture, records) {
+      result.has(lecture) and every id, lab in records.courses {
+        if is_lab_of(id, lab, lecture.course, records) {
+          result.has(Equivalence { ..lecture, partners: [id.code] })
+        }
+      }
+    }
+  }
+
+  alone = lookalikes(records)
+  labs = labs_by_lecture(records.courses)
+  alone + alone.flat_map(lecture => with_labs(lecture, records.courses[lecture.course], labs))
+}
+
+// The labs' codes, by the college, the subject and the title that their lecture would have.
+type Labs = Map<(Text, Text, Text), List<Text>>
+
+fn labs_by_lecture(courses: Map<CourseId, Course>) -> Labs {
+  var labs = Labs()
+  for id, course in courses {
+    title = lecture_key(course.title) else continue
+    labs.get_or_insert((id.college, course.subject, title), []).push(id.code)
+  }
+
+  labs
+}
+
+fn with_labs(alone: Equivalence, lecture: Course, labs: Labs) -> List<Equivalence> {
+  codes = labs.get((alone.course.college, lecture.subject, key_of(lecture.title))) else return []
+  if is_lab(lecture.title) { return [] }
+  codes.map(code => Equivalence { ..alone, partners: [code] })
+}
+
+spec fn is_with_lab(set: Equivalence, records: Records) -> Bool {
+  is_lookalike(Equivalence { ..set, partners: [] }, records) and any id, lab in records.courses {
+    set.partners == [id.code] and is_lab_of(id, lab, set.course, records)
+  }
+}
+
+spec fn is_lab_of(id: CourseId, lab: Course, lecture_id: CourseId, records: Records) -> Bool {
+  records.courses.get(lecture_id) is some(lecture)
+    and not is_lab(lecture.title)
+    and id.college == lecture_id.college
+    and lab.subject == lecture.subject
+    and lecture_key(lab.title) == key_of(lecture.title)
+}
 
 // Pairs each course on a transcript with those of ours that have its subject and a similar title.
+// A lab is paired only with a lab.
 pub fn lookalikes(records: Records) -> List<Equivalence> {
   claim every found in result { is_lookalike(found, records) }
   claim every id, course in records.courses {
@@ -20,7 +72,9 @@ pub fn lookalikes(records: Records) -> List<Equivalence> {
   for id, course in records.courses {
     title = Title(course.title)
     for (own, own_title) in ours {
-      if own.subject == course.subject and title.is_like(own_title) {
+      if own.subject == course.subject
+          and title.is_like(own_title)
+          and (not is_lab(course.title) or is_lab(own.title)) {
         found.push(Equivalence { course: id, counts_as: own.code })
       }
     }
@@ -31,12 +85,16 @@ pub fn lookalikes(records: Records) -> List<Equivalence> {
 
 spec fn is_lookalike(equivalence: Equivalence, records: Records) -> Bool {
   records.courses.get(equivalence.course) is some(course) and any _, own in records.catalog {
-    equivalence.counts_as == own.code and look_alike(course, own)
+    equivalence.partners.is_empty()
+      and equivalence.counts_as == own.code
+      and look_alike(course, own)
   }
 }
 
 spec fn look_alike(theirs: Course, ours: OwnCourse) -> Bool {
-  theirs.subject == ours.subject and Title(theirs.title).is_like(Title(ours.title))
+  theirs.subject == ours.subject
+    and Title(theirs.title).is_like(Title(ours.title))
+    and (if is_lab(theirs.title) { is_lab(ours.title) })
 }
 
 // Tries each suggestion by itself, unless any of its courses already counts as one of ours.

@@ -1,5 +1,6 @@
 import ../files/reading { read }
 import ../files/sheets { Sheet, Sheets }
+import ../lab_college { lab_sheets_with }
 import ../small_college { equivalence, small_records, small_sheets }
 
 fn ranking(focus: Focus, tried: [Equivalence] = []) -> List<Text> {
@@ -58,4 +59,43 @@ test "thousands of gaps are measured in seconds, with 120,000 equivalences on fi
   records = read(Sheets { ..small_sheets, transcripts, equivalences })
   gaps = measure(lookalikes(records), Cohort(records))
   expect gaps.size == 6000 and gaps.all(gap => (gap.spared(), gap.recovered()) == (1, 3))
+}
+
+fn offered(files: Sheets) -> List<Text> {
+  records = read(files)
+  measure(suggestions(records), Cohort(records))
+    .map(gap => "{gap.equivalence.codes().join(" + ")} as {gap.equivalence.counts_as else ""}")
+}
+
+test "a lecture is suggested with each lab that has its college, its subject and its title" {
+  files = lab_sheets_with(
+    [],
+    [
+      "AAA,BIOLOGY I - laboratory,biology,1,A",
+      "B,Biology I Lab,Science,1,A",
+      "C,General Biology I Lab,Biology,1,A",
+      "D,Biology I with Lab,Biology,4,A",
+    ],
+  )
+  transcripts = "{files.transcripts}\n2,Ben,Nursing,Oak,E,Biology I Lab,Biology,1,A"
+  expect offered(Sheets { ..files, transcripts }) == [
+    "BIO 1 as BIOL 110",
+    "D as BIOL 110",
+    "BIO 1 + BIO 1L as BIOL 110",
+    "BIO 1 + AAA as BIOL 110",
+  ]
+}
+
+test "a lab is suggested alone as a lab of ours" {
+  files = lab_sheets_with([])
+  catalog = "{files.catalog}\nBIOL 111,Biology I Lab,Biology"
+  expect offered(Sheets { ..files, catalog }).filter(it => it.starts_with("BIO 1L"))
+    == ["BIO 1L as BIOL 111"]
+}
+
+test "no suggestion has a course that counts as one of ours, alone or in a set" {
+  (alone, both) = ("BIO 1 as BIOL 110", "BIO 1 + BIO 1L as BIOL 110")
+  expect offered(lab_sheets_with([each("BIO 1L,SCI 105", "X + BIO 1L,SCI 105")])) == [alone]
+  expect offered(lab_sheets_with([each("BIO 1,SCI 105", "X + BIO 1,SCI 105")])) == []
+  expect offered(lab_sheets_with(["BIO 1 + BIO 1L,ELECTIVE"])) == [alone, both]
 }

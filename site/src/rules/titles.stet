@@ -23,9 +23,8 @@ table part_number(word: Str) -> Int? {
 }
 
 pub fn Title.new(text: Str) -> Title {
-  var plain = unicode.name_key(text), title = Title {}
-  for mark in [",", ":", "&", "-", "/", "(", ")", "."] { plain = plain.replace(mark, " ") }
-  for word in unicode.words(plain) {
+  var title = Title {}
+  for word in words_of(text) {
     stem = word.first_bytes(stem_size)
     if part_number(word) is some(part) {
       title.part = part
@@ -36,6 +35,26 @@ pub fn Title.new(text: Str) -> Title {
 
   title
 }
+
+fn words_of(title: Str) -> List<Text> {
+  var plain = unicode.name_key(title)
+  for mark in [",", ":", "&", "-", "/", "(", ")", "."] { plain = plain.replace(mark, " ") }
+  unicode.words(plain).map(word => Text(word))
+}
+
+// A title without its capitals, spaces and punctuation.
+pub fn key_of(title: Str) -> Text { words_of(title).join("") }
+
+// If a title is a lab's, this is the key that its lecture's would have. "Biology with Lab" is a
+// lecture.
+pub fn lecture_key(title: Str) -> Text? {
+  var words = words_of(title)
+  last = try words.pop()
+  if last != "lab" and last != "laboratory" { return none }
+  if words.last() == "with" { none } else { words.join("") }
+}
+
+pub fn is_lab(title: Str) -> Bool { lecture_key(title) is not none }
 
 // Titles are alike if they're the same part of a sequence, and share over half of their words.
 pub fn Title.is_like(self, other: Title) -> Bool {

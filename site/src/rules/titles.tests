@@ -21,3 +21,17 @@ test "punctuation separates words" {
 }
 
 expect are_alike("Cafe\u{301}\u{a0}Culture", "café culture")
+
+test is_lab {
+  "Biology I Lab"             => true
+  "BIOLOGY  LABORATORY"       => true
+  "Biology (lab)"             => true
+  "Working with Cells Lab"    => true
+  "Lab"                       => true
+  "Biology WITH Lab"          => false
+  "Biology (with Laboratory)" => false
+  "Lab Safety"                => false
+  "Matlab"                    => false
+  "Biology Labs"              => false
+  ""                          => false
+}
