@@ -6,6 +6,7 @@ import ./files/sheets { Sheets }
 import ./rules/cohort { Cohort }
 import ./rules/equivalences { Equivalence }
 import ./rules/gaps
+import ./rules/limit
 import ./rules/plan { Plan, is_among }
 import ./rules/focus { Facet, Focus, Group, total }
 import ./rules/records { Records }
@@ -32,7 +33,10 @@ pub live college: Records =
 pub live on_file = Cohort(@college)
 
 live saved_plan = storage.slot("plan", Plan {})
-pub live plan = @saved_plan.value.within(@college)
+live plan_here = @saved_plan.value.within(@college)
+live screened = limit.screen(@plan_here.tried, @on_file)
+pub live plan = Plan { ..@plan_here, tried: @screened.0 }
+pub live held_back = @screened.1
 pub live trial = @on_file.trying(@plan.tried)
 
 pub live suggestions = gaps.suggestions(@college)
@@ -51,6 +55,12 @@ fn records_in(sheets: Sheets) -> Records? {
 
 pub fn groups(facet: Facet, within: Focus) -> List<Group> {
   within.groups(facet, @college.students, @trial.cohort.audits)
+}
+
+// Why one more trial can't be added to these, if it can't.
+pub fn objection_to(equivalence: Equivalence) -> Text? {
+  student = try limit.overloaded_by(equivalence, @on_file.cases, @trial.cohort.equivalences)
+  limit.too_many_for(@college.students[student])
 }
 
 // With none, this goes back to the sample.

@@ -1,7 +1,9 @@
 // Turns the four files into records, and refuses files that contradict each other.
 import unicode
+import ../rules/audit { Case }
 import ../rules/credits { Credits }
-import ../rules/equivalences { Equivalence, Equivalences, max_set_size }
+import ../rules/equivalences { Equivalence, Equivalences, distinct_sets, max_set_size }
+import ../rules/limit { complete_sets, max_complete_sets, too_many_for }
 import ../rules/records {
   Amount, Attempt, Course, CourseId, Degree, Grade, OwnCourse, Place, Records, Student,
 }
@@ -28,8 +30,22 @@ pub fn read(sheets: Sheets) -> Records fails Problem {
   catalog = read_catalog(sheets.rows(:catalog), edit names)
   degrees = read_degrees(sheets.rows(:requirements), catalog, edit names)
   (courses, students) = read_transcripts(sheets.rows(:transcripts), degrees, edit names)
-  equivalences = sheets.rows(:equivalences).map(row => read_equivalence(row, catalog, edit names))
-  Records { catalog, degrees, courses, students, equivalences: Equivalences(equivalences) }
+  rows = sheets.rows(:equivalences)
+  lines = rows.map(row => read_equivalence(row, catalog, edit names))
+  records = Records { catalog, degrees, courses, students, equivalences: Equivalences(lines) }
+  if lines.any(line => line.is_set()) { check_limit(records, lines, rows) }
+  records
+}
+
+// The problem is on the line whose set is the student's first too many.
+fn check_limit(records: Records, lines: [Equivalence], rows: [Row]) {
+  for student in records.students {
+    case = Case { transcript: student.transcript, degree: records.degrees[student.major] }
+    if complete_sets(case, records.equivalences).size <= max_complete_sets { continue }
+    sets = distinct_sets(lines.filter(line => line.is_set() and case.completes(line)))
+    at = lines.find(sets[max_complete_sets]) else panic("each set is on a line")
+    fail rows[at].problem("with this set, {too_many_for(student)}.")
+  }
 }
 
 fn read_catalog(rows: [Row], edit names: Spellings) -> Catalog {

@@ -5,6 +5,7 @@ import ../rules/gaps
 import ../rules/records { Place }
 import ../state
 import ./equivalence_name { short_name, their_codes, their_titles }
+import ./proposal
 import ./words { all_of, any_of }
 
 pub view Checklist(student: Size) {
@@ -64,7 +65,7 @@ view Remedies(student: Size, place: Size) {
       <button
         class="small"
         aria-label="Try {short_name(remedy)}"
-        on.click={state.start_trial(remedy)}
+        on.click={proposal.try_now(remedy)}
       >
         "Try"
       </button>

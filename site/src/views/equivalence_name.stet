@@ -5,7 +5,7 @@ import ../rules/records { CourseId }
 import ../state
 import ./words { all_of, any_of, distinct }
 
-live short_names = names_for(Set.of(state.suggestions + state.plan.tried))
+live short_names = names_for(Set.of(state.suggestions + state.plan.tried + state.held_back.map(it => it.equivalence)))
 
 // Names a gap or a trial in a few words, as for a button's label. No two share a name, but a name
 // may change as others come and go, so it's no use as a key.

@@ -28,6 +28,8 @@ live partner_labels = @courses.keys().filter(label => can_join(@courses[label], 
 live joining = @partners.filter(label => @partner_labels.has(label))
 live proposed = equivalence_of(@course, @joining, @ours)
 live is_new = @proposed is some(it) and not state.trial.cohort.equivalences.covers(it)
+live objection = if @proposed is some(it) { state.objection_to(it) } else { none }
+live can_try = @is_new and @objection is none
 
 fn course_label(id: CourseId) -> Text { "{id.college} · {id.code} {course_title(id)}" }
 
@@ -63,8 +65,17 @@ pub fn open_on(equivalence: Equivalence) {
   @ours = label_of(equivalence.counts_as, @targets)
 }
 
+// If it can't be tried, the form opens to say why.
+pub fn try_now(equivalence: Equivalence) {
+  if state.objection_to(equivalence) is none {
+    state.start_trial(equivalence)
+  } else {
+    open_on(equivalence)
+  }
+}
+
 fn submit() {
-  if @is_new and @proposed is some(equivalence) {
+  if @can_try and @proposed is some(equivalence) {
     state.start_trial(copy equivalence)
     @is_open = false
   }
@@ -107,7 +118,7 @@ pub view ProposalDialog() {
       <div class="forecast" role="status"><Verdict/></div>
       <footer>
         <button type="button" on.click={@is_open = false}>"Cancel"</button>
-        <button class="primary" disabled={not @is_new}>"Try it"</button>
+        <button class="primary" disabled={not @can_try}>"Try it"</button>
       </footer>
     </form>
   </dialog.Dialog>
@@ -116,6 +127,8 @@ pub view ProposalDialog() {
 view Verdict() {
   if @course is none {
     <p class="muted">"Choose one of their courses from the list."</p>
+  } else if @objection is some(objection) {
+    <p>"It can't be tried, since {objection}."</p>
   } else if @proposed is some(equivalence) {
     if @is_new {
       <Forecast effect={state.trial.cohort.preview(equivalence)}/>

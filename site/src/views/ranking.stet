@@ -41,7 +41,7 @@ view Gap(gap: Effect, rank: Int, most: Int) {
       <EquivalenceName equivalence={gap.equivalence}/>
     </button>
     <span class="buttons">
-      <button class="small" aria-label="Try {name}" on.click={state.start_trial(gap.equivalence)}>
+      <button class="small" aria-label="Try {name}" on.click={proposal.try_now(gap.equivalence)}>
         "Try"
       </button>
       <button

@@ -10,6 +10,9 @@
 .is-idle div { background: var(--paper) }
 .is-idle dd { color: var(--muted-foreground) }
 
+.held-back { display: flex; align-items: center; justify-content: space-between; gap: 0.75rem; margin-block: 0.5rem; overflow-wrap: anywhere }
+.held-back button { flex: none }
+
 ul { margin: 0; padding: 0; list-style: none }
 .trial { display: grid; grid-template-columns: 1fr 1fr auto; align-items: center; gap: 0.25rem 0.75rem; margin: 0; padding: 0.55rem 0 }
 .trial + .trial { border-top: 1px solid var(--border) }

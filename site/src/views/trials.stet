@@ -4,6 +4,7 @@ import icons { Icon }
 import widgets/toasts
 import ../files/writing
 import ../rules/effect { Effect }
+import ../rules/limit { Overload, too_many_for }
 import ../state
 import ./equivalence_name { EquivalenceName, short_name }
 import ./gains { Gains }
@@ -31,6 +32,7 @@ pub view Trials() {
       </button>
     </header>
     <Scores/>
+    for overload in state.held_back key overload.equivalence { <HeldBack overload={overload}/> }
     if state.trial.effects.is_empty() {
       <p class="empty">
         "Try a missing equivalence, and everyone who took that course is fitted again. Nothing on file changes."
@@ -55,7 +57,7 @@ fn download() {
 action stop_all() {
   overlap if running
 
-  stopped = copy state.plan.tried
+  stopped = state.plan.tried + state.held_back.map(it => it.equivalence)
   state.stop_trials(stopped)
   notice = "Stopped {stopped.size.with_noun("trial", "trials")}."
   if await toasts.show_with_button(notice, "Undo") { state.start_trials(stopped) }
@@ -74,6 +76,17 @@ view Scores() {
       <dd>{trial.cohort.met().with_commas()}<small>" of {places.with_commas()}"</small></dd>
     </div>
   </dl>
+}
+
+view HeldBack(overload: Overload) {
+  name = short_name(overload.equivalence)
+
+  <div class="alert warning held-back">
+    <span>"{name} isn't being tried, since {too_many_for(state.college.students[overload.student])}. "</span>
+    <button class="small" aria-label="Forget {name}" on.click={state.stop_trials([overload.equivalence])}>
+      "Forget it"
+    </button>
+  </div>
 }
 
 view TrialRow(effect: Effect) {
