@@ -1,6 +1,9 @@
 import test_tabs { css, open_tab }
+import ./files/reading
 import ./files/sheets { Sheet, Sheets }
 import ./page_helpers { open_college }
+import ./rules/cohort { Cohort }
+import ./sample/sample
 import ./small_college { small_sheets }
 
 with test_tabs
@@ -8,6 +11,19 @@ with test_tabs
 test "the page opens on the sample" {
   tab = open_tab("/")
   expect tab.has_text(css(".headline"), "240 students brought")
+}
+
+test "the sample has lectures with labs that are on file, missing and half taken" {
+  records = reading.read(sample.sheets())
+  cohort = Cohort(records)
+  expect cohort.audits.any(audit => audit.fit.any(pairing => pairing.is_set()))
+  expect cohort.cases.any(case => {
+    List
+      .filled_by(case.transcript.size, at => case.refusal(at, cohort.equivalences))
+      .any(refusal => refusal is some(:incomplete(_)))
+  })
+
+  expect open_tab("/").texts(css(".gap small")).any(name => name.contains(" + "))
 }
 
 test "the summary and the flow follow credit from earned to useful" {

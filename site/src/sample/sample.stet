@@ -49,6 +49,14 @@ fn College.code_of(self, offerings: [Offering], at: Size) -> Text {
   "{offerings[at].prefix} {@first_number + at}"
 }
 
+// These colleges teach the sciences below as a lecture, and a lab that has one of its credits.
+const with_labs: List<College> = [:harbor, :millbrook]
+const lab_sciences: List<Text> = ["BIOL 111", "BIOL 112", "BIOL 201", "CHEM 121", "PHYS 131"]
+
+fn College.has_lab_for(self, offering: Offering) -> Bool {
+  with_labs.has(self) and offering.like is some(code) and lab_sciences.has(code)
+}
+
 fn College.title_of(self, offering: Offering) -> Text {
   titles = offering.titles.split(';').list()
   titles[Int(self) % titles.size].trim()
@@ -58,7 +66,9 @@ fn make_equivalences(offerings: [Offering], edit rng: Rng) -> Text {
   var file = "{Sheet.equivalences.header}\n"
   for college in College.all {
     for at, offering in offerings {
-      course = "{college.title},{college.code_of(offerings, at)}"
+      theirs = college.code_of(offerings, at)
+      lab = if college.has_lab_for(offering) { " + {theirs}L" } else { "" }
+      course = "{college.title},{theirs}{lab}"
       if offering.like is some(code) and rng.chance(college.reviewed) {
         file.add("{course},{code}\n")
       } else if rng.chance(if offering.subject == "Career skills" { 0.35 } else { 0.65 }) {
@@ -81,10 +91,16 @@ fn make_transcripts(offerings: [Offering], degrees: Map<Text, Degree>, edit rng:
     for at in choose_courses(offerings, degrees[major], degrees[first_major], edit rng) {
       offering = offerings[at]
       grade = if rng.chance(0.04) { pick(["C-", "D"], edit rng) } else { pick(grades, edit rng) }
-      course = "{college.code_of(offerings, at)},{college.title_of(offering)},{offering.subject}"
-      file.add(
-        "T{1001 + number},{name},{major},{college.title},{course},{offering.credits},{grade}\n"
-      )
+      who = "T{1001 + number},{name},{major},{college.title}"
+      (code, title) = (college.code_of(offerings, at), college.title_of(offering))
+      has_lab = college.has_lab_for(offering)
+      credits = offering.credits - if has_lab { 1 } else { 0 }
+      file.add("{who},{code},{title},{offering.subject},{credits},{grade}\n")
+
+      // Now and then a student left before taking the lab.
+      if has_lab and (number + at) % 6 != 0 {
+        file.add("{who},{code}L,{title} Lab,{offering.subject},1,{grade}\n")
+      }
     }
   }
 

@@ -21,7 +21,7 @@ pub view Checklist(student: Size) {
 }
 
 view Requirement(student: Size, at: Size, place: Place) {
-  pairing = state.trial.cohort.audits[student].fit.first_where(it => it.place == at)
+  pairing = copy state.trial.cohort.audits[student].fit.first_where(it => it.place == at)
   was_met = fills(state.on_file.audits[student].fit, at)
 
   <li class.is-met={pairing is not none}>
