@@ -41,3 +41,25 @@ test "every kind of click ends in good time at a large college, with 200 trials 
 
   expect scores(tab) == ["201", "603", "201 of 4,500"]
 }
+
+// Each student has three lectures with labs, and each of the six courses counts alone too.
+test "a trial ends in good time when 2,500 students have three complete sets each" {
+  set_time_limit(120s)
+
+  var transcripts = Text(Sheet.transcripts.header), equivalences = Text(Sheet.equivalences.header)
+  for at in 0..3 {
+    equivalences.add("\nElm,A {at} + B {at},PSYC 100\nElm,A {at},ENGL 101\nElm,B {at},ENGL 101")
+  }
+
+  for student in 0..2500 {
+    transcripts.add("\n{student},Any,Psychology,Elm,MTH 2,Statistics,Mathematics,3,A")
+    for at in 0..3 {
+      transcripts.add("\n{student},Any,Psychology,Elm,A {at},Any,Any,3,A")
+      transcripts.add("\n{student},Any,Psychology,Elm,B {at},Any Lab,Any,1,A")
+    }
+  }
+
+  tab = open_college(files: Sheets { ..small_sheets, transcripts, equivalences })
+  tab.press_in("Try Elm MTH 2 as STAT 200", "enter")
+  expect scores(tab) == ["2,500", "7,500", "7,500 of 7,500"]
+}

@@ -216,10 +216,11 @@ pub fn Case.options(self, equivalences: Equivalences) -> List<Pairing> {
       options.has(pairing) == (pairing.course < course and @allows(pairing, equivalences))
     }
 
-    if @refusal(course, equivalences) is not none { continue }
     codes = equivalences.codes_for(attempt.course.id)
-    options += codes.flat_map(code => options_as(course, [], code, @degree))
-    options += equivalences.sets_with(attempt.course.id).flat_map(set => @options_by(set, course))
+    sets = equivalences.sets_with(attempt.course.id)
+    if (codes.is_empty() and sets.is_empty()) or not @is_preferred(course) { continue }
+    for code in codes { options += options_as(course, [], code, @degree) }
+    for set in sets { options += @options_by(set, course) }
   }
 
   options
@@ -278,10 +279,10 @@ pub fn Case.audit(self, equivalences: Equivalences, earlier: [Pairing] = []) -> 
     invariant every done, split in splits { @is_right_outcome(done, split, fit, equivalences) }
     invariant accounts_for(total, @transcript[..at].sum(it => it.credits))
 
-    split = if @refusal(at, equivalences) is not none {
-      Split { refused: attempt.credits }
-    } else if fit.any(pairing => pairing.uses(at)) {
+    split = if fit.any(pairing => pairing.uses(at)) {
       Split { required: attempt.credits }
+    } else if @refusal(at, equivalences) is not none {
+      Split { refused: attempt.credits }
     } else {
       elective = min(attempt.credits, @degree.elective_room - total.elective)
       Split { elective, surplus: attempt.credits - elective }

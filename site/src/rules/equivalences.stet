@@ -38,13 +38,18 @@ pub fn Equivalence.is_same(self, other: Equivalence) -> Bool {
 // The first line for each set, of those in the list.
 pub fn distinct_sets(lines: [Equivalence]) -> List<Equivalence> {
   var firsts = Map<(Text, List<Text>), Equivalence>()
-  for line in lines { _ = firsts.get_or_insert((line.course.college, line.codes().sorted()), line) }
+  for line in lines {
+    _ = firsts.get_or_insert((line.course.college, line.codes().sorted()), line)
+  }
+
   firsts.values()
 }
 
 // What's known of one course: whether it's accepted by itself, the codes that it then counts as,
 // and the lines of the sets that it's in.
 type Entry { is_accepted: Bool = false, codes: List<Text> = [], sets: List<Equivalence> = [] }
+  claim @is_accepted or @codes.is_empty()
+
 type Entries = Map<CourseId, Entry>
 
 // Every forecast works on a copy, so copies share what's on file. `changed` has the whole entry of

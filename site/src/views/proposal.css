@@ -2,3 +2,4 @@
 .forecast { min-height: 4.25rem; padding: 0.75rem; border-radius: 0.5rem; background: var(--paper) }
 .forecast p { margin: 0 }
 .forecast strong { color: var(--required-text) }
+.field { display: grid; gap: 0.4rem }
