@@ -7,6 +7,7 @@ import ./plain_college { College, Line, student_count }
 import ./rules/audit { Audit }
 import ./rules/cohort { Cohort }
 import ./rules/credits { Credits, Split }
+import ./rules/equivalences { Equivalence }
 import ./rules/focus { Facet, Focus }
 import ./rules/records { Records }
 
@@ -17,7 +18,7 @@ fn compare(college: College, records: Records, audits: [Audit]) -> (Int, Credits
   for at, audit in audits {
     student = records.students[at].id.to_int() else panic("the ids are numbers")
     expect (audit.fit.size, audit.total.required) == college.best_for(student)
-    expect audit.splits == college.splits_for(student, audit.fit.map(it => it.course))
+    expect audit.splits == college.splits_for(student, audit.fit.flat_map(it => it.courses()))
     met += audit.fit.size
     lost += audit.splits.sum(it => it.surplus + it.refused)
   }
@@ -46,6 +47,44 @@ test "audits, forecasts and the download agree with a plain model, through many 
 
     // Nobody pays for another's gain.
     expect forecast.gains.all(gain => gain.recovered >= 0)
+    before = after
+  }
+
+  reopened = read(Sheets { ..files, equivalences: equivalences_with(trial.effects, files) })
+  expect compare(college, reopened, Cohort(reopened).audits) == before
+}
+
+test "they agree with sets too, and only a student with a complete set pays for a trial" (
+  seed: Int,
+) {
+  set_time_limit(120s)
+
+  var rng = random.new(seed)
+  var college = College(edit rng)
+  for _ in 0..6 { college.equivalences.push(college.any_set(edit rng)) }
+  files = college.sheets()
+  records = read(files)
+  var trial = Cohort(records).trying([])
+  var before = compare(college, records, trial.cohort.audits)
+  for round in 0..9 {
+    // A course from one of the sets is tried alone, which may break the set up.
+    var next = college.any_set(edit rng)
+    if round % 3 > 0 {
+      sets = college.equivalences.filter(it => it.is_set()).flat_map(it => it.courses())
+      next = Equivalence { course: sets[rng.below(sets.size)], counts_as: next.counts_as }
+    }
+
+    forecast = trial.cohort.preview(next)
+    trial.effects.push(trial.cohort.add(next))
+    college.equivalences.push(next)
+    after = compare(college, records, trial.cohort.audits)
+    expect (forecast.spared(), forecast.recovered()) == (after.0 - before.0, before.1 - after.1)
+    for gain in forecast.gains {
+      student = records.students[gain.student].id.to_int() else panic("the ids are numbers")
+      expect gain.spared() > 0 or (gain.spared() == 0 and gain.recovered >= 0)
+      expect college.has_a_set(student) or (gain.reopened == [] and gain.recovered >= 0)
+    }
+
     before = after
   }
 

@@ -80,6 +80,23 @@ pub fn College.any_equivalence(self, edit rng: Rng) -> Equivalence {
   Equivalence { course: pick(@lines, edit rng).course, counts_as }
 }
 
+// Mostly of courses that one student took, so that it's often complete, and often shares a course.
+pub fn College.any_set(self, edit rng: Rng) -> Equivalence {
+  first = pick(@lines.filter(it => it.student < 2), edit rng)
+  taken = @lines
+    .filter(it => it.student == first.student and it.course.college == first.course.college)
+    .map(it => it.course.code)
+  others = Map.of(taken + ["C 0", "C 1", "C 2", "C 3"], code => (code, true))
+    .keys()
+    .filter(code => code != first.course.code)
+  partners = rng.sample(others, pick([1, 1, 1, 2, 3], edit rng))
+  Equivalence { ..@any_equivalence(edit rng), course: first.course, partners }
+}
+
+fn courses_of(equivalence: Equivalence) -> List<CourseId> {
+  [equivalence.course] + equivalence.partners.map(code => CourseId { ..equivalence.course, code })
+}
+
 pub fn College.sheets(self) -> Sheets {
   needs = List.filled_by(@needs.size, at => {
     Need { major, needs, courses } = @needs[at]
@@ -92,7 +109,7 @@ pub fn College.sheets(self) -> Sheets {
     equivalences: file(
       :equivalences,
       @equivalences.map(
-        it => "{it.course.college},{it.course.code},{it.counts_as else "ELECTIVE"}"
+        it => "{it.course.college},{courses_of(it).map(id => id.code).join(" + ")},{it.counts_as else "ELECTIVE"}"
       ),
     ),
     transcripts: file(
@@ -115,32 +132,62 @@ fn College.needs_of(self, student: Int) -> List<Need> {
   @needs.filter(need => need.major == major or need.major == "All majors")
 }
 
-fn College.is_accepted(self, lines: [Line], at: Size) -> Bool {
-  course = lines[at].course
+// The line that stands for a course, if it was ever passed.
+fn best_pass(course: CourseId, lines: [Line]) -> Size? {
   passes = lines.filter(it => it.course == course and good_grades.has(it.grade))
-  most = passes.map(it => it.credits).max() else return false
-  lines.find_last_where(it => passes.has(it) and it.credits == most) == at
-    and @equivalences.any(it => it.course == course)
+  most = try passes.map(it => it.credits).max()
+  lines.find_last_where(it => passes.has(it) and it.credits == most)
+}
+
+// Some lines of a transcript, and what they count as together.
+type Use = (List<Size>, Text?)
+
+// There's one for each equivalence whose courses were all passed.
+fn College.uses_of(self, lines: [Line]) -> List<Use> {
+  @equivalences.filter_map(it => {
+    passes = courses_of(it).filter_map(course => best_pass(course, lines))
+    if passes.size == 1 + it.partners.size { some((passes.sorted(), it.counts_as)) } else { none }
+  })
+}
+
+fn College.is_accepted(self, lines: [Line], at: Size) -> Bool {
+  @uses_of(lines).any(it => it.0.has(at))
+}
+
+pub fn College.has_a_set(self, student: Int) -> Bool {
+  @uses_of(@earned_by(student)).any(it => it.0.size > 1)
+}
+
+// Every way of keeping some of the sets together, with no course in two of them.
+fn groupings(sets: [List<Size>]) -> List<List<List<Size>>> {
+  first = sets.first() else return [[]]
+  apart = sets.filter(set => not set.any(at => first.has(at)))
+  groupings(apart).map(rest => rest + [first]) + groupings(sets.filter(set => set != first))
 }
 
 // The most requirements that a student can meet, and then the most credits that can meet them.
 pub fn College.best_for(self, student: Int) -> (Int, Credits) {
   lines = @earned_by(student)
   places = @needs_of(student).flat_map(need => List.filled(need.needs, need.courses))
-  var ways = List<Way>()
-  for at, line in lines {
-    if not @is_accepted(lines, at) { continue }
-    for code in @equivalences
-        .filter(it => it.course == line.course)
-        .filter_map(it => it.counts_as) {
+  uses = @uses_of(lines)
+  bests = groupings(uses.map(it => it.0).filter(it => it.size > 1)).map(kept => {
+    // A set that's kept together is one course, which goes by its first line.
+    var ways = List<Way>(), units = Map<Int, Int>()
+    for (used, counts_as) in uses {
+      is_alone = used.size == 1 and not kept.any(set => set.has(used[0]))
+      if not is_alone and not kept.has(used) { continue }
+      code = counts_as else continue
+      units[used[0]] = used.sum(at => lines[at].credits.units)
       for place, codes in places {
-        if codes.has(code) { ways.push((at, code, place)) }
+        if codes.has(code) { ways.push((used[0], code, place)) }
       }
     }
-  }
 
-  (met, units) = plain_best(ways, at => lines[at].credits.units, _ => 0)
-  (met, Credits.units(units))
+    plain_best(ways, at => units[at], _ => 0)
+  })
+
+  (met, most) = bests.max() else panic("keeping no set together is one way")
+  (met, Credits.units(most))
 }
 
 // What becomes of each line. Fits can tie, so this is told which lines were used in one.
