@@ -20,7 +20,7 @@ test "the sample has lectures with labs that are on file, missing and half taken
   expect cohort.cases.any(case => {
     List
       .filled_by(case.transcript.size, at => case.refusal(at, cohort.equivalences))
-      .any(refusal => refusal is some(:incomplete(_)))
+      .any(refusal => refusal is some(:incomplete))
   })
 
   expect open_tab("/").texts(css(".gap small")).any(name => name.contains(" + "))

@@ -36,10 +36,15 @@ pub fn lab_sheets_with(on_file: [Text], ada_took: [Text] = []) -> Sheets {
   Sheets {
     ..lab_sheets,
     equivalences: Sheet.equivalences.header + on_file.map(line => "\nElm,{line}").join(""),
-    transcripts: lab_sheets.transcripts + ada_took.map(line => "\n1,Ada,Nursing,Elm,{line}").join(""),
+    transcripts: lab_sheets.transcripts
+      + ada_took.map(line => "\n1,Ada,Nursing,Elm,{line}").join(""),
   }
 }
 
 pub fn at_elm(codes: [Text], counts_as: Text?) -> Equivalence {
-  Equivalence { course: CourseId { college: "Elm", code: codes[0] }, partners: codes[1..], counts_as }
+  Equivalence {
+    course: CourseId { college: "Elm", code: codes[0] },
+    partners: codes[1..],
+    counts_as,
+  }
 }

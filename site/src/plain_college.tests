@@ -86,7 +86,8 @@ pub fn College.any_set(self, edit rng: Rng) -> Equivalence {
   taken = @lines
     .filter(it => it.student == first.student and it.course.college == first.course.college)
     .map(it => it.course.code)
-  others = Map.of(taken + ["C 0", "C 1", "C 2", "C 3"], code => (code, true))
+  others = Map
+    .of(taken + ["C 0", "C 1", "C 2", "C 3"], code => (code, true))
     .keys()
     .filter(code => code != first.course.code)
   partners = rng.sample(others, pick([1, 1, 1, 2, 3], edit rng))

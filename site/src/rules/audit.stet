@@ -4,8 +4,8 @@ import ./equivalences { Equivalence, Equivalences }
 import ./fit { Pairing, best_fit, fills, has_no_clash, is_fit, share_no_course }
 import ./records { Amount, Attempt, CourseId, Degree }
 
-// A course that's only in incomplete sets has the codes of what's missing from the nearest.
-pub type Refusal = low_grade | retaken | no_equivalence | incomplete(missing: List<Text>)
+// A course is `incomplete` if its only equivalences are sets that the student hasn't completed.
+pub type Refusal = low_grade | retaken | no_equivalence | incomplete
 
 // All that an audit depends on, apart from the equivalences.
 pub data Case { transcript: List<Attempt>, degree: Degree }
@@ -25,9 +25,8 @@ pub fn Case.refusal(self, at: Size, equivalences: Equivalences) -> Refusal? {
   if equivalences.accepts(attempt.course.id) { return none }
 
   sets = equivalences.sets_with(attempt.course.id)
-  if sets.any(set => @completes(set)) { return none }
-  nearest = sets.min_by(set => @missing_from(set).size) else return :no_equivalence
-  :incomplete(@missing_from(nearest))
+  if sets.is_empty() { return :no_equivalence }
+  if sets.any(set => @completes(set)) { none } else { :incomplete }
 }
 
 // Of the passes of one course, only the one with the most credits is accepted, and of equals the
@@ -45,10 +44,10 @@ fn Case.is_preferred(self, at: Size) -> Bool {
   attempt.grade.transfers
 }
 
-fn Case.has_passed(self, college: Str, code: Str) -> Bool {
-  @transcript.any(it => {
-    it.course.id.code == code and it.course.id.college == college and it.grade.transfers
-  })
+fn Case.has_passed(self, course: CourseId) -> Bool {
+  claim result == @passed(course)
+
+  @transcript.any(attempt => attempt.course.id == course and attempt.grade.transfers)
 }
 
 pub fn Case.completes(self, set: Equivalence) -> Bool {
@@ -56,36 +55,52 @@ pub fn Case.completes(self, set: Equivalence) -> Bool {
     if set.names(course) { @passed(course) }
   }
 
-  college = set.course.college
-  @has_passed(college, set.course.code) and set.partners.all(code => @has_passed(college, code))
+  @has_passed(set.course) and set.partners.all(code => @has_passed(set.partner(code)))
 }
 
 // The codes of a set's courses in which the student has no grade that transfers.
 pub fn Case.missing_from(self, set: Equivalence) -> List<Text> {
   claim every code: Text {
-    spec course = CourseId { college: set.course.college, code }
-    result.has(code) == (set.names(course) and not @passed(course))
+    result.has(code) == (set.names(set.partner(code)) and not @passed(set.partner(code)))
   }
 
-  set.codes().filter(code => not @has_passed(set.course.college, code))
+  set.codes().filter(code => not @has_passed(set.partner(code)))
+}
+
+// What's missing from the set that lacks fewest, and of equals the first.
+pub fn Case.fewest_missing(self, sets: [Equivalence]) -> List<Text>? {
+  sets.map(set => @missing_from(set)).min_by(missing => missing.size)
 }
 
 // The lines that stand for a set's courses. They're in the transcript's order, so that a set is the
 // same however it was named.
-pub fn Case.lines_of(self, set: Equivalence) -> List<Size> {
-  claim every at: Size {
-    result.has(at)
-      == (at < @transcript.size
-        and set.names(@transcript[at].course.id)
-        and @is_best_pass(at, @transcript.size))
-  }
+fn Case.lines_of(self, set: Equivalence) -> List<Size> {
+  claim result == @lines_among(set, @transcript.size)
 
   var lines = List<Size>()
   for at, attempt in @transcript {
+    invariant lines == @lines_among(set, at)
+
     if set.names(attempt.course.id) and @is_preferred(at) { lines.push(at) }
   }
 
   lines
+}
+
+// The same, among the first `count` lines.
+spec fn Case.lines_among(self, set: Equivalence, count: Size) -> [Size] {
+  require count <= @transcript.size
+  claim every at: Size {
+    result.has(at)
+      == (at < count
+        and set.names(@transcript[at].course.id)
+        and @is_best_pass(at, @transcript.size))
+  }
+
+  if count == 0 { return [] }
+  last = count - 1
+  is_in_set = set.names(@transcript[last].course.id) and @is_best_pass(last, @transcript.size)
+  if is_in_set { @lines_among(set, last) + [last] } else { @lines_among(set, last) }
 }
 
 spec fn Case.passed(self, course: CourseId) -> Bool {
@@ -115,7 +130,14 @@ pub fn Case.took_all(self, equivalence: Equivalence) -> Bool {
     if equivalence.names(course) { @took(course) }
   }
 
-  equivalence.courses().all(course => @transcript.any(attempt => attempt.course.id == course))
+  @has_taken(equivalence.course)
+    and equivalence.partners.all(code => @has_taken(equivalence.partner(code)))
+}
+
+fn Case.has_taken(self, course: CourseId) -> Bool {
+  claim result == @took(course)
+
+  @transcript.any(attempt => attempt.course.id == course)
 }
 
 spec fn Case.passes(self, at: Size, course: CourseId) -> Bool {
@@ -192,7 +214,24 @@ spec fn Case.counts_alone(self, pairing: Pairing, equivalences: Equivalences) ->
 spec fn Case.counts_by(self, pairing: Pairing, set: Equivalence) -> Bool {
   set.counts_as == pairing.counts_as
     and @completes(set)
-    and @lines_of(set) == [pairing.course] + pairing.partners
+    and @lines_among(set, @transcript.size) == [pairing.course] + pairing.partners
+}
+
+// A set is listed under each of its courses, so none of a complete set's lines is refused.
+proof fn uses_no_refused_line(
+  case: Case,
+  pairing: Pairing,
+  equivalences: Equivalences,
+  line: Size,
+) {
+  require case.allows(pairing, equivalences) and pairing.uses(line)
+  claim line < case.transcript.size and case.refusal(line, equivalences) is none
+
+  sets = equivalences.sets_with(case.transcript[pairing.course].course.id)
+  if sets.first_where(it => case.counts_by(pairing, it)) is some(set) {
+    prove case.lines_among(set, case.transcript.size).has(line)
+    prove equivalences.sets_with(case.transcript[line].course.id).has(set)
+  }
 }
 
 // Any way of using the student's courses that the rules allow, whether or not it's the best.
@@ -219,8 +258,8 @@ pub fn Case.options(self, equivalences: Equivalences) -> List<Pairing> {
     codes = equivalences.codes_for(attempt.course.id)
     sets = equivalences.sets_with(attempt.course.id)
     if (codes.is_empty() and sets.is_empty()) or not @is_preferred(course) { continue }
-    for code in codes { options += options_as(course, [], code, @degree) }
-    for set in sets { options += @options_by(set, course) }
+    options += codes.flat_map(code => options_as(course, [], code, @degree))
+    options += sets.flat_map(set => @options_by(set, course))
   }
 
   options
@@ -278,6 +317,12 @@ pub fn Case.audit(self, equivalences: Equivalences, earlier: [Pairing] = []) -> 
     invariant splits.size == at and adds_up(splits, total) and @uses_room(total)
     invariant every done, split in splits { @is_right_outcome(done, split, fit, equivalences) }
     invariant accounts_for(total, @transcript[..at].sum(it => it.credits))
+
+    prove every pairing in fit {
+      if pairing.uses(at) { @refusal(at, equivalences) is none }
+    } by {
+      uses_no_refused_line(self, pairing, equivalences, at)
+    }
 
     split = if fit.any(pairing => pairing.uses(at)) {
       Split { required: attempt.credits }
@@ -343,6 +388,76 @@ pub spec fn adds_up(splits: [Split], total: Split) -> Bool {
     and total.refused == splits.sum(it => it.refused)
 }
 
+// A requirement is met by a course that counts as it alone, or by the whole of a set.
+pub proof fn a_set_counts_whole(case: Case, audit: Audit, equivalences: Equivalences, at: Size) {
+  require case.is_right(audit, equivalences) and at < audit.fit.size
+
+  spec pairing = audit.fit[at]
+  spec first = case.transcript[pairing.course].course.id
+  claim (not pairing.is_set() and equivalences.codes_for(first).has(pairing.counts_as))
+    or any set in equivalences.sets_with(first) {
+      set.counts_as == pairing.counts_as and every course: CourseId {
+        if set.names(course) { case.spends_whole(course, at, audit) }
+      }
+    }
+
+  if equivalences.sets_with(first).first_where(it => case.counts_by(pairing, it)) is some(set) {
+    prove every course: CourseId {
+      if set.names(course) { case.spends_whole(course, at, audit) }
+    } by {
+      each_course_is_spent(case, audit, equivalences, at, set, course)
+    }
+  }
+}
+
+proof fn each_course_is_spent(
+  case: Case,
+  audit: Audit,
+  equivalences: Equivalences,
+  at: Size,
+  set: Equivalence,
+  course: CourseId,
+) {
+  require case.is_right(audit, equivalences) and at < audit.fit.size
+  require case.counts_by(audit.fit[at], set) and set.names(course)
+  claim case.spends_whole(course, at, audit)
+
+  spec size = case.transcript.size
+  one_pass_is_best(case, course, size)
+  prove every line in 0..size {
+    if case.transcript[line].course.id == course and case.is_best_pass(line, size) {
+      audit.fit[at].uses(line) and audit.splits[line].required == case.transcript[line].credits
+    }
+  } by {
+    prove case.lines_among(set, size).has(line)
+  }
+
+  prove every line in 0..size {
+    every other in audit.fit {
+      if other.uses(line) { case.is_best_pass(line, size) }
+    }
+  } by {
+    uses_no_refused_line(case, other, equivalences, line)
+  }
+}
+
+// Whether a course was passed, and has all of that pass's credits required for this pairing of the
+// fit, while no line of it is used in any other.
+spec fn Case.spends_whole(self, course: CourseId, at: Size, audit: Audit) -> Bool {
+  require at < audit.fit.size and audit.splits.size == @transcript.size
+
+  (any line in 0..@transcript.size {
+    @passes(line, course)
+      and audit.fit[at].uses(line)
+      and audit.splits[line].required == @transcript[line].credits
+  })
+    and every line, attempt in @transcript {
+      every other_at, other in audit.fit {
+        attempt.course.id != course or other_at == at or not other.uses(line)
+      }
+    }
+}
+
 // An audit isn't affected by an equivalence that names a course which the student didn't take.
 pub proof fn other_courses_change_nothing(
   case: Case,
@@ -354,6 +469,41 @@ pub proof fn other_courses_change_nothing(
   require case.is_right(audit, before)
   require after.extends(before, [added]) and not case.took_all(added)
   claim case.is_right(audit, after)
+
+  prove not case.completes(added)
+  prove every attempt in case.transcript {
+    case.has_equivalence(attempt.course.id, before)
+      == case.has_equivalence(attempt.course.id, after)
+  }
+
+  prove every pairing: Pairing { case.allows(pairing, before) == case.allows(pairing, after) } by {
+    allows_the_same(case, pairing, before, after, added)
+  }
+
+  prove every fit: List<Pairing> { case.allows_fit(fit, before) == case.allows_fit(fit, after) }
+}
+
+proof fn allows_the_same(
+  case: Case,
+  pairing: Pairing,
+  before: Equivalences,
+  after: Equivalences,
+  added: Equivalence,
+) {
+  require after.extends(before, [added]) and not case.took_all(added) and not case.completes(added)
+  claim case.allows(pairing, before) == case.allows(pairing, after)
+
+  if pairing.course < case.transcript.size {
+    spec course = case.transcript[pairing.course].course.id
+    prove case.took(course)
+    prove case.has_equivalence(course, before) == case.has_equivalence(course, after)
+    prove case.counts_alone(pairing, before) == case.counts_alone(pairing, after)
+    prove every set: Equivalence {
+      if case.counts_by(pairing, set) {
+        before.sets_with(course).has(set) == after.sets_with(course).has(set)
+      }
+    }
+  }
 }
 
 // Another line, wherever it goes in a transcript, never lowers the credits accepted.
@@ -394,7 +544,26 @@ proof fn displaces_one_line_at_most(
       + (if has_rival { line.credits - after.splits[added].refused } else { 0 })
 
   if count > 0 {
+    spec course = case.transcript[count - 1].course.id
+    another_line_completes_no_less(case, longer, added, equivalences, course)
     displaces_one_line_at_most(case, longer, added, equivalences, before, after, count - 1)
+  }
+}
+
+proof fn another_line_completes_no_less(
+  case: Case,
+  longer: Case,
+  added: Size,
+  equivalences: Equivalences,
+  course: CourseId,
+) {
+  require added < longer.transcript.size and longer.transcript.without(added) == case.transcript
+  claim if case.has_equivalence(course, equivalences) {
+    longer.has_equivalence(course, equivalences)
+  }
+
+  prove every other: CourseId {
+    if case.passed(other) { longer.passed(other) }
   }
 }
 

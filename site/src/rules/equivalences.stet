@@ -15,7 +15,11 @@ pub fn Equivalence.codes(self) -> List<Text> { [@course.code] + @partners }
 pub fn Equivalence.courses(self) -> List<CourseId> {
   claim every course: CourseId { result.has(course) == @names(course) }
 
-  [@course] + @partners.map(code => CourseId { college: @course.college, code })
+  [@course] + @partners.map(code => @partner(code))
+}
+
+pub fn Equivalence.partner(self, code: Str) -> CourseId {
+  CourseId { college: @course.college, code }
 }
 
 pub fn Equivalence.names(self, course: CourseId) -> Bool {
@@ -27,8 +31,9 @@ pub fn Equivalence.has_courses_of(self, other: Equivalence) -> Bool {
   claim result == every course: CourseId { @names(course) == other.names(course) }
 
   other.names(@course)
-    and @courses().all(course => other.names(course))
-    and other.courses().all(course => @names(course))
+    and @names(other.course)
+    and @partners.all(code => other.names(@partner(code)))
+    and other.partners.all(code => @names(other.partner(code)))
 }
 
 pub fn Equivalence.is_same(self, other: Equivalence) -> Bool {
@@ -55,6 +60,14 @@ type Entries = Map<CourseId, Entry>
 // Every forecast works on a copy, so copies share what's on file. `changed` has the whole entry of
 // each course that has been added to since.
 pub type Equivalences { on_file: Frozen<Entries>, changed: Entries = Map() }
+  // A set is listed under each of its courses, and under no other.
+  claim every course: CourseId {
+    every set in @sets_with(course) {
+      set.is_set() and set.names(course) and every other: CourseId {
+        if set.names(other) { @sets_with(other).has(set) }
+      }
+    }
+  }
 
 pub fn Equivalences.new(list: [Equivalence]) -> Equivalences {
   claim every course: CourseId { result.accepts(course) == is_named_alone(course, list) }
@@ -71,7 +84,12 @@ pub fn Equivalences.new(list: [Equivalence]) -> Equivalences {
   }
 
   var gathered = Equivalences { on_file: Frozen.of(Entries()) }
-  for equivalence in list { gathered.add(equivalence) }
+  spec empty = gathered
+  for at, equivalence in list {
+    invariant gathered.on_file == empty.on_file and gathered.extends(empty, list[..at])
+
+    gathered.add(equivalence)
+  }
 
   Equivalences { on_file: Frozen.of(gathered.changed) }
 }
@@ -135,17 +153,56 @@ pub fn Equivalences.add(edit self, equivalence: Equivalence) {
     or (old self).covers(equivalence) == @agrees_on(equivalence.course, old self)
   claim every course: CourseId { equivalence.names(course) or @agrees_on(course, old self) }
 
-  for course in equivalence.courses() {
-    edit entry = @changed.get_or_insert(course, @on_file.get(course) else Entry {})
-    if equivalence.is_set() {
-      entry.sets.push(equivalence)
-    } else {
-      entry.is_accepted = true
-      if equivalence.counts_as is some(code) and not entry.codes.has(code) {
-        entry.codes.push(code)
-      }
-    }
+  if equivalence.is_set() {
+    return list_under_each(equivalence, edit @changed, @on_file.value)
   }
+
+  course = equivalence.course
+  edit entry = @changed.get_or_insert(course, @on_file.get(course) else Entry {})
+  entry.is_accepted = true
+  if equivalence.counts_as is some(code) and not entry.codes.has(code) { entry.codes.push(code) }
+}
+
+fn list_under_each(set: Equivalence, edit changed: Entries, on_file: Entries) {
+  claim every course: CourseId {
+    gains(
+      entry_in(changed, on_file, course),
+      entry_in(old changed, on_file, course),
+      set,
+      set.names(course),
+    )
+  }
+
+  courses = set.courses()
+  for at, listed in courses {
+    invariant every course: CourseId {
+      gains(
+        entry_in(changed, on_file, course),
+        entry_in(old changed, on_file, course),
+        set,
+        courses[..at].has(course),
+      )
+    }
+
+    changed.get_or_insert(listed, on_file.get(listed) else Entry {}).sets.push(set)
+  }
+}
+
+spec fn entry_in(changed: Entries, on_file: Entries, course: CourseId) -> Entry {
+  changed.get(course) else on_file.get(course) else Entry {}
+}
+
+// Whether an entry has just gained a set if `is_named`, and is otherwise as it was.
+spec fn gains(after: Entry, before: Entry, set: Equivalence, is_named: Bool) -> Bool {
+  after.is_accepted == before.is_accepted
+    and after.codes == before.codes
+    and if is_named {
+      every other: Equivalence {
+        after.sets.has(other) == (before.sets.has(other) or other == set)
+      }
+    } else {
+      after.sets == before.sets
+    }
 }
 
 // Whether these are the ones from `before`, with all of `added` and nothing else.

@@ -140,12 +140,28 @@ fn height(ceiling: Ceiling, options: [Pairing]) -> Int {
 
       bottlenecks.size
     }
-    :apart(places, inside, outside) => height(inside, options.filter(it => places.has(it.place)))
-      + height(outside, options.filter(it => not places.has(it.place)))
-    :either(set, used, unused) => max(
-      height(used, options.filter(it => not it.rivals(set))),
-      height(unused, options.filter(it => not it.has_courses_of(set))),
-    )
+    :apart(places, inside, outside) => {
+      near = options.filter(it => places.has(it.place))
+      far = options.filter(it => not places.has(it.place))
+      (near_height, far_height) = (height(inside, near), height(outside, far))
+      prove every fit: List<Pairing> {
+        if is_fit(fit, options) { fit.size <= near_height + far_height }
+      } by {
+        prove is_fit(fit.filter(it => places.has(it.place)), near)
+        prove is_fit(fit.filter(it => not places.has(it.place)), far)
+      }
+
+      near_height + far_height
+    }
+    :either(set, used, unused) => {
+      with_set = options.filter(it => not it.rivals(set))
+      without_set = options.filter(it => not it.has_courses_of(set))
+      prove every fit: List<Pairing> {
+        if is_fit(fit, options) { is_fit(fit, with_set) or is_fit(fit, without_set) }
+      }
+
+      max(height(used, with_set), height(unused, without_set))
+    }
   }
 }
 

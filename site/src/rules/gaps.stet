@@ -11,25 +11,34 @@ pub fn suggestions(records: Records) -> List<Equivalence> {
   claim every found in result { is_lookalike(found, records) or is_with_lab(found, records) }
   claim every lecture: Equivalence {
     if is_lookalike(lecture, records) {
-      result.has(lecture) and every id, lab in records.courses {
-        if is_lab_of(id, lab, lecture.course, records) {
-          result.has(Equivalence { ..lecture, partners: [id.code] })
-        }
-      }
+      result.has(lecture) and has_each_lab(result, lecture, records)
     }
   }
 
   alone = lookalikes(records)
   labs = labs_by_lecture(records.courses)
-  alone + alone.flat_map(lecture => with_labs(lecture, records.courses[lecture.course], labs))
+  var sets = List<Equivalence>()
+  for at, lecture in alone {
+    invariant every set in sets { is_with_lab(set, records) }
+    invariant every done in alone[..at] { has_each_lab(sets, done, records) }
+
+    sets += with_labs(lecture, records, labs)
+  }
+
+  alone + sets
 }
 
 // The labs' codes, by the college, the subject and the title that their lecture would have.
 type Labs = Map<(Text, Text, Text), List<Text>>
 
 fn labs_by_lecture(courses: Map<CourseId, Course>) -> Labs {
+  claim are_labs_of(result, courses)
+
   var labs = Labs()
   for id, course in courses {
+    invariant has_only_labs(labs, courses)
+    invariant every done, lab in courses { _rest.has(done) or is_filed(done, lab, labs) }
+
     title = lecture_key(course.title) else continue
     labs.get_or_insert((id.college, course.subject, title), []).push(id.code)
   }
@@ -37,7 +46,31 @@ fn labs_by_lecture(courses: Map<CourseId, Course>) -> Labs {
   labs
 }
 
-fn with_labs(alone: Equivalence, lecture: Course, labs: Labs) -> List<Equivalence> {
+spec fn are_labs_of(labs: Labs, courses: Map<CourseId, Course>) -> Bool {
+  has_only_labs(labs, courses) and every id, course in courses { is_filed(id, course, labs) }
+}
+
+spec fn has_only_labs(labs: Labs, courses: Map<CourseId, Course>) -> Bool {
+  every key, codes in labs {
+    every code in codes {
+      courses.get(CourseId { college: key.0, code }) is some(lab)
+        and lab.subject == key.1
+        and lecture_key(lab.title) == key.2
+    }
+  }
+}
+
+spec fn is_filed(id: CourseId, course: Course, labs: Labs) -> Bool {
+  title = lecture_key(course.title) else return true
+  labs.get((id.college, course.subject, title)) is some(codes) and codes.has(id.code)
+}
+
+fn with_labs(alone: Equivalence, records: Records, labs: Labs) -> List<Equivalence> {
+  proved require are_labs_of(labs, records.courses) and is_lookalike(alone, records)
+  claim every set in result { is_with_lab(set, records) }
+  claim has_each_lab(result, alone, records)
+
+  lecture = records.courses[alone.course]
   codes = labs.get((alone.course.college, lecture.subject, key_of(lecture.title))) else return []
   if is_lab(lecture.title) { return [] }
   codes.map(code => Equivalence { ..alone, partners: [code] })
@@ -46,6 +79,14 @@ fn with_labs(alone: Equivalence, lecture: Course, labs: Labs) -> List<Equivalenc
 spec fn is_with_lab(set: Equivalence, records: Records) -> Bool {
   is_lookalike(Equivalence { ..set, partners: [] }, records) and any id, lab in records.courses {
     set.partners == [id.code] and is_lab_of(id, lab, set.course, records)
+  }
+}
+
+spec fn has_each_lab(sets: [Equivalence], lecture: Equivalence, records: Records) -> Bool {
+  every id, lab in records.courses {
+    if is_lab_of(id, lab, lecture.course, records) {
+      sets.has(Equivalence { ..lecture, partners: [id.code] })
+    }
   }
 }
 

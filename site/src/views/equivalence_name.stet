@@ -5,7 +5,9 @@ import ../rules/records { CourseId }
 import ../state
 import ./words { all_of, any_of, distinct }
 
-live short_names = names_for(Set.of(state.suggestions + state.plan.tried + state.held_back.map(it => it.equivalence)))
+live short_names = names_for(
+  Set.of(state.suggestions + state.plan.tried + state.held_back.map(it => it.equivalence))
+)
 
 // Names a gap or a trial in a few words, as for a button's label. No two share a name, but a name
 // may change as others come and go, so it's no use as a key.
@@ -14,7 +16,9 @@ pub fn short_name(equivalence: Equivalence) -> Text { @short_names[equivalence] 
 // Names that would be spoken alike say where the college ends, and if need be get a number too.
 fn names_for(equivalences: Set<Equivalence>) -> Map<Equivalence, Text> {
   var sharers = Map<Text, List<Equivalence>>()
-  for it in equivalences { sharers.get_or_insert(unicode.name_key(phrase(it, " ")), []).push(it) }
+  for it in equivalences {
+    sharers.get_or_insert(unicode.name_key(phrase(it, " ")), []).push(it)
+  }
 
   var names = Map<Equivalence, Text>(), taken = Set.of(sharers.keys())
   for _, alike in sharers {

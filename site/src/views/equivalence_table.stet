@@ -38,7 +38,9 @@ fn row_for(uptake: Uptake) -> CourseRow {
   }
 }
 
-fn open(row: CourseRow) { proposal.open(course: CourseId { college: row.college, code: row.code }) }
+fn open(row: CourseRow) {
+  proposal.open(course: CourseId { college: row.college, code: row.code })
+}
 
 // A name may have any character in it, so no separator would keep these two apart.
 fn key_of(college: Str, code: Str) -> Text { json.encode(CourseId { college, code }) }

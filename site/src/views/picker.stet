@@ -21,7 +21,13 @@ pub view Picker(labels: [Text], edit text: Text, ...combobox.Combobox) {
 }
 
 // A field for several of the labels, which offers no more once it has `most`.
-pub view MultiPicker(labels: [Text], chosen: [Text], most: Int, on.choose: List<Text>, ...combobox.MultiSelect) {
+pub view MultiPicker(
+  labels: [Text],
+  chosen: [Text],
+  most: Int,
+  on.choose: List<Text>,
+  ...combobox.MultiSelect,
+) {
   var typed = ""
   live is_full = chosen.size >= most
   live matches = if @is_full { [] } else { matching(labels, @typed) }

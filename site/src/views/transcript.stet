@@ -1,8 +1,9 @@
 // A student's transcript, with what became of each course and why.
 import fields
 import extra/data_table { Query, column }
-import ../rules/audit { Refusal }
+import ../rules/audit { Case, Refusal }
 import ../rules/credits { Credits, Outcome, Split }
+import ../rules/equivalences { Equivalence }
 import ../state
 import ./words { all_of, amount, any_of, distinct }
 
@@ -34,27 +35,28 @@ fn lines_of(student: Size) -> List<Line> {
 fn reason_for(student: Size, at: Size) -> Text {
   cohort = state.trial.cohort
   (case, audit) = (cohort.cases[student], cohort.audits[student])
-  if case.refusal(at, cohort.equivalences) is some(refusal) { return wording(refusal) }
+  course = case.transcript[at].course.id
+  sets = cohort.equivalences.sets_with(course)
+  if case.refusal(at, cohort.equivalences) is some(refusal) { return wording(refusal, case, sets) }
   if audit.fit.first_where(pairing => pairing.uses(at)) is some(used) {
     return case.degree.places[used.place].name
   }
 
   if audit.splits[at].surplus > 0 { return "No elective room left" }
-  course = case.transcript[at].course.id
-  sets = cohort.equivalences.sets_with(course).filter(set => set.counts_as is not none)
+  as_ours = sets.filter(set => set.counts_as is not none)
   codes = cohort.equivalences.codes_for(course)
-    + sets.filter(set => case.completes(set)).filter_map(set => set.counts_as)
+    + as_ours.filter(set => case.completes(set)).filter_map(set => set.counts_as)
   if not codes.is_empty() { return "Not needed as {any_of(distinct(codes))}" }
-  nearest = sets.min_by(set => case.missing_from(set).size) else return "Not on file as one of ours"
-  "Not one of ours without {all_of(case.missing_from(nearest))}"
+  missing = case.fewest_missing(as_ours) else return "Not on file as one of ours"
+  "Not one of ours without {all_of(missing)}"
 }
 
-fn wording(refusal: Refusal) -> Text {
+fn wording(refusal: Refusal, case: Case, sets: [Equivalence]) -> Text {
   match refusal {
     :low_grade => "Grade below C"
     :retaken => "Taken more than once"
     :no_equivalence => "No equivalence on file"
-    :incomplete(missing) => "Needs {all_of(missing)} too"
+    :incomplete => "Needs {all_of(case.fewest_missing(sets) else panic("it's in a set"))} too"
   }
 }
 

@@ -82,8 +82,14 @@ view HeldBack(overload: Overload) {
   name = short_name(overload.equivalence)
 
   <div class="alert warning held-back">
-    <span>"{name} isn't being tried, since {too_many_for(state.college.students[overload.student])}. "</span>
-    <button class="small" aria-label="Forget {name}" on.click={state.stop_trials([overload.equivalence])}>
+    <span>
+      "{name} isn't being tried, since {too_many_for(state.college.students[overload.student])}. "
+    </span>
+    <button
+      class="small"
+      aria-label="Forget {name}"
+      on.click={state.stop_trials([overload.equivalence])}
+    >
       "Forget it"
     </button>
   </div>
