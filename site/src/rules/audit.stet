@@ -79,8 +79,6 @@ fn Case.lines_of(self, set: Equivalence) -> List<Size> {
 
   var lines = List<Size>()
   for at, attempt in @transcript {
-    invariant lines == @lines_among(set, at)
-
     if set.names(attempt.course.id) and @is_preferred(at) { lines.push(at) }
   }
 
@@ -230,7 +228,6 @@ proof fn uses_no_refused_line(
   sets = equivalences.sets_with(case.transcript[pairing.course].course.id)
   if sets.first_where(it => case.counts_by(pairing, it)) is some(set) {
     prove case.lines_among(set, case.transcript.size).has(line)
-    prove equivalences.sets_with(case.transcript[line].course.id).has(set)
   }
 }
 
@@ -495,9 +492,6 @@ proof fn allows_the_same(
 
   if pairing.course < case.transcript.size {
     spec course = case.transcript[pairing.course].course.id
-    prove case.took(course)
-    prove case.has_equivalence(course, before) == case.has_equivalence(course, after)
-    prove case.counts_alone(pairing, before) == case.counts_alone(pairing, after)
     prove every set: Equivalence {
       if case.counts_by(pairing, set) {
         before.sets_with(course).has(set) == after.sets_with(course).has(set)
@@ -560,10 +554,6 @@ proof fn another_line_completes_no_less(
   require added < longer.transcript.size and longer.transcript.without(added) == case.transcript
   claim if case.has_equivalence(course, equivalences) {
     longer.has_equivalence(course, equivalences)
-  }
-
-  prove every other: CourseId {
-    if case.passed(other) { longer.passed(other) }
   }
 }
 

@@ -19,7 +19,6 @@ pub fn suggestions(records: Records) -> List<Equivalence> {
   labs = labs_by_lecture(records.courses)
   var sets = List<Equivalence>()
   for at, lecture in alone {
-    invariant every set in sets { is_with_lab(set, records) }
     invariant every done in alone[..at] { has_each_lab(sets, done, records) }
 
     sets += with_labs(lecture, records, labs)
@@ -111,8 +110,12 @@ pub fn lookalikes(records: Records) -> List<Equivalence> {
   ours = records.catalog.map((_, own) => (own, Title(own.title)))
   var found = List<Equivalence>()
   for id, course in records.courses {
+    invariant every done in found { is_lookalike(done, records) }
+
     title = Title(course.title)
     for (own, own_title) in ours {
+      invariant every done in found { is_lookalike(done, records) }
+
       if own.subject == course.subject
           and title.is_like(own_title)
           and (not is_lab(course.title) or is_lab(own.title)) {
