@@ -161,10 +161,14 @@ test "a set is ruled out apart from its lecture, and trying it in another order 
   expect tab.texts(css(".gap small")) == ["Elm · BIO 1 + BIO 1L"]
 }
 
-test "a gap that would cost credit says so in the ranking" {
+test "a gap that would cost credit says so, in the ranking and on the sheet" {
   files = lab_sheets_with(
     ["BIO 1 + BIO 1L + BIO 2,BIOL 110", "BIO 1,BIOL 100"],
     [second_lecture, "X 1,Biology I,Biology,1,A"],
   )
-  expect open_college(files: files).texts(css(".figures")) == ["1 repeat · would cost 3 credits"]
+  tab = open_college(files: files)
+  expect tab.texts(css(".figures")) == ["1 repeat · would cost 3 credits"]
+  tab.click("Ada")
+  expect tab.texts(css(".remedy span"))
+    == ["Met if Biology I counts as BIOL 110, but it costs 3 credits"]
 }

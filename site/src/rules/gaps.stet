@@ -1,6 +1,6 @@
 // Finds the equivalences that seem to be missing, and ranks them by what they cost students.
 import ./cohort { Cohort }
-import ./effect { Effect }
+import ./effect { Effect, Gain }
 import ./equivalences { Equivalence, distinct_sets }
 import ./focus { Focus }
 import ./records { Course, CourseId, OwnCourse, Records }
@@ -192,11 +192,13 @@ spec fn is_listed_as(listed: Effect, gap: Effect, records: Records, focus: Focus
     }
 }
 
-// The gaps that would each, by itself, meet one of a student's open requirements.
-pub fn that_would_meet(gaps: [Effect], student: Size, place: Size) -> List<Equivalence> {
-  gaps
-    .filter(gap => gap.gains.any(gain => gain.student == student and gain.newly_met.has(place)))
-    .map(gap => gap.equivalence)
+// The gaps that would each, by itself, meet one of a student's open requirements, with all that it
+// would do for them.
+pub fn that_would_meet(gaps: [Effect], student: Size, place: Size) -> List<(Equivalence, Gain)> {
+  gaps.filter_map(gap => {
+    gain = try gap.gains.first_where(it => it.student == student and it.newly_met.has(place))
+    some((gap.equivalence, gain))
+  })
 }
 
 // The sets that a student has passed only some of, and that would meet one of their open

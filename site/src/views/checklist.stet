@@ -5,6 +5,7 @@ import ../rules/gaps
 import ../rules/records { Place }
 import ../state
 import ./equivalence_name { short_name, their_codes, their_titles }
+import ./gains { price }
 import ./proposal
 import ./words { all_of, any_of }
 
@@ -59,9 +60,9 @@ view BegunSets(student: Size, place: Size) {
 }
 
 view Remedies(student: Size, place: Size) {
-  for remedy in gaps.that_would_meet(state.missing, student, place) key remedy {
+  for (remedy, gain) in gaps.that_would_meet(state.missing, student, place) key remedy {
     <span class="remedy">
-      <span>" Met if {their_titles(remedy)} counts as {remedy.counts_as else ""} "</span>
+      <span>" Met if {their_titles(remedy)} counts as {remedy.counts_as else ""}{price(gain)} "</span>
       <button
         class="small"
         aria-label="Try {short_name(remedy)}"

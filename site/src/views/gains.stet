@@ -15,7 +15,7 @@ pub view Gains(gains: [Gain]) {
       student = state.college.students[gain.student]
       <li>
         <StudentLink id={student.id} name={student.name}/><span>" {benefit(gain)}"</span>
-        if gain.has_a_price() { <span class="price">", but {price(gain)}"</span> }
+        <span class="price">{price(gain)}</span>
       </li>
     }
     if others > 0 {
@@ -31,9 +31,10 @@ fn benefit(gain: Gain) -> Text {
   parts.join(", ")
 }
 
-fn price(gain: Gain) -> Text {
+// What a student gives up, as the end of a sentence. It's empty if that's nothing.
+pub fn price(gain: Gain) -> Text {
   places = state.on_file.cases[gain.student].degree.places
   var parts = gain.reopened.map(place => "{places[place].name} reopens")
   if gain.recovered < 0 { parts.push("it costs {credit_count(gain.recovered.abs())}") }
-  all_of(parts)
+  if parts.is_empty() { "" } else { ", but {all_of(parts)}" }
 }
