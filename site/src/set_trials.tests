@@ -101,6 +101,7 @@ test "a set is offered only the other courses of its college, and no fifth" {
   for course in ["X 2", "X 3", "BIO 1L"] { pick(tab, "Together with", course) }
   tab.type("Together with", "BIO")
   expect tab.texts(css(".proposal [role=option]")) == []
+  tab.type("Together with", "")
 
   // With another college's course in the first field, Elm's are no longer in the set.
   pick(tab, "Their course", "X 4")
@@ -171,4 +172,15 @@ test "a gap that would cost credit says so, in the ranking and on the sheet" {
   tab.click("Ada")
   expect tab.texts(css(".remedy span"))
     == ["Met if Biology I counts as BIOL 110, but it costs 3 credits"]
+}
+
+test "Enter on a second course that matches nothing doesn't try the first alone" {
+  tab = open_with_gaps()
+  tab.click("Who would gain from Elm BIO 1 as BIOL 110")
+  pick(tab, "Together with", "basket weaving")
+  expect tab.count(css(".trial")) == 0 and tab.is_disabled("Try it")
+  tab.type("Together with", "")
+  tab.press("escape")
+  tab.click("Try it")
+  expect scores(tab) == ["2", "6", "2 of 6"]
 }

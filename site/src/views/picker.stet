@@ -25,18 +25,18 @@ pub view MultiPicker(
   labels: [Text],
   chosen: [Text],
   most: Int,
+  edit text: Text,
   on.choose: List<Text>,
   ...combobox.MultiSelect,
 ) {
-  var typed = ""
   live is_full = chosen.size >= most
-  live matches = if @is_full { [] } else { matching(labels, @typed) }
+  live matches = if @is_full { [] } else { matching(labels, @text) }
 
   <combobox.MultiSelect
     chosen={chosen.map(option_for)}
     options={first_few(@matches).map(option_for)}
     no_options={if @is_full { "There's no room for more." } else { "Nothing matches." }}
-    on.search={@typed = value}
+    on.search={@text = value}
     on.change={on.choose(value.map(option => option.value))}
     ...
   />

@@ -16,6 +16,7 @@ var is_open = false
 // These are what's in the fields. Each means something only while it's one of the labels.
 var theirs = ""
 var partners = List<Text>()
+var next_partner = ""
 var ours = ""
 
 live courses = labeled(state.college.courses.keys().sorted_by(course_label), course_label)
@@ -26,7 +27,8 @@ live partner_labels = @courses.keys().filter(label => can_join(@courses[label], 
 
 // Those that were picked for another college's course drop out.
 live joining = @partners.filter(label => @partner_labels.has(label))
-live proposed = equivalence_of(@course, @joining, @ours)
+live is_picking = not @next_partner.is_blank()
+live proposed = if @is_picking { none } else { equivalence_of(@course, @joining, @ours) }
 live is_new = @proposed is some(it) and not state.trial.cohort.equivalences.covers(it)
 live objection = if @proposed is some(it) { state.objection_to(it) } else { none }
 live can_try = @is_new and @objection is none
@@ -56,7 +58,7 @@ fn equivalence_of(chosen: CourseId?, others: [Text], label: Str) -> Equivalence?
 
 pub fn open(course: CourseId? = none) {
   @theirs = course.map(id => label_of(id, @courses)) else ""
-  (@partners, @ours, @is_open) = ([], "", true)
+  (@partners, @next_partner, @ours, @is_open) = ([], "", "", true)
 }
 
 pub fn open_on(equivalence: Equivalence) {
@@ -103,7 +105,8 @@ pub view ProposalDialog() {
           labels={@partner_labels}
           chosen={@joining}
           most={max_set_size - 1}
-          placeholder="Optional: its lab, or up to three others"
+          text={edit @next_partner}
+          placeholder="A lab or others, if any"
           on.choose={@partners = value}
         />
       </div>
@@ -127,6 +130,8 @@ pub view ProposalDialog() {
 view Verdict() {
   if @course is none {
     <p class="muted">"Choose one of their courses from the list."</p>
+  } else if @is_picking {
+    <p class="muted">"Choose the course that goes with it from the list, or clear that field."</p>
   } else if @objection is some(objection) {
     <p>"It can't be tried, since {objection}."</p>
   } else if @proposed is some(equivalence) {
