@@ -5,7 +5,8 @@ the missing course equivalences that cost them most. It opens on a made-up unive
 
 - Click a sending college, a major or a subject to redraw the flow, the ranking and the tables.
 - Press **Try** on a missing equivalence to refit its students and see the repeats that it spares.
-  Click its name first to see who would gain, or use **Try any equivalence** for one of your own.
+  Click its name first to see who would gain, or use **Try any equivalence** for one of your own,
+  which may be a set, such as a lecture with its lab.
 - Click a student to see what became of each course, and which requirements are still open.
 - **Download** saves the equivalences with your trials added, and **Files** opens other records.
 
@@ -45,7 +46,8 @@ be used all the same, and the names stay different. **Other slips go unnoticed,*
 for `MTH 1`, or a college that's misspelled on only some of its equivalences.
 
 A browser keeps about 5 MB, or some 3,000 students. Larger files last until the page is reloaded,
-and it warns that they couldn't be saved. At 3,000 students, a trial takes about a second.
+and it warns that they couldn't be saved. At 3,000 students, a trial takes up to a second. Three
+complete sets for each student add about half to that.
 
 ## Sets
 
@@ -62,9 +64,10 @@ equivalences of its own. For the warnings, a course in a set has an equivalence.
   under its own subject. Otherwise its courses use their other equivalences, or are spare. The fit
   meets the most requirements, then has the most required credits, then, in a trial, keeps the most
   that were met, and then meets the first in the degree. None of our courses is awarded twice.
-- **The limit.** So that the fit can be exact, **a student may have at most 12 complete sets.** Files
-  or a trial that would pass that are refused, and the student is named. A set counts once, however
-  many lines it has, and even if it's only `ELECTIVE`.
+- **The limit.** So that the fit can be exact, **a student may have at most 12 complete sets.**
+  Files or a trial that would pass that are refused, and the student is named. A set counts once,
+  however many lines it has, and even if it's only `ELECTIVE`. One fit of 12 sets can take a second
+  or more, if all their courses also count alone and compete for the same requirements.
 - **Trials.** For a student with a complete set, a trial may reopen a requirement, or cost credit to
   meet more requirements. The forecast and the trial say whose. Repeats spared and credits recovered
   are net, so the credits may be negative. For any other student, neither can happen.
@@ -86,15 +89,16 @@ Of every student, after any number of trials:
 - Each course's credits, and each student's, add up exactly across required, elective, surplus and
   refused, and none of the four is negative.
 - Electives never exceed the degree's room, and nothing is surplus while there's room.
-- A course is refused just when one of the three reasons under Decisions applies. One that was taken
-  several times is accepted once, if it's on file and any of its grades transfers. It gets the
-  credits of the pass that has the most.
+- A course is refused just when one of the four reasons under Decisions applies. One that was taken
+  several times is accepted once, if any of its grades transfers and it's on file, alone or in a
+  complete set. It gets the credits of the pass that has the most.
 - Another line in a transcript, wherever it goes, never lowers the credits accepted.
 
 Of trials:
 
 - They add the equivalences that were tried, and nothing else.
-- Everyone who took the course is refitted, and listed once. Nobody else's audit changes, and
+- Everyone who took the course, or every course of the set, is refitted, and listed once, with just
+  the requirements that are newly met and those that reopen. Nobody else's audit changes, and
   nobody's is out of date.
 - The repeats spared are the rise in requirements met, and the credits recovered are the fall in
   credits lost. That holds for each trial, and for all of them together.
@@ -102,10 +106,12 @@ Of trials:
 
 Of the ranking, the totals and the form:
 
-- The lookalikes are just the pairs of courses whose subjects match and whose titles are alike.
-  Judging titles, and leaving out what's ruled out or already counts as ours, are only tested.
+- The suggestions are just the pairs of courses whose subjects match and whose titles are alike, but
+  for a lab paired with a course that isn't one, and each such lecture with each of its labs.
+  Judging titles and labs, and leaving out what's ruled out or already counts as ours, are only
+  tested.
 - The ranking is in order of repeats, and then of credits. Of the gaps that it's given, it has just
-  those in focus that cost their students something.
+  those in focus that would spare some student a repeat, net, or recover some of their credit.
 - The totals by college, major or subject count each credit in focus once. What's in focus, here
   and in the ranking, and which name each credit goes under, are only tested.
 - Each course in the form has a label of its own, so none hides another.
@@ -120,19 +126,25 @@ Of the warnings:
 The search for a fit isn't proved. Its answer is checked, and a wrong one would panic rather than be
 shown. It's proved that the search is only given what it relies on, and of any answer that passes:
 
-- No course fills two requirements, and no other use of the courses would meet more.
-- A flexible course never blocks a place that an unused course could fill, unless moving it would
-  award one of our courses twice.
-- Adding an equivalence never reduces the requirements met. In a trial, each one that was met stays
-  met. Added to the file, it meets as many as it did on trial, but they may be different ones.
+- No course fills two requirements, and no other use of the courses and sets would meet more.
+- A set counts whole or not at all. It fills a requirement only if it's complete, all its credits
+  are then required, and none of its courses fills another.
+- A flexible course or set never blocks a place that an unused one could fill, unless moving it
+  would award one of our courses twice.
+- Adding an equivalence, a set or not, never reduces the number of requirements that a student
+  meets. In a trial, a student with no complete set keeps each one that was met. Added to the file,
+  it meets as many as it did on trial, but they may be different ones.
 
 ### Only tested
 
 - That the search passes its check, and picks the most credits and then the first places. It's
   compared with trying every fit for six courses, and with a plain model for 15 to 30 courses and
-  places, through 30 refits.
-- That no trial costs a student credit, and that electives go in transcript order. Drawn colleges
-  are compared with a plain model, from their files through 20 trials to the download.
+  places, through 30 refits. With sets, it's compared with trying every fit for seven courses, down
+  to the last tie.
+- That a trial costs credit only where a student with a complete set meets more requirements, and
+  that electives go in transcript order. Drawn colleges are compared with a plain model, from their
+  files through 20 trials to the download, and through 9 where they have sets.
+- The limit of 12 complete sets, which set a refusal names, and which begun sets a sheet shows.
 - That the download loses nothing. Drawn files are compared with it, cell by cell.
 - That a warning changes no figure, and never stops files from being used.
 - Reading and writing the files, matching their names, and which reason is shown for a refusal.
@@ -146,8 +158,9 @@ shown. It's proved that the search is only given what it relies on, and of any a
 The brief leaves these open.
 
 - A course is refused if its grade is below C, it was taken more than once and another line is
-  preferred, or it has no equivalence. Of a course's lines with a grade that transfers, the one with
-  the most credits is preferred, and of equals the last in the transcript.
+  preferred, it has no equivalence, or its only ones are incomplete sets. Of a course's lines with a
+  grade that transfers, the one with the most credits is preferred, and of equals the last in the
+  transcript.
 - A course that's meant to be repeated, such as a choir, counts once.
 - The same course from two colleges earns credit twice. Two that count as ENGL 101 meet one
   requirement, and the other is spare.
@@ -159,14 +172,28 @@ The brief leaves these open.
   tried as another.
 - Each gap is measured on top of the current trials, so the ranking's figures can't be added up.
 - The ranking counts just the major that's been clicked. A trial, and its forecast, count everyone.
-- Trials, and what's ruled out, carry over to other files that have both of their courses, spelled
+- Trials, and what's ruled out, carry over to other files that have all of their courses, spelled
   the same. Otherwise they're kept out of sight, and no button changes them.
+- A saved trial that would pass the limit on sets in other files is held back, and the page names
+  the student. A suggestion that would pass it stays in the ranking, and **Try** says why it can't
+  be.
+- Where fits still tie, the courses and sets that were in use are preferred, and then those that
+  come first in the transcript.
+- A set's trial lists the students who took all of its courses, with any grade. What it reopens or
+  costs is shown without pressing **Who**, and a sheet marks what's reopened.
+- A lecture and its set are ruled out separately. A set is the same trial in any order.
+- A set is begun once any of its courses has a grade that transfers. An open requirement lists each
+  begun set that counts as one of its courses, unless the student has been awarded that course.
+- In judging labs, punctuation separates words and is otherwise ignored, so "Biology I (Lab)" is the
+  lab of "Biology I".
+- A transcript's code may have a plus between spaces, such as `A + B`. To name that one course in
+  the equivalences, write `A+B`, as the download does.
 - The download can replace the file of equivalences. It keeps every column, in order, and every cell
   of each line that isn't empty. It adds "status", "repeats spared" and "credits recovered" at the
   end if they're missing, and uses the first if one is there twice. Only a blank status becomes "On
   file". The trials come first, as "Proposed", with their figures, and blank in any extra columns.
-- The download has commas between its cells. One that a spreadsheet would run as a formula gets a `'`
-  before it, just once, which the page passes over.
+- The download has commas between its cells. One that a spreadsheet would run as a formula gets a
+  `'` before it, just once, which the page passes over.
 - If two files of one kind are chosen together, neither is taken.
 - If two choices in the form would read the same, the second has "(2)" after it.
 - If the buttons for two equivalences would be spoken alike, each says where its college ends, as in
@@ -178,13 +205,14 @@ The brief leaves these open.
 
 ## Stet's parts
 
-The page uses the starter's look, data_table, uploads, icons, dialog, tabs, combobox, toasts and
-tooltips. Stet has no part for charts, so the flow is drawn here. These might have fitted:
+The page uses the starter's look, data_table, uploads, icons, dialog, tabs, combobox and its
+MultiSelect, toasts and tooltips. Stet has no part for charts, so the flow is drawn here. These
+might have fitted:
 
 - data_table, for the ranking and a student's requirements. Each is a list in a fixed order, whose
   items have several lines and their own buttons, and it has no columns to sort by.
 - combobox's SearchableSelect, which gives its value when a form is sent. The forecast needs the
-  choice as it's made, so the fields are plain Comboboxes.
+  choice as it's made, so the fields for one choice are plain Comboboxes.
 - uploads' queue and list, since no file is sent anywhere.
 - sortable, for the trials. Their order changes which one gets the credit, but not the totals.
 - panes and zoomable, since the flow always fits its panel, and a click narrows it down.
