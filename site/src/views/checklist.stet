@@ -62,7 +62,9 @@ view BegunSets(student: Size, place: Size) {
 view Remedies(student: Size, place: Size) {
   for (remedy, gain) in gaps.that_would_meet(state.missing, student, place) key remedy {
     <span class="remedy">
-      <span>" Met if {their_titles(remedy)} counts as {remedy.counts_as else ""}{price(gain)} "</span>
+      <span>
+        " Met if {their_titles(remedy)} counts as {remedy.counts_as else ""}{price(gain)} "
+      </span>
       <button
         class="small"
         aria-label="Try {short_name(remedy)}"
