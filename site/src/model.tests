@@ -17,13 +17,20 @@ fn compare(college: College, records: Records, audits: [Audit]) -> (Int, Credits
   var met = 0, lost: Credits = 0
   for at, audit in audits {
     student = records.students[at].id.to_int() else panic("the ids are numbers")
-    expect (audit.fit.size, audit.total.required) == college.best_for(student)
-    expect audit.splits == college.splits_for(student, audit.fit.flat_map(it => it.courses()))
+    used = audit.fit.flat_map(it => it.courses())
+    duplicates = college.duplicates_of(student)
+    kept = used.count(line => duplicates.has(line))
+    expect (audit.fit.size, kept, audit.total.required) == college.best_for(student)
+    expect audit.splits == college.splits_for(student, used)
     met += audit.fit.size
     lost += audit.splits.sum(it => it.surplus + it.refused)
   }
 
   (met, lost)
+}
+
+fn loses_a_duplicate(college: College, student: Int, audit: Audit) -> Bool {
+  college.duplicates_of(student).any(line => audit.splits[line].refused > 0)
 }
 
 test "audits, forecasts and the download agree with a plain model, through many trials" (
@@ -45,8 +52,14 @@ test "audits, forecasts and the download agree with a plain model, through many 
     after = compare(college, records, trial.cohort.audits)
     expect (forecast.spared(), forecast.recovered()) == (after.0 - before.0, before.1 - after.1)
 
-    // Nobody pays for another's gain.
-    expect forecast.gains.all(gain => gain.recovered >= 0)
+    // Nobody pays for another's gain, unless it's with a duplicate.
+    for gain in forecast.gains {
+      student = records.students[gain.student].id.to_int() else panic("the ids are numbers")
+      expect gain.reopened == []
+      expect gain.recovered >= 0
+        or loses_a_duplicate(college, student, trial.cohort.audits[gain.student])
+    }
+
     before = after
   }
 
@@ -54,7 +67,7 @@ test "audits, forecasts and the download agree with a plain model, through many 
   expect compare(college, reopened, Cohort(reopened).audits) == before
 }
 
-test "they agree with sets too, and only a student with a complete set pays for a trial" (
+test "they agree with sets too, and only a student with a complete set or a duplicate pays for a trial" (
   seed: Int,
 ) {
   set_time_limit(120s)
@@ -81,8 +94,10 @@ test "they agree with sets too, and only a student with a complete set pays for 
     expect (forecast.spared(), forecast.recovered()) == (after.0 - before.0, before.1 - after.1)
     for gain in forecast.gains {
       student = records.students[gain.student].id.to_int() else panic("the ids are numbers")
-      expect gain.spared() > 0 or (gain.spared() == 0 and gain.recovered >= 0)
-      expect college.has_a_set(student) or (gain.reopened == [] and gain.recovered >= 0)
+      is_fair = gain.recovered >= 0
+        or loses_a_duplicate(college, student, trial.cohort.audits[gain.student])
+      expect gain.spared() > 0 or (gain.spared() == 0 and is_fair)
+      expect college.has_a_set(student) or (gain.reopened == [] and is_fair)
     }
 
     before = after

@@ -78,7 +78,8 @@ test "no two buttons for gaps or trials are spoken alike, however their names ru
   var lines = List<Text>()
   for college in ["Elm", "Elm A", "Elm, course A"] {
     for code in ["B", "a b", "B as C", "A B as C", "a, course B", "B as D (2)"] {
-      lines.push("\n1,Ada,Psychology,\"{college}\",\"{code}\",Logic,Mathematics,0.25,A")
+      // Each has a student of its own, so that none becomes a duplicate.
+      lines.push("\n{lines.size},Ada,Psychology,\"{college}\",\"{code}\",Logic,Mathematics,0.25,A")
     }
   }
 

@@ -159,6 +159,32 @@ pub fn College.has_a_set(self, student: Int) -> Bool {
   @uses_of(@earned_by(student)).any(it => it.0.size > 1)
 }
 
+// The lines that lose to another course or set, even if a requirement then needs them.
+fn College.duplicates_in(self, lines: [Line]) -> List<Size> {
+  var codes = Map<List<Size>, List<Text>>()
+  for (used, counts_as) in @uses_of(lines) {
+    if counts_as is some(code) { codes.get_or_insert(used, []).push(code) }
+  }
+
+  var given = List<Text>(), kept = List<Size>(), beaten = List<Size>()
+  in_order = codes.keys().sorted_by(it => (-it.sum(at => lines[at].credits.units), it[0], -it.size, it))
+  for used in in_order {
+    has_lost = codes[used].any(code => given.has(code)) or (used is [alone] and beaten.has(alone))
+    if has_lost and not used.all(at => kept.has(at)) {
+      beaten += used
+    } else {
+      kept += used
+      given += codes[used]
+    }
+  }
+
+  beaten.filter(at => not kept.has(at))
+}
+
+pub fn College.duplicates_of(self, student: Int) -> List<Size> {
+  @duplicates_in(@earned_by(student))
+}
+
 // Every way of keeping some of the sets together, with no course in two of them.
 fn groupings(sets: [List<Size>]) -> List<List<List<Size>>> {
   first = sets.first() else return [[]]
@@ -166,9 +192,14 @@ fn groupings(sets: [List<Size>]) -> List<List<List<Size>>> {
   groupings(apart).map(rest => rest + [first]) + groupings(sets.filter(set => set != first))
 }
 
-// The most requirements that a student can meet, and then the most credits that can meet them.
-pub fn College.best_for(self, student: Int) -> (Int, Credits) {
+// This is more than any drawn student's credits, in hundredths.
+const cost_of_a_duplicate = 1_000_000
+
+// The most requirements that a student can meet, then the fewest duplicates that this takes, and
+// then the most credits that can meet them.
+pub fn College.best_for(self, student: Int) -> (Int, Int, Credits) {
   lines = @earned_by(student)
+  duplicates = @duplicates_in(lines)
   places = @needs_of(student).flat_map(need => List.filled(need.needs, need.courses))
   uses = @uses_of(lines)
   bests = groupings(uses.map(it => it.0).filter(it => it.size > 1)).map(kept => {
@@ -179,6 +210,7 @@ pub fn College.best_for(self, student: Int) -> (Int, Credits) {
       if not is_alone and not kept.has(used) { continue }
       code = counts_as else continue
       units[used[0]] = used.sum(at => lines[at].credits.units)
+        - cost_of_a_duplicate * used.count(at => duplicates.has(at))
       for place, codes in places {
         if codes.has(code) { ways.push((used[0], code, place)) }
       }
@@ -188,7 +220,7 @@ pub fn College.best_for(self, student: Int) -> (Int, Credits) {
   })
 
   (met, most) = bests.max() else panic("keeping no set together is one way")
-  (met, Credits.units(most))
+  (met, -most.floor_div(cost_of_a_duplicate), Credits.units(most.floor_mod(cost_of_a_duplicate)))
 }
 
 // What becomes of each line. Fits can tie, so this is told which lines were used in one.
@@ -196,9 +228,10 @@ pub fn College.splits_for(self, student: Int, used: [Size]) -> List<Split> {
   lines = @earned_by(student)
   var room =
     Credits.units(100 * @needs_of(student).filter(it => it.courses.is_empty()).sum(it => it.needs))
+  refused_duplicates = @duplicates_in(lines).filter(at => not used.has(at))
   var splits = List<Split>()
   for at, line in lines {
-    if not @is_accepted(lines, at) {
+    if not @is_accepted(lines, at) or refused_duplicates.has(at) {
       splits.push(Split { refused: line.credits })
     } else if used.has(at) {
       splits.push(Split { required: line.credits })

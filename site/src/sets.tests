@@ -69,10 +69,14 @@ test "each credit of a set is required under its own subject" {
 
 test "a spare course says whether its set is an elective, isn't needed or is incomplete" {
   files = lab_sheets_with(
-    [set, "BIO 1L + BIO 1,BIOL 110", "BIO 1,ELECTIVE", "BIO 2,BIOL 110", "A + B,ELECTIVE"],
+    [set, "BIO 1L + BIO 1,BIOL 110", "BIO 1,ELECTIVE", "BIO 2,BIOL 100", "A + B,ELECTIVE"],
     ada_took: ["BIO 2,Biology II,Biology,5,A", "A,Any,Any,1,A", "B,Any,Any,1,A"],
   )
-  requirements = "{files.requirements}\nNursing,Room,20,ELECTIVE"
+  requirements = """
+    major,requirement,needs,courses
+    Nursing,Biology,1,BIOL 110; BIOL 100
+    Nursing,Room,20,ELECTIVE
+    """
   tab = open_college(files: Sheets { ..files, requirements })
   expect fates(tab, "Ada") == [
     "Elective Not needed as BIOL 110",

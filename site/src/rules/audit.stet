@@ -1,5 +1,6 @@
 // Decides what becomes of each credit on one student's transcript.
 import ./credits { Credits, Split }
+import ./duplicates { Award, Duplicate, duplicates_among, fit_weights, is_duplicate }
 import ./equivalences { Equivalence, Equivalences }
 import ./fit { Pairing, best_fit, fills, has_no_clash, is_fit, share_no_course }
 import ./records { Amount, Attempt, CourseId, Degree }
@@ -10,9 +11,16 @@ pub type Refusal = low_grade | retaken | no_equivalence | incomplete
 // All that an audit depends on, apart from the equivalences.
 pub data Case { transcript: List<Attempt>, degree: Degree }
 
-// `splits` has an item for each line of the transcript.
-pub data Audit { fit: List<Pairing>, splits: List<Split>, total: Split }
+// `splits` has an item for each line of the transcript. The duplicates are refused, but for any
+// that the fit needs.
+pub data Audit {
+  fit: List<Pairing>,
+  duplicates: List<Duplicate> = [],
+  splits: List<Split>,
+  total: Split,
+}
 
+// The reasons that come before duplicates. A line with none of them competes with the others.
 pub fn Case.refusal(self, at: Size, equivalences: Equivalences) -> Refusal? {
   require at < @transcript.size
   claim (result is none)
@@ -192,41 +200,48 @@ spec fn Case.accepts(self, at: Size, course: CourseId, equivalences: Equivalence
 }
 
 pub spec fn Case.allows(self, pairing: Pairing, equivalences: Equivalences) -> Bool {
-  pairing.course < @transcript.size
-    and pairing.place < @degree.places.size
-    and @refusal(pairing.course, equivalences) is none
-    and @degree.places[pairing.place].courses.has(pairing.counts_as)
-    and (@counts_alone(pairing, equivalences)
-      or any set in equivalences.sets_with(@transcript[pairing.course].course.id) {
-        @counts_by(pairing, set)
+  @earns(award_in(pairing), equivalences) and asks_for(@degree, pairing)
+}
+
+spec fn award_in(pairing: Pairing) -> Award {
+  Award { course: pairing.course, partners: pairing.partners, counts_as: pairing.counts_as }
+}
+
+spec fn asks_for(degree: Degree, pairing: Pairing) -> Bool {
+  pairing.place < degree.places.size and degree.places[pairing.place].courses.has(pairing.counts_as)
+}
+
+// Whether a course, or a complete set, counts as one of ours, even if the degree doesn't ask for
+// it.
+spec fn Case.earns(self, award: Award, equivalences: Equivalences) -> Bool {
+  award.course < @transcript.size
+    and @refusal(award.course, equivalences) is none
+    and (@counts_alone(award, equivalences)
+      or any set in equivalences.sets_with(@transcript[award.course].course.id) {
+        @counts_by(award, set)
       })
 }
 
-spec fn Case.counts_alone(self, pairing: Pairing, equivalences: Equivalences) -> Bool {
-  require pairing.course < @transcript.size
+spec fn Case.counts_alone(self, award: Award, equivalences: Equivalences) -> Bool {
+  require award.course < @transcript.size
 
-  pairing.partners.is_empty()
-    and equivalences.codes_for(@transcript[pairing.course].course.id).has(pairing.counts_as)
+  award.partners.is_empty()
+    and equivalences.codes_for(@transcript[award.course].course.id).has(award.counts_as)
 }
 
-spec fn Case.counts_by(self, pairing: Pairing, set: Equivalence) -> Bool {
-  set.counts_as == pairing.counts_as
+spec fn Case.counts_by(self, award: Award, set: Equivalence) -> Bool {
+  set.counts_as == award.counts_as
     and @completes(set)
-    and @lines_among(set, @transcript.size) == [pairing.course] + pairing.partners
+    and @lines_among(set, @transcript.size) == [award.course] + award.partners
 }
 
 // A set is listed under each of its courses, so none of a complete set's lines is refused.
-proof fn uses_no_refused_line(
-  case: Case,
-  pairing: Pairing,
-  equivalences: Equivalences,
-  line: Size,
-) {
-  require case.allows(pairing, equivalences) and pairing.uses(line)
+proof fn uses_no_refused_line(case: Case, award: Award, equivalences: Equivalences, line: Size) {
+  require case.earns(award, equivalences) and award.uses(line)
   claim line < case.transcript.size and case.refusal(line, equivalences) is none
 
-  sets = equivalences.sets_with(case.transcript[pairing.course].course.id)
-  if sets.first_where(it => case.counts_by(pairing, it)) is some(set) {
+  sets = equivalences.sets_with(case.transcript[award.course].course.id)
+  if sets.first_where(it => case.counts_by(award, it)) is some(set) {
     prove case.lines_among(set, case.transcript.size).has(line)
   }
 }
@@ -242,53 +257,53 @@ pub spec fn Case.is_best(self, fit: [Pairing], equivalences: Equivalences) -> Bo
   }
 }
 
-// Every place that each course, or complete set, could fill.
-pub fn Case.options(self, equivalences: Equivalences) -> List<Pairing> {
-  claim every pairing: Pairing { result.has(pairing) == @allows(pairing, equivalences) }
+fn Case.awards(self, equivalences: Equivalences) -> List<Award> {
+  claim every award: Award { result.has(award) == @earns(award, equivalences) }
 
-  var options = List<Pairing>()
+  var awards = List<Award>()
   for course, attempt in @transcript {
-    invariant every pairing: Pairing {
-      options.has(pairing) == (pairing.course < course and @allows(pairing, equivalences))
+    invariant every award: Award {
+      awards.has(award) == (award.course < course and @earns(award, equivalences))
     }
 
     codes = equivalences.codes_for(attempt.course.id)
     sets = equivalences.sets_with(attempt.course.id)
     if (codes.is_empty() and sets.is_empty()) or not @is_preferred(course) { continue }
-    options += codes.flat_map(code => options_as(course, [], code, @degree))
-    options += sets.flat_map(set => @options_by(set, course))
+    awards += codes.map(counts_as => Award { course, counts_as })
+    awards += sets.filter_map(set => @award_by(set, course))
   }
 
-  options
+  awards
 }
 
-// A set's options are listed under the first of its lines.
-fn Case.options_by(self, set: Equivalence, course: Size) -> List<Pairing> {
-  claim every pairing: Pairing {
-    result.has(pairing)
-      == (pairing.course == course
-        and @counts_by(pairing, set)
-        and pairing.place < @degree.places.size
-        and @degree.places[pairing.place].courses.has(pairing.counts_as))
+// A set's award is listed under the first of its lines.
+fn Case.award_by(self, set: Equivalence, course: Size) -> Award? {
+  claim every award: Award {
+    (result == award) == (award.course == course and @counts_by(award, set))
   }
 
-  code = set.counts_as else return []
-  if not @completes(set) { return [] }
+  counts_as = try set.counts_as
+  if not @completes(set) { return none }
   lines = @lines_of(set)
-  if lines.first() != course { return [] }
-  options_as(course, lines[1..], code, @degree)
+  if lines.first() != course { return none }
+  Award { course, partners: lines[1..], counts_as }
 }
 
-fn options_as(course: Size, partners: [Size], counts_as: Str, degree: Degree) -> List<Pairing> {
+// Every place that each award could fill.
+fn options_for(awards: [Award], degree: Degree) -> List<Pairing> {
   claim every pairing: Pairing {
-    result.has(pairing)
-      == (pairing.course == course
-        and pairing.partners == partners
-        and pairing.counts_as == counts_as
-        and pairing.place < degree.places.size
-        and degree.places[pairing.place].courses.has(counts_as))
+    result.has(pairing) == (awards.has(award_in(pairing)) and asks_for(degree, pairing))
   }
 
+  awards.flat_map(award => options_as(award, degree))
+}
+
+fn options_as(award: Award, degree: Degree) -> List<Pairing> {
+  claim every pairing: Pairing {
+    result.has(pairing) == (award_in(pairing) == award and asks_for(degree, pairing))
+  }
+
+  Award { course, partners, counts_as } = award
   var options = List<Pairing>()
   for place, wanted in degree.places {
     if wanted.courses.has(counts_as) {
@@ -307,23 +322,27 @@ pub fn Case.audit(self, equivalences: Equivalences, earlier: [Pairing] = []) -> 
   claim @has_complete_set(equivalences)
     or every pairing in earlier { fills(result.fit, pairing.place) }
 
-  weights = @transcript.map(attempt => attempt.credits.units)
-  fit = best_fit(@options(equivalences), weights, earlier)
+  awards = @awards(equivalences)
+  duplicates = duplicates_among(awards, @transcript)
+  fit = best_fit(options_for(awards, @degree), fit_weights(@transcript, duplicates), earlier)
   var splits = List<Split>(), total = Split {}
   for at, attempt in @transcript {
     invariant splits.size == at and adds_up(splits, total) and @uses_room(total)
-    invariant every done, split in splits { @is_right_outcome(done, split, fit, equivalences) }
+    invariant every done, split in splits {
+      @is_right_outcome(done, split, fit, duplicates, equivalences)
+    }
+
     invariant accounts_for(total, @transcript[..at].sum(it => it.credits))
 
     prove every pairing in fit {
       if pairing.uses(at) { @refusal(at, equivalences) is none }
     } by {
-      uses_no_refused_line(self, pairing, equivalences, at)
+      uses_no_refused_line(self, award_in(pairing), equivalences, at)
     }
 
     split = if fit.any(pairing => pairing.uses(at)) {
       Split { required: attempt.credits }
-    } else if @refusal(at, equivalences) is not none {
+    } else if @refusal(at, equivalences) is not none or is_duplicate(at, duplicates) {
       Split { refused: attempt.credits }
     } else {
       elective = min(attempt.credits, @degree.elective_room - total.elective)
@@ -334,7 +353,7 @@ pub fn Case.audit(self, equivalences: Equivalences, earlier: [Pairing] = []) -> 
     splits.push(split)
   }
 
-  Audit { fit, splits, total }
+  Audit { fit, duplicates, splits, total }
 }
 
 pub spec fn Case.is_right(self, audit: Audit, equivalences: Equivalences) -> Bool {
@@ -346,7 +365,9 @@ pub spec fn Case.is_right(self, audit: Audit, equivalences: Equivalences) -> Boo
     and accounts_for(audit.total, @transcript.sum(attempt => attempt.credits))
     and adds_up(audit.splits, audit.total)
     and @uses_room(audit.total)
-    and every at, split in audit.splits { @is_right_outcome(at, split, audit.fit, equivalences) }
+    and every at, split in audit.splits {
+      @is_right_outcome(at, split, audit.fit, audit.duplicates, equivalences)
+    }
 }
 
 // Nobody is promised more electives than the degree has, or loses credit while there's room.
@@ -361,13 +382,17 @@ pub spec fn Case.is_right_outcome(
   at: Size,
   split: Split,
   fit: [Pairing],
+  duplicates: [Duplicate],
   equivalences: Equivalences,
 ) -> Bool {
   require at < @transcript.size
 
   credits = @transcript[at].credits
-  split.required == (if fit.any(pairing => pairing.uses(at)) { credits } else { 0 })
-    and split.refused == (if @refusal(at, equivalences) is none { 0 } else { credits })
+  is_used = fit.any(pairing => pairing.uses(at))
+  is_refused =
+    @refusal(at, equivalences) is not none or (is_duplicate(at, duplicates) and not is_used)
+  split.required == (if is_used { credits } else { 0 })
+    and split.refused == (if is_refused { credits } else { 0 })
 }
 
 pub spec fn accounts_for(split: Split, earned: Credits) -> Bool {
@@ -398,7 +423,8 @@ pub proof fn a_set_counts_whole(case: Case, audit: Audit, equivalences: Equivale
       }
     }
 
-  if equivalences.sets_with(first).first_where(it => case.counts_by(pairing, it)) is some(set) {
+  if equivalences.sets_with(first).first_where(it => case.counts_by(award_in(pairing), it))
+      is some(set) {
     prove every course: CourseId {
       if set.names(course) { case.spends_whole(course, at, audit) }
     } by {
@@ -416,7 +442,7 @@ proof fn each_course_is_spent(
   course: CourseId,
 ) {
   require case.is_right(audit, equivalences) and at < audit.fit.size
-  require case.counts_by(audit.fit[at], set) and set.names(course)
+  require case.counts_by(award_in(audit.fit[at]), set) and set.names(course)
   claim case.spends_whole(course, at, audit)
 
   spec size = case.transcript.size
@@ -434,7 +460,7 @@ proof fn each_course_is_spent(
       if other.uses(line) { case.is_best_pass(line, size) }
     }
   } by {
-    uses_no_refused_line(case, other, equivalences, line)
+    uses_no_refused_line(case, award_in(other), equivalences, line)
   }
 }
 
@@ -473,27 +499,27 @@ pub proof fn other_courses_change_nothing(
       == case.has_equivalence(attempt.course.id, after)
   }
 
-  prove every pairing: Pairing { case.allows(pairing, before) == case.allows(pairing, after) } by {
-    allows_the_same(case, pairing, before, after, added)
+  prove every award: Award { case.earns(award, before) == case.earns(award, after) } by {
+    earns_the_same(case, award, before, after, added)
   }
 
   prove every fit: List<Pairing> { case.allows_fit(fit, before) == case.allows_fit(fit, after) }
 }
 
-proof fn allows_the_same(
+proof fn earns_the_same(
   case: Case,
-  pairing: Pairing,
+  award: Award,
   before: Equivalences,
   after: Equivalences,
   added: Equivalence,
 ) {
   require after.extends(before, [added]) and not case.took_all(added) and not case.completes(added)
-  claim case.allows(pairing, before) == case.allows(pairing, after)
+  claim case.earns(award, before) == case.earns(award, after)
 
-  if pairing.course < case.transcript.size {
-    spec course = case.transcript[pairing.course].course.id
+  if award.course < case.transcript.size {
+    spec course = case.transcript[award.course].course.id
     prove every set: Equivalence {
-      if case.counts_by(pairing, set) {
+      if case.counts_by(award, set) {
         before.sets_with(course).has(set) == after.sets_with(course).has(set)
       }
     }

@@ -47,7 +47,7 @@ test "credits go to all four outcomes, and a course can straddle the end of the 
 test "a course that suits two requirements meets one, even if it was taken under two names" {
   audit = case_of([attempt("calculus", 4), attempt("honors calculus", 5)]).audit(on_file())
   expect audit.fit.size == 1
-  expect audit.total == Split { required: 5, elective: 4 }
+  expect audit.total == Split { required: 5, refused: 4 }
 }
 
 test "each refusal has its reason" {
@@ -66,5 +66,9 @@ test "each refusal has its reason" {
 
 test "of two courses that suit one place, the one with more credits is used, however few more" {
   audit = case_of([attempt("calculus", 2.66), attempt("honors calculus", 2.67)]).audit(on_file())
-  expect audit.total == Split { required: 2.67, elective: 2.66 }
+  expect audit.total == Split { required: 2.67, refused: 2.66 }
+
+  var case = case_of([attempt("calculus", 2.66), attempt("statistics", 2.67)])
+  case.degree.places.truncate(1)
+  expect case.audit(on_file()).total == Split { required: 2.67, elective: 2.66 }
 }

@@ -23,10 +23,10 @@ test "an equivalence refits those who took the course, and can free another cour
 test "two equivalences that compete for a place aren't both credited with it" {
   trial = Cohort(small_records())
     .trying([equivalence("Oak", "WLD 1", "ENGL 101"), equivalence("Oak", "WRT 1", "ENGL 101")])
-  expect trial.effects.map(effect => (effect.spared(), effect.recovered())) == [(1, 2), (0, 3)]
+  expect trial.effects.map(effect => (effect.spared(), effect.recovered())) == [(1, 2), (0, 1)]
 }
 
-test "no equivalence costs a student anything, and a refit is as good as starting over" (
+test "only a duplicate costs a student anything, and a refit is as good as starting over" (
   picks: [(u8, u8?); 8],
 ) {
   records = small_records()
@@ -41,7 +41,8 @@ test "no equivalence costs a student anything, and a refit is as good as startin
 
     for student, audit in cohort.audits {
       expect before[student].fit.all(pairing => fills(audit.fit, pairing.place))
-      expect audit.total.lost() <= before[student].total.lost()
+      has_duplicate = audit.duplicates.any(it => audit.splits[it.line].refused > 0)
+      expect has_duplicate or audit.total.lost() <= before[student].total.lost()
       fresh = cohort.cases[student].audit(cohort.equivalences)
       expect (audit.fit.size, audit.total) == (fresh.fit.size, fresh.total)
     }

@@ -22,6 +22,10 @@ fn Award.rank(self, transcript: [Attempt]) -> (Int, Size, Int, List<Size>) {
 // A line of the transcript, and what it lost to.
 pub data Duplicate { line: Size, winner: Award }
 
+pub fn is_duplicate(line: Size, duplicates: [Duplicate]) -> Bool {
+  duplicates.any(it => it.line == line)
+}
+
 // A line that lost to several is listed for each of them, with the best first.
 pub fn duplicates_among(awards: [Award], transcript: [Attempt]) -> List<Duplicate> {
   if Set.of(awards.map(it => it.counts_as)).size == awards.size { return [] }
@@ -47,5 +51,25 @@ fn loses_otherwise(award: Award, awards: [Award], winners: [Award]) -> Bool {
   awards.any(other => {
     (if award.partners.is_empty() { other.uses(award.course) } else { other.has_courses_of(award) })
       and winners.any(winner => winner.counts_as == other.counts_as)
+  })
+}
+
+// What each line is worth in a fit. Of the fits that meet the most requirements, the heaviest then
+// keeps the fewest duplicates, has the most required credits, and refuses the least, in that order.
+//
+// Duplicates aren't simply left out of the fit. Their winner may be needed as another of our
+// courses, or they may be, and adding an equivalence would then reduce the requirements met.
+pub fn fit_weights(transcript: [Attempt], duplicates: [Duplicate]) -> List<Int> {
+  claim result.size == transcript.size
+
+  credits = transcript.map(attempt => attempt.credits.units)
+  if duplicates.is_empty() { return credits }
+
+  // No sum of credits reaches this, so each test outweighs those after it.
+  step = credits.sum() + 1
+  List.filled_by(credits.size, line => if is_duplicate(line, duplicates) {
+    (credits[line] - step) * step + credits[line]
+  } else {
+    credits[line] * step
   })
 }

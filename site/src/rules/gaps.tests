@@ -20,7 +20,9 @@ test "a major's ranking counts only its own students" {
 
 test "a gap goes once its course counts as one of ours, and shrinks once its place is filled" {
   tried = [equivalence("Elm", "PSY 1", "STAT 200"), equivalence("Oak", "WLD 1", "ENGL 101")]
-  expect ranking(Focus {}, tried: tried) == ["MTH 2: 1, 3.00", "WRT 1: 0, 3.00"]
+
+  // Ada's 3 credits are offset by Ben's, whose MTH 2 would duplicate PSY 1. WRT 1 displaces WLD 1.
+  expect ranking(Focus {}, tried: tried) == ["MTH 2: 1, 0.00", "WRT 1: 0, 1.00"]
 }
 
 fn suggested(subject: Str, title: Str) -> List<Text> {

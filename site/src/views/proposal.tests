@@ -25,10 +25,12 @@ test "a forecast is on top of the trials, and counts everyone who took the cours
   pick(tab, "Their course", "welding")
   pick(tab, "Would count as", "engl")
   expect forecast(tab)
-    == "It would spare 0 repeated courses and recover 2 credits, for the 1 student who took it."
+    == "It would spare 0 repeated courses and recover 0 credits, for the 1 student who took it."
+
+  // Ada recovers 3 credits, and Ben loses 3 to a duplicate.
   pick(tab, "Their course", "elm statistics")
   expect forecast(tab)
-    == "It would spare 1 repeated course and recover 3 credits, for the 2 students who took it."
+    == "It would spare 1 repeated course and recover 0 credits, for the 2 students who took it."
 }
 
 test "a course from the table can be tried as elective credit" {

@@ -3,8 +3,10 @@ import fields
 import extra/data_table { Query, column }
 import ../rules/audit { Case, Refusal }
 import ../rules/credits { Credits, Outcome, Split }
-import ../rules/equivalences { Equivalence }
+import ../rules/duplicates { Award }
+import ../rules/equivalences { Equivalence, Equivalences }
 import ../state
+import ./equivalence_name { their_codes }
 import ./words { all_of, amount, any_of, distinct }
 
 data Line {
@@ -42,6 +44,10 @@ fn reason_for(student: Size, at: Size) -> Text {
     return case.degree.places[used.place].name
   }
 
+  if audit.duplicates.first_where(it => it.line == at) is some(duplicate) {
+    return "Duplicate of {name_of(duplicate.winner, case, cohort.equivalences)}"
+  }
+
   if audit.splits[at].surplus > 0 { return "No elective room left" }
   as_ours = sets.filter(set => set.counts_as is not none)
   codes = cohort.equivalences.codes_for(course)
@@ -49,6 +55,15 @@ fn reason_for(student: Size, at: Size) -> Text {
   if not codes.is_empty() { return "Not needed as {any_of(distinct(codes))}" }
   missing = case.fewest_missing(as_ours) else return "Not on file as one of ours"
   "Not one of ours without {all_of(missing)}"
+}
+
+// A set's courses are in the order that the equivalences have them, as elsewhere on the page.
+fn name_of(winner: Award, case: Case, equivalences: Equivalences) -> Text {
+  course = case.transcript[winner.course].course.id
+  partners = winner.partners.map(line => case.transcript[line].course.id.code)
+  taken = Equivalence { course, partners, counts_as: winner.counts_as }
+  named = equivalences.sets_with(course).first_where(set => set.has_courses_of(taken)) else taken
+  "{course.college} {their_codes(named)}"
 }
 
 fn wording(refusal: Refusal, case: Case, sets: [Equivalence]) -> Text {

@@ -1,0 +1,132 @@
+// The same course taken twice, from the files to the page.
+import test_tabs { BrowserTab, css }
+import ./files/sheets { Sheet, Sheets }
+import ./page_helpers { choose, open_college, outcomes, scores }
+
+with test_tabs
+
+const elm = "Elm,ENG 1,Composition,English,3,A"
+const oak = "Oak,WRI 10,Composition,English,4,B"
+const elm_on_file = "Elm,ENG 1,ENGL 101"
+const oak_on_file = "Oak,WRI 10,ENGL 101"
+
+// Ada is the one student. Nursing needs Writing, and has room for 6 elective credits.
+fn open_with(
+  took: [Text] = [elm, oak],
+  on_file: [Text] = [elm_on_file, oak_on_file],
+  needs_poetry: Bool = false,
+) -> BrowserTab {
+  open_college(files: Sheets {
+    catalog: "{Sheet.catalog.header}\nENGL 101,Composition,English\nENGL 150,Poetry,English",
+    requirements: Sheet.requirements.header
+      + "\nNursing,Writing,1,ENGL 101\nNursing,Room,6,ELECTIVE"
+      + if needs_poetry { "\nNursing,Poetry,1,ENGL 150" } else { "" },
+    equivalences: "{Sheet.equivalences.header}\n{on_file.join("\n")}",
+    transcripts: Sheet.transcripts.header + took.map(line => "\n1,Ada,Nursing,{line}").join(""),
+  })
+}
+
+// What Ada's sheet says in the last column of the transcript.
+fn fates(tab: BrowserTab) -> List<Text> {
+  tab.press_in(css(".tables button", text: "Ada"), "enter")
+  found = tab.texts(css(".transcript td:last-child"))
+  tab.press("escape")
+  found
+}
+
+test "the course with the most credits is accepted, and the other is refused under its college" {
+  tab = open_with()
+  expect outcomes(tab) == ["4", "0", "0", "3"]
+  expect fates(tab) == ["Refused Duplicate of Oak WRI 10", "Required Writing"]
+  choose(tab, "Elm")
+  expect outcomes(tab) == ["0", "0", "0", "3"]
+}
+
+test "of equals, the first in the transcript is accepted" {
+  tab = open_with(took: [elm, oak.replace("4,B", "3,B")])
+  expect outcomes(tab) == ["3", "0", "0", "3"]
+  expect fates(tab) == ["Required Writing", "Refused Duplicate of Elm ENG 1"]
+}
+
+test "a low grade plays no part" {
+  tab = open_with(took: [elm, oak.replace("4,B", "4,D")])
+  expect outcomes(tab) == ["3", "0", "0", "4"]
+  expect fates(tab) == ["Required Writing", "Refused Grade below C"]
+}
+
+test "nor does a retaken line, so a course stands where its last equal pass does" {
+  tab = open_with(took: [elm, oak.replace("4,B", "3,B"), elm])
+  expect fates(tab)
+    == ["Refused Taken more than once", "Required Writing", "Refused Duplicate of Oak WRI 10"]
+}
+
+test "a duplicate is refused though the degree doesn't ask for our course" {
+  tab = open_with(on_file: ["Elm,ENG 1,ENGL 150", "Oak,WRI 10,ENGL 150"])
+  expect outcomes(tab) == ["0", "4", "0", "3"]
+  expect fates(tab) == ["Refused Duplicate of Oak WRI 10", "Elective Not needed as ENGL 150"]
+}
+
+test "two electives aren't duplicates" {
+  tab = open_with(on_file: ["Elm,ENG 1,ELECTIVE", "Oak,WRI 10,ELECTIVE"])
+  expect outcomes(tab) == ["0", "6", "1", "0"]
+}
+
+test "two codes at one college are duplicates, and being an elective too saves neither" {
+  tab = open_with(took: [elm, "Elm,COM 5,Rhetoric,Speech,2,A"], on_file: [
+    "Elm,COM 5,ELECTIVE",
+    "Elm,COM 5,ENGL 101",
+    elm_on_file,
+  ])
+  expect fates(tab) == ["Required Writing", "Refused Duplicate of Elm ENG 1"]
+  choose(tab, "Speech")
+  expect outcomes(tab) == ["0", "0", "0", "2"]
+}
+
+const set_on_file = "Elm,ENG 1 + ENG 1L,ENGL 101"
+
+fn lab(credits: Str) -> Text { "Elm,ENG 1L,Composition Lab,English,{credits},A" }
+
+test "a set that wins is named whole, as the equivalences have it" {
+  (took, at) = each(([Text(elm), oak, lab("2")], 1), ([lab("2"), elm, oak], 2))
+  tab = open_with(took: took, on_file: [set_on_file, oak_on_file])
+  expect outcomes(tab) == ["5", "0", "0", "4"]
+  expect fates(tab)[at] == "Refused Duplicate of Elm ENG 1 + ENG 1L"
+}
+
+test "a set that loses has its courses refused, even one that's an elective by itself" {
+  alone = each("Elm,ART 1,ELECTIVE", "Elm,ENG 1,ELECTIVE", "Elm,ENG 1,ENGL 150")
+  tab = open_with(took: [elm, oak, lab("0.5")], on_file: [set_on_file, oak_on_file, alone])
+  expect outcomes(tab) == ["4", "0", "0", "3.5"]
+  refused = "Refused Duplicate of Oak WRI 10"
+  expect fates(tab) == [refused, "Required Writing", refused]
+}
+
+test "a set that loses keeps the lab that the winner has too" {
+  tab = open_with(took: [elm, lab("1"), "Elm,ENG 2,Honors Composition,English,4,A"], on_file: [
+    set_on_file,
+    "Elm,ENG 2 + ENG 1L,ENGL 101",
+  ])
+  expect fates(tab)
+    == ["Refused Duplicate of Elm ENG 2 + ENG 1L", "Required Writing", "Required Writing"]
+}
+
+test "a duplicate is kept for a requirement that it, or its winner, meets as another of ours" {
+  (also, first, second) = each(
+    ("Elm,ENG 1,ENGL 150", "Required Poetry", "Required Writing"),
+    ("Oak,WRI 10,ENGL 150", "Required Writing", "Required Poetry"),
+  )
+  on_file: List<Text> = [elm_on_file, oak_on_file, also]
+  tab = open_with(on_file: on_file, needs_poetry: true)
+  expect fates(tab) == [first, second] and scores(tab)[2] == "2 of 2"
+  expect fates(open_with(on_file: on_file))
+    == ["Refused Duplicate of Oak WRI 10", "Required Writing"]
+}
+
+test "it isn't kept if another course can meet that requirement, even for fewer credits" {
+  tab = open_with(
+    took: [elm, oak, "Oak,LIT 2,Verse,English,2,A"],
+    on_file: [elm_on_file, oak_on_file, "Elm,ENG 1,ENGL 150", "Oak,LIT 2,ENGL 150"],
+    needs_poetry: true,
+  )
+  expect fates(tab) == ["Refused Duplicate of Oak WRI 10", "Required Writing", "Required Poetry"]
+}
