@@ -1,7 +1,7 @@
 // The same course taken twice, from the files to the page.
 import test_tabs { BrowserTab, css }
 import ./files/sheets { Sheet, Sheets }
-import ./page_helpers { choose, open_college, outcomes, scores }
+import ./page_helpers { choose, open_college, outcomes, pick, scores }
 
 with test_tabs
 
@@ -129,4 +129,43 @@ test "it isn't kept if another course can meet that requirement, even for fewer 
     needs_poetry: true,
   )
   expect fates(tab) == ["Refused Duplicate of Oak WRI 10", "Required Writing", "Required Poetry"]
+}
+
+test "a gap is ranked by what it recovers, net of the duplicate that it makes" {
+  tab = open_with(on_file: [elm_on_file])
+  expect outcomes(tab) == ["3", "0", "0", "4"]
+  expect tab.texts(css(".gap .figures")) == ["0 repeats · 1 credit lost"]
+  tab.click("Try Oak WRI 10 as ENGL 101")
+  expect outcomes(tab) == ["4", "0", "0", "3"] and scores(tab) == ["0", "1", "1 of 1"]
+}
+
+fn propose(tab: BrowserTab, theirs: Str, ours: Str) {
+  tab.click("Try any equivalence")
+  pick(tab, "Their course", theirs)
+  pick(tab, "Would count as", ours)
+}
+
+test "a trial that makes a duplicate says whose credit it costs" {
+  tab = open_with(on_file: ["Elm,ENG 1,ELECTIVE", oak_on_file])
+  expect outcomes(tab) == ["4", "3", "0", "0"] and tab.count(css(".gap")) == 0
+  propose(tab, "ENG 1", "ENGL 101")
+  ada = "Ada gains nothing, and it costs 3 credits"
+  expect tab.texts(css(".forecast :is(p, li)"))
+    == ["It would spare 0 repeated courses and cost 3 credits, for the 1 student who took it.", ada]
+  tab.click("Try it")
+  expect outcomes(tab) == ["4", "0", "0", "3"] and scores(tab) == ["0", "−3", "1 of 1"]
+  expect tab.texts(css(".trial .gains li")) == [ada]
+  tab.press_in("Download", "enter")
+  expect tab.downloads()[0].text().lines()[1] == "Elm,ENG 1,ENGL 101,Proposed,0,-3.00"
+  tab.click("Stop trying Elm ENG 1 as ENGL 101")
+  expect outcomes(tab) == ["4", "3", "0", "0"]
+}
+
+test "a trial that makes a duplicate never takes a requirement away" {
+  tab = open_with(on_file: [elm_on_file, "Oak,WRI 10,ENGL 150"], needs_poetry: true)
+  (theirs, ours) = each(("WRI 10", "ENGL 101"), ("ENG 1", "ENGL 150"))
+  propose(tab, theirs, ours)
+  expect tab.texts(css(".forecast li")) == ["1 student gains nothing."]
+  tab.click("Try it")
+  expect outcomes(tab) == ["7", "0", "0", "0"] and scores(tab) == ["0", "0", "2 of 2"]
 }

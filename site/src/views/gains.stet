@@ -28,7 +28,7 @@ fn benefit(gain: Gain) -> Text {
   places = state.on_file.cases[gain.student].degree.places
   var parts = gain.newly_met.map(place => "meets {places[place].name}")
   if gain.recovered > 0 { parts.push("recovers {credit_count(gain.recovered)}") }
-  parts.join(", ")
+  if parts.is_empty() { "gains nothing" } else { parts.join(", ") }
 }
 
 // What a student gives up, as the end of a sentence. It's empty if that's nothing.
@@ -36,5 +36,6 @@ pub fn price(gain: Gain) -> Text {
   places = state.on_file.cases[gain.student].degree.places
   var parts = gain.reopened.map(place => "{places[place].name} reopens")
   if gain.recovered < 0 { parts.push("it costs {credit_count(gain.recovered.abs())}") }
-  if parts.is_empty() { "" } else { ", but {all_of(parts)}" }
+  if parts.is_empty() { return "" }
+  ", {if gain.newly_met.is_empty() { "and" } else { "but" }} {all_of(parts)}"
 }
