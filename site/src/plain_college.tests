@@ -167,7 +167,8 @@ fn College.duplicates_in(self, lines: [Line]) -> List<Size> {
   }
 
   var given = List<Text>(), kept = List<Size>(), beaten = List<Size>()
-  in_order = codes.keys().sorted_by(it => (-it.sum(at => lines[at].credits.units), it[0], -it.size, it))
+  in_order =
+    codes.keys().sorted_by(it => (-it.sum(at => lines[at].credits.units), it[0], -it.size, it))
   for used in in_order {
     has_lost = codes[used].any(code => given.has(code)) or (used is [alone] and beaten.has(alone))
     if has_lost and not used.all(at => kept.has(at)) {

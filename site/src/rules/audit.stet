@@ -1,6 +1,6 @@
 // Decides what becomes of each credit on one student's transcript.
 import ./credits { Credits, Split }
-import ./duplicates { Award, Duplicate, duplicates_among, fit_weights, is_duplicate }
+import ./duplicates { Award, Duplicate, are_settled, duplicates_among, fit_weights, is_duplicate }
 import ./equivalences { Equivalence, Equivalences }
 import ./fit { Pairing, best_fit, fills, has_no_clash, is_fit, share_no_course }
 import ./records { Amount, Attempt, CourseId, Degree }
@@ -257,8 +257,12 @@ pub spec fn Case.is_best(self, fit: [Pairing], equivalences: Equivalences) -> Bo
   }
 }
 
+spec fn Case.are_awards(self, awards: [Award], equivalences: Equivalences) -> Bool {
+  every award: Award { awards.has(award) == @earns(award, equivalences) }
+}
+
 fn Case.awards(self, equivalences: Equivalences) -> List<Award> {
-  claim every award: Award { result.has(award) == @earns(award, equivalences) }
+  claim @are_awards(result, equivalences)
 
   var awards = List<Award>()
   for course, attempt in @transcript {
@@ -324,7 +328,10 @@ pub fn Case.audit(self, equivalences: Equivalences, earlier: [Pairing] = []) -> 
 
   awards = @awards(equivalences)
   duplicates = duplicates_among(awards, @transcript)
-  fit = best_fit(options_for(awards, @degree), fit_weights(@transcript, duplicates), earlier)
+  prove @are_duplicates(duplicates, equivalences)
+  options = options_for(awards, @degree)
+  prove every pairing: Pairing { options.has(pairing) == @allows(pairing, equivalences) }
+  fit = best_fit(options, fit_weights(@transcript, duplicates), earlier)
   var splits = List<Split>(), total = Split {}
   for at, attempt in @transcript {
     invariant splits.size == at and adds_up(splits, total) and @uses_room(total)
@@ -365,9 +372,16 @@ pub spec fn Case.is_right(self, audit: Audit, equivalences: Equivalences) -> Boo
     and accounts_for(audit.total, @transcript.sum(attempt => attempt.credits))
     and adds_up(audit.splits, audit.total)
     and @uses_room(audit.total)
+    and @are_duplicates(audit.duplicates, equivalences)
     and every at, split in audit.splits {
       @is_right_outcome(at, split, audit.fit, audit.duplicates, equivalences)
     }
+}
+
+spec fn Case.are_duplicates(self, duplicates: [Duplicate], equivalences: Equivalences) -> Bool {
+  any awards: List<Award> {
+    @are_awards(awards, equivalences) and are_settled(duplicates, awards, @transcript)
+  }
 }
 
 // Nobody is promised more electives than the degree has, or loses credit while there's room.
@@ -389,10 +403,10 @@ pub spec fn Case.is_right_outcome(
 
   credits = @transcript[at].credits
   is_used = fit.any(pairing => pairing.uses(at))
-  is_refused =
+  has_reason =
     @refusal(at, equivalences) is not none or (is_duplicate(at, duplicates) and not is_used)
   split.required == (if is_used { credits } else { 0 })
-    and split.refused == (if is_refused { credits } else { 0 })
+    and split.refused == (if has_reason { credits } else { 0 })
 }
 
 pub spec fn accounts_for(split: Split, earned: Credits) -> Bool {
@@ -408,6 +422,22 @@ pub spec fn adds_up(splits: [Split], total: Split) -> Bool {
     and total.elective == splits.sum(it => it.elective)
     and total.surplus == splits.sum(it => it.surplus)
     and total.refused == splits.sum(it => it.refused)
+}
+
+// A course is refused as a duplicate only in favor of a course or a set that's accepted whole.
+pub proof fn a_duplicate_has_an_accepted_winner(
+  case: Case,
+  audit: Audit,
+  equivalences: Equivalences,
+  at: Size,
+  line: Size,
+) {
+  require case.is_right(audit, equivalences) and at < audit.duplicates.size
+  require audit.duplicates[at].winner.uses(line)
+  claim line < case.transcript.size and line != audit.duplicates[at].line
+  claim case.refusal(line, equivalences) is none and audit.splits[line].refused == 0
+
+  uses_no_refused_line(case, audit.duplicates[at].winner, equivalences, line)
 }
 
 // A requirement is met by a course that counts as it alone, or by the whole of a set.
@@ -526,7 +556,8 @@ proof fn earns_the_same(
   }
 }
 
-// Another line, wherever it goes in a transcript, never lowers the credits accepted.
+// Another line, wherever it goes in a transcript, lowers the credits accepted by no more than is
+// then refused as duplicates.
 pub proof fn another_line_accepts_no_less(
   case: Case,
   longer: Case,
@@ -537,9 +568,23 @@ pub proof fn another_line_accepts_no_less(
 ) {
   require added < longer.transcript.size and longer.transcript.without(added) == case.transcript
   require case.is_right(before, equivalences) and longer.is_right(after, equivalences)
-  claim after.total.accepted() >= before.total.accepted()
+  claim after.total.accepted()
+      + longer.refused_as_duplicates(after, equivalences, longer.transcript.size)
+    >= before.total.accepted()
 
   displaces_one_line_at_most(case, longer, added, equivalences, before, after, case.transcript.size)
+}
+
+spec fn Case.refused_as_duplicates(
+  self,
+  audit: Audit,
+  equivalences: Equivalences,
+  count: Size,
+) -> Credits {
+  require count <= @transcript.size and count <= audit.splits.size
+
+  range_list(0, count)
+    .sum(at => if @refusal(at, equivalences) is none { audit.splits[at].refused } else { 0 })
 }
 
 // Among the first `count` lines, the added one displaces no more than the accepted pass of its own
@@ -559,9 +604,13 @@ proof fn displaces_one_line_at_most(
 
   spec line = longer.transcript[added]
   spec has_rival = any at in 0..count { case.accepts(at, line.course.id, equivalences) }
-  claim after.splits.without(added)[..count].sum(it => it.refused)
+  spec is_eligible = longer.refusal(added, equivalences) is none
+  spec end = if added < count { count + 1 } else { count }
+  claim after.splits[..end].sum(it => it.refused)
+      - longer.refused_as_duplicates(after, equivalences, end)
     <= before.splits[..count].sum(it => it.refused)
-      + (if has_rival { line.credits - after.splits[added].refused } else { 0 })
+      + (if has_rival and is_eligible { line.credits } else { 0 })
+      + (if added < count and not is_eligible { line.credits } else { 0 })
 
   if count > 0 {
     spec course = case.transcript[count - 1].course.id
