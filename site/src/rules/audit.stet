@@ -2,7 +2,7 @@
 import ./credits { Credits, Split }
 import ./duplicates { Award, Duplicate, are_settled, duplicates_among, fit_weights, is_duplicate }
 import ./equivalences { Equivalence, Equivalences }
-import ./fit { Pairing, best_fit, fills, has_no_clash, is_fit, share_no_course }
+import ./fit { Pairing, best_fit, fills, has_no_clash, is_even_handed, is_fit, share_no_course }
 import ./records { Amount, Attempt, CourseId, Degree }
 
 // A course is `incomplete` if its only equivalences are sets that the student hasn't completed.
@@ -331,7 +331,13 @@ pub fn Case.audit(self, equivalences: Equivalences, earlier: [Pairing] = []) -> 
   prove @are_duplicates(duplicates, equivalences)
   options = options_for(awards, @degree)
   prove every pairing: Pairing { options.has(pairing) == @allows(pairing, equivalences) }
-  fit = best_fit(options, fit_weights(@transcript, duplicates), earlier)
+  weights = fit_weights(@transcript, duplicates)
+  fit = best_fit(options, weights, earlier)
+  if not needs_its_duplicates(fit, options, weights, duplicates) {
+    panic("the search kept a duplicate that no requirement needs")
+  }
+
+  prove @keeps_only_if_needed(fit, duplicates, equivalences)
   var splits = List<Split>(), total = Split {}
   for at, attempt in @transcript {
     invariant splits.size == at and adds_up(splits, total) and @uses_room(total)
@@ -363,6 +369,36 @@ pub fn Case.audit(self, equivalences: Equivalences, earlier: [Pairing] = []) -> 
   Audit { fit, duplicates, splits, total }
 }
 
+fn needs_its_duplicates(
+  fit: [Pairing],
+  options: [Pairing],
+  weights: [Int],
+  duplicates: [Duplicate],
+) -> Bool {
+  proved require is_even_handed(options)
+  proved require every option in options {
+    option.course < weights.size and every course in option.partners { course < weights.size }
+  }
+
+  claim if result and keeps_any(fit, duplicates) {
+    every rival: List<Pairing> {
+      if is_fit(rival, options) and not keeps_any(rival, duplicates) { rival.size < fit.size }
+    }
+  }
+
+  if not keeps_any(fit, duplicates) { return true }
+  others = options.filter(option => not duplicates.any(it => option.uses(it.line)))
+  prove every rival: List<Pairing> {
+    if is_fit(rival, options) and not keeps_any(rival, duplicates) { is_fit(rival, others) }
+  }
+
+  best_fit(others, weights, []).size < fit.size
+}
+
+fn keeps_any(fit: [Pairing], duplicates: [Duplicate]) -> Bool {
+  duplicates.any(it => fit.any(pairing => pairing.uses(it.line)))
+}
+
 pub spec fn Case.is_right(self, audit: Audit, equivalences: Equivalences) -> Bool {
   // No course fills two requirements, and no other use of the courses would meet more.
   @is_best(audit.fit, equivalences)
@@ -373,6 +409,7 @@ pub spec fn Case.is_right(self, audit: Audit, equivalences: Equivalences) -> Boo
     and adds_up(audit.splits, audit.total)
     and @uses_room(audit.total)
     and @are_duplicates(audit.duplicates, equivalences)
+    and @keeps_only_if_needed(audit.fit, audit.duplicates, equivalences)
     and every at, split in audit.splits {
       @is_right_outcome(at, split, audit.fit, audit.duplicates, equivalences)
     }
@@ -381,6 +418,20 @@ pub spec fn Case.is_right(self, audit: Audit, equivalences: Equivalences) -> Boo
 spec fn Case.are_duplicates(self, duplicates: [Duplicate], equivalences: Equivalences) -> Bool {
   any awards: List<Award> {
     @are_awards(awards, equivalences) and are_settled(duplicates, awards, @transcript)
+  }
+}
+
+// A duplicate is kept only if refusing them all would meet fewer requirements.
+spec fn Case.keeps_only_if_needed(
+  self,
+  fit: [Pairing],
+  duplicates: [Duplicate],
+  equivalences: Equivalences,
+) -> Bool {
+  not keeps_any(fit, duplicates) or every rival: List<Pairing> {
+    if @allows_fit(rival, equivalences) and not keeps_any(rival, duplicates) {
+      rival.size < fit.size
+    }
   }
 }
 

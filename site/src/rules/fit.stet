@@ -59,7 +59,7 @@ pub spec fn is_fit(fit: [Pairing], options: [Pairing]) -> Bool {
 }
 
 // Any course or set that counts as one of ours is offered every place that ours can fill.
-spec fn is_even_handed(options: [Pairing]) -> Bool {
+pub spec fn is_even_handed(options: [Pairing]) -> Bool {
   every a in options {
     every b in options {
       a.counts_as != b.counts_as or options.has(Pairing { ..a, place: b.place })
