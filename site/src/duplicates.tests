@@ -101,6 +101,14 @@ test "a set that loses has its courses refused, even one that's an elective by i
   expect fates(tab) == [refused, "Required Writing", refused]
 }
 
+// README.md asks the owner about this one.
+test "so completing a set that loses can lower the credits accepted" {
+  on_file: List<Text> = [set_on_file, oak_on_file, "Elm,ENG 1,ELECTIVE"]
+  expect outcomes(open_with(on_file: on_file)) == ["4", "3", "0", "0"]
+  expect outcomes(open_with(took: [elm, oak, lab("0.5")], on_file: on_file))
+    == ["4", "0", "0", "3.5"]
+}
+
 test "a set that loses keeps the lab that the winner has too" {
   tab = open_with(took: [elm, lab("1"), "Elm,ENG 2,Honors Composition,English,4,A"], on_file: [
     set_on_file,

@@ -203,7 +203,7 @@ pub spec fn Case.allows(self, pairing: Pairing, equivalences: Equivalences) -> B
   @earns(award_in(pairing), equivalences) and asks_for(@degree, pairing)
 }
 
-spec fn award_in(pairing: Pairing) -> Award {
+pub spec fn award_in(pairing: Pairing) -> Award {
   Award { course: pairing.course, partners: pairing.partners, counts_as: pairing.counts_as }
 }
 
@@ -213,7 +213,7 @@ spec fn asks_for(degree: Degree, pairing: Pairing) -> Bool {
 
 // Whether a course, or a complete set, counts as one of ours, even if the degree doesn't ask for
 // it.
-spec fn Case.earns(self, award: Award, equivalences: Equivalences) -> Bool {
+pub spec fn Case.earns(self, award: Award, equivalences: Equivalences) -> Bool {
   award.course < @transcript.size
     and @refusal(award.course, equivalences) is none
     and (@counts_alone(award, equivalences)
@@ -395,7 +395,7 @@ fn needs_its_duplicates(
   best_fit(others, weights, []).size < fit.size
 }
 
-fn keeps_any(fit: [Pairing], duplicates: [Duplicate]) -> Bool {
+pub fn keeps_any(fit: [Pairing], duplicates: [Duplicate]) -> Bool {
   duplicates.any(it => fit.any(pairing => pairing.uses(it.line)))
 }
 
@@ -415,7 +415,7 @@ pub spec fn Case.is_right(self, audit: Audit, equivalences: Equivalences) -> Boo
     }
 }
 
-spec fn Case.are_duplicates(self, duplicates: [Duplicate], equivalences: Equivalences) -> Bool {
+pub spec fn Case.are_duplicates(self, duplicates: [Duplicate], equivalences: Equivalences) -> Bool {
   any awards: List<Award> {
     @are_awards(awards, equivalences) and are_settled(duplicates, awards, @transcript)
   }
@@ -608,8 +608,8 @@ proof fn earns_the_same(
 }
 
 // Another line, wherever it goes in a transcript, lowers the credits accepted by no more than is
-// then refused as duplicates.
-pub proof fn another_line_accepts_no_less(
+// then refused as duplicates. simple_cases.stet proves when it can't lower them at all.
+pub proof fn another_line_costs_only_duplicates(
   case: Case,
   longer: Case,
   added: Size,
