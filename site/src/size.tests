@@ -2,7 +2,7 @@
 import json
 import test_tabs { css }
 import ./files/sheets { Sheet, Sheets }
-import ./page_helpers { open_college, scores }
+import ./page_helpers { open_college, outcomes, scores }
 import ./rules/plan { Plan }
 import ./small_college { equivalence, small_sheets }
 
@@ -62,4 +62,25 @@ test "a trial ends in good time when 2,500 students have three complete sets eac
   tab = open_college(files: Sheets { ..small_sheets, transcripts, equivalences })
   tab.press_in("Try Elm MTH 2 as STAT 200", "enter")
   expect scores(tab) == ["2,500", "7,500", "7,500 of 7,500"]
+}
+
+// Each student took Composition eight times over, and needs one of the seven duplicates as
+// PSYC 100.
+test "a trial ends in good time when 2,500 students have seven duplicates each" {
+  set_time_limit(120s)
+
+  var transcripts = Text(Sheet.transcripts.header), equivalences = Text(Sheet.equivalences.header)
+  equivalences.add("\nElm,A 7,PSYC 100")
+  for at in 0..8 { equivalences.add("\nElm,A {at},ENGL 101") }
+  for student in 0..2500 {
+    transcripts.add("\n{student},Any,Psychology,Elm,MTH 2,Statistics,Mathematics,3,A")
+    for at in 0..8 {
+      transcripts.add("\n{student},Any,Psychology,Elm,A {at},Any,Any,3,A")
+    }
+  }
+
+  tab = open_college(files: Sheets { ..small_sheets, transcripts, equivalences })
+  tab.press_in("Try Elm MTH 2 as STAT 200", "enter")
+  expect scores(tab) == ["2,500", "7,500", "7,500 of 7,500"]
+  expect outcomes(tab) == ["22,500", "0", "0", "45,000"]
 }
