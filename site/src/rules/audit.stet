@@ -167,7 +167,7 @@ spec fn Case.is_best_pass(self, at: Size, count: Size) -> Bool {
 
 // However often a course was taken, its credit is accepted no more than once. If it's on file,
 // alone or in a complete set, and was ever passed with a C or better, one of its passes is
-// accepted.
+// accepted, unless that's a duplicate.
 pub proof fn accepted_just_once(case: Case, equivalences: Equivalences, course: CourseId) {
   claim every i in 0..case.transcript.size {
     every j in 0..i {
@@ -369,6 +369,7 @@ pub fn Case.audit(self, equivalences: Equivalences, earlier: [Pairing] = []) -> 
   Audit { fit, duplicates, splits, total }
 }
 
+// The weights should see to this, but only the size of a fit is proved to be the best.
 fn needs_its_duplicates(
   fit: [Pairing],
   options: [Pairing],
@@ -388,10 +389,6 @@ fn needs_its_duplicates(
 
   if not keeps_any(fit, duplicates) { return true }
   others = options.filter(option => not duplicates.any(it => option.uses(it.line)))
-  prove every rival: List<Pairing> {
-    if is_fit(rival, options) and not keeps_any(rival, duplicates) { is_fit(rival, others) }
-  }
-
   best_fit(others, weights, []).size < fit.size
 }
 

@@ -78,22 +78,10 @@ proof fn losers_are_settled(
   require are_outside(duplicates, winners, losers)
   claim are_settled(duplicates, awards, transcript)
 
-  prove every it in duplicates {
-    was_beaten(it, awards, transcript) and winners.has(it.winner)
-  }
-
-  prove every it in duplicates {
-    every other in duplicates { not it.winner.uses(other.line) }
-  }
-
   prove every award in awards {
     if is_sole(award, awards) and not winners.has(award) { has_lost(award, duplicates) }
   } by {
-    prove in_order.has(award) and is_sole(award, in_order)
     prove has_lost(award, losers)
-    prove every winner in winners { awards.has(winner) and winner != award }
-    prove not is_used(award.course, winners)
-    prove every line in award.partners { not is_used(line, winners) }
   }
 }
 
@@ -157,6 +145,7 @@ fn compete(awards: [Award], transcript: [Attempt]) -> (List<Award>, List<Duplica
 
   var winners = List<Award>(), losers = List<Duplicate>()
   for at, award in awards {
+    // A winner is never unseated, so what's decided stays decided.
     invariant is_decided(awards[..at], winners, losers, awards, transcript)
 
     if winners.first_where(it => it.counts_as == award.counts_as) is some(winner) {
