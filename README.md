@@ -26,8 +26,10 @@ or a course that counts as two of ours.
 2. **May another line lower the credits accepted, by making a duplicate?** It never could before.
    Say that a student has Oak's Biology for 5 credits, and Elm's lecture as an elective for 3. Once
    they pass its 1-credit lab, the set loses to Oak's course, and the lecture is refused with it. A
-   course that counts as two of ours can likewise displace two others. The page refuses them, since
-   it would otherwise accept credit for one course twice, just because of when it was earned.
+   course that counts as two of ours can likewise displace two others. **Here the page follows the
+   ticket and not the older rule,** which would have it accept both Biology courses. To keep that
+   rule exactly, it would have to audit each shorter transcript too, and their number doubles with
+   every line.
 
 ## Your own files
 
@@ -112,7 +114,7 @@ our course. A line that's refused for a low grade or as a retake plays no part.
   A course that loses to several is called a duplicate of the best.
 - **Requirements come first.** A duplicate is kept if the student would otherwise meet fewer
   requirements, and it then meets one. As few are kept as can be, and of those the ones that give
-  the most required credits.
+  the most required credits, and then leave the least refused.
 - **Trials.** Credits recovered are net of duplicates, in the ranking too. A trial that makes a
   duplicate may cost a student credit, and the forecast and the trial say whose.
 
@@ -129,10 +131,22 @@ Of every student, after any number of trials:
 - Each course's credits, and each student's, add up exactly across required, elective, surplus and
   refused, and none of the four is negative.
 - Electives never exceed the degree's room, and nothing is surplus while there's room.
-- A course is refused just when one of the four reasons under Decisions applies. One that was taken
-  several times is accepted once, if any of its grades transfers and it's on file, alone or in a
-  complete set. It gets the credits of the pass that has the most.
-- Another line in a transcript, wherever it goes, never lowers the credits accepted.
+- A course is refused just when one of the four reasons under Decisions applies, or it's a duplicate
+  that meets no requirement. One that was taken several times is accepted once, if any of its grades
+  transfers, it's on file, alone or in a complete set, and it's no duplicate. It gets the credits of
+  the pass that has the most.
+- A course is refused as a duplicate only in favor of a course or a set that's accepted whole. That
+  counts as the same one of ours, and has more credits, or as many and begins no later.
+- Of two courses or sets that count as the same one of ours, one is a duplicate, if none of their
+  courses counts as ours in any other way. Who wins among the rest is only tested.
+- Another line in a transcript, wherever it goes, lowers the credits accepted by no more than is
+  then refused as duplicates.
+
+Of a student with no complete set, and no course that counts as two of ours:
+
+- Of the courses that count as the same one of ours, just the one with the most credits is accepted,
+  and of equals the first. This relies on the check below that a kept duplicate is needed.
+- Another line never lowers the credits accepted, so long as it leaves them such a student.
 
 Of trials:
 
@@ -171,6 +185,7 @@ shown. It's proved that the search is only given what it relies on, and of any a
   are then required, and none of its courses fills another.
 - A flexible course or set never blocks a place that an unused one could fill, unless moving it
   would award one of our courses twice.
+- A duplicate is kept only if refusing them all would meet fewer requirements.
 - Adding an equivalence, a set or not, never reduces the number of requirements that a student
   meets. In a trial, a student with no complete set keeps each one that was met. Added to the file,
   it meets as many as it did on trial, but they may be different ones.
@@ -181,10 +196,12 @@ shown. It's proved that the search is only given what it relies on, and of any a
   compared with trying every fit for six courses, and with a plain model for 15 to 30 courses and
   places, through 30 refits. With sets, it's compared with trying every fit for seven courses, down
   to the last tie.
-- That a trial costs credit only where a student with a complete set meets more requirements, and
-  that electives go in transcript order. Drawn colleges are compared with a plain model, from their
-  files through 20 trials to the download, and through 9 where they have sets.
-- The limit of 12 complete sets, which set a refusal names, and which begun sets a sheet shows.
+- That a trial costs credit only where a student is left with a refused duplicate, or has a complete
+  set and meets more requirements, that the fewest duplicates are kept, and that electives go in
+  transcript order. Drawn colleges are compared with a plain model, from their files through 20
+  trials to the download, and through 9 where they have sets.
+- The limit of 12 complete sets, which set or winner a refusal names, and which begun sets a sheet
+  shows.
 - That the download loses nothing. Drawn files are compared with it, cell by cell.
 - That a warning changes no figure, and never stops files from being used.
 - Reading and writing the files, matching their names, and which reason is shown for a refusal.
