@@ -131,22 +131,26 @@ Of every student, after any number of trials:
 - Each course's credits, and each student's, add up exactly across required, elective, surplus and
   refused, and none of the four is negative.
 - Electives never exceed the degree's room, and nothing is surplus while there's room.
-- A course is refused just when one of the four reasons under Decisions applies, or it's a duplicate
-  that meets no requirement. One that was taken several times is accepted once, if any of its grades
-  transfers, it's on file, alone or in a complete set, and it's no duplicate. It gets the credits of
-  the pass that has the most.
-- A course is refused as a duplicate only in favor of a course or a set that's accepted whole. That
-  counts as the same one of ours, and has more credits, or as many and begins no later.
-- Of two courses or sets that count as the same one of ours, one is a duplicate, if none of their
-  courses counts as ours in any other way. Who wins among the rest is only tested.
-- Another line in a transcript, wherever it goes, lowers the credits accepted by no more than is
-  then refused as duplicates.
+- A course is refused just when its grade is below C, another pass of it is preferred, it has no
+  equivalence of its own or in a complete set, or it's a duplicate that meets no requirement.
+- A course taken several times is accepted once at most, for the pass with the most credits.
+- A course is refused as a duplicate only in favor of a course or a set that's accepted whole. The
+  winner counts as the same one of ours as the course or its set does. It has more credits, or as
+  many and begins no later.
 
 Of a student with no complete set, and no course that counts as two of ours:
 
-- Of the courses that count as the same one of ours, just the one with the most credits is accepted,
-  and of equals the first. This relies on the check below that a kept duplicate is needed.
-- Another line never lowers the credits accepted, so long as it leaves them such a student.
+- No course of ours gets credit twice. Low grades and retakes aside, just the course with the most
+  credits is accepted, and of equals the first. This relies on the check below of kept duplicates.
+- Another line in the transcript never lowers the credits accepted, if they're still such a student.
+
+**For any other student, those two rules aren't proved, and can fail.** REVIEWS.md has examples.
+Less is proved for them:
+
+- Of two courses or sets that count as the same one of ours, one is a duplicate, if none of their
+  courses counts as ours in any other way. Finding any other duplicate is only tested.
+- Another line lowers the credits accepted by no more than all the credit that's then refused as
+  duplicates, including any that was refused before.
 
 Of trials:
 
@@ -160,15 +164,16 @@ Of trials:
 
 Of the ranking, the totals and the form:
 
-- The suggestions are just the pairs of courses whose subjects match and whose titles are alike, but
-  for a lab paired with a course that isn't one, and each such lecture with each of its labs.
-  Judging titles and labs, and leaving out what's ruled out or already counts as ours, are only
-  tested.
-- The ranking is in order of repeats, and then of credits. Of the gaps that it's given, it has just
-  those in focus that would spare some student a repeat, net, or recover some of their credit.
-- The totals by college, major or subject count each credit in focus once. What's in focus, here
-  and in the ranking, and which name each credit goes under, are only tested.
+- Their course is suggested as ours just when the subjects match and the titles are alike, unless
+  theirs is a lab and ours isn't. A suggested lecture is also suggested with each of its labs.
+- The ranking is in order of repeats, and then of credits. Of the suggestions that it's given, it has
+  just those in focus that would spare some student a repeat, net, or recover some of their credit.
+- The totals by college, major or subject count each credit in focus once.
 - Each course in the form has a label of its own, so none hides another.
+
+What feeds those is only tested: which titles are alike, which courses are labs, leaving out what's
+ruled out or already counts as ours, giving each suggestion its forecast, what's in focus, and which
+name each credit goes under.
 
 Of the warnings:
 
@@ -180,12 +185,14 @@ Of the warnings:
 The search for a fit isn't proved. Its answer is checked, and a wrong one would panic rather than be
 shown. It's proved that the search is only given what it relies on, and of any answer that passes:
 
-- No course fills two requirements, and no other use of the courses and sets would meet more.
+- No course fills two requirements, and none of our courses meets two. Within those rules, no other
+  use of the courses and sets would meet more.
 - A set counts whole or not at all. It fills a requirement only if it's complete, all its credits
   are then required, and none of its courses fills another.
 - A flexible course or set never blocks a place that an unused one could fill, unless moving it
   would award one of our courses twice.
-- A duplicate is kept only if refusing them all would meet fewer requirements.
+- A student keeps duplicates only if refusing all of theirs would meet fewer requirements. That each
+  one kept is needed is only tested.
 - Adding an equivalence, a set or not, never reduces the number of requirements that a student
   meets. In a trial, a student with no complete set keeps each one that was met. Added to the file,
   it meets as many as it did on trial, but they may be different ones.
