@@ -87,3 +87,85 @@ Each follows the rules as they're written, and I saw each on the page.
 The owner has already accepted that a choir counts once, that most typing slips go unnoticed, and
 that files over 5 MB last only until a reload. Those behave as README.md says. After that reload, the
 earlier files are back, under the same words "Your own files".
+
+## 2027-01-09, at 9185a9e
+
+The code is the same as in the review above, so its three bugs stand. I looked elsewhere, on the
+built page in Chromium: odd and damaged CSV, extra columns, the words on a student's sheet, sorting,
+searching and paging, short windows, the form by keyboard, double clicks while the page is busy,
+nearly full storage, files replaced under an open dialog, 400 trials, and a catalog of 4,000 courses.
+I also wrote a model from README.md, and compared it with 4,400 sheets and table rows, and 2,481
+gaps in the ranking, from 150 drawn colleges with sets, duplicates and trials. Every figure agreed,
+though the model allows bug 1 above. Nothing panicked.
+
+Bugs 1, 3 and 4 start from the files in the ticket for sets. The catalog has BIOL 110, BIOL 100 and
+SCI 105. Nursing needs Biology (BIOL 110), Science (BIOL 100) and Methods (SCI 105), and here has
+room for 6 elective credits. Ada passed Elm's BIO 1 (3 credits) and BIO 1L (1).
+
+### Bugs
+
+**1. A set that ends in blanks is let through, and its courses are refused without a warning.**
+
+- *Input.* The one equivalence is `Elm,BIO 1 + BIO 1L +  + ,BIOL 110`. A spreadsheet writes that
+  when it joins four columns with " + ", and two are empty.
+- *Right.* README.md says that a blank course in a set is a problem on that line. `BIO 1 +  + BIO 1L`
+  does get "Equivalences, line 2: a course in the set is blank."
+- *Seen.* "The files agree", with no warning. All 4 credits are refused as "Needs + too", Biology is
+  open, and the ranking is empty. With one blank at either end the files agree too, and all 4 are
+  refused, but there's a warning of a code such as "BIO 1L +".
+
+**2. On a laptop or a phone, the form's buttons are cut off, however far it's scrolled.**
+
+- *Input.* On the sample, in a window whose page is 1,366 by 650 pixels, click the first gap's name.
+  Scroll the form to its end.
+- *Right.* **Try it** and **Cancel** are in view.
+- *Seen.* The form runs off the bottom of the window. Only the top 13 of the buttons' 32 pixels show,
+  and their words can't be read. It's 6 pixels at 1,280 by 710, and 7 at 390 by 700. They show whole
+  at 1,366 by 768 and 390 by 800. Enter in the last field still tries it.
+
+**3. A sheet says that a course is "Not needed as BIOL 110", beside "Needs BIOL 110".**
+
+- *Input.* Ada also passed BIO 2 (3 credits). The equivalences are
+  `Elm,BIO 1 + BIO 1L + BIO 2,BIOL 110`, `Elm,BIO 1,BIOL 100` and `Elm,BIO 1L,SCI 105`. That's the
+  ticket's case 7, with elective room. Open her sheet.
+- *Right.* BIO 2 is an elective because the rest of its set meets other requirements. She does need
+  BIOL 110, so the reason mustn't say otherwise.
+- *Seen.* The figures are right, but Biology is open with "Needs BIOL 110", and BIO 2 reads "Elective,
+  Not needed as BIOL 110". Nothing on the sheet says why her complete set doesn't meet it.
+
+**4. A sound catalog is turned away, for its extra columns.**
+
+- *Input.* Choose a catalog whose header is `course,title,subject,credits,college,grade`, with lines
+  such as `BIOL 110,Biology I,Biology,3,Sciences,Letter`.
+- *Right.* It's read as the catalog. It has all three of the columns, and README.md allows extra ones.
+- *Seen.* "Transcripts, line 1: there's no column called “student”." If it's chosen with the other
+  three, it's "More than one file holds transcripts", and neither is taken. Without `college` it's
+  read.
+
+### For the owner to decide
+
+I saw each on the page.
+
+1. **A course that's needed by a major and by `All majors` leaves one of them open for ever.** With
+   BIOL 110 as the only course of each, Ada meets one, and the other says "Needs BIOL 110". No student
+   could meet both, and the files get no warning.
+2. **An open requirement asks for a course that the student already has.** If Science needs two of
+   BIOL 110 and BIOL 100, and she has BIOL 110, the second says "Needs BIOL 110 or BIOL 100".
+3. **The download leaves out a trial, without a word, once new transcripts lack its course.** Try two
+   gaps, and open next term's transcripts, where nobody took one of them. Only the other is saved.
+4. **Subjects that are named differently empty the ranking.** With `BIO` in the transcripts and
+   `Biology` in the catalog, Biology I isn't suggested as Biology I. There's no warning, and the page
+   says "No lookalike course costs these students anything."
+5. **Lower courses are ranked as higher ones, and said to spare a repeat:** Pre-Calculus as
+   Calculus I, Elementary Algebra as College Algebra, Elementary Spanish I as Intermediate Spanish I,
+   and Introduction to Psychology as Abnormal Psychology.
+6. **One code with two titles stops the files from being used,** even for different students, as with
+   "Topics: Bees" and "Topics: Ferns". README.md doesn't give this rule.
+7. **A student who failed everything is counted in some places and not others.** With Ada and one
+   such student, the headline has 1 student and the table has her "1 of 2", but "Requirements met, all
+   students" is "1 of 4".
+8. **Long lists of courses slow a Try,** with no sets. For 2,500 students with 20 lines each and
+   1,000 gaps, six requirements that list 200 courses each make it 4 to 5 s. With 5 courses each, and
+   720 gaps, it's the second that README.md gives.
+9. **A file downloaded from Files has lost its UTF-8 mark,** which Excel needs to read accents. The
+   download of trials has one.
