@@ -214,7 +214,8 @@ shown. It's proved that the search is only given what it relies on, and of any a
 - Reading and writing the files, matching their names, and which reason is shown for a refusal.
 - Keeping the trials and what's ruled out, and handing the right ones to the rules.
 - The tables, the flow, the credits shown as earned, accepted, useful or lost, and all that's drawn.
-  The flow's labels are measured in Chromium, at widths from 360 to 1,280 pixels.
+  The flow's labels are measured in Chromium, at widths from 360 to 1,280 pixels. So is that each
+  dialog's buttons can be scrolled wholly into view, in windows from 360 by 400 pixels up.
 - That the tables' tooltips can be hovered, and that no two gaps or trials are spoken alike.
 
 ## Decisions

@@ -12,6 +12,8 @@ fn scroll_dialog(tab: BrowserTab, down: F64) {
 }
 
 test "the form's buttons are in view once it's scrolled to its end, on a laptop or a phone" {
+  set_time_limit(120s)
+
   (width, height) = each((1366, 650), (390, 700), (360, 400))
   tab = open_tab("/")
   tab.resize(width, height)
