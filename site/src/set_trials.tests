@@ -184,3 +184,22 @@ test "Enter on a second course that matches nothing doesn't try the first alone"
   tab.click("Try it")
   expect scores(tab) == ["2", "6", "2 of 6"]
 }
+
+test "punctuation in a lab's title doesn't hide it from the ranking" {
+  title = each(
+    "Biology I - Lab",
+    "Biology I—Lab",
+    "Biology I – Lab",
+    "Biology I [Lab]",
+    "Biology I; Lab",
+    "Biology I Lab*",
+  )
+  transcripts = lab_sheets.transcripts.replace("Biology I Lab", title).lines()[..3].join("\n")
+  tab = open_college(files: Sheets { ..lab_sheets_with([]), transcripts })
+  expect tab.texts(css(".gap :is(.lines, .figures)")) == [
+    "Elm · BIO 1 + BIO 1L Biology I + {title} → BIOL 110 Biology I",
+    "1 repeat · 4 credits lost",
+    "Elm · BIO 1 Biology I → BIOL 110 Biology I",
+    "1 repeat · 3 credits lost",
+  ]
+}
