@@ -35,3 +35,23 @@ test is_lab {
   "Biology Labs"              => false
   ""                          => false
 }
+
+// All of Unicode's punctuation, and the keyboard's other signs, such as + and |.
+fn every_mark() -> List<Text> {
+  ranges = unicode.category_ranges("P") else panic("P is a category")
+  ranges.chunks(2).list().flat_map(range => {
+    List.filled_by(range[1] - range[0] + 1, at => "{Char(range[0] + at)}")
+  }) + ["$", "+", "<", "=", ">", "^", "`", "|", "~"]
+}
+
+test "in judging labs, any mark does just what a space does" {
+  title = each("Biology I Lab ", " Art Law Laboratory", "Biology with Lab", "Lab Safety", "Mat lab")
+  for mark in every_mark() {
+    for marked in [title.replace(" ", mark), title.replace(" ", " {mark}{mark} ")] {
+      expect (lecture_key(marked), key_of(marked)) == (lecture_key(title), key_of(title))
+      expect not is_lab(title) or Title(marked) == Title(title)
+    }
+  }
+}
+
+expect key_of("Café 2 生物") == "café2生物"
