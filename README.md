@@ -248,7 +248,7 @@ The brief leaves these open.
 - A set is begun once any of its courses has a grade that transfers. An open requirement lists each
   begun set that counts as one of its courses, unless the student has been awarded that course.
 - In judging labs, punctuation separates words and is otherwise ignored, so "Biology I (Lab)" is the
-  lab of "Biology I".
+  lab of "Biology I". That goes for every mark, and for signs such as `+` and `|`.
 - A transcript's code may have a plus between spaces, such as `A + B`. To name that one course in
   the equivalences, write `A+B`, as the download does.
 - The download can replace the file of equivalences. It keeps every column, in order, and every cell

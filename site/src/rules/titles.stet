@@ -24,7 +24,7 @@ table part_number(word: Str) -> Int? {
 
 pub fn Title.new(text: Str) -> Title {
   var title = Title {}
-  for word in words_of(text) {
+  for word in if is_lab(text) { bare_words(text) } else { words_of(text) } {
     stem = word.first_bytes(stem_size)
     if part_number(word) is some(part) {
       title.part = part
@@ -36,19 +36,25 @@ pub fn Title.new(text: Str) -> Title {
   title
 }
 
+// Other marks stay in their words, so that "C++" isn't like "C#".
 fn words_of(title: Str) -> List<Text> {
   var plain = unicode.name_key(title)
   for mark in [",", ":", "&", "-", "/", "(", ")", "."] { plain = plain.replace(mark, " ") }
   unicode.words(plain).map(word => Text(word))
 }
 
+// In judging labs, every mark separates words.
+fn bare_words(title: Str) -> List<Text> {
+  words_of(unicode.split_where(title, unicode.is_punctuation_or_symbol).join(" "))
+}
+
 // A title without its capitals, spaces and punctuation.
-pub fn key_of(title: Str) -> Text { words_of(title).join("") }
+pub fn key_of(title: Str) -> Text { bare_words(title).join("") }
 
 // If a title is a lab's, this is the key that its lecture's would have. "Biology with Lab" is a
 // lecture.
 pub fn lecture_key(title: Str) -> Text? {
-  var words = words_of(title)
+  var words = bare_words(title)
   last = try words.pop()
   if last != "lab" and last != "laboratory" { return none }
   if words.last() == "with" { none } else { words.join("") }
@@ -67,3 +73,4 @@ expect Title("Calculus 1").is_like(Title("CALCULUS"))
 expect not Title("Calculus II").is_like(Title("Calculus I"))
 expect not Title("World History").is_like(Title("Art History"))
 expect not Title("Introduction").is_like(Title("Introduction"))
+expect not Title("C++").is_like(Title("C#"))
