@@ -101,6 +101,15 @@ test "a set with a course twice, or with five, is a problem on its line" {
   expect tab.is_disabled("Use these files")
 }
 
+test "so is a blank at either end of a set" {
+  codes = each("BIO 1 + BIO 1L +  + ", "BIO 1 + BIO 1L + ", "BIO 1 +", "+ BIO 1")
+  tab = open_college(files: lab_sheets_with([]))
+  tab.click("Files")
+  drop(tab, "new.csv", lab_sheets_with(["{codes},BIOL 110"]).equivalences)
+  expect tab.texts(css(".findings")) == ["Equivalences, line 2: a course in the set is blank."]
+  expect tab.is_disabled("Use these files")
+}
+
 test "for the warnings, a course in a set has an equivalence" {
   tab = open_college(files: lab_sheets)
   tab.click("Files")
