@@ -160,3 +160,23 @@ test "a plus joins two codes only if it has a space on each side" {
   expect codes_in("C++ 1 + C++ + +2") == ["C++ 1", "C++", "+2"]
   expect codes_in("A\u{a0}+\tB  +  C") == ["A", "B", "C"]
 }
+
+test "columns that are joined with pluses are read as just those courses, unless any is blank" {
+  count = each(2..=4)
+  blanks = each(0..1 << count)
+  columns = List.filled_by(count, at => {
+    Text(if (blanks >> at) % 2 == 1 { "" } else { ["C++ 1", "BIO 1+", "+2", "A +B"][at] })
+  })
+
+  cell = columns.join(each(" + ", "  +\u{a0}"))
+  sheets = Sheets {
+    ..small_sheets,
+    equivalences: "{Sheet.equivalences.header}\nElm,{cell},ELECTIVE",
+  }
+
+  if columns.has("") {
+    expect read(sheets) fails Problem { line: 2, message: "a course in the set is blank.", .. }
+  } else {
+    expect read(sheets).equivalences.courses().map(it => it.code) == columns
+  }
+}
