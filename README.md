@@ -70,9 +70,10 @@ complete sets for each student add about half to that.
 ## Sets
 
 An equivalence may name a set of two to four of its college's courses, in any order, as in
-`BIO 1 + BIO 1L`. The plus needs a space on each side, so `C++ 1` is one code. A course that's named
-twice, a blank one or a fifth is a problem on that line. A course may be in several sets, and have
-equivalences of its own. For the warnings, a course in a set has an equivalence.
+`BIO 1 + BIO 1L`. The plus needs a space on each side, so `C++ 1` and `BIO 1+` are one code each. A
+course that's named twice, a fifth, or a blank one, even at either end as in `BIO 1 +`, is a problem
+on that line. A course may be in several sets, and have equivalences of its own. For the warnings, a
+course in a set has an equivalence.
 
 - **Credit.** A set is complete for a student who has a grade that transfers in each of its courses.
   Each is then accepted once. An incomplete set gives nothing, and a course with only those is
@@ -250,7 +251,9 @@ The brief leaves these open.
 - In judging labs, punctuation separates words and is otherwise ignored, so "Biology I (Lab)" is the
   lab of "Biology I". That goes for every mark, and for signs such as `+` and `|`.
 - A transcript's code may have a plus between spaces, such as `A + B`. To name that one course in
-  the equivalences, write `A+B`, as the download does.
+  the equivalences, write `A+B`, as the download does. A plus by itself is a set of two blanks.
+- Files that the browser kept with a blank at the end of a set still open, with the figures that they
+  had, and the page says which line to mend.
 - The download can replace the file of equivalences. It keeps every column, in order, and every cell
   of each line that isn't empty. It adds "status", "repeats spared" and "credits recovered" at the
   end if they're missing, and uses the first if one is there twice. Only a blank status becomes "On

@@ -21,6 +21,7 @@ body { background: var(--paper) }
 .is-refused { --tone: light-dark(#d4503d, #ea6a56); --tone-text: var(--refused-text) }
 
 .page { max-width: 100rem; margin-inline: auto; padding: 0 clamp(0.75rem, 2vw, 1.75rem) 3rem }
+.page > .alert { margin: 1rem 0 0 }
 
 .masthead { display: flex; align-items: center; gap: 1rem; min-height: 3.5rem; border-bottom: 1px solid var(--border) }
 .masthead h1 { display: flex; align-items: center; gap: 0.5rem; margin: 0 auto 0 0; font-size: 1.1rem; color: var(--primary-text) }

@@ -22,6 +22,9 @@ view Page() {
       </span>
       <FilesButton/>
     </header>
+    if state.problem_in_files is some(problem) {
+      <p class="alert warning">"Your files need mending. {problem}"</p>
+    }
     <main class="dashboard">
       <div class="area-summary"><Summary/></div>
       <div class="area-facets">

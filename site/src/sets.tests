@@ -110,6 +110,18 @@ test "so is a blank at either end of a set" {
   expect tab.is_disabled("Use these files")
 }
 
+test "files that were saved with such a blank still open, and the page says what to mend" {
+  tab = open_college(files: lab_sheets_with(["BIO 1 + BIO 1L +  + ,BIOL 110"]))
+  expect tab.is_visible("Your own files") and outcomes(tab) == ["0", "0", "0", "7"]
+  expect tab.texts(css(".page > .alert"))
+    == ["Your files need mending. Equivalences, line 2: a course in the set is blank."]
+
+  tab.click("Files")
+  drop(tab, "mended.csv", lab_sheets.equivalences)
+  tab.click("Use these files")
+  expect outcomes(tab) == ["4", "0", "0", "3"] and tab.count(css(".page > .alert")) == 0
+}
+
 test "for the warnings, a course in a set has an equivalence" {
   tab = open_college(files: lab_sheets)
   tab.click("Files")

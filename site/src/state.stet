@@ -18,8 +18,9 @@ Opened is Json
 live opened = storage.slot("opened", Opened {})
 
 // Saved files that can't be read give way to the sample.
-live own_records = if @opened.value.sheets is some(own) { records_in(own) } else { none }
-pub live is_sample = @own_records is none
+live own_reading = if @opened.value.sheets is some(own) { read_saved(own) } else { none }
+pub live is_sample = @own_reading is none
+pub live problem_in_files = @own_reading?.problem
 
 pub live files: Sheets = if not @is_sample and @opened.value.sheets is some(own) {
   own
@@ -28,7 +29,7 @@ pub live files: Sheets = if not @is_sample and @opened.value.sheets is some(own)
 }
 
 pub live college: Records =
-  @own_records else records_in(@files) else panic("the sample can't be read")
+  @own_reading?.records else read_saved(@files)?.records else panic("the sample can't be read")
 
 pub live on_file = Cohort(@college)
 
@@ -49,8 +50,16 @@ pub live totals = total(groups(:college, @in_focus))
 pub live totals_on_file = total(@in_focus.groups(:college, @college.students, @on_file.audits))
 pub live ranking = gaps.rank(@missing, @college, @in_focus)
 
-fn records_in(sheets: Sheets) -> Records? {
-  reading.read(sheets) catch _ { none }
+// With a `problem`, the files would be refused if they were chosen today.
+data Reading { records: Records, problem: Text? = none }
+
+fn read_saved(sheets: Sheets) -> Reading? {
+  records = reading.read(sheets) catch problem {
+    as_saved = reading.read(sheets, is_lenient: true) catch _ { return none }
+    return Reading { records: as_saved, problem: problem.sentence() }
+  }
+
+  Reading { records }
 }
 
 pub fn groups(facet: Facet, within: Focus) -> List<Group> {

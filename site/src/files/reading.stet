@@ -22,7 +22,10 @@ type Catalog = Map<Text, OwnCourse>
 
 // A name keeps its first spelling. The transcripts are read before the equivalences, so that new
 // equivalences can't respell a course that's on trial.
-pub fn read(sheets: Sheets) -> Records fails Problem {
+//
+// A browser may have kept files with a blank at the end of a set. If `is_lenient`, the plus beside
+// it is part of a code, as it was when they were saved.
+pub fn read(sheets: Sheets, is_lenient: Bool = false) -> Records fails Problem {
   var names = Spellings()
   _ = names.settle(:our_code, elective)
   _ = names.settle(:major, all_majors)
@@ -31,7 +34,7 @@ pub fn read(sheets: Sheets) -> Records fails Problem {
   degrees = read_degrees(sheets.rows(:requirements), catalog, edit names)
   (courses, students) = read_transcripts(sheets.rows(:transcripts), degrees, edit names)
   rows = sheets.rows(:equivalences)
-  lines = rows.map(row => read_equivalence(row, catalog, edit names))
+  lines = rows.map(row => read_equivalence(row, catalog, is_lenient, edit names))
   records = Records { catalog, degrees, courses, students, equivalences: Equivalences(lines) }
   if lines.any(line => line.is_set()) { check_limit(records, lines, rows) }
   records
@@ -77,12 +80,12 @@ fn read_course_id(row: Row, edit names: Spellings) -> CourseId {
   CourseId { college, code: names.settle(:code_at(college), row.cell("course")) }
 }
 
-fn read_equivalence(row: Row, catalog: Catalog, edit names: Spellings) -> Equivalence {
+fn read_equivalence(row: Row, catalog: Catalog, is_lenient: Bool, edit names: Spellings) -> Equivalence {
   code = names.settle(:our_code, row.cell("counts as"))
   counts_as: Text? = if code == elective { none } else { known_code(row, code, catalog) }
   college = names.settle(:college, row.cell("college"))
   var codes = List<Text>()
-  for written in codes_in(row.cell("course")) {
+  for written in codes_in(row.cell("course"), is_lenient: is_lenient) {
     if written.is_empty() { fail row.problem("a course in the set is blank.") }
     theirs = names.settle(:code_at(college), written)
     if codes.has(theirs) { fail row.problem("{theirs} is named twice in the set.") }
@@ -96,13 +99,13 @@ fn read_equivalence(row: Row, catalog: Catalog, edit names: Spellings) -> Equiva
   Equivalence { course: CourseId { college, code: codes[0] }, partners: codes[1..], counts_as }
 }
 
-// Cuts a cell at each plus that has a space, of any kind, on both sides.
-fn codes_in(cell: Str) -> List<Text> {
+// Cuts a cell at each plus that has a space, of any kind, or the cell's end on both sides.
+fn codes_in(cell: Str, is_lenient: Bool = false) -> List<Text> {
   if not cell.has('+') { return [cell] }
   words = unicode.words(cell)
   var codes = List<Text>(), start = 0
   for at, word in words {
-    if word != "+" or at == 0 or at == words.size - 1 { continue }
+    if word != "+" or (is_lenient and (at == 0 or at == words.size - 1)) { continue }
     codes.push(words[start..at].join(" "))
     start = at + 1
   }

@@ -156,7 +156,8 @@ test "a column that's needed can't be there twice, and a line can't be short or 
 }
 
 test "a plus joins two codes only if it has a space on each side" {
-  expect codes_in("C++ 1") == ["C++ 1"] and codes_in("A +B+ C +") == ["A +B+ C +"]
+  expect codes_in("C++ 1") == ["C++ 1"] and codes_in("A +B+ C+") == ["A +B+ C+"]
+  expect codes_in("A +B+ C +") == ["A +B+ C", ""]
   expect codes_in("C++ 1 + C++ + +2") == ["C++ 1", "C++", "+2"]
   expect codes_in("A\u{a0}+\tB  +  C") == ["A", "B", "C"]
 }
