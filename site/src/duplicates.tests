@@ -177,3 +177,47 @@ test "a trial that makes a duplicate never takes a requirement away" {
   tab.click("Try it")
   expect outcomes(tab) == ["7", "0", "0", "0"] and scores(tab) == ["0", "0", "2 of 2"]
 }
+
+fn verse(credits: Str) -> Text { "Elm,ENG 2,Verse,English,{credits},A" }
+
+test "passing a course that counts as two of ours costs no credit" {
+  on_file: List<Text> = [elm_on_file, oak_on_file, "Elm,ENG 2,ENGL 150", "Oak,WRI 10,ENGL 150"]
+  expect outcomes(open_with(took: [elm, verse("2")], on_file: on_file)) == ["3", "2", "0", "0"]
+  expect outcomes(open_with(took: [elm, oak], on_file: on_file)) == ["3", "4", "0", "0"]
+  tab = open_with(took: [elm, oak, verse("2")], on_file: on_file)
+  expect outcomes(tab) == ["3", "4", "0", "2"]
+  expect fates(tab) == [
+    "Required Writing",
+    "Elective Not needed as ENGL 101 or ENGL 150",
+    "Refused Duplicate of Oak WRI 10",
+  ]
+}
+
+test "nor does passing a lab, so its set may lose to fewer credits" {
+  credits = each("5", "3")
+  tab = open_with(took: [elm, oak.replace("4,B", "{credits},B"), lab("1")], on_file: [
+    "Elm,ENG 1,ELECTIVE",
+    set_on_file,
+    oak_on_file,
+  ])
+  expect outcomes(tab) == [credits, "3", "0", "1"]
+  expect fates(tab)
+    == ["Elective Not needed as ENGL 101", "Required Writing", "Refused Duplicate of Oak WRI 10"]
+}
+
+test "a set gives no credit for Composition when another course meets a requirement as it" {
+  tab = open_with(
+    took: [elm, oak, verse("3")],
+    on_file: ["Elm,ENG 1 + ENG 2,ENGL 101", "Elm,ENG 2,ENGL 150", oak_on_file],
+    needs_poetry: true,
+  )
+  expect outcomes(tab) == ["7", "0", "0", "3"] and scores(tab)[2] == "2 of 2"
+  expect fates(tab) == ["Refused Duplicate of Oak WRI 10", "Required Writing", "Required Poetry"]
+}
+
+test "a duplicate is saved by a set that's awarded another of ours, but not by an elective one" {
+  (counts_as, elective, refused) = each(("ENGL 150", "6", "0"), ("ELECTIVE", "3", "3"))
+  on_file: List<Text> = [elm_on_file, oak_on_file, "Elm,ENG 1 + ENG 2,{counts_as}"]
+  expect outcomes(open_with(took: [elm, oak, verse("3")], on_file: on_file))
+    == ["4", elective, "0", refused]
+}
