@@ -13,24 +13,6 @@ the missing course equivalences that cost them most. It opens on a made-up unive
 Run it with `stet run`. It has no server, and keeps your files and trials in the browser. It's
 written in Stet, whose pages are experimental.
 
-## Questions for the owner
-
-Refusing duplicates clashes with two older rules, though only for a student who has a complete set,
-or a course that counts as two of ours.
-
-1. **May a duplicate be kept to meet a requirement?** Say that a degree needs ENGL 101 and ENGL 150,
-   that WRI 10 counts as either, and that ENG 1, with fewer credits, counts as ENGL 101. Refusing
-   ENG 1 would leave a requirement open, which would be met if WRI 10 weren't on file as ENGL 101.
-   But adding an equivalence must never reduce the requirements met. So ENG 1 is kept, and WRI 10 is
-   awarded as ENGL 150.
-2. **May another line lower the credits accepted, by making a duplicate?** It never could before.
-   Say that a student has Oak's Biology for 5 credits, and Elm's lecture as an elective for 3. Once
-   they pass its 1-credit lab, the set loses to Oak's course, and the lecture is refused with it. A
-   course that counts as two of ours can likewise displace two others. **Here the page follows the
-   ticket and not the older rule,** which would have it accept both Biology courses. To keep that
-   rule exactly, it would have to audit each shorter transcript too, and their number doubles with
-   every line.
-
 ## Your own files
 
 There are four, in CSV. The page tells them apart by their headers, and uses them only once they
@@ -81,17 +63,17 @@ course in a set has an equivalence.
   equals the first. A low grade or a retake is given as the reason before that.
 - **The fit.** A complete set can fill one requirement, and all its credits are then required, each
   under its own subject. Otherwise its courses use their other equivalences, or are spare. The fit
-  meets the most requirements, then keeps the fewest duplicates, then has the most required credits,
-  then, in a trial, keeps the most that were met, and then meets the first in the degree. None of
-  our courses is awarded twice.
+  meets the most requirements, then accepts the most credit, then has the most required credits,
+  then, in a trial, keeps the most that were met, and then meets the first in the degree. Where
+  courses are rivals, [Duplicates](#duplicates) says how ties go.
 - **The limit.** So that the fit can be exact, **a student may have at most 12 complete sets.**
   Files or a trial that would pass that are refused, and the student is named. A set counts once,
   however many lines it has, and even if it's only `ELECTIVE`. One fit of 12 sets can take a second
   or more, if all their courses also count alone and compete for the same requirements.
 - **Trials.** For a student with a complete set, a trial may reopen a requirement, or cost credit to
   meet more requirements. The forecast and the trial say whose. Repeats spared and credits recovered
-  are net, so the credits may be negative. For any other student, nothing reopens, and only a
-  duplicate can cost credit.
+  are net, so the credits may be negative. For any other student, nothing reopens, and a trial costs
+  credit only if two of their courses then count as the same one of ours.
 - **Labs.** A lab is a course whose title ends in the word "Lab" or "Laboratory", in any capitals,
   without "with" just before it. It's never suggested alone as a course of ours that isn't a lab. A
   lecture that's suggested is also suggested with each lab at its college that has the same subject
@@ -99,25 +81,39 @@ course in a set has an equivalence.
 
 ## Duplicates
 
-Where several of a student's courses count as the same one of ours, the one with the most credits is
-accepted, and of equals the first in the transcript. Each of the others is refused, as in "Duplicate
-of Oak WRI 10". That goes for two codes at one college too, and whether or not the degree asks for
-our course. A line that's refused for a low grade or as a retake plays no part.
+Each of our courses is awarded to one course or complete set at most, and each of those is awarded
+one at most. Sets may overlap, with each other and with their own courses. Whatever meets a
+requirement is awarded the course that it meets it as. Of all such ways, the page takes one that
+meets the most requirements, and then accepts the most credit. A line that's refused for a low grade
+or as a retake plays no part.
 
-- **Electives.** Two electives are never duplicates, but being on file as `ELECTIVE` too doesn't
-  save one.
-- **Sets.** A complete set competes as one course, with all its credits, and stands where its first
-  line does. If it loses, its courses are refused, but for any that are in a set that wins. A winner
-  is named whole, as its first line in the equivalences has it. If two begin on the same line and
-  have equal credits, the one with more courses wins, and then the one whose next line is first.
-- **Several of ours.** A course or a set competes for each one that it counts as, and is a duplicate
-  if it loses any. They're settled from the most credits down, and one that's refused beats nobody.
-  A course that loses to several is called a duplicate of the best.
-- **Requirements come first.** A duplicate is kept if the student would otherwise meet fewer
-  requirements, and it then meets one. As few are kept as can be, and of those the ones that give
-  the most required credits, and then leave the least refused.
-- **Trials.** Credits recovered are net of duplicates, in the ranking too. A trial that makes a
-  duplicate may cost a student credit, and the forecast and the trial say whose.
+A course is accepted if it, or a set that it's in, is awarded one of ours. Otherwise it's refused, as
+in "Duplicate of Oak WRI 10", even if the winner has fewer credits. That goes for two codes at one
+college too, and whether or not the degree asks for our course.
+
+- **Electives.** Being on file as `ELECTIVE` too doesn't save a course that counts as one of ours by
+  itself. Any other is accepted if it, or a complete set that it's in, is on file only as `ELECTIVE`.
+- **Ties.** Between courses that count as just one of ours, the one with the most credits wins, and
+  of equals the first in the transcript. In general, ways that tie are settled in turn:
+  1. The best fit is made as if nothing were a duplicate, and there had been no trials.
+  2. The courses and sets in that fit take what they meet a requirement as. Then each of the others
+     takes the first of ours that's left, in the order of our codes as text. In both rounds, those
+     with the most credits go first, and of equals the first in the transcript.
+  3. A choice that would cost a requirement or any credit is passed over. If it was the fit's, the
+     fit is made again without it.
+  4. The final fit is the best in which nothing takes a course that was awarded to another. In a
+     trial, what's in it may then trade our courses, to keep a requirement that was met.
+
+  So a trial gives the same figures as its line would in the file. Where a set or a course that
+  counts as two of ours has a rival, another way may, rarely, have had more required credits.
+- **Sets.** A set stands where its first line does, with all its credits. If two begin on the same
+  line and have equal credits, the one with more courses is ahead, and then the one whose next line
+  is first. A winner is named whole, as its first line in the equivalences has it.
+- **Several of ours.** A course that loses to several is called a duplicate of the one with the most
+  credits, and of equals the first.
+- **Trials.** Credits recovered are net of duplicates, in the ranking too. A trial may cost a student
+  credit by making a duplicate, or with nothing refused, by changing what's awarded. The forecast and
+  the trial say whose.
 
 ## The rules
 

@@ -93,20 +93,18 @@ test "a set that wins is named whole, as the equivalences have it" {
   expect fates(tab)[at] == "Refused Duplicate of Elm ENG 1 + ENG 1L"
 }
 
-test "a set that loses has its courses refused, even one that's an elective by itself" {
-  alone = each("Elm,ART 1,ELECTIVE", "Elm,ENG 1,ELECTIVE", "Elm,ENG 1,ENGL 150")
-  tab = open_with(took: [elm, oak, lab("0.5")], on_file: [set_on_file, oak_on_file, alone])
-  expect outcomes(tab) == ["4", "0", "0", "3.5"]
+test "a set that loses has its courses refused, but for one that's accepted by itself" {
   refused = "Refused Duplicate of Oak WRI 10"
-  expect fates(tab) == [refused, "Required Writing", refused]
-}
-
-// README.md asks the owner about this one.
-test "so completing a set that loses can lower the credits accepted" {
-  on_file: List<Text> = [set_on_file, oak_on_file, "Elm,ENG 1,ELECTIVE"]
-  expect outcomes(open_with(on_file: on_file)) == ["4", "3", "0", "0"]
-  expect outcomes(open_with(took: [elm, oak, lab("0.5")], on_file: on_file))
-    == ["4", "0", "0", "3.5"]
+  (alone, lecture) = each(
+    ("Elm,ART 1,ELECTIVE", refused),
+    ("Elm,ENG 1 + ENG 1L,ELECTIVE", refused),
+    ("Elm,ENG 1,ELECTIVE", "Elective Not needed as ENGL 101"),
+    ("Elm,ENG 1,ENGL 150", "Elective Not needed as ENGL 150 or ENGL 101"),
+  )
+  tab = open_with(took: [elm, oak, lab("0.5")], on_file: [set_on_file, oak_on_file, alone])
+  expect outcomes(tab)
+    == if lecture == refused { ["4", "0", "0", "3.5"] } else { ["4", "3", "0", "0.5"] }
+  expect fates(tab) == [lecture, "Required Writing", refused]
 }
 
 test "a set that loses keeps the lab that the winner has too" {
@@ -118,25 +116,24 @@ test "a set that loses keeps the lab that the winner has too" {
     == ["Refused Duplicate of Elm ENG 2 + ENG 1L", "Required Writing", "Required Writing"]
 }
 
-test "a duplicate is kept for a requirement that it, or its winner, meets as another of ours" {
-  (also, first, second) = each(
-    ("Elm,ENG 1,ENGL 150", "Required Poetry", "Required Writing"),
-    ("Oak,WRI 10,ENGL 150", "Required Writing", "Required Poetry"),
-  )
+test "either of two rivals may be awarded another of ours, whether or not the degree needs it" {
+  spare = "Elective Not needed as ENGL 101 or ENGL 150"
+  (also, writing) = each(("Elm,ENG 1,ENGL 150", 1), ("Oak,WRI 10,ENGL 150", 0))
   on_file: List<Text> = [elm_on_file, oak_on_file, also]
-  tab = open_with(on_file: on_file, needs_poetry: true)
-  expect fates(tab) == [first, second] and scores(tab)[2] == "2 of 2"
-  expect fates(open_with(on_file: on_file))
-    == ["Refused Duplicate of Oak WRI 10", "Required Writing"]
+  for needs_poetry in [true, false] {
+    found = fates(open_with(on_file: on_file, needs_poetry: needs_poetry))
+    expect found[writing] == "Required Writing"
+    expect found[1 - writing] == if needs_poetry { "Required Poetry" } else { spare }
+  }
 }
 
-test "it isn't kept if another course can meet that requirement, even for fewer credits" {
+test "a course that loses one of ours takes another from a course with fewer credits" {
   tab = open_with(
     took: [elm, oak, "Oak,LIT 2,Verse,English,2,A"],
     on_file: [elm_on_file, oak_on_file, "Elm,ENG 1,ENGL 150", "Oak,LIT 2,ENGL 150"],
     needs_poetry: true,
   )
-  expect fates(tab) == ["Refused Duplicate of Oak WRI 10", "Required Writing", "Required Poetry"]
+  expect fates(tab) == ["Required Poetry", "Required Writing", "Refused Duplicate of Elm ENG 1"]
 }
 
 test "a gap is ranked by what it recovers, net of the duplicate that it makes" {
@@ -167,6 +164,20 @@ test "a trial that makes a duplicate says whose credit it costs" {
   expect tab.downloads()[0].text().lines()[1] == "Elm,ENG 1,ENGL 101,Proposed,0,-3.00"
   tab.click("Stop trying Elm ENG 1 as ENGL 101")
   expect outcomes(tab) == ["4", "3", "0", "0"]
+}
+
+test "so does one that only changes what's awarded, and has nothing refused" {
+  tab = open_with(took: [elm, oak, "Elm,ART 1,Pottery,Arts,6,A"], on_file: [
+    elm_on_file,
+    oak_on_file,
+    "Elm,ART 1,ELECTIVE",
+  ])
+  expect outcomes(tab) == ["4", "6", "0", "3"]
+  propose(tab, "WRI 10", "ENGL 150")
+  ada = "Ada gains nothing, and it costs 1 credit"
+  expect tab.texts(css(".forecast li")) == [ada]
+  tab.click("Try it")
+  expect outcomes(tab) == ["3", "6", "4", "0"] and tab.texts(css(".trial .gains li")) == [ada]
 }
 
 test "a trial that makes a duplicate never takes a requirement away" {

@@ -18,19 +18,15 @@ fn compare(college: College, records: Records, audits: [Audit]) -> (Int, Credits
   for at, audit in audits {
     student = records.students[at].id.to_int() else panic("the ids are numbers")
     used = audit.fit.flat_map(it => it.courses())
-    duplicates = college.duplicates_of(student)
-    kept = used.count(line => duplicates.has(line))
-    expect (audit.fit.size, kept, audit.total.required) == college.best_for(student)
-    expect audit.splits == college.splits_for(student, used)
+    awarded = audit.awarded.map(it => (it.courses(), some(it.counts_as)))
+    expect (audit.fit.size, audit.total.accepted()) == college.best_for(student)
+    expect audit.total.required == college.required_for(student, awarded)
+    expect audit.splits == college.splits_for(student, used, awarded)
     met += audit.fit.size
     lost += audit.splits.sum(it => it.surplus + it.refused)
   }
 
   (met, lost)
-}
-
-fn loses_a_duplicate(college: College, student: Int, audit: Audit) -> Bool {
-  college.duplicates_of(student).any(line => audit.splits[line].refused > 0)
 }
 
 test "audits, forecasts and the download agree with a plain model, through many trials" (
@@ -52,12 +48,11 @@ test "audits, forecasts and the download agree with a plain model, through many 
     after = compare(college, records, trial.cohort.audits)
     expect (forecast.spared(), forecast.recovered()) == (after.0 - before.0, before.1 - after.1)
 
-    // Nobody pays for another's gain, unless it's with a duplicate.
+    // Nobody pays for another's gain, unless two of their courses count as the same one of ours.
     for gain in forecast.gains {
       student = records.students[gain.student].id.to_int() else panic("the ids are numbers")
       expect gain.reopened == []
-      expect gain.recovered >= 0
-        or loses_a_duplicate(college, student, trial.cohort.audits[gain.student])
+      expect gain.recovered >= 0 or college.has_rivals(student)
     }
 
     before = after
@@ -94,8 +89,7 @@ test "they agree with sets too, and only a student with a complete set or a dupl
     expect (forecast.spared(), forecast.recovered()) == (after.0 - before.0, before.1 - after.1)
     for gain in forecast.gains {
       student = records.students[gain.student].id.to_int() else panic("the ids are numbers")
-      is_fair = gain.recovered >= 0
-        or loses_a_duplicate(college, student, trial.cohort.audits[gain.student])
+      is_fair = gain.recovered >= 0 or college.has_rivals(student)
       expect gain.spared() > 0 or (gain.spared() == 0 and is_fair)
       expect college.has_a_set(student) or (gain.reopened == [] and is_fair)
     }

@@ -141,7 +141,7 @@ fn best_pass(course: CourseId, lines: [Line]) -> Size? {
 }
 
 // Some lines of a transcript, and what they count as together.
-type Use = (List<Size>, Text?)
+pub type Use = (List<Size>, Text?)
 
 // There's one for each equivalence whose courses were all passed.
 fn College.uses_of(self, lines: [Line]) -> List<Use> {
@@ -151,39 +151,27 @@ fn College.uses_of(self, lines: [Line]) -> List<Use> {
   })
 }
 
-fn College.is_accepted(self, lines: [Line], at: Size) -> Bool {
-  @uses_of(lines).any(it => it.0.has(at))
-}
-
 pub fn College.has_a_set(self, student: Int) -> Bool {
   @uses_of(@earned_by(student)).any(it => it.0.size > 1)
 }
 
-// The lines that lose to another course or set, even if a requirement then needs them.
-fn College.duplicates_in(self, lines: [Line]) -> List<Size> {
-  var codes = Map<List<Size>, List<Text>>()
-  for (used, counts_as) in @uses_of(lines) {
-    if counts_as is some(code) { codes.get_or_insert(used, []).push(code) }
-  }
-
-  var given = List<Text>(), kept = List<Size>(), beaten = List<Size>()
-  in_order =
-    codes.keys().sorted_by(it => (-it.sum(at => lines[at].credits.units), it[0], -it.size, it))
-  for used in in_order {
-    has_lost = codes[used].any(code => given.has(code)) or (used is [alone] and beaten.has(alone))
-    if has_lost and not used.all(at => kept.has(at)) {
-      beaten += used
-    } else {
-      kept += used
-      given += codes[used]
-    }
-  }
-
-  beaten.filter(at => not kept.has(at))
+// Whether two of a student's courses or sets count as the same one of ours.
+pub fn College.has_rivals(self, student: Int) -> Bool {
+  uses = @uses_of(@earned_by(student)).filter(it => it.1 is not none)
+  uses.any(a => uses.any(b => a.1 == b.1 and a.0 != b.0))
 }
 
-pub fn College.duplicates_of(self, student: Int) -> List<Size> {
-  @duplicates_in(@earned_by(student))
+// Whether a line is accepted with no award.
+fn is_elective(at: Size, uses: [Use]) -> Bool {
+  is_ours = uses.any(it => it.0 == [at] and it.1 is not none)
+  not is_ours and uses.any(use => use.0.has(at) and uses.all(it => it.0 != use.0 or it.1 is none))
+}
+
+// Every way of awarding our courses to some of the sets.
+fn awardings(sets: [Use]) -> List<List<Use>> {
+  first = sets.first() else return [[]]
+  others = sets.filter(it => it.0 != first.0 and it.1 != first.1)
+  awardings(others).map(rest => rest + [first]) + awardings(sets[1..])
 }
 
 // Every way of keeping some of the sets together, with no course in two of them.
@@ -193,46 +181,90 @@ fn groupings(sets: [List<Size>]) -> List<List<List<Size>>> {
   groupings(apart).map(rest => rest + [first]) + groupings(sets.filter(set => set != first))
 }
 
-// This is more than any drawn student's credits, in hundredths.
-const cost_of_a_duplicate = 1_000_000
-
-// The most requirements that a student can meet, then the fewest duplicates that this takes, and
-// then the most credits that can meet them.
-pub fn College.best_for(self, student: Int) -> (Int, Int, Credits) {
-  lines = @earned_by(student)
-  duplicates = @duplicates_in(lines)
-  places = @needs_of(student).flat_map(need => List.filled(need.needs, need.courses))
-  uses = @uses_of(lines)
-  bests = groupings(uses.map(it => it.0).filter(it => it.size > 1)).map(kept => {
-    // A set that's kept together is one course, which goes by its first line.
-    var ways = List<Way>(), units = Map<Int, Int>()
-    for (used, counts_as) in uses {
-      is_alone = used.size == 1 and not kept.any(set => set.has(used[0]))
-      if not is_alone and not kept.has(used) { continue }
-      code = counts_as else continue
-      units[used[0]] = used.sum(at => lines[at].credits.units)
-        - cost_of_a_duplicate * used.count(at => duplicates.has(at))
-      for place, codes in places {
-        if codes.has(code) { ways.push((used[0], code, place)) }
-      }
-    }
-
-    plain_best(ways, at => units[at], _ => 0)
-  })
-
-  (met, most) = bests.max() else panic("keeping no set together is one way")
-  (met, -most.floor_div(cost_of_a_duplicate), Credits.units(most.floor_mod(cost_of_a_duplicate)))
+fn College.places_of(self, student: Int) -> List<List<Text>> {
+  @needs_of(student).flat_map(need => List.filled(need.needs, need.courses))
 }
 
-// What becomes of each line. Fits can tie, so this is told which lines were used in one.
-pub fn College.splits_for(self, student: Int, used: [Size]) -> List<Split> {
+// The places that these can fill, if the sets in `kept` are used and no others are. A set goes by
+// its first line.
+fn ways_for(uses: [Use], kept: [List<Size>], places: [List<Text>]) -> List<Way> {
+  var ways = List<Way>()
+  for (used, counts_as) in uses {
+    is_alone = used.size == 1 and not kept.any(set => set.has(used[0]))
+    if not is_alone and not kept.has(used) { continue }
+    code = counts_as else continue
+    for place, codes in places {
+      if codes.has(code) { ways.push((used[0], code, place)) }
+    }
+  }
+
+  ways
+}
+
+// This is more than any drawn student's credits, in hundredths.
+const worth_of_a_place = 1_000_000
+
+// The most requirements that a student can meet, and then the most credits that can be accepted.
+pub fn College.best_for(self, student: Int) -> (Int, Credits) {
+  (lines, places) = (@earned_by(student), @places_of(student))
+  uses = @uses_of(lines)
+  ours = uses.filter(it => it.1 is not none)
+
+  // After the degree's places, each of our courses has one that stands for being spare.
+  with_spares = places + own_codes().map(code => [code])
+  var best = 0
+  for sets in awardings(ours.filter(it => it.0.size > 1)) {
+    is_sure =
+      List.filled_by(lines.size, at => is_elective(at, uses) or sets.any(it => it.0.has(at)))
+    stakes = List.filled_by(lines.size, at => if is_sure[at] { 0 } else { lines[at].credits.units })
+    sure = lines.sum(it => it.credits.units) - stakes.sum()
+    alone = ours.filter(use => use.0.size == 1 and not sets.any(it => it.1 == use.1))
+    for kept in groupings(sets.map(it => it.0)) {
+      (_, worth) = plain_best(
+        ways_for(sets + alone, kept, with_spares),
+        at => stakes[at],
+        place => if place < places.size { worth_of_a_place } else { 0 },
+      )
+      best = max(best, sure + worth)
+    }
+  }
+
+  (best / worth_of_a_place, Credits.units(best % worth_of_a_place))
+}
+
+// The most credits that can meet requirements, without taking any of these awards away.
+pub fn College.required_for(self, student: Int, awarded: [Use]) -> Credits {
+  (lines, places) = (@earned_by(student), @places_of(student))
+  uses = @uses_of(lines)
+  expect awarded.all(award => {
+    uses.has(award) and awarded.count(it => it.0 == award.0 or it.1 == award.1) == 1
+  })
+
+  open = uses.filter(use => awarded.all(it => it.1 != use.1 or it.0 == use.0))
+  bests = groupings(open.map(it => it.0).filter(it => it.size > 1)).map(kept => {
+    plain_best(
+      ways_for(open, kept, places),
+      first => {
+        (kept.first_where(set => set[0] == first) else [Size(first)]).sum(
+          at => lines[at].credits.units
+        )
+      },
+      _ => 0,
+    )
+  })
+
+  Credits.units(bests.max()?.1 else panic("keeping no set together is one way"))
+}
+
+// What becomes of each line. Ways can tie, so this is told what was used and awarded in one.
+pub fn College.splits_for(self, student: Int, used: [Size], awarded: [Use]) -> List<Split> {
   lines = @earned_by(student)
   var room =
     Credits.units(100 * @needs_of(student).filter(it => it.courses.is_empty()).sum(it => it.needs))
-  refused_duplicates = @duplicates_in(lines).filter(at => not used.has(at))
+  uses = @uses_of(lines)
   var splits = List<Split>()
   for at, line in lines {
-    if not @is_accepted(lines, at) or refused_duplicates.has(at) {
+    if not is_elective(at, uses) and not awarded.any(it => it.0.has(at)) {
       splits.push(Split { refused: line.credits })
     } else if used.has(at) {
       splits.push(Split { required: line.credits })

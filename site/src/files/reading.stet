@@ -80,7 +80,12 @@ fn read_course_id(row: Row, edit names: Spellings) -> CourseId {
   CourseId { college, code: names.settle(:code_at(college), row.cell("course")) }
 }
 
-fn read_equivalence(row: Row, catalog: Catalog, is_lenient: Bool, edit names: Spellings) -> Equivalence {
+fn read_equivalence(
+  row: Row,
+  catalog: Catalog,
+  is_lenient: Bool,
+  edit names: Spellings,
+) -> Equivalence {
   code = names.settle(:our_code, row.cell("counts as"))
   counts_as: Text? = if code == elective { none } else { known_code(row, code, catalog) }
   college = names.settle(:college, row.cell("college"))

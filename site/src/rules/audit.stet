@@ -1,8 +1,12 @@
 // Decides what becomes of each credit on one student's transcript.
+import ./awards {
+  Award, Way, asks_for, award_in, awarded_with, credit_among, is_covered, is_decided, options_for,
+}
 import ./credits { Credits, Split }
-import ./duplicates { Award, Duplicate, are_settled, duplicates_among, fit_weights, is_duplicate }
+import ./duplicates { has_rivals, settle }
 import ./equivalences { Equivalence, Equivalences }
 import ./fit { Pairing, best_fit, fills, has_no_clash, is_even_handed, is_fit, share_no_course }
+import ./most_credit { Contest }
 import ./records { Amount, Attempt, CourseId, Degree }
 
 // A course is `incomplete` if its only equivalences are sets that the student hasn't completed.
@@ -11,14 +15,8 @@ pub type Refusal = low_grade | retaken | no_equivalence | incomplete
 // All that an audit depends on, apart from the equivalences.
 pub data Case { transcript: List<Attempt>, degree: Degree }
 
-// `splits` has an item for each line of the transcript. The duplicates are refused, but for any
-// that the fit needs.
-pub data Audit {
-  fit: List<Pairing>,
-  duplicates: List<Duplicate> = [],
-  splits: List<Split>,
-  total: Split,
-}
+// `splits` has an item for each line of the transcript.
+pub data Audit { fit: List<Pairing>, awarded: List<Award> = [], splits: List<Split>, total: Split }
 
 // The reasons that come before duplicates. A line with none of them competes with the others.
 pub fn Case.refusal(self, at: Size, equivalences: Equivalences) -> Refusal? {
@@ -203,14 +201,6 @@ pub spec fn Case.allows(self, pairing: Pairing, equivalences: Equivalences) -> B
   @earns(award_in(pairing), equivalences) and asks_for(@degree, pairing)
 }
 
-pub spec fn award_in(pairing: Pairing) -> Award {
-  Award { course: pairing.course, partners: pairing.partners, counts_as: pairing.counts_as }
-}
-
-spec fn asks_for(degree: Degree, pairing: Pairing) -> Bool {
-  pairing.place < degree.places.size and degree.places[pairing.place].courses.has(pairing.counts_as)
-}
-
 // Whether a course, or a complete set, counts as one of ours, even if the degree doesn't ask for
 // it.
 pub spec fn Case.earns(self, award: Award, equivalences: Equivalences) -> Bool {
@@ -293,29 +283,46 @@ fn Case.award_by(self, set: Equivalence, course: Size) -> Award? {
   Award { course, partners: lines[1..], counts_as }
 }
 
-// Every place that each award could fill.
-fn options_for(awards: [Award], degree: Degree) -> List<Pairing> {
-  claim every pairing: Pairing {
-    result.has(pairing) == (awards.has(award_in(pairing)) and asks_for(degree, pairing))
-  }
+// Whether a line needs no award. Its course counts as none of ours by itself, and it, or a complete
+// set that it's in, is on file only as an elective.
+pub fn Case.is_elective(self, at: Size, equivalences: Equivalences) -> Bool {
+  require at < @transcript.size
 
-  awards.flat_map(award => options_as(award, degree))
+  course = @transcript[at].course.id
+  if not equivalences.codes_for(course).is_empty() { return false }
+  if equivalences.accepts(course) { return true }
+  sets = equivalences.sets_with(course)
+  sets.any(set => {
+    sets.all(it => it.counts_as is none or not it.has_courses_of(set)) and @completes(set)
+  })
 }
 
-fn options_as(award: Award, degree: Degree) -> List<Pairing> {
-  claim every pairing: Pairing {
-    result.has(pairing) == (award_in(pairing) == award and asks_for(degree, pairing))
+// Whether a line is accepted, given what's awarded.
+pub fn Case.keeps(self, at: Size, awarded: [Award], equivalences: Equivalences) -> Bool {
+  require at < @transcript.size
+
+  @refusal(at, equivalences) is none and (is_covered(at, awarded) or @is_elective(at, equivalences))
+}
+
+// If a line is refused as a duplicate, this is the best of those that got what it counts as.
+pub fn Case.winner_over(self, at: Size, audit: Audit, equivalences: Equivalences) -> Award? {
+  if is_covered(at, audit.awarded) or @is_elective(at, equivalences) { return none }
+  lost = @awards(equivalences).filter(it => it.uses(at))
+  audit.awarded
+    .filter(winner => lost.any(it => it.counts_as == winner.counts_as))
+    .min_by(winner => winner.rank(@transcript))
+}
+
+fn Case.best_way(self, awards: [Award], equivalences: Equivalences, earlier: [Pairing]) -> Way {
+  credits = @transcript.map(attempt => attempt.credits.units)
+  if not has_rivals(awards) {
+    fit = best_fit(options_for(awards, @degree), credits, earlier)
+    return Way { awarded: awarded_with(fit, awards), fit }
   }
 
-  Award { course, partners, counts_as } = award
-  var options = List<Pairing>()
-  for place, wanted in degree.places {
-    if wanted.courses.has(counts_as) {
-      options.push(Pairing { course, partners, counts_as, place })
-    }
-  }
-
-  options
+  stakes =
+    List.filled_by(credits.size, at => if @is_elective(at, equivalences) { 0 } else { credits[at] })
+  settle(awards, Contest { degree: @degree, credits, stakes }, @transcript, earlier)
 }
 
 // `earlier` is the student's fit from before some of these equivalences were added, if any were.
@@ -327,22 +334,18 @@ pub fn Case.audit(self, equivalences: Equivalences, earlier: [Pairing] = []) -> 
     or every pairing in earlier { fills(result.fit, pairing.place) }
 
   awards = @awards(equivalences)
-  duplicates = duplicates_among(awards, @transcript)
-  prove @are_duplicates(duplicates, equivalences)
-  options = options_for(awards, @degree)
-  prove every pairing: Pairing { options.has(pairing) == @allows(pairing, equivalences) }
-  weights = fit_weights(@transcript, duplicates)
-  fit = best_fit(options, weights, earlier)
-  if not needs_its_duplicates(fit, options, weights, duplicates) {
-    panic("the search kept a duplicate that no requirement needs")
+  Way { fit, awarded } = take @best_way(awards, equivalences, earlier)
+
+  // Only a set can make it worth giving up a place.
+  if not awards.any(it => it.is_set()) and not earlier.all(it => fills(fit, it.place)) {
+    panic("the search gave up a place")
   }
 
-  prove @keeps_only_if_needed(fit, duplicates, equivalences)
   var splits = List<Split>(), total = Split {}
   for at, attempt in @transcript {
     invariant splits.size == at and adds_up(splits, total) and @uses_room(total)
     invariant every done, split in splits {
-      @is_right_outcome(done, split, fit, duplicates, equivalences)
+      @is_right_outcome(done, split, fit, awarded, equivalences)
     }
 
     invariant accounts_for(total, @transcript[..at].sum(it => it.credits))
@@ -355,7 +358,7 @@ pub fn Case.audit(self, equivalences: Equivalences, earlier: [Pairing] = []) -> 
 
     split = if fit.any(pairing => pairing.uses(at)) {
       Split { required: attempt.credits }
-    } else if @refusal(at, equivalences) is not none or is_duplicate(at, duplicates) {
+    } else if not @keeps(at, awarded, equivalences) {
       Split { refused: attempt.credits }
     } else {
       elective = min(attempt.credits, @degree.elective_room - total.elective)
@@ -366,34 +369,7 @@ pub fn Case.audit(self, equivalences: Equivalences, earlier: [Pairing] = []) -> 
     splits.push(split)
   }
 
-  Audit { fit, duplicates, splits, total }
-}
-
-// The weights should see to this, but only the size of a fit is proved to be the best.
-fn needs_its_duplicates(
-  fit: [Pairing],
-  options: [Pairing],
-  weights: [Int],
-  duplicates: [Duplicate],
-) -> Bool {
-  proved require is_even_handed(options)
-  proved require every option in options {
-    option.course < weights.size and every course in option.partners { course < weights.size }
-  }
-
-  claim if result and keeps_any(fit, duplicates) {
-    every rival: List<Pairing> {
-      if is_fit(rival, options) and not keeps_any(rival, duplicates) { rival.size < fit.size }
-    }
-  }
-
-  if not keeps_any(fit, duplicates) { return true }
-  others = options.filter(option => not duplicates.any(it => option.uses(it.line)))
-  best_fit(others, weights, []).size < fit.size
-}
-
-pub fn keeps_any(fit: [Pairing], duplicates: [Duplicate]) -> Bool {
-  duplicates.any(it => fit.any(pairing => pairing.uses(it.line)))
+  Audit { fit, awarded, splits, total }
 }
 
 pub spec fn Case.is_right(self, audit: Audit, equivalences: Equivalences) -> Bool {
@@ -405,31 +381,9 @@ pub spec fn Case.is_right(self, audit: Audit, equivalences: Equivalences) -> Boo
     and accounts_for(audit.total, @transcript.sum(attempt => attempt.credits))
     and adds_up(audit.splits, audit.total)
     and @uses_room(audit.total)
-    and @are_duplicates(audit.duplicates, equivalences)
-    and @keeps_only_if_needed(audit.fit, audit.duplicates, equivalences)
     and every at, split in audit.splits {
-      @is_right_outcome(at, split, audit.fit, audit.duplicates, equivalences)
+      @is_right_outcome(at, split, audit.fit, audit.awarded, equivalences)
     }
-}
-
-pub spec fn Case.are_duplicates(self, duplicates: [Duplicate], equivalences: Equivalences) -> Bool {
-  any awards: List<Award> {
-    @are_awards(awards, equivalences) and are_settled(duplicates, awards, @transcript)
-  }
-}
-
-// A duplicate is kept only if refusing them all would meet fewer requirements.
-spec fn Case.keeps_only_if_needed(
-  self,
-  fit: [Pairing],
-  duplicates: [Duplicate],
-  equivalences: Equivalences,
-) -> Bool {
-  not keeps_any(fit, duplicates) or every rival: List<Pairing> {
-    if @allows_fit(rival, equivalences) and not keeps_any(rival, duplicates) {
-      rival.size < fit.size
-    }
-  }
 }
 
 // Nobody is promised more electives than the degree has, or loses credit while there's room.
@@ -444,17 +398,15 @@ pub spec fn Case.is_right_outcome(
   at: Size,
   split: Split,
   fit: [Pairing],
-  duplicates: [Duplicate],
+  awarded: [Award],
   equivalences: Equivalences,
 ) -> Bool {
   require at < @transcript.size
 
   credits = @transcript[at].credits
   is_used = fit.any(pairing => pairing.uses(at))
-  has_reason =
-    @refusal(at, equivalences) is not none or (is_duplicate(at, duplicates) and not is_used)
   split.required == (if is_used { credits } else { 0 })
-    and split.refused == (if has_reason { credits } else { 0 })
+    and split.refused == (if @keeps(at, awarded, equivalences) { 0 } else { credits })
 }
 
 pub spec fn accounts_for(split: Split, earned: Credits) -> Bool {
@@ -470,22 +422,6 @@ pub spec fn adds_up(splits: [Split], total: Split) -> Bool {
     and total.elective == splits.sum(it => it.elective)
     and total.surplus == splits.sum(it => it.surplus)
     and total.refused == splits.sum(it => it.refused)
-}
-
-// A course is refused as a duplicate only in favor of a course or a set that's accepted whole.
-pub proof fn a_duplicate_has_an_accepted_winner(
-  case: Case,
-  audit: Audit,
-  equivalences: Equivalences,
-  at: Size,
-  line: Size,
-) {
-  require case.is_right(audit, equivalences) and at < audit.duplicates.size
-  require audit.duplicates[at].winner.uses(line)
-  claim line < case.transcript.size and line != audit.duplicates[at].line
-  claim case.refusal(line, equivalences) is none and audit.splits[line].refused == 0
-
-  uses_no_refused_line(case, audit.duplicates[at].winner, equivalences, line)
 }
 
 // A requirement is met by a course that counts as it alone, or by the whole of a set.
@@ -601,82 +537,6 @@ proof fn earns_the_same(
         before.sets_with(course).has(set) == after.sets_with(course).has(set)
       }
     }
-  }
-}
-
-// Another line, wherever it goes in a transcript, lowers the credits accepted by no more than is
-// then refused as duplicates. simple_cases.stet proves when it can't lower them at all.
-pub proof fn another_line_costs_only_duplicates(
-  case: Case,
-  longer: Case,
-  added: Size,
-  equivalences: Equivalences,
-  before: Audit,
-  after: Audit,
-) {
-  require added < longer.transcript.size and longer.transcript.without(added) == case.transcript
-  require case.is_right(before, equivalences) and longer.is_right(after, equivalences)
-  claim after.total.accepted()
-      + longer.refused_as_duplicates(after, equivalences, longer.transcript.size)
-    >= before.total.accepted()
-
-  displaces_one_line_at_most(case, longer, added, equivalences, before, after, case.transcript.size)
-}
-
-spec fn Case.refused_as_duplicates(
-  self,
-  audit: Audit,
-  equivalences: Equivalences,
-  count: Size,
-) -> Credits {
-  require count <= @transcript.size and count <= audit.splits.size
-
-  range_list(0, count)
-    .sum(at => if @refusal(at, equivalences) is none { audit.splits[at].refused } else { 0 })
-}
-
-// Among the first `count` lines, the added one displaces no more than the accepted pass of its own
-// course, and is then accepted for as much.
-proof fn displaces_one_line_at_most(
-  case: Case,
-  longer: Case,
-  added: Size,
-  equivalences: Equivalences,
-  before: Audit,
-  after: Audit,
-  count: Size,
-) {
-  require added < longer.transcript.size and longer.transcript.without(added) == case.transcript
-  require case.is_right(before, equivalences) and longer.is_right(after, equivalences)
-  require count <= case.transcript.size
-
-  spec line = longer.transcript[added]
-  spec has_rival = any at in 0..count { case.accepts(at, line.course.id, equivalences) }
-  spec is_eligible = longer.refusal(added, equivalences) is none
-  spec end = if added < count { count + 1 } else { count }
-  claim after.splits[..end].sum(it => it.refused)
-      - longer.refused_as_duplicates(after, equivalences, end)
-    <= before.splits[..count].sum(it => it.refused)
-      + (if has_rival and is_eligible { line.credits } else { 0 })
-      + (if added < count and not is_eligible { line.credits } else { 0 })
-
-  if count > 0 {
-    spec course = case.transcript[count - 1].course.id
-    another_line_completes_no_less(case, longer, added, equivalences, course)
-    displaces_one_line_at_most(case, longer, added, equivalences, before, after, count - 1)
-  }
-}
-
-proof fn another_line_completes_no_less(
-  case: Case,
-  longer: Case,
-  added: Size,
-  equivalences: Equivalences,
-  course: CourseId,
-) {
-  require added < longer.transcript.size and longer.transcript.without(added) == case.transcript
-  claim if case.has_equivalence(course, equivalences) {
-    longer.has_equivalence(course, equivalences)
   }
 }
 

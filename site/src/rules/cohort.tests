@@ -26,6 +26,14 @@ test "two equivalences that compete for a place aren't both credited with it" {
   expect trial.effects.map(effect => (effect.spared(), effect.recovered())) == [(1, 2), (0, 1)]
 }
 
+// Whether two of a student's courses count as the same one of ours.
+fn has_rivals(case: Case, equivalences: Equivalences) -> Bool {
+  passed = Set.of(case.transcript.filter(it => it.grade.transfers).map(it => it.course.id))
+  var codes = List<Text>()
+  for course in passed { codes += equivalences.codes_for(course) }
+  Set.of(codes).size < codes.size
+}
+
 test "only a duplicate costs a student anything, and a refit is as good as starting over" (
   picks: [(u8, u8?); 8],
 ) {
@@ -41,8 +49,8 @@ test "only a duplicate costs a student anything, and a refit is as good as start
 
     for student, audit in cohort.audits {
       expect before[student].fit.all(pairing => fills(audit.fit, pairing.place))
-      has_duplicate = audit.duplicates.any(it => audit.splits[it.line].refused > 0)
-      expect has_duplicate or audit.total.lost() <= before[student].total.lost()
+      expect has_rivals(cohort.cases[student], cohort.equivalences)
+        or audit.total.lost() <= before[student].total.lost()
       fresh = cohort.cases[student].audit(cohort.equivalences)
       expect (audit.fit.size, audit.total) == (fresh.fit.size, fresh.total)
     }

@@ -1,17 +1,43 @@
-import ./records { Amount, Course, CourseId }
+import ./audit { Case }
+import ./equivalences { Equivalence, Equivalences }
+import ./records { Amount, Course, CourseId, Degree, Place }
 
 fn award(lines: [Size], counts_as: Str) -> Award {
   Award { course: lines[0], partners: lines[1..], counts_as }
 }
 
+fn at_elm(line: Size) -> CourseId { CourseId { college: "Elm", code: "{line}" } }
+
+fn case_of(credits: [Amount], places: [List<Text>] = []) -> Case {
+  transcript = List.filled_by(credits.size, line => Attempt {
+    course: Course { id: at_elm(line), title: "Any", subject: "Any" },
+    credits: credits[line],
+    grade: :a,
+  })
+
+  degree = Degree {
+    places: places.map(courses => Place { name: "Any", courses }),
+    elective_room: 0,
+  }
+
+  Case { transcript, degree }
+}
+
+fn on_file(awards: [Award]) -> Equivalences {
+  Equivalences(awards.map(it => Equivalence {
+    course: at_elm(it.course),
+    partners: it.partners.map(line => at_elm(line).code),
+    counts_as: it.counts_as,
+  }))
+}
+
 // For each line, the lines that it's a duplicate of. The order of the awards mustn't matter.
 fn winners(credits: [Amount], awards: [Award]) -> List<List<Size>> {
-  course = Course { id: CourseId { college: "Elm", code: "Any" }, title: "Any", subject: "Any" }
-  transcript = credits.map(it => Attempt { course, credits: it, grade: :a })
-  found = [awards.map(it => it), awards.reversed()].map(ordered => {
-    duplicates = duplicates_among(ordered, transcript)
+  case = case_of(credits)
+  found = [on_file(awards), on_file(awards.reversed())].map(equivalences => {
+    audit = case.audit(equivalences)
     List.filled_by(credits.size, line => {
-      duplicates.first_where(it => it.line == line).map(it => it.winner.courses()) else []
+      case.winner_over(line, audit, equivalences).map(it => it.courses()) else []
     })
   })
 
@@ -19,7 +45,7 @@ fn winners(credits: [Amount], awards: [Award]) -> List<List<Size>> {
   found[0]
 }
 
-expect duplicates_among([], []) == []
+expect winners([], []) == []
 
 test "the most credits win, however few more, and of equals the first" {
   awards = [award([0], "X"), award([1], "X"), award([2], "X"), award([3], "Y")]
@@ -48,20 +74,58 @@ test "a set that wins stays whole, though its lab is in another that loses" {
   expect winners([3, 1, each(2, 4), 5, 2], awards) == [[3], [], [], [], [1, 2]]
 }
 
-test "what's refused beats nobody, as another of our courses or apart from its set" {
+test "a course that loses one of ours may win another, by itself or apart from its set" {
   chain = [award([0], "X"), award([1], "X"), award([1], "Y"), award([2], "Y")]
-  expect winners([5, 4, 3], chain) == [[], [0], []]
+  expect winners([5, 4, 3], chain) == [[], [], [1]]
   with_set = [award([0], "X"), award([1, 3], "X"), award([1], "Y"), award([2], "Y")]
-  expect winners([6, 4, 3, 1], with_set) == [[], [0], [], [0]]
+  expect winners([6, 4, 3, 1], with_set) == [[], [], [1], [0]]
 }
 
-test "a lecture that's accepted in its set still competes as another of our courses" {
+test "a lecture that's accepted in its set leaves another of our courses to a course that needs it" {
   awards = [award([0, 1], "X"), award([0], "X"), award([0], "Y"), award([2], "Y")]
-  expect winners([3, 1, 2], awards) == [[], [], [0]]
+  expect winners([3, 1, 2], awards) == [[], [], []]
 }
 
-test "a course that counts as two of ours competes for both, and is a duplicate of the best" {
+test "a course that counts as two of ours takes one, or is a duplicate of the best" {
   awards = [award([0], "X"), award([0], "Y"), award([1], "X"), award([2], "Y")]
-  expect winners([5, 3, 4], awards) == [[], [0], [0]]
+  expect winners([5, 3, 4], awards) == [[], [0], []]
   expect winners([2, 3, 4], awards) == [[2], [], []]
+}
+
+test "where ways tie, the most credits choose first, and take the first of ours by its code" {
+  awards = [award([0], "X"), award([0], "Y"), award([1], "X"), award([2], "Y")]
+  expect winners([5, 3, 3], awards) == [[], [0], []]
+}
+
+test "but before them, what's in the best fit keeps what it meets a requirement as" {
+  awards = [award([0], "X"), award([0], "Y"), award([1], "X"), award([2], "Y")]
+  audit = case_of([5, 3, 3], places: [["Y"]]).audit(on_file(awards))
+  expect audit.awarded == [award([0], "Y"), award([1], "X")] and audit.total.required == 5
+}
+
+test "a requirement comes before credit, which only a set can make it cost" {
+  awards = [award([0, 1], "X"), award([0], "Y"), award([2], "X")]
+  expect case_of([3, 4, 1], places: [["X"]]).audit(on_file(awards)).total.refused == 1
+  expect case_of([3, 4, 1], places: [["X"], ["Y"]]).audit(on_file(awards)).total.refused == 4
+}
+
+test "in a trial, the first of equals wins though the other met the requirement" {
+  case = case_of([3, 3], places: [["Y"], ["X"]])
+  earlier = case.audit(on_file([award([1], "X")])).fit
+  expect case.audit(on_file([award([1], "X"), award([0], "X")]), earlier: earlier).fit
+    == [Pairing { course: 0, counts_as: "X", place: 1 }]
+}
+
+test "forty courses are settled when each counts as many of ours" {
+  set_time_limit(120s)
+
+  // The heavy ones would all meet a requirement, but ten light ones count as nothing else.
+  codes = List.filled_by(40, at => "C {at}")
+  awards = List.filled_by(40, line => Size(line)).flat_map(line => {
+    codes[..if line < 30 { 40 } else { 15 }].map(code => award([line], code))
+  })
+
+  credits = List.filled(30, Amount(4)) + List.filled(10, Amount(1))
+  total = case_of(credits, places: codes[..15].map(code => [code])).audit(on_file(awards)).total
+  expect (total.required, total.refused) == (30, 0)
 }

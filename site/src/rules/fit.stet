@@ -75,9 +75,10 @@ pub fn fills(fit: [Pairing], place: Size) -> Bool {
 
 // Fills as many places as the options allow. Of the fits that do, it picks one whose courses weigh
 // the most, then keeps the most places that `earlier` filled, and then prefers the first places.
+// Some of `earlier` may no longer be options.
 pub fn best_fit(options: [Pairing], weights: [Int], earlier: [Pairing]) -> List<Pairing> {
   // The search relies on these, and could fail its check without them.
-  proved require is_fit(earlier, options) and is_even_handed(options)
+  proved require has_no_clash(earlier) and is_even_handed(options)
   proved require every option in options {
     option.course < weights.size and every course in option.partners { course < weights.size }
   }
@@ -87,25 +88,16 @@ pub fn best_fit(options: [Pairing], weights: [Int], earlier: [Pairing]) -> List<
     if is_fit(rival, options) { rival.size <= result.size }
   }
 
-  // Only a set can make it worth giving up a place.
-  claim if every option in options { option.partners.is_empty() } {
-    every pairing in earlier { fills(result, pairing.place) }
-  }
-
   (fit, ceiling) = packing.propose(options, weights, earlier)
   if not is_valid(fit, options) { panic("the search used something twice") }
   if height(ceiling, options) > fit.size {
     panic("the search can't show that its fit is the largest")
   }
 
-  if not options.any(it => it.is_set()) and not earlier.all(it => fills(fit, it.place)) {
-    panic("the search gave up a place")
-  }
-
   fit
 }
 
-fn is_valid(fit: [Pairing], options: [Pairing]) -> Bool {
+pub fn is_valid(fit: [Pairing], options: [Pairing]) -> Bool {
   claim result == is_fit(fit, options)
 
   for at, pairing in fit {

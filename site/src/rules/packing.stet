@@ -56,7 +56,7 @@ type Contest { weights: [Int], earlier: [Pairing], best: List<Pairing> }
 // The earlier fit stands unless another beats it, so a trial that gains nothing moves no course.
 fn pack(options: [Pairing], weights: [Int], earlier: [Pairing]) -> (List<Pairing>, Ceiling) {
   network = Network(options, weights, earlier)
-  var contest = Contest { weights, earlier, best: earlier }
+  var contest = Contest { weights, earlier, best: earlier.filter(it => options.has(it)) }
   ceiling = contest.enter(network, network.uses)
   (take contest.best, ceiling)
 }

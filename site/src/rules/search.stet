@@ -18,7 +18,9 @@ pub fn propose(
 
   // Those courses can fill any largest set of places. So the same game, with the places arriving
   // in their turn, decides which. Earlier pairings are offered first, so that few courses move.
-  offered = (earlier + options).filter(option => not left_out.has(option.course)).map(mirrored)
+  offered = (earlier.filter(it => options.has(it)) + options)
+    .filter(option => not left_out.has(option.course))
+    .map(mirrored)
   var by_place = Seating(offered)
   _ = by_place.seat_in_order(courses_in(offered).sorted_by(place => not fills(earlier, place)))
 

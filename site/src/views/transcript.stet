@@ -2,8 +2,8 @@
 import fields
 import extra/data_table { Query, column }
 import ../rules/audit { Case, Refusal }
+import ../rules/awards { Award }
 import ../rules/credits { Credits, Outcome, Split }
-import ../rules/duplicates { Award }
 import ../rules/equivalences { Equivalence, Equivalences }
 import ../state
 import ./equivalence_name { their_codes }
@@ -44,8 +44,8 @@ fn reason_for(student: Size, at: Size) -> Text {
     return case.degree.places[used.place].name
   }
 
-  if audit.duplicates.first_where(it => it.line == at) is some(duplicate) {
-    return "Duplicate of {name_of(duplicate.winner, case, cohort.equivalences)}"
+  if case.winner_over(at, audit, cohort.equivalences) is some(winner) {
+    return "Duplicate of {name_of(winner, case, cohort.equivalences)}"
   }
 
   if audit.splits[at].surplus > 0 { return "No elective room left" }

@@ -1,0 +1,90 @@
+// Works out the most credit that any way of settling a student's duplicates could accept.
+import ./awards { Award, Way, awarded_with, credit_among, credit_of, is_covered, options_for }
+import ./fit { Pairing, best_fit }
+import ./prices { Price }
+import ./records { Degree }
+
+// For each line, `credits` has its credits in hundredths, and `stakes` has those that an award
+// would win it, which are none if it's an elective anyway.
+pub data Contest { degree: Degree, credits: List<Int>, stakes: List<Int> }
+
+pub spec fn Contest.knows(self, awards: [Award]) -> Bool {
+  (every stake in @stakes { stake >= 0 }) and every award in awards {
+    award.course < @credits.size and every line in award.partners { line < @credits.size }
+  }
+}
+
+// Whether no way that meets this many requirements is worth more than `credit`.
+pub spec fn Contest.is_limit(self, credit: Int, awards: [Award], met: Int) -> Bool {
+  every way: Way {
+    if way.is_among(awards, @degree) and way.fit.size >= met {
+      credit_among(way.awarded, @stakes, @stakes.size) <= credit
+    }
+  }
+}
+
+// Returns the most that a way can be worth if it meets as many requirements as `fit`, which is a
+// largest fit from these awards or from more. If that's less than `floor`, it returns the floor.
+//
+// Without sets, requirements and credit never conflict. That's Mendelsohn and Dulmage's theorem: if
+// one matching covers some of their courses, and another some of ours, a third covers both. So this
+// only has to try each set with and without each course that it has a rival for.
+pub fn Contest.most_credit(self, awards: [Award], fit: [Pairing], floor: Int) -> Int {
+  proved require @knows(awards)
+  claim result >= floor and @is_limit(result, awards, fit.size)
+
+  ceiling = @ceiling(awards)
+  if ceiling <= floor { return floor }
+
+  if not fit.all(pairing => awards.any(it => it.is_in(pairing))) {
+    refit = best_fit(options_for(awards, @degree), @credits, [])
+    if refit.size < fit.size { return floor }
+    if refit.size > fit.size { panic("the fit wasn't the largest") }
+    return @most_credit(awards, refit, floor)
+  }
+
+  set = awards.first_where(it => it.is_set() and has_rival(it, awards)) else return ceiling
+  reached = max(floor, credit_of(awarded_with(fit, awards), @stakes))
+  if reached >= ceiling { return reached }
+  with_it = @most_credit(awards.filter(it => not it.excludes(set)), fit, reached)
+  if with_it >= ceiling { return with_it }
+  @most_credit(awards.filter(it => it != set), fit, with_it)
+}
+
+fn has_rival(award: Award, awards: [Award]) -> Bool {
+  awards.any(it => it.counts_as == award.counts_as and it != award)
+}
+
+// No way is worth more than this, whatever it meets. Each line keeps some of its stake, and pays
+// the rest toward an award. No award is paid more than its course's price, and each is made just
+// once.
+pub fn Contest.ceiling(self, awards: [Award]) -> Int {
+  proved require @knows(awards)
+  claim @is_limit(result, awards, 0)
+
+  (prices, shares) = prices.propose(awards, @stakes)
+  if not (are_parts(shares, @stakes) and are_enough(prices, awards, shares)) {
+    panic("the search can't show how much credit could be accepted")
+  }
+
+  @stakes.sum() - shares.sum() + prices.sum(it => it.amount)
+}
+
+fn are_parts(shares: [Int], stakes: [Int]) -> Bool {
+  claim result
+    == (shares.size == stakes.size and every line, share in shares { 0 <= share <= stakes[line] })
+
+  if shares.size != stakes.size { return false }
+  for line, share in shares {
+    if share < 0 or share > stakes[line] { return false }
+  }
+
+  true
+}
+
+fn are_enough(prices: [Price], awards: [Award], shares: [Int]) -> Bool {
+  prices.all(it => it.amount >= 0) and awards.all(award => {
+    paid = credit_of([award], shares)
+    prices.any(it => it.code == award.counts_as and paid <= it.amount)
+  })
+}
