@@ -24,12 +24,34 @@ function alike(sets) {
   };
 }
 
+// No two are likely to share their lectures, credits and order, and every gap could meet a
+// requirement that the sets compete for.
+function varied(sets) {
+  const offered = 10;
+  const codes = (...kinds) => upTo(offered).flatMap((k) => kinds.map((kind) => `${kind} ${k}`));
+  function taken(seed) {
+    const below = (count) => (seed = (seed * 48271 + 11) % 2147483647) % count;
+    const shuffled = (list) => list.map((it) => [below(9973), it]).sort((a, b) => a[0] - b[0]).map((it) => it[1]);
+    const lectures = shuffled(upTo(offered)).slice(0, sets);
+    return shuffled(lectures.flatMap((k) => [[`B ${k}`, 2 + below(4)], [`L ${k}`, 1 + below(8) / 4]]));
+  }
+
+  const others = gaps.map((title) => `OWN ${title}`);
+  return { offered, needs: [[Math.min(sets, 4), codes("SCI")], [4, [...codes("SCI", "LEC", "LAB"), ...others]]], taken };
+}
+
+// The same, but each set counts as the same course of ours as its lecture does.
+const rivals = (sets) => ({ ...varied(sets), lecture: "SCI" });
+
 const colleges = [
   { name: "3 sets, alike", sets: 3, ...alike(3) },
+  { name: "3 sets, varied", sets: 3, ...varied(3) },
+  { name: "3 sets, with rivals", sets: 3, ...rivals(3) },
   { name: "6 sets, alike", sets: 6, ...alike(6) },
+  { name: "6 sets, varied", sets: 6, ...varied(6) },
 ];
 
-function filesFor({ offered, needs, taken }, hasSets) {
+function filesFor({ offered, needs, taken, lecture = "LEC" }, hasSets) {
   const ours = upTo(offered).flatMap((k) => [`SCI ${k}`, `LEC ${k}`, `LAB ${k}`]);
   return {
     catalog: [
@@ -46,7 +68,7 @@ function filesFor({ offered, needs, taken }, hasSets) {
       "college,course,counts as",
       ...upTo(offered).flatMap((k) => [
         ...(hasSets ? [`Elm,B ${k} + L ${k},SCI ${k}`] : []),
-        `Elm,B ${k},LEC ${k}`,
+        `Elm,B ${k},${lecture} ${k}`,
         `Elm,L ${k},LAB ${k}`,
       ]),
     ],
