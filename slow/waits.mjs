@@ -1,6 +1,6 @@
 #!/usr/bin/env node
 // Times the built page in Chromium, for 2,500 students with and without their sets on file. It fails
-// if three sets each more than double a wait. Run it on a quiet machine:
+// if the sets make a wait longer than a college's `limit` allows. Run it on a quiet machine:
 //
 //     stet build && slow/waits.mjs [part of a college's name]
 import { spawn } from "node:child_process";
@@ -43,12 +43,24 @@ function varied(sets) {
 // The same, but each set counts as the same course of ours as its lecture does.
 const rivals = (sets) => ({ ...varied(sets), lecture: "SCI" });
 
+// The same, but each student also passed a course that counts as the same one as a set of theirs.
+function repeated(sets) {
+  const college = varied(sets);
+  function taken(seed) {
+    const lines = college.taken(seed);
+    return [...lines, [`R ${lines[0][0].slice(2)}`, 4]];
+  }
+
+  return { ...college, taken };
+}
+
 const colleges = [
-  { name: "3 sets, alike", sets: 3, ...alike(3) },
-  { name: "3 sets, varied", sets: 3, ...varied(3) },
-  { name: "3 sets, with rivals", sets: 3, ...rivals(3) },
-  { name: "6 sets, alike", sets: 6, ...alike(6) },
-  { name: "6 sets, varied", sets: 6, ...varied(6) },
+  { name: "3 sets, alike", limit: 2, ...alike(3) },
+  { name: "3 sets, varied", limit: 2, ...varied(3) },
+  { name: "3 sets, with rivals", limit: 2, ...rivals(3) },
+  { name: "3 sets, one repeated", limit: 3, ...repeated(3) },
+  { name: "6 sets, alike", limit: 3, ...alike(6) },
+  { name: "6 sets, varied", limit: 3, ...varied(6) },
 ];
 
 function filesFor({ offered, needs, taken, lecture = "LEC" }, hasSets) {
@@ -70,6 +82,7 @@ function filesFor({ offered, needs, taken, lecture = "LEC" }, hasSets) {
         ...(hasSets ? [`Elm,B ${k} + L ${k},SCI ${k}`] : []),
         `Elm,B ${k},${lecture} ${k}`,
         `Elm,L ${k},LAB ${k}`,
+        `Elm,R ${k},SCI ${k}`,
       ]),
     ],
     transcripts: [
@@ -170,7 +183,9 @@ try {
 
     for (const [at, step] of ["open", "try", "rule out"].entries()) {
       const plain = median(plainRuns, at), withSets = median(setRuns, at);
-      const isTooSlow = college.sets <= 3 && withSets > 2 * plain;
+
+      // A wait of a few frames is too short to compare.
+      const isTooSlow = withSets > Math.max(college.limit * plain, 0.1);
       const times = `${withSets.toFixed(2)} s, and ${plain.toFixed(2)} s without the sets`;
       console.log(`${college.name}, ${step}: ${times}${isTooSlow ? ". TOO SLOW" : ""}`);
       if (isTooSlow) process.exitCode = 1;

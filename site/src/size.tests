@@ -64,6 +64,44 @@ test "a trial ends in good time when 2,500 students have three complete sets eac
   expect scores(tab) == ["2,500", "7,500", "7,500 of 7,500"]
 }
 
+// Each student has these lectures with labs, which compete with their own courses for a place, and
+// five more courses that aren't on file.
+fn sheets_with_sets(count: Int) -> Sheets {
+  numbers = List.filled_by(count, at => at + 1)
+  gaps: List<Text> = ["Drawing", "Ethics", "French", "Geology", "History"]
+  ours = numbers.flat_map(k => [Text("SCI {k}"), "LEC {k}", "LAB {k}"])
+  taken = numbers.flat_map(k => [Text("B {k},Any,Any,3"), "L {k},Any,Any,1"])
+    + gaps.map(title => "{title},{title},{title},3")
+  Sheets {
+    catalog: Sheet.catalog.header + (ours + gaps).map(code => "\n{code},{code},{code}").join(""),
+    requirements: Sheet.requirements.header
+      + "\nNursing,Sets,{min(count, 4)},{numbers.map(k => "SCI {k}").join(";")}"
+      + "\nNursing,Any,4,{ours.join(";")}\nNursing,Room,30,ELECTIVE",
+    equivalences: Sheet.equivalences.header
+      + numbers
+        .map(k => "\nElm,B {k} + L {k},SCI {k}\nElm,B {k},LEC {k}\nElm,L {k},LAB {k}")
+        .join(""),
+    transcripts: Sheet.transcripts.header
+      + List
+        .filled_by(2500, id => taken.map(line => "\n{id},Any,Nursing,Elm,{line},A").join(""))
+        .join(""),
+  }
+}
+
+// slow/waits.mjs times these.
+test "the fit is exact for 2,500 students whose three or six sets compete with their own courses" {
+  set_time_limit(120s)
+
+  (count, required, met) =
+    each((3, "30,000", "12,500 of 17,500"), (6, "60,000", "20,000 of 20,000"))
+  tab = open_college(files: sheets_with_sets(count))
+  expect outcomes(tab) == [required, "0", "0", "37,500"] and scores(tab) == ["0", "0", met]
+  tab.press_in("Try Elm Ethics as Ethics", "enter")
+  expect scores(tab) == ["0", "7,500", met] and tab.count(css(".gap")) == 4
+  tab.press_in("Rule out Elm French as French", "enter")
+  expect tab.count(css(".gap")) == 3
+}
+
 // Each student took Composition eight times over, and needs one of the seven duplicates as
 // PSYC 100.
 test "a trial ends in good time when 2,500 students have seven duplicates each" {

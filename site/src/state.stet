@@ -38,12 +38,20 @@ live plan_here = @saved_plan.value.within(@college)
 live screened = limit.screen(@plan_here.tried, @on_file)
 pub live plan = Plan { ..@plan_here, tried: @screened.0 }
 pub live held_back = @screened.1
-pub live trial = @on_file.trying(@plan.tried)
+live tried = @plan.tried
+pub live trial = @on_file.trying(@tried)
 
 pub live suggestions = gaps.suggestions(@college)
 
-pub live missing =
-  gaps.measure(@suggestions.filter(it => not is_among(it, @plan.ruled_out)), @trial.cohort)
+// A gap that's ruled out is still measured until the trials next change, so that ruling it out
+// doesn't refit anyone.
+var just_ruled_out = List<Equivalence>()
+live unmeasured = @plan.ruled_out.filter(it => not @just_ruled_out.has(it))
+
+live measured =
+  gaps.measure(@suggestions.filter(it => not is_among(it, @unmeasured)), @trial.cohort)
+
+pub live missing = @measured.filter(gap => not is_among(gap.equivalence, @plan.ruled_out))
 
 pub var in_focus = Focus {}
 pub live totals = total(groups(:college, @in_focus))
@@ -81,16 +89,19 @@ pub fn open_files(sheets: Sheets?) {
 pub fn start_trial(equivalence: Equivalence) { start_trials([equivalence]) }
 
 pub fn start_trials(equivalences: [Equivalence]) {
+  @just_ruled_out = []
   @saved_plan.change(it => {
     for equivalence in equivalences { it.add_trial(equivalence) }
   })
 }
 
 pub fn stop_trials(equivalences: [Equivalence]) {
+  @just_ruled_out = []
   @saved_plan.change(it => it.tried.retain(other => not equivalences.has(other)))
 }
 
 pub fn rule_out(equivalence: Equivalence) {
+  @just_ruled_out.push(equivalence)
   @saved_plan.change(it => it.ruled_out.push(equivalence))
 }
 

@@ -1,8 +1,8 @@
 // Decides which course gets the credit, where several count as the same one of ours. choosing.stet
 // proposes a way, and the small check here decides.
 import ./awards { Award, Way, awarded_with, credit_among, credit_of, is_decided, options_for }
-import ./choosing { fit_among }
-import ./fit { Pairing, is_valid }
+import ./choosing { Choice, options_among }
+import ./fit { Pairing, best_fit, is_valid }
 import ./most_credit { Contest }
 import ./records { Attempt }
 
@@ -15,15 +15,20 @@ pub fn has_rivals(awards: [Award]) -> Bool {
 // Takes a way that meets the most requirements, and then accepts the most credit.
 pub fn settle(awards: [Award], contest: Contest, transcript: [Attempt], earlier: [Pairing]) -> Way {
   ranked = awards.sorted_by(it => it.rank(transcript))
-  first = fit_among(ranked, contest, [])
-  goal = if ranked.any(it => it.is_set()) {
+  options = options_among(ranked, contest)
+  first = best_fit(options, contest.credits, [])
+  all_credit = credit_of(awards, contest.stakes)
+  goal = if credit_of(awarded_with(first, ranked), contest.stakes) == all_credit {
+    all_credit
+  } else if ranked.any(it => it.is_set()) {
     contest.most_credit(ranked, first, 0)
   } else {
     contest.ceiling(ranked)
   }
 
-  Way { fit, awarded: preferred } = choosing.propose(contest, ranked, first, goal, earlier)
-  if not is_valid(fit, options_for(awards, contest.degree)) or fit.size < first.size {
+  Way { fit, awarded: preferred } =
+    Choice { contest, ranked, options, first, goal }.propose(earlier)
+  if not is_valid(fit, options) or fit.size < first.size {
     panic("the search gave up a requirement")
   }
 

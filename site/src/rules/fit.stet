@@ -19,8 +19,10 @@ pub fn Pairing.has_courses_of(self, other: Pairing) -> Bool {
   @course == other.course and @partners == other.partners
 }
 
-// Whether this puts any of a set's courses to some other use.
-pub fn Pairing.rivals(self, set: Pairing) -> Bool { @overlaps(set) and not @has_courses_of(set) }
+// Whether this uses just these courses, in this order.
+pub fn Pairing.is_for(self, courses: [Size]) -> Bool {
+  courses.first() == @course and courses[1..] == @partners
+}
 
 // Something that a fit can use only once.
 pub type Resource = course(Size) | equivalent(Text) | place(Size)
@@ -90,7 +92,7 @@ pub fn best_fit(options: [Pairing], weights: [Int], earlier: [Pairing]) -> List<
 
   (fit, ceiling) = packing.propose(options, weights, earlier)
   if not is_valid(fit, options) { panic("the search used something twice") }
-  if height(ceiling, options) > fit.size {
+  if height(ceiling) > fit.size or not options.all(it => is_under(it, ceiling)) {
     panic("the search can't show that its fit is the largest")
   }
 
@@ -114,51 +116,34 @@ pub type Ceiling =
   // A fit is its pairings at these places, and the rest.
   | apart(places: List<Size>, inside: Ceiling, outside: Ceiling)
   // A fit uses this set's courses together, or it doesn't.
-  | either(set: Pairing, used: Ceiling, unused: Ceiling)
+  | either(set: List<Size>, used: Ceiling, unused: Ceiling)
 
-fn height(ceiling: Ceiling, options: [Pairing]) -> Int {
-  claim every fit: List<Pairing> {
-    if is_fit(fit, options) { fit.size <= result }
-  }
-
+fn height(ceiling: Ceiling) -> Int {
   match ceiling {
-    :bottlenecks(bottlenecks) => {
-      if not all_need_one_of(options, bottlenecks) { panic("the search missed a bottleneck") }
-      prove every fit: List<Pairing> {
-        if is_fit(fit, options) { fit.size <= bottlenecks.size }
-      } by {
-        bottlenecks_limit_every_fit(fit, options, bottlenecks)
-      }
-
-      bottlenecks.size
-    }
-    :apart(places, inside, outside) => {
-      near = options.filter(it => places.has(it.place))
-      far = options.filter(it => not places.has(it.place))
-      (near_height, far_height) = (height(inside, near), height(outside, far))
-      prove every fit: List<Pairing> {
-        if is_fit(fit, options) { fit.size <= near_height + far_height }
-      } by {
-        prove is_fit(fit.filter(it => places.has(it.place)), near)
-        prove is_fit(fit.filter(it => not places.has(it.place)), far)
-      }
-
-      near_height + far_height
-    }
-    :either(set, used, unused) => {
-      with_set = options.filter(it => not it.rivals(set))
-      without_set = options.filter(it => not it.has_courses_of(set))
-      prove every fit: List<Pairing> {
-        if is_fit(fit, options) { is_fit(fit, with_set) or is_fit(fit, without_set) }
-      }
-
-      max(height(used, with_set), height(unused, without_set))
-    }
+    :bottlenecks(bottlenecks) => bottlenecks.size
+    :apart(_, inside, outside) => height(inside) + height(outside)
+    :either(_, used, unused) => max(height(used), height(unused))
   }
 }
 
-fn all_need_one_of(options: [Pairing], bottlenecks: [Resource]) -> Bool {
-  options.all(option => bottlenecks.any(resource => option.needs(resource)))
+fn is_under(option: Pairing, ceiling: Ceiling) -> Bool {
+  match ceiling {
+    :bottlenecks(bottlenecks) => bottlenecks.any(resource => option.needs(resource))
+    :apart(places, inside, outside) => if places.has(option.place) {
+      is_under(option, inside)
+    } else {
+      is_under(option, outside)
+    }
+    :either(set, used, unused) => {
+      if not set.any(course => option.uses(course)) {
+        is_under(option, used) and is_under(option, unused)
+      } else if option.is_for(set) {
+        is_under(option, used)
+      } else {
+        is_under(option, unused)
+      }
+    }
+  }
 }
 
 spec fn first_needed(pairing: Pairing, bottlenecks: [Resource]) -> Int {
@@ -166,8 +151,8 @@ spec fn first_needed(pairing: Pairing, bottlenecks: [Resource]) -> Int {
 }
 
 // Each pairing of a fit takes a bottleneck of its own, so there can't be more pairings than those.
-proof fn bottlenecks_limit_every_fit(fit: [Pairing], options: [Pairing], bottlenecks: [Resource]) {
-  require is_fit(fit, options) and all_need_one_of(options, bottlenecks)
+proof fn bottlenecks_limit_every_fit(fit: [Pairing], bottlenecks: [Resource]) {
+  require has_no_clash(fit) and every it in fit { bottlenecks.any(resource => it.needs(resource)) }
   claim fit.size <= bottlenecks.size
 
   pigeonhole_in_range(fit, pairing => first_needed(pairing, bottlenecks), 0, bottlenecks.size)

@@ -1,162 +1,202 @@
-// Finds the best fit that there would be if each set used up only one of its courses, its anchor.
-// No real fit is better, and if this one uses no course twice, it's a real one.
+// Finds the best fit that there would be if a course could be used both alone and in its sets. No
+// real fit is better, and if this one uses no course twice, it's a real one.
 //
-// A course may be worth more in a set than alone, which search.stet can't weigh. So this sends a
-// flow from anchors through equivalents to places, each time by the path that's worth the most.
-import ./fit { Pairing, Resource, fills }
+// packing.stet asks this many times over, so the options are numbered just once. The uses are the
+// first nodes, our courses are the next, and the places are the rest.
+import ./chairs { Chairs }
+import ./fit { Pairing, Resource }
 
-// `preference` only settles a tie in weight.
-pub data Worth { weight: Int = 0, preference: Int = 0 }
-Worth is Ordered
+// A course or a set. `preference` only settles a tie in weight. `rivals` are the uses that share a
+// course with it, and `codes` are the positions of what it counts as.
+pub data Use {
+  lines: List<Size>,
+  weight: Int,
+  preference: Int,
+  codes: List<Size> = [],
+  rivals: List<Size> = [],
+}
+
+pub fn Use.is_set(self) -> Bool { @lines.size > 1 }
 
 // As in search.stet, what's in use already is preferred, and then what's first in the transcript.
-pub fn worth_of(pairing: Pairing, weights: [Int], earlier: [Pairing]) -> Worth {
+fn Use.new(pairing: Pairing, weights: [Int], earlier: [Pairing]) -> Use {
+  lines = pairing.courses()
   was_used = earlier.any(it => it.has_courses_of(pairing))
-  Worth {
-    weight: weights[pairing.course] + pairing.partners.sum(course => weights[course]),
+  Use {
+    weight: lines.sum(line => weights[line]),
     preference: (if was_used { weights.size * weights.size } else { 0 }) - pairing.course,
+    lines,
   }
 }
 
-// `from` and `to` are positions in the list of nodes.
-data Pipe { from: Size, to: Size, worth: Worth = Worth {} }
-
-// A course or a set, counted as one of ours. The pairing's place is just the first that it suits.
-pub type Use { pub readonly pairing: Pairing, pipe: Pipe }
-
-// An equivalent has two nodes in a row, and one pipe between them, so that it's awarded once.
-// `exits` has the places' nodes, with the most wanted first.
+// The best uses come first. `onward` has the seats that each node wants on the way to a place, and
+// `back` those on the way to a use. Each of our courses begins in its own seat.
 pub type Network {
-  pub readonly uses: List<Use> = [],
-  nodes: List<Resource> = [],
-  pipes: List<Pipe> = [],
-  exits: List<Size> = [],
+  pub readonly uses: List<Use>,
+  codes: List<Text>,
+  onward: List<List<Size>>,
+  back: List<List<Size>>,
+  start: List<Size?>,
 }
 
 pub fn Network.new(options: [Pairing], weights: [Int], earlier: [Pairing]) -> Network {
-  var network = Network {}
-  for option in options {
-    equivalent = network.node_for(:equivalent(option.counts_as))
-    onward = Pipe { from: equivalent + 1, to: network.node_for(:place(option.place)) }
-    if not network.pipes.has(onward) { network.pipes.push(onward) }
-
-    if network.uses.any(it => it.pipe.to == equivalent and it.pairing.has_courses_of(option)) {
-      continue
-    }
-
-    from = network.node_for(:course(anchor_of(option, options, weights)))
-    pipe = Pipe { from, to: equivalent, worth: worth_of(option, weights, earlier) }
-    network.uses.push(Use { pairing: option, pipe })
-  }
-
-  exits = network.exits.sorted_by(node => {
-    place = network.place_at(node)
-    (not fills(earlier, place), place)
-  })
-
-  Network { ..network, exits }
-}
-
-// Any of a set's courses would do. The one that's most in demand leaves the fewest to use twice.
-fn anchor_of(option: Pairing, options: [Pairing], weights: [Int]) -> Size {
-  if not option.is_set() { return option.course }
-  option.courses().max_by(course => (options.count(it => it.uses(course)), weights[course]))
-    else panic("a set has courses")
-}
-
-fn Network.node_for(edit self, resource: Resource) -> Size {
-  if @nodes.find(resource) is some(at) { return at }
-  node = @nodes.size
-  @nodes.push(resource)
-  match resource {
-    :course(_) => {}
-    :equivalent(_) => {
-      @nodes.push(resource)
-      @pipes.push(Pipe { from: node, to: node + 1 })
-    }
-    :place(_) => @exits.push(node)
-  }
-
-  node
-}
-
-fn Network.place_at(self, node: Size) -> Size {
-  :place(place) = @nodes[node] else panic("an exit is a place")
-  place
-}
-
-// Returns the best fit from just these uses, and as many bottlenecks as it has pairings. Every use
-// needs one of those, whichever place it fills.
-pub fn Network.fill(self, uses: [Use]) -> (List<Pairing>, List<Resource>) {
-  var pipes = uses.map(it => it.pipe) + @pipes, open = copy @exits
-  var starts: List<Path?> = List.filled(@nodes.size, none)
-  for it in uses {
-    starts[it.pipe.from] = Path { worth: Worth {}, last_pipe: none }
-  }
-
-  var paths = best_paths(starts, pipes)
-  while best_exit(open, paths) is some(at) {
-    start = turn_round(open.remove(at), paths, edit pipes)
-    starts[start] = none
-    paths = best_paths(starts, pipes)
-  }
-
-  var fit = List<Pairing>(), bottlenecks = List<Resource>()
-  for at, it in uses {
-    if pipes[at] == it.pipe { continue }
-    exit = pipes.first_where(pipe => pipe.to == it.pipe.to + 1 and pipe.from != it.pipe.to)?.from
-      else panic("the flow ends at a place")
-    fit.push(Pairing { ..it.pairing, place: @place_at(exit) })
-
-    // That's the furthest part of it that an unused anchor can get to, or else its own anchor.
-    reached = [exit, it.pipe.to].first_where(node => paths[node] is not none)
-    bottlenecks.push(@nodes[reached else it.pipe.from])
-  }
-
-  (fit, bottlenecks)
-}
-
-// The best way to a node from any anchor that's unused.
-data Path { worth: Worth, last_pipe: Size? }
-
-fn best_paths(take paths: List<Path?>, pipes: [Pipe]) -> List<Path?> {
-  loop {
-    var is_settled = true
-    for at, pipe in pipes {
-      so_far = paths[pipe.from]?.worth else continue
-      worth = Worth {
-        weight: so_far.weight + pipe.worth.weight,
-        preference: so_far.preference + pipe.worth.preference,
+  var uses = List<Use>(), codes = List<Text>(), places = List<List<Size>>()
+  var code: Size = 0, place_count: Size = 0
+  for at, option in options {
+    // The options for one award usually come together.
+    if at == 0 or not is_same_award(option, options[at - 1]) {
+      code = codes.find(option.counts_as) else codes.size
+      if code == codes.size {
+        codes.push(option.counts_as)
+        places.push([])
       }
 
-      if paths[pipe.to] is some(known) and known.worth >= worth { continue }
-      paths[pipe.to] = Path { worth, last_pipe: at }
-      is_settled = false
+      use = uses.find_last_where(it => option.is_for(it.lines)) else uses.size
+      if use == uses.size { uses.push(Use(option, weights, earlier)) }
+      uses[use].codes.push(code)
     }
 
-    if is_settled { return paths }
+    if not places[code].has(option.place) { places[code].push(option.place) }
+    place_count = max(place_count, option.place + 1)
+  }
+
+  uses.sort_with(
+    (a, b) => a.weight > b.weight or (a.weight == b.weight and a.preference > b.preference)
+  )
+  find_rivals(edit uses)
+  first_place = uses.size + codes.size
+  var onward = List.filled_by(first_place + place_count, _ => List<Size>())
+  var back = List.filled_by(onward.size, _ => List<Size>())
+  var start: List<Size?> = List.filled(onward.size, none)
+  for at, use in uses {
+    for wanted in use.codes { link(at, uses.size + wanted, edit onward, edit back) }
+  }
+
+  for at, filled in places {
+    node = uses.size + at
+    for place in filled { link(node, first_place + place, edit onward, edit back) }
+    link(node, node, edit onward, edit back)
+    start[node] = node
+  }
+
+  Network { uses, codes, onward, back, start }
+}
+
+fn is_same_award(a: Pairing, b: Pairing) -> Bool {
+  a.has_courses_of(b) and a.counts_as == b.counts_as
+}
+
+fn link(from: Size, to: Size, edit onward: List<List<Size>>, edit back: List<List<Size>>) {
+  onward[from].push(to)
+  back[to].push(from)
+}
+
+fn find_rivals(edit uses: List<Use>) {
+  for set in 0..uses.size {
+    if not uses[set].is_set() { continue }
+    for other in 0..uses.size {
+      if other == set or not uses[other].lines.any(line => uses[set].lines.has(line)) { continue }
+      uses[set].rivals.push(other)
+      if not uses[other].is_set() { uses[other].rivals.push(set) }
+    }
   }
 }
 
-// The position of the open place that adds the most weight, and of equals the first.
-fn best_exit(open: [Size], paths: [Path?]) -> Size? {
-  most = try open.filter_map(node => paths[node]?.worth.weight).max()
-  open.find_where(node => paths[node]?.worth.weight == most)
-}
+fn Network.first_place(self) -> Size { @uses.size + @codes.size }
 
-// Turns a path's pipes round, so that a later path can undo it. Returns the node that it began at.
-fn turn_round(end: Size, paths: [Path?], edit pipes: List<Pipe>) -> Size {
-  var node = end
-  while paths[node] is some(path) and path.last_pipe is some(at) {
-    Pipe { from, to, worth } = pipes[at]
-    pipes[at] = Pipe {
-      from: to,
-      to: from,
-      worth: Worth { weight: -worth.weight, preference: -worth.preference },
-    }
-
-    node = from
+// The uses and the places that one use can affect, in order.
+pub fn Network.linked_to(self, use: Size) -> (List<Size>, List<Size>) {
+  var is_linked = List.filled(@onward.size, false)
+  @spread(use, edit is_linked)
+  var uses = List<Size>(), places = List<Size>()
+  for node, is_in in is_linked {
+    if is_in and node < @uses.size { uses.push(node) }
+    if is_in and node >= @first_place() { places.push(node - @first_place()) }
   }
 
-  node
+  (uses, places)
+}
+
+fn Network.spread(self, node: Size, edit is_linked: List<Bool>) {
+  if is_linked[node] { return }
+  is_linked[node] = true
+  for next in @onward[node] { @spread(next, edit is_linked) }
+  for next in @back[node] { @spread(next, edit is_linked) }
+  if node >= @uses.size { return }
+  for next in @uses[node].rivals { @spread(next, edit is_linked) }
+}
+
+// Whoever is seated stays seated, so these are the best of the uses that can all have a place.
+pub fn Network.choose(self, uses: [Size], most: Size) -> (List<Size>, Chairs) {
+  var chairs = Chairs(@start), chosen = List<Size>()
+  for use in uses {
+    if chosen.size == most { break }
+    if chairs.seat(use, @onward) { chosen.push(use) }
+  }
+
+  (chosen, chairs)
+}
+
+// Given what `choose` returned, this is one bottleneck for each that it chose. Every use needs one
+// of them, whichever place it fills. Each is the furthest part of a pairing that an unused one can
+// reach.
+pub fn Network.bottlenecks(
+  self,
+  uses: [Size],
+  chosen: [Size],
+  take chairs: Chairs,
+) -> List<Resource> {
+  for use in uses {
+    if not chosen.has(use) { _ = chairs.seat(use, @onward) }
+  }
+
+  var bottlenecks = List<Resource>()
+  for node in @first_place()..@onward.size {
+    code = chairs.holders[node] else continue
+    bottlenecks.push(
+      if chairs.was_tried(node) {
+        :place(node - @first_place())
+      } else if chairs.was_tried(code) {
+        :equivalent(@codes[code - @uses.size])
+      } else {
+        :course(@uses[chairs.holders[code] else panic("it was turned out")].lines[0])
+      }
+    )
+  }
+
+  bottlenecks
+}
+
+// The same game, with the places arriving in their turn, decides which of them the chosen uses
+// fill.
+pub fn Network.filled_by(self, chosen: [Size], places: [Size]) -> List<Size> {
+  if chosen.size == places.size { return places }
+  var holders = copy @start
+  for use in 0..@uses.size {
+    if not chosen.has(use) { holders[use] = use }
+  }
+
+  var chairs = Chairs(holders), filled = List<Size>()
+  for place in places {
+    if filled.size == chosen.size { break }
+    if chairs.seat(@first_place() + place, @back) { filled.push(place) }
+  }
+
+  filled
+}
+
+// Seats the chosen uses in just these places.
+pub fn Network.fit(self, chosen: [Size], places: [Size]) -> List<Pairing> {
+  var holders = copy @start
+  for node in @first_place()..holders.size {
+    if not places.has(node - @first_place()) { holders[node] = node }
+  }
+
+  var chairs = Chairs(holders)
+  for use in chosen { _ = chairs.seat(use, @onward) }
+  places.map(place => {
+    code = chairs.holders[@first_place() + place] else panic("each of the places can be filled")
+    lines = @uses[chairs.holders[code] else panic("it was turned out")].lines
+    Pairing { course: lines[0], partners: lines[1..], counts_as: @codes[code - @uses.size], place }
+  })
 }

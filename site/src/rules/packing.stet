@@ -2,88 +2,184 @@
 // each answer.
 //
 // Sets that share courses make this a packing problem, which has no quick method. So it's cut into
-// parts that can't affect each other, and each is solved as if a set used only one of its courses.
-// If that answer uses a course twice, it's solved again with the set and without it.
-import ./fit { Ceiling, Pairing, fills }
-import ./network { Network, Use, worth_of }
+// parts that can't affect each other, and each is solved as if a course could be used twice. If
+// that answer does use one twice, it's solved again with the set and without it.
+import ./fit { Ceiling, Pairing, Resource, fills }
+import ./network { Network }
 import ./search
 
 pub fn propose(options: [Pairing], weights: [Int], earlier: [Pairing]) -> (List<Pairing>, Ceiling) {
-  set = options.first_where(it => it.is_set()) else {
+  pack(options, weights, earlier, true)
+}
+
+// The same fit, for a caller that knows how large it has to be.
+pub fn fit_alone(options: [Pairing], weights: [Int], earlier: [Pairing]) -> List<Pairing> {
+  pack(options, weights, earlier, false).0
+}
+
+fn pack(
+  options: [Pairing],
+  weights: [Int],
+  earlier: [Pairing],
+  must_show: Bool,
+) -> (List<Pairing>, Ceiling) {
+  if not options.any(it => it.is_set()) {
     (fit, bottlenecks) = search.propose(options, weights, earlier)
     return (fit, :bottlenecks(bottlenecks))
   }
 
-  places = places_linked_to(set, options)
-  (near, near_ceiling) = pack(
-    options.filter(it => places.has(it.place)),
-    weights,
-    earlier.filter(it => places.has(it.place)),
-  )
-  (far, far_ceiling) = propose(
-    options.filter(it => not places.has(it.place)),
-    weights,
-    earlier.filter(it => not places.has(it.place)),
-  )
+  network = Network(options, weights, earlier)
+  var parts = List<Part>(), packed = List<Size>()
+  for at, use in network.uses {
+    if not use.is_set() or parts.any(it => it.uses.has(at)) { continue }
+    (uses, places) = network.linked_to(at)
+    packed += places
+    parts.push(Part { uses, places })
+  }
 
-  (near + far, :apart(places, near_ceiling, far_ceiling))
+  var (fit, ceiling) = propose(
+    options.filter(it => not packed.has(it.place)),
+    weights,
+    earlier.filter(it => not packed.has(it.place)),
+  )
+  for part in take parts {
+    kept = earlier.filter(it => part.places.has(it.place))
+    var packer = Packer(network, part.places, weights, kept, kept.all(it => options.has(it)))
+    inside = packer.enter(part.uses, must_show)
+    fit += if packer.best is some(best) {
+      network.fit(best.chosen, network.filled_by(best.chosen, packer.places))
+    } else {
+      kept
+    }
+
+    ceiling = :apart(part.places, inside, ceiling)
+  }
+
+  (fit, ceiling)
 }
 
-// Options are linked by a course or a place. Those that count as the same course of ours are
-// offered the same places, so they're linked too.
-fn places_linked_to(start: Pairing, options: [Pairing]) -> List<Size> {
-  var places: List<Size> = [start.place], courses = List<Size>()
-  loop {
-    known = places.size + courses.size
-    for option in options {
-      if not places.has(option.place) {
-        if not courses.any(course => option.uses(course)) { continue }
-        places.push(option.place)
-      }
+data Part { uses: List<Size>, places: List<Size> }
 
-      for course in option.courses() {
-        if not courses.has(course) { courses.push(course) }
+// What settles a tie in size and weight: the places that are kept, which places they are, and which
+// courses.
+type Tie = (Int, List<Int>, Int)
+data Best { chosen: List<Size>, tie: Tie? = none }
+
+// `places` has those that were filled before all others. The earlier fit stands until there's a
+// `best` that beats it, so a trial that gains nothing moves no course.
+type Packer {
+  network: read Network,
+  weights: [Int],
+  places: List<Size>,
+  kept: List<Size>,
+  best: Best? = none,
+  worth: (Int, Int),
+}
+
+fn Packer.new(
+  network: Network,
+  places: [Size],
+  weights: [Int],
+  earlier: [Pairing],
+  is_allowed: Bool,
+) -> Packer {
+  kept = places.filter(place => fills(earlier, place))
+  weight = earlier.sum(it => weights[it.course] + it.partners.sum(line => weights[line]))
+  Packer {
+    network,
+    weights,
+    places: kept + places.filter(place => not kept.has(place)),
+    kept,
+    worth: if is_allowed { (earlier.size, weight) } else { (-1, 0) },
+  }
+}
+
+// Each call decides on another set, so with n sets there are fewer than 2^(n + 1) calls. If it
+// `must_show`, it returns why no fit from these uses is larger than the best.
+fn Packer.enter(edit self, uses: [Size], must_show: Bool) -> Ceiling {
+  (anchors, all_weight) = @anchors(uses)
+  most = min(anchors.size, @places.size)
+  if @may_be_beaten((most, all_weight), none) {
+    (chosen, chairs) = @network.choose(uses, @places.size)
+    rough = (Int(chosen.size), chosen.sum(use => @network.uses[use].weight))
+    capped = (min(rough.0, most), min(rough.1, all_weight))
+    if @may_be_beaten(capped, if capped == rough { chosen } else { none }) {
+      if @clashing_set(chosen) is some(set) {
+        rivals = @network.uses[set].rivals
+        is_open = must_show and capped.0 > @worth.0
+        unused = @enter(uses.filter(use => use != set), is_open)
+        used = @enter(uses.filter(use => not rivals.has(use)), is_open)
+        if capped.0 > @worth.0 { return :either(@network.uses[set].lines, used, unused) }
+      } else {
+        (@worth, @best) = (rough, Best { chosen })
       }
     }
 
-    if places.size + courses.size == known { return places }
-  }
-}
-
-// The best fit so far, and what fits are judged by.
-type Contest { weights: [Int], earlier: [Pairing], best: List<Pairing> }
-
-// The earlier fit stands unless another beats it, so a trial that gains nothing moves no course.
-fn pack(options: [Pairing], weights: [Int], earlier: [Pairing]) -> (List<Pairing>, Ceiling) {
-  network = Network(options, weights, earlier)
-  var contest = Contest { weights, earlier, best: earlier.filter(it => options.has(it)) }
-  ceiling = contest.enter(network, network.uses)
-  (take contest.best, ceiling)
-}
-
-// Each call decides on another set, so with n sets there are fewer than 2^(n + 1) calls.
-fn Contest.enter(edit self, network: Network, uses: [Use]) -> Ceiling {
-  (fit, bottlenecks) = network.fill(uses)
-  if @score(fit) <= @score(@best) { return :bottlenecks(bottlenecks) }
-
-  set = fit.first_where(it => it.is_set() and fit.count(other => it.overlaps(other)) > 1) else {
-    @best = fit
-    return :bottlenecks(bottlenecks)
+    if must_show and most > @worth.0 {
+      return :bottlenecks(@network.bottlenecks(uses, chosen, chairs))
+    }
   }
 
-  unused = @enter(network, uses.filter(it => not it.pairing.has_courses_of(set)))
-  used = @enter(network, uses.filter(it => not it.pairing.rivals(set)))
-  :either(set, used, unused)
+  if not must_show { return :bottlenecks([]) }
+  if anchors.size == most {
+    return :bottlenecks(anchors.map(line => Resource.course(line)))
+  }
+
+  :bottlenecks(@places.map(place => Resource.place(place)))
 }
 
-// The places, the credits, the places that are kept, which places they are, and which courses.
-fn Contest.score(self, fit: [Pairing]) -> (Int, Int, Int, List<Int>, Int) {
-  worths = fit.map(it => worth_of(it, @weights, @earlier))
+fn Packer.clashing_set(self, chosen: [Size]) -> Size? {
+  chosen.first_where(use => {
+    @network.uses[use].is_set() and @network.uses[use].rivals.any(it => chosen.has(it))
+  })
+}
+
+// Returns some lines that every use needs one of, and the weight of all the lines that they need.
+fn Packer.anchors(self, uses: [Size]) -> (List<Size>, Int) {
+  var roles: List<Role> = @weights.map(_ => Role.unused), anchors = List<Size>(), weight = 0
+  for are_sets in [false, true] {
+    for use in uses {
+      lines = @network.uses[use].lines
+      if (lines.size > 1) != are_sets { continue }
+      var is_anchored = false
+      for line in lines {
+        match roles[line] {
+          :unused => {
+            roles[line] = :used
+            weight += @weights[line]
+          }
+          :used => {}
+          :anchor => is_anchored = true
+        }
+      }
+
+      if not is_anchored {
+        roles[lines[0]] = :anchor
+        anchors.push(lines[0])
+      }
+    }
+  }
+
+  (anchors, weight)
+}
+
+type Role = unused | used | anchor
+
+// No fit is worth more than `worth`. Nor does one that ties beat `chosen`, if that's given.
+fn Packer.may_be_beaten(edit self, worth: (Int, Int), chosen: [Size]?) -> Bool {
+  if worth != @worth { return worth > @worth }
+  best = @best else return false
+  rival = @tie_of(chosen else return true)
+  tie = best.tie else @tie_of(best.chosen)
+  @best = Best { chosen: best.chosen, tie }
+  rival > tie
+}
+
+fn Packer.tie_of(self, chosen: [Size]) -> Tie {
+  filled = @network.filled_by(chosen, @places)
   (
-    fit.size,
-    worths.sum(it => it.weight),
-    fit.count(it => fills(@earlier, it.place)),
-    fit.map(it => it.place).sorted().map(place => -place),
-    worths.sum(it => it.preference),
+    filled.count(place => @kept.has(place)),
+    filled.sorted().map(place => -place),
+    chosen.sum(use => @network.uses[use].preference),
   )
 }

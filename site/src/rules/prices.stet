@@ -1,86 +1,76 @@
-// Puts a price on each of our courses, which is the most credit that's turned away for want of it.
-// Nothing here is proved, so most_credit.stet checks each answer.
+// Puts a price on each of our courses, to show how much credit has to be turned away for want of
+// it. Nothing here is proved, so most_credit.stet checks each answer.
 //
-// Courses and sets are seated from the most credits down, as in search.stet. One that finds no seat
-// sets the price of all the seats that it tried. A line that several share is taken to be accepted
-// anyway, so the prices are only sure to be exact if no set has a rival.
-import ./awards { Award, is_covered }
+// Courses and sets are seated from the highest bid down. One that finds no seat sets the price of
+// all the seats that it tried. Nobody bids with a line that several share, so the prices are only
+// sure to be exact if no set has a rival.
+import ./awards { Award }
+import ./chairs { Chairs }
 
 pub data Price { code: Text, amount: Int = 0 }
 
-// `lines` are those that no other bidder has. `wants` and `holders` are positions in the lists.
-data Bidder { lines: List<Size>, bid: Int, wants: List<Size> = [] }
-type Auction { bidders: List<Bidder> = [], prices: List<Price> = [], holders: List<Size?> = [] }
+// A course or a set, and the positions of the prices that it wants. It bids the stakes of the lines
+// that no other bidder has.
+data Bidder { lines: List<Size>, wants: List<Size> = [], bid: Int = 0 }
 
 // Returns the prices, and how much of each line's stake goes to pay them.
 pub fn propose(awards: [Award], stakes: [Int]) -> (List<Price>, List<Int>) {
-  var auction = Auction(awards, stakes)
-
-  // A seat that couldn't be freed for one bidder can't be for any, so it stays tried.
-  var is_priced = List.filled(auction.prices.size, false)
-  for at in 0..auction.bidders.size {
-    var tried = copy is_priced
-    if auction.seat(at, edit tried) { continue }
-    for seat, was_tried in tried {
-      if was_tried and not is_priced[seat] { auction.prices[seat].amount = auction.bidders[at].bid }
-    }
-
-    is_priced = tried
+  var (bidders, prices) = bidders_for(awards)
+  var sharers = List.filled(stakes.size, 0)
+  for bidder in bidders {
+    for line in bidder.lines { sharers[line] += 1 }
   }
 
-  // A line that no award would cover keeps nothing.
-  var shares =
-    List.filled_by(stakes.size, line => if is_covered(line, awards) { 0 } else { stakes[line] })
-  for bidder in auction.bidders {
-    var due = bidder.wants.map(seat => auction.prices[seat].amount).min() else panic("it wants one")
-    for line in bidder.lines {
-      shares[line] = min(due, stakes[line])
-      due -= shares[line]
+  for edit bidder in bidders {
+    bidder.bid = bidder.lines.sum(line => if sharers[line] == 1 { stakes[line] } else { 0 })
+  }
+
+  bidders.sort_by(it => -it.bid)
+  hold_auction(bidders, edit prices)
+
+  // Each line pays all that it can without raising a price. Those that were bid with go first.
+  var shares = copy stakes
+  var dues =
+    bidders.map(it => it.wants.map(seat => prices[seat].amount).min() else panic("it wants one"))
+  for line in List.filled_by(stakes.size, line => Size(line)).sorted_by(line => sharers[line]) {
+    for at, bidder in bidders {
+      if bidder.lines.has(line) { shares[line] = min(shares[line], dues[at]) }
+    }
+
+    for at, bidder in bidders {
+      if bidder.lines.has(line) { dues[at] -= shares[line] }
     }
   }
 
-  (take auction.prices, shares)
+  (prices, shares)
 }
 
-fn Auction.new(awards: [Award], stakes: [Int]) -> Auction {
-  var firsts = List<Award>(), sharers = List.filled(stakes.size, 0)
+fn bidders_for(awards: [Award]) -> (List<Bidder>, List<Price>) {
+  var bidders = List<Bidder>(), prices = List<Price>()
   for award in awards {
-    if firsts.any(it => it.has_courses_of(award)) { continue }
-    firsts.push(award)
-    for line in award.courses() { sharers[line] += 1 }
+    seat = prices.find_where(it => it.code == award.counts_as) else prices.size
+    if seat == prices.size { prices.push(Price { code: award.counts_as }) }
+    lines = award.courses()
+    at = bidders.find_last_where(it => it.lines == lines) else bidders.size
+    if at == bidders.size { bidders.push(Bidder { lines }) }
+    bidders[at].wants.push(seat)
   }
 
-  var auction = Auction {}
-  for first in firsts {
-    lines = first.courses().filter(line => sharers[line] == 1)
-    var bidder = Bidder { lines, bid: lines.sum(line => stakes[line]) }
-    for award in awards {
-      if award.has_courses_of(first) { bidder.wants.push(auction.seat_for(award.counts_as)) }
+  (bidders, prices)
+}
+
+fn hold_auction(bidders: [Bidder], edit prices: List<Price>) {
+  wants = bidders.map(it => it.wants)
+  var chairs = Chairs(List.filled(prices.size, none))
+  for at, bidder in bidders {
+    if chairs.seat(at, wants) {
+      // It would pay all of its bid for its only choice, which leaves more for shared lines to pay.
+      if bidder.wants is [only] { prices[only].amount = bidder.bid }
+      continue
     }
 
-    auction.bidders.push(bidder)
+    for seat, edit price in prices {
+      if chairs.was_tried(seat) { price.amount = max(price.amount, bidder.bid) }
+    }
   }
-
-  auction.bidders.sort_by(it => -it.bid)
-  auction
-}
-
-fn Auction.seat_for(edit self, code: Str) -> Size {
-  if @prices.find_where(it => it.code == code) is some(seat) { return seat }
-  @prices.push(Price { code })
-  @holders.push(none)
-  @prices.size - 1
-}
-
-fn Auction.seat(edit self, bidder: Size, edit tried: List<Bool>) -> Bool {
-  for choice in 0..@bidders[bidder].wants.size {
-    seat = @bidders[bidder].wants[choice]
-    if tried[seat] { continue }
-    tried[seat] = true
-    if @holders[seat] is some(holder) and not @seat(holder, edit tried) { continue }
-    @holders[seat] = bidder
-    return true
-  }
-
-  false
 }
