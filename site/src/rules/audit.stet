@@ -3,7 +3,7 @@ import ./awards {
   Award, Way, asks_for, award_in, awarded_with, credit_among, is_covered, is_decided, options_for,
 }
 import ./credits { Credits, Split }
-import ./duplicates { has_rivals, settle }
+import ./duplicates { has_rivals, is_largest, is_settled, no_rivals_are_settled, settle }
 import ./equivalences { Equivalence, Equivalences }
 import ./fit { Pairing, best_fit, fills, has_no_clash, is_even_handed, is_fit, share_no_course }
 import ./most_credit { Contest }
@@ -247,7 +247,7 @@ pub spec fn Case.is_best(self, fit: [Pairing], equivalences: Equivalences) -> Bo
   }
 }
 
-spec fn Case.are_awards(self, awards: [Award], equivalences: Equivalences) -> Bool {
+pub spec fn Case.are_awards(self, awards: [Award], equivalences: Equivalences) -> Bool {
   every award: Award { awards.has(award) == @earns(award, equivalences) }
 }
 
@@ -287,6 +287,7 @@ fn Case.award_by(self, set: Equivalence, course: Size) -> Award? {
 // set that it's in, is on file only as an elective.
 pub fn Case.is_elective(self, at: Size, equivalences: Equivalences) -> Bool {
   require at < @transcript.size
+  claim result == @needs_no_award(@transcript[at].course.id, equivalences)
 
   course = @transcript[at].course.id
   if not equivalences.codes_for(course).is_empty() { return false }
@@ -294,6 +295,24 @@ pub fn Case.is_elective(self, at: Size, equivalences: Equivalences) -> Bool {
   sets = equivalences.sets_with(course)
   sets.any(set => {
     sets.all(it => it.counts_as is none or not it.has_courses_of(set)) and @completes(set)
+  })
+}
+
+pub spec fn Case.needs_no_award(self, course: CourseId, equivalences: Equivalences) -> Bool {
+  equivalences.codes_for(course).is_empty()
+    and (equivalences.accepts(course) or any set in equivalences.sets_with(course) {
+      @completes(set) and every other in equivalences.sets_with(course) {
+        if other.has_courses_of(set) { other.counts_as is none }
+      }
+    })
+}
+
+// What an award would win for each line, in hundredths of a credit.
+pub spec fn Case.stakes(self, equivalences: Equivalences) -> [Int] {
+  @transcript.map(it => if @needs_no_award(it.course.id, equivalences) {
+    0
+  } else {
+    it.credits.units
   })
 }
 
@@ -313,15 +332,40 @@ pub fn Case.winner_over(self, at: Size, audit: Audit, equivalences: Equivalences
     .min_by(winner => winner.rank(@transcript))
 }
 
-fn Case.best_way(self, awards: [Award], equivalences: Equivalences, earlier: [Pairing]) -> Way {
+fn Case.best_way(self, equivalences: Equivalences, earlier: [Pairing]) -> Way {
+  proved require has_no_clash(earlier)
+  claim @is_best(result.fit, equivalences) and @settles(result.fit, result.awarded, equivalences)
+  claim every pairing in result.fit { result.awarded.has(award_in(pairing)) }
+  claim @has_complete_set(equivalences)
+    or every pairing in earlier { fills(result.fit, pairing.place) }
+
+  awards = @awards(equivalences)
+  way = @way_among(awards, equivalences, earlier)
+
+  // Only a set can make it worth giving up a place.
+  if not awards.any(it => it.is_set()) and not earlier.all(it => fills(way.fit, it.place)) {
+    panic("the search gave up a place")
+  }
+
+  way
+}
+
+fn Case.way_among(self, awards: [Award], equivalences: Equivalences, earlier: [Pairing]) -> Way {
+  proved require has_no_clash(earlier) and @are_awards(awards, equivalences)
+  claim is_settled(result, awards, @degree, @transcript, @stakes(equivalences))
+  claim is_largest(result.fit, awards, @degree)
+
   credits = @transcript.map(attempt => attempt.credits.units)
   if not has_rivals(awards) {
     fit = best_fit(options_for(awards, @degree), credits, earlier)
-    return Way { awarded: awarded_with(fit, awards), fit }
+    way = Way { awarded: awarded_with(fit, awards), fit }
+    proof no_rivals_are_settled(way, awards, @degree, @transcript, @stakes(equivalences))
+    return way
   }
 
   stakes =
     List.filled_by(credits.size, at => if @is_elective(at, equivalences) { 0 } else { credits[at] })
+  prove stakes == @stakes(equivalences)
   settle(awards, Contest { degree: @degree, credits, stakes }, @transcript, earlier)
 }
 
@@ -333,14 +377,7 @@ pub fn Case.audit(self, equivalences: Equivalences, earlier: [Pairing] = []) -> 
   claim @has_complete_set(equivalences)
     or every pairing in earlier { fills(result.fit, pairing.place) }
 
-  awards = @awards(equivalences)
-  Way { fit, awarded } = take @best_way(awards, equivalences, earlier)
-
-  // Only a set can make it worth giving up a place.
-  if not awards.any(it => it.is_set()) and not earlier.all(it => fills(fit, it.place)) {
-    panic("the search gave up a place")
-  }
-
+  Way { fit, awarded } = take @best_way(equivalences, earlier)
   var splits = List<Split>(), total = Split {}
   for at, attempt in @transcript {
     invariant splits.size == at and adds_up(splits, total) and @uses_room(total)
@@ -381,9 +418,24 @@ pub spec fn Case.is_right(self, audit: Audit, equivalences: Equivalences) -> Boo
     and accounts_for(audit.total, @transcript.sum(attempt => attempt.credits))
     and adds_up(audit.splits, audit.total)
     and @uses_room(audit.total)
+    and @settles(audit.fit, audit.awarded, equivalences)
     and every at, split in audit.splits {
       @is_right_outcome(at, split, audit.fit, audit.awarded, equivalences)
     }
+}
+
+pub spec fn Case.settles(
+  self,
+  fit: List<Pairing>,
+  awarded: List<Award>,
+  equivalences: Equivalences,
+) -> Bool {
+  opaque
+
+  any awards: List<Award> {
+    @are_awards(awards, equivalences)
+      and is_settled(Way { fit, awarded }, awards, @degree, @transcript, @stakes(equivalences))
+  }
 }
 
 // Nobody is promised more electives than the degree has, or loses credit while there's room.
@@ -518,6 +570,37 @@ pub proof fn other_courses_change_nothing(
   }
 
   prove every fit: List<Pairing> { case.allows_fit(fit, before) == case.allows_fit(fit, after) }
+  prove every attempt in case.transcript {
+    case.needs_no_award(attempt.course.id, before) == case.needs_no_award(attempt.course.id, after)
+  } by {
+    needs_the_same(case, attempt.course.id, before, after, added)
+  }
+
+  prove case.stakes(before) == case.stakes(after)
+  prove case.settles(audit.fit, audit.awarded, after)
+}
+
+proof fn needs_the_same(
+  case: Case,
+  course: CourseId,
+  before: Equivalences,
+  after: Equivalences,
+  added: Equivalence,
+) {
+  require after.extends(before, [added]) and not case.took_all(added) and not case.completes(added)
+  require case.took(course)
+  claim case.needs_no_award(course, before) == case.needs_no_award(course, after)
+
+  prove every code: Text {
+    before.codes_for(course).has(code) == after.codes_for(course).has(code)
+  }
+
+  prove before.codes_for(course).is_empty() == after.codes_for(course).is_empty()
+  prove every set: Equivalence {
+    if case.completes(set) {
+      before.sets_with(course).has(set) == after.sets_with(course).has(set)
+    }
+  }
 }
 
 proof fn earns_the_same(

@@ -150,3 +150,21 @@ pub fn awarded_with(fit: [Pairing], awards: [Award]) -> List<Award> {
 
   awarded
 }
+
+pub proof fn more_awards_are_worth_no_less(
+  fewer: [Award],
+  more: [Award],
+  stakes: [Int],
+  count: Size,
+) {
+  require count <= stakes.size and every stake in stakes { stake >= 0 }
+  require every line: Size {
+    if is_covered(line, fewer) { is_covered(line, more) }
+  }
+
+  claim credit_among(fewer, stakes, count) <= credit_among(more, stakes, count)
+
+  if count > 0 {
+    more_awards_are_worth_no_less(fewer, more, stakes, count - 1)
+  }
+}

@@ -1,6 +1,6 @@
 // Picks one of the ways that meet the most requirements and accept the most credit, by README.md's
 // rule for ties. Nothing here is proved, so duplicates.stet checks each answer.
-import ./awards { Award, Way, awarded_with, credit_of, options_for }
+import ./awards { Award, Way, asks_for, award_in, awarded_with, credit_of, options_for }
 import ./fit { Pairing, fills }
 import ./most_credit { Contest }
 import ./packing
@@ -19,6 +19,8 @@ pub data Choice {
 // `earlier` is only looked at once the figures are fixed, so that a trial gives the same ones as
 // its line would in the file.
 pub fn Choice.propose(self, earlier: [Pairing]) -> Way {
+  proved require @contest.knows(@ranked)
+
   chosen = @choose_in_turn()
   if chosen.fit == @first and earlier.all(it => @first.has(it)) { return chosen }
 
@@ -47,8 +49,12 @@ fn Choice.refit(self, way: Way, options: [Pairing], earlier: [Pairing]) -> Way {
 // The fit's awards are made first, and then the others, but for any that would put the goal out of
 // reach. Each round makes one for good, or strikes it out.
 fn Choice.choose_in_turn(self) -> Way {
+  proved require @contest.knows(@ranked)
+
   var open: List<Award> = @ranked, fit: List<Pairing> = @first
   loop {
+    invariant @contest.knows(open)
+
     awarded = awarded_with(fit, open)
     if credit_of(awarded, @contest.stakes) >= @goal { return Way { fit, awarded } }
 
@@ -71,6 +77,10 @@ fn Choice.choose_in_turn(self) -> Way {
 
 // The order of the equivalences plays no part, since the download changes it.
 pub fn options_among(awards: [Award], contest: Contest) -> List<Pairing> {
+  claim every pairing: Pairing {
+    result.has(pairing) == (awards.has(award_in(pairing)) and asks_for(contest.degree, pairing))
+  }
+
   in_order = awards.sorted_by(it => (it.course, it.partners[..], it.counts_as[..]))
   options_for(in_order, contest.degree)
 }

@@ -96,6 +96,12 @@ pub fn best_fit(options: [Pairing], weights: [Int], earlier: [Pairing]) -> List<
     panic("the search can't show that its fit is the largest")
   }
 
+  prove every rival: List<Pairing> {
+    if is_fit(rival, options) { rival.size <= fit.size }
+  } by {
+    no_fit_is_higher(rival, ceiling)
+  }
+
   fit
 }
 
@@ -141,6 +147,26 @@ fn is_under(option: Pairing, ceiling: Ceiling) -> Bool {
         is_under(option, used)
       } else {
         is_under(option, unused)
+      }
+    }
+  }
+}
+
+proof fn no_fit_is_higher(fit: [Pairing], ceiling: Ceiling) {
+  require has_no_clash(fit) and every pairing in fit { is_under(pairing, ceiling) }
+  claim fit.size <= height(ceiling)
+
+  match ceiling {
+    :bottlenecks(bottlenecks) => bottlenecks_limit_every_fit(fit, bottlenecks)
+    :apart(places, inside, outside) => {
+      no_fit_is_higher(fit.filter(it => places.has(it.place)), inside)
+      no_fit_is_higher(fit.filter(it => not places.has(it.place)), outside)
+    }
+    :either(set, used, unused) => {
+      if fit.any(it => it.is_for(set)) {
+        no_fit_is_higher(fit, used)
+      } else {
+        no_fit_is_higher(fit, unused)
       }
     }
   }

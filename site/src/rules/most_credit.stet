@@ -1,6 +1,8 @@
 // Works out the most credit that any way of settling a student's duplicates could accept.
-import ./awards { Award, Way, awarded_with, credit_among, credit_of, is_covered, options_for }
-import ./fit { Pairing, best_fit }
+import ./awards {
+  Award, Way, awarded_with, credit_among, credit_of, is_covered, is_one_to_one, options_for,
+}
+import ./fit { Pairing, best_fit, is_fit }
 import ./prices { Price }
 import ./records { Degree }
 
@@ -37,8 +39,16 @@ pub fn Contest.most_credit(self, awards: [Award], fit: [Pairing], floor: Int) ->
   if ceiling <= floor { return floor }
 
   if not fit.all(pairing => awards.any(it => it.is_in(pairing))) {
-    refit = best_fit(options_for(awards, @degree), @credits, [])
-    if refit.size < fit.size { return floor }
+    options = options_for(awards, @degree)
+    refit = best_fit(options, @credits, [])
+    if refit.size < fit.size {
+      prove every way: Way {
+        if way.is_among(awards, @degree) { is_fit(way.fit, options) }
+      }
+
+      return floor
+    }
+
     if refit.size > fit.size { panic("the fit wasn't the largest") }
     return @most_credit(awards, refit, floor)
   }
@@ -46,9 +56,15 @@ pub fn Contest.most_credit(self, awards: [Award], fit: [Pairing], floor: Int) ->
   set = awards.first_where(it => it.is_set() and has_rival(it, awards)) else return ceiling
   reached = max(floor, credit_of(awarded_with(fit, awards), @stakes))
   if reached >= ceiling { return reached }
-  with_it = @most_credit(awards.filter(it => not it.excludes(set)), fit, reached)
-  if with_it >= ceiling { return with_it }
-  @most_credit(awards.filter(it => it != set), fit, with_it)
+  (granted, denied) = (awards.filter(it => not it.excludes(set)), awards.filter(it => it != set))
+  prove every way: Way {
+    if way.is_among(awards, @degree) {
+      way.is_among(granted, @degree) or way.is_among(denied, @degree)
+    }
+  }
+
+  if_granted = @most_credit(granted, fit, reached)
+  if if_granted >= ceiling { if_granted } else { @most_credit(denied, fit, if_granted) }
 }
 
 fn has_rival(award: Award, awards: [Award]) -> Bool {
@@ -67,7 +83,15 @@ pub fn Contest.ceiling(self, awards: [Award]) -> Int {
     panic("the search can't show how much credit could be accepted")
   }
 
-  @stakes.sum() - shares.sum() + prices.sum(it => it.amount)
+  ceiling = @stakes.sum() - shares.sum() + prices.sum(it => it.amount)
+  prove every way: Way {
+    if way.is_among(awards, @degree) { credit_among(way.awarded, @stakes, @stakes.size) <= ceiling }
+  } by {
+    lines_keep_the_rest(way.awarded, @stakes, shares, @stakes.size)
+    each_price_is_paid_once(way.awarded, prices, shares)
+  }
+
+  ceiling
 }
 
 fn are_parts(shares: [Int], stakes: [Int]) -> Bool {
@@ -83,8 +107,74 @@ fn are_parts(shares: [Int], stakes: [Int]) -> Bool {
 }
 
 fn are_enough(prices: [Price], awards: [Award], shares: [Int]) -> Bool {
+  claim if result { cover(prices, awards, shares) }
+
   prices.all(it => it.amount >= 0) and awards.all(award => {
     paid = credit_of([award], shares)
     prices.any(it => it.code == award.counts_as and paid <= it.amount)
   })
+}
+
+spec fn cover(prices: [Price], awards: [Award], shares: [Int]) -> Bool {
+  (every price in prices { price.amount >= 0 }) and every award in awards {
+    any price in prices {
+      price.code == award.counts_as and credit_among([award], shares, shares.size) <= price.amount
+    }
+  }
+}
+
+proof fn lines_keep_the_rest(awarded: [Award], stakes: [Int], shares: [Int], count: Size) {
+  require are_parts(shares, stakes) and count <= stakes.size
+  claim credit_among(awarded, stakes, count)
+    <= stakes[..count].sum() - shares[..count].sum() + credit_among(awarded, shares, count)
+
+  if count > 0 { lines_keep_the_rest(awarded, stakes, shares, count - 1) }
+}
+
+// Takes away the last price, and the one award that it may be for.
+proof fn each_price_is_paid_once(awarded: [Award], prices: [Price], shares: [Int]) {
+  require is_one_to_one(awarded) and cover(prices, awarded, shares)
+  require every share in shares { share >= 0 }
+  claim credit_among(awarded, shares, shares.size) <= prices.sum(it => it.amount)
+
+  if prices.last() is some(last) {
+    spec others = prices[..prices.size - 1]
+    if awarded.first_where(
+      it => it.counts_as == last.code and credit_among([it], shares, shares.size) <= last.amount
+    ) is some(award) {
+      spec rest = awarded.filter(it => it != award)
+      prove cover(others, rest, shares)
+      each_price_is_paid_once(rest, others, shares)
+      one_award_adds_its_own(awarded, rest, award, shares, shares.size)
+    } else {
+      prove cover(others, awarded, shares)
+      each_price_is_paid_once(awarded, others, shares)
+    }
+  } else {
+    none_are_worth_nothing(awarded, shares, shares.size)
+  }
+}
+
+proof fn one_award_adds_its_own(
+  awarded: [Award],
+  rest: [Award],
+  award: Award,
+  shares: [Int],
+  count: Size,
+) {
+  require count <= shares.size and every share in shares { share >= 0 }
+  require every it in awarded { it == award or rest.has(it) }
+  claim credit_among(awarded, shares, count)
+    <= credit_among(rest, shares, count) + credit_among([award], shares, count)
+
+  if count > 0 {
+    one_award_adds_its_own(awarded, rest, award, shares, count - 1)
+  }
+}
+
+proof fn none_are_worth_nothing(awarded: [Award], shares: [Int], count: Size) {
+  require count <= shares.size and awarded.is_empty()
+  claim credit_among(awarded, shares, count) == 0
+
+  if count > 0 { none_are_worth_nothing(awarded, shares, count - 1) }
 }
