@@ -92,8 +92,9 @@ fn Case.lines_of(self, set: Equivalence) -> List<Size> {
 }
 
 // The same, among the first `count` lines.
-spec fn Case.lines_among(self, set: Equivalence, count: Size) -> [Size] {
+pub spec fn Case.lines_among(self, set: Equivalence, count: Size) -> [Size] {
   require count <= @transcript.size
+  claim result.size <= count
   claim every at: Size {
     result.has(at)
       == (at < count
@@ -107,14 +108,14 @@ spec fn Case.lines_among(self, set: Equivalence, count: Size) -> [Size] {
   if is_in_set { @lines_among(set, last) + [last] } else { @lines_among(set, last) }
 }
 
-spec fn Case.passed(self, course: CourseId) -> Bool {
+pub spec fn Case.passed(self, course: CourseId) -> Bool {
   any attempt in @transcript {
     attempt.course.id == course and not attempt.grade.is_below_c()
   }
 }
 
 // An incomplete set gives nothing.
-spec fn Case.has_equivalence(self, course: CourseId, equivalences: Equivalences) -> Bool {
+pub spec fn Case.has_equivalence(self, course: CourseId, equivalences: Equivalences) -> Bool {
   equivalences.accepts(course) or any set in equivalences.sets_with(course) { @completes(set) }
 }
 
@@ -151,7 +152,7 @@ spec fn Case.passes(self, at: Size, course: CourseId) -> Bool {
 }
 
 // Whether a line is the best pass of its course, among the first `count` lines.
-spec fn Case.is_best_pass(self, at: Size, count: Size) -> Bool {
+pub spec fn Case.is_best_pass(self, at: Size, count: Size) -> Bool {
   require at < count <= @transcript.size
 
   pass = @transcript[at]
@@ -180,7 +181,7 @@ pub proof fn accepted_just_once(case: Case, equivalences: Equivalences, course: 
 }
 
 // Among the first `count` lines, a course that has any pass has a best one.
-proof fn one_pass_is_best(case: Case, course: CourseId, count: Size) {
+pub proof fn one_pass_is_best(case: Case, course: CourseId, count: Size) {
   require count <= case.transcript.size
   claim if any at in 0..count { case.passes(at, course) } {
     any at in 0..count {
@@ -219,14 +220,19 @@ spec fn Case.counts_alone(self, award: Award, equivalences: Equivalences) -> Boo
     and equivalences.codes_for(@transcript[award.course].course.id).has(award.counts_as)
 }
 
-spec fn Case.counts_by(self, award: Award, set: Equivalence) -> Bool {
+pub spec fn Case.counts_by(self, award: Award, set: Equivalence) -> Bool {
   set.counts_as == award.counts_as
     and @completes(set)
     and @lines_among(set, @transcript.size) == [award.course] + award.partners
 }
 
 // A set is listed under each of its courses, so none of a complete set's lines is refused.
-proof fn uses_no_refused_line(case: Case, award: Award, equivalences: Equivalences, line: Size) {
+pub proof fn uses_no_refused_line(
+  case: Case,
+  award: Award,
+  equivalences: Equivalences,
+  line: Size,
+) {
   require case.earns(award, equivalences) and award.uses(line)
   claim line < case.transcript.size and case.refusal(line, equivalences) is none
 
@@ -236,9 +242,36 @@ proof fn uses_no_refused_line(case: Case, award: Award, equivalences: Equivalenc
   }
 }
 
+pub proof fn a_complete_set_earns(
+  case: Case,
+  set: Equivalence,
+  equivalences: Equivalences,
+  course: CourseId,
+) {
+  require equivalences.sets_with(course).has(set)
+    and case.completes(set)
+    and set.counts_as is not none
+  claim any award: Award {
+    case.counts_by(award, set) and case.earns(award, equivalences)
+  }
+
+  one_pass_is_best(case, course, case.transcript.size)
+  spec lines = case.lines_among(set, case.transcript.size)
+  prove lines.size > 0 and lines.has(lines[0])
+  prove equivalences.sets_with(case.transcript[lines[0]].course.id).has(set)
+  if set.counts_as is some(counts_as) {
+    spec award = Award { course: lines[0], partners: lines[1..], counts_as }
+    prove case.counts_by(award, set) and case.earns(award, equivalences)
+  }
+}
+
 // Any way of using the student's courses that the rules allow, whether or not it's the best.
 pub spec fn Case.allows_fit(self, fit: [Pairing], equivalences: Equivalences) -> Bool {
   has_no_clash(fit) and every pairing in fit { @allows(pairing, equivalences) }
+}
+
+pub spec fn Case.allows_way(self, way: Way, equivalences: Equivalences) -> Bool {
+  way.is_sound(@degree) and every award in way.awarded { @earns(award, equivalences) }
 }
 
 pub spec fn Case.is_best(self, fit: [Pairing], equivalences: Equivalences) -> Bool {

@@ -1,0 +1,398 @@
+// An audit accepts the most that it can, so passing another course doesn't cost credit. This file
+// only proves that.
+//
+// The student could always keep the awards that they had, with a better pass in place of a worse
+// one. That way accepts no less, and an audit accepts at least as much as any way that meets as
+// many.
+import ./audit { Audit, Case, a_complete_set_earns, one_pass_is_best, uses_no_refused_line }
+import ./awards { Award, Way, award_in, credit_among, is_covered, is_one_to_one }
+import ./duplicates { is_settled }
+import ./equivalences { Equivalence, Equivalences }
+import ./fit { Pairing, has_no_clash, share_no_course }
+import ./records { CourseId }
+
+// Another line, wherever it goes in a transcript, never lowers the credits accepted, unless the
+// student has a complete set and then meets more requirements.
+pub proof fn another_line_accepts_no_less(
+  case: Case,
+  longer: Case,
+  added: Size,
+  equivalences: Equivalences,
+  before: Audit,
+  after: Audit,
+) {
+  require added < longer.transcript.size and longer.transcript.without(added) == case.transcript
+  require longer.degree == case.degree
+  require case.is_right(before, equivalences) and longer.is_right(after, equivalences)
+  claim after.total.accepted() >= before.total.accepted()
+    or (longer.has_complete_set(equivalences) and after.fit.size > before.fit.size)
+
+  accepted_is_kept(case, before, equivalences, case.transcript.size)
+  accepted_is_kept(longer, after, equivalences, longer.transcript.size)
+  prove case.allows_way(Way { fit: before.fit, awarded: before.awarded }, equivalences)
+  prove every awards: List<Award> {
+    if longer.are_awards(awards, equivalences)
+        and is_settled(
+          Way { fit: after.fit, awarded: after.awarded },
+          awards,
+          longer.degree,
+          longer.transcript,
+          longer.stakes(equivalences),
+        ) {
+      kept(case, before.awarded, equivalences, case.transcript.size)
+          <= kept(longer, after.awarded, equivalences, longer.transcript.size)
+        or (longer.has_complete_set(equivalences) and after.fit.size > before.fit.size)
+    }
+  } by {
+    keeps_no_less(
+      Lengthening { case, longer, added, equivalences, awards },
+      Way { fit: before.fit, awarded: before.awarded },
+      Way { fit: after.fit, awarded: after.awarded },
+    )
+  }
+}
+
+// No way that meets as many requirements accepts more credit than the audit does.
+pub proof fn no_way_accepts_more(case: Case, audit: Audit, equivalences: Equivalences, rival: Way) {
+  require case.is_right(audit, equivalences) and case.allows_way(rival, equivalences)
+  require rival.fit.size >= audit.fit.size
+  claim kept(case, rival.awarded, equivalences, case.transcript.size)
+    <= audit.total.accepted().units
+
+  accepted_is_kept(case, audit, equivalences, case.transcript.size)
+  kept_is_electives_and_stakes(case, audit.awarded, equivalences, case.transcript.size)
+  kept_is_electives_and_stakes(case, rival.awarded, equivalences, case.transcript.size)
+}
+
+// The credits that some awards would have accepted, in hundredths, among the first `count` lines.
+spec fn kept(case: Case, awarded: [Award], equivalences: Equivalences, count: Size) -> Int {
+  require count <= case.transcript.size
+
+  if count == 0 { return 0 }
+  kept(case, awarded, equivalences, count - 1) + kept_on(case, count - 1, awarded, equivalences)
+}
+
+spec fn kept_on(case: Case, at: Size, awarded: [Award], equivalences: Equivalences) -> Int {
+  require at < case.transcript.size
+
+  if case.keeps(at, awarded, equivalences) { case.transcript[at].credits.units } else { 0 }
+}
+
+proof fn accepted_is_kept(case: Case, audit: Audit, equivalences: Equivalences, count: Size) {
+  require count <= case.transcript.size and audit.splits.size == case.transcript.size
+  require every at, split in audit.splits {
+    case.is_right_outcome(at, split, audit.fit, audit.awarded, equivalences)
+  }
+
+  claim kept(case, audit.awarded, equivalences, count)
+    == case.transcript[..count].sum(it => it.credits).units
+      - audit.splits[..count].sum(it => it.refused).units
+
+  if count > 0 { accepted_is_kept(case, audit, equivalences, count - 1) }
+}
+
+proof fn kept_is_electives_and_stakes(
+  case: Case,
+  awarded: [Award],
+  equivalences: Equivalences,
+  count: Size,
+) {
+  require count <= case.transcript.size
+    and every award in awarded { case.earns(award, equivalences) }
+  claim kept(case, awarded, equivalences, count)
+    == kept(case, [], equivalences, count) + credit_among(awarded, case.stakes(equivalences), count)
+
+  if count > 0 {
+    kept_is_electives_and_stakes(case, awarded, equivalences, count - 1)
+    if awarded.first_where(it => it.uses(count - 1)) is some(award) {
+      uses_no_refused_line(case, award, equivalences, count - 1)
+    }
+  }
+}
+
+// `awards` are those that the longer transcript earns.
+data Lengthening {
+  case: Case,
+  longer: Case,
+  added: Size,
+  equivalences: Equivalences,
+  awards: List<Award>,
+}
+
+spec fn Lengthening.is_sound(self) -> Bool {
+  @added < @longer.transcript.size
+    and @longer.transcript.without(@added) == @case.transcript
+    and @longer.degree == @case.degree
+    and @longer.are_awards(@awards, @equivalences)
+}
+
+spec fn has_course(case: Case, award: Award, course: CourseId) -> Bool {
+  any line in 0..case.transcript.size {
+    award.uses(line) and case.transcript[line].course.id == course
+  }
+}
+
+spec fn Lengthening.is_carried(self, award: Award, carried: Award) -> Bool {
+  award.counts_as == carried.counts_as and every course: CourseId {
+    has_course(@case, award, course) == has_course(@longer, carried, course)
+  }
+}
+
+// The same award, with its courses' lines in the longer transcript.
+spec fn Lengthening.carried(self, award: Award) -> Award {
+  opaque
+
+  @awards.first_where(it => @is_carried(award, it)) else award
+}
+
+spec fn Lengthening.carried_pairing(self, pairing: Pairing) -> Pairing {
+  award = @carried(award_in(pairing))
+  Pairing { ..pairing, course: award.course, partners: award.partners }
+}
+
+proof fn keeps_no_less(change: Lengthening, before: Way, after: Way) {
+  require change.is_sound() and change.case.allows_way(before, change.equivalences)
+  require change.longer.is_best(after.fit, change.equivalences)
+  require is_settled(
+    after,
+    change.awards,
+    change.longer.degree,
+    change.longer.transcript,
+    change.longer.stakes(change.equivalences),
+  )
+  claim kept(change.case, before.awarded, change.equivalences, change.case.transcript.size)
+      <= kept(change.longer, after.awarded, change.equivalences, change.longer.transcript.size)
+    or (change.longer.has_complete_set(change.equivalences) and after.fit.size > before.fit.size)
+
+  spec rival = Way {
+    fit: before.fit.map(it => change.carried_pairing(it)),
+    awarded: before.awarded.map(it => change.carried(it)),
+  }
+
+  a_way_carries(change, before, rival)
+  prove change.longer.has_complete_set(change.equivalences)
+    or not change.awards.any(it => it.is_set())
+  kept_is_electives_and_stakes(
+    change.longer, rival.awarded, change.equivalences, change.longer.transcript.size,
+  )
+  kept_is_electives_and_stakes(
+    change.longer, after.awarded, change.equivalences, change.longer.transcript.size,
+  )
+  prove every at in 0..change.case.transcript.size {
+    change.keeps_course(at, before.awarded, rival.awarded)
+  } by {
+    a_course_stays_kept(change, before.awarded, rival.awarded, at)
+  }
+
+  displaces_one_line_at_most(change, before.awarded, rival.awarded, change.case.transcript.size)
+}
+
+proof fn a_way_carries(change: Lengthening, before: Way, rival: Way) {
+  require change.is_sound() and change.case.allows_way(before, change.equivalences)
+  require rival.fit == before.fit.map(it => change.carried_pairing(it))
+  require rival.awarded == before.awarded.map(it => change.carried(it))
+  claim rival.is_among(change.awards, change.longer.degree)
+  claim every award in before.awarded {
+    any it in rival.awarded { change.is_carried(award, it) }
+  }
+
+  prove every award in before.awarded {
+    change.awards.has(change.carried(award)) and change.is_carried(award, change.carried(award))
+  } by {
+    an_award_carries(change, award)
+  }
+
+  prove every a in before.awarded {
+    every b in before.awarded { stay_apart(a, b, change.carried(a), change.carried(b)) }
+  } by {
+    awards_stay_apart(change, a, b, change.carried(a), change.carried(b))
+  }
+
+  prove is_one_to_one(rival.awarded)
+  prove every i, a in before.fit {
+    every j, b in before.fit { i == j or share_no_course(rival.fit[i], rival.fit[j]) }
+  } by {
+    prove stay_apart(
+      award_in(a),
+      award_in(b),
+      change.carried(award_in(a)),
+      change.carried(award_in(b)),
+    )
+  }
+
+  prove has_no_clash(rival.fit)
+}
+
+// Whether what differed in its courses still does, and what shared none still shares none.
+spec fn stay_apart(a: Award, b: Award, new_a: Award, new_b: Award) -> Bool {
+  (if new_a.has_courses_of(new_b) { a.has_courses_of(b) })
+    and if any line: Size { new_a.uses(line) and new_b.uses(line) } {
+      any line: Size { a.uses(line) and b.uses(line) }
+    }
+}
+
+proof fn awards_stay_apart(change: Lengthening, a: Award, b: Award, new_a: Award, new_b: Award) {
+  require change.case.earns(a, change.equivalences) and change.case.earns(b, change.equivalences)
+  require change.longer.earns(new_a, change.equivalences)
+  require change.is_carried(a, new_a) and change.is_carried(b, new_b)
+  claim stay_apart(a, b, new_a, new_b)
+
+  uses_best_passes(change.case, a, change.equivalences)
+  uses_best_passes(change.case, b, change.equivalences)
+  uses_best_passes(change.longer, new_a, change.equivalences)
+}
+
+proof fn uses_best_passes(case: Case, award: Award, equivalences: Equivalences) {
+  require case.earns(award, equivalences)
+  claim every line: Size {
+    award.uses(line)
+      == (line < case.transcript.size
+        and case.is_best_pass(line, case.transcript.size)
+        and has_course(case, award, case.transcript[line].course.id))
+  }
+
+  prove every line: Size {
+    if award.uses(line) {
+      line < case.transcript.size and case.is_best_pass(line, case.transcript.size)
+    }
+  } by {
+    uses_no_refused_line(case, award, equivalences, line)
+  }
+}
+
+proof fn an_award_carries(change: Lengthening, award: Award) {
+  require change.is_sound() and change.case.earns(award, change.equivalences)
+  claim change.awards.has(change.carried(award)) and change.is_carried(award, change.carried(award))
+
+  spec course = change.case.transcript[award.course].course.id
+  spec size = change.longer.transcript.size
+  if change.equivalences.sets_with(course).first_where(it => change.case.counts_by(award, it))
+      is some(set) {
+    prove change.longer.completes(set)
+    has_just_its_courses(change.case, award, set)
+    a_complete_set_earns(change.longer, set, change.equivalences, course)
+    prove every carried: Award {
+      if change.longer.counts_by(carried, set) { change.is_carried(award, carried) }
+    } by {
+      has_just_its_courses(change.longer, carried, set)
+    }
+  } else {
+    prove change.longer.passed(course)
+    one_pass_is_best(change.longer, course, size)
+    prove every line in 0..size {
+      if change.longer.transcript[line].course.id == course
+          and change.longer.is_best_pass(line, size) {
+        change.awards.has(Award { ..award, course: line })
+          and change.is_carried(award, Award { ..award, course: line })
+      }
+    }
+  }
+}
+
+proof fn has_just_its_courses(case: Case, award: Award, set: Equivalence) {
+  require case.counts_by(award, set)
+  claim every course: CourseId { has_course(case, award, course) == set.names(course) }
+
+  prove every line: Size {
+    award.uses(line) == case.lines_among(set, case.transcript.size).has(line)
+  }
+
+  prove every course: CourseId {
+    if set.names(course) { has_course(case, award, course) }
+  } by {
+    one_pass_is_best(case, course, case.transcript.size)
+  }
+}
+
+// Whether a line that was accepted still has its course's best pass accepted.
+spec fn Lengthening.keeps_course(self, at: Size, before: [Award], after: [Award]) -> Bool {
+  require at < @case.transcript.size
+
+  not @case.keeps(at, before, @equivalences) or every line, attempt in @longer.transcript {
+    if attempt.course.id == @case.transcript[at].course.id
+        and @longer.is_best_pass(line, @longer.transcript.size) {
+      @longer.keeps(line, after, @equivalences)
+    }
+  }
+}
+
+proof fn a_course_stays_kept(change: Lengthening, before: [Award], after: [Award], at: Size) {
+  require change.is_sound() and at < change.case.transcript.size
+  require every award in before {
+    any it in after { change.is_carried(award, it) }
+  }
+
+  require every award in after { change.longer.earns(award, change.equivalences) }
+  claim change.keeps_course(at, before, after)
+
+  spec course = change.case.transcript[at].course.id
+  prove every set: Equivalence {
+    if change.case.completes(set) { change.longer.completes(set) }
+  }
+
+  prove if change.case.has_equivalence(course, change.equivalences) {
+    change.longer.has_equivalence(course, change.equivalences)
+  }
+
+  prove if change.case.needs_no_award(course, change.equivalences) {
+    change.longer.needs_no_award(course, change.equivalences)
+  }
+
+  if before.first_where(it => it.uses(at)) is some(award)
+      and after.first_where(it => change.is_carried(award, it)) is some(carried) {
+    uses_best_passes(change.longer, carried, change.equivalences)
+    prove has_course(change.longer, carried, course)
+  }
+}
+
+// Among the first `count` lines, the added one displaces no more than the best pass of its own
+// course, and is then accepted for as much.
+proof fn displaces_one_line_at_most(
+  change: Lengthening,
+  before: [Award],
+  after: [Award],
+  count: Size,
+) {
+  require change.is_sound() and count <= change.case.transcript.size
+  require every at in 0..change.case.transcript.size { change.keeps_course(at, before, after) }
+
+  spec course = change.longer.transcript[change.added].course.id
+  spec prize = kept_on(change.longer, change.added, after, change.equivalences)
+  spec end = if change.added <= count { count + 1 } else { count }
+  spec had_pass = any at in 0..count {
+    change.case.transcript[at].course.id == course
+      and change.case.is_best_pass(at, change.case.transcript.size)
+  }
+
+  claim kept(change.case, before, change.equivalences, count)
+      + (if change.added < end { prize } else { 0 })
+    <= kept(change.longer, after, change.equivalences, end) + (if had_pass { prize } else { 0 })
+
+  if count > 0 {
+    displaces_one_line_at_most(change, before, after, count - 1)
+    a_line_stays_or_is_displaced(change, before, after, count - 1)
+  }
+}
+
+proof fn a_line_stays_or_is_displaced(
+  change: Lengthening,
+  before: [Award],
+  after: [Award],
+  at: Size,
+) {
+  require change.is_sound() and at < change.case.transcript.size
+  require change.keeps_course(at, before, after)
+
+  spec moved = if at < change.added { at } else { at + 1 }
+  spec had = kept_on(change.case, at, before, change.equivalences)
+  claim had <= kept_on(change.longer, moved, after, change.equivalences)
+    or (change.case.transcript[at].course.id == change.longer.transcript[change.added].course.id
+      and change.case.is_best_pass(at, change.case.transcript.size)
+      and had <= kept_on(change.longer, change.added, after, change.equivalences))
+
+  prove if change.case.is_best_pass(at, change.case.transcript.size) {
+    change.longer.is_best_pass(moved, change.longer.transcript.size)
+      or (change.case.transcript[at].course.id == change.longer.transcript[change.added].course.id
+        and change.longer.is_best_pass(change.added, change.longer.transcript.size))
+  }
+}
