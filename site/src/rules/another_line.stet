@@ -219,8 +219,6 @@ proof fn a_way_carries(change: Lengthening, before: Way, rival: Way) {
       change.carried(award_in(b)),
     )
   }
-
-  prove has_no_clash(rival.fit)
 }
 
 // Whether what differed in its courses still does, and what shared none still shares none.
@@ -250,14 +248,6 @@ proof fn uses_best_passes(case: Case, award: Award, equivalences: Equivalences) 
         and case.is_best_pass(line, case.transcript.size)
         and has_course(case, award, case.transcript[line].course.id))
   }
-
-  prove every line: Size {
-    if award.uses(line) {
-      line < case.transcript.size and case.is_best_pass(line, case.transcript.size)
-    }
-  } by {
-    uses_no_refused_line(case, award, equivalences, line)
-  }
 }
 
 proof fn an_award_carries(change: Lengthening, award: Award) {
@@ -268,7 +258,6 @@ proof fn an_award_carries(change: Lengthening, award: Award) {
   spec size = change.longer.transcript.size
   if change.equivalences.sets_with(course).first_where(it => change.case.counts_by(award, it))
       is some(set) {
-    prove change.longer.completes(set)
     has_just_its_courses(change.case, award, set)
     a_complete_set_earns(change.longer, set, change.equivalences, course)
     prove every carried: Award {
@@ -277,7 +266,6 @@ proof fn an_award_carries(change: Lengthening, award: Award) {
       has_just_its_courses(change.longer, carried, set)
     }
   } else {
-    prove change.longer.passed(course)
     one_pass_is_best(change.longer, course, size)
     prove every line in 0..size {
       if change.longer.transcript[line].course.id == course
@@ -292,10 +280,6 @@ proof fn an_award_carries(change: Lengthening, award: Award) {
 proof fn has_just_its_courses(case: Case, award: Award, set: Equivalence) {
   require case.counts_by(award, set)
   claim every course: CourseId { has_course(case, award, course) == set.names(course) }
-
-  prove every line: Size {
-    award.uses(line) == case.lines_among(set, case.transcript.size).has(line)
-  }
 
   prove every course: CourseId {
     if set.names(course) { has_course(case, award, course) }
@@ -328,14 +312,6 @@ proof fn a_course_stays_kept(change: Lengthening, before: [Award], after: [Award
   spec course = change.case.transcript[at].course.id
   prove every set: Equivalence {
     if change.case.completes(set) { change.longer.completes(set) }
-  }
-
-  prove if change.case.has_equivalence(course, change.equivalences) {
-    change.longer.has_equivalence(course, change.equivalences)
-  }
-
-  prove if change.case.needs_no_award(course, change.equivalences) {
-    change.longer.needs_no_award(course, change.equivalences)
   }
 
   if before.first_where(it => it.uses(at)) is some(award)
@@ -389,10 +365,4 @@ proof fn a_line_stays_or_is_displaced(
     or (change.case.transcript[at].course.id == change.longer.transcript[change.added].course.id
       and change.case.is_best_pass(at, change.case.transcript.size)
       and had <= kept_on(change.longer, change.added, after, change.equivalences))
-
-  prove if change.case.is_best_pass(at, change.case.transcript.size) {
-    change.longer.is_best_pass(moved, change.longer.transcript.size)
-      or (change.case.transcript[at].course.id == change.longer.transcript[change.added].course.id
-        and change.longer.is_best_pass(change.added, change.longer.transcript.size))
-  }
 }

@@ -257,7 +257,6 @@ pub proof fn a_complete_set_earns(
 
   one_pass_is_best(case, course, case.transcript.size)
   spec lines = case.lines_among(set, case.transcript.size)
-  prove lines.size > 0 and lines.has(lines[0])
   prove equivalences.sets_with(case.transcript[lines[0]].course.id).has(set)
   if set.counts_as is some(counts_as) {
     spec award = Award { course: lines[0], partners: lines[1..], counts_as }
@@ -398,7 +397,6 @@ fn Case.way_among(self, awards: [Award], equivalences: Equivalences, earlier: [P
 
   stakes =
     List.filled_by(credits.size, at => if @is_elective(at, equivalences) { 0 } else { credits[at] })
-  prove stakes == @stakes(equivalences)
   settle(awards, Contest { degree: @degree, credits, stakes }, @transcript, earlier)
 }
 
@@ -417,8 +415,6 @@ pub fn Case.audit(self, equivalences: Equivalences, earlier: [Pairing] = []) -> 
     invariant every done, split in splits {
       @is_right_outcome(done, split, fit, awarded, equivalences)
     }
-
-    invariant accounts_for(total, @transcript[..at].sum(it => it.credits))
 
     prove every pairing in fit {
       if pairing.uses(at) { @refusal(at, equivalences) is none }
@@ -602,7 +598,6 @@ pub proof fn other_courses_change_nothing(
     earns_the_same(case, award, before, after, added)
   }
 
-  prove every fit: List<Pairing> { case.allows_fit(fit, before) == case.allows_fit(fit, after) }
   prove every attempt in case.transcript {
     case.needs_no_award(attempt.course.id, before) == case.needs_no_award(attempt.course.id, after)
   } by {
@@ -610,7 +605,6 @@ pub proof fn other_courses_change_nothing(
   }
 
   prove case.stakes(before) == case.stakes(after)
-  prove case.settles(audit.fit, audit.awarded, after)
 }
 
 proof fn needs_the_same(

@@ -39,8 +39,6 @@ pub fn credit_of(awards: [Award], stakes: [Int]) -> Int {
 
   var credit = 0
   for line, stake in stakes {
-    invariant credit == credit_among(awards, stakes, line)
-
     if stake != 0 and is_covered(line, awards) { credit += stake }
   }
 
@@ -134,14 +132,8 @@ pub fn awarded_with(fit: [Pairing], awards: [Award]) -> List<Award> {
   claim every award in awards { is_decided(award, result) }
 
   var awarded = fit.map(award_in)
-  for at, award in awards {
+  for award in awards {
     invariant if has_no_clash(fit) { is_one_to_one(awarded) }
-    invariant every pairing in fit { awarded.has(award_in(pairing)) }
-    invariant every made in awarded {
-      awards.has(made) or any it in fit { made == award_in(it) }
-    }
-
-    invariant every done in awards[..at] { is_decided(done, awarded) }
 
     if not awarded.any(it => it.counts_as == award.counts_as or it.has_courses_of(award)) {
       awarded.push(award)

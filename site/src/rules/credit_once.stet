@@ -44,7 +44,6 @@ pub proof fn a_duplicate_has_an_accepted_winner(
   }
 
   uses_no_refused_line(case, lost, equivalences, at)
-  none_gets_credit_twice(case, audit, equivalences)
   prove every winner in audit.awarded {
     every line: Size {
       if winner.uses(line) {
@@ -69,7 +68,6 @@ pub proof fn a_duplicate_counts_as_ours(case: Case, equivalences: Equivalences, 
     prove case.earns(Award { course: at, counts_as }, equivalences)
   } else if set is some(complete) {
     a_complete_set_earns(case, complete, equivalences, course)
-    prove case.lines_among(complete, case.transcript.size).has(at)
   }
 }
 

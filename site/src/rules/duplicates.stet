@@ -152,10 +152,7 @@ pub proof fn no_rivals_are_settled(
   require way.is_among(awards, degree) and every award in awards { is_decided(award, way.awarded) }
   claim is_settled(way, awards, degree, transcript, stakes)
 
-  prove every a in awards {
-    every b in awards { a.counts_as != b.counts_as or a == b }
-  }
-
+  // Every line that any way could cover is covered, so no other is worth more.
   prove every award in awards {
     every line: Size {
       if award.uses(line) { is_covered(line, way.awarded) }

@@ -143,15 +143,11 @@ proof fn each_price_is_paid_once(awarded: [Award], prices: [Price], shares: [Int
       it => it.counts_as == last.code and credit_among([it], shares, shares.size) <= last.amount
     ) is some(award) {
       spec rest = awarded.filter(it => it != award)
-      prove cover(others, rest, shares)
       each_price_is_paid_once(rest, others, shares)
       one_award_adds_its_own(awarded, rest, award, shares, shares.size)
     } else {
-      prove cover(others, awarded, shares)
       each_price_is_paid_once(awarded, others, shares)
     }
-  } else {
-    none_are_worth_nothing(awarded, shares, shares.size)
   }
 }
 
@@ -170,11 +166,4 @@ proof fn one_award_adds_its_own(
   if count > 0 {
     one_award_adds_its_own(awarded, rest, award, shares, count - 1)
   }
-}
-
-proof fn none_are_worth_nothing(awarded: [Award], shares: [Int], count: Size) {
-  require count <= shares.size and awarded.is_empty()
-  claim credit_among(awarded, shares, count) == 0
-
-  if count > 0 { none_are_worth_nothing(awarded, shares, count - 1) }
 }
