@@ -46,8 +46,28 @@ be used all the same, and the names stay different. **Other slips go unnoticed,*
 for `MTH 1`, or a college that's misspelled on only some of its equivalences.
 
 A browser keeps about 5 MB, or some 3,000 students. Larger files last until the page is reloaded,
-and it warns that they couldn't be saved. At 3,000 students, a trial takes up to a second. Three
-complete sets for each student add about half to that.
+and it warns that they couldn't be saved.
+
+## Waits
+
+These are seconds for 2,500 students with five gaps, in Chromium on a four-core machine. Each
+student's lectures and labs also count alone, and compete with their sets for the same requirements.
+The figure in brackets is for the same files without the lines for the sets.
+
+| Each student has | Open | Try | Rule out |
+|-|-|-|-|
+| The same three sets | 1.2 (0.8) | 0.6 (0.5) | 0.01 (0.01) |
+| Three sets of ten, with credits and an order of their own | 1.5 (1.0) | 0.9 (0.6) | 0.01 (0.01) |
+| Those, where each lecture counts as the same course as its set | 1.8 (1.2) | 1.2 (0.8) | 0.01 (0.01) |
+| Those three, and another course that counts as the same as one set | 2.2 (1.2) | 1.3 (0.8) | 0.01 (0.01) |
+| The same six sets | 2.0 (1.4) | 0.8 (0.8) | 0.01 (0.01) |
+| Six sets of ten, with credits and an order of their own | 3.3 (1.5) | 1.7 (1.0) | 0.01 (0.01) |
+
+`stet build && slow/waits.mjs` measures them. **Sets that have rivals can more than double a wait,**
+since the student is then fitted more than once. The fourth row has been up to 2.8 times its figure
+without sets, and more rivals take longer. More gaps do too: at 3,000 students with 20 lines and
+three sets each, from 25 colleges, opening took about 3 seconds, a Try 1.4 to 2.5, and ruling out
+0.3.
 
 ## Sets
 
@@ -68,8 +88,8 @@ course in a set has an equivalence.
   courses are rivals, [Duplicates](#duplicates) says how ties go.
 - **The limit.** So that the fit can be exact, **a student may have at most 12 complete sets.**
   Files or a trial that would pass that are refused, and the student is named. A set counts once,
-  however many lines it has, and even if it's only `ELECTIVE`. One fit of 12 sets can take a second
-  or more, if all their courses also count alone and compete for the same requirements.
+  however many lines it has, and even if it's only `ELECTIVE`. One audit with 12 sets can take a
+  good part of a second or more, if they have rivals and compete for the same requirements.
 - **Trials.** For a student with a complete set, a trial may reopen a requirement, or cost credit to
   meet more requirements. The forecast and the trial say whose. Repeats spared and credits recovered
   are net, so the credits may be negative. For any other student, nothing reopens, and a trial costs
@@ -87,12 +107,13 @@ requirement is awarded the course that it meets it as. Of all such ways, the pag
 meets the most requirements, and then accepts the most credit. A line that's refused for a low grade
 or as a retake plays no part.
 
-A course is accepted if it, or a set that it's in, is awarded one of ours. Otherwise it's refused, as
-in "Duplicate of Oak WRI 10", even if the winner has fewer credits. That goes for two codes at one
-college too, and whether or not the degree asks for our course.
+A course is accepted if it, or a set that it's in, is awarded one of ours. Otherwise it's refused,
+as in "Duplicate of Oak WRI 10", even if the winner has fewer credits. That goes for two codes at
+one college too, and whether or not the degree asks for our course.
 
 - **Electives.** Being on file as `ELECTIVE` too doesn't save a course that counts as one of ours by
-  itself. Any other is accepted if it, or a complete set that it's in, is on file only as `ELECTIVE`.
+  itself. Any other is accepted if it, or a complete set that it's in, is on file only as
+  `ELECTIVE`.
 - **Ties.** Between courses that count as just one of ours, the one with the most credits wins, and
   of equals the first in the transcript. In general, ways that tie are settled in turn:
   1. The best fit is made as if nothing were a duplicate, and there had been no trials.
@@ -111,9 +132,9 @@ college too, and whether or not the degree asks for our course.
   is first. A winner is named whole, as its first line in the equivalences has it.
 - **Several of ours.** A course that loses to several is called a duplicate of the one with the most
   credits, and of equals the first.
-- **Trials.** Credits recovered are net of duplicates, in the ranking too. A trial may cost a student
-  credit by making a duplicate, or with nothing refused, by changing what's awarded. The forecast and
-  the trial say whose.
+- **Trials.** Credits recovered are net of duplicates, in the ranking too. A trial may cost a
+  student credit by making a duplicate, or with nothing refused, by changing what's awarded. The
+  forecast and the trial say whose.
 
 ## The rules
 
@@ -129,25 +150,9 @@ Of every student, after any number of trials:
   refused, and none of the four is negative.
 - Electives never exceed the degree's room, and nothing is surplus while there's room.
 - A course is refused just when its grade is below C, another pass of it is preferred, it has no
-  equivalence of its own or in a complete set, or it's a duplicate that meets no requirement.
+  equivalence of its own or in a complete set, or it's a duplicate, which is neither awarded one of
+  ours nor a plain elective.
 - A course taken several times is accepted once at most, for the pass with the most credits.
-- A course is refused as a duplicate only in favor of a course or a set that's accepted whole. The
-  winner counts as the same one of ours as the course or its set does. It has more credits, or as
-  many and begins no later.
-
-Of a student with no complete set, and no course that counts as two of ours:
-
-- No course of ours gets credit twice. Low grades and retakes aside, just the course with the most
-  credits is accepted, and of equals the first. This relies on the check below of kept duplicates.
-- Another line in the transcript never lowers the credits accepted, if they're still such a student.
-
-**For any other student, those two rules aren't proved, and can fail.** REVIEWS.md has examples.
-Less is proved for them:
-
-- Of two courses or sets that count as the same one of ours, one is a duplicate, if none of their
-  courses counts as ours in any other way. Finding any other duplicate is only tested.
-- Another line lowers the credits accepted by no more than all the credit that's then refused as
-  duplicates, including any that was refused before.
 
 Of trials:
 
@@ -179,8 +184,8 @@ Of the warnings:
 
 ### Checked on every call
 
-The search for a fit isn't proved. Its answer is checked, and a wrong one would panic rather than be
-shown. It's proved that the search is only given what it relies on, and of any answer that passes:
+The searches for a fit and for what to award aren't proved. Their answers are checked, and a wrong
+one would panic rather than be shown. It's proved of any answer that passes:
 
 - No course fills two requirements, and none of our courses meets two. Within those rules, no other
   use of the courses and sets would meet more.
@@ -188,22 +193,32 @@ shown. It's proved that the search is only given what it relies on, and of any a
   are then required, and none of its courses fills another.
 - A flexible course or set never blocks a place that an unused one could fill, unless moving it
   would award one of our courses twice.
-- A student keeps duplicates only if refusing all of theirs would meet fewer requirements. That each
-  one kept is needed is only tested.
+- None of our courses gets credit twice. Each is awarded to one course or set at most, and each of
+  those is awarded one at most. Whatever meets a requirement is awarded the course that it meets it
+  as, and any other credit that's accepted has an award or is a plain elective's.
+- A course is refused as a duplicate only if it, or a set that it's in, counts as one of ours, and
+  each of those went to another course or set that's accepted whole.
+- No other way that meets as many requirements accepts more credit.
+- Another line in a transcript never lowers the credits accepted, unless the student has a complete
+  set and then meets more requirements.
+- Of a student with no complete set, and no course that counts as two of ours, just the course with
+  the most credits gets each of ours, and of equals the first.
 - Adding an equivalence, a set or not, never reduces the number of requirements that a student
   meets. In a trial, a student with no complete set keeps each one that was met. Added to the file,
   it meets as many as it did on trial, but they may be different ones.
 
 ### Only tested
 
-- That the search passes its check, and picks the most credits and then the first places. It's
-  compared with trying every fit for six courses, and with a plain model for 15 to 30 courses and
-  places, through 30 refits. With sets, it's compared with trying every fit for seven courses, down
-  to the last tie.
-- That a trial costs credit only where a student is left with a refused duplicate, or has a complete
-  set and meets more requirements, that the fewest duplicates are kept, and that electives go in
-  transcript order. Drawn colleges are compared with a plain model, from their files through 20
-  trials to the download, and through 9 where they have sets.
+- That the searches pass their checks, and pick the most required credits and then the first places.
+  The fit is compared with trying every fit for six courses, and with a plain model for 15 to 30
+  courses and places, through 30 refits. With sets, it's compared with trying every fit for seven
+  courses, down to the last tie. What's awarded is compared with trying every way for five courses.
+- That a trial costs credit only where two of a student's courses or sets count as the same one of
+  ours, or they have a complete set and meet more requirements. That it gives the same figures as
+  its line would in the file, and that electives go in transcript order. Drawn colleges are compared
+  with a plain model, from their files through 20 trials to the download, and through 9 where they
+  have sets.
+- The rest of the rule for ties between duplicates, by examples.
 - The limit of 12 complete sets, which set or winner a refusal names, and which begun sets a sheet
   shows.
 - That the download loses nothing. Drawn files are compared with it, cell by cell.
@@ -248,8 +263,8 @@ The brief leaves these open.
   lab of "Biology I". That goes for every mark, and for signs such as `+` and `|`.
 - A transcript's code may have a plus between spaces, such as `A + B`. To name that one course in
   the equivalences, write `A+B`, as the download does. A plus by itself is a set of two blanks.
-- Files that the browser kept with a blank at the end of a set still open, with the figures that they
-  had, and the page says which line to mend.
+- Files that the browser kept with a blank at the end of a set still open, with the figures that
+  they had, and the page says which line to mend.
 - The download can replace the file of equivalences. It keeps every column, in order, and every cell
   of each line that isn't empty. It adds "status", "repeats spared" and "credits recovered" at the
   end if they're missing, and uses the first if one is there twice. Only a blank status becomes "On

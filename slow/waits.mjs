@@ -1,6 +1,6 @@
 #!/usr/bin/env node
-// Times the built page in Chromium, for 2,500 students with and without their sets on file. It fails
-// if the sets make a wait longer than a college's `limit` allows. Run it on a quiet machine:
+// Times the built page in Chromium, for 2,500 students with and without their sets on file. It
+// fails if the sets multiply a wait by more than a college's `limit`. Run it on a quiet machine:
 //
 //     stet build && slow/waits.mjs [part of a college's name]
 import { spawn } from "node:child_process";
@@ -31,13 +31,15 @@ function varied(sets) {
   const codes = (...kinds) => upTo(offered).flatMap((k) => kinds.map((kind) => `${kind} ${k}`));
   function taken(seed) {
     const below = (count) => (seed = (seed * 48271 + 11) % 2147483647) % count;
-    const shuffled = (list) => list.map((it) => [below(9973), it]).sort((a, b) => a[0] - b[0]).map((it) => it[1]);
+    const shuffled = (list) =>
+      list.map((it) => [below(9973), it]).sort((a, b) => a[0] - b[0]).map((it) => it[1]);
     const lectures = shuffled(upTo(offered)).slice(0, sets);
-    return shuffled(lectures.flatMap((k) => [[`B ${k}`, 2 + below(4)], [`L ${k}`, 1 + below(8) / 4]]));
+    const withLab = (k) => [[`B ${k}`, 2 + below(4)], [`L ${k}`, 1 + below(8) / 4]];
+    return shuffled(lectures.flatMap(withLab));
   }
 
-  const others = gaps.map((title) => `OWN ${title}`);
-  return { offered, needs: [[Math.min(sets, 4), codes("SCI")], [4, [...codes("SCI", "LEC", "LAB"), ...others]]], taken };
+  const any = [...codes("SCI", "LEC", "LAB"), ...gaps.map((title) => `OWN ${title}`)];
+  return { offered, needs: [[Math.min(sets, 4), codes("SCI")], [4, any]], taken };
 }
 
 // The same, but each set counts as the same course of ours as its lecture does.
@@ -165,8 +167,8 @@ async function measure(files) {
   const { sessionId } = await send("Target.attachToTarget", { targetId, flatten: true });
   await send("Page.navigate", { url: `http://127.0.0.1:${server.address().port}/` }, sessionId);
   const expression = `(${timePresses})(${JSON.stringify(files)})`;
-  const { result } =
-    await send("Runtime.evaluate", { expression, awaitPromise: true, returnByValue: true }, sessionId);
+  const call = { expression, awaitPromise: true, returnByValue: true };
+  const { result } = await send("Runtime.evaluate", call, sessionId);
   await send("Target.closeTarget", { targetId });
   return result.value;
 }

@@ -5,10 +5,10 @@
 // one. That way accepts no less, and an audit accepts at least as much as any way that meets as
 // many.
 import ./audit { Audit, Case, a_complete_set_earns, one_pass_is_best, uses_no_refused_line }
-import ./awards { Award, Way, award_in, credit_among, is_covered, is_one_to_one }
+import ./awards { Award, Way, award_in, credit_among, is_one_to_one }
 import ./duplicates { is_settled }
 import ./equivalences { Equivalence, Equivalences }
-import ./fit { Pairing, has_no_clash, share_no_course }
+import ./fit { Pairing, share_no_course }
 import ./records { CourseId }
 
 // Another line, wherever it goes in a transcript, never lowers the credits accepted, unless the

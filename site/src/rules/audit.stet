@@ -1,11 +1,9 @@
 // Decides what becomes of each credit on one student's transcript.
-import ./awards {
-  Award, Way, asks_for, award_in, awarded_with, credit_among, is_covered, is_decided, options_for,
-}
+import ./awards { Award, Way, asks_for, award_in, awarded_with, is_covered, options_for }
 import ./credits { Credits, Split }
 import ./duplicates { has_rivals, is_largest, is_settled, no_rivals_are_settled, settle }
 import ./equivalences { Equivalence, Equivalences }
-import ./fit { Pairing, best_fit, fills, has_no_clash, is_even_handed, is_fit, share_no_course }
+import ./fit { Pairing, best_fit, fills, has_no_clash, share_no_course }
 import ./most_credit { Contest }
 import ./records { Amount, Attempt, CourseId, Degree }
 

@@ -1,8 +1,8 @@
 // None of our courses gets credit twice, and a duplicate only loses to what did get it. This file
 // only proves that.
 import ./audit { Audit, Case, a_complete_set_earns, uses_no_refused_line }
-import ./awards { Award, Way, award_in, is_covered }
-import ./duplicates { is_in_order, is_settled, is_sole }
+import ./awards { Award, Way, award_in }
+import ./duplicates { is_settled, is_sole }
 import ./equivalences { Equivalences }
 import ./records { CourseId }
 

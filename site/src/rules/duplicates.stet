@@ -2,10 +2,10 @@
 // proposes a way, and the small check here decides.
 import ./awards {
   Award, Way, asks_for, award_in, awarded_with, credit_among, credit_of, is_covered, is_decided,
-  more_awards_are_worth_no_less, options_for,
+  more_awards_are_worth_no_less,
 }
 import ./choosing { Choice, options_among }
-import ./fit { Pairing, best_fit, has_no_clash, is_fit, is_valid }
+import ./fit { Pairing, best_fit, has_no_clash, is_valid }
 import ./most_credit { Contest }
 import ./records { Attempt, Degree }
 

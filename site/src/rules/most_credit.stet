@@ -1,7 +1,5 @@
 // Works out the most credit that any way of settling a student's duplicates could accept.
-import ./awards {
-  Award, Way, awarded_with, credit_among, credit_of, is_covered, is_one_to_one, options_for,
-}
+import ./awards { Award, Way, awarded_with, credit_among, credit_of, is_one_to_one, options_for }
 import ./fit { Pairing, best_fit, is_fit }
 import ./prices { Price }
 import ./records { Degree }

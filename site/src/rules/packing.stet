@@ -65,8 +65,9 @@ data Part { uses: List<Size>, places: List<Size> }
 type Tie = (Int, List<Int>, Int)
 data Best { chosen: List<Size>, tie: Tie? = none }
 
-// `places` has those that were filled before all others. The earlier fit stands until there's a
-// `best` that beats it, so a trial that gains nothing moves no course.
+// `places` begins with those that were filled, which are `kept`. `worth` is the size and the weight
+// of the best fit so far. If the earlier fit is still allowed, it stands until there's a `best`
+// that beats it, so a trial that gains nothing moves no course.
 type Packer {
   network: read Network,
   weights: [Int],
@@ -97,6 +98,7 @@ fn Packer.new(
 // Each call decides on another set, so with n sets there are fewer than 2^(n + 1) calls. If it
 // `must_show`, it returns why no fit from these uses is larger than the best.
 fn Packer.enter(edit self, uses: [Size], must_show: Bool) -> Ceiling {
+  // Counting lines and places is quickest. A rough fit, which may use a course twice, says more.
   (anchors, all_weight) = @anchors(uses)
   most = min(anchors.size, @places.size)
   if @may_be_beaten((most, all_weight), none) {
@@ -106,6 +108,8 @@ fn Packer.enter(edit self, uses: [Size], must_show: Bool) -> Ceiling {
     if @may_be_beaten(capped, if capped == rough { chosen } else { none }) {
       if @clashing_set(chosen) is some(set) {
         rivals = @network.uses[set].rivals
+
+        // The branches needn't show anything if the best fit is already as large as any here.
         is_open = must_show and capped.0 > @worth.0
         unused = @enter(uses.filter(use => use != set), is_open)
         used = @enter(uses.filter(use => not rivals.has(use)), is_open)
@@ -165,7 +169,8 @@ fn Packer.anchors(self, uses: [Size]) -> (List<Size>, Int) {
 
 type Role = unused | used | anchor
 
-// No fit is worth more than `worth`. Nor does one that ties beat `chosen`, if that's given.
+// Whether the best fit might lose to one that's worth `worth` at most. If `chosen` is given, no fit
+// that's worth so much does better than it in a tie.
 fn Packer.may_be_beaten(edit self, worth: (Int, Int), chosen: [Size]?) -> Bool {
   if worth != @worth { return worth > @worth }
   best = @best else return false
