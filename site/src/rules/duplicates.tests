@@ -116,6 +116,15 @@ test "in a trial, the first of equals wins though the other met the requirement"
     == [Pairing { course: 0, counts_as: "X", place: 1 }]
 }
 
+test "in a trial, courses keep the requirements that they met, though a new fit would meet others" {
+  case = case_of([4, 3], places: [["X"], ["Y"], ["Z"]])
+  awards = [award([0], "Y"), award([1], "Y"), award([1], "Z")]
+  earlier = case.audit(on_file(awards)).fit
+  with_trial = on_file(awards + [award([0], "X")])
+  expect case.audit(with_trial).fit.map(it => it.place).sorted() == [0, 1]
+  expect case.audit(with_trial, earlier: earlier).fit.map(it => it.place).sorted() == [1, 2]
+}
+
 test "forty courses are settled when each counts as many of ours" {
   set_time_limit(120s)
 
