@@ -1,7 +1,7 @@
 // The same course taken twice, from the files to the page.
 import test_tabs { BrowserTab, css }
 import ./files/sheets { Sheet, Sheets }
-import ./page_helpers { choose, open_college, outcomes, pick, scores }
+import ./page_helpers { choose, download, fates, open_college, outcomes, propose, scores }
 
 with test_tabs
 
@@ -26,18 +26,10 @@ fn open_with(
   })
 }
 
-// What Ada's sheet says in the last column of the transcript.
-fn fates(tab: BrowserTab) -> List<Text> {
-  tab.press_in(css(".tables button", text: "Ada"), "enter")
-  found = tab.texts(css(".transcript td:last-child"))
-  tab.press("escape")
-  found
-}
-
 test "the course with the most credits is accepted, and the other is refused under its college" {
   tab = open_with()
   expect outcomes(tab) == ["4", "0", "0", "3"]
-  expect fates(tab) == ["Refused Duplicate of Oak WRI 10", "Required Writing"]
+  expect fates(tab, "Ada") == ["Refused Duplicate of Oak WRI 10", "Required Writing"]
   choose(tab, "Elm")
   expect outcomes(tab) == ["0", "0", "0", "3"]
 }
@@ -45,25 +37,25 @@ test "the course with the most credits is accepted, and the other is refused und
 test "of equals, the first in the transcript is accepted" {
   tab = open_with(took: [elm, oak.replace("4,B", "3,B")])
   expect outcomes(tab) == ["3", "0", "0", "3"]
-  expect fates(tab) == ["Required Writing", "Refused Duplicate of Elm ENG 1"]
+  expect fates(tab, "Ada") == ["Required Writing", "Refused Duplicate of Elm ENG 1"]
 }
 
 test "a low grade plays no part" {
   tab = open_with(took: [elm, oak.replace("4,B", "4,D")])
   expect outcomes(tab) == ["3", "0", "0", "4"]
-  expect fates(tab) == ["Required Writing", "Refused Grade below C"]
+  expect fates(tab, "Ada") == ["Required Writing", "Refused Grade below C"]
 }
 
 test "nor does a retaken line, so a course stands where its last equal pass does" {
   tab = open_with(took: [elm, oak.replace("4,B", "3,B"), elm])
-  expect fates(tab)
+  expect fates(tab, "Ada")
     == ["Refused Taken more than once", "Required Writing", "Refused Duplicate of Oak WRI 10"]
 }
 
 test "a duplicate is refused though the degree doesn't ask for our course" {
   tab = open_with(on_file: ["Elm,ENG 1,ENGL 150", "Oak,WRI 10,ENGL 150"])
   expect outcomes(tab) == ["0", "4", "0", "3"]
-  expect fates(tab) == ["Refused Duplicate of Oak WRI 10", "Elective Not needed as ENGL 150"]
+  expect fates(tab, "Ada") == ["Refused Duplicate of Oak WRI 10", "Elective Not needed as ENGL 150"]
 }
 
 test "two electives aren't duplicates" {
@@ -77,7 +69,7 @@ test "two codes at one college are duplicates, and being an elective too saves n
     "Elm,COM 5,ENGL 101",
     elm_on_file,
   ])
-  expect fates(tab) == ["Required Writing", "Refused Duplicate of Elm ENG 1"]
+  expect fates(tab, "Ada") == ["Required Writing", "Refused Duplicate of Elm ENG 1"]
   choose(tab, "Speech")
   expect outcomes(tab) == ["0", "0", "0", "2"]
 }
@@ -90,7 +82,7 @@ test "a set that wins is named whole, as the equivalences have it" {
   (took, at) = each(([Text(elm), oak, lab("2")], 1), ([lab("2"), elm, oak], 2))
   tab = open_with(took: took, on_file: [set_on_file, oak_on_file])
   expect outcomes(tab) == ["5", "0", "0", "4"]
-  expect fates(tab)[at] == "Refused Duplicate of Elm ENG 1 + ENG 1L"
+  expect fates(tab, "Ada")[at] == "Refused Duplicate of Elm ENG 1 + ENG 1L"
 }
 
 test "a set that loses has its courses refused, but for one that's accepted by itself" {
@@ -104,7 +96,7 @@ test "a set that loses has its courses refused, but for one that's accepted by i
   tab = open_with(took: [elm, oak, lab("0.5")], on_file: [set_on_file, oak_on_file, alone])
   expect outcomes(tab)
     == if lecture == refused { ["4", "0", "0", "3.5"] } else { ["4", "3", "0", "0.5"] }
-  expect fates(tab) == [lecture, "Required Writing", refused]
+  expect fates(tab, "Ada") == [lecture, "Required Writing", refused]
 }
 
 test "a set that loses keeps the lab that the winner has too" {
@@ -112,7 +104,7 @@ test "a set that loses keeps the lab that the winner has too" {
     set_on_file,
     "Elm,ENG 2 + ENG 1L,ENGL 101",
   ])
-  expect fates(tab)
+  expect fates(tab, "Ada")
     == ["Refused Duplicate of Elm ENG 2 + ENG 1L", "Required Writing", "Required Writing"]
 }
 
@@ -121,7 +113,7 @@ test "either of two rivals may be awarded another of ours, whether or not the de
   (also, writing) = each(("Elm,ENG 1,ENGL 150", 1), ("Oak,WRI 10,ENGL 150", 0))
   on_file: List<Text> = [elm_on_file, oak_on_file, also]
   for needs_poetry in [true, false] {
-    found = fates(open_with(on_file: on_file, needs_poetry: needs_poetry))
+    found = fates(open_with(on_file: on_file, needs_poetry: needs_poetry), "Ada")
     expect found[writing] == "Required Writing"
     expect found[1 - writing] == if needs_poetry { "Required Poetry" } else { spare }
   }
@@ -133,7 +125,8 @@ test "a course that loses one of ours takes another from a course with fewer cre
     on_file: [elm_on_file, oak_on_file, "Elm,ENG 1,ENGL 150", "Oak,LIT 2,ENGL 150"],
     needs_poetry: true,
   )
-  expect fates(tab) == ["Required Poetry", "Required Writing", "Refused Duplicate of Elm ENG 1"]
+  expect fates(tab, "Ada")
+    == ["Required Poetry", "Required Writing", "Refused Duplicate of Elm ENG 1"]
 }
 
 test "a gap is ranked by what it recovers, net of the duplicate that it makes" {
@@ -144,24 +137,17 @@ test "a gap is ranked by what it recovers, net of the duplicate that it makes" {
   expect outcomes(tab) == ["4", "0", "0", "3"] and scores(tab) == ["0", "1", "1 of 1"]
 }
 
-fn propose(tab: BrowserTab, theirs: Str, ours: Str) {
-  tab.click("Try any equivalence")
-  pick(tab, "Their course", theirs)
-  pick(tab, "Would count as", ours)
-}
-
 test "a trial that makes a duplicate says whose credit it costs" {
   tab = open_with(on_file: ["Elm,ENG 1,ELECTIVE", oak_on_file])
   expect outcomes(tab) == ["4", "3", "0", "0"] and tab.count(css(".gap")) == 0
-  propose(tab, "ENG 1", "ENGL 101")
+  propose(tab, ["ENG 1"], "ENGL 101")
   ada = "Ada gains nothing, and it costs 3 credits"
   expect tab.texts(css(".forecast :is(p, li)"))
     == ["It would spare 0 repeated courses and cost 3 credits, for the 1 student who took it.", ada]
   tab.click("Try it")
   expect outcomes(tab) == ["4", "0", "0", "3"] and scores(tab) == ["0", "−3", "1 of 1"]
   expect tab.texts(css(".trial .gains li")) == [ada]
-  tab.press_in("Download", "enter")
-  expect tab.downloads()[0].text().lines()[1] == "Elm,ENG 1,ENGL 101,Proposed,0,-3.00"
+  expect download(tab)[0] == "Elm,ENG 1,ENGL 101,Proposed,0,-3.00"
   tab.click("Stop trying Elm ENG 1 as ENGL 101")
   expect outcomes(tab) == ["4", "3", "0", "0"]
 }
@@ -173,7 +159,7 @@ test "so does one that only changes what's awarded, and has nothing refused" {
     "Elm,ART 1,ELECTIVE",
   ])
   expect outcomes(tab) == ["4", "6", "0", "3"]
-  propose(tab, "WRI 10", "ENGL 150")
+  propose(tab, ["WRI 10"], "ENGL 150")
   ada = "Ada gains nothing, and it costs 1 credit"
   expect tab.texts(css(".forecast li")) == [ada]
   tab.click("Try it")
@@ -183,7 +169,7 @@ test "so does one that only changes what's awarded, and has nothing refused" {
 test "a trial that makes a duplicate never takes a requirement away" {
   tab = open_with(on_file: [elm_on_file, "Oak,WRI 10,ENGL 150"], needs_poetry: true)
   (theirs, ours) = each(("WRI 10", "ENGL 101"), ("ENG 1", "ENGL 150"))
-  propose(tab, theirs, ours)
+  propose(tab, [theirs], ours)
   expect tab.texts(css(".forecast li")) == ["1 student gains nothing."]
   tab.click("Try it")
   expect outcomes(tab) == ["7", "0", "0", "0"] and scores(tab) == ["0", "0", "2 of 2"]
@@ -197,7 +183,7 @@ test "passing a course that counts as two of ours costs no credit" {
   expect outcomes(open_with(took: [elm, oak], on_file: on_file)) == ["3", "4", "0", "0"]
   tab = open_with(took: [elm, oak, verse("2")], on_file: on_file)
   expect outcomes(tab) == ["3", "4", "0", "2"]
-  expect fates(tab) == [
+  expect fates(tab, "Ada") == [
     "Required Writing",
     "Elective Not needed as ENGL 101 or ENGL 150",
     "Refused Duplicate of Oak WRI 10",
@@ -212,7 +198,7 @@ test "nor does passing a lab, so its set may lose to fewer credits" {
     oak_on_file,
   ])
   expect outcomes(tab) == [credits, "3", "0", "1"]
-  expect fates(tab)
+  expect fates(tab, "Ada")
     == ["Elective Not needed as ENGL 101", "Required Writing", "Refused Duplicate of Oak WRI 10"]
 }
 
@@ -223,7 +209,8 @@ test "a set gives no credit for Composition when another course meets a requirem
     needs_poetry: true,
   )
   expect outcomes(tab) == ["7", "0", "0", "3"] and scores(tab)[2] == "2 of 2"
-  expect fates(tab) == ["Refused Duplicate of Oak WRI 10", "Required Writing", "Required Poetry"]
+  expect fates(tab, "Ada")
+    == ["Refused Duplicate of Oak WRI 10", "Required Writing", "Required Poetry"]
 }
 
 test "a duplicate is saved by a set that's awarded another of ours, but not by an elective one" {

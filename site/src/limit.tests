@@ -1,10 +1,8 @@
 // A student may have 12 complete sets, and no more.
-import json
 import test_tabs { css }
 import ./files/sheets { Sheets }
 import ./lab_college { at_elm, lab_sheets, lab_sheets_with }
-import ./page_helpers { drop, open_college, pick, scores }
-import ./rules/plan { Plan }
+import ./page_helpers { drop, open_college, propose, scores, store_trials }
 
 with test_tabs
 
@@ -45,11 +43,8 @@ test "a thirteenth can't be, from the ranking or from a sheet, and the form says
 
 test "at the limit, a lone course, another line for a set or an incomplete set can be tried" {
   tab = open_college(files: with_sets(12))
-  (course, spared) = each(("", "1"), ("Y 3", "1"), ("LOW", "0"))
-  tab.click("Try any equivalence")
-  pick(tab, "Their course", "Elm · X Any")
-  if course != "" { pick(tab, "Together with", course) }
-  pick(tab, "Would count as", "SCI 105")
+  (partner, spared) = each(("", "1"), ("Y 3", "1"), ("LOW", "0"))
+  propose(tab, if partner == "" { ["Elm · X Any"] } else { ["Elm · X Any", partner] }, "SCI 105")
   tab.click("Try it")
   expect tab.count(css(".trial")) == 1 and scores(tab)[0] == spared
 }
@@ -61,7 +56,7 @@ test "a saved trial that would pass the limit is held back, says why, and can be
     at_elm(["BIO 1L", "Y 0"], "SCI 105"),
     at_elm(["Y 1"], "BIOL 110"),
   ]
-  tab.store(:local, "plan", json.encode(Plan { tried }))
+  store_trials(tab, tried)
   expect scores(tab)[2] == "2 of 6" and tab.count(css(".trial")) == 2
   expect tab.texts(css(".held-back span"))
     == ["Elm BIO 1L + Y 0 as SCI 105 isn't being tried, since {too_many}."]

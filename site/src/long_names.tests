@@ -1,11 +1,9 @@
 // Real colleges have long names, which may differ only at the end.
-import json
 import random { Rng }
 import test_tabs { BrowserTab, css, open_blank_tab, role }
 import ./files/sheets { Sheet, Sheets }
 import ./one_student { ada_sheets }
-import ./page_helpers { open_college, store_files, tip }
-import ./rules/plan { Plan }
+import ./page_helpers { open_college, store_files, store_trials, tip }
 import ./small_college { equivalence }
 
 with test_tabs
@@ -84,7 +82,7 @@ test "labels never overlap, and a name is cut short only if its band has no room
   var rng = random.new(seed)
   tab = open_blank_tab()
   if seed % 2 == 1 { tab.add_touch_screen() }
-  tab.store(:local, "plan", json.encode(Plan { tried: [equivalence("Elm", "ENG 1", "ENGL 101")] }))
+  store_trials(tab, [equivalence("Elm", "ENG 1", "ENGL 101")])
   tab.set_reduced_motion(true)
   tab.visit("/")
   for _ in 0..4 {

@@ -1,6 +1,8 @@
 import json
 import test_tabs { BrowserTab, css, open_blank_tab, role, wait }
 import ./files/sheets { Sheets }
+import ./rules/equivalences { Equivalence }
+import ./rules/plan { Plan }
 import ./small_college { small_sheets }
 
 pub fn open_college(files: Sheets = small_sheets) -> BrowserTab {
@@ -12,6 +14,10 @@ pub fn open_college(files: Sheets = small_sheets) -> BrowserTab {
 
 pub fn store_files(tab: BrowserTab, files: Sheets?) {
   tab.store(:local, "opened", "\{\"sheets\":{json.encode(files)}}")
+}
+
+pub fn store_trials(tab: BrowserTab, tried: [Equivalence]) {
+  tab.store(:local, "plan", json.encode(Plan { tried }))
 }
 
 pub fn choose(tab: BrowserTab, name: Str) { tab.click(css(".choice .name", text: name)) }
@@ -26,6 +32,37 @@ pub fn drop(tab: BrowserTab, name: Str, bytes: [u8]) {
 pub fn pick(tab: BrowserTab, field: Str, words: Str) {
   tab.type(field, words)
   tab.press("enter")
+}
+
+// Fills in that form, for a course or a set.
+pub fn propose(tab: BrowserTab, theirs: [Text], ours: Str) {
+  tab.click("Try any equivalence")
+  pick(tab, "Their course", theirs[0])
+  for course in theirs[1..] { pick(tab, "Together with", course) }
+  pick(tab, "Would count as", ours)
+}
+
+// Downloads the trials, and returns the lines below the header.
+pub fn download(tab: BrowserTab) -> List<Text> {
+  tab.press_in("Download", "enter")
+  tab.downloads()[0].text().lines()[1..].map(line => Text(line))
+}
+
+// What a student's sheet says in the last column of the transcript.
+pub fn fates(tab: BrowserTab, student: Str) -> List<Text> {
+  on_sheet(tab, student, ".transcript td:last-child")
+}
+
+// What it says of each requirement.
+pub fn checklist(tab: BrowserTab, student: Str) -> List<Text> {
+  on_sheet(tab, student, ".checklist li")
+}
+
+fn on_sheet(tab: BrowserTab, student: Str, selector: Str) -> List<Text> {
+  tab.press_in(css(".tables button", text: student), "enter")
+  found = tab.texts(css(selector))
+  tab.press("escape")
+  found
 }
 
 // The repeats spared, the credits recovered and the requirements met.

@@ -2,26 +2,15 @@
 import test_tabs { BrowserTab, css }
 import ./files/sheets { Sheets }
 import ./lab_college { lab_sheets, lab_sheets_with, second_lecture }
-import ./page_helpers { drop, open_college, outcomes, pick, scores }
+import ./page_helpers { download, drop, open_college, outcomes, pick, propose, scores }
 
 with test_tabs
 
 const set = "BIO 1 + BIO 1L,BIOL 110"
 
-fn propose_lab_as_methods(tab: BrowserTab) {
-  tab.click("Try any equivalence")
-  pick(tab, "Their course", "BIO 1L")
-  pick(tab, "Would count as", "SCI 105")
-}
-
-fn downloaded_line(tab: BrowserTab) -> Text {
-  tab.press_in("Download", "enter")
-  tab.downloads()[0].text().lines()[1]
-}
-
 test "a trial that breaks up a set says what reopens, and its repeats are net" {
   tab = open_college(files: lab_sheets_with([set, "BIO 1,BIOL 100"]))
-  propose_lab_as_methods(tab)
+  propose(tab, ["BIO 1L"], "SCI 105")
   ada = "Ada meets Science, meets Methods, but Biology reopens"
   expect tab.texts(css(".forecast :is(p, li)")) == [
     "It would spare 1 repeated course and recover 0 credits, for the 1 student who took it.",
@@ -44,7 +33,7 @@ test "a trial may cost credit to meet more requirements, and says so" {
   on_file: List<Text> = ["BIO 1 + BIO 1L + BIO 2,BIOL 110", "BIO 1,BIOL 100"]
   tab = open_college(files: lab_sheets_with(on_file, [second_lecture]))
   expect outcomes(tab) == ["10", "0", "0", "0"] and scores(tab)[2] == "2 of 6"
-  propose_lab_as_methods(tab)
+  propose(tab, ["BIO 1L"], "SCI 105")
   ada = "Ada meets Science, meets Methods, but Biology reopens and it costs 3 credits"
   expect tab.texts(css(".forecast :is(p, li)"))
     == ["It would spare 1 repeated course and cost 3 credits, for the 1 student who took it.", ada]
@@ -52,14 +41,7 @@ test "a trial may cost credit to meet more requirements, and says so" {
   expect outcomes(tab) == ["7", "0", "3", "0"] and scores(tab) == ["1", "−3", "3 of 6"]
   expect tab.texts(css(".trial :is(.effect, li)"))
     == ["Spares 1 repeated course 1 student refitted · −3 credits recovered", ada]
-  expect downloaded_line(tab) == "Elm,BIO 1L,SCI 105,Proposed,1,-3.00"
-}
-
-fn propose(tab: BrowserTab, courses: [Text], ours: Str) {
-  tab.click("Try any equivalence")
-  pick(tab, "Their course", courses[0])
-  for course in courses[1..] { pick(tab, "Together with", course) }
-  pick(tab, "Would count as", ours)
+  expect download(tab)[0] == "Elm,BIO 1L,SCI 105,Proposed,1,-3.00"
 }
 
 test "a set can be picked in the form, and a lab serves only one of its sets" {
@@ -107,7 +89,7 @@ test "a set is offered only the other courses of its college, and no fifth" {
   pick(tab, "Their course", "X 4")
   pick(tab, "Would count as", "SCI 105")
   tab.click("Try it")
-  expect downloaded_line(tab) == "Oak,X 4,SCI 105,Proposed,1,1.00"
+  expect download(tab)[0] == "Oak,X 4,SCI 105,Proposed,1,1.00"
 }
 
 test "a trial that was saved before there were sets still opens" {
@@ -131,7 +113,7 @@ test "a lecture is ranked alone and with its lab, and the set lasts through a re
   tab.reload()
   expect outcomes(tab) == ["4", "0", "0", "3"] and scores(tab) == ["1", "4", "1 of 6"]
   expect tab.count(css(".gap")) == 0
-  expect downloaded_line(tab) == "Elm,BIO 1 + BIO 1L,BIOL 110,Proposed,1,4.00"
+  expect download(tab)[0] == "Elm,BIO 1 + BIO 1L,BIOL 110,Proposed,1,4.00"
 
   tab.press_in("Stop all", "enter")
   tab.press_in("Files", "enter")

@@ -1,20 +1,12 @@
 // A lecture and its lab, from the files to a student's sheet.
-import test_tabs { BrowserTab, css }
+import test_tabs { css }
 import ./files/sheets { Sheets }
 import ./lab_college { lab_sheets, lab_sheets_with }
-import ./page_helpers { choose, drop, open_college, outcomes, rows, scores }
+import ./page_helpers { checklist, choose, drop, fates, open_college, outcomes, rows, scores }
 
 with test_tabs
 
 const set = "BIO 1 + BIO 1L,BIOL 110"
-
-// What a student's sheet says in the last column of the transcript.
-fn fates(tab: BrowserTab, student: Str) -> List<Text> {
-  tab.press_in(student, "enter")
-  found = tab.texts(css(".transcript td:last-child"))
-  tab.press("escape")
-  found
-}
 
 test "a complete set meets a requirement, and an incomplete one gives nothing" {
   tab = open_college(files: lab_sheets_with([each(set, "bio1l + BIO 1,BIOL 110")]))
@@ -132,13 +124,6 @@ test "for the warnings, a course in a set has an equivalence" {
     == ["At Elm, “BIO 1L” has no equivalence, though “BIO-1L” has."]
   tab.click("Use these files")
   expect outcomes(tab) == ["0", "0", "0", "7"]
-}
-
-fn checklist(tab: BrowserTab, student: Str) -> List<Text> {
-  tab.press_in(student, "enter")
-  found = tab.texts(css(".checklist li"))
-  tab.press("escape")
-  found
 }
 
 test "a sheet names every course that met a requirement, and what's missing from a begun set" {

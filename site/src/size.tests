@@ -1,9 +1,7 @@
 // A college has far more on file than its students use, and none of that should slow a click.
-import json
 import test_tabs { css }
 import ./files/sheets { Sheet, Sheets }
-import ./page_helpers { open_college, outcomes, scores }
-import ./rules/plan { Plan }
+import ./page_helpers { open_college, outcomes, scores, store_trials }
 import ./small_college { equivalence, small_sheets }
 
 with test_tabs
@@ -24,7 +22,7 @@ test "every kind of click ends in good time at a large college, with 200 trials 
 
   tab = open_college(files: large_sheets())
   tried = List.filled_by(200, at => equivalence("Elm", "MTH {at}", "STAT 200"))
-  tab.store(:local, "plan", json.encode(Plan { tried }))
+  store_trials(tab, tried)
   for button in [
     ".gap:first-child [aria-label^=Try]",
     ".gap:first-child [aria-label^=Rule]",

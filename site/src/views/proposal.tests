@@ -1,5 +1,5 @@
 import test_tabs { BrowserTab, css, role }
-import ../page_helpers { open_college, outcomes, pick, scores }
+import ../page_helpers { open_college, outcomes, pick, propose, scores }
 
 with test_tabs
 
@@ -21,9 +21,7 @@ test "any course can be tried as any of ours, and does what was forecast" {
 test "a forecast is on top of the trials, and counts everyone who took the course" {
   tab = open_college()
   tab.click("Try Oak WRT 1 as ENGL 101")
-  tab.click("Try any equivalence")
-  pick(tab, "Their course", "welding")
-  pick(tab, "Would count as", "engl")
+  propose(tab, ["welding"], "engl")
   expect forecast(tab)
     == "It would spare 0 repeated courses and recover 0 credits, for the 1 student who took it."
 
@@ -70,9 +68,7 @@ test "an equivalence that's on file or on trial can't be tried again" {
 
 test "a choice that's been typed over isn't tried, and the next form starts empty" {
   tab = open_college()
-  tab.click("Try any equivalence")
-  pick(tab, "Their course", "welding")
-  pick(tab, "Would count as", "engl")
+  propose(tab, ["welding"], "engl")
   pick(tab, "Their course", "basket weaving")
   expect forecast(tab) == "Choose one of their courses from the list." and tab.is_disabled("Try it")
   tab.click("Cancel")
@@ -84,9 +80,7 @@ test "a choice that's been typed over isn't tried, and the next form starts empt
 test "trying a gap that was ruled out brings it back" {
   tab = open_college()
   tab.click("Rule out Elm PSY 1 as PSYC 100")
-  tab.click("Try any equivalence")
-  pick(tab, "Their course", "psy")
-  pick(tab, "Would count as", "psy")
+  propose(tab, ["psy"], "psy")
   tab.click("Try it")
   tab.click("Stop trying Elm PSY 1 as PSYC 100")
   expect tab.count(css(".gap")) == 3

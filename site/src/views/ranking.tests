@@ -1,7 +1,7 @@
-import json
 import test_tabs { BrowserTab, css, open_tab }
-import ../page_helpers { bar_width, choose, open_college, outcomes, scores, store_files }
-import ../rules/plan { Plan }
+import ../page_helpers {
+  bar_width, choose, open_college, outcomes, scores, store_files, store_trials,
+}
 import ../small_college { equivalence, small_sheets }
 
 with test_tabs
@@ -75,7 +75,7 @@ test "a saved trial is passed over if its courses are unknown, or it's on file b
     equivalence("Elm", "MTH 1", "MATH 151"),
     equivalence("Oak", "WLD 1", none),
   ]
-  tab.store(:local, "plan", json.encode(Plan { tried }))
+  store_trials(tab, tried)
   expect tab.count(css(".trial")) == 1 and scores(tab) == ["0", "2", "4 of 9"]
 }
 

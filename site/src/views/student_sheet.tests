@@ -1,8 +1,7 @@
-import json
 import test_tabs { BrowserTab, css }
 import ../files/sheets { Sheets }
 import ../one_student { ada_sheets }
-import ../page_helpers { choose, open_college, outcomes, rows, scores }
+import ../page_helpers { choose, open_college, outcomes, rows, scores, store_files }
 import ../small_college { small_sheets }
 
 with test_tabs
@@ -71,8 +70,7 @@ test "the sheet stays with its student when another tab opens other files" {
   tab = open_college()
   tab.click("Cy")
   others = small_sheets.transcripts.lines().filter(line => not line.contains("Ada"))
-  files = Sheets { ..small_sheets, transcripts: others.join("\n") }
-  tab.store(:local, "opened", "\{\"sheets\":{json.encode(files)}}")
+  store_files(tab, Sheets { ..small_sheets, transcripts: others.join("\n") })
   expect tab.texts(css(".totals dd")) == ["13", "8", "0 of 2 allowed", "0", "5"]
 }
 

@@ -1,8 +1,6 @@
-import json
 import test_tabs { css }
 import ../files/sheets { Sheets }
-import ../page_helpers { bar_width, choose, open_college, rows }
-import ../rules/plan { Plan }
+import ../page_helpers { bar_width, choose, open_college, rows, store_trials }
 import ../small_college { equivalence, small_sheets }
 
 with test_tabs
@@ -63,7 +61,7 @@ test "each requirement shows how many of its major's students meet it" {
 
 test "a trial shows beside what its course already counts as, and only at its own college" {
   tab = open_college()
-  tab.store(:local, "plan", json.encode(Plan { tried: [equivalence("Elm", "MTH 1", "PSYC 100")] }))
+  store_trials(tab, [equivalence("Elm", "MTH 1", "PSYC 100")])
   tab.click("Equivalences")
   expect rows(tab, ".tables").filter(row => row.contains("MTH 1")) == [
     "Calculus I MTH 1 | Elm | MATH 151 Calculus I or PSYC 100 General Psychology On trial | 1 | 0",
