@@ -1,5 +1,6 @@
 // Every dialog's buttons come wholly into view, in any window from 360 by 400 pixels up.
 import test_tabs { BoundingBox, BrowserTab, css, open_tab, wait }
+import ./builders { with_lines }
 import ./files/sheets { Sheets }
 import ./page_helpers { drop, open_college }
 import ./small_college { small_sheets }
@@ -35,9 +36,8 @@ fn is_within(inner: BoundingBox, outer: BoundingBox) -> Bool {
 // Names that can't be broken at a space, and a gap with enough students to fill the forecast.
 fn crowded_sheets() -> Sheets {
   long = "Llanfairpwllgwyngyllgogerychwyrndrobwllllantysiliogogogoch"
-  others =
-    List.filled_by(20, at => "\nS{at},{long},Psychology,{long},X 1,Statistics,Mathematics,3,A")
-  Sheets { ..small_sheets, transcripts: small_sheets.transcripts + others.join("") }
+  others = List.filled_by(20, at => "S{at},{long},Psychology,{long},X 1,Statistics,Mathematics,3,A")
+  Sheets { ..small_sheets, transcripts: with_lines(small_sheets.transcripts, others) }
 }
 
 // Scrolling can't show any part of a dialog that's outside the window, or that's wider than it is.

@@ -1,6 +1,6 @@
 // The same course taken twice, from the files to the page.
 import test_tabs { BrowserTab, css }
-import ./files/sheets { Sheet, Sheets }
+import ./builders { sheets_of }
 import ./page_helpers { choose, download, fates, open_college, outcomes, propose, scores }
 
 with test_tabs
@@ -16,14 +16,15 @@ fn open_with(
   on_file: [Text] = [elm_on_file, oak_on_file],
   needs_poetry: Bool = false,
 ) -> BrowserTab {
-  open_college(files: Sheets {
-    catalog: "{Sheet.catalog.header}\nENGL 101,Composition,English\nENGL 150,Poetry,English",
-    requirements: Sheet.requirements.header
-      + "\nNursing,Writing,1,ENGL 101\nNursing,Room,6,ELECTIVE"
-      + if needs_poetry { "\nNursing,Poetry,1,ENGL 150" } else { "" },
-    equivalences: "{Sheet.equivalences.header}\n{on_file.join("\n")}",
-    transcripts: Sheet.transcripts.header + took.map(line => "\n1,Ada,Nursing,{line}").join(""),
-  })
+  needs: List<Text> = ["Nursing,Writing,1,ENGL 101", "Nursing,Room,6,ELECTIVE"]
+  open_college(
+    files: sheets_of(
+      ["ENGL 101,Composition,English", "ENGL 150,Poetry,English"],
+      if needs_poetry { needs + ["Nursing,Poetry,1,ENGL 150"] } else { needs },
+      on_file,
+      took.map(line => "1,Ada,Nursing,{line}"),
+    )
+  )
 }
 
 test "the course with the most credits is accepted, and the other is refused under its college" {

@@ -1,8 +1,7 @@
 // Ada and Ben both took a lecture, and only Ada took its lab. The two together count as Biology I,
 // so there are 4 credits required and 3 refused, and 1 of 6 requirements is met.
-import ./files/sheets { Sheet, Sheets }
-import ./rules/equivalences { Equivalence }
-import ./rules/records { CourseId }
+import ./builders { file_of, with_lines }
+import ./files/sheets { Sheets }
 
 pub const lab_sheets = Sheets {
   catalog: """
@@ -35,16 +34,10 @@ pub const second_lecture = "BIO 2,Biology II,Biology,3,A"
 pub fn lab_sheets_with(on_file: [Text], ada_took: [Text] = []) -> Sheets {
   Sheets {
     ..lab_sheets,
-    equivalences: Sheet.equivalences.header + on_file.map(line => "\nElm,{line}").join(""),
-    transcripts: lab_sheets.transcripts
-      + ada_took.map(line => "\n1,Ada,Nursing,Elm,{line}").join(""),
-  }
-}
-
-pub fn at_elm(codes: [Text], counts_as: Text?) -> Equivalence {
-  Equivalence {
-    course: CourseId { college: "Elm", code: codes[0] },
-    partners: codes[1..],
-    counts_as,
+    equivalences: file_of(:equivalences, on_file.map(line => "Elm,{line}")),
+    transcripts: with_lines(
+      lab_sheets.transcripts,
+      ada_took.map(line => "1,Ada,Nursing,Elm,{line}"),
+    ),
   }
 }

@@ -1,7 +1,8 @@
 // A student may have 12 complete sets, and no more.
 import test_tabs { css }
+import ./builders { at_elm }
 import ./files/sheets { Sheets }
-import ./lab_college { at_elm, lab_sheets, lab_sheets_with }
+import ./lab_college { lab_sheets, lab_sheets_with }
 import ./page_helpers { drop, open_college, propose, scores, store_trials }
 
 with test_tabs

@@ -1,10 +1,10 @@
 // Real colleges have long names, which may differ only at the end.
 import random { Rng }
 import test_tabs { BrowserTab, css, open_blank_tab, role }
-import ./files/sheets { Sheet, Sheets }
+import ./builders { equivalence, file_of, with_lines }
+import ./files/sheets { Sheets }
 import ./one_student { ada_sheets }
 import ./page_helpers { open_college, store_files, store_trials, tip }
-import ./small_college { equivalence }
 
 with test_tabs
 
@@ -43,19 +43,23 @@ const words: List<Text> = [
 // Ada's college and up to 14 more, with names short or long, and bands from a hairline to nearly
 // all.
 fn drawn_sheets(edit rng: Rng) -> Sheets {
-  var transcripts = ada_sheets.transcripts, equivalences = Text(Sheet.equivalences.header)
+  var taken = List<Text>(), on_file = List<Text>()
   for at in 0..rng.between(1, 14) {
     name = "{rng.sample(words, rng.between(1, 8)).join(" ")} {at}"
     (count, credits) =
       [(1, "0.01"), (1, "30"), (1, "300"), (1, "999.99"), (150, "999.99")][rng.below(5)]
     for student in 0..count {
-      transcripts.add("\nS{student},Any,Biology,{name},MTH 1,Calculus I,Math,{credits},A")
+      taken.push("S{student},Any,Biology,{name},MTH 1,Calculus I,Math,{credits},A")
     }
 
-    if rng.chance(0.5) { equivalences.add("\n{name},MTH 1,MATH 101") }
+    if rng.chance(0.5) { on_file.push("{name},MTH 1,MATH 101") }
   }
 
-  Sheets { ..ada_sheets, transcripts, equivalences }
+  Sheets {
+    ..ada_sheets,
+    transcripts: with_lines(ada_sheets.transcripts, taken),
+    equivalences: file_of(:equivalences, on_file),
+  }
 }
 
 fn check_labels(tab: BrowserTab) {

@@ -1,6 +1,7 @@
 // Names come from a college's own files, so two different things may be written the same way.
 import test_tabs { BrowserTab, css }
-import ./files/sheets { Sheet, Sheets }
+import ./builders { file_of, with_lines }
+import ./files/sheets { Sheets }
 import ./page_helpers { open_college }
 import ./small_college { small_sheets }
 
@@ -8,12 +9,8 @@ with test_tabs
 
 // Each line is a college, a course and a title, which Ada took for 1 credit, then 2, and so on.
 fn open_with_courses(lines: [Text]) -> BrowserTab {
-  var transcripts = Text(Sheet.transcripts.header)
-  for at, line in lines {
-    transcripts.add("\n1,Ada,Psychology,{line},Mathematics,{at + 1},A")
-  }
-
-  open_college(files: Sheets { ..small_sheets, transcripts })
+  taken = List.filled_by(lines.size, at => "1,Ada,Psychology,{lines[at]},Mathematics,{at + 1},A")
+  open_college(files: Sheets { ..small_sheets, transcripts: file_of(:transcripts, taken) })
 }
 
 // Run together, both of these are "Elm A B".
@@ -79,15 +76,15 @@ test "no two buttons for gaps or trials are spoken alike, however their names ru
   for college in ["Elm", "Elm A", "Elm, course A"] {
     for code in ["B", "a b", "B as C", "A B as C", "a, course B", "B as D (2)"] {
       // Each has a student of its own, so that none becomes a duplicate.
-      lines.push("\n{lines.size},Ada,Psychology,\"{college}\",\"{code}\",Logic,Mathematics,0.25,A")
+      lines.push("{lines.size},Ada,Psychology,\"{college}\",\"{code}\",Logic,Mathematics,0.25,A")
     }
   }
 
-  ours = ["D", "C as D", "D (2)"].map(code => "\n{code},Logic,Mathematics")
+  ours = ["D", "C as D", "D (2)"].map(code => "{code},Logic,Mathematics")
   tab = open_college(files: Sheets {
     ..small_sheets,
-    catalog: small_sheets.catalog + ours.join(""),
-    transcripts: "{Sheet.transcripts.header}{lines.join("")}",
+    catalog: with_lines(small_sheets.catalog, ours),
+    transcripts: file_of(:transcripts, lines),
   })
 
   // Each trial takes its course's three gaps off the list.

@@ -1,7 +1,8 @@
 // A drawn college, and a slow model of what README.md says becomes of its credits. The model
 // reads the drawn lines, and the real code reads the files that are written from them.
 import random { Rng }
-import ./files/sheets { Sheet, Sheets }
+import ./builders { sheets_of }
+import ./files/sheets { Sheets }
 import ./rules/credits { Credits, Split }
 import ./rules/equivalences { Equivalence }
 import ./rules/plain_fit { Way, plain_best }
@@ -104,25 +105,16 @@ pub fn College.sheets(self) -> Sheets {
     "{major},Need {at},{needs},{if courses.is_empty() { "ELECTIVE" } else { courses.join("; ") }}"
   })
 
-  Sheets {
-    catalog: file(:catalog, own_codes().map(code => "{code},Any,Any")),
-    requirements: file(:requirements, needs),
-    equivalences: file(
-      :equivalences,
-      @equivalences.map(
-        it => "{it.course.college},{courses_of(it).map(id => id.code).join(" + ")},{it.counts_as else "ELECTIVE"}"
-      ),
-    ),
-    transcripts: file(
-      :transcripts,
-      @lines.map(
-        it => "{it.student},Any,{it.major},{it.course.college},{it.course.code},Any,{it.subject},{it.credits},{it.grade}"
-      ),
-    ),
-  }
-}
+  on_file = @equivalences.map(it => {
+    "{it.course.college},{courses_of(it).map(id => id.code).join(" + ")},{it.counts_as else "ELECTIVE"}"
+  })
 
-fn file(sheet: Sheet, rows: [Text]) -> Text { "{sheet.header}\n{rows.join("\n")}" }
+  taken = @lines.map(it => {
+    "{it.student},Any,{it.major},{it.course.college},{it.course.code},Any,{it.subject},{it.credits},{it.grade}"
+  })
+
+  sheets_of(own_codes().map(code => "{code},Any,Any"), needs, on_file, taken)
+}
 
 pub fn College.earned_by(self, student: Int) -> List<Line> {
   @lines.filter(line => line.student == student and not unearned_grades.has(line.grade))

@@ -1,20 +1,34 @@
 // A college has far more on file than its students use, and none of that should slow a click.
 import test_tabs { css }
-import ./files/sheets { Sheet, Sheets }
+import ./builders { equivalence, file_of, sheets_of }
+import ./files/sheets { Sheets }
 import ./page_helpers { open_college, outcomes, scores, store_trials }
-import ./small_college { equivalence, small_sheets }
+import ./small_college { small_sheets }
 
 with test_tabs
 
+// The small college's catalog and degrees, with other equivalences and transcripts.
+fn with_records(on_file: [Text], taken: [Text]) -> Sheets {
+  Sheets {
+    ..small_sheets,
+    equivalences: file_of(:equivalences, on_file),
+    transcripts: file_of(:transcripts, taken),
+  }
+}
+
+// The transcripts of 2,500 students, who all passed these courses at Elm.
+fn everyone_took(major: Str, courses: [Text]) -> List<Text> {
+  List.filled_by(2500, id => id).flat_map(id => courses.map(it => "{id},Any,{major},Elm,{it},A"))
+}
+
+const statistics = "MTH 2,Statistics,Mathematics,3"
+
 // Each of 1,500 students has a gap of their own, and 100,000 other courses are on file.
 fn large_sheets() -> Sheets {
-  var transcripts = Text(Sheet.transcripts.header), equivalences = Text(Sheet.equivalences.header)
-  for at in 0..1500 {
-    transcripts.add("\n{at},Any,Psychology,Elm,MTH {at},Statistics,Mathematics,3,A")
-  }
-
-  for at in 0..100_000 { equivalences.add("\nOak,{at},ENGL 101") }
-  Sheets { ..small_sheets, transcripts, equivalences }
+  with_records(
+    List.filled_by(100_000, at => "Oak,{at},ENGL 101"),
+    List.filled_by(1500, at => "{at},Any,Psychology,Elm,MTH {at},Statistics,Mathematics,3,A"),
+  )
 }
 
 test "every kind of click ends in good time at a large college, with 200 trials going" {
@@ -44,20 +58,13 @@ test "every kind of click ends in good time at a large college, with 200 trials 
 test "a trial ends in good time when 2,500 students have three complete sets each" {
   set_time_limit(120s)
 
-  var transcripts = Text(Sheet.transcripts.header), equivalences = Text(Sheet.equivalences.header)
+  var on_file = List<Text>(), taken: List<Text> = [statistics]
   for at in 0..3 {
-    equivalences.add("\nElm,A {at} + B {at},PSYC 100\nElm,A {at},ENGL 101\nElm,B {at},ENGL 101")
+    on_file += ["Elm,A {at} + B {at},PSYC 100", "Elm,A {at},ENGL 101", "Elm,B {at},ENGL 101"]
+    taken += ["A {at},Any,Any,3", "B {at},Any Lab,Any,1"]
   }
 
-  for student in 0..2500 {
-    transcripts.add("\n{student},Any,Psychology,Elm,MTH 2,Statistics,Mathematics,3,A")
-    for at in 0..3 {
-      transcripts.add("\n{student},Any,Psychology,Elm,A {at},Any,Any,3,A")
-      transcripts.add("\n{student},Any,Psychology,Elm,B {at},Any Lab,Any,1,A")
-    }
-  }
-
-  tab = open_college(files: Sheets { ..small_sheets, transcripts, equivalences })
+  tab = open_college(files: with_records(on_file, everyone_took("Psychology", taken)))
   tab.press_in("Try Elm MTH 2 as STAT 200", "enter")
   expect scores(tab) == ["2,500", "7,500", "7,500 of 7,500"]
 }
@@ -70,20 +77,17 @@ fn sheets_with_sets(count: Int) -> Sheets {
   ours = numbers.flat_map(k => [Text("SCI {k}"), "LEC {k}", "LAB {k}"])
   taken = numbers.flat_map(k => [Text("B {k},Any,Any,3"), "L {k},Any,Any,1"])
     + gaps.map(title => "{title},{title},{title},3")
-  Sheets {
-    catalog: Sheet.catalog.header + (ours + gaps).map(code => "\n{code},{code},{code}").join(""),
-    requirements: Sheet.requirements.header
-      + "\nNursing,Sets,{min(count, 4)},{numbers.map(k => "SCI {k}").join(";")}"
-      + "\nNursing,Any,4,{ours.join(";")}\nNursing,Room,30,ELECTIVE",
-    equivalences: Sheet.equivalences.header
-      + numbers
-        .map(k => "\nElm,B {k} + L {k},SCI {k}\nElm,B {k},LEC {k}\nElm,L {k},LAB {k}")
-        .join(""),
-    transcripts: Sheet.transcripts.header
-      + List
-        .filled_by(2500, id => taken.map(line => "\n{id},Any,Nursing,Elm,{line},A").join(""))
-        .join(""),
-  }
+  needs: List<Text> = [
+    "Nursing,Sets,{min(count, 4)},{numbers.map(k => "SCI {k}").join(";")}",
+    "Nursing,Any,4,{ours.join(";")}",
+    "Nursing,Room,30,ELECTIVE",
+  ]
+  on_file = numbers.flat_map(k => {
+    [Text("Elm,B {k} + L {k},SCI {k}"), "Elm,B {k},LEC {k}", "Elm,L {k},LAB {k}"]
+  })
+
+  catalog = (ours + gaps).map(code => "{code},{code},{code}")
+  sheets_of(catalog, needs, on_file, everyone_took("Nursing", taken))
 }
 
 // slow/waits.mjs times these.
@@ -105,17 +109,13 @@ test "the fit is exact for 2,500 students whose three or six sets compete with t
 test "a trial ends in good time when 2,500 students have seven duplicates each" {
   set_time_limit(120s)
 
-  var transcripts = Text(Sheet.transcripts.header), equivalences = Text(Sheet.equivalences.header)
-  equivalences.add("\nElm,A 7,PSYC 100")
-  for at in 0..8 { equivalences.add("\nElm,A {at},ENGL 101") }
-  for student in 0..2500 {
-    transcripts.add("\n{student},Any,Psychology,Elm,MTH 2,Statistics,Mathematics,3,A")
-    for at in 0..8 {
-      transcripts.add("\n{student},Any,Psychology,Elm,A {at},Any,Any,3,A")
-    }
+  var on_file: List<Text> = ["Elm,A 7,PSYC 100"], taken: List<Text> = [statistics]
+  for at in 0..8 {
+    on_file.push("Elm,A {at},ENGL 101")
+    taken.push("A {at},Any,Any,3")
   }
 
-  tab = open_college(files: Sheets { ..small_sheets, transcripts, equivalences })
+  tab = open_college(files: with_records(on_file, everyone_took("Psychology", taken)))
   tab.press_in("Try Elm MTH 2 as STAT 200", "enter")
   expect scores(tab) == ["2,500", "7,500", "7,500 of 7,500"]
   expect outcomes(tab) == ["22,500", "0", "0", "45,000"]

@@ -7,8 +7,7 @@
 //   All       15         5        3.5      12     35.5   4 of 9
 import ./files/reading
 import ./files/sheets { Sheets }
-import ./rules/equivalences { Equivalence }
-import ./rules/records { CourseId, Records }
+import ./rules/records { Records }
 
 pub const small_sheets = Sheets {
   catalog: """
@@ -53,7 +52,3 @@ pub const small_sheets = Sheets {
 }
 
 pub fn small_records() -> Records { reading.read(small_sheets) }
-
-pub fn equivalence(college: Str, code: Str, counts_as: Text?) -> Equivalence {
-  Equivalence { course: CourseId { college, code }, counts_as }
-}

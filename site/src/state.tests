@@ -1,6 +1,6 @@
 import test_tabs { BrowserTab, css }
+import ./builders { equivalence }
 import ./page_helpers { open_college }
-import ./small_college { equivalence }
 
 with test_tabs
 

@@ -1,3 +1,4 @@
+import ../builders { file_of }
 import ../rules/cohort { Cohort }
 import ../rules/credits { Split }
 import ../rules/focus { Focus }
@@ -170,10 +171,7 @@ test "columns that are joined with pluses are read as just those courses, unless
   })
 
   cell = columns.join(each(" + ", "  +\u{a0}"))
-  sheets = Sheets {
-    ..small_sheets,
-    equivalences: "{Sheet.equivalences.header}\nElm,{cell},ELECTIVE",
-  }
+  sheets = Sheets { ..small_sheets, equivalences: file_of(:equivalences, ["Elm,{cell},ELECTIVE"]) }
 
   if columns.has("") {
     expect read(sheets) fails Problem { line: 2, message: "a course in the set is blank.", .. }

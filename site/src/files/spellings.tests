@@ -1,6 +1,7 @@
 // A college's files come from different offices, which don't all write a name the same way.
 import random { Rng }
 import unicode
+import ../builders { file_of }
 import ../plain_college { College }
 import ../rules/cohort { Cohort }
 import ../rules/credits { Split }
@@ -29,16 +30,16 @@ fn respelled(column: Str, name: Str, edit rng: Rng) -> Text {
 fn with_cells_changed(files: Sheets, change: fn(Str, Str) -> Text) -> Sheets {
   var changed = copy files
   for sheet in Sheet.all {
-    var text = Text(sheet.header)
+    var lines = List<Text>()
     for row in files.rows(sheet) {
       cells = sheet.columns().map(column => {
         if exact_columns.has(column) { row.cell(column) } else { change(column, row.cell(column)) }
       })
 
-      text.add("\n{cells.join(",")}")
+      lines.push(cells.join(","))
     }
 
-    changed.text_of(sheet) = text
+    changed.text_of(sheet) = file_of(sheet, lines)
   }
 
   changed

@@ -1,7 +1,8 @@
 import random
-import ../lab_college { at_elm, lab_sheets_with }
+import ../builders { at_elm, equivalence }
+import ../lab_college { lab_sheets_with }
 import ../rules/cohort { Cohort }
-import ../small_college { equivalence, small_sheets }
+import ../small_college { small_sheets }
 import ./reading { read }
 
 test "opening the written file gives what the trials did, whatever a college is called" {

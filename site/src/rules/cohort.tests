@@ -1,4 +1,5 @@
-import ../small_college { equivalence, small_records }
+import ../builders { equivalence }
+import ../small_college { small_records }
 import ./credits { Split }
 import ./fit { fills }
 

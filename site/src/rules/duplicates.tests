@@ -1,39 +1,23 @@
-import ./audit { Case }
-import ./equivalences { Equivalence, Equivalences }
-import ./records { Amount, Course, CourseId, Degree, Place }
+import ../builders { at_elm, attempt, case_of }
+import ./equivalences { Equivalences }
+import ./records { Amount }
 
 fn award(lines: [Size], counts_as: Str) -> Award {
   Award { course: lines[0], partners: lines[1..], counts_as }
 }
 
-fn at_elm(line: Size) -> CourseId { CourseId { college: "Elm", code: "{line}" } }
-
-fn case_of(credits: [Amount], places: [List<Text>] = []) -> Case {
-  transcript = List.filled_by(credits.size, line => Attempt {
-    course: Course { id: at_elm(line), title: "Any", subject: "Any" },
-    credits: credits[line],
-    grade: :a,
-  })
-
-  degree = Degree {
-    places: places.map(courses => Place { name: "Any", courses }),
-    elective_room: 0,
-  }
-
-  Case { transcript, degree }
+// Each course's code is its position in the transcript.
+fn passes(credits: [Amount]) -> List<Attempt> {
+  List.filled_by(credits.size, line => attempt("{line}", credits[line]))
 }
 
 fn on_file(awards: [Award]) -> Equivalences {
-  Equivalences(awards.map(it => Equivalence {
-    course: at_elm(it.course),
-    partners: it.partners.map(line => at_elm(line).code),
-    counts_as: it.counts_as,
-  }))
+  Equivalences(awards.map(it => at_elm(it.courses().map(line => "{line}"), it.counts_as)))
 }
 
 // For each line, the lines that it's a duplicate of. The order of the awards mustn't matter.
 fn winners(credits: [Amount], awards: [Award]) -> List<List<Size>> {
-  case = case_of(credits)
+  case = case_of(passes(credits), [])
   found = [on_file(awards), on_file(awards.reversed())].map(equivalences => {
     audit = case.audit(equivalences)
     List.filled_by(credits.size, line => {
@@ -99,25 +83,25 @@ test "where ways tie, the most credits choose first, and take the first of ours 
 
 test "but before them, what's in the best fit keeps what it meets a requirement as" {
   awards = [award([0], "X"), award([0], "Y"), award([1], "X"), award([2], "Y")]
-  audit = case_of([5, 3, 3], places: [["Y"]]).audit(on_file(awards))
+  audit = case_of(passes([5, 3, 3]), [["Y"]]).audit(on_file(awards))
   expect audit.awarded == [award([0], "Y"), award([1], "X")] and audit.total.required == 5
 }
 
 test "a requirement comes before credit, which only a set can make it cost" {
   awards = [award([0, 1], "X"), award([0], "Y"), award([2], "X")]
-  expect case_of([3, 4, 1], places: [["X"]]).audit(on_file(awards)).total.refused == 1
-  expect case_of([3, 4, 1], places: [["X"], ["Y"]]).audit(on_file(awards)).total.refused == 4
+  expect case_of(passes([3, 4, 1]), [["X"]]).audit(on_file(awards)).total.refused == 1
+  expect case_of(passes([3, 4, 1]), [["X"], ["Y"]]).audit(on_file(awards)).total.refused == 4
 }
 
 test "in a trial, the first of equals wins though the other met the requirement" {
-  case = case_of([3, 3], places: [["Y"], ["X"]])
+  case = case_of(passes([3, 3]), [["Y"], ["X"]])
   earlier = case.audit(on_file([award([1], "X")])).fit
   expect case.audit(on_file([award([1], "X"), award([0], "X")]), earlier: earlier).fit
     == [Pairing { course: 0, counts_as: "X", place: 1 }]
 }
 
 test "in a trial, courses keep the requirements that they met, though a new fit would meet others" {
-  case = case_of([4, 3], places: [["X"], ["Y"], ["Z"]])
+  case = case_of(passes([4, 3]), [["X"], ["Y"], ["Z"]])
   awards = [award([0], "Y"), award([1], "Y"), award([1], "Z")]
   earlier = case.audit(on_file(awards)).fit
   with_trial = on_file(awards + [award([0], "X")])
@@ -135,6 +119,6 @@ test "forty courses are settled when each counts as many of ours" {
   })
 
   credits = List.filled(30, Amount(4)) + List.filled(10, Amount(1))
-  total = case_of(credits, places: codes[..15].map(code => [code])).audit(on_file(awards)).total
+  total = case_of(passes(credits), codes[..15].map(code => [code])).audit(on_file(awards)).total
   expect (total.required, total.refused) == (30, 0)
 }

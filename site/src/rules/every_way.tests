@@ -1,39 +1,30 @@
 // Small students, full of sets and of courses that count as several of ours, against trying every
 // way that README.md allows of settling their duplicates.
 import random { Rng }
+import ../builders { at_elm, attempt, case_of }
 import ./audit { Audit, Case }
 import ./credits { Credits }
 import ./equivalences { Equivalence, Equivalences }
-import ./records { Amount, Attempt, Course, CourseId, Degree, Place }
+import ./records { Amount, Attempt, Place }
 
 const their_codes: List<Text> = ["A", "B", "C", "D", "E", "F"]
 const our_codes: List<Text> = ["W", "X", "Y", "Z"]
 const amounts: List<Amount> = [0, 1, 2, 3, 3, 4]
 
 fn any_attempt(code: Str, edit rng: Rng) -> Attempt {
-  course = Course { id: CourseId { college: "Elm", code }, title: "Any", subject: "Any" }
-  Attempt { course, credits: amounts[rng.below(amounts.size)], grade: :a }
+  attempt(code, amounts[rng.below(amounts.size)])
 }
 
 // Each course is passed once, and the last not at all.
 fn any_case(edit rng: Rng) -> Case {
-  places = List.filled_by(rng.below(5), _ => Place {
-    name: "Any",
-    courses: rng.sample(our_codes, rng.between(1, 2)),
-  })
-
-  transcript = their_codes[..5].map(code => any_attempt(code, edit rng))
-  Case { transcript, degree: Degree { places, elective_room: 4 } }
+  places = List.filled_by(rng.below(5), _ => rng.sample(our_codes, rng.between(1, 2)))
+  case_of(their_codes[..5].map(code => any_attempt(code, edit rng)), places, elective_room: 4)
 }
 
 fn any_line(share_of_sets: F64, edit rng: Rng) -> Equivalence {
   codes = rng.sample(their_codes, if rng.chance(share_of_sets) { rng.between(2, 3) } else { 1 })
   counts_as: Text? = if rng.chance(0.15) { none } else { our_codes[rng.below(our_codes.size)] }
-  Equivalence {
-    course: CourseId { college: "Elm", code: codes[0] },
-    partners: codes[1..],
-    counts_as,
-  }
+  at_elm(codes, counts_as)
 }
 
 // The lines of a course or a complete set, and all of ours that it counts as.
@@ -77,12 +68,12 @@ fn every_way(bids: [Bid], places: [Place]) -> List<Way> {
 // The requirements that are met, and then each line's credits that are required, and accepted.
 fn outcome_of(way: Way, case: Case, bids: [Bid]) -> (Int, List<Credits>, List<Credits>) {
   var required = List<Credits>(), accepted = List<Credits>()
-  for at, attempt in case.transcript {
+  for at, taken in case.transcript {
     is_ours_alone = bids.any(it => it.0 == [at] and not it.1.is_empty())
     is_elective = not is_ours_alone and bids.any(it => it.0.has(at) and it.1.is_empty())
     is_used = way.any(it => it.0.has(at) and it.2 is not none)
-    required.push(if is_used { attempt.credits } else { 0 })
-    accepted.push(if is_elective or way.any(it => it.0.has(at)) { attempt.credits } else { 0 })
+    required.push(if is_used { taken.credits } else { 0 })
+    accepted.push(if is_elective or way.any(it => it.0.has(at)) { taken.credits } else { 0 })
   }
 
   (way.count(it => it.2 is not none), required, accepted)

@@ -1,7 +1,8 @@
+import ../builders { equivalence, file_of }
 import ../files/reading { read }
-import ../files/sheets { Sheet, Sheets }
+import ../files/sheets { Sheets }
 import ../lab_college { lab_sheets_with }
-import ../small_college { equivalence, small_records, small_sheets }
+import ../small_college { small_records, small_sheets }
 
 fn ranking(focus: Focus, tried: [Equivalence] = []) -> List<Text> {
   records = small_records()
@@ -26,7 +27,7 @@ test "a gap goes once its course counts as one of ours, and shrinks once its pla
 }
 
 fn suggested(subject: Str, title: Str) -> List<Text> {
-  transcripts = "{Sheet.transcripts.header}\n1,Ada,Psychology,Elm,X 1,{title},{subject},3,A"
+  transcripts = file_of(:transcripts, ["1,Ada,Psychology,Elm,X 1,{title},{subject},3,A"])
   lookalikes(read(Sheets { ..small_sheets, transcripts })).filter_map(it => it.counts_as)
 }
 
@@ -52,12 +53,13 @@ test "a course that counts as one of ours isn't suggested as another, though it 
 // Each of 6,000 students took a statistics course at a college of their own, which has 20 other
 // courses on file.
 test "thousands of gaps are measured in seconds, with 120,000 equivalences on file" {
-  var transcripts = Text(Sheet.transcripts.header), equivalences = Text(Sheet.equivalences.header)
+  var taken = List<Text>(), on_file = List<Text>()
   for at in 0..6000 {
-    transcripts.add("\n{at},Any,Psychology,College {at},MTH 2,Statistics,Mathematics,3,A")
-    for other in 0..20 { equivalences.add("\nCollege {at},ENG {other},ENGL 101") }
+    taken.push("{at},Any,Psychology,College {at},MTH 2,Statistics,Mathematics,3,A")
+    for other in 0..20 { on_file.push("College {at},ENG {other},ENGL 101") }
   }
 
+  (transcripts, equivalences) = (file_of(:transcripts, taken), file_of(:equivalences, on_file))
   records = read(Sheets { ..small_sheets, transcripts, equivalences })
   gaps = measure(lookalikes(records), Cohort(records))
   expect gaps.size == 6000 and gaps.all(gap => (gap.spared(), gap.recovered()) == (1, 3))

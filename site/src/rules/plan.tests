@@ -1,5 +1,5 @@
-import ../lab_college { at_elm }
-import ../small_college { equivalence, small_records }
+import ../builders { at_elm, equivalence }
+import ../small_college { small_records }
 
 test "a plan keeps, in order, what these files have both courses of and haven't on file" {
   kept: List<Equivalence> = [

@@ -1,5 +1,6 @@
 import test_tabs { css }
-import ../files/sheets { Sheet, Sheets }
+import ../builders { file_of }
+import ../files/sheets { Sheets }
 import ../page_helpers { open_college, percentage }
 import ../small_college { small_sheets }
 
@@ -28,7 +29,7 @@ test "each bar is as tall as its credit" {
 
 test "the source that stands for several small ones can't be clicked" {
   lines = List.filled_by(11, at => "1,Ada,Psychology,College {at},A 1,Art,Arts,{at + 1},A")
-  transcripts = "{Sheet.transcripts.header}\n{lines.join("\n")}"
+  transcripts = file_of(:transcripts, lines)
   tab = open_college(files: Sheets { ..small_sheets, transcripts })
   expect tab.texts(css(".source button:disabled")) == ["2 others"]
 }

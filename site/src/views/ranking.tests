@@ -1,8 +1,9 @@
 import test_tabs { BrowserTab, css, open_tab }
+import ../builders { equivalence }
 import ../page_helpers {
   bar_width, choose, open_college, outcomes, scores, store_files, store_trials,
 }
-import ../small_college { equivalence, small_sheets }
+import ../small_college { small_sheets }
 
 with test_tabs
 

@@ -1,4 +1,5 @@
 import test_tabs { BrowserTab, css }
+import ../builders { with_lines }
 import ../files/sheets { Sheets }
 import ../one_student { ada_sheets }
 import ../page_helpers { choose, open_college, outcomes, rows, scores, store_files }
@@ -92,8 +93,11 @@ test "a later student's sheet has their own degree, gaps and trials, whatever th
 
 // Each retake is the credits and the grade of another line for Ada's calculus.
 fn open_with_retakes(retakes: [Text]) -> BrowserTab {
-  lines = retakes.map(retake => "\n1,Ada,Biology,Elm,MTH 1,Calculus I,Math,{retake}")
-  open_college(files: Sheets { ..ada_sheets, transcripts: ada_sheets.transcripts + lines.join("") })
+  lines = retakes.map(retake => "1,Ada,Biology,Elm,MTH 1,Calculus I,Math,{retake}")
+  open_college(files: Sheets {
+    ..ada_sheets,
+    transcripts: with_lines(ada_sheets.transcripts, lines),
+  })
 }
 
 test "passing a course again for no credits doesn't cost the credits of the first pass" {

@@ -1,7 +1,8 @@
 import test_tabs { css }
+import ../builders { equivalence }
 import ../files/sheets { Sheets }
 import ../page_helpers { bar_width, choose, open_college, rows, store_trials }
-import ../small_college { equivalence, small_sheets }
+import ../small_college { small_sheets }
 
 with test_tabs
 

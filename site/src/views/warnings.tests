@@ -1,5 +1,6 @@
 import random { Rng }
 import test_tabs { BrowserTab, css }
+import ../builders { file_of, with_lines }
 import ../files/sheets { Sheet, Sheets }
 import ../one_student { ada_sheets }
 import ../page_helpers { drop, open_college, outcomes, scores }
@@ -35,8 +36,8 @@ test "a college with no equivalence is named, and so are the first five majors t
   expect warnings(tab) == ["The college “Elm” has no equivalence at all."]
 
   unused = ["Law", "Art", "Music", "Dance", "Physics", "Drama", "Botany"]
-  lines = unused.map(major => "\n{major},Calculus,1,MATH 101").join("")
-  drop(tab, "needs.csv", ada_sheets.requirements + lines)
+  lines = unused.map(major => "{major},Calculus,1,MATH 101")
+  drop(tab, "needs.csv", with_lines(ada_sheets.requirements, lines))
   expect warnings(tab) == [
     "No student has the major “Law”.",
     "No student has the major “Art”.",
@@ -104,16 +105,16 @@ fn draw(edit rng: Rng) -> Drawn {
 
 fn Drawn.sheets(self) -> Sheets {
   taken = @taken.map(it => {
-    "\n{it.student},Any,{majors[it.student]},{it.course.college},{it.course.code},Any,Any,{it.credits},{it.grade}"
+    "{it.student},Any,{majors[it.student]},{it.course.college},{it.course.code},Any,Any,{it.credits},{it.grade}"
   })
 
-  needs = (majors + ["ALL MAJORS"]).map(major => "\n{major},Any,1000,ELECTIVE")
-  on_file = @on_file.map(it => "\n{it.college},{it.code},ELECTIVE")
+  needs = (majors + ["ALL MAJORS"]).map(major => "{major},Any,1000,ELECTIVE")
+  on_file = @on_file.map(it => "{it.college},{it.code},ELECTIVE")
   Sheets {
     ..ada_sheets,
-    transcripts: "{Sheet.transcripts.header}{taken.join("")}",
-    requirements: "{Sheet.requirements.header}{needs.join("")}",
-    equivalences: "{Sheet.equivalences.header}{on_file.join("")}",
+    transcripts: file_of(:transcripts, taken),
+    requirements: file_of(:requirements, needs),
+    equivalences: file_of(:equivalences, on_file),
   }
 }
 
