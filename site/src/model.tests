@@ -11,12 +11,17 @@ import ./rules/equivalences { Equivalence }
 import ./rules/focus { Facet, Focus }
 import ./rules/records { Records }
 
+// The model knows a student by their id, and the real code by their position.
+fn id_of(student: Size, records: Records) -> Int {
+  records.students[student].id.to_int() else panic("the ids are numbers")
+}
+
 // Checks each audit, and returns the requirements that are met and the credits that are lost.
 fn compare(college: College, records: Records, audits: [Audit]) -> (Int, Credits) {
   expect audits.size == student_count
   var met = 0, lost: Credits = 0
   for at, audit in audits {
-    student = records.students[at].id.to_int() else panic("the ids are numbers")
+    student = id_of(at, records)
     used = audit.fit.flat_map(it => it.courses())
     awarded = audit.awarded.map(it => (it.courses(), some(it.counts_as)))
     expect (audit.fit.size, audit.total.accepted()) == college.best_for(student)
@@ -29,66 +34,25 @@ fn compare(college: College, records: Records, audits: [Audit]) -> (Int, Credits
   (met, lost)
 }
 
-test "audits, forecasts and the download agree with a plain model, through many trials" (
-  seed: Int,
-) {
-  set_time_limit(120s)
-
-  var rng = random.new(seed)
-  var college = College(edit rng)
+// Tries each equivalence that `draw` gives, and compares the audits, the forecasts and at last the
+// download with the model.
+fn check_trials(take college: College, count: Int, draw: fn(College, Int) -> Equivalence) {
   files = college.sheets()
   records = read(files)
   var trial = Cohort(records).trying([])
   var before = compare(college, records, trial.cohort.audits)
-  for _ in 0..20 {
-    next = college.any_equivalence(edit rng)
+  for round in 0..count {
+    next = draw(college, round)
     forecast = trial.cohort.preview(next)
     trial.effects.push(trial.cohort.add(next))
     college.equivalences.push(next)
     after = compare(college, records, trial.cohort.audits)
     expect (forecast.spared(), forecast.recovered()) == (after.0 - before.0, before.1 - after.1)
 
-    // Nobody pays for another's gain, unless two of their courses count as the same one of ours.
+    // Nobody pays for a trial, unless they have a complete set, or two of their courses count as
+    // the same one of ours.
     for gain in forecast.gains {
-      student = records.students[gain.student].id.to_int() else panic("the ids are numbers")
-      expect gain.reopened == []
-      expect gain.recovered >= 0 or college.has_rivals(student)
-    }
-
-    before = after
-  }
-
-  reopened = read(Sheets { ..files, equivalences: equivalences_with(trial.effects, files) })
-  expect compare(college, reopened, Cohort(reopened).audits) == before
-}
-
-test "they agree with sets too, and only a student with a complete set or a duplicate pays for a trial" (
-  seed: Int,
-) {
-  set_time_limit(120s)
-
-  var rng = random.new(seed)
-  var college = College(edit rng)
-  for _ in 0..6 { college.equivalences.push(college.any_set(edit rng)) }
-  files = college.sheets()
-  records = read(files)
-  var trial = Cohort(records).trying([])
-  var before = compare(college, records, trial.cohort.audits)
-  for round in 0..9 {
-    // A course from one of the sets is tried alone, which may break the set up.
-    var next = college.any_set(edit rng)
-    if round % 3 > 0 {
-      sets = college.equivalences.filter(it => it.is_set()).flat_map(it => it.courses())
-      next = Equivalence { course: sets[rng.below(sets.size)], counts_as: next.counts_as }
-    }
-
-    forecast = trial.cohort.preview(next)
-    trial.effects.push(trial.cohort.add(next))
-    college.equivalences.push(next)
-    after = compare(college, records, trial.cohort.audits)
-    expect (forecast.spared(), forecast.recovered()) == (after.0 - before.0, before.1 - after.1)
-    for gain in forecast.gains {
-      student = records.students[gain.student].id.to_int() else panic("the ids are numbers")
+      student = id_of(gain.student, records)
       is_fair = gain.recovered >= 0 or college.has_rivals(student)
       expect gain.spared() > 0 or (gain.spared() == 0 and is_fair)
       expect college.has_a_set(student) or (gain.reopened == [] and is_fair)
@@ -99,6 +63,34 @@ test "they agree with sets too, and only a student with a complete set or a dupl
 
   reopened = read(Sheets { ..files, equivalences: equivalences_with(trial.effects, files) })
   expect compare(college, reopened, Cohort(reopened).audits) == before
+}
+
+test "audits, forecasts and the download agree with a plain model, through many trials" (
+  seed: Int,
+) {
+  set_time_limit(120s)
+
+  var rng = random.new(seed)
+  drawn = College(edit rng)
+  check_trials(drawn, 20, (college, _) => college.any_equivalence(edit rng))
+}
+
+test "they agree with sets too, and only a student with a complete set or a duplicate pays for a trial" (
+  seed: Int,
+) {
+  set_time_limit(120s)
+
+  var rng = random.new(seed)
+  var drawn = College(edit rng)
+  for _ in 0..6 { drawn.equivalences.push(drawn.any_set(edit rng)) }
+  check_trials(drawn, 9, (college, round) => {
+    set = college.any_set(edit rng)
+    if round % 3 == 0 { return set }
+
+    // A course from one of the sets is tried alone, which may break the set up.
+    in_sets = college.equivalences.filter(it => it.is_set()).flat_map(it => it.courses())
+    Equivalence { course: in_sets[rng.below(in_sets.size)], counts_as: set.counts_as }
+  })
 }
 
 fn name_of(line: Line, facet: Facet) -> Text {
@@ -127,8 +119,8 @@ test "each credit in focus goes under its own college, major or subject" (
   }
 
   var expected = Map<Text, Split>()
-  for position, student in records.students {
-    for at, line in college.earned_by(student.id.to_int() else panic("the ids are numbers")) {
+  for position in 0..records.students.size {
+    for at, line in college.earned_by(id_of(position, records)) {
       edit split = expected.get_or_insert(name_of(line, facet), Split {})
       if chosen.all((it, name) => name_of(line, it) == name) {
         split.add(audits[position].splits[at])

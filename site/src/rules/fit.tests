@@ -1,27 +1,27 @@
 import random
 import ./plain_fit { Way, plain_best }
 
-fn pairing(course: Size, counts_as: Str, place: Size) -> Pairing {
-  Pairing { course, counts_as, place }
+fn pairing(courses: [Size], counts_as: Str, place: Size) -> Pairing {
+  Pairing { course: courses[0], partners: courses[1..], counts_as, place }
 }
 
 expect best_fit([], [], []) == []
 
 test "a flexible course moves over for one that fits only one place" {
-  options = [pairing(0, "A", 0), pairing(0, "A", 1), pairing(1, "B", 0)]
+  options = [pairing([0], "A", 0), pairing([0], "A", 1), pairing([1], "B", 0)]
   fit = best_fit(options, [4, 3], []).sorted_by(it => it.course)
-  expect fit == [pairing(0, "A", 1), pairing(1, "B", 0)]
+  expect fit == [pairing([0], "A", 1), pairing([1], "B", 0)]
 }
 
 test "two courses that count as the same one fill one place, and the heavier is used" {
-  options = [pairing(0, "A", 0), pairing(0, "A", 1), pairing(1, "A", 0), pairing(1, "A", 1)]
-  expect best_fit(options, [3, 4], []) == [pairing(1, "A", 0)]
+  options = [pairing([0], "A", 0), pairing([0], "A", 1), pairing([1], "A", 0), pairing([1], "A", 1)]
+  expect best_fit(options, [3, 4], []) == [pairing([1], "A", 0)]
 }
 
 test "a place that was filled is kept, though an earlier one could now be filled instead" {
-  options = [pairing(0, "A", 0), pairing(0, "B", 1)]
-  expect best_fit(options, [3], []) == [pairing(0, "A", 0)]
-  expect best_fit(options, [3], [pairing(0, "B", 1)]) == [pairing(0, "B", 1)]
+  options = [pairing([0], "A", 0), pairing([0], "B", 1)]
+  expect best_fit(options, [3], []) == [pairing([0], "A", 0)]
+  expect best_fit(options, [3], [pairing([0], "B", 1)]) == [pairing([0], "B", 1)]
 }
 
 type Few = Int where 0 <= it < 6
@@ -32,7 +32,7 @@ fn options_from(equivalences: [(Int, Int)], listings: [(Int, Int)]) -> List<Pair
   var options = List<Pairing>()
   for (course, code) in equivalences {
     for (listed, place) in listings {
-      option = pairing(course, "{code}", place)
+      option = pairing([course], "{code}", place)
       if listed == code and not options.has(option) { options.push(option) }
     }
   }
@@ -121,33 +121,29 @@ test "a hundred courses all move over, to make room for one more" {
   // Each course suits its own place and the next. The newcomer suits only the first.
   chain = List
     .filled_by(100, at => at)
-    .flat_map(at => [pairing(at, "{at}", at), pairing(at, "{at}", at + 1)])
+    .flat_map(at => [pairing([at], "{at}", at), pairing([at], "{at}", at + 1)])
   weights = List.filled(101, 3)
   earlier = best_fit(chain, weights, [])
   expect earlier.size == 100 and earlier.all(it => it.place == it.course)
-  fit = best_fit(chain + [pairing(100, "new", 0)], weights, earlier)
+  fit = best_fit(chain + [pairing([100], "new", 0)], weights, earlier)
   expect fit.size == 101 and fit.all(it => it.place == (it.course + 1) % 101)
 }
 
 test "a refit that gains nothing leaves the courses where they were" {
-  earlier = [pairing(1, "B", 0)]
-  options = [pairing(0, "A", 0), pairing(1, "A", 0), pairing(1, "B", 0)]
+  earlier = [pairing([1], "B", 0)]
+  options = [pairing([0], "A", 0), pairing([1], "A", 0), pairing([1], "B", 0)]
   expect best_fit(options, [3, 3], earlier) == earlier
 }
 
-fn set(courses: [Size], counts_as: Str, place: Size) -> Pairing {
-  Pairing { course: courses[0], partners: courses[1..], counts_as, place }
-}
-
 test "a set is used for its weight, but is broken up if its courses can fill more places" {
-  (whole, lecture, lab) = (set([0, 1], "A", 2), pairing(0, "B", 0), pairing(1, "C", 1))
+  (whole, lecture, lab) = (pairing([0, 1], "A", 2), pairing([0], "B", 0), pairing([1], "C", 1))
   expect best_fit([lecture, whole], [3, 1], [lecture]) == [whole]
   expect best_fit([lecture, lab, whole], [3, 1], [whole]).sorted_by(it => it.place)
     == [lecture, lab]
 }
 
 test "of three sets that each share a course with the others, one is used" {
-  options = [set([0, 1], "A", 0), set([1, 2], "B", 1), set([0, 2], "C", 2)]
+  options = [pairing([0, 1], "A", 0), pairing([1, 2], "B", 1), pairing([0, 2], "C", 2)]
   expect best_fit(options, [1, 2, 3], []) == [options[1]]
   expect best_fit(options, [1, 1, 1], []) == [options[0]]
   expect best_fit(options, [1, 1, 1], [options[2]]) == [options[2]]
@@ -156,7 +152,7 @@ test "of three sets that each share a course with the others, one is used" {
 // Each entry is some courses, and a code that they count as together.
 fn options_for(entries: [(List<Size>, Int)], listings: [(Int, Int)]) -> List<Pairing> {
   entries.flat_map(((courses, code)) => {
-    listings.filter(it => it.0 == code).map(it => set(courses, "{code}", it.1))
+    listings.filter(it => it.0 == code).map(it => pairing(courses, "{code}", it.1))
   })
 }
 
