@@ -1,7 +1,7 @@
 import test_tabs { css, open_tab }
 import ./files/reading
 import ./files/sheets { Sheet, Sheets }
-import ./page_helpers { open_college }
+import ./page_helpers { download, open_college, outcomes, scores }
 import ./rules/cohort { Cohort }
 import ./sample/sample
 import ./small_college { small_sheets }
@@ -11,6 +11,18 @@ with test_tabs
 test "the page opens on the sample" {
   tab = open_tab("/")
   expect tab.has_text(css(".headline"), "240 students brought")
+}
+
+test "the sample's first gap does what README.md's example says" {
+  tab = open_tab("/")
+  expect tab.has_text(css(".headline"), "240 students brought 12,695 credits.")
+  expect outcomes(tab) == ["7,713", "1,929", "988", "2,065"] and scores(tab)[2] == "2,370 of 3,966"
+  expect tab.texts(css(".gap:first-child :is(small, .figures)"))
+    == ["Harbor City · ENG 1010", "35 repeats · 67 credits lost"]
+  tab.click("Try Harbor City ENG 1010 as ENGL 101")
+  expect outcomes(tab) == ["7,818", "1,891", "921", "2,065"]
+  expect scores(tab) == ["35", "67", "2,405 of 3,966"]
+  expect download(tab)[0] == "Harbor City,ENG 1010,ENGL 101,Proposed,35,67.00"
 }
 
 test "the sample has lectures with labs that are on file, missing and half taken" {

@@ -1,30 +1,20 @@
 // The same course taken twice, from the files to the page.
 import test_tabs { BrowserTab, css }
-import ./builders { sheets_of }
+import ./english_college { elm, english_sheets, lab, oak, poetry, verse, writing }
 import ./page_helpers { choose, download, fates, open_college, outcomes, propose, scores }
 
 with test_tabs
 
-const elm = "Elm,ENG 1,Composition,English,3,A"
-const oak = "Oak,WRI 10,Composition,English,4,B"
 const elm_on_file = "Elm,ENG 1,ENGL 101"
 const oak_on_file = "Oak,WRI 10,ENGL 101"
 
-// Ada is the one student. Nursing needs Writing, and has room for 6 elective credits.
 fn open_with(
   took: [Text] = [elm, oak],
   on_file: [Text] = [elm_on_file, oak_on_file],
   needs_poetry: Bool = false,
 ) -> BrowserTab {
-  needs: List<Text> = ["Nursing,Writing,1,ENGL 101", "Nursing,Room,6,ELECTIVE"]
-  open_college(
-    files: sheets_of(
-      ["ENGL 101,Composition,English", "ENGL 150,Poetry,English"],
-      if needs_poetry { needs + ["Nursing,Poetry,1,ENGL 150"] } else { needs },
-      on_file,
-      took.map(line => "1,Ada,Nursing,{line}"),
-    )
-  )
+  needs: List<Text> = if needs_poetry { [writing, poetry] } else { [writing] }
+  open_college(files: english_sheets(took, on_file, needs: needs))
 }
 
 test "the course with the most credits is accepted, and the other is refused under its college" {
@@ -77,8 +67,6 @@ test "two codes at one college are duplicates, and being an elective too saves n
 
 const set_on_file = "Elm,ENG 1 + ENG 1L,ENGL 101"
 
-fn lab(credits: Str) -> Text { "Elm,ENG 1L,Composition Lab,English,{credits},A" }
-
 test "a set that wins is named whole, as the equivalences have it" {
   (took, at) = each(([Text(elm), oak, lab("2")], 1), ([lab("2"), elm, oak], 2))
   tab = open_with(took: took, on_file: [set_on_file, oak_on_file])
@@ -111,12 +99,12 @@ test "a set that loses keeps the lab that the winner has too" {
 
 test "either of two rivals may be awarded another of ours, whether or not the degree needs it" {
   spare = "Elective Not needed as ENGL 101 or ENGL 150"
-  (also, writing) = each(("Elm,ENG 1,ENGL 150", 1), ("Oak,WRI 10,ENGL 150", 0))
+  (also, writer) = each(("Elm,ENG 1,ENGL 150", 1), ("Oak,WRI 10,ENGL 150", 0))
   on_file: List<Text> = [elm_on_file, oak_on_file, also]
   for needs_poetry in [true, false] {
     found = fates(open_with(on_file: on_file, needs_poetry: needs_poetry), "Ada")
-    expect found[writing] == "Required Writing"
-    expect found[1 - writing] == if needs_poetry { "Required Poetry" } else { spare }
+    expect found[writer] == "Required Writing"
+    expect found[1 - writer] == if needs_poetry { "Required Poetry" } else { spare }
   }
 }
 
@@ -176,8 +164,6 @@ test "a trial that makes a duplicate never takes a requirement away" {
   expect outcomes(tab) == ["7", "0", "0", "0"] and scores(tab) == ["0", "0", "2 of 2"]
 }
 
-fn verse(credits: Str) -> Text { "Elm,ENG 2,Verse,English,{credits},A" }
-
 test "passing a course that counts as two of ours costs no credit" {
   on_file: List<Text> = [elm_on_file, oak_on_file, "Elm,ENG 2,ENGL 150", "Oak,WRI 10,ENGL 150"]
   expect outcomes(open_with(took: [elm, verse("2")], on_file: on_file)) == ["3", "2", "0", "0"]
@@ -219,4 +205,18 @@ test "a duplicate is saved by a set that's awarded another of ours, but not by a
   on_file: List<Text> = [elm_on_file, oak_on_file, "Elm,ENG 1 + ENG 2,{counts_as}"]
   expect outcomes(open_with(took: [elm, oak, verse("3")], on_file: on_file))
     == ["4", elective, "0", refused]
+}
+
+test "a set competes with the pass that's preferred, and the other is refused as a retake" {
+  tab = open_with(took: [elm, lab("1"), elm.replace("3,A", "4,A"), oak], on_file: [
+    set_on_file,
+    oak_on_file,
+  ])
+  expect outcomes(tab) == ["5", "0", "0", "7"]
+  expect fates(tab, "Ada") == [
+    "Refused Taken more than once",
+    "Required Writing",
+    "Required Writing",
+    "Refused Duplicate of Elm ENG 1 + ENG 1L",
+  ]
 }

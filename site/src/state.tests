@@ -1,6 +1,7 @@
 import test_tabs { BrowserTab, css }
 import ./builders { equivalence }
-import ./page_helpers { open_college }
+import ./english_college { elm, english_sheets, lab, oak }
+import ./page_helpers { download, drop, open_college, outcomes }
 
 with test_tabs
 
@@ -39,4 +40,43 @@ test "no button changes a decision that was made for other files" {
   for second in Button.all {
     for third in Button.all { press_in_turn(tab, [first, second, third]) }
   }
+}
+
+fn ranked(tab: BrowserTab) -> List<Text> { tab.texts(css(".gap :is(small, .figures)")) }
+
+test "a gap that's brought back is measured on top of the trials that began while it was out" {
+  tab = open_college(files: english_sheets([elm, oak], []))
+  at_first: List<Text> = [
+    "Oak · WRI 10",
+    "1 repeat · 4 credits lost",
+    "Elm · ENG 1",
+    "1 repeat · 3 credits lost",
+  ]
+  expect ranked(tab) == at_first
+  tab.press_in("Rule out Oak WRI 10 as ENGL 101", "enter")
+  tab.press_in("Try Elm ENG 1 as ENGL 101", "enter")
+  expect ranked(tab) == []
+  if each(false, true) { tab.reload() }
+  tab.press_in("Bring back 1 ruled out", "enter")
+  expect ranked(tab) == ["Oak · WRI 10", "0 repeats · 1 credit lost"]
+  tab.press_in("Stop trying Elm ENG 1 as ENGL 101", "enter")
+  expect ranked(tab) == at_first
+}
+
+test "saved files with a blank in a set take trials, but can't be chosen again until they're mended" {
+  kept = english_sheets([elm, lab("1"), oak], ["Elm,ENG 1 + ENG 1L + ,ENGL 101"])
+  problem = "Equivalences, line 2: a course in the set is blank."
+  tab = open_college(files: kept)
+  expect outcomes(tab) == ["0", "0", "0", "8"]
+  expect tab.texts(css(".page > .alert")) == ["Your files need mending. {problem}"]
+  tab.click("Try Oak WRI 10 as ENGL 101")
+  expect outcomes(tab) == ["4", "0", "0", "4"]
+  expect download(tab) == [
+    "Oak,WRI 10,ENGL 101,Proposed,1,4.00",
+    `"Elm","ENG 1 + ENG 1L + ","ENGL 101","On file","",""`,
+  ]
+
+  tab.click("Files")
+  drop(tab, "transcripts.csv", kept.transcripts)
+  expect tab.texts(css(".findings")) == [problem] and tab.is_disabled("Use these files")
 }
