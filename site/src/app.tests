@@ -2,6 +2,7 @@ import test_tabs { css, open_tab }
 import ./files/reading
 import ./files/sheets { Sheet, Sheets }
 import ./page_helpers { download, open_college, outcomes, scores }
+import ./rules/awards { is_set }
 import ./rules/cohort { Cohort }
 import ./sample/sample
 import ./small_college { small_sheets }
@@ -28,7 +29,7 @@ test "the sample's first gap does what README.md's example says" {
 test "the sample has lectures with labs that are on file, missing and half taken" {
   records = reading.read(sample.sheets())
   cohort = Cohort(records)
-  expect cohort.audits.any(audit => audit.fit.any(pairing => pairing.is_set()))
+  expect cohort.audits.any(audit => audit.fit.any(pairing => is_set(pairing.award.lines)))
   expect cohort.cases.any(case => {
     List
       .filled_by(case.transcript.size, at => case.refusal(at, cohort.equivalences))

@@ -5,7 +5,8 @@
 // one. That way accepts no less, and an audit accepts at least as much as any way that meets as
 // many.
 import ./audit { Audit, Case, a_complete_set_earns, one_pass_is_best, uses_no_refused_line }
-import ./awards { Award, Way, award_in, credit_among, is_one_to_one }
+import ./awards { Award, is_set, the_same_lines_are_equal }
+import ./ways { Way, credit_among, is_one_to_one }
 import ./duplicates { is_settled }
 import ./equivalences { Equivalence, Equivalences }
 import ./fit { Pairing, share_no_course }
@@ -104,7 +105,7 @@ proof fn kept_is_electives_and_stakes(
 
   if count > 0 {
     kept_is_electives_and_stakes(case, awarded, equivalences, count - 1)
-    if awarded.first_where(it => it.uses(count - 1)) is some(award) {
+    if awarded.first_where(it => it.lines.has(count - 1)) is some(award) {
       uses_no_refused_line(case, award, equivalences, count - 1)
     }
   }
@@ -128,7 +129,7 @@ spec fn Lengthening.is_sound(self) -> Bool {
 
 spec fn has_course(case: Case, award: Award, course: CourseId) -> Bool {
   any line in 0..case.transcript.size {
-    award.uses(line) and case.transcript[line].course.id == course
+    award.lines.has(line) and case.transcript[line].course.id == course
   }
 }
 
@@ -146,8 +147,7 @@ spec fn Lengthening.carried(self, award: Award) -> Award {
 }
 
 spec fn Lengthening.carried_pairing(self, pairing: Pairing) -> Pairing {
-  award = @carried(award_in(pairing))
-  Pairing { ..pairing, course: award.course, partners: award.partners }
+  Pairing { ..pairing, award: @carried(pairing.award) }
 }
 
 proof fn keeps_no_less(change: Lengthening, before: Way, after: Way) {
@@ -171,7 +171,7 @@ proof fn keeps_no_less(change: Lengthening, before: Way, after: Way) {
 
   a_way_carries(change, before, rival)
   prove change.longer.has_complete_set(change.equivalences)
-    or not change.awards.any(it => it.is_set())
+    or not change.awards.any(it => is_set(it.lines))
   kept_is_electives_and_stakes(
     change.longer, rival.awarded, change.equivalences, change.longer.transcript.size,
   )
@@ -212,20 +212,15 @@ proof fn a_way_carries(change: Lengthening, before: Way, rival: Way) {
   prove every i, a in before.fit {
     every j, b in before.fit { i == j or share_no_course(rival.fit[i], rival.fit[j]) }
   } by {
-    prove stay_apart(
-      award_in(a),
-      award_in(b),
-      change.carried(award_in(a)),
-      change.carried(award_in(b)),
-    )
+    prove stay_apart(a.award, b.award, change.carried(a.award), change.carried(b.award))
   }
 }
 
 // Whether what differed in its courses still does, and what shared none still shares none.
 spec fn stay_apart(a: Award, b: Award, new_a: Award, new_b: Award) -> Bool {
-  (if new_a.has_courses_of(new_b) { a.has_courses_of(b) })
-    and if any line: Size { new_a.uses(line) and new_b.uses(line) } {
-      any line: Size { a.uses(line) and b.uses(line) }
+  (if new_a.lines == new_b.lines { a.lines == b.lines })
+    and if any line: Size { new_a.lines.has(line) and new_b.lines.has(line) } {
+      any line: Size { a.lines.has(line) and b.lines.has(line) }
     }
 }
 
@@ -238,12 +233,13 @@ proof fn awards_stay_apart(change: Lengthening, a: Award, b: Award, new_a: Award
   uses_best_passes(change.case, a, change.equivalences)
   uses_best_passes(change.case, b, change.equivalences)
   uses_best_passes(change.longer, new_a, change.equivalences)
+  the_same_lines_are_equal(a.lines, b.lines)
 }
 
 proof fn uses_best_passes(case: Case, award: Award, equivalences: Equivalences) {
   require case.earns(award, equivalences)
   claim every line: Size {
-    award.uses(line)
+    award.lines.has(line)
       == (line < case.transcript.size
         and case.is_best_pass(line, case.transcript.size)
         and has_course(case, award, case.transcript[line].course.id))
@@ -254,7 +250,7 @@ proof fn an_award_carries(change: Lengthening, award: Award) {
   require change.is_sound() and change.case.earns(award, change.equivalences)
   claim change.awards.has(change.carried(award)) and change.is_carried(award, change.carried(award))
 
-  spec course = change.case.transcript[award.course].course.id
+  spec course = change.case.transcript[award.lines[0]].course.id
   spec size = change.longer.transcript.size
   if change.equivalences.sets_with(course).first_where(it => change.case.counts_by(award, it))
       is some(set) {
@@ -270,8 +266,8 @@ proof fn an_award_carries(change: Lengthening, award: Award) {
     prove every line in 0..size {
       if change.longer.transcript[line].course.id == course
           and change.longer.is_best_pass(line, size) {
-        change.awards.has(Award { ..award, course: line })
-          and change.is_carried(award, Award { ..award, course: line })
+        change.awards.has(Award { ..award, lines: [line] })
+          and change.is_carried(award, Award { ..award, lines: [line] })
       }
     }
   }
@@ -314,7 +310,7 @@ proof fn a_course_stays_kept(change: Lengthening, before: [Award], after: [Award
     if change.case.completes(set) { change.longer.completes(set) }
   }
 
-  if before.first_where(it => it.uses(at)) is some(award)
+  if before.first_where(it => it.lines.has(at)) is some(award)
       and after.first_where(it => change.is_carried(award, it)) is some(carried) {
     uses_best_passes(change.longer, carried, change.equivalences)
     prove has_course(change.longer, carried, course)

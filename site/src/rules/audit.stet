@@ -1,5 +1,6 @@
 // Decides what becomes of each credit on one student's transcript.
-import ./awards { Award, Way, asks_for, award_in, awarded_with, is_covered, options_for }
+import ./awards { Award, is_set }
+import ./ways { Way, asks_for, awarded_with, is_covered, options_for }
 import ./credits { Credits, Split }
 import ./duplicates { has_rivals, is_largest, is_settled, no_rivals_are_settled, settle }
 import ./equivalences { Equivalence, Equivalences }
@@ -15,6 +16,9 @@ pub data Case { transcript: List<Attempt>, degree: Degree }
 
 // `splits` has an item for each line of the transcript.
 pub data Audit { fit: List<Pairing>, awarded: List<Award> = [], splits: List<Split>, total: Split }
+
+// Each line's credits, in hundredths.
+fn Case.credits(self) -> List<Int> { @transcript.map(attempt => attempt.credits.units) }
 
 // The reasons that come before duplicates. A line with none of them competes with the others.
 pub fn Case.refusal(self, at: Size, equivalences: Equivalences) -> Refusal? {
@@ -93,6 +97,10 @@ fn Case.lines_of(self, set: Equivalence) -> List<Size> {
 pub spec fn Case.lines_among(self, set: Equivalence, count: Size) -> [Size] {
   require count <= @transcript.size
   claim result.size <= count
+  claim every later in 0..result.size {
+    every earlier in 0..later { result[earlier] < result[later] }
+  }
+
   claim every at: Size {
     result.has(at)
       == (at < count
@@ -197,31 +205,30 @@ spec fn Case.accepts(self, at: Size, course: CourseId, equivalences: Equivalence
 }
 
 pub spec fn Case.allows(self, pairing: Pairing, equivalences: Equivalences) -> Bool {
-  @earns(award_in(pairing), equivalences) and asks_for(@degree, pairing)
+  @earns(pairing.award, equivalences) and asks_for(@degree, pairing)
 }
 
 // Whether a course, or a complete set, counts as one of ours, even if the degree doesn't ask for
 // it.
 pub spec fn Case.earns(self, award: Award, equivalences: Equivalences) -> Bool {
-  award.course < @transcript.size
-    and @refusal(award.course, equivalences) is none
+  first = award.lines[0]
+  first < @transcript.size
+    and @refusal(first, equivalences) is none
     and (@counts_alone(award, equivalences)
-      or any set in equivalences.sets_with(@transcript[award.course].course.id) {
-        @counts_by(award, set)
-      })
+      or any set in equivalences.sets_with(@transcript[first].course.id) { @counts_by(award, set) })
 }
 
 spec fn Case.counts_alone(self, award: Award, equivalences: Equivalences) -> Bool {
-  require award.course < @transcript.size
+  require award.lines[0] < @transcript.size
 
-  award.partners.is_empty()
-    and equivalences.codes_for(@transcript[award.course].course.id).has(award.counts_as)
+  award.lines.size == 1
+    and equivalences.codes_for(@transcript[award.lines[0]].course.id).has(award.counts_as)
 }
 
 pub spec fn Case.counts_by(self, award: Award, set: Equivalence) -> Bool {
   set.counts_as == award.counts_as
     and @completes(set)
-    and @lines_among(set, @transcript.size) == [award.course] + award.partners
+    and @lines_among(set, @transcript.size) == award.lines
 }
 
 // A set is listed under each of its courses, so none of a complete set's lines is refused.
@@ -231,10 +238,10 @@ pub proof fn uses_no_refused_line(
   equivalences: Equivalences,
   line: Size,
 ) {
-  require case.earns(award, equivalences) and award.uses(line)
+  require case.earns(award, equivalences) and award.lines.has(line)
   claim line < case.transcript.size and case.refusal(line, equivalences) is none
 
-  sets = equivalences.sets_with(case.transcript[award.course].course.id)
+  sets = equivalences.sets_with(case.transcript[award.lines[0]].course.id)
   if sets.first_where(it => case.counts_by(award, it)) is some(set) {
     prove case.lines_among(set, case.transcript.size).has(line)
   }
@@ -257,7 +264,7 @@ pub proof fn a_complete_set_earns(
   spec lines = case.lines_among(set, case.transcript.size)
   prove equivalences.sets_with(case.transcript[lines[0]].course.id).has(set)
   if set.counts_as is some(counts_as) {
-    spec award = Award { course: lines[0], partners: lines[1..], counts_as }
+    spec award = Award { lines, counts_as }
     prove case.counts_by(award, set) and case.earns(award, equivalences)
   }
 }
@@ -285,32 +292,32 @@ fn Case.awards(self, equivalences: Equivalences) -> List<Award> {
   claim @are_awards(result, equivalences)
 
   var awards = List<Award>()
-  for course, attempt in @transcript {
+  for at, attempt in @transcript {
     invariant every award: Award {
-      awards.has(award) == (award.course < course and @earns(award, equivalences))
+      awards.has(award) == (award.lines[0] < at and @earns(award, equivalences))
     }
 
     codes = equivalences.codes_for(attempt.course.id)
     sets = equivalences.sets_with(attempt.course.id)
-    if (codes.is_empty() and sets.is_empty()) or not @is_preferred(course) { continue }
-    awards += codes.map(counts_as => Award { course, counts_as })
-    awards += sets.filter_map(set => @award_by(set, course))
+    if (codes.is_empty() and sets.is_empty()) or not @is_preferred(at) { continue }
+    awards += codes.map(counts_as => Award { lines: [at], counts_as })
+    awards += sets.filter_map(set => @award_by(set, at))
   }
 
   awards
 }
 
 // A set's award is listed under the first of its lines.
-fn Case.award_by(self, set: Equivalence, course: Size) -> Award? {
+fn Case.award_by(self, set: Equivalence, first: Size) -> Award? {
   claim every award: Award {
-    (result == award) == (award.course == course and @counts_by(award, set))
+    (result == award) == (award.lines[0] == first and @counts_by(award, set))
   }
 
   counts_as = try set.counts_as
   if not @completes(set) { return none }
   lines = @lines_of(set)
-  if lines.first() != course { return none }
-  Award { course, partners: lines[1..], counts_as }
+  if lines.first() != first { return none }
+  Award { lines, counts_as }
 }
 
 // Whether a line needs no award. Its course counts as none of ours by itself, and it, or a complete
@@ -356,16 +363,16 @@ pub fn Case.keeps(self, at: Size, awarded: [Award], equivalences: Equivalences) 
 // If a line is refused as a duplicate, this is the best of those that got what it counts as.
 pub fn Case.winner_over(self, at: Size, audit: Audit, equivalences: Equivalences) -> Award? {
   if is_covered(at, audit.awarded) or @is_elective(at, equivalences) { return none }
-  lost = @awards(equivalences).filter(it => it.uses(at))
+  lost = @awards(equivalences).filter(it => it.lines.has(at))
   audit.awarded
     .filter(winner => lost.any(it => it.counts_as == winner.counts_as))
-    .min_by(winner => winner.rank(@transcript))
+    .min_by(winner => winner.rank(@credits()))
 }
 
 fn Case.best_way(self, equivalences: Equivalences, earlier: [Pairing]) -> Way {
   proved require has_no_clash(earlier)
   claim @is_best(result.fit, equivalences) and @settles(result.fit, result.awarded, equivalences)
-  claim every pairing in result.fit { result.awarded.has(award_in(pairing)) }
+  claim every pairing in result.fit { result.awarded.has(pairing.award) }
   claim @has_complete_set(equivalences)
     or every pairing in earlier { fills(result.fit, pairing.place) }
 
@@ -373,7 +380,7 @@ fn Case.best_way(self, equivalences: Equivalences, earlier: [Pairing]) -> Way {
   way = @way_among(awards, equivalences, earlier)
 
   // Only a set can make it worth giving up a place.
-  if not awards.any(it => it.is_set()) and not earlier.all(it => fills(way.fit, it.place)) {
+  if not awards.any(it => is_set(it.lines)) and not earlier.all(it => fills(way.fit, it.place)) {
     panic("the search gave up a place")
   }
 
@@ -385,7 +392,7 @@ fn Case.way_among(self, awards: [Award], equivalences: Equivalences, earlier: [P
   claim is_settled(result, awards, @degree, @transcript, @stakes(equivalences))
   claim is_largest(result.fit, awards, @degree)
 
-  credits = @transcript.map(attempt => attempt.credits.units)
+  credits = @credits()
   if not has_rivals(awards) {
     fit = best_fit(options_for(awards, @degree), credits, earlier)
     way = Way { awarded: awarded_with(fit, awards), fit }
@@ -415,12 +422,12 @@ pub fn Case.audit(self, equivalences: Equivalences, earlier: [Pairing] = []) -> 
     }
 
     prove every pairing in fit {
-      if pairing.uses(at) { @refusal(at, equivalences) is none }
+      if pairing.award.lines.has(at) { @refusal(at, equivalences) is none }
     } by {
-      uses_no_refused_line(self, award_in(pairing), equivalences, at)
+      uses_no_refused_line(self, pairing.award, equivalences, at)
     }
 
-    split = if fit.any(pairing => pairing.uses(at)) {
+    split = if fit.any(pairing => pairing.award.lines.has(at)) {
       Split { required: attempt.credits }
     } else if not @keeps(at, awarded, equivalences) {
       Split { refused: attempt.credits }
@@ -483,7 +490,7 @@ pub spec fn Case.is_right_outcome(
   require at < @transcript.size
 
   credits = @transcript[at].credits
-  is_used = fit.any(pairing => pairing.uses(at))
+  is_used = fit.any(pairing => pairing.award.lines.has(at))
   split.required == (if is_used { credits } else { 0 })
     and split.refused == (if @keeps(at, awarded, equivalences) { 0 } else { credits })
 }
@@ -508,15 +515,16 @@ pub proof fn a_set_counts_whole(case: Case, audit: Audit, equivalences: Equivale
   require case.is_right(audit, equivalences) and at < audit.fit.size
 
   spec pairing = audit.fit[at]
-  spec first = case.transcript[pairing.course].course.id
-  claim (not pairing.is_set() and equivalences.codes_for(first).has(pairing.counts_as))
+  spec first = case.transcript[pairing.award.lines[0]].course.id
+  claim (not is_set(pairing.award.lines)
+      and equivalences.codes_for(first).has(pairing.award.counts_as))
     or any set in equivalences.sets_with(first) {
-      set.counts_as == pairing.counts_as and every course: CourseId {
+      set.counts_as == pairing.award.counts_as and every course: CourseId {
         if set.names(course) { case.spends_whole(course, at, audit) }
       }
     }
 
-  if equivalences.sets_with(first).first_where(it => case.counts_by(award_in(pairing), it))
+  if equivalences.sets_with(first).first_where(it => case.counts_by(pairing.award, it))
       is some(set) {
     prove every course: CourseId {
       if set.names(course) { case.spends_whole(course, at, audit) }
@@ -535,14 +543,15 @@ proof fn each_course_is_spent(
   course: CourseId,
 ) {
   require case.is_right(audit, equivalences) and at < audit.fit.size
-  require case.counts_by(award_in(audit.fit[at]), set) and set.names(course)
+  require case.counts_by(audit.fit[at].award, set) and set.names(course)
   claim case.spends_whole(course, at, audit)
 
   spec size = case.transcript.size
   one_pass_is_best(case, course, size)
   prove every line in 0..size {
     if case.transcript[line].course.id == course and case.is_best_pass(line, size) {
-      audit.fit[at].uses(line) and audit.splits[line].required == case.transcript[line].credits
+      audit.fit[at].award.lines.has(line)
+        and audit.splits[line].required == case.transcript[line].credits
     }
   } by {
     prove case.lines_among(set, size).has(line)
@@ -550,10 +559,10 @@ proof fn each_course_is_spent(
 
   prove every line in 0..size {
     every other in audit.fit {
-      if other.uses(line) { case.is_best_pass(line, size) }
+      if other.award.lines.has(line) { case.is_best_pass(line, size) }
     }
   } by {
-    uses_no_refused_line(case, award_in(other), equivalences, line)
+    uses_no_refused_line(case, other.award, equivalences, line)
   }
 }
 
@@ -564,12 +573,12 @@ spec fn Case.spends_whole(self, course: CourseId, at: Size, audit: Audit) -> Boo
 
   (any line in 0..@transcript.size {
     @passes(line, course)
-      and audit.fit[at].uses(line)
+      and audit.fit[at].award.lines.has(line)
       and audit.splits[line].required == @transcript[line].credits
   })
     and every line, attempt in @transcript {
       every other_at, other in audit.fit {
-        attempt.course.id != course or other_at == at or not other.uses(line)
+        attempt.course.id != course or other_at == at or not other.award.lines.has(line)
       }
     }
 }
@@ -638,8 +647,8 @@ proof fn earns_the_same(
   require after.extends(before, [added]) and not case.took_all(added) and not case.completes(added)
   claim case.earns(award, before) == case.earns(award, after)
 
-  if award.course < case.transcript.size {
-    spec course = case.transcript[award.course].course.id
+  if award.lines[0] < case.transcript.size {
+    spec course = case.transcript[award.lines[0]].course.id
     prove every set: Equivalence {
       if case.counts_by(award, set) {
         before.sets_with(course).has(set) == after.sets_with(course).has(set)
@@ -673,12 +682,14 @@ pub proof fn no_flexible_course_blocks(
 ) {
   require case.is_best(fit, equivalences) and at < fit.size
   require case.allows(moved, equivalences) and case.allows(waiting, equivalences)
-  require moved.has_courses_of(fit[at]) and not fills(fit, moved.place)
+  require moved.award.lines == fit[at].award.lines and not fills(fit, moved.place)
   require waiting.place == fit[at].place and every other in fit { share_no_course(other, waiting) }
-  claim moved.counts_as == waiting.counts_as or any i, other in fit {
-    i != at and (other.counts_as == moved.counts_as or other.counts_as == waiting.counts_as)
+  claim moved.award.counts_as == waiting.award.counts_as or any i, other in fit {
+    i != at
+      and (other.award.counts_as == moved.award.counts_as
+        or other.award.counts_as == waiting.award.counts_as)
   }
 
-  pigeonhole_in_range(fit + [waiting], pairing => pairing.course, 0, case.transcript.size)
+  pigeonhole_in_range(fit + [waiting], pairing => pairing.award.lines[0], 0, case.transcript.size)
   prove not case.allows_fit(fit.with_item_at(at, moved) + [waiting], equivalences)
 }

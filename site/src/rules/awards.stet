@@ -1,162 +1,42 @@
-// What it means to award our courses to a student's courses and sets, and what credit that gives.
-import ./fit { Pairing, has_no_clash }
-import ./records { Attempt, Degree }
+// A course or a set of a student's, and one of our courses that it counts as.
 
-// One of our courses, and a course or a complete set that counts as it. As in a Pairing, `course`
-// and `partners` are positions in the transcript.
-pub data Award { course: Size, partners: List<Size> = [], counts_as: Text }
+// A course or a complete set, as the positions of its lines in the transcript. They're in order, so
+// a set is the same value however its courses were named.
+pub type Lines = List<Size> where it.size > 0 and is_rising(it)
 
-pub fn Award.is_set(self) -> Bool { not @partners.is_empty() }
-pub fn Award.courses(self) -> List<Size> { [@course] + @partners }
-pub fn Award.uses(self, line: Size) -> Bool { @course == line or @partners.has(line) }
+pub fn is_rising(positions: [Size]) -> Bool {
+  claim result == every later in 0..positions.size {
+    every earlier in 0..later { positions[earlier] < positions[later] }
+  }
 
-pub fn Award.has_courses_of(self, other: Award) -> Bool {
-  claim result == every line: Size { @uses(line) == other.uses(line) }
+  for at in 1..positions.size {
+    if positions[at - 1] >= positions[at] { return false }
+  }
 
-  other.uses(@course)
-    and @uses(other.course)
-    and @partners.all(line => other.uses(line))
-    and other.partners.all(line => @uses(line))
+  true
 }
+
+pub proof fn the_same_lines_are_equal(a: Lines, b: Lines) {
+  claim (a == b) == every line: Size { a.has(line) == b.has(line) }
+
+  if every line: Size { a.has(line) == b.has(line) } { same_members_sorted(a, b, (x, y) => x < y) }
+}
+
+pub fn is_set(lines: Lines) -> Bool { lines.size > 1 }
+pub fn overlap(a: Lines, b: Lines) -> Bool { a.any(line => b.has(line)) }
+
+// `credits` has each line's, in hundredths.
+pub fn credits_on(lines: Lines, credits: [Int]) -> Int { lines.sum(line => credits[line]) }
+
+pub data Award { lines: Lines, counts_as: Text }
 
 // Whether two awards can't both be made. Sets that only overlap can.
 pub fn Award.excludes(self, other: Award) -> Bool {
-  (@counts_as == other.counts_as or @has_courses_of(other)) and self != other
+  (@counts_as == other.counts_as or @lines == other.lines) and self != other
 }
 
 // The most credits come first, and then the first in the transcript. A set is ahead of any part of
 // it, even if the rest earned nothing.
-pub fn Award.rank(self, transcript: [Attempt]) -> (Int, Size, Int, List<Size>, Text) {
-  units = transcript[@course].credits.units + @partners.sum(line => transcript[line].credits.units)
-  (-units, @course, -@partners.size, @partners, @counts_as)
-}
-
-pub fn is_covered(line: Size, awards: [Award]) -> Bool { awards.any(it => it.uses(line)) }
-
-// What some awards are worth, if each line that they cover is worth its stake, just once.
-pub fn credit_of(awards: [Award], stakes: [Int]) -> Int {
-  claim result == credit_among(awards, stakes, stakes.size)
-
-  var credit = 0
-  for line, stake in stakes {
-    if stake != 0 and is_covered(line, awards) { credit += stake }
-  }
-
-  credit
-}
-
-// The same, among the first `count` lines.
-pub spec fn credit_among(awards: [Award], stakes: [Int], count: Size) -> Int {
-  require count <= stakes.size
-
-  if count == 0 { return 0 }
-  credit_among(awards, stakes, count - 1)
-    + if is_covered(count - 1, awards) { stakes[count - 1] } else { 0 }
-}
-
-pub fn award_in(pairing: Pairing) -> Award {
-  Award { course: pairing.course, partners: pairing.partners, counts_as: pairing.counts_as }
-}
-
-pub fn Award.is_in(self, pairing: Pairing) -> Bool {
-  @course == pairing.course and @counts_as == pairing.counts_as and @partners == pairing.partners
-}
-
-pub spec fn asks_for(degree: Degree, pairing: Pairing) -> Bool {
-  pairing.place < degree.places.size and degree.places[pairing.place].courses.has(pairing.counts_as)
-}
-
-// Every place that each award could fill.
-pub fn options_for(awards: [Award], degree: Degree) -> List<Pairing> {
-  claim every pairing: Pairing {
-    result.has(pairing) == (awards.has(award_in(pairing)) and asks_for(degree, pairing))
-  }
-
-  awards.flat_map(award => options_as(award, degree))
-}
-
-fn options_as(award: Award, degree: Degree) -> List<Pairing> {
-  claim every pairing: Pairing {
-    result.has(pairing) == (award_in(pairing) == award and asks_for(degree, pairing))
-  }
-
-  Award { course, partners, counts_as } = award
-  var options = List<Pairing>()
-  for place, wanted in degree.places {
-    if wanted.courses.has(counts_as) {
-      options.push(Pairing { course, partners, counts_as, place })
-    }
-  }
-
-  options
-}
-
-// Each of our courses goes to one course or set at most, and each of those gets one at most.
-pub spec fn is_one_to_one(awarded: [Award]) -> Bool {
-  every a in awarded {
-    every b in awarded {
-      a == b or (a.counts_as != b.counts_as and any line: Size { a.uses(line) != b.uses(line) })
-    }
-  }
-}
-
-// One way to settle a student's duplicates: what's awarded, and the requirements that it meets.
-pub data Way { fit: List<Pairing>, awarded: List<Award> }
-
-// Whatever meets a requirement is awarded the course that it meets it as.
-pub spec fn Way.is_sound(self, degree: Degree) -> Bool {
-  has_no_clash(@fit) and is_one_to_one(@awarded) and every pairing in @fit {
-    @awarded.has(award_in(pairing)) and asks_for(degree, pairing)
-  }
-}
-
-pub spec fn Way.is_among(self, awards: [Award], degree: Degree) -> Bool {
-  @is_sound(degree) and every award in @awarded { awards.has(award) }
-}
-
-// Whether a course or a set that could have `wanted` has been given one of ours, or lost that one.
-pub spec fn is_decided(wanted: Award, awarded: [Award]) -> Bool {
-  any award in awarded {
-    award.counts_as == wanted.counts_as or award.has_courses_of(wanted)
-  }
-}
-
-// Makes the awards that a fit relies on, and then each of the others in turn that still can be.
-pub fn awarded_with(fit: [Pairing], awards: [Award]) -> List<Award> {
-  claim if has_no_clash(fit) { is_one_to_one(result) }
-  claim every pairing in fit { result.has(award_in(pairing)) }
-  claim every award in result {
-    awards.has(award) or any it in fit { award == award_in(it) }
-  }
-
-  claim every award in awards { is_decided(award, result) }
-
-  var awarded = fit.map(award_in)
-  for award in awards {
-    invariant if has_no_clash(fit) { is_one_to_one(awarded) }
-
-    if not awarded.any(it => it.counts_as == award.counts_as or it.has_courses_of(award)) {
-      awarded.push(award)
-    }
-  }
-
-  awarded
-}
-
-pub proof fn more_awards_are_worth_no_less(
-  fewer: [Award],
-  more: [Award],
-  stakes: [Int],
-  count: Size,
-) {
-  require count <= stakes.size and every stake in stakes { stake >= 0 }
-  require every line: Size {
-    if is_covered(line, fewer) { is_covered(line, more) }
-  }
-
-  claim credit_among(fewer, stakes, count) <= credit_among(more, stakes, count)
-
-  if count > 0 {
-    more_awards_are_worth_no_less(fewer, more, stakes, count - 1)
-  }
+pub fn Award.rank(self, credits: [Int]) -> (Int, Size, Int, List<Size>, Text) {
+  (-credits_on(@lines, credits), @lines[0], -@lines.size, @lines, @counts_as)
 }

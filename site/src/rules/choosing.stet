@@ -1,6 +1,7 @@
 // Picks one of the ways that meet the most requirements and accept the most credit, by README.md's
 // rule for ties. Nothing here is proved, so duplicates.stet checks each answer.
-import ./awards { Award, Way, asks_for, award_in, awarded_with, credit_of, options_for }
+import ./awards { Award }
+import ./ways { Way, asks_for, awarded_with, credit_of, options_for }
 import ./fit { Pairing, fills }
 import ./most_credit { Contest }
 import ./packing
@@ -25,17 +26,17 @@ pub fn Choice.propose(self, earlier: [Pairing]) -> Way {
   if chosen.fit == @first and earlier.all(it => @first.has(it)) { return chosen }
 
   unopposed = @options.filter(option => {
-    chosen.awarded.all(it => it.counts_as != option.counts_as or it.is_in(option))
+    chosen.awarded.all(it => it.counts_as != option.award.counts_as or it == option.award)
   })
 
   way = @refit(chosen, unopposed, earlier)
   if earlier.all(it => fills(way.fit, it.place)) { return way }
 
   // What's in the fit can still trade our courses, so as to keep a requirement that was met.
-  spare = way.awarded.filter(award => not way.fit.any(it => award.is_in(it)))
+  spare = way.awarded.filter(award => not way.fit.any(it => it.award == award))
   trades = @options.filter(option => {
-    way.fit.any(it => it.has_courses_of(option))
-      and not spare.any(it => it.counts_as == option.counts_as)
+    way.fit.any(it => it.award.lines == option.award.lines)
+      and not spare.any(it => it.counts_as == option.award.counts_as)
   })
 
   @refit(way, trades, earlier)
@@ -59,7 +60,7 @@ fn Choice.choose_in_turn(self) -> Way {
     if credit_of(awarded, @contest.stakes) >= @goal { return Way { fit, awarded } }
 
     undecided = open.filter(award => awarded.has(award) and open.any(it => it.excludes(award)))
-    next = undecided.first_where(award => fit.any(it => award.is_in(it)))
+    next = undecided.first_where(award => fit.any(it => it.award == award))
       else undecided.first()
       else panic("the search can't reach the most credit")
     granted = open.filter(it => not it.excludes(next))
@@ -69,7 +70,7 @@ fn Choice.choose_in_turn(self) -> Way {
     }
 
     open.retain(it => it != next)
-    if fit.any(it => next.is_in(it)) {
+    if fit.any(it => it.award == next) {
       fit = packing.fit_alone(options_among(open, @contest), @contest.credits, [])
     }
   }
@@ -78,9 +79,9 @@ fn Choice.choose_in_turn(self) -> Way {
 // The order of the equivalences plays no part, since the download changes it.
 pub fn options_among(awards: [Award], contest: Contest) -> List<Pairing> {
   claim every pairing: Pairing {
-    result.has(pairing) == (awards.has(award_in(pairing)) and asks_for(contest.degree, pairing))
+    result.has(pairing) == (awards.has(pairing.award) and asks_for(contest.degree, pairing))
   }
 
-  in_order = awards.sorted_by(it => (it.course, it.partners[..], it.counts_as[..]))
+  in_order = awards.sorted_by(it => (it.lines[..], it.counts_as[..]))
   options_for(in_order, contest.degree)
 }

@@ -1,7 +1,8 @@
 // None of our courses gets credit twice, and a duplicate only loses to what did get it. This file
 // only proves that.
 import ./audit { Audit, Case, a_complete_set_earns, uses_no_refused_line }
-import ./awards { Award, Way, award_in }
+import ./awards { Award, the_same_lines_are_equal }
+import ./ways { Way }
 import ./duplicates { is_settled, is_sole }
 import ./equivalences { Equivalences }
 import ./records { CourseId }
@@ -12,15 +13,25 @@ pub proof fn none_gets_credit_twice(case: Case, audit: Audit, equivalences: Equi
   require case.is_right(audit, equivalences)
   claim every a in audit.awarded {
     case.earns(a, equivalences) and every b in audit.awarded {
-      a == b or (a.counts_as != b.counts_as and not a.has_courses_of(b))
+      a == b
+        or (a.counts_as != b.counts_as
+          and any line: Size { a.lines.has(line) != b.lines.has(line) })
     }
   }
 
-  claim every pairing in audit.fit { audit.awarded.has(award_in(pairing)) }
+  claim every pairing in audit.fit { audit.awarded.has(pairing.award) }
   claim every at, attempt in case.transcript {
     audit.splits[at].refused == attempt.credits
       or case.needs_no_award(attempt.course.id, equivalences)
-      or any award in audit.awarded { award.uses(at) }
+      or any award in audit.awarded { award.lines.has(at) }
+  }
+
+  prove every a in audit.awarded {
+    every b in audit.awarded {
+      a.lines == b.lines or any line: Size { a.lines.has(line) != b.lines.has(line) }
+    }
+  } by {
+    the_same_lines_are_equal(a.lines, b.lines)
   }
 }
 
@@ -33,11 +44,13 @@ pub proof fn a_duplicate_has_an_accepted_winner(
   lost: Award,
   at: Size,
 ) {
-  require case.is_right(audit, equivalences) and case.earns(lost, equivalences) and lost.uses(at)
+  require case.is_right(audit, equivalences)
+    and case.earns(lost, equivalences)
+    and lost.lines.has(at)
   require at < case.transcript.size and not case.keeps(at, audit.awarded, equivalences)
   claim any winner in audit.awarded {
-    winner.counts_as == lost.counts_as and not winner.uses(at) and every line: Size {
-      if winner.uses(line) {
+    winner.counts_as == lost.counts_as and not winner.lines.has(at) and every line: Size {
+      if winner.lines.has(line) {
         line < case.transcript.size and audit.splits[line].refused == 0
       }
     }
@@ -46,7 +59,7 @@ pub proof fn a_duplicate_has_an_accepted_winner(
   uses_no_refused_line(case, lost, equivalences, at)
   prove every winner in audit.awarded {
     every line: Size {
-      if winner.uses(line) {
+      if winner.lines.has(line) {
         line < case.transcript.size and audit.splits[line].refused == 0
       }
     }
@@ -59,13 +72,13 @@ pub proof fn a_duplicate_has_an_accepted_winner(
 pub proof fn a_duplicate_counts_as_ours(case: Case, equivalences: Equivalences, at: Size) {
   require at < case.transcript.size and case.refusal(at, equivalences) is none
   require not case.needs_no_award(case.transcript[at].course.id, equivalences)
-  claim any award: Award { case.earns(award, equivalences) and award.uses(at) }
+  claim any award: Award { case.earns(award, equivalences) and award.lines.has(at) }
 
   spec course = case.transcript[at].course.id
   spec set = equivalences.sets_with(course)
     .first_where(it => case.completes(it) and it.counts_as is not none)
   if equivalences.codes_for(course).first() is some(counts_as) {
-    prove case.earns(Award { course: at, counts_as }, equivalences)
+    prove case.earns(Award { lines: [at], counts_as }, equivalences)
   } else if set is some(complete) {
     a_complete_set_earns(case, complete, equivalences, course)
   }
@@ -173,16 +186,16 @@ proof fn is_kept_if_it_wins(
   prove every award in awards { is_sole(award, awards) }
   spec course = case.transcript[at].course.id
   if case.refusal(at, equivalences) is none and code_of(course, equivalences) is some(counts_as) {
-    spec own = Award { course: at, counts_as }
+    spec own = Award { lines: [at], counts_as }
     prove awards.has(own)
     prove every other in 0..case.transcript.size {
-      competes(case, other, course, equivalences) == awards.has(Award { course: other, counts_as })
+      competes(case, other, course, equivalences) == awards.has(Award { lines: [other], counts_as })
     }
 
     prove any winner in way.awarded { winner.counts_as == counts_as }
     prove every winner in way.awarded {
       if winner.counts_as == counts_as {
-        leads(case, winner.course, course, equivalences, case.transcript.size)
+        leads(case, winner.lines[0], course, equivalences, case.transcript.size)
       }
     }
   }
@@ -192,9 +205,9 @@ proof fn awards_are_single(case: Case, equivalences: Equivalences) {
   require is_simple(case, equivalences)
   claim every award: Award {
     case.earns(award, equivalences)
-      == (award.course < case.transcript.size
-        and award.partners.is_empty()
-        and case.refusal(award.course, equivalences) is none
-        and code_of(case.transcript[award.course].course.id, equivalences) == award.counts_as)
+      == (award.lines[0] < case.transcript.size
+        and award.lines.size == 1
+        and case.refusal(award.lines[0], equivalences) is none
+        and code_of(case.transcript[award.lines[0]].course.id, equivalences) == award.counts_as)
   }
 }

@@ -1,7 +1,8 @@
 // Decides which course gets the credit, where several count as the same one of ours. choosing.stet
 // proposes a way, and the small check here decides.
-import ./awards {
-  Award, Way, asks_for, award_in, awarded_with, credit_among, credit_of, is_covered, is_decided,
+import ./awards { Award, is_set }
+import ./ways {
+  Way, asks_for, awarded_with, credit_among, credit_of, is_covered, is_decided,
   more_awards_are_worth_no_less,
 }
 import ./choosing { Choice, options_among }
@@ -25,7 +26,7 @@ pub spec fn is_settled(
     // No way that meets as many requirements is worth more. Without a set, no way at all is.
     and every rival: Way {
       if rival.is_among(awards, degree)
-          and (rival.fit.size >= way.fit.size or not awards.any(it => it.is_set())) {
+          and (rival.fit.size >= way.fit.size or not awards.any(it => is_set(it.lines))) {
         credit_among(rival.awarded, stakes, stakes.size)
           <= credit_among(way.awarded, stakes, stakes.size)
       }
@@ -41,8 +42,8 @@ pub spec fn is_in_order(
   transcript: [Attempt],
 ) -> Bool {
   if winner.counts_as == loser.counts_as and is_sole(winner, awards) and is_sole(loser, awards) {
-    (more, less) = (units_on(winner.course, transcript), units_on(loser.course, transcript))
-    more > less or (more == less and winner.course <= loser.course)
+    (more, less) = (units_on(winner.lines[0], transcript), units_on(loser.lines[0], transcript))
+    more > less or (more == less and winner.lines[0] <= loser.lines[0])
   } else {
     true
   }
@@ -54,16 +55,15 @@ spec fn units_on(line: Size, transcript: [Attempt]) -> Int {
 
 pub fn is_sole(award: Award, awards: [Award]) -> Bool {
   claim result
-    == (award.partners.is_empty()
-      and every other in awards { other == award or not other.uses(award.course) })
+    == (award.lines.size == 1
+      and every other in awards { other == award or not other.lines.has(award.lines[0]) })
 
-  not award.is_set() and awards.all(it => not it.uses(award.course) or it == award)
+  not is_set(award.lines) and awards.all(it => not it.lines.has(award.lines[0]) or it == award)
 }
 
 pub spec fn is_largest(fit: [Pairing], awards: [Award], degree: Degree) -> Bool {
   every rival: List<Pairing> {
-    if has_no_clash(rival)
-        and every it in rival { awards.has(award_in(it)) and asks_for(degree, it) } {
+    if has_no_clash(rival) and every it in rival { awards.has(it.award) and asks_for(degree, it) } {
       rival.size <= fit.size
     }
   }
@@ -75,7 +75,7 @@ pub fn settle(awards: [Award], contest: Contest, transcript: [Attempt], earlier:
   claim is_settled(result, awards, contest.degree, transcript, contest.stakes)
   claim is_largest(result.fit, awards, contest.degree)
 
-  ranked = awards.sorted_by(it => it.rank(transcript))
+  ranked = awards.sorted_by(it => it.rank(contest.credits))
   prove every award: Award { ranked.has(award) == awards.has(award) }
   options = options_among(ranked, contest)
   first = best_fit(options, contest.credits, [])
@@ -96,7 +96,11 @@ pub fn settle(awards: [Award], contest: Contest, transcript: [Attempt], earlier:
 // The most that a way can be worth, if it meets as many requirements as this largest fit.
 fn goal_for(awards: [Award], contest: Contest, fit: [Pairing]) -> Int {
   proved require contest.knows(awards)
-  claim contest.is_limit(result, awards, if awards.any(it => it.is_set()) { fit.size } else { 0 })
+  claim contest.is_limit(
+    result,
+    awards,
+    if awards.any(it => is_set(it.lines)) { fit.size } else { 0 },
+  )
 
   all_credit = credit_of(awards, contest.stakes)
   if credit_of(awarded_with(fit, awards), contest.stakes) == all_credit {
@@ -111,7 +115,7 @@ fn goal_for(awards: [Award], contest: Contest, fit: [Pairing]) -> Int {
     return all_credit
   }
 
-  if awards.any(it => it.is_set()) {
+  if awards.any(it => is_set(it.lines)) {
     contest.most_credit(awards, fit, 0)
   } else {
     contest.ceiling(awards)
@@ -127,8 +131,8 @@ fn are_in_order(awarded: [Award], awards: [Award], transcript: [Attempt]) -> Boo
 
   awarded.all(winner => awards.all(loser => {
     loser.counts_as != winner.counts_as
-      or (transcript[winner.course].credits, loser.course)
-        >= (transcript[loser.course].credits, winner.course)
+      or (transcript[winner.lines[0]].credits, loser.lines[0])
+        >= (transcript[loser.lines[0]].credits, winner.lines[0])
       or not (is_sole(winner, awards) and is_sole(loser, awards))
   }))
 }
@@ -155,7 +159,7 @@ pub proof fn no_rivals_are_settled(
   // Every line that any way could cover is covered, so no other is worth more.
   prove every award in awards {
     every line: Size {
-      if award.uses(line) { is_covered(line, way.awarded) }
+      if award.lines.has(line) { is_covered(line, way.awarded) }
     }
   }
 

@@ -1,10 +1,9 @@
 import ../builders { at_elm, attempt, case_of }
+import ./awards { Lines }
 import ./equivalences { Equivalences }
 import ./records { Amount }
 
-fn award(lines: [Size], counts_as: Str) -> Award {
-  Award { course: lines[0], partners: lines[1..], counts_as }
-}
+fn award(lines: Lines, counts_as: Str) -> Award { Award { lines, counts_as } }
 
 // Each course's code is its position in the transcript.
 fn passes(credits: [Amount]) -> List<Attempt> {
@@ -12,7 +11,7 @@ fn passes(credits: [Amount]) -> List<Attempt> {
 }
 
 fn on_file(awards: [Award]) -> Equivalences {
-  Equivalences(awards.map(it => at_elm(it.courses().map(line => "{line}"), it.counts_as)))
+  Equivalences(awards.map(it => at_elm(it.lines.map(line => "{line}"), it.counts_as)))
 }
 
 // For each line, the lines that it's a duplicate of. The order of the awards mustn't matter.
@@ -21,7 +20,7 @@ fn winners(credits: [Amount], awards: [Award]) -> List<List<Size>> {
   found = [on_file(awards), on_file(awards.reversed())].map(equivalences => {
     audit = case.audit(equivalences)
     List.filled_by(credits.size, line => {
-      case.winner_over(line, audit, equivalences).map(it => it.courses()) else []
+      case.winner_over(line, audit, equivalences).map(it => it.lines) else []
     })
   })
 
@@ -97,7 +96,7 @@ test "in a trial, the first of equals wins though the other met the requirement"
   case = case_of(passes([3, 3]), [["Y"], ["X"]])
   earlier = case.audit(on_file([award([1], "X")])).fit
   expect case.audit(on_file([award([1], "X"), award([0], "X")]), earlier: earlier).fit
-    == [Pairing { course: 0, counts_as: "X", place: 1 }]
+    == [Pairing { award: award([0], "X"), place: 1 }]
 }
 
 test "in a trial, courses keep the requirements that they met, though a new fit would meet others" {

@@ -1,42 +1,27 @@
 // What it means to fit a student's courses into a degree, and why no other fit could do better.
 // The search proposes a fit along with a ceiling on its size, and the small check here decides.
+import ./awards { Award, Lines, overlap }
 import ./packing
 
-// One way to use a course, or a set of them: it counts as one of our courses, and so fills a place
-// in the degree. `course` is a position in the transcript, `partners` are those of the rest of its
-// set, and `place` is a position in the degree.
-pub data Pairing { course: Size, partners: List<Size> = [], counts_as: Text, place: Size }
-
-pub fn Pairing.is_set(self) -> Bool { not @partners.is_empty() }
-pub fn Pairing.courses(self) -> List<Size> { [@course] + @partners }
-pub fn Pairing.uses(self, course: Size) -> Bool { @course == course or @partners.has(course) }
-
-pub fn Pairing.overlaps(self, other: Pairing) -> Bool {
-  other.uses(@course) or @partners.any(course => other.uses(course))
-}
-
-pub fn Pairing.has_courses_of(self, other: Pairing) -> Bool {
-  @course == other.course and @partners == other.partners
-}
-
-// Whether this uses just these courses, in this order.
-pub fn Pairing.is_for(self, courses: [Size]) -> Bool {
-  courses.first() == @course and courses[1..] == @partners
-}
+// One way to use a course or a set: it counts as one of our courses, and so fills a place in the
+// degree. `place` is a position among the degree's places.
+pub data Pairing { award: Award, place: Size }
 
 // Something that a fit can use only once.
-pub type Resource = course(Size) | equivalent(Text) | place(Size)
+pub type Resource = line(Size) | equivalent(Text) | place(Size)
 
 pub fn Pairing.needs(self, resource: Resource) -> Bool {
   match resource {
-    :course(course) => @uses(course)
-    :equivalent(code) => @counts_as == code
+    :line(line) => @award.lines.has(line)
+    :equivalent(code) => @award.counts_as == code
     :place(place) => @place == place
   }
 }
 
 pub fn clash(a: Pairing, b: Pairing) -> Bool {
-  a.overlaps(b) or a.counts_as == b.counts_as or a.place == b.place
+  a.place == b.place
+    or a.award.counts_as == b.award.counts_as
+    or overlap(a.award.lines, b.award.lines)
 }
 
 // No course fills two places, no place is filled twice, and none of our courses is awarded twice.
@@ -44,16 +29,14 @@ pub fn clash(a: Pairing, b: Pairing) -> Bool {
 pub spec fn has_no_clash(fit: [Pairing]) -> Bool {
   every i, a in fit {
     every j, b in fit {
-      i == j or (share_no_course(a, b) and a.place != b.place and a.counts_as != b.counts_as)
+      i == j
+        or (share_no_course(a, b) and a.place != b.place and a.award.counts_as != b.award.counts_as)
     }
   }
 }
 
 pub spec fn share_no_course(a: Pairing, b: Pairing) -> Bool {
-  a.course != b.course
-    and not a.partners.has(b.course)
-    and not b.partners.has(a.course)
-    and every course in a.partners { not b.partners.has(course) }
+  every line in a.award.lines { not b.award.lines.has(line) }
 }
 
 pub spec fn is_fit(fit: [Pairing], options: [Pairing]) -> Bool {
@@ -64,7 +47,7 @@ pub spec fn is_fit(fit: [Pairing], options: [Pairing]) -> Bool {
 pub spec fn is_even_handed(options: [Pairing]) -> Bool {
   every a in options {
     every b in options {
-      a.counts_as != b.counts_as or options.has(Pairing { ..a, place: b.place })
+      a.award.counts_as != b.award.counts_as or options.has(Pairing { ..a, place: b.place })
     }
   }
 }
@@ -82,7 +65,7 @@ pub fn best_fit(options: [Pairing], weights: [Int], earlier: [Pairing]) -> List<
   // The search relies on these, and could fail its check without them.
   proved require has_no_clash(earlier) and is_even_handed(options)
   proved require every option in options {
-    option.course < weights.size and every course in option.partners { course < weights.size }
+    every line in option.award.lines { line < weights.size }
   }
 
   claim is_fit(result, options)
@@ -122,7 +105,7 @@ pub type Ceiling =
   // A fit is its pairings at these places, and the rest.
   | apart(places: List<Size>, inside: Ceiling, outside: Ceiling)
   // A fit uses this set's courses together, or it doesn't.
-  | either(set: List<Size>, used: Ceiling, unused: Ceiling)
+  | either(set: Lines, used: Ceiling, unused: Ceiling)
 
 fn height(ceiling: Ceiling) -> Int {
   match ceiling {
@@ -141,9 +124,9 @@ fn is_under(option: Pairing, ceiling: Ceiling) -> Bool {
       is_under(option, outside)
     }
     :either(set, used, unused) => {
-      if not set.any(course => option.uses(course)) {
+      if not overlap(set, option.award.lines) {
         is_under(option, used) and is_under(option, unused)
-      } else if option.is_for(set) {
+      } else if option.award.lines == set {
         is_under(option, used)
       } else {
         is_under(option, unused)
@@ -163,7 +146,7 @@ proof fn no_fit_is_higher(fit: [Pairing], ceiling: Ceiling) {
       no_fit_is_higher(fit.filter(it => not places.has(it.place)), outside)
     }
     :either(set, used, unused) => {
-      if fit.any(it => it.is_for(set)) {
+      if fit.any(it => it.award.lines == set) {
         no_fit_is_higher(fit, used)
       } else {
         no_fit_is_higher(fit, unused)

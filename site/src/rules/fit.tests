@@ -1,15 +1,15 @@
 import random
 import ./plain_fit { Way, plain_best }
 
-fn pairing(courses: [Size], counts_as: Str, place: Size) -> Pairing {
-  Pairing { course: courses[0], partners: courses[1..], counts_as, place }
+fn pairing(lines: Lines, counts_as: Str, place: Size) -> Pairing {
+  Pairing { award: Award { lines, counts_as }, place }
 }
 
 expect best_fit([], [], []) == []
 
 test "a flexible course moves over for one that fits only one place" {
   options = [pairing([0], "A", 0), pairing([0], "A", 1), pairing([1], "B", 0)]
-  fit = best_fit(options, [4, 3], []).sorted_by(it => it.course)
+  fit = best_fit(options, [4, 3], []).sorted_by(it => it.award.lines[0])
   expect fit == [pairing([0], "A", 1), pairing([1], "B", 0)]
 }
 
@@ -44,7 +44,7 @@ fn options_from(equivalences: [(Int, Int)], listings: [(Int, Int)]) -> List<Pair
 fn exhaustive_best(options: [Pairing], weights: [Int]) -> (Int, Int) {
   first = options.first() else return (0, 0)
   (places, weight) = exhaustive_best(options.filter(other => not clash(first, other)), weights)
-  taken = (places + 1, weight + weights[first.course])
+  taken = (places + 1, weight + weights[first.award.lines[0]])
   skipped = exhaustive_best(options[1..], weights)
   if taken > skipped { taken } else { skipped }
 }
@@ -60,12 +60,13 @@ test "a fit and a refit are as good as the best that trying everything finds" (
   for known in [8 - added, 9] {
     options = options_from(widened(equivalences[..known]), widened(listings))
     fit = best_fit(options, weights, fit)
-    expect (fit.size, fit.sum(it => weights[it.course])) == exhaustive_best(options, weights)
+    expect (fit.size, fit.sum(it => weights[it.award.lines[0]]))
+      == exhaustive_best(options, weights)
   }
 }
 
 fn ways_in(options: [Pairing]) -> List<Way> {
-  options.map(it => (Int(it.course), it.counts_as, Int(it.place)))
+  options.map(it => (Int(it.award.lines[0]), it.award.counts_as, Int(it.place)))
 }
 
 test "the plain model finds what trying everything does" (
@@ -106,7 +107,7 @@ test "a student of real size gets the best fit after each of many trials" (seed:
     earlier = replace(edit fit, [])
     fit = best_fit(options, weights, earlier)
     ways = ways_in(options)
-    expect (fit.size, fit.sum(it => weights[it.course]))
+    expect (fit.size, fit.sum(it => weights[it.award.lines[0]]))
       == plain_best(ways, course => weights[course], _ => 0)
 
     // The places that were filled come before all others, and then the first in the degree do.
@@ -124,9 +125,9 @@ test "a hundred courses all move over, to make room for one more" {
     .flat_map(at => [pairing([at], "{at}", at), pairing([at], "{at}", at + 1)])
   weights = List.filled(101, 3)
   earlier = best_fit(chain, weights, [])
-  expect earlier.size == 100 and earlier.all(it => it.place == it.course)
+  expect earlier.size == 100 and earlier.all(it => it.place == it.award.lines[0])
   fit = best_fit(chain + [pairing([100], "new", 0)], weights, earlier)
-  expect fit.size == 101 and fit.all(it => it.place == (it.course + 1) % 101)
+  expect fit.size == 101 and fit.all(it => it.place == (it.award.lines[0] + 1) % 101)
 }
 
 test "a refit that gains nothing leaves the courses where they were" {
@@ -160,13 +161,11 @@ fn options_for(entries: [(List<Size>, Int)], listings: [(Int, Int)]) -> List<Pai
 fn merit(fit: [Pairing], weights: [Int], earlier: [Pairing]) -> List<Int> {
   [
     fit.size,
-    fit.sum(it => weights[it.course] + it.partners.sum(course => weights[course])),
+    fit.sum(it => it.award.lines.sum(line => weights[line])),
     fit.count(it => earlier.any(other => other.place == it.place)),
     fit.sum(it => priority(it.place, 30)),
-    fit.count(
-      it => earlier.any(other => (other.course, other.partners) == (it.course, it.partners))
-    ),
-    -fit.sum(it => Int(it.course)),
+    fit.count(it => earlier.any(other => other.award.lines == it.award.lines)),
+    -fit.sum(it => Int(it.award.lines[0])),
   ]
 }
 

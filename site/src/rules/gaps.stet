@@ -205,7 +205,8 @@ pub fn that_would_meet(gaps: [Effect], student: Size, place: Size) -> List<(Equi
 // requirements. Those that lack fewest come first. None of our courses can be awarded again.
 pub fn begun_sets(cohort: Cohort, student: Size, place: Size) -> List<Equivalence> {
   (case, fit) = (cohort.cases[student], cohort.audits[student].fit)
-  wanted = case.degree.places[place].courses.filter(code => not fit.any(it => it.counts_as == code))
+  wanted =
+    case.degree.places[place].courses.filter(code => not fit.any(it => it.award.counts_as == code))
   begun = case.transcript
     .filter(attempt => attempt.grade.transfers)
     .flat_map(attempt => cohort.equivalences.sets_with(attempt.course.id))

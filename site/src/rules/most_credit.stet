@@ -1,5 +1,6 @@
 // Works out the most credit that any way of settling a student's duplicates could accept.
-import ./awards { Award, Way, awarded_with, credit_among, credit_of, is_one_to_one, options_for }
+import ./awards { Award, is_set }
+import ./ways { Way, awarded_with, credit_among, credit_of, is_one_to_one, options_for }
 import ./fit { Pairing, best_fit, is_fit }
 import ./prices { Price }
 import ./records { Degree }
@@ -10,7 +11,7 @@ pub data Contest { degree: Degree, credits: List<Int>, stakes: List<Int> }
 
 pub spec fn Contest.knows(self, awards: [Award]) -> Bool {
   (every stake in @stakes { stake >= 0 }) and every award in awards {
-    award.course < @credits.size and every line in award.partners { line < @credits.size }
+    every line in award.lines { line < @credits.size }
   }
 }
 
@@ -36,7 +37,7 @@ pub fn Contest.most_credit(self, awards: [Award], fit: [Pairing], floor: Int) ->
   ceiling = @ceiling(awards)
   if ceiling <= floor { return floor }
 
-  if not fit.all(pairing => awards.any(it => it.is_in(pairing))) {
+  if not fit.all(pairing => awards.has(pairing.award)) {
     options = options_for(awards, @degree)
     refit = best_fit(options, @credits, [])
     if refit.size < fit.size {
@@ -51,7 +52,7 @@ pub fn Contest.most_credit(self, awards: [Award], fit: [Pairing], floor: Int) ->
     return @most_credit(awards, refit, floor)
   }
 
-  set = awards.first_where(it => it.is_set() and has_rival(it, awards)) else return ceiling
+  set = awards.first_where(it => is_set(it.lines) and has_rival(it, awards)) else return ceiling
   reached = max(floor, credit_of(awarded_with(fit, awards), @stakes))
   if reached >= ceiling { return reached }
   (granted, denied) = (awards.filter(it => not it.excludes(set)), awards.filter(it => it != set))

@@ -3,28 +3,27 @@
 //
 // packing.stet asks this many times over, so the options are numbered just once. The uses are the
 // first nodes, our courses are the next, and the places are the rest.
+import ./awards { Award, Lines, credits_on, is_set, overlap }
 import ./chairs { Chairs }
 import ./fit { Pairing, Resource }
 
 // A course or a set. `preference` only settles a tie in weight. `rivals` are the uses that share a
 // course with it, and `codes` are the positions of what it counts as.
 pub data Use {
-  lines: List<Size>,
+  lines: Lines,
   weight: Int,
   preference: Int,
   codes: List<Size> = [],
   rivals: List<Size> = [],
 }
 
-pub fn Use.is_set(self) -> Bool { @lines.size > 1 }
-
 // As in search.stet, what's in use already is preferred, and then what's first in the transcript.
 fn Use.new(pairing: Pairing, weights: [Int], earlier: [Pairing]) -> Use {
-  lines = pairing.courses()
-  was_used = earlier.any(it => it.has_courses_of(pairing))
+  lines = pairing.award.lines
+  was_used = earlier.any(it => it.award.lines == lines)
   Use {
-    weight: lines.sum(line => weights[line]),
-    preference: (if was_used { weights.size * weights.size } else { 0 }) - pairing.course,
+    weight: credits_on(lines, weights),
+    preference: (if was_used { weights.size * weights.size } else { 0 }) - lines[0],
     lines,
   }
 }
@@ -44,14 +43,14 @@ pub fn Network.new(options: [Pairing], weights: [Int], earlier: [Pairing]) -> Ne
   var code: Size = 0, place_count: Size = 0
   for at, option in options {
     // The options for one award usually come together.
-    if at == 0 or not is_same_award(option, options[at - 1]) {
-      code = codes.find(option.counts_as) else codes.size
+    if at == 0 or option.award != options[at - 1].award {
+      code = codes.find(option.award.counts_as) else codes.size
       if code == codes.size {
-        codes.push(option.counts_as)
+        codes.push(option.award.counts_as)
         places.push([])
       }
 
-      use = uses.find_last_where(it => option.is_for(it.lines)) else uses.size
+      use = uses.find_last_where(it => it.lines == option.award.lines) else uses.size
       if use == uses.size { uses.push(Use(option, weights, earlier)) }
       uses[use].codes.push(code)
     }
@@ -82,10 +81,6 @@ pub fn Network.new(options: [Pairing], weights: [Int], earlier: [Pairing]) -> Ne
   Network { uses, codes, onward, back, start }
 }
 
-fn is_same_award(a: Pairing, b: Pairing) -> Bool {
-  a.has_courses_of(b) and a.counts_as == b.counts_as
-}
-
 fn link(from: Size, to: Size, edit onward: List<List<Size>>, edit back: List<List<Size>>) {
   onward[from].push(to)
   back[to].push(from)
@@ -93,11 +88,11 @@ fn link(from: Size, to: Size, edit onward: List<List<Size>>, edit back: List<Lis
 
 fn find_rivals(edit uses: List<Use>) {
   for set in 0..uses.size {
-    if not uses[set].is_set() { continue }
+    if not is_set(uses[set].lines) { continue }
     for other in 0..uses.size {
-      if other == set or not uses[other].lines.any(line => uses[set].lines.has(line)) { continue }
+      if other == set or not overlap(uses[other].lines, uses[set].lines) { continue }
       uses[set].rivals.push(other)
-      if not uses[other].is_set() { uses[other].rivals.push(set) }
+      if not is_set(uses[other].lines) { uses[other].rivals.push(set) }
     }
   }
 }
@@ -159,7 +154,7 @@ pub fn Network.bottlenecks(
       } else if chairs.was_tried(code) {
         :equivalent(@codes[code - @uses.size])
       } else {
-        :course(@uses[chairs.holders[code] else panic("it was turned out")].lines[0])
+        :line(@uses[chairs.holders[code] else panic("it was turned out")].lines[0])
       }
     )
   }
@@ -197,6 +192,6 @@ pub fn Network.fit(self, chosen: [Size], places: [Size]) -> List<Pairing> {
   places.map(place => {
     code = chairs.holders[@first_place() + place] else panic("each of the places can be filled")
     lines = @uses[chairs.holders[code] else panic("it was turned out")].lines
-    Pairing { course: lines[0], partners: lines[1..], counts_as: @codes[code - @uses.size], place }
+    Pairing { award: Award { lines, counts_as: @codes[code - @uses.size] }, place }
   })
 }

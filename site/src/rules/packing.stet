@@ -4,6 +4,7 @@
 // Sets that share courses make this a packing problem, which has no quick method. So it's cut into
 // parts that can't affect each other, and each is solved as if a course could be used twice. If
 // that answer does use one twice, it's solved again with the set and without it.
+import ./awards { credits_on, is_set }
 import ./fit { Ceiling, Pairing, Resource, fills }
 import ./network { Network }
 import ./search
@@ -23,7 +24,7 @@ fn pack(
   earlier: [Pairing],
   must_show: Bool,
 ) -> (List<Pairing>, Ceiling) {
-  if not options.any(it => it.is_set()) {
+  if not options.any(it => is_set(it.award.lines)) {
     (fit, bottlenecks) = search.propose(options, weights, earlier)
     return (fit, :bottlenecks(bottlenecks))
   }
@@ -31,7 +32,7 @@ fn pack(
   network = Network(options, weights, earlier)
   var parts = List<Part>(), packed = List<Size>()
   for at, use in network.uses {
-    if not use.is_set() or parts.any(it => it.uses.has(at)) { continue }
+    if not is_set(use.lines) or parts.any(it => it.uses.has(at)) { continue }
     (uses, places) = network.linked_to(at)
     packed += places
     parts.push(Part { uses, places })
@@ -85,7 +86,7 @@ fn Packer.new(
   is_allowed: Bool,
 ) -> Packer {
   kept = places.filter(place => fills(earlier, place))
-  weight = earlier.sum(it => weights[it.course] + it.partners.sum(line => weights[line]))
+  weight = earlier.sum(it => credits_on(it.award.lines, weights))
   Packer {
     network,
     weights,
@@ -126,7 +127,7 @@ fn Packer.enter(edit self, uses: [Size], must_show: Bool) -> Ceiling {
 
   if not must_show { return :bottlenecks([]) }
   if anchors.size == most {
-    return :bottlenecks(anchors.map(line => Resource.course(line)))
+    return :bottlenecks(anchors.map(line => Resource.line(line)))
   }
 
   :bottlenecks(@places.map(place => Resource.place(place)))
@@ -134,7 +135,7 @@ fn Packer.enter(edit self, uses: [Size], must_show: Bool) -> Ceiling {
 
 fn Packer.clashing_set(self, chosen: [Size]) -> Size? {
   chosen.first_where(use => {
-    @network.uses[use].is_set() and @network.uses[use].rivals.any(it => chosen.has(it))
+    is_set(@network.uses[use].lines) and @network.uses[use].rivals.any(it => chosen.has(it))
   })
 }
 
@@ -144,7 +145,7 @@ fn Packer.anchors(self, uses: [Size]) -> (List<Size>, Int) {
   for are_sets in [false, true] {
     for use in uses {
       lines = @network.uses[use].lines
-      if (lines.size > 1) != are_sets { continue }
+      if is_set(lines) != are_sets { continue }
       var is_anchored = false
       for line in lines {
         match roles[line] {

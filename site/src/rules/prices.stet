@@ -4,14 +4,14 @@
 // Courses and sets are seated from the highest bid down. One that finds no seat sets the price of
 // all the seats that it tried. Nobody bids with a line that several share, so the prices are only
 // sure to be exact if no set has a rival.
-import ./awards { Award }
+import ./awards { Award, Lines }
 import ./chairs { Chairs }
 
 pub data Price { code: Text, amount: Int = 0 }
 
 // A course or a set, and the positions of the prices that it wants. It bids the stakes of the lines
 // that no other bidder has.
-data Bidder { lines: List<Size>, wants: List<Size> = [], bid: Int = 0 }
+data Bidder { lines: Lines, wants: List<Size> = [], bid: Int = 0 }
 
 // Returns the prices, and how much of each line's stake goes to pay them.
 pub fn propose(awards: [Award], stakes: [Int]) -> (List<Price>, List<Int>) {
@@ -50,9 +50,8 @@ fn bidders_for(awards: [Award]) -> (List<Bidder>, List<Price>) {
   for award in awards {
     seat = prices.find_where(it => it.code == award.counts_as) else prices.size
     if seat == prices.size { prices.push(Price { code: award.counts_as }) }
-    lines = award.courses()
-    at = bidders.find_last_where(it => it.lines == lines) else bidders.size
-    if at == bidders.size { bidders.push(Bidder { lines }) }
+    at = bidders.find_last_where(it => it.lines == award.lines) else bidders.size
+    if at == bidders.size { bidders.push(Bidder { lines: award.lines }) }
     bidders[at].wants.push(seat)
   }
 

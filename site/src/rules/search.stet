@@ -2,6 +2,7 @@
 //
 // It works like musical chairs. A course wants the seat of an equivalent. An equivalent that
 // nobody has claimed sits in its own seat, and has to find a place once it's turned out of that.
+import ./awards { Award }
 import ./fit { Pairing, Resource, fills }
 
 // Returns a fit, and as many bottlenecks as it has pairings. Every option needs one of those.
@@ -11,7 +12,7 @@ pub fn propose(
   earlier: [Pairing],
 ) -> (List<Pairing>, List<Resource>) {
   // Whoever is seated stays seated, so the order of arrival decides which courses are used.
-  was_used = Set.of(earlier.map(pairing => pairing.course))
+  was_used = Set.of(earlier.map(pairing => pairing.award.lines[0]))
   courses = courses_in(options).sorted_by(course => (-weights[course], not was_used.has(course)))
   var by_course = Seating(options)
   left_out = by_course.seat_in_order(courses)
@@ -19,7 +20,7 @@ pub fn propose(
   // Those courses can fill any largest set of places. So the same game, with the places arriving
   // in their turn, decides which. Earlier pairings are offered first, so that few courses move.
   offered = (earlier.filter(it => options.has(it)) + options)
-    .filter(option => not left_out.has(option.course))
+    .filter(option => not left_out.has(option.award.lines[0]))
     .map(mirrored)
   var by_place = Seating(offered)
   _ = by_place.seat_in_order(courses_in(offered).sorted_by(place => not fills(earlier, place)))
@@ -28,11 +29,14 @@ pub fn propose(
 }
 
 fn courses_in(options: [Pairing]) -> List<Size> {
-  Map.of(options, option => (option.course, true)).keys().sorted()
+  Map.of(options, option => (option.award.lines[0], true)).keys().sorted()
 }
 
 fn mirrored(pairing: Pairing) -> Pairing {
-  Pairing { ..pairing, course: pairing.place, place: pairing.course }
+  Pairing {
+    award: Award { ..pairing.award, lines: [pairing.place] },
+    place: pairing.award.lines[0],
+  }
 }
 
 // `wants` and `holder` are positions in the list of nodes.
@@ -43,8 +47,8 @@ type Seating { nodes: List<Node> = [], positions: Map<Resource, Size> = Map() }
 fn Seating.new(options: [Pairing]) -> Seating {
   var seating = Seating {}
   for option in options {
-    equivalent = seating.node_for(:equivalent(option.counts_as))
-    seating.link(seating.node_for(:course(option.course)), equivalent)
+    equivalent = seating.node_for(:equivalent(option.award.counts_as))
+    seating.link(seating.node_for(:line(option.award.lines[0])), equivalent)
     seating.link(equivalent, seating.node_for(:place(option.place)))
   }
 
@@ -74,7 +78,7 @@ fn Seating.seat_in_order(edit self, courses: [Size]) -> List<Size> {
   var left_out = List<Size>()
   for course in courses {
     var tried = List.filled(@nodes.size, false)
-    if not @seat(@positions[:course(course)], edit tried) { left_out.push(course) }
+    if not @seat(@positions[:line(course)], edit tried) { left_out.push(course) }
   }
 
   left_out
@@ -100,18 +104,18 @@ fn Seating.pairing_at(self, node: Node) -> Pairing? {
   :place(place) = node.resource else return none
   equivalent = @nodes[try node.holder]
   :equivalent(counts_as) = equivalent.resource else return none
-  :course(course) = @nodes[try equivalent.holder].resource else return none
-  Pairing { course, counts_as, place }
+  :line(course) = @nodes[try equivalent.holder].resource else return none
+  Pairing { award: Award { lines: [course], counts_as }, place }
 }
 
 // The courses that were left out try every seat that they can reach. Each pairing's bottleneck is
 // the furthest part of it that they get to, or else its course.
 fn Seating.bottlenecks(edit self, left_out: [Size]) -> List<Resource> {
   var tried = List.filled(@nodes.size, false)
-  for course in left_out { _ = @seat(@positions[:course(course)], edit tried) }
+  for course in left_out { _ = @seat(@positions[:line(course)], edit tried) }
 
   @pairings().map(pairing => {
-    parts: List<Resource> = [:place(pairing.place), :equivalent(pairing.counts_as)]
-    parts.first_where(part => tried[@positions[part]]) else :course(pairing.course)
+    parts: List<Resource> = [:place(pairing.place), :equivalent(pairing.award.counts_as)]
+    parts.first_where(part => tried[@positions[part]]) else :line(pairing.award.lines[0])
   })
 }

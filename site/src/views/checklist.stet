@@ -38,8 +38,8 @@ view Requirement(student: Size, at: Size, place: Place) {
       </strong>
       if pairing is some(used) {
         transcript = state.on_file.cases[student].transcript
-        titles = used.courses().map(line => transcript[line].course.title)
-        <small>"Met by {all_of(titles)}, as {used.counts_as}"</small>
+        titles = used.award.lines.map(line => transcript[line].course.title)
+        <small>"Met by {all_of(titles)}, as {used.award.counts_as}"</small>
       } else {
         <small>"Needs {any_of(place.courses)}"</small>
         <BegunSets student={student} place={at}/>

@@ -40,7 +40,7 @@ fn reason_for(student: Size, at: Size) -> Text {
   course = case.transcript[at].course.id
   sets = cohort.equivalences.sets_with(course)
   if case.refusal(at, cohort.equivalences) is some(refusal) { return wording(refusal, case, sets) }
-  if audit.fit.first_where(pairing => pairing.uses(at)) is some(used) {
+  if audit.fit.first_where(pairing => pairing.award.lines.has(at)) is some(used) {
     return case.degree.places[used.place].name
   }
 
@@ -59,8 +59,8 @@ fn reason_for(student: Size, at: Size) -> Text {
 
 // A set's courses are in the order that the equivalences have them, as elsewhere on the page.
 fn name_of(winner: Award, case: Case, equivalences: Equivalences) -> Text {
-  course = case.transcript[winner.course].course.id
-  partners = winner.partners.map(line => case.transcript[line].course.id.code)
+  course = case.transcript[winner.lines[0]].course.id
+  partners = winner.lines[1..].map(line => case.transcript[line].course.id.code)
   taken = Equivalence { course, partners, counts_as: winner.counts_as }
   named = equivalences.sets_with(course).first_where(set => set.has_courses_of(taken)) else taken
   "{course.college} {their_codes(named)}"
