@@ -1,11 +1,20 @@
-// The musical chairs of search.stet, for games that are numbered once and played many times. Seats
-// and seekers have the same numbers, and `wants` has the seats that each seeker would take.
+// Musical chairs, which is matching by augmenting paths. The fit and the prices both play it. Seats
+// and seekers are numbers, and `wants` has the seats that each seeker would take.
+
+// Which seat a seeker takes, if it could have several. That never changes who ends up seated, but
+// it does change where, so network.stet needs both.
+pub type Manner = easiest_to_free | first_wanted
 
 // A seat has been tried, since anyone was last seated, if it has the present round.
-pub type Chairs { pub readonly holders: List<Size?>, tried_in: List<Size>, round: Size = 1 }
+pub type Chairs {
+  pub readonly holders: List<Size?>,
+  manner: Manner,
+  tried_in: List<Size>,
+  round: Size = 1,
+}
 
-pub fn Chairs.new(take holders: List<Size?>) -> Chairs {
-  Chairs { tried_in: holders.map(_ => Size(0)), holders }
+pub fn Chairs.new(take holders: List<Size?>, manner: Manner = :easiest_to_free) -> Chairs {
+  Chairs { tried_in: holders.map(_ => Size(0)), holders, manner }
 }
 
 // Takes a seat that's free, or whose holder can move to another. If there's none, nobody moves, and
@@ -19,11 +28,15 @@ pub fn Chairs.seat(edit self, seeker: Size, wants: [List<Size>]) -> Bool {
 pub fn Chairs.was_tried(self, seat: Size) -> Bool { @tried_in[seat] == @round }
 
 fn Chairs.move(edit self, seeker: Size, wants: [List<Size>]) -> Bool {
-  // The seats that are easiest to free come first.
-  for seat in wants[seeker] {
-    if @holders[seat] is some(holder) and (holder != seat or not @vacate(seat, wants)) { continue }
-    @holders[seat] = seeker
-    return true
+  if @manner == :easiest_to_free {
+    for seat in wants[seeker] {
+      if @holders[seat] is some(holder) and (holder != seat or not @vacate(seat, wants)) {
+        continue
+      }
+
+      @holders[seat] = seeker
+      return true
+    }
   }
 
   for seat in wants[seeker] {

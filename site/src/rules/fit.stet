@@ -58,14 +58,14 @@ pub fn fills(fit: [Pairing], place: Size) -> Bool {
   fit.any(pairing => pairing.place == place)
 }
 
-// Fills as many places as the options allow. Of the fits that do, it picks one whose courses weigh
-// the most, then keeps the most places that `earlier` filled, and then prefers the first places.
-// Some of `earlier` may no longer be options.
-pub fn best_fit(options: [Pairing], weights: [Int], earlier: [Pairing]) -> List<Pairing> {
+// Fills as many places as the options allow. Of the fits that do, it picks one whose courses have
+// the most credits, then keeps the most places that `earlier` filled, and then prefers the first
+// places. Some of `earlier` may no longer be options.
+pub fn best_fit(options: [Pairing], credits: [Int], earlier: [Pairing]) -> List<Pairing> {
   // The search relies on these, and could fail its check without them.
   proved require has_no_clash(earlier) and is_even_handed(options)
   proved require every option in options {
-    every line in option.award.lines { line < weights.size }
+    every line in option.award.lines { line < credits.size }
   }
 
   claim is_fit(result, options)
@@ -73,7 +73,7 @@ pub fn best_fit(options: [Pairing], weights: [Int], earlier: [Pairing]) -> List<
     if is_fit(rival, options) { rival.size <= result.size }
   }
 
-  (fit, ceiling) = packing.propose(options, weights, earlier)
+  (fit, ceiling) = packing.propose(options, credits, earlier)
   if not is_valid(fit, options) { panic("the search used something twice") }
   if height(ceiling) > fit.size or not options.all(it => is_under(it, ceiling)) {
     panic("the search can't show that its fit is the largest")

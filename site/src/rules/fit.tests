@@ -13,7 +13,7 @@ test "a flexible course moves over for one that fits only one place" {
   expect fit == [pairing([0], "A", 1), pairing([1], "B", 0)]
 }
 
-test "two courses that count as the same one fill one place, and the heavier is used" {
+test "two courses that count as the same one fill one place, and the one with more credits is used" {
   options = [pairing([0], "A", 0), pairing([0], "A", 1), pairing([1], "A", 0), pairing([1], "A", 1)]
   expect best_fit(options, [3, 4], []) == [pairing([1], "A", 0)]
 }
@@ -40,12 +40,12 @@ fn options_from(equivalences: [(Int, Int)], listings: [(Int, Int)]) -> List<Pair
   options
 }
 
-// Tries every fit, and returns the most places and then the most weight.
-fn exhaustive_best(options: [Pairing], weights: [Int]) -> (Int, Int) {
+// Tries every fit, and returns the most places and then the most credit.
+fn exhaustive_best(options: [Pairing], credits: [Int]) -> (Int, Int) {
   first = options.first() else return (0, 0)
-  (places, weight) = exhaustive_best(options.filter(other => not clash(first, other)), weights)
-  taken = (places + 1, weight + weights[first.award.lines[0]])
-  skipped = exhaustive_best(options[1..], weights)
+  (places, credit) = exhaustive_best(options.filter(other => not clash(first, other)), credits)
+  taken = (places + 1, credit + credits[first.award.lines[0]])
+  skipped = exhaustive_best(options[1..], credits)
   if taken > skipped { taken } else { skipped }
 }
 
@@ -55,13 +55,13 @@ test "a fit and a refit are as good as the best that trying everything finds" (
   sizes: [Few; 6],
   added: Few,
 ) {
-  weights = sizes.map(size => Int(size))
+  credits = sizes.map(size => Int(size))
   var fit = List<Pairing>()
   for known in [8 - added, 9] {
     options = options_from(widened(equivalences[..known]), widened(listings))
-    fit = best_fit(options, weights, fit)
-    expect (fit.size, fit.sum(it => weights[it.award.lines[0]]))
-      == exhaustive_best(options, weights)
+    fit = best_fit(options, credits, fit)
+    expect (fit.size, fit.sum(it => credits[it.award.lines[0]]))
+      == exhaustive_best(options, credits)
   }
 }
 
@@ -75,9 +75,9 @@ test "the plain model finds what trying everything does" (
   sizes: [Few; 6],
 ) {
   options = options_from(widened(equivalences), widened(listings))
-  weights = sizes.map(size => Int(size))
-  expect plain_best(ways_in(options), course => weights[course], _ => 0)
-    == exhaustive_best(options, weights)
+  credits = sizes.map(size => Int(size))
+  expect plain_best(ways_in(options), course => credits[course], _ => 0)
+    == exhaustive_best(options, credits)
 }
 
 // Of two sets of places, this makes the one with the first place that they differ in worth more.
@@ -88,7 +88,7 @@ test "a student of real size gets the best fit after each of many trials" (seed:
 
   var rng = random.new(seed)
   (courses, codes, places) = (rng.between(15, 30), rng.between(10, 40), rng.between(15, 30))
-  weights = List.filled_by(courses, _ => rng.below(6))
+  credits = List.filled_by(courses, _ => rng.below(6))
 
   // Some degrees list a course or two for each place, and others many.
   most_listed = rng.between(1, 6)
@@ -105,10 +105,10 @@ test "a student of real size gets the best fit after each of many trials" (seed:
 
     options = options_from(equivalences, listings)
     earlier = replace(edit fit, [])
-    fit = best_fit(options, weights, earlier)
+    fit = best_fit(options, credits, earlier)
     ways = ways_in(options)
-    expect (fit.size, fit.sum(it => weights[it.award.lines[0]]))
-      == plain_best(ways, course => weights[course], _ => 0)
+    expect (fit.size, fit.sum(it => credits[it.award.lines[0]]))
+      == plain_best(ways, course => credits[course], _ => 0)
 
     // The places that were filled come before all others, and then the first in the degree do.
     worths =
@@ -123,10 +123,10 @@ test "a hundred courses all move over, to make room for one more" {
   chain = List
     .filled_by(100, at => at)
     .flat_map(at => [pairing([at], "{at}", at), pairing([at], "{at}", at + 1)])
-  weights = List.filled(101, 3)
-  earlier = best_fit(chain, weights, [])
+  credits = List.filled(101, 3)
+  earlier = best_fit(chain, credits, [])
   expect earlier.size == 100 and earlier.all(it => it.place == it.award.lines[0])
-  fit = best_fit(chain + [pairing([100], "new", 0)], weights, earlier)
+  fit = best_fit(chain + [pairing([100], "new", 0)], credits, earlier)
   expect fit.size == 101 and fit.all(it => it.place == (it.award.lines[0] + 1) % 101)
 }
 
@@ -136,11 +136,16 @@ test "a refit that gains nothing leaves the courses where they were" {
   expect best_fit(options, [3, 3], earlier) == earlier
 }
 
-test "a set is used for its weight, but is broken up if its courses can fill more places" {
+test "a set is used for its credit, but is broken up if its courses can fill more places" {
   (whole, lecture, lab) = (pairing([0, 1], "A", 2), pairing([0], "B", 0), pairing([1], "C", 1))
   expect best_fit([lecture, whole], [3, 1], [lecture]) == [whole]
   expect best_fit([lecture, lab, whole], [3, 1], [whole]).sorted_by(it => it.place)
     == [lecture, lab]
+}
+
+test "a set that's no longer an option hands its advantage in a tie to its first course" {
+  options = [pairing([0], "A", 0), pairing([1], "B", 0), pairing([2], "C", 0)]
+  expect best_fit(options, [3, 3, 3], [pairing([1, 2], "D", 0)]) == [options[1]]
 }
 
 test "of three sets that each share a course with the others, one is used" {
@@ -158,10 +163,10 @@ fn options_for(entries: [(List<Size>, Int)], listings: [(Int, Int)]) -> List<Pai
 }
 
 // What README.md judges a fit by, in order.
-fn merit(fit: [Pairing], weights: [Int], earlier: [Pairing]) -> List<Int> {
+fn merit(fit: [Pairing], credits: [Int], earlier: [Pairing]) -> List<Int> {
   [
     fit.size,
-    fit.sum(it => it.award.lines.sum(line => weights[line])),
+    fit.sum(it => it.award.lines.sum(line => credits[line])),
     fit.count(it => earlier.any(other => other.place == it.place)),
     fit.sum(it => priority(it.place, 30)),
     fit.count(it => earlier.any(other => other.award.lines == it.award.lines)),
@@ -177,7 +182,7 @@ fn every_fit(options: [Pairing]) -> List<List<Pairing>> {
 
 test "with sets, each fit is the best of all that there are, down to the last tie" (seed: Int) {
   var rng = random.new(seed)
-  weights = List.filled_by(7, _ => rng.below(3))
+  credits = List.filled_by(7, _ => rng.below(3))
   listings = List.filled_by(rng.between(4, 9), _ => (rng.below(6), rng.below(5)))
   var entries = List<(List<Size>, Int)>(), fit = List<Pairing>()
   for _ in 0..4 {
@@ -188,9 +193,9 @@ test "with sets, each fit is the best of all that there are, down to the last ti
 
     options = options_for(entries, listings)
     earlier = replace(edit fit, [])
-    fit = best_fit(options, weights, earlier)
-    expect merit(fit, weights, earlier)
-      == every_fit(options).map(it => merit(it, weights, earlier)).max()
+    fit = best_fit(options, credits, earlier)
+    expect merit(fit, credits, earlier)
+      == every_fit(options).map(it => merit(it, credits, earlier)).max()
   }
 }
 
@@ -206,7 +211,7 @@ test "twelve sets are fitted when every course could fill any place" {
   }
 
   listings = List.filled_by(36 * places, at => (at % 36, at / 36))
-  weights = List.filled_by(24, at => if at % 2 == 0 { 3 } else { 1 })
-  fit = best_fit(options_for(entries, listings), weights, [])
-  expect merit(fit, weights, [])[..2] == [places, 4 * min(places, 12)]
+  credits = List.filled_by(24, at => if at % 2 == 0 { 3 } else { 1 })
+  fit = best_fit(options_for(entries, listings), credits, [])
+  expect merit(fit, credits, [])[..2] == [places, 4 * min(places, 12)]
 }

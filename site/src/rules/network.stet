@@ -1,84 +1,81 @@
-// Finds the best fit that there would be if a course could be used both alone and in its sets. No
-// real fit is better, and if this one uses no course twice, it's a real one.
+// A student's options, numbered as a game of musical chairs. A course or a set wants the seat of
+// one of our courses. That begins in its own seat, and has to find a place once it's turned out.
 //
-// packing.stet asks this many times over, so the options are numbered just once. The uses are the
-// first nodes, our courses are the next, and the places are the rest.
+// The game lets a course be used both alone and in its sets. So no real fit is better than its
+// best, which is a real fit if it uses no course twice.
 import ./awards { Award, Lines, credits_on, is_set, overlap }
 import ./chairs { Chairs }
 import ./fit { Pairing, Resource }
 
-// A course or a set. `preference` only settles a tie in weight. `rivals` are the uses that share a
-// course with it, and `codes` are the positions of what it counts as.
-pub data Use {
-  lines: Lines,
-  weight: Int,
-  preference: Int,
-  codes: List<Size> = [],
-  rivals: List<Size> = [],
+// A course or a set that the fit could use. `preference` only settles a tie in credits, and
+// `overlapping` has the uses that share a course with it.
+pub data Use { lines: Lines, credits: Int, preference: Int, overlapping: List<Size> = [] }
+
+// What's in use already is preferred, and then what's first in the transcript.
+fn Use.new(lines: Lines, credits: [Int], in_use: [Lines]) -> Use {
+  head_start = if in_use.has(lines) { credits.size * credits.size } else { 0 }
+  Use { lines, credits: credits_on(lines, credits), preference: head_start - lines[0] }
 }
 
-// As in search.stet, what's in use already is preferred, and then what's first in the transcript.
-fn Use.new(pairing: Pairing, weights: [Int], earlier: [Pairing]) -> Use {
-  lines = pairing.award.lines
-  was_used = earlier.any(it => it.award.lines == lines)
-  Use {
-    weight: credits_on(lines, weights),
-    preference: (if was_used { weights.size * weights.size } else { 0 }) - lines[0],
-    lines,
-  }
+fn Use.is_ahead_of(self, other: Use) -> Bool {
+  @credits > other.credits or (@credits == other.credits and @preference > other.preference)
 }
 
-// The best uses come first. `onward` has the seats that each node wants on the way to a place, and
-// `back` those on the way to a use. Each of our courses begins in its own seat.
+// The uses are the first nodes, our courses are the next, and the places are the rest. `onward` has
+// the seats that each node wants on the way to a place, and `back` those on the way to a use. All
+// are in the order of the options, but for `ranked`, which has the best uses first.
 pub type Network {
   pub readonly uses: List<Use>,
+  pub readonly ranked: List<Size>,
   codes: List<Text>,
   onward: List<List<Size>>,
   back: List<List<Size>>,
   start: List<Size?>,
 }
 
-pub fn Network.new(options: [Pairing], weights: [Int], earlier: [Pairing]) -> Network {
+pub fn Network.new(options: [Pairing], credits: [Int], in_use: [Lines]) -> Network {
   var uses = List<Use>(), codes = List<Text>(), places = List<List<Size>>()
+  var uses_to_codes = List<(Size, Size)>(), codes_to_places = List<(Size, Size)>()
   var code: Size = 0, place_count: Size = 0
   for at, option in options {
     // The options for one award usually come together.
-    if at == 0 or option.award != options[at - 1].award {
-      code = codes.find(option.award.counts_as) else codes.size
+    award = option.award
+    if at == 0 or award != options[at - 1].award {
+      code = codes.find(award.counts_as) else codes.size
       if code == codes.size {
-        codes.push(option.award.counts_as)
+        codes.push(award.counts_as)
         places.push([])
       }
 
-      use = uses.find_last_where(it => it.lines == option.award.lines) else uses.size
-      if use == uses.size { uses.push(Use(option, weights, earlier)) }
-      uses[use].codes.push(code)
+      use = uses.find_last_where(it => it.lines == award.lines) else uses.size
+      if use == uses.size { uses.push(Use(award.lines, credits, in_use)) }
+      uses_to_codes.push((use, code))
     }
 
-    if not places[code].has(option.place) { places[code].push(option.place) }
+    if places[code].has(option.place) { continue }
+    places[code].push(option.place)
+    codes_to_places.push((code, option.place))
     place_count = max(place_count, option.place + 1)
   }
 
-  uses.sort_with(
-    (a, b) => a.weight > b.weight or (a.weight == b.weight and a.preference > b.preference)
-  )
-  find_rivals(edit uses)
-  first_place = uses.size + codes.size
+  (first_code, first_place) = (uses.size, uses.size + codes.size)
   var onward = List.filled_by(first_place + place_count, _ => List<Size>())
   var back = List.filled_by(onward.size, _ => List<Size>())
   var start: List<Size?> = List.filled(onward.size, none)
-  for at, use in uses {
-    for wanted in use.codes { link(at, uses.size + wanted, edit onward, edit back) }
+  for (from, to) in uses_to_codes { link(from, first_code + to, edit onward, edit back) }
+  for (from, to) in codes_to_places {
+    link(first_code + from, first_place + to, edit onward, edit back)
   }
 
-  for at, filled in places {
-    node = uses.size + at
-    for place in filled { link(node, first_place + place, edit onward, edit back) }
+  for node in first_code..first_place {
     link(node, node, edit onward, edit back)
     start[node] = node
   }
 
-  Network { uses, codes, onward, back, start }
+  find_overlaps(edit uses)
+  var ranked = List.filled_by(uses.size, use => Size(use))
+  ranked.sort_with((a, b) => uses[a].is_ahead_of(uses[b]))
+  Network { uses, ranked, codes, onward, back, start }
 }
 
 fn link(from: Size, to: Size, edit onward: List<List<Size>>, edit back: List<List<Size>>) {
@@ -86,30 +83,31 @@ fn link(from: Size, to: Size, edit onward: List<List<Size>>, edit back: List<Lis
   back[to].push(from)
 }
 
-fn find_rivals(edit uses: List<Use>) {
+fn find_overlaps(edit uses: List<Use>) {
   for set in 0..uses.size {
     if not is_set(uses[set].lines) { continue }
     for other in 0..uses.size {
       if other == set or not overlap(uses[other].lines, uses[set].lines) { continue }
-      uses[set].rivals.push(other)
-      if not is_set(uses[other].lines) { uses[other].rivals.push(set) }
+      uses[set].overlapping.push(other)
+      if not is_set(uses[other].lines) { uses[other].overlapping.push(set) }
     }
   }
 }
 
 fn Network.first_place(self) -> Size { @uses.size + @codes.size }
 
-// The uses and the places that one use can affect, in order.
+pub fn Network.places(self) -> List<Size> {
+  List.filled_by(@onward.size - @first_place(), place => Size(place))
+}
+
+// The uses that one use can affect, with the best first, and the places that it can.
 pub fn Network.linked_to(self, use: Size) -> (List<Size>, List<Size>) {
   var is_linked = List.filled(@onward.size, false)
   @spread(use, edit is_linked)
-  var uses = List<Size>(), places = List<Size>()
-  for node, is_in in is_linked {
-    if is_in and node < @uses.size { uses.push(node) }
-    if is_in and node >= @first_place() { places.push(node - @first_place()) }
-  }
-
-  (uses, places)
+  (
+    @ranked.filter(other => is_linked[other]),
+    @places().filter(place => is_linked[@first_place() + place]),
+  )
 }
 
 fn Network.spread(self, node: Size, edit is_linked: List<Bool>) {
@@ -118,7 +116,7 @@ fn Network.spread(self, node: Size, edit is_linked: List<Bool>) {
   for next in @onward[node] { @spread(next, edit is_linked) }
   for next in @back[node] { @spread(next, edit is_linked) }
   if node >= @uses.size { return }
-  for next in @uses[node].rivals { @spread(next, edit is_linked) }
+  for next in @uses[node].overlapping { @spread(next, edit is_linked) }
 }
 
 // Whoever is seated stays seated, so these are the best of the uses that can all have a place.
@@ -180,8 +178,12 @@ pub fn Network.filled_by(self, chosen: [Size], places: [Size]) -> List<Size> {
   filled
 }
 
-// Seats the chosen uses in just these places.
-pub fn Network.fit(self, chosen: [Size], places: [Size]) -> List<Pairing> {
+// There are two ways to read off a fit. They're equally good, but pair courses and places
+// differently, and a student's sheet shows which. So each stays with the students that it has
+// always served, as ties.tests checks.
+//
+// This is for uses that a set can affect. They arrive in turn, and are seated in just these places.
+pub fn Network.fit_by_uses(self, chosen: [Size], places: [Size]) -> List<Pairing> {
   var holders = copy @start
   for node in @first_place()..holders.size {
     if not places.has(node - @first_place()) { holders[node] = node }
@@ -191,7 +193,23 @@ pub fn Network.fit(self, chosen: [Size], places: [Size]) -> List<Pairing> {
   for use in chosen { _ = chairs.seat(use, @onward) }
   places.map(place => {
     code = chairs.holders[@first_place() + place] else panic("each of the places can be filled")
-    lines = @uses[chairs.holders[code] else panic("it was turned out")].lines
-    Pairing { award: Award { lines, counts_as: @codes[code - @uses.size] }, place }
+    @pairing(chairs.holders[code] else panic("it was turned out"), code, place)
   })
+}
+
+// This is for the rest, in a network of just the chosen uses. The places arrive in turn, and each
+// takes its first option, even from a place that then has to move.
+pub fn Network.fit_by_places(self, places: [Size]) -> List<Pairing> {
+  var chairs = Chairs(@start, manner: :first_wanted)
+  for place in places { _ = chairs.seat(@first_place() + place, @back) }
+  List.filled_by(@uses.size, use => {
+    code = chairs.holders[use] else panic("each of the uses can have a place")
+    node = chairs.holders[code] else panic("it was turned out")
+    @pairing(use, code, node - @first_place())
+  })
+}
+
+// `use` and `code` are nodes.
+fn Network.pairing(self, use: Size, code: Size, place: Size) -> Pairing {
+  Pairing { award: Award { lines: @uses[use].lines, counts_as: @codes[code - @uses.size] }, place }
 }

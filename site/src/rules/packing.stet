@@ -9,46 +9,46 @@ import ./fit { Ceiling, Pairing, Resource, fills }
 import ./network { Network }
 import ./search
 
-pub fn propose(options: [Pairing], weights: [Int], earlier: [Pairing]) -> (List<Pairing>, Ceiling) {
-  pack(options, weights, earlier, true)
+pub fn propose(options: [Pairing], credits: [Int], earlier: [Pairing]) -> (List<Pairing>, Ceiling) {
+  pack(options, credits, earlier, true)
 }
 
 // The same fit, for a caller that knows how large it has to be.
-pub fn fit_alone(options: [Pairing], weights: [Int], earlier: [Pairing]) -> List<Pairing> {
-  pack(options, weights, earlier, false).0
+pub fn fit_alone(options: [Pairing], credits: [Int], earlier: [Pairing]) -> List<Pairing> {
+  pack(options, credits, earlier, false).0
 }
 
 fn pack(
   options: [Pairing],
-  weights: [Int],
+  credits: [Int],
   earlier: [Pairing],
   must_show: Bool,
 ) -> (List<Pairing>, Ceiling) {
   if not options.any(it => is_set(it.award.lines)) {
-    (fit, bottlenecks) = search.propose(options, weights, earlier)
+    (fit, bottlenecks) = search.propose(options, credits, earlier)
     return (fit, :bottlenecks(bottlenecks))
   }
 
-  network = Network(options, weights, earlier)
+  network = Network(options, credits, earlier.map(it => it.award.lines))
   var parts = List<Part>(), packed = List<Size>()
-  for at, use in network.uses {
-    if not is_set(use.lines) or parts.any(it => it.uses.has(at)) { continue }
-    (uses, places) = network.linked_to(at)
+  for use in network.ranked {
+    if not is_set(network.uses[use].lines) or parts.any(it => it.uses.has(use)) { continue }
+    (uses, places) = network.linked_to(use)
     packed += places
     parts.push(Part { uses, places })
   }
 
   var (fit, ceiling) = propose(
     options.filter(it => not packed.has(it.place)),
-    weights,
+    credits,
     earlier.filter(it => not packed.has(it.place)),
   )
   for part in take parts {
     kept = earlier.filter(it => part.places.has(it.place))
-    var packer = Packer(network, part.places, weights, kept, kept.all(it => options.has(it)))
+    var packer = Packer(network, part.places, credits, kept, kept.all(it => options.has(it)))
     inside = packer.enter(part.uses, must_show)
     fit += if packer.best is some(best) {
-      network.fit(best.chosen, network.filled_by(best.chosen, packer.places))
+      network.fit_by_uses(best.chosen, network.filled_by(best.chosen, packer.places))
     } else {
       kept
     }
@@ -61,17 +61,17 @@ fn pack(
 
 data Part { uses: List<Size>, places: List<Size> }
 
-// What settles a tie in size and weight: the places that are kept, which places they are, and which
+// What settles a tie in size and credit: the places that are kept, which places they are, and which
 // courses.
 type Tie = (Int, List<Int>, Int)
 data Best { chosen: List<Size>, tie: Tie? = none }
 
-// `places` begins with those that were filled, which are `kept`. `worth` is the size and the weight
+// `places` begins with those that were filled, which are `kept`. `worth` is the size and the credit
 // of the best fit so far. If the earlier fit is still allowed, it stands until there's a `best`
 // that beats it, so a trial that gains nothing moves no course.
 type Packer {
   network: read Network,
-  weights: [Int],
+  credits: [Int],
   places: List<Size>,
   kept: List<Size>,
   best: Best? = none,
@@ -81,18 +81,18 @@ type Packer {
 fn Packer.new(
   network: Network,
   places: [Size],
-  weights: [Int],
+  credits: [Int],
   earlier: [Pairing],
   is_allowed: Bool,
 ) -> Packer {
   kept = places.filter(place => fills(earlier, place))
-  weight = earlier.sum(it => credits_on(it.award.lines, weights))
+  credit = earlier.sum(it => credits_on(it.award.lines, credits))
   Packer {
     network,
-    weights,
+    credits,
     places: kept + places.filter(place => not kept.has(place)),
     kept,
-    worth: if is_allowed { (earlier.size, weight) } else { (-1, 0) },
+    worth: if is_allowed { (earlier.size, credit) } else { (-1, 0) },
   }
 }
 
@@ -100,20 +100,20 @@ fn Packer.new(
 // `must_show`, it returns why no fit from these uses is larger than the best.
 fn Packer.enter(edit self, uses: [Size], must_show: Bool) -> Ceiling {
   // Counting lines and places is quickest. A rough fit, which may use a course twice, says more.
-  (anchors, all_weight) = @anchors(uses)
+  (anchors, all_credit) = @anchors(uses)
   most = min(anchors.size, @places.size)
-  if @may_be_beaten((most, all_weight), none) {
+  if @may_be_beaten((most, all_credit), none) {
     (chosen, chairs) = @network.choose(uses, @places.size)
-    rough = (Int(chosen.size), chosen.sum(use => @network.uses[use].weight))
-    capped = (min(rough.0, most), min(rough.1, all_weight))
+    rough = (Int(chosen.size), chosen.sum(use => @network.uses[use].credits))
+    capped = (min(rough.0, most), min(rough.1, all_credit))
     if @may_be_beaten(capped, if capped == rough { chosen } else { none }) {
       if @clashing_set(chosen) is some(set) {
-        rivals = @network.uses[set].rivals
+        overlapping = @network.uses[set].overlapping
 
         // The branches needn't show anything if the best fit is already as large as any here.
         is_open = must_show and capped.0 > @worth.0
         unused = @enter(uses.filter(use => use != set), is_open)
-        used = @enter(uses.filter(use => not rivals.has(use)), is_open)
+        used = @enter(uses.filter(use => not overlapping.has(use)), is_open)
         if capped.0 > @worth.0 { return :either(@network.uses[set].lines, used, unused) }
       } else {
         (@worth, @best) = (rough, Best { chosen })
@@ -135,13 +135,13 @@ fn Packer.enter(edit self, uses: [Size], must_show: Bool) -> Ceiling {
 
 fn Packer.clashing_set(self, chosen: [Size]) -> Size? {
   chosen.first_where(use => {
-    is_set(@network.uses[use].lines) and @network.uses[use].rivals.any(it => chosen.has(it))
+    is_set(@network.uses[use].lines) and @network.uses[use].overlapping.any(it => chosen.has(it))
   })
 }
 
-// Returns some lines that every use needs one of, and the weight of all the lines that they need.
+// Returns some lines that every use needs one of, and the credit of all the lines that they need.
 fn Packer.anchors(self, uses: [Size]) -> (List<Size>, Int) {
-  var roles: List<Role> = @weights.map(_ => Role.unused), anchors = List<Size>(), weight = 0
+  var roles: List<Role> = @credits.map(_ => Role.unused), anchors = List<Size>(), credit = 0
   for are_sets in [false, true] {
     for use in uses {
       lines = @network.uses[use].lines
@@ -151,7 +151,7 @@ fn Packer.anchors(self, uses: [Size]) -> (List<Size>, Int) {
         match roles[line] {
           :unused => {
             roles[line] = :used
-            weight += @weights[line]
+            credit += @credits[line]
           }
           :used => {}
           :anchor => is_anchored = true
@@ -165,7 +165,7 @@ fn Packer.anchors(self, uses: [Size]) -> (List<Size>, Int) {
     }
   }
 
-  (anchors, weight)
+  (anchors, credit)
 }
 
 type Role = unused | used | anchor
@@ -175,10 +175,10 @@ type Role = unused | used | anchor
 fn Packer.may_be_beaten(edit self, worth: (Int, Int), chosen: [Size]?) -> Bool {
   if worth != @worth { return worth > @worth }
   best = @best else return false
-  rival = @tie_of(chosen else return true)
+  challenge = @tie_of(chosen else return true)
   tie = best.tie else @tie_of(best.chosen)
   @best = Best { chosen: best.chosen, tie }
-  rival > tie
+  challenge > tie
 }
 
 fn Packer.tie_of(self, chosen: [Size]) -> Tie {
