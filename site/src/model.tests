@@ -3,7 +3,7 @@ import random
 import ./files/reading { read }
 import ./files/sheets { Sheets }
 import ./files/writing { equivalences_with }
-import ./plain_college { College, Line, Use, student_count }
+import ./plain_college { College, Line, Match, student_count }
 import ./rules/audit { Audit }
 import ./rules/cohort { Cohort }
 import ./rules/credits { Credits, Split }
@@ -23,7 +23,7 @@ fn compare(college: College, records: Records, audits: [Audit]) -> (Int, Credits
   for at, audit in audits {
     student = id_of(at, records)
     used = audit.fit.flat_map(it => it.award.lines)
-    awarded: List<Use> = audit.awarded.map(it => (it.lines, some(it.counts_as)))
+    awarded: List<Match> = audit.awarded.map(it => (it.lines, some(it.counts_as)))
     expect (audit.fit.size, audit.total.accepted()) == college.best_for(student)
     expect audit.total.required == college.required_for(student, awarded)
     expect audit.splits == college.splits_for(student, used, awarded)

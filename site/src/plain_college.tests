@@ -5,7 +5,7 @@ import ./builders { sheets_of }
 import ./files/sheets { Sheets }
 import ./rules/credits { Credits, Split }
 import ./rules/equivalences { Equivalence }
-import ./rules/plain_fit { Way, plain_best }
+import ./rules/plain_fit { Route, plain_best }
 import ./rules/records { CourseId }
 
 pub const student_count = 4
@@ -133,10 +133,10 @@ fn best_pass(course: CourseId, lines: [Line]) -> Size? {
 }
 
 // Some lines of a transcript, and what they count as together.
-pub type Use = (List<Size>, Text?)
+pub type Match = (List<Size>, Text?)
 
 // There's one for each equivalence whose courses were all passed.
-fn College.uses_of(self, lines: [Line]) -> List<Use> {
+fn College.matches_of(self, lines: [Line]) -> List<Match> {
   @equivalences.filter_map(it => {
     passes = courses_of(it).filter_map(course => best_pass(course, lines))
     if passes.size == 1 + it.partners.size { some((passes.sorted(), it.counts_as)) } else { none }
@@ -144,23 +144,24 @@ fn College.uses_of(self, lines: [Line]) -> List<Use> {
 }
 
 pub fn College.has_a_set(self, student: Int) -> Bool {
-  @uses_of(@earned_by(student)).any(it => it.0.size > 1)
+  @matches_of(@earned_by(student)).any(it => it.0.size > 1)
 }
 
 // Whether two of a student's courses or sets count as the same one of ours.
 pub fn College.has_rivals(self, student: Int) -> Bool {
-  uses = @uses_of(@earned_by(student)).filter(it => it.1 is not none)
-  uses.any(a => uses.any(b => a.1 == b.1 and a.0 != b.0))
+  matches = @matches_of(@earned_by(student)).filter(it => it.1 is not none)
+  matches.any(a => matches.any(b => a.1 == b.1 and a.0 != b.0))
 }
 
 // Whether a line is accepted with no award.
-fn is_elective(at: Size, uses: [Use]) -> Bool {
-  is_ours = uses.any(it => it.0 == [at] and it.1 is not none)
-  not is_ours and uses.any(use => use.0.has(at) and uses.all(it => it.0 != use.0 or it.1 is none))
+fn is_elective(at: Size, matches: [Match]) -> Bool {
+  is_ours = matches.any(it => it.0 == [at] and it.1 is not none)
+  not is_ours
+    and matches.any(one => one.0.has(at) and matches.all(it => it.0 != one.0 or it.1 is none))
 }
 
 // Every way of awarding our courses to some of the sets.
-fn awardings(sets: [Use]) -> List<List<Use>> {
+fn awardings(sets: [Match]) -> List<List<Match>> {
   first = sets.first() else return [[]]
   others = sets.filter(it => it.0 != first.0 and it.1 != first.1)
   awardings(others).map(rest => rest + [first]) + awardings(sets[1..])
@@ -179,18 +180,18 @@ fn College.places_of(self, student: Int) -> List<List<Text>> {
 
 // The places that these can fill, if the sets in `kept` are used and no others are. A set goes by
 // its first line.
-fn ways_for(uses: [Use], kept: [List<Size>], places: [List<Text>]) -> List<Way> {
-  var ways = List<Way>()
-  for (used, counts_as) in uses {
+fn routes_for(matches: [Match], kept: [List<Size>], places: [List<Text>]) -> List<Route> {
+  var routes = List<Route>()
+  for (used, counts_as) in matches {
     is_alone = used.size == 1 and not kept.any(set => set.has(used[0]))
     if not is_alone and not kept.has(used) { continue }
     code = counts_as else continue
     for place, codes in places {
-      if codes.has(code) { ways.push((used[0], code, place)) }
+      if codes.has(code) { routes.push((used[0], code, place)) }
     }
   }
 
-  ways
+  routes
 }
 
 // This is more than any drawn student's credits, in hundredths.
@@ -199,21 +200,21 @@ const worth_of_a_place = 1_000_000
 // The most requirements that a student can meet, and then the most credits that can be accepted.
 pub fn College.best_for(self, student: Int) -> (Int, Credits) {
   (lines, places) = (@earned_by(student), @places_of(student))
-  uses = @uses_of(lines)
-  ours = uses.filter(it => it.1 is not none)
+  matches = @matches_of(lines)
+  ours = matches.filter(it => it.1 is not none)
 
   // After the degree's places, each of our courses has one that stands for being spare.
   with_spares = places + own_codes().map(code => [code])
   var best = 0
   for sets in awardings(ours.filter(it => it.0.size > 1)) {
     is_sure =
-      List.filled_by(lines.size, at => is_elective(at, uses) or sets.any(it => it.0.has(at)))
+      List.filled_by(lines.size, at => is_elective(at, matches) or sets.any(it => it.0.has(at)))
     stakes = List.filled_by(lines.size, at => if is_sure[at] { 0 } else { lines[at].credits.units })
     sure = lines.sum(it => it.credits.units) - stakes.sum()
-    alone = ours.filter(use => use.0.size == 1 and not sets.any(it => it.1 == use.1))
+    alone = ours.filter(one => one.0.size == 1 and not sets.any(it => it.1 == one.1))
     for kept in groupings(sets.map(it => it.0)) {
       (_, worth) = plain_best(
-        ways_for(sets + alone, kept, with_spares),
+        routes_for(sets + alone, kept, with_spares),
         at => stakes[at],
         place => if place < places.size { worth_of_a_place } else { 0 },
       )
@@ -225,17 +226,17 @@ pub fn College.best_for(self, student: Int) -> (Int, Credits) {
 }
 
 // The most credits that can meet requirements, without taking any of these awards away.
-pub fn College.required_for(self, student: Int, awarded: [Use]) -> Credits {
+pub fn College.required_for(self, student: Int, awarded: [Match]) -> Credits {
   (lines, places) = (@earned_by(student), @places_of(student))
-  uses = @uses_of(lines)
+  matches = @matches_of(lines)
   expect awarded.all(award => {
-    uses.has(award) and awarded.count(it => it.0 == award.0 or it.1 == award.1) == 1
+    matches.has(award) and awarded.count(it => it.0 == award.0 or it.1 == award.1) == 1
   })
 
-  open = uses.filter(use => awarded.all(it => it.1 != use.1 or it.0 == use.0))
+  open = matches.filter(one => awarded.all(it => it.1 != one.1 or it.0 == one.0))
   bests = groupings(open.map(it => it.0).filter(it => it.size > 1)).map(kept => {
     plain_best(
-      ways_for(open, kept, places),
+      routes_for(open, kept, places),
       first => {
         (kept.first_where(set => set[0] == first) else [Size(first)]).sum(
           at => lines[at].credits.units
@@ -249,14 +250,14 @@ pub fn College.required_for(self, student: Int, awarded: [Use]) -> Credits {
 }
 
 // What becomes of each line. Ways can tie, so this is told what was used and awarded in one.
-pub fn College.splits_for(self, student: Int, used: [Size], awarded: [Use]) -> List<Split> {
+pub fn College.splits_for(self, student: Int, used: [Size], awarded: [Match]) -> List<Split> {
   lines = @earned_by(student)
   var room =
     Credits.units(100 * @needs_of(student).filter(it => it.courses.is_empty()).sum(it => it.needs))
-  uses = @uses_of(lines)
+  matches = @matches_of(lines)
   var splits = List<Split>()
   for at, line in lines {
-    if not is_elective(at, uses) and not awarded.any(it => it.0.has(at)) {
+    if not is_elective(at, matches) and not awarded.any(it => it.0.has(at)) {
       splits.push(Split { refused: line.credits })
     } else if used.has(at) {
       splits.push(Split { required: line.credits })

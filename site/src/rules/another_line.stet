@@ -31,11 +31,11 @@ pub proof fn another_line_accepts_no_less(
   accepted_is_kept(case, before, equivalences, case.transcript.size)
   accepted_is_kept(longer, after, equivalences, longer.transcript.size)
   prove case.allows_way(Way { fit: before.fit, awarded: before.awarded }, equivalences)
-  prove every awards: List<Award> {
-    if longer.are_awards(awards, equivalences)
+  prove every candidates: List<Award> {
+    if longer.are_candidates(candidates, equivalences)
         and is_settled(
           Way { fit: after.fit, awarded: after.awarded },
-          awards,
+          candidates,
           longer.degree,
           longer.transcript,
           longer.stakes(equivalences),
@@ -46,7 +46,7 @@ pub proof fn another_line_accepts_no_less(
     }
   } by {
     keeps_no_less(
-      Lengthening { case, longer, added, equivalences, awards },
+      Lengthening { case, longer, added, equivalences, candidates },
       Way { fit: before.fit, awarded: before.awarded },
       Way { fit: after.fit, awarded: after.awarded },
     )
@@ -54,15 +54,15 @@ pub proof fn another_line_accepts_no_less(
 }
 
 // No way that meets as many requirements accepts more credit than the audit does.
-pub proof fn no_way_accepts_more(case: Case, audit: Audit, equivalences: Equivalences, rival: Way) {
-  require case.is_right(audit, equivalences) and case.allows_way(rival, equivalences)
-  require rival.fit.size >= audit.fit.size
-  claim kept(case, rival.awarded, equivalences, case.transcript.size)
+pub proof fn no_way_accepts_more(case: Case, audit: Audit, equivalences: Equivalences, other: Way) {
+  require case.is_right(audit, equivalences) and case.allows_way(other, equivalences)
+  require other.fit.size >= audit.fit.size
+  claim kept(case, other.awarded, equivalences, case.transcript.size)
     <= audit.total.accepted().units
 
   accepted_is_kept(case, audit, equivalences, case.transcript.size)
   kept_is_electives_and_stakes(case, audit.awarded, equivalences, case.transcript.size)
-  kept_is_electives_and_stakes(case, rival.awarded, equivalences, case.transcript.size)
+  kept_is_electives_and_stakes(case, other.awarded, equivalences, case.transcript.size)
 }
 
 // The credits that some awards would have accepted, in hundredths, among the first `count` lines.
@@ -111,20 +111,20 @@ proof fn kept_is_electives_and_stakes(
   }
 }
 
-// `awards` are those that the longer transcript earns.
+// `candidates` are those that the longer transcript earns.
 data Lengthening {
   case: Case,
   longer: Case,
   added: Size,
   equivalences: Equivalences,
-  awards: List<Award>,
+  candidates: List<Award>,
 }
 
 spec fn Lengthening.is_sound(self) -> Bool {
   @added < @longer.transcript.size
     and @longer.transcript.without(@added) == @case.transcript
     and @longer.degree == @case.degree
-    and @longer.are_awards(@awards, @equivalences)
+    and @longer.are_candidates(@candidates, @equivalences)
 }
 
 spec fn has_course(case: Case, award: Award, course: CourseId) -> Bool {
@@ -143,7 +143,7 @@ spec fn Lengthening.is_carried(self, award: Award, carried: Award) -> Bool {
 spec fn Lengthening.carried(self, award: Award) -> Award {
   opaque
 
-  @awards.first_where(it => @is_carried(award, it)) else award
+  @candidates.first_where(it => @is_carried(award, it)) else award
 }
 
 spec fn Lengthening.carried_pairing(self, pairing: Pairing) -> Pairing {
@@ -155,7 +155,7 @@ proof fn keeps_no_less(change: Lengthening, before: Way, after: Way) {
   require change.longer.is_best(after.fit, change.equivalences)
   require is_settled(
     after,
-    change.awards,
+    change.candidates,
     change.longer.degree,
     change.longer.transcript,
     change.longer.stakes(change.equivalences),
@@ -164,40 +164,40 @@ proof fn keeps_no_less(change: Lengthening, before: Way, after: Way) {
       <= kept(change.longer, after.awarded, change.equivalences, change.longer.transcript.size)
     or (change.longer.has_complete_set(change.equivalences) and after.fit.size > before.fit.size)
 
-  spec rival = Way {
+  spec other = Way {
     fit: before.fit.map(it => change.carried_pairing(it)),
     awarded: before.awarded.map(it => change.carried(it)),
   }
 
-  a_way_carries(change, before, rival)
+  a_way_carries(change, before, other)
   prove change.longer.has_complete_set(change.equivalences)
-    or not change.awards.any(it => is_set(it.lines))
+    or not change.candidates.any(it => is_set(it.lines))
   kept_is_electives_and_stakes(
-    change.longer, rival.awarded, change.equivalences, change.longer.transcript.size,
+    change.longer, other.awarded, change.equivalences, change.longer.transcript.size,
   )
   kept_is_electives_and_stakes(
     change.longer, after.awarded, change.equivalences, change.longer.transcript.size,
   )
   prove every at in 0..change.case.transcript.size {
-    change.keeps_course(at, before.awarded, rival.awarded)
+    change.keeps_course(at, before.awarded, other.awarded)
   } by {
-    a_course_stays_kept(change, before.awarded, rival.awarded, at)
+    a_course_stays_kept(change, before.awarded, other.awarded, at)
   }
 
-  displaces_one_line_at_most(change, before.awarded, rival.awarded, change.case.transcript.size)
+  displaces_one_line_at_most(change, before.awarded, other.awarded, change.case.transcript.size)
 }
 
-proof fn a_way_carries(change: Lengthening, before: Way, rival: Way) {
+proof fn a_way_carries(change: Lengthening, before: Way, other: Way) {
   require change.is_sound() and change.case.allows_way(before, change.equivalences)
-  require rival.fit == before.fit.map(it => change.carried_pairing(it))
-  require rival.awarded == before.awarded.map(it => change.carried(it))
-  claim rival.is_among(change.awards, change.longer.degree)
+  require other.fit == before.fit.map(it => change.carried_pairing(it))
+  require other.awarded == before.awarded.map(it => change.carried(it))
+  claim other.is_among(change.candidates, change.longer.degree)
   claim every award in before.awarded {
-    any it in rival.awarded { change.is_carried(award, it) }
+    any it in other.awarded { change.is_carried(award, it) }
   }
 
   prove every award in before.awarded {
-    change.awards.has(change.carried(award)) and change.is_carried(award, change.carried(award))
+    change.candidates.has(change.carried(award)) and change.is_carried(award, change.carried(award))
   } by {
     an_award_carries(change, award)
   }
@@ -208,9 +208,9 @@ proof fn a_way_carries(change: Lengthening, before: Way, rival: Way) {
     awards_stay_apart(change, a, b, change.carried(a), change.carried(b))
   }
 
-  prove is_one_to_one(rival.awarded)
+  prove is_one_to_one(other.awarded)
   prove every i, a in before.fit {
-    every j, b in before.fit { i == j or share_no_course(rival.fit[i], rival.fit[j]) }
+    every j, b in before.fit { i == j or share_no_course(other.fit[i], other.fit[j]) }
   } by {
     prove stay_apart(a.award, b.award, change.carried(a.award), change.carried(b.award))
   }
@@ -248,7 +248,8 @@ proof fn uses_best_passes(case: Case, award: Award, equivalences: Equivalences) 
 
 proof fn an_award_carries(change: Lengthening, award: Award) {
   require change.is_sound() and change.case.earns(award, change.equivalences)
-  claim change.awards.has(change.carried(award)) and change.is_carried(award, change.carried(award))
+  claim change.candidates.has(change.carried(award))
+    and change.is_carried(award, change.carried(award))
 
   spec course = change.case.transcript[award.lines[0]].course.id
   spec size = change.longer.transcript.size
@@ -266,7 +267,7 @@ proof fn an_award_carries(change: Lengthening, award: Award) {
     prove every line in 0..size {
       if change.longer.transcript[line].course.id == course
           and change.longer.is_best_pass(line, size) {
-        change.awards.has(Award { ..award, lines: [line] })
+        change.candidates.has(Award { ..award, lines: [line] })
           and change.is_carried(award, Award { ..award, lines: [line] })
       }
     }

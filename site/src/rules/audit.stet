@@ -279,32 +279,32 @@ pub spec fn Case.allows_way(self, way: Way, equivalences: Equivalences) -> Bool 
 }
 
 pub spec fn Case.is_best(self, fit: [Pairing], equivalences: Equivalences) -> Bool {
-  @allows_fit(fit, equivalences) and every rival: List<Pairing> {
-    if @allows_fit(rival, equivalences) { rival.size <= fit.size }
+  @allows_fit(fit, equivalences) and every other: List<Pairing> {
+    if @allows_fit(other, equivalences) { other.size <= fit.size }
   }
 }
 
-pub spec fn Case.are_awards(self, awards: [Award], equivalences: Equivalences) -> Bool {
-  every award: Award { awards.has(award) == @earns(award, equivalences) }
+pub spec fn Case.are_candidates(self, candidates: [Award], equivalences: Equivalences) -> Bool {
+  every award: Award { candidates.has(award) == @earns(award, equivalences) }
 }
 
-fn Case.awards(self, equivalences: Equivalences) -> List<Award> {
-  claim @are_awards(result, equivalences)
+fn Case.candidates(self, equivalences: Equivalences) -> List<Award> {
+  claim @are_candidates(result, equivalences)
 
-  var awards = List<Award>()
+  var candidates = List<Award>()
   for at, attempt in @transcript {
     invariant every award: Award {
-      awards.has(award) == (award.lines[0] < at and @earns(award, equivalences))
+      candidates.has(award) == (award.lines[0] < at and @earns(award, equivalences))
     }
 
     codes = equivalences.codes_for(attempt.course.id)
     sets = equivalences.sets_with(attempt.course.id)
     if (codes.is_empty() and sets.is_empty()) or not @is_preferred(at) { continue }
-    awards += codes.map(counts_as => Award { lines: [at], counts_as })
-    awards += sets.filter_map(set => @award_by(set, at))
+    candidates += codes.map(counts_as => Award { lines: [at], counts_as })
+    candidates += sets.filter_map(set => @award_by(set, at))
   }
 
-  awards
+  candidates
 }
 
 // A set's award is listed under the first of its lines.
@@ -363,7 +363,7 @@ pub fn Case.keeps(self, at: Size, awarded: [Award], equivalences: Equivalences) 
 // If a line is refused as a duplicate, this is the best of those that got what it counts as.
 pub fn Case.winner_over(self, at: Size, audit: Audit, equivalences: Equivalences) -> Award? {
   if is_covered(at, audit.awarded) or @is_elective(at, equivalences) { return none }
-  lost = @awards(equivalences).filter(it => it.lines.has(at))
+  lost = @candidates(equivalences).filter(it => it.lines.has(at))
   audit.awarded
     .filter(winner => lost.any(it => it.counts_as == winner.counts_as))
     .min_by(winner => winner.rank(@credits()))
@@ -376,33 +376,39 @@ fn Case.best_way(self, equivalences: Equivalences, earlier: [Pairing]) -> Way {
   claim @has_complete_set(equivalences)
     or every pairing in earlier { fills(result.fit, pairing.place) }
 
-  awards = @awards(equivalences)
-  way = @way_among(awards, equivalences, earlier)
+  candidates = @candidates(equivalences)
+  way = @way_among(candidates, equivalences, earlier)
 
   // Only a set can make it worth giving up a place.
-  if not awards.any(it => is_set(it.lines)) and not earlier.all(it => fills(way.fit, it.place)) {
+  if not candidates.any(it => is_set(it.lines))
+      and not earlier.all(it => fills(way.fit, it.place)) {
     panic("the search gave up a place")
   }
 
   way
 }
 
-fn Case.way_among(self, awards: [Award], equivalences: Equivalences, earlier: [Pairing]) -> Way {
-  proved require has_no_clash(earlier) and @are_awards(awards, equivalences)
-  claim is_settled(result, awards, @degree, @transcript, @stakes(equivalences))
-  claim is_largest(result.fit, awards, @degree)
+fn Case.way_among(
+  self,
+  candidates: [Award],
+  equivalences: Equivalences,
+  earlier: [Pairing],
+) -> Way {
+  proved require has_no_clash(earlier) and @are_candidates(candidates, equivalences)
+  claim is_settled(result, candidates, @degree, @transcript, @stakes(equivalences))
+  claim is_largest(result.fit, candidates, @degree)
 
   credits = @credits()
-  if not has_rivals(awards) {
-    fit = best_fit(options_for(awards, @degree), credits, earlier)
-    way = Way { awarded: awarded_with(fit, awards), fit }
-    proof no_rivals_are_settled(way, awards, @degree, @transcript, @stakes(equivalences))
+  if not has_rivals(candidates) {
+    fit = best_fit(options_for(candidates, @degree), credits, earlier)
+    way = Way { awarded: awarded_with(fit, candidates), fit }
+    proof no_rivals_are_settled(way, candidates, @degree, @transcript, @stakes(equivalences))
     return way
   }
 
   stakes =
     List.filled_by(credits.size, at => if @is_elective(at, equivalences) { 0 } else { credits[at] })
-  settle(awards, Contest { degree: @degree, credits, stakes }, @transcript, earlier)
+  settle(candidates, Contest { degree: @degree, credits, stakes }, @transcript, earlier)
 }
 
 // `earlier` is the student's fit from before some of these equivalences were added, if any were.
@@ -466,9 +472,9 @@ pub spec fn Case.settles(
 ) -> Bool {
   opaque
 
-  any awards: List<Award> {
-    @are_awards(awards, equivalences)
-      and is_settled(Way { fit, awarded }, awards, @degree, @transcript, @stakes(equivalences))
+  any candidates: List<Award> {
+    @are_candidates(candidates, equivalences)
+      and is_settled(Way { fit, awarded }, candidates, @degree, @transcript, @stakes(equivalences))
   }
 }
 

@@ -28,6 +28,8 @@ pub fn overlap(a: Lines, b: Lines) -> Bool { a.any(line => b.has(line)) }
 // `credits` has each line's, in hundredths.
 pub fn credits_on(lines: Lines, credits: [Int]) -> Int { lines.sum(line => credits[line]) }
 
+// A student's *candidates* are all the awards that they could be given. Those that they are given
+// are *awarded*.
 pub data Award { lines: Lines, counts_as: Text }
 
 // Whether two awards can't both be made. Sets that only overlap can.

@@ -6,7 +6,7 @@ import ./fit { Pairing, fills }
 import ./most_credit { Contest }
 import ./packing
 
-// `ranked` has the awards with the most credits first, and `options` the places that they could
+// `ranked` has the candidates with the most credits first, and `options` the places that they could
 // fill. `first` is the best fit if duplicates are ignored, and `goal` is the most that a way which
 // meets as many can be worth.
 pub data Choice {
@@ -77,11 +77,11 @@ fn Choice.choose_in_turn(self) -> Way {
 }
 
 // The order of the equivalences plays no part, since the download changes it.
-pub fn options_among(awards: [Award], contest: Contest) -> List<Pairing> {
+pub fn options_among(candidates: [Award], contest: Contest) -> List<Pairing> {
   claim every pairing: Pairing {
-    result.has(pairing) == (awards.has(pairing.award) and asks_for(contest.degree, pairing))
+    result.has(pairing) == (candidates.has(pairing.award) and asks_for(contest.degree, pairing))
   }
 
-  in_order = awards.sorted_by(it => (it.lines[..], it.counts_as[..]))
+  in_order = candidates.sorted_by(it => (it.lines[..], it.counts_as[..]))
   options_for(in_order, contest.degree)
 }

@@ -141,11 +141,11 @@ pub proof fn only_winners_are_accepted(case: Case, audit: Audit, equivalences: E
     audit.splits[at].refused == if wins(case, at, equivalences) { 0 } else { attempt.credits }
   }
 
-  prove every awards: List<Award> {
-    if case.are_awards(awards, equivalences)
+  prove every candidates: List<Award> {
+    if case.are_candidates(candidates, equivalences)
         and is_settled(
           Way { fit: audit.fit, awarded: audit.awarded },
-          awards,
+          candidates,
           case.degree,
           case.transcript,
           case.stakes(equivalences),
@@ -161,7 +161,7 @@ pub proof fn only_winners_are_accepted(case: Case, audit: Audit, equivalences: E
       is_kept_if_it_wins(
         case,
         Way { fit: audit.fit, awarded: audit.awarded },
-        awards,
+        candidates,
         equivalences,
         at,
       )
@@ -172,24 +172,25 @@ pub proof fn only_winners_are_accepted(case: Case, audit: Audit, equivalences: E
 proof fn is_kept_if_it_wins(
   case: Case,
   way: Way,
-  awards: List<Award>,
+  candidates: List<Award>,
   equivalences: Equivalences,
   at: Size,
 ) {
   require is_simple(case, equivalences)
-    and case.are_awards(awards, equivalences)
+    and case.are_candidates(candidates, equivalences)
     and at < case.transcript.size
-  require is_settled(way, awards, case.degree, case.transcript, case.stakes(equivalences))
+  require is_settled(way, candidates, case.degree, case.transcript, case.stakes(equivalences))
   claim case.keeps(at, way.awarded, equivalences) == wins(case, at, equivalences)
 
-  awards_are_single(case, equivalences)
-  prove every award in awards { is_sole(award, awards) }
+  candidates_are_single(case, equivalences)
+  prove every award in candidates { is_sole(award, candidates) }
   spec course = case.transcript[at].course.id
   if case.refusal(at, equivalences) is none and code_of(course, equivalences) is some(counts_as) {
     spec own = Award { lines: [at], counts_as }
-    prove awards.has(own)
+    prove candidates.has(own)
     prove every other in 0..case.transcript.size {
-      competes(case, other, course, equivalences) == awards.has(Award { lines: [other], counts_as })
+      competes(case, other, course, equivalences)
+        == candidates.has(Award { lines: [other], counts_as })
     }
 
     prove any winner in way.awarded { winner.counts_as == counts_as }
@@ -201,7 +202,7 @@ proof fn is_kept_if_it_wins(
   }
 }
 
-proof fn awards_are_single(case: Case, equivalences: Equivalences) {
+proof fn candidates_are_single(case: Case, equivalences: Equivalences) {
   require is_simple(case, equivalences)
   claim every award: Award {
     case.earns(award, equivalences)

@@ -44,44 +44,44 @@ fn bids_of(case: Case, on_file: [Equivalence]) -> List<Bid> {
 }
 
 // Each course or set that's awarded one of ours, with the place that it fills, if any.
-type Way = List<(List<Size>, Text, Size?)>
+type Handout = List<(List<Size>, Text, Size?)>
 
-fn every_way(bids: [Bid], places: [Place]) -> List<Way> {
+fn every_way(bids: [Bid], places: [Place]) -> List<Handout> {
   (lines, codes) = bids.first() else return [[]]
-  var ways = List<Way>()
+  var handouts = List<Handout>()
   for rest in every_way(bids[1..], places) {
-    ways.push(rest)
+    handouts.push(rest)
     is_unused = not rest.any(it => it.2 is not none and it.0.any(line => lines.has(line)))
     for code in codes.filter(code => not rest.any(it => it.1 == code)) {
-      ways.push(rest + [(lines, code, none)])
+      handouts.push(rest + [(lines, code, none)])
       for at, place in places {
         if is_unused and place.courses.has(code) and not rest.any(it => it.2 == at) {
-          ways.push(rest + [(lines, code, some(at))])
+          handouts.push(rest + [(lines, code, some(at))])
         }
       }
     }
   }
 
-  ways
+  handouts
 }
 
 // The requirements that are met, and then each line's credits that are required, and accepted.
-fn outcome_of(way: Way, case: Case, bids: [Bid]) -> (Int, List<Credits>, List<Credits>) {
+fn outcome_of(handout: Handout, case: Case, bids: [Bid]) -> (Int, List<Credits>, List<Credits>) {
   var required = List<Credits>(), accepted = List<Credits>()
   for at, taken in case.transcript {
     is_ours_alone = bids.any(it => it.0 == [at] and not it.1.is_empty())
     is_elective = not is_ours_alone and bids.any(it => it.0.has(at) and it.1.is_empty())
-    is_used = way.any(it => it.0.has(at) and it.2 is not none)
+    is_used = handout.any(it => it.0.has(at) and it.2 is not none)
     required.push(if is_used { taken.credits } else { 0 })
-    accepted.push(if is_elective or way.any(it => it.0.has(at)) { taken.credits } else { 0 })
+    accepted.push(if is_elective or handout.any(it => it.0.has(at)) { taken.credits } else { 0 })
   }
 
-  (way.count(it => it.2 is not none), required, accepted)
+  (handout.count(it => it.2 is not none), required, accepted)
 }
 
 fn check(audit: Audit, case: Case, on_file: [Equivalence]) {
   bids = bids_of(case, on_file)
-  outcomes = every_way(bids, case.degree.places).map(way => outcome_of(way, case, bids))
+  outcomes = every_way(bids, case.degree.places).map(handout => outcome_of(handout, case, bids))
   expect (audit.fit.size, audit.total.accepted())
     == outcomes.map(it => (Size(it.0), it.2.sum(credits => credits))).max()
   expect outcomes.has(

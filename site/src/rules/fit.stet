@@ -69,8 +69,8 @@ pub fn best_fit(options: [Pairing], credits: [Int], earlier: [Pairing]) -> List<
   }
 
   claim is_fit(result, options)
-  claim every rival: List<Pairing> {
-    if is_fit(rival, options) { rival.size <= result.size }
+  claim every other: List<Pairing> {
+    if is_fit(other, options) { other.size <= result.size }
   }
 
   (fit, ceiling) = packing.propose(options, credits, earlier)
@@ -79,10 +79,10 @@ pub fn best_fit(options: [Pairing], credits: [Int], earlier: [Pairing]) -> List<
     panic("the search can't show that its fit is the largest")
   }
 
-  prove every rival: List<Pairing> {
-    if is_fit(rival, options) { rival.size <= fit.size }
+  prove every other: List<Pairing> {
+    if is_fit(other, options) { other.size <= fit.size }
   } by {
-    no_fit_is_higher(rival, ceiling)
+    no_fit_is_higher(other, ceiling)
   }
 
   fit
@@ -98,7 +98,7 @@ pub fn is_valid(fit: [Pairing], options: [Pairing]) -> Bool {
   true
 }
 
-// A reason that no fit can be larger than some size.
+// A reason that no fit can fill more than some number of places.
 pub type Ceiling =
   // Every option needs one of these.
   | bottlenecks(List<Resource>)

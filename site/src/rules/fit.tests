@@ -1,5 +1,5 @@
 import random
-import ./plain_fit { Way, plain_best }
+import ./plain_fit { Route, plain_best }
 
 fn pairing(lines: Lines, counts_as: Str, place: Size) -> Pairing {
   Pairing { award: Award { lines, counts_as }, place }
@@ -65,7 +65,7 @@ test "a fit and a refit are as good as the best that trying everything finds" (
   }
 }
 
-fn ways_in(options: [Pairing]) -> List<Way> {
+fn routes_in(options: [Pairing]) -> List<Route> {
   options.map(it => (Int(it.award.lines[0]), it.award.counts_as, Int(it.place)))
 }
 
@@ -76,7 +76,7 @@ test "the plain model finds what trying everything does" (
 ) {
   options = options_from(widened(equivalences), widened(listings))
   credits = sizes.map(size => Int(size))
-  expect plain_best(ways_in(options), course => credits[course], _ => 0)
+  expect plain_best(routes_in(options), course => credits[course], _ => 0)
     == exhaustive_best(options, credits)
 }
 
@@ -106,15 +106,15 @@ test "a student of real size gets the best fit after each of many trials" (seed:
     options = options_from(equivalences, listings)
     earlier = replace(edit fit, [])
     fit = best_fit(options, credits, earlier)
-    ways = ways_in(options)
+    routes = routes_in(options)
     expect (fit.size, fit.sum(it => credits[it.award.lines[0]]))
-      == plain_best(ways, course => credits[course], _ => 0)
+      == plain_best(routes, course => credits[course], _ => 0)
 
     // The places that were filled come before all others, and then the first in the degree do.
     worths =
       List.filled_by(places, at => priority(if fills(earlier, at) { -1 } else { at }, places))
     expect (fit.size, fit.sum(it => worths[it.place]))
-      == plain_best(ways, _ => 0, place => worths[place])
+      == plain_best(routes, _ => 0, place => worths[place])
   }
 }
 

@@ -9,88 +9,93 @@ import ./records { Degree }
 // would win it, which are none if it's an elective anyway.
 pub data Contest { degree: Degree, credits: List<Int>, stakes: List<Int> }
 
-pub spec fn Contest.knows(self, awards: [Award]) -> Bool {
-  (every stake in @stakes { stake >= 0 }) and every award in awards {
+pub spec fn Contest.knows(self, candidates: [Award]) -> Bool {
+  (every stake in @stakes { stake >= 0 }) and every award in candidates {
     every line in award.lines { line < @credits.size }
   }
 }
 
 // Whether no way that meets this many requirements is worth more than `credit`.
-pub spec fn Contest.is_limit(self, credit: Int, awards: [Award], met: Int) -> Bool {
+pub spec fn Contest.is_bound(self, credit: Int, candidates: [Award], met: Int) -> Bool {
   every way: Way {
-    if way.is_among(awards, @degree) and way.fit.size >= met {
+    if way.is_among(candidates, @degree) and way.fit.size >= met {
       credit_among(way.awarded, @stakes, @stakes.size) <= credit
     }
   }
 }
 
 // Returns the most that a way can be worth if it meets as many requirements as `fit`, which is a
-// largest fit from these awards or from more. If that's less than `floor`, it returns the floor.
+// largest fit from these candidates or from more. If that's less than `floor`, it returns the
+// floor.
 //
 // Without sets, requirements and credit never conflict. That's Mendelsohn and Dulmage's theorem: if
 // one matching covers some of their courses, and another some of ours, a third covers both. So this
 // only has to try each set with and without each course that it has a rival for.
-pub fn Contest.most_credit(self, awards: [Award], fit: [Pairing], floor: Int) -> Int {
-  proved require @knows(awards)
-  claim result >= floor and @is_limit(result, awards, fit.size)
+pub fn Contest.most_credit(self, candidates: [Award], fit: [Pairing], floor: Int) -> Int {
+  proved require @knows(candidates)
+  claim result >= floor and @is_bound(result, candidates, fit.size)
 
-  ceiling = @ceiling(awards)
-  if ceiling <= floor { return floor }
+  bound = @credit_bound(candidates)
+  if bound <= floor { return floor }
 
-  if not fit.all(pairing => awards.has(pairing.award)) {
-    options = options_for(awards, @degree)
+  if not fit.all(pairing => candidates.has(pairing.award)) {
+    options = options_for(candidates, @degree)
     refit = best_fit(options, @credits, [])
     if refit.size < fit.size {
       prove every way: Way {
-        if way.is_among(awards, @degree) { is_fit(way.fit, options) }
+        if way.is_among(candidates, @degree) { is_fit(way.fit, options) }
       }
 
       return floor
     }
 
     if refit.size > fit.size { panic("the fit wasn't the largest") }
-    return @most_credit(awards, refit, floor)
+    return @most_credit(candidates, refit, floor)
   }
 
-  set = awards.first_where(it => is_set(it.lines) and has_rival(it, awards)) else return ceiling
-  reached = max(floor, credit_of(awarded_with(fit, awards), @stakes))
-  if reached >= ceiling { return reached }
-  (granted, denied) = (awards.filter(it => not it.excludes(set)), awards.filter(it => it != set))
+  set = candidates.first_where(it => is_set(it.lines) and has_rival(it, candidates))
+    else return bound
+  reached = max(floor, credit_of(awarded_with(fit, candidates), @stakes))
+  if reached >= bound { return reached }
+  (granted, denied) =
+    (candidates.filter(it => not it.excludes(set)), candidates.filter(it => it != set))
   prove every way: Way {
-    if way.is_among(awards, @degree) {
+    if way.is_among(candidates, @degree) {
       way.is_among(granted, @degree) or way.is_among(denied, @degree)
     }
   }
 
   if_granted = @most_credit(granted, fit, reached)
-  if if_granted >= ceiling { if_granted } else { @most_credit(denied, fit, if_granted) }
+  if if_granted >= bound { if_granted } else { @most_credit(denied, fit, if_granted) }
 }
 
-fn has_rival(award: Award, awards: [Award]) -> Bool {
-  awards.any(it => it.counts_as == award.counts_as and it != award)
+fn has_rival(award: Award, candidates: [Award]) -> Bool {
+  candidates.any(it => it.counts_as == award.counts_as and it != award)
 }
 
 // No way is worth more than this, whatever it meets. Each line keeps some of its stake, and pays
 // the rest toward an award. No award is paid more than its course's price, and each is made just
 // once.
-pub fn Contest.ceiling(self, awards: [Award]) -> Int {
-  proved require @knows(awards)
-  claim @is_limit(result, awards, 0)
+pub fn Contest.credit_bound(self, candidates: [Award]) -> Int {
+  proved require @knows(candidates)
+  claim @is_bound(result, candidates, 0)
 
-  (prices, shares) = prices.propose(awards, @stakes)
-  if not (are_parts(shares, @stakes) and are_enough(prices, awards, shares)) {
+  (prices, shares) = prices.propose(candidates, @stakes)
+  if not (are_parts(shares, @stakes) and are_enough(prices, candidates, shares)) {
     panic("the search can't show how much credit could be accepted")
   }
 
-  ceiling = @stakes.sum() - shares.sum() + prices.sum(it => it.amount)
+  bound = @stakes.sum() - shares.sum() + prices.sum(it => it.amount)
   prove every way: Way {
-    if way.is_among(awards, @degree) { credit_among(way.awarded, @stakes, @stakes.size) <= ceiling }
+    if way.is_among(candidates, @degree) {
+      credit_among(way.awarded, @stakes, @stakes.size) <= bound
+    }
   } by {
     lines_keep_the_rest(way.awarded, @stakes, shares, @stakes.size)
     each_price_is_paid_once(way.awarded, prices, shares)
   }
 
-  ceiling
+  bound
 }
 
 fn are_parts(shares: [Int], stakes: [Int]) -> Bool {
@@ -105,17 +110,17 @@ fn are_parts(shares: [Int], stakes: [Int]) -> Bool {
   true
 }
 
-fn are_enough(prices: [Price], awards: [Award], shares: [Int]) -> Bool {
-  claim if result { cover(prices, awards, shares) }
+fn are_enough(prices: [Price], candidates: [Award], shares: [Int]) -> Bool {
+  claim if result { cover(prices, candidates, shares) }
 
-  prices.all(it => it.amount >= 0) and awards.all(award => {
+  prices.all(it => it.amount >= 0) and candidates.all(award => {
     paid = credit_of([award], shares)
     prices.any(it => it.code == award.counts_as and paid <= it.amount)
   })
 }
 
-spec fn cover(prices: [Price], awards: [Award], shares: [Int]) -> Bool {
-  (every price in prices { price.amount >= 0 }) and every award in awards {
+spec fn cover(prices: [Price], candidates: [Award], shares: [Int]) -> Bool {
+  (every price in prices { price.amount >= 0 }) and every award in candidates {
     any price in prices {
       price.code == award.counts_as and credit_among([award], shares, shares.size) <= price.amount
     }

@@ -2,17 +2,21 @@
 // It's the textbook's cheapest flow, from courses through equivalents to places.
 
 // A course, the code that it counts as, and a place that this fills.
-pub type Way = (Int, Text, Int)
+pub type Route = (Int, Text, Int)
 
 data Pipe { from: Size, to: Size, worth: Int }
 
 const source = 0
 const sink = 1
 
-// Returns the most places that can be filled, and then the most that those ways can be worth.
-pub fn plain_best(ways: [Way], of_course: fn(Int) -> Int, of_place: fn(Int) -> Int) -> (Int, Int) {
+// Returns the most places that can be filled, and then the most that those routes can be worth.
+pub fn plain_best(
+  routes: [Route],
+  of_course: fn(Int) -> Int,
+  of_place: fn(Int) -> Int,
+) -> (Int, Int) {
   var nodes: List<Text> = ["source", "sink"], pipes = List<Pipe>()
-  for (course, code, place) in ways {
+  for (course, code, place) in routes {
     names: List<Text> = [
       "source",
       "course {course}",

@@ -14,8 +14,8 @@ pub data Price { code: Text, amount: Int = 0 }
 data Bidder { lines: Lines, wants: List<Size> = [], bid: Int = 0 }
 
 // Returns the prices, and how much of each line's stake goes to pay them.
-pub fn propose(awards: [Award], stakes: [Int]) -> (List<Price>, List<Int>) {
-  var (bidders, prices) = bidders_for(awards)
+pub fn propose(candidates: [Award], stakes: [Int]) -> (List<Price>, List<Int>) {
+  var (bidders, prices) = bidders_for(candidates)
   var sharers = List.filled(stakes.size, 0)
   for bidder in bidders {
     for line in bidder.lines { sharers[line] += 1 }
@@ -45,9 +45,9 @@ pub fn propose(awards: [Award], stakes: [Int]) -> (List<Price>, List<Int>) {
   (prices, shares)
 }
 
-fn bidders_for(awards: [Award]) -> (List<Bidder>, List<Price>) {
+fn bidders_for(candidates: [Award]) -> (List<Bidder>, List<Price>) {
   var bidders = List<Bidder>(), prices = List<Price>()
-  for award in awards {
+  for award in candidates {
     seat = prices.find_where(it => it.code == award.counts_as) else prices.size
     if seat == prices.size { prices.push(Price { code: award.counts_as }) }
     at = bidders.find_last_where(it => it.lines == award.lines) else bidders.size

@@ -31,13 +31,13 @@ pub spec fn asks_for(degree: Degree, pairing: Pairing) -> Bool {
     and degree.places[pairing.place].courses.has(pairing.award.counts_as)
 }
 
-// Every place that each award could fill.
-pub fn options_for(awards: [Award], degree: Degree) -> List<Pairing> {
+// Every place that each candidate could fill.
+pub fn options_for(candidates: [Award], degree: Degree) -> List<Pairing> {
   claim every pairing: Pairing {
-    result.has(pairing) == (awards.has(pairing.award) and asks_for(degree, pairing))
+    result.has(pairing) == (candidates.has(pairing.award) and asks_for(degree, pairing))
   }
 
-  awards.flat_map(award => options_as(award, degree))
+  candidates.flat_map(award => options_as(award, degree))
 }
 
 fn options_as(award: Award, degree: Degree) -> List<Pairing> {
@@ -72,8 +72,8 @@ pub spec fn Way.is_sound(self, degree: Degree) -> Bool {
     and every pairing in @fit { @awarded.has(pairing.award) and asks_for(degree, pairing) }
 }
 
-pub spec fn Way.is_among(self, awards: [Award], degree: Degree) -> Bool {
-  @is_sound(degree) and every award in @awarded { awards.has(award) }
+pub spec fn Way.is_among(self, candidates: [Award], degree: Degree) -> Bool {
+  @is_sound(degree) and every award in @awarded { candidates.has(award) }
 }
 
 // Whether a course or a set that could have `wanted` has been given one of ours, or lost that one.
@@ -83,18 +83,18 @@ pub spec fn is_decided(wanted: Award, awarded: [Award]) -> Bool {
   }
 }
 
-// Makes the awards that a fit relies on, and then each of the others in turn that still can be.
-pub fn awarded_with(fit: [Pairing], awards: [Award]) -> List<Award> {
+// Makes the awards that a fit relies on, and then each other candidate in turn that still can be.
+pub fn awarded_with(fit: [Pairing], candidates: [Award]) -> List<Award> {
   claim if has_no_clash(fit) { is_one_to_one(result) }
   claim every pairing in fit { result.has(pairing.award) }
   claim every award in result {
-    awards.has(award) or any it in fit { award == it.award }
+    candidates.has(award) or any it in fit { award == it.award }
   }
 
-  claim every award in awards { is_decided(award, result) }
+  claim every award in candidates { is_decided(award, result) }
 
   var awarded = fit.map(it => it.award)
-  for award in awards {
+  for award in candidates {
     invariant if has_no_clash(fit) { is_one_to_one(awarded) }
 
     if not awarded.any(it => it.counts_as == award.counts_as or it.lines == award.lines) {

@@ -59,16 +59,16 @@ pub fn target_name(counts_as: Text?) -> Text {
 pub fn counted_as(course: CourseId) -> Text {
   equivalences = state.trial.cohort.equivalences
   if not equivalences.names(course) { return "Not accepted" }
-  var ways = List<Text>()
-  if equivalences.accepts(course) { ways += target_names(equivalences.codes_for(course)) }
+  var targets = List<Text>()
+  if equivalences.accepts(course) { targets += target_names(equivalences.codes_for(course)) }
   lines = equivalences.sets_with(course)
   for set in distinct_sets(lines) {
     others = all_of(set.codes().filter(code => code != course.code))
     codes = lines.filter(it => it.has_courses_of(set)).filter_map(it => it.counts_as)
-    ways += target_names(distinct(codes)).map(name => "{name} (with {others})")
+    targets += target_names(distinct(codes)).map(name => "{name} (with {others})")
   }
 
-  any_of(ways)
+  any_of(targets)
 }
 
 fn target_names(codes: [Text]) -> List<Text> {

@@ -44,11 +44,11 @@ view FilesDialog(on.close) {
       }
     }
 
-    for sheet, rivals in found {
-      if rivals is [only] {
+    for sheet, of_one_kind in found {
+      if of_one_kind is [only] {
         @chosen[sheet] = only
       } else {
-        names = rivals.map(it => it.name).join(", ")
+        names = of_one_kind.map(it => it.name).join(", ")
         @complaints.push(
           "More than one file holds {sheet.name}: {names}. Join them, or choose just one."
         )
