@@ -1,6 +1,6 @@
 // Short ways for tests to write files and records.
 import ./files/sheets { Sheet, Sheets }
-import ./rules/audit { Case }
+import ./rules/case { Case }
 import ./rules/equivalences { Equivalence }
 import ./rules/records { Amount, Attempt, Course, CourseId, Degree, Grade, Place }
 

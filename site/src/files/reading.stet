@@ -1,6 +1,6 @@
 // Turns the four files into records, and refuses files that contradict each other.
 import unicode
-import ../rules/audit { Case }
+import ../rules/case { Case }
 import ../rules/credits { Credits }
 import ../rules/equivalences { Equivalence, Equivalences, distinct_sets, max_set_size }
 import ../rules/limit { complete_sets, max_complete_sets, too_many_for }

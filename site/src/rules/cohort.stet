@@ -1,10 +1,12 @@
 // Every student's audit, and what one more equivalence would change.
-import ./audit { Audit, Case, other_courses_change_nothing }
+import ./audit { Audit }
+import ./case { Case }
 import ./credits { Credits }
 import ./effect {
   Effect, Gain, follows, gains_add_up, keeps_places, lost_in, met_in, recovered_by, spared_by,
 }
 import ./equivalences { Equivalence, Equivalences }
+import ./promises/more_equivalences { other_courses_change_nothing }
 import ./records { Attempt, CourseId, Records }
 
 // `cases` and `audits` are in the order of the records' students. `takers` has the positions of
@@ -17,7 +19,7 @@ pub type Cohort {
 }
   // However many equivalences have been added, nobody's audit is out of date.
   claim @audits.size == @cases.size
-  claim every student, case in @cases { case.is_right(@audits[student], @equivalences) }
+  claim every student, case in @cases { @audits[student].is_right(case, @equivalences) }
   claim every student, case in @cases { is_listed(@takers, student, case.transcript) }
   claim lists_only_takers(@takers, @cases)
 
@@ -46,7 +48,7 @@ pub fn Cohort.new(records: Records) -> Cohort {
     degree: records.degrees[student.major],
   })
 
-  audits = cases.map(case => case.audit(records.equivalences))
+  audits = cases.map(case => Audit(case, records.equivalences))
   Cohort { cases, audits, equivalences: records.equivalences, takers: takers_in(cases) }
 }
 
@@ -106,7 +108,7 @@ pub fn Cohort.add(edit self, equivalence: Equivalence) -> Effect {
   effect = @effect_of(equivalence, refits)
   audits = List.filled_by(@audits.size, student => refits.get(student) else @audits[student])
 
-  prove every student, case in @cases { case.is_right(audits[student], equivalences) } by {
+  prove every student, case in @cases { audits[student].is_right(case, equivalences) } by {
     if not refits.has(student) {
       other_courses_change_nothing(case, @audits[student], @equivalences, equivalences, equivalence)
     }
@@ -143,7 +145,7 @@ fn Cohort.refits(self, added: Equivalence, equivalences: Equivalences) -> Map<Si
     invariant every done, _ in refits { @cases[done].took_all(added) }
 
     if added.is_set() and not @cases[student].took_all(added) { continue }
-    refits[student] = @cases[student].audit(equivalences, earlier: @audits[student].fit)
+    refits[student] = Audit(@cases[student], equivalences, earlier: @audits[student].fit)
   }
 
   refits
@@ -151,7 +153,7 @@ fn Cohort.refits(self, added: Equivalence, equivalences: Equivalences) -> Map<Si
 
 spec fn Cohort.is_refit(self, student: Size, audit: Audit, equivalences: Equivalences) -> Bool {
   student < @cases.size
-    and @cases[student].is_right(audit, equivalences)
+    and audit.is_right(@cases[student], equivalences)
     and is_no_worse(@cases[student], @audits[student], audit, equivalences)
 }
 

@@ -52,7 +52,7 @@ test "only a duplicate costs a student anything, and a refit is as good as start
       expect before[student].fit.all(pairing => fills(audit.fit, pairing.place))
       expect has_rivals(cohort.cases[student], cohort.equivalences)
         or audit.total.lost() <= before[student].total.lost()
-      fresh = cohort.cases[student].audit(cohort.equivalences)
+      fresh = Audit(cohort.cases[student], cohort.equivalences)
       expect (audit.fit.size, audit.total) == (fresh.fit.size, fresh.total)
     }
   }

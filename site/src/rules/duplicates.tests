@@ -1,6 +1,8 @@
 import ../builders { at_elm, attempt, case_of }
+import ./audit { Audit }
 import ./awards { Lines }
 import ./equivalences { Equivalences }
+import ./reasons { winner_over }
 import ./records { Amount }
 
 fn award(lines: Lines, counts_as: Str) -> Award { Award { lines, counts_as } }
@@ -18,9 +20,9 @@ fn on_file(awards: [Award]) -> Equivalences {
 fn winners(credits: [Amount], awards: [Award]) -> List<List<Size>> {
   case = case_of(passes(credits), [])
   found = [on_file(awards), on_file(awards.reversed())].map(equivalences => {
-    audit = case.audit(equivalences)
+    audit = Audit(case, equivalences)
     List.filled_by(credits.size, line => {
-      case.winner_over(line, audit, equivalences).map(it => it.lines) else []
+      winner_over(case, line, audit, equivalences).map(it => it.lines) else []
     })
   })
 
@@ -82,30 +84,30 @@ test "where ways tie, the most credits choose first, and take the first of ours 
 
 test "but before them, what's in the best fit keeps what it meets a requirement as" {
   awards = [award([0], "X"), award([0], "Y"), award([1], "X"), award([2], "Y")]
-  audit = case_of(passes([5, 3, 3]), [["Y"]]).audit(on_file(awards))
+  audit = Audit(case_of(passes([5, 3, 3]), [["Y"]]), on_file(awards))
   expect audit.awarded == [award([0], "Y"), award([1], "X")] and audit.total.required == 5
 }
 
 test "a requirement comes before credit, which only a set can make it cost" {
   awards = [award([0, 1], "X"), award([0], "Y"), award([2], "X")]
-  expect case_of(passes([3, 4, 1]), [["X"]]).audit(on_file(awards)).total.refused == 1
-  expect case_of(passes([3, 4, 1]), [["X"], ["Y"]]).audit(on_file(awards)).total.refused == 4
+  expect Audit(case_of(passes([3, 4, 1]), [["X"]]), on_file(awards)).total.refused == 1
+  expect Audit(case_of(passes([3, 4, 1]), [["X"], ["Y"]]), on_file(awards)).total.refused == 4
 }
 
 test "in a trial, the first of equals wins though the other met the requirement" {
   case = case_of(passes([3, 3]), [["Y"], ["X"]])
-  earlier = case.audit(on_file([award([1], "X")])).fit
-  expect case.audit(on_file([award([1], "X"), award([0], "X")]), earlier: earlier).fit
+  earlier = Audit(case, on_file([award([1], "X")])).fit
+  expect Audit(case, on_file([award([1], "X"), award([0], "X")]), earlier: earlier).fit
     == [Pairing { award: award([0], "X"), place: 1 }]
 }
 
 test "in a trial, courses keep the requirements that they met, though a new fit would meet others" {
   case = case_of(passes([4, 3]), [["X"], ["Y"], ["Z"]])
   awards = [award([0], "Y"), award([1], "Y"), award([1], "Z")]
-  earlier = case.audit(on_file(awards)).fit
+  earlier = Audit(case, on_file(awards)).fit
   with_trial = on_file(awards + [award([0], "X")])
-  expect case.audit(with_trial).fit.map(it => it.place).sorted() == [0, 1]
-  expect case.audit(with_trial, earlier: earlier).fit.map(it => it.place).sorted() == [1, 2]
+  expect Audit(case, with_trial).fit.map(it => it.place).sorted() == [0, 1]
+  expect Audit(case, with_trial, earlier: earlier).fit.map(it => it.place).sorted() == [1, 2]
 }
 
 test "forty courses are settled when each counts as many of ours" {
@@ -118,6 +120,6 @@ test "forty courses are settled when each counts as many of ours" {
   })
 
   credits = List.filled(30, Amount(4)) + List.filled(10, Amount(1))
-  total = case_of(passes(credits), codes[..15].map(code => [code])).audit(on_file(awards)).total
+  total = Audit(case_of(passes(credits), codes[..15].map(code => [code])), on_file(awards)).total
   expect (total.required, total.refused) == (30, 0)
 }

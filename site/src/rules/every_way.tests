@@ -2,7 +2,8 @@
 // way that README.md allows of settling their duplicates.
 import random { Rng }
 import ../builders { at_elm, attempt, case_of }
-import ./audit { Audit, Case }
+import ./audit { Audit }
+import ./case { Case }
 import ./credits { Credits }
 import ./equivalences { Equivalence, Equivalences }
 import ./records { Amount, Attempt, Place }
@@ -100,14 +101,14 @@ test "after each trial, an audit is one of the ways that meet the most, and then
 
   var rng = random.new(seed)
   (case, share_of_sets) = (any_case(edit rng), [0.0, 0.2, 0.5][rng.below(3)])
-  var on_file = List<Equivalence>(), audit = case.audit(Equivalences([]))
+  var on_file = List<Equivalence>(), audit = Audit(case, Equivalences([]))
   for _ in 0..11 {
     on_file.push(any_line(share_of_sets, edit rng))
-    audit = case.audit(Equivalences(on_file), earlier: audit.fit)
+    audit = Audit(case, Equivalences(on_file), earlier: audit.fit)
     check(audit, case, on_file)
 
     // Added to the file, a trial gives the same figures.
-    fresh = case.audit(Equivalences(on_file))
+    fresh = Audit(case, Equivalences(on_file))
     check(fresh, case, on_file)
     expect fresh.total == audit.total
   }
@@ -119,11 +120,11 @@ test "another line costs credit only if the student has a complete set, and then
   var rng = random.new(seed)
   (case, share_of_sets) = (any_case(edit rng), [0.0, 0.2, 0.5][rng.below(3)])
   on_file = List.filled_by(rng.between(4, 14), _ => any_line(share_of_sets, edit rng))
-  before = case.audit(Equivalences(on_file))
+  before = Audit(case, Equivalences(on_file))
   for code in their_codes {
     var longer = copy case
     longer.transcript.insert(rng.below(6), any_attempt(code, edit rng))
-    after = longer.audit(Equivalences(on_file))
+    after = Audit(longer, Equivalences(on_file))
     has_a_set = bids_of(longer, on_file).any(it => it.0.size > 1)
     expect after.total.accepted() >= before.total.accepted()
       or (has_a_set and after.fit.size > before.fit.size)

@@ -3,6 +3,7 @@ import ./cohort { Cohort }
 import ./effect { Effect, Gain }
 import ./equivalences { Equivalence, distinct_sets }
 import ./focus { Focus }
+import ./reasons { missing_from }
 import ./records { Course, CourseId, OwnCourse, Records }
 import ./titles { Title, is_lab, key_of, lecture_key }
 
@@ -211,5 +212,5 @@ pub fn begun_sets(cohort: Cohort, student: Size, place: Size) -> List<Equivalenc
     .filter(attempt => attempt.grade.transfers)
     .flat_map(attempt => cohort.equivalences.sets_with(attempt.course.id))
     .filter(set => set.counts_as is some(code) and wanted.has(code) and not case.completes(set))
-  distinct_sets(begun).sorted_by(set => case.missing_from(set).size)
+  distinct_sets(begun).sorted_by(set => missing_from(case, set).size)
 }

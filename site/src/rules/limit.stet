@@ -1,6 +1,6 @@
 // Each complete set can double the time that an exact fit takes, so one student may have only so
 // many.
-import ./audit { Case }
+import ./case { Case }
 import ./cohort { Cohort }
 import ./equivalences { Equivalence, Equivalences, distinct_sets }
 import ./records { Student }

@@ -2,6 +2,7 @@
 import icons { Icon }
 import ../rules/fit { fills }
 import ../rules/gaps
+import ../rules/reasons { missing_from }
 import ../rules/records { Place }
 import ../state
 import ./equivalence_name { short_name, their_codes, their_titles }
@@ -51,7 +52,7 @@ view Requirement(student: Size, at: Size, place: Place) {
 
 view BegunSets(student: Size, place: Size) {
   for set in gaps.begun_sets(state.trial.cohort, student, place) key set {
-    missing = state.on_file.cases[student].missing_from(set)
+    missing = missing_from(state.on_file.cases[student], set)
     verb = if missing.size == 1 { "is" } else { "are" }
     <small class="begun">
       " {all_of(missing)} {verb} missing from {set.course.college} {their_codes(set)}"

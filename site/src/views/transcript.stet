@@ -1,10 +1,11 @@
 // A student's transcript, with what became of each course and why.
 import fields
 import extra/data_table { Query, column }
-import ../rules/audit { Case, Refusal }
 import ../rules/awards { Award }
+import ../rules/case { Case, Refusal }
 import ../rules/credits { Credits, Outcome, Split }
 import ../rules/equivalences { Equivalence, Equivalences }
+import ../rules/reasons { fewest_missing, winner_over }
 import ../state
 import ./equivalence_name { their_codes }
 import ./words { all_of, amount, any_of, distinct }
@@ -44,7 +45,7 @@ fn reason_for(student: Size, at: Size) -> Text {
     return case.degree.places[used.place].name
   }
 
-  if case.winner_over(at, audit, cohort.equivalences) is some(winner) {
+  if winner_over(case, at, audit, cohort.equivalences) is some(winner) {
     return "Duplicate of {name_of(winner, case, cohort.equivalences)}"
   }
 
@@ -53,7 +54,7 @@ fn reason_for(student: Size, at: Size) -> Text {
   codes = cohort.equivalences.codes_for(course)
     + as_ours.filter(set => case.completes(set)).filter_map(set => set.counts_as)
   if not codes.is_empty() { return "Not needed as {any_of(distinct(codes))}" }
-  missing = case.fewest_missing(as_ours) else return "Not on file as one of ours"
+  missing = fewest_missing(case, as_ours) else return "Not on file as one of ours"
   "Not one of ours without {all_of(missing)}"
 }
 
@@ -71,7 +72,7 @@ fn wording(refusal: Refusal, case: Case, sets: [Equivalence]) -> Text {
     :low_grade => "Grade below C"
     :retaken => "Taken more than once"
     :no_equivalence => "No equivalence on file"
-    :incomplete => "Needs {all_of(case.fewest_missing(sets) else panic("it's in a set"))} too"
+    :incomplete => "Needs {all_of(fewest_missing(case, sets) else panic("it's in a set"))} too"
   }
 }
 

@@ -1,16 +1,17 @@
-// An audit accepts the most that it can, so passing another course doesn't cost credit. This file
-// only proves that.
+// Passing another course doesn't cost credit.
 //
 // The student could always keep the awards that they had, with a better pass in place of a worse
 // one. That way accepts no less, and an audit accepts at least as much as any way that meets as
 // many.
-import ./audit { Audit, Case, a_complete_set_earns, one_pass_is_best, uses_no_refused_line }
-import ./awards { Award, is_set, the_same_lines_are_equal }
-import ./ways { Way, credit_among, is_one_to_one }
-import ./duplicates { is_settled }
-import ./equivalences { Equivalence, Equivalences }
-import ./fit { Pairing, share_no_course }
-import ./records { CourseId }
+import ../audit { Audit }
+import ../awards { Award, is_set, the_same_lines_are_equal }
+import ../case { Case, a_complete_set_earns, one_pass_is_best }
+import ../duplicates { is_settled }
+import ../equivalences { Equivalence, Equivalences }
+import ../fit { Pairing, share_no_course }
+import ../records { CourseId }
+import ../ways { Way, is_one_to_one }
+import ./most_accepted { accepted_is_kept, kept, kept_is_electives_and_stakes, kept_on }
 
 // Another line, wherever it goes in a transcript, never lowers the credits accepted, unless the
 // student has a complete set and then meets more requirements.
@@ -24,7 +25,7 @@ pub proof fn another_line_accepts_no_less(
 ) {
   require added < longer.transcript.size and longer.transcript.without(added) == case.transcript
   require longer.degree == case.degree
-  require case.is_right(before, equivalences) and longer.is_right(after, equivalences)
+  require before.is_right(case, equivalences) and after.is_right(longer, equivalences)
   claim after.total.accepted() >= before.total.accepted()
     or (longer.has_complete_set(equivalences) and after.fit.size > before.fit.size)
 
@@ -50,64 +51,6 @@ pub proof fn another_line_accepts_no_less(
       Way { fit: before.fit, awarded: before.awarded },
       Way { fit: after.fit, awarded: after.awarded },
     )
-  }
-}
-
-// No way that meets as many requirements accepts more credit than the audit does.
-pub proof fn no_way_accepts_more(case: Case, audit: Audit, equivalences: Equivalences, other: Way) {
-  require case.is_right(audit, equivalences) and case.allows_way(other, equivalences)
-  require other.fit.size >= audit.fit.size
-  claim kept(case, other.awarded, equivalences, case.transcript.size)
-    <= audit.total.accepted().units
-
-  accepted_is_kept(case, audit, equivalences, case.transcript.size)
-  kept_is_electives_and_stakes(case, audit.awarded, equivalences, case.transcript.size)
-  kept_is_electives_and_stakes(case, other.awarded, equivalences, case.transcript.size)
-}
-
-// The credits that some awards would have accepted, in hundredths, among the first `count` lines.
-spec fn kept(case: Case, awarded: [Award], equivalences: Equivalences, count: Size) -> Int {
-  require count <= case.transcript.size
-
-  if count == 0 { return 0 }
-  kept(case, awarded, equivalences, count - 1) + kept_on(case, count - 1, awarded, equivalences)
-}
-
-spec fn kept_on(case: Case, at: Size, awarded: [Award], equivalences: Equivalences) -> Int {
-  require at < case.transcript.size
-
-  if case.keeps(at, awarded, equivalences) { case.transcript[at].credits.units } else { 0 }
-}
-
-proof fn accepted_is_kept(case: Case, audit: Audit, equivalences: Equivalences, count: Size) {
-  require count <= case.transcript.size and audit.splits.size == case.transcript.size
-  require every at, split in audit.splits {
-    case.is_right_outcome(at, split, audit.fit, audit.awarded, equivalences)
-  }
-
-  claim kept(case, audit.awarded, equivalences, count)
-    == case.transcript[..count].sum(it => it.credits).units
-      - audit.splits[..count].sum(it => it.refused).units
-
-  if count > 0 { accepted_is_kept(case, audit, equivalences, count - 1) }
-}
-
-proof fn kept_is_electives_and_stakes(
-  case: Case,
-  awarded: [Award],
-  equivalences: Equivalences,
-  count: Size,
-) {
-  require count <= case.transcript.size
-    and every award in awarded { case.earns(award, equivalences) }
-  claim kept(case, awarded, equivalences, count)
-    == kept(case, [], equivalences, count) + credit_among(awarded, case.stakes(equivalences), count)
-
-  if count > 0 {
-    kept_is_electives_and_stakes(case, awarded, equivalences, count - 1)
-    if awarded.first_where(it => it.lines.has(count - 1)) is some(award) {
-      uses_no_refused_line(case, award, equivalences, count - 1)
-    }
   }
 }
 
