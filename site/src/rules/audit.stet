@@ -52,8 +52,7 @@ pub fn Audit.new(case: Case, equivalences: Equivalences, earlier: [Pairing] = []
 
 fn best_way(case: Case, equivalences: Equivalences, earlier: [Pairing]) -> Way {
   proved require has_no_clash(earlier)
-  claim case.is_best(result.fit, equivalences)
-    and settles(case, result.fit, result.awarded, equivalences)
+  claim case.is_best(result.fit, equivalences) and settles(case, result, equivalences)
   claim every pairing in result.fit { result.awarded.has(pairing.award) }
   claim case.has_complete_set(equivalences)
     or every pairing in earlier { fills(result.fit, pairing.place) }
@@ -77,31 +76,25 @@ fn way_among(
   earlier: [Pairing],
 ) -> Way {
   proved require has_no_clash(earlier) and case.are_candidates(candidates, equivalences)
-  claim is_settled(result, candidates, case.degree, case.transcript, case.stakes(equivalences))
+  claim is_settled(result, candidates, contest_in(case, equivalences))
   claim is_largest(result.fit, candidates, case.degree)
 
   credits = case.credits()
   if not has_rivals(candidates) {
     fit = best_fit(options_for(candidates, case.degree), credits, earlier)
     way = Way { awarded: awarded_with(fit, candidates), fit }
-    proof no_rivals_are_settled(
-      way,
-      candidates,
-      case.degree,
-      case.transcript,
-      case.stakes(equivalences),
-    )
+    proof no_rivals_are_settled(way, candidates, contest_in(case, equivalences))
     return way
   }
 
-  stakes = List.filled_by(credits.size, at => if case.is_elective(at, equivalences) {
-    0
-  } else {
-    credits[at]
+  stakes = List.filled_by(credits.size, at => {
+    if case.is_elective(at, equivalences) { 0 } else { credits[at] }
   })
 
-  settle(candidates, Contest { degree: case.degree, credits, stakes }, case.transcript, earlier)
+  settle(candidates, Contest { degree: case.degree, credits, stakes }, earlier)
 }
+
+pub spec fn Audit.way(self) -> Way { Way { fit: @fit, awarded: @awarded } }
 
 pub spec fn Audit.is_right(self, case: Case, equivalences: Equivalences) -> Bool {
   // No course fills two requirements, and no other use of the courses would meet more.
@@ -112,7 +105,7 @@ pub spec fn Audit.is_right(self, case: Case, equivalences: Equivalences) -> Bool
     and accounts_for(@total, case.transcript.sum(attempt => attempt.credits))
     and adds_up(@splits, @total)
     and uses_room(case, @total)
-    and settles(case, @fit, @awarded, equivalences)
+    and settles(case, @way(), equivalences)
     and every at, split in @splits {
       is_right_outcome(case, at, split, @fit, @awarded, equivalences)
     }
@@ -120,24 +113,18 @@ pub spec fn Audit.is_right(self, case: Case, equivalences: Equivalences) -> Bool
 
 // Whether this is how duplicates.stet settles the student's candidates, in whatever order they
 // come.
-spec fn settles(
-  case: Case,
-  fit: List<Pairing>,
-  awarded: List<Award>,
-  equivalences: Equivalences,
-) -> Bool {
+pub spec fn settles(case: Case, way: Way, equivalences: Equivalences) -> Bool {
   opaque
 
   any candidates: List<Award> {
     case.are_candidates(candidates, equivalences)
-      and is_settled(
-        Way { fit, awarded },
-        candidates,
-        case.degree,
-        case.transcript,
-        case.stakes(equivalences),
-      )
+      and is_settled(way, candidates, contest_in(case, equivalences))
   }
+}
+
+pub spec fn contest_in(case: Case, equivalences: Equivalences) -> Contest {
+  credits = case.transcript.map(attempt => attempt.credits.units)
+  Contest { degree: case.degree, credits, stakes: case.stakes(equivalences) }
 }
 
 // Nobody is promised more electives than the degree has, or loses credit while there's room.

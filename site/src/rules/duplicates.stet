@@ -16,20 +16,15 @@ import ./ways {
 import ./choosing { Choice, options_among }
 import ./fit { Pairing, best_fit, has_no_clash, is_valid }
 import ./most_credit { Contest }
-import ./records { Attempt, Degree }
+import ./records { Degree }
 
-pub spec fn is_settled(
-  way: Way,
-  candidates: [Award],
-  degree: Degree,
-  transcript: [Attempt],
-  stakes: [Int],
-) -> Bool {
+pub spec fn is_settled(way: Way, candidates: [Award], contest: Contest) -> Bool {
+  Contest { degree, credits, stakes } = contest
   way.is_among(candidates, degree)
     // Nothing is refused while one of ours that it counts as goes to nobody.
     and (every award in candidates { is_decided(award, way.awarded) })
     and (every winner in way.awarded {
-      every loser in candidates { is_in_order(winner, loser, candidates, transcript) }
+      every loser in candidates { is_in_order(winner, loser, candidates, credits) }
     })
     // No way that meets as many requirements is worth more. Without a set, no way at all is.
     and every other: Way {
@@ -43,25 +38,18 @@ pub spec fn is_settled(
 
 // Between courses that count as the same one of ours, and in no other way, it goes to the one with
 // the most credits, and of equals the first.
-pub spec fn is_in_order(
-  winner: Award,
-  loser: Award,
-  candidates: [Award],
-  transcript: [Attempt],
-) -> Bool {
+spec fn is_in_order(winner: Award, loser: Award, candidates: [Award], credits: [Int]) -> Bool {
   if winner.counts_as == loser.counts_as
       and is_sole(winner, candidates)
       and is_sole(loser, candidates) {
-    (more, less) = (units_on(winner.lines[0], transcript), units_on(loser.lines[0], transcript))
+    (more, less) = (units_on(winner.lines[0], credits), units_on(loser.lines[0], credits))
     more > less or (more == less and winner.lines[0] <= loser.lines[0])
   } else {
     true
   }
 }
 
-spec fn units_on(line: Size, transcript: [Attempt]) -> Int {
-  transcript.get(line)?.credits.units else 0
-}
+spec fn units_on(line: Size, credits: [Int]) -> Int { credits.get(line) else 0 }
 
 pub fn is_sole(award: Award, candidates: [Award]) -> Bool {
   claim result
@@ -81,14 +69,9 @@ pub spec fn is_largest(fit: [Pairing], candidates: [Award], degree: Degree) -> B
 }
 
 // Takes a way that meets the most requirements, and then accepts the most credit.
-pub fn settle(
-  candidates: [Award],
-  contest: Contest,
-  transcript: [Attempt],
-  earlier: [Pairing],
-) -> Way {
+pub fn settle(candidates: [Award], contest: Contest, earlier: [Pairing]) -> Way {
   proved require contest.knows(candidates)
-  claim is_settled(result, candidates, contest.degree, transcript, contest.stakes)
+  claim is_settled(result, candidates, contest)
   claim is_largest(result.fit, candidates, contest.degree)
 
   ranked = candidates.sorted_by(it => it.rank(contest.credits))
@@ -105,7 +88,10 @@ pub fn settle(
 
   awarded = awarded_with(fit, proposed.awarded.filter(it => candidates.has(it)) + candidates)
   if credit_of(awarded, contest.stakes) < goal { panic("the search gave up some credit") }
-  if not are_in_order(awarded, candidates, transcript) { panic("the search broke a tie wrongly") }
+  if not are_in_order(awarded, candidates, contest.credits) {
+    panic("the search broke a tie wrongly")
+  }
+
   Way { fit, awarded }
 }
 
@@ -138,17 +124,16 @@ fn goal_for(candidates: [Award], contest: Contest, fit: [Pairing]) -> Int {
   }
 }
 
-fn are_in_order(awarded: [Award], candidates: [Award], transcript: [Attempt]) -> Bool {
+fn are_in_order(awarded: [Award], candidates: [Award], credits: [Int]) -> Bool {
   claim if result {
     every winner in awarded {
-      every loser in candidates { is_in_order(winner, loser, candidates, transcript) }
+      every loser in candidates { is_in_order(winner, loser, candidates, credits) }
     }
   }
 
   awarded.all(winner => candidates.all(loser => {
     loser.counts_as != winner.counts_as
-      or (transcript[winner.lines[0]].credits, loser.lines[0])
-        >= (transcript[loser.lines[0]].credits, winner.lines[0])
+      or (credits[winner.lines[0]], loser.lines[0]) >= (credits[loser.lines[0]], winner.lines[0])
       or not (is_sole(winner, candidates) and is_sole(loser, candidates))
   }))
 }
@@ -162,17 +147,14 @@ pub fn has_rivals(candidates: [Award]) -> Bool {
 
 // If nothing has a rival, any fit leaves an award for everything else, so there's nothing to
 // settle.
-pub proof fn no_rivals_are_settled(
-  way: Way,
-  candidates: [Award],
-  degree: Degree,
-  transcript: [Attempt],
-  stakes: [Int],
-) {
-  require candidates.all_distinct(it => it.counts_as) and every stake in stakes { stake >= 0 }
-  require way.is_among(candidates, degree)
+pub proof fn no_rivals_are_settled(way: Way, candidates: [Award], contest: Contest) {
+  require candidates.all_distinct(it => it.counts_as)
+    and every stake in contest.stakes { stake >= 0 }
+  require way.is_among(candidates, contest.degree)
     and every award in candidates { is_decided(award, way.awarded) }
-  claim is_settled(way, candidates, degree, transcript, stakes)
+  claim is_settled(way, candidates, contest)
+
+  spec stakes = contest.stakes
 
   // Every line that any way could cover is covered, so no other is worth more.
   prove every award in candidates {
@@ -182,7 +164,7 @@ pub proof fn no_rivals_are_settled(
   }
 
   prove every other: Way {
-    if other.is_among(candidates, degree) {
+    if other.is_among(candidates, contest.degree) {
       credit_among(other.awarded, stakes, stakes.size)
         <= credit_among(way.awarded, stakes, stakes.size)
     }

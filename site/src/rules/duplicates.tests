@@ -3,7 +3,7 @@ import ./audit { Audit }
 import ./awards { Lines }
 import ./equivalences { Equivalences }
 import ./reasons { winner_over }
-import ./records { Amount }
+import ./records { Amount, Attempt }
 
 fn award(lines: Lines, counts_as: Str) -> Award { Award { lines, counts_as } }
 

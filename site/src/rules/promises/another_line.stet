@@ -4,14 +4,13 @@
 // one. That way accepts no less, and an audit accepts at least as much as any way that meets as
 // many.
 import ../audit { Audit }
-import ../awards { Award, is_set, the_same_lines_are_equal }
+import ../awards { Award, the_same_lines_are_equal }
 import ../case { Case, a_complete_set_earns, one_pass_is_best }
-import ../duplicates { is_settled }
 import ../equivalences { Equivalence, Equivalences }
 import ../fit { Pairing, share_no_course }
 import ../records { CourseId }
 import ../ways { Way, is_one_to_one }
-import ./most_accepted { accepted_is_kept, kept, kept_is_electives_and_stakes, kept_on }
+import ./most_accepted { accepted_is_kept, kept, kept_on, no_way_accepts_more }
 
 // Another line, wherever it goes in a transcript, never lowers the credits accepted, unless the
 // student has a complete set and then meets more requirements.
@@ -29,45 +28,36 @@ pub proof fn another_line_accepts_no_less(
   claim after.total.accepted() >= before.total.accepted()
     or (longer.has_complete_set(equivalences) and after.fit.size > before.fit.size)
 
-  accepted_is_kept(case, before, equivalences, case.transcript.size)
-  accepted_is_kept(longer, after, equivalences, longer.transcript.size)
-  prove case.allows_way(Way { fit: before.fit, awarded: before.awarded }, equivalences)
-  prove every candidates: List<Award> {
-    if longer.are_candidates(candidates, equivalences)
-        and is_settled(
-          Way { fit: after.fit, awarded: after.awarded },
-          candidates,
-          longer.degree,
-          longer.transcript,
-          longer.stakes(equivalences),
-        ) {
-      kept(case, before.awarded, equivalences, case.transcript.size)
-          <= kept(longer, after.awarded, equivalences, longer.transcript.size)
-        or (longer.has_complete_set(equivalences) and after.fit.size > before.fit.size)
-    }
+  spec change = Lengthening { case, longer, added, equivalences }
+  spec carried = Way {
+    fit: before.fit.map(it => change.carried_pairing(it)),
+    awarded: before.awarded.map(it => change.carried(it)),
+  }
+
+  // The student's old way carries over to the longer transcript, and accepts no less there.
+  prove case.allows_way(before.way(), equivalences)
+  a_way_carries(change, before.way(), carried)
+  prove every at in 0..case.transcript.size {
+    change.keeps_course(at, before.awarded, carried.awarded)
   } by {
-    keeps_no_less(
-      Lengthening { case, longer, added, equivalences, candidates },
-      Way { fit: before.fit, awarded: before.awarded },
-      Way { fit: after.fit, awarded: after.awarded },
-    )
+    a_course_stays_kept(change, before.awarded, carried.awarded, at)
+  }
+
+  displaces_one_line_at_most(change, before.awarded, carried.awarded, case.transcript.size)
+  accepted_is_kept(case, before, equivalences, case.transcript.size)
+
+  // And the new audit accepts at least as much as that.
+  if not longer.has_complete_set(equivalences) or after.fit.size <= before.fit.size {
+    no_way_accepts_more(longer, after, equivalences, carried)
   }
 }
 
-// `candidates` are those that the longer transcript earns.
-data Lengthening {
-  case: Case,
-  longer: Case,
-  added: Size,
-  equivalences: Equivalences,
-  candidates: List<Award>,
-}
+data Lengthening { case: Case, longer: Case, added: Size, equivalences: Equivalences }
 
 spec fn Lengthening.is_sound(self) -> Bool {
   @added < @longer.transcript.size
     and @longer.transcript.without(@added) == @case.transcript
     and @longer.degree == @case.degree
-    and @longer.are_candidates(@candidates, @equivalences)
 }
 
 spec fn has_course(case: Case, award: Award, course: CourseId) -> Bool {
@@ -86,61 +76,29 @@ spec fn Lengthening.is_carried(self, award: Award, carried: Award) -> Bool {
 spec fn Lengthening.carried(self, award: Award) -> Award {
   opaque
 
-  @candidates.first_where(it => @is_carried(award, it)) else award
+  course = @case.transcript.get(award.lines[0])?.course.id else return award
+  named = @equivalences.sets_with(course).first_where(set => @case.counts_by(award, set))
+    else Equivalence { course, counts_as: award.counts_as }
+  lines = @longer.lines_among(named, @longer.transcript.size)
+  if lines.is_empty() { award } else { Award { ..award, lines } }
 }
 
 spec fn Lengthening.carried_pairing(self, pairing: Pairing) -> Pairing {
   Pairing { ..pairing, award: @carried(pairing.award) }
 }
 
-proof fn keeps_no_less(change: Lengthening, before: Way, after: Way) {
-  require change.is_sound() and change.case.allows_way(before, change.equivalences)
-  require change.longer.is_best(after.fit, change.equivalences)
-  require is_settled(
-    after,
-    change.candidates,
-    change.longer.degree,
-    change.longer.transcript,
-    change.longer.stakes(change.equivalences),
-  )
-  claim kept(change.case, before.awarded, change.equivalences, change.case.transcript.size)
-      <= kept(change.longer, after.awarded, change.equivalences, change.longer.transcript.size)
-    or (change.longer.has_complete_set(change.equivalences) and after.fit.size > before.fit.size)
-
-  spec other = Way {
-    fit: before.fit.map(it => change.carried_pairing(it)),
-    awarded: before.awarded.map(it => change.carried(it)),
-  }
-
-  a_way_carries(change, before, other)
-  prove change.longer.has_complete_set(change.equivalences)
-    or not change.candidates.any(it => is_set(it.lines))
-  kept_is_electives_and_stakes(
-    change.longer, other.awarded, change.equivalences, change.longer.transcript.size,
-  )
-  kept_is_electives_and_stakes(
-    change.longer, after.awarded, change.equivalences, change.longer.transcript.size,
-  )
-  prove every at in 0..change.case.transcript.size {
-    change.keeps_course(at, before.awarded, other.awarded)
-  } by {
-    a_course_stays_kept(change, before.awarded, other.awarded, at)
-  }
-
-  displaces_one_line_at_most(change, before.awarded, other.awarded, change.case.transcript.size)
-}
-
 proof fn a_way_carries(change: Lengthening, before: Way, other: Way) {
   require change.is_sound() and change.case.allows_way(before, change.equivalences)
   require other.fit == before.fit.map(it => change.carried_pairing(it))
   require other.awarded == before.awarded.map(it => change.carried(it))
-  claim other.is_among(change.candidates, change.longer.degree)
+  claim change.longer.allows_way(other, change.equivalences)
   claim every award in before.awarded {
     any it in other.awarded { change.is_carried(award, it) }
   }
 
   prove every award in before.awarded {
-    change.candidates.has(change.carried(award)) and change.is_carried(award, change.carried(award))
+    change.longer.earns(change.carried(award), change.equivalences)
+      and change.is_carried(award, change.carried(award))
   } by {
     an_award_carries(change, award)
   }
@@ -191,29 +149,22 @@ proof fn uses_best_passes(case: Case, award: Award, equivalences: Equivalences) 
 
 proof fn an_award_carries(change: Lengthening, award: Award) {
   require change.is_sound() and change.case.earns(award, change.equivalences)
-  claim change.candidates.has(change.carried(award))
+  claim change.longer.earns(change.carried(award), change.equivalences)
     and change.is_carried(award, change.carried(award))
 
   spec course = change.case.transcript[award.lines[0]].course.id
   spec size = change.longer.transcript.size
+  one_pass_is_best(change.longer, course, size)
   if change.equivalences.sets_with(course).first_where(it => change.case.counts_by(award, it))
       is some(set) {
-    has_just_its_courses(change.case, award, set)
     a_complete_set_earns(change.longer, set, change.equivalences, course)
-    prove every carried: Award {
-      if change.longer.counts_by(carried, set) { change.is_carried(award, carried) }
-    } by {
-      has_just_its_courses(change.longer, carried, set)
-    }
+    prove change.longer.counts_by(change.carried(award), set)
+    has_just_its_courses(change.case, award, set)
+    has_just_its_courses(change.longer, change.carried(award), set)
   } else {
-    one_pass_is_best(change.longer, course, size)
-    prove every line in 0..size {
-      if change.longer.transcript[line].course.id == course
-          and change.longer.is_best_pass(line, size) {
-        change.candidates.has(Award { ..award, lines: [line] })
-          and change.is_carried(award, Award { ..award, lines: [line] })
-      }
-    }
+    spec alone = Equivalence { course, counts_as: award.counts_as }
+    spec lines = change.longer.lines_among(alone, size)
+    prove lines.size == 1 and change.carried(award).lines == lines
   }
 }
 

@@ -4,14 +4,17 @@ import ../awards { Award }
 import ../case { Case, uses_no_refused_line }
 import ../equivalences { Equivalences }
 import ../ways { Way, credit_among }
+import ./settled { what_is_settled }
 
-// No way that meets as many requirements accepts more credit than the audit does.
+// No way that meets as many requirements accepts more credit than the audit does. Without a
+// complete set, no way at all does.
 pub proof fn no_way_accepts_more(case: Case, audit: Audit, equivalences: Equivalences, other: Way) {
   require audit.is_right(case, equivalences) and case.allows_way(other, equivalences)
-  require other.fit.size >= audit.fit.size
+  require other.fit.size >= audit.fit.size or not case.has_complete_set(equivalences)
   claim kept(case, other.awarded, equivalences, case.transcript.size)
     <= audit.total.accepted().units
 
+  what_is_settled(case, audit.way(), equivalences)
   accepted_is_kept(case, audit, equivalences, case.transcript.size)
   kept_is_electives_and_stakes(case, audit.awarded, equivalences, case.transcript.size)
   kept_is_electives_and_stakes(case, other.awarded, equivalences, case.transcript.size)
@@ -44,7 +47,7 @@ pub proof fn accepted_is_kept(case: Case, audit: Audit, equivalences: Equivalenc
   if count > 0 { accepted_is_kept(case, audit, equivalences, count - 1) }
 }
 
-pub proof fn kept_is_electives_and_stakes(
+proof fn kept_is_electives_and_stakes(
   case: Case,
   awarded: [Award],
   equivalences: Equivalences,

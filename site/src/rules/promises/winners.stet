@@ -2,10 +2,9 @@
 import ../audit { Audit }
 import ../awards { Award }
 import ../case { Case }
-import ../duplicates { is_settled, is_sole }
 import ../equivalences { Equivalences }
 import ../records { CourseId }
-import ../ways { Way }
+import ./settled { has_one_chance, is_ahead, what_is_settled }
 
 // Most students have no complete set, and no course that counts as two of ours.
 spec fn is_simple(case: Case, equivalences: Equivalences) -> Bool {
@@ -44,10 +43,7 @@ spec fn leads(
   require at < count <= case.transcript.size
 
   competes(case, at, course, equivalences) and every other in 0..count {
-    if competes(case, other, course, equivalences) {
-      (mine, theirs) = (case.transcript[at].credits, case.transcript[other].credits)
-      if other < at { theirs < mine } else { theirs <= mine }
-    }
+    if competes(case, other, course, equivalences) { is_ahead(case, at, other) }
   }
 }
 
@@ -64,60 +60,34 @@ pub proof fn only_winners_are_accepted(case: Case, audit: Audit, equivalences: E
     audit.splits[at].refused == if wins(case, at, equivalences) { 0 } else { attempt.credits }
   }
 
-  prove every candidates: List<Award> {
-    if case.are_candidates(candidates, equivalences)
-        and is_settled(
-          Way { fit: audit.fit, awarded: audit.awarded },
-          candidates,
-          case.degree,
-          case.transcript,
-          case.stakes(equivalences),
-        ) {
-      every at in 0..case.transcript.size {
-        case.keeps(at, audit.awarded, equivalences) == wins(case, at, equivalences)
-      }
-    }
+  prove every at in 0..case.transcript.size {
+    case.keeps(at, audit.awarded, equivalences) == wins(case, at, equivalences)
   } by {
-    prove every at in 0..case.transcript.size {
-      case.keeps(at, audit.awarded, equivalences) == wins(case, at, equivalences)
-    } by {
-      is_kept_if_it_wins(
-        case,
-        Way { fit: audit.fit, awarded: audit.awarded },
-        candidates,
-        equivalences,
-        at,
-      )
-    }
+    is_kept_if_it_wins(case, audit, equivalences, at)
   }
 }
 
-proof fn is_kept_if_it_wins(
-  case: Case,
-  way: Way,
-  candidates: List<Award>,
-  equivalences: Equivalences,
-  at: Size,
-) {
-  require is_simple(case, equivalences)
-    and case.are_candidates(candidates, equivalences)
-    and at < case.transcript.size
-  require is_settled(way, candidates, case.degree, case.transcript, case.stakes(equivalences))
-  claim case.keeps(at, way.awarded, equivalences) == wins(case, at, equivalences)
+proof fn is_kept_if_it_wins(case: Case, audit: Audit, equivalences: Equivalences, at: Size) {
+  require is_simple(case, equivalences) and audit.is_right(case, equivalences)
+  require at < case.transcript.size
+  claim case.keeps(at, audit.awarded, equivalences) == wins(case, at, equivalences)
 
+  what_is_settled(case, audit.way(), equivalences)
   candidates_are_single(case, equivalences)
-  prove every award in candidates { is_sole(award, candidates) }
+  prove every award: Award {
+    if case.earns(award, equivalences) { has_one_chance(case, award, equivalences) }
+  }
+
   spec course = case.transcript[at].course.id
   if case.refusal(at, equivalences) is none and code_of(course, equivalences) is some(counts_as) {
-    spec own = Award { lines: [at], counts_as }
-    prove candidates.has(own)
+    prove case.earns(Award { lines: [at], counts_as }, equivalences)
     prove every other in 0..case.transcript.size {
       competes(case, other, course, equivalences)
-        == candidates.has(Award { lines: [other], counts_as })
+        == case.earns(Award { lines: [other], counts_as }, equivalences)
     }
 
-    prove any winner in way.awarded { winner.counts_as == counts_as }
-    prove every winner in way.awarded {
+    prove any winner in audit.awarded { winner.counts_as == counts_as }
+    prove every winner in audit.awarded {
       if winner.counts_as == counts_as {
         leads(case, winner.lines[0], course, equivalences, case.transcript.size)
       }
