@@ -18,11 +18,15 @@ view Page() {
     <header class="masthead">
       <h1><Icon name={icons.graduation_cap}/>"Credits Lost in Transfer"</h1>
       <span class="source-name muted">
-        if state.is_sample { "Larkfield University, a made-up sample" } else { "Your own files" }
+        if state.files.is_sample {
+          "Larkfield University, a made-up sample"
+        } else {
+          "Your own files"
+        }
       </span>
       <FilesButton/>
     </header>
-    if state.problem_in_files is some(problem) {
+    if state.files.problem is some(problem) {
       <p class="alert warning">"Your files need mending. {problem}"</p>
     }
     <main class="dashboard">

@@ -1,7 +1,7 @@
 // What the page remembers, and all that follows from it.
 import json { Json }
 import storage
-import ./files/reading
+import ./files/opening
 import ./files/sheets { Sheets }
 import ./rules/cohort { Cohort }
 import ./rules/equivalences { Equivalence }
@@ -9,39 +9,25 @@ import ./rules/gaps
 import ./rules/limit
 import ./rules/plan { Plan, is_among }
 import ./rules/focus { Facet, Focus, Group, total }
-import ./rules/records { Records }
-import ./sample/sample
 
 data Opened { sheets: Sheets? = none }
 Opened is Json
 
 live opened = storage.slot("opened", Opened {})
 
-// Saved files that can't be read give way to the sample.
-live own_reading = if @opened.value.sheets is some(own) { read_saved(own) } else { none }
-pub live is_sample = @own_reading is none
-pub live problem_in_files = @own_reading?.problem
-
-pub live files: Sheets = if not @is_sample and @opened.value.sheets is some(own) {
-  own
-} else {
-  sample.sheets()
-}
-
-pub live college: Records =
-  @own_reading?.records else read_saved(@files)?.records else panic("the sample can't be read")
-
-pub live on_file = Cohort(@college)
+pub live files = opening.open(@opened.value.sheets)
+pub live records = @files.records
+pub live on_file = Cohort(@records)
 
 live saved_plan = storage.slot("plan", Plan {})
-live plan_here = @saved_plan.value.within(@college)
+live plan_here = @saved_plan.value.within(@records)
 live screened = limit.screen(@plan_here.tried, @on_file)
-pub live plan = Plan { ..@plan_here, tried: @screened.0 }
-pub live held_back = @screened.1
+pub live plan = Plan { ..@plan_here, tried: @screened.allowed }
+pub live held_back = @screened.held_back
 live tried = @plan.tried
 pub live trial = @on_file.trying(@tried)
 
-pub live suggestions = gaps.suggestions(@college)
+pub live suggestions = gaps.suggestions(@records)
 
 // A gap that's ruled out is still measured until the trials next change, so that ruling it out
 // doesn't refit anyone.
@@ -55,29 +41,17 @@ pub live missing = @measured.filter(gap => not is_among(gap.equivalence, @plan.r
 
 pub var in_focus = Focus {}
 pub live totals = total(groups(:college, @in_focus))
-pub live totals_on_file = total(@in_focus.groups(:college, @college.students, @on_file.audits))
-pub live ranking = gaps.rank(@missing, @college, @in_focus)
-
-// With a `problem`, the files would be refused if they were chosen today.
-data Reading { records: Records, problem: Text? = none }
-
-fn read_saved(sheets: Sheets) -> Reading? {
-  records = reading.read(sheets) catch problem {
-    as_saved = reading.read(sheets, is_lenient: true) catch _ { return none }
-    return Reading { records: as_saved, problem: problem.sentence() }
-  }
-
-  Reading { records }
-}
+pub live totals_on_file = total(@in_focus.groups(:college, @records.students, @on_file.audits))
+pub live ranking = gaps.rank(@missing, @records, @in_focus)
 
 pub fn groups(facet: Facet, within: Focus) -> List<Group> {
-  within.groups(facet, @college.students, @trial.cohort.audits)
+  within.groups(facet, @records.students, @trial.cohort.audits)
 }
 
 // Why one more trial can't be added to these, if it can't.
 pub fn objection_to(equivalence: Equivalence) -> Text? {
   student = try limit.overloaded_by(equivalence, @on_file.cases, @trial.cohort.equivalences)
-  limit.too_many_for(@college.students[student])
+  limit.too_many_for(@records.students[student])
 }
 
 // With none, this goes back to the sample.

@@ -20,12 +20,13 @@ const max_credits: Credits = 1000
 
 type Catalog = Map<Text, OwnCourse>
 
+pub fn read(sheets: Sheets) -> Records fails Problem { read_with(sheets, codes_in) }
+
+// `cut` gives the codes in an equivalence's cell for its course or set.
+//
 // A name keeps its first spelling. The transcripts are read before the equivalences, so that new
 // equivalences can't respell a course that's on trial.
-//
-// A browser may have kept files with a blank at the end of a set. If `is_lenient`, the plus beside
-// it is part of a code, as it was when they were saved.
-pub fn read(sheets: Sheets, is_lenient: Bool = false) -> Records fails Problem {
+pub fn read_with(sheets: Sheets, cut: fn(Str) -> List<Text>) -> Records fails Problem {
   var names = Spellings()
   _ = names.settle(:our_code, elective)
   _ = names.settle(:major, all_majors)
@@ -34,7 +35,7 @@ pub fn read(sheets: Sheets, is_lenient: Bool = false) -> Records fails Problem {
   degrees = read_degrees(sheets.rows(:requirements), catalog, edit names)
   (courses, students) = read_transcripts(sheets.rows(:transcripts), degrees, edit names)
   rows = sheets.rows(:equivalences)
-  lines = rows.map(row => read_equivalence(row, catalog, is_lenient, edit names))
+  lines = rows.map(row => read_equivalence(row, catalog, cut, edit names))
   records = Records { catalog, degrees, courses, students, equivalences: Equivalences(lines) }
   if lines.any(line => line.is_set()) { check_limit(records, lines, rows) }
   records
@@ -83,14 +84,14 @@ fn read_course_id(row: Row, edit names: Spellings) -> CourseId {
 fn read_equivalence(
   row: Row,
   catalog: Catalog,
-  is_lenient: Bool,
+  cut: fn(Str) -> List<Text>,
   edit names: Spellings,
 ) -> Equivalence {
   code = names.settle(:our_code, row.cell("counts as"))
   counts_as: Text? = if code == elective { none } else { known_code(row, code, catalog) }
   college = names.settle(:college, row.cell("college"))
   var codes = List<Text>()
-  for written in codes_in(row.cell("course"), is_lenient: is_lenient) {
+  for written in cut(row.cell("course")) {
     if written.is_empty() { fail row.problem("a course in the set is blank.") }
     theirs = names.settle(:code_at(college), written)
     if codes.has(theirs) { fail row.problem("{theirs} is named twice in the set.") }
@@ -105,12 +106,12 @@ fn read_equivalence(
 }
 
 // Cuts a cell at each plus that has a space, of any kind, or the cell's end on both sides.
-fn codes_in(cell: Str, is_lenient: Bool = false) -> List<Text> {
+pub fn codes_in(cell: Str) -> List<Text> {
   if not cell.has('+') { return [cell] }
   words = unicode.words(cell)
   var codes = List<Text>(), start = 0
   for at, word in words {
-    if word != "+" or (is_lenient and (at == 0 or at == words.size - 1)) { continue }
+    if word != "+" { continue }
     codes.push(words[start..at].join(" "))
     start = at + 1
   }

@@ -28,9 +28,11 @@ pub fn overloaded_by(added: Equivalence, cases: [Case], equivalences: Equivalenc
 
 pub data Overload { equivalence: Equivalence, student: Size }
 
-// Trials that were saved for other files may pass the limit in these. Returns those that can be
-// tried, in order, and the rest.
-pub fn screen(tried: [Equivalence], on_file: Cohort) -> (List<Equivalence>, List<Overload>) {
+// The trials that can be tried, in order, and the rest.
+pub data Screened { allowed: List<Equivalence>, held_back: List<Overload> }
+
+// Trials that were saved for other files may pass the limit in these.
+pub fn screen(tried: [Equivalence], on_file: Cohort) -> Screened {
   var equivalences = copy on_file.equivalences
   var allowed = List<Equivalence>(), held_back = List<Overload>()
   for equivalence in tried {
@@ -42,7 +44,7 @@ pub fn screen(tried: [Equivalence], on_file: Cohort) -> (List<Equivalence>, List
     }
   }
 
-  (allowed, held_back)
+  Screened { allowed, held_back }
 }
 
 pub fn too_many_for(student: Student) -> Text {

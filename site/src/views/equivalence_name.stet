@@ -44,7 +44,7 @@ fn phrase(equivalence: Equivalence, before_code: Str) -> Text {
 
 pub fn their_codes(equivalence: Equivalence) -> Text { equivalence.codes().join(" + ") }
 
-pub fn course_title(course: CourseId) -> Text { state.college.courses.get(course)?.title else "" }
+pub fn course_title(course: CourseId) -> Text { state.records.courses.get(course)?.title else "" }
 
 pub fn their_titles(equivalence: Equivalence) -> Text {
   equivalence.courses().map(course_title).join(" + ")
@@ -52,7 +52,7 @@ pub fn their_titles(equivalence: Equivalence) -> Text {
 
 pub fn target_name(counts_as: Text?) -> Text {
   code = counts_as else return "Elective credit"
-  "{code} {state.college.catalog.get(code)?.title else ""}"
+  "{code} {state.records.catalog.get(code)?.title else ""}"
 }
 
 // What a course counts as, alone and in each of its sets, with the trials included.

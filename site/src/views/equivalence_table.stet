@@ -52,7 +52,7 @@ test "different courses have different keys, whatever is in their names" {
 
 pub view EquivalenceTable() {
   var query = Query { page_size: 10 }
-  live rows = uptakes(state.college.students, state.trial.cohort, state.in_focus).map(row_for)
+  live rows = uptakes(state.records.students, state.trial.cohort, state.in_focus).map(row_for)
   live columns = [
     column("title", "Their course", also_shows: ["code"]),
     column("college", "From"),

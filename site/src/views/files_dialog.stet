@@ -22,7 +22,7 @@ pub view FilesButton() {
 view FilesDialog(on.close) {
   var chosen = Map<Sheet, Chosen>()
   var complaints = List<Text>()
-  live draft = with_chosen(state.files, @chosen)
+  live draft = with_chosen(state.files.sheets, @chosen)
   live verdict = if @chosen.is_empty() { Verdict.unchanged } else { judge(@draft) }
 
   action choose(files: List<File>) {
@@ -79,7 +79,7 @@ view FilesDialog(on.close) {
     </uploads.DropZone>
     <Findings complaints={@complaints} verdict={@verdict}/>
     <footer>
-      if not state.is_sample {
+      if not state.files.is_sample {
         <button class="ghost" on.click={use_files(none)}>"Forget my files"</button>
       }
       <button on.click={on.close()}>"Cancel"</button>
@@ -114,7 +114,7 @@ view SheetRow(sheet: Sheet, chosen: Chosen?) {
         <span class="origin">
           if chosen is some(file) {
             "{file.name}"
-          } else if state.is_sample {
+          } else if state.files.is_sample {
             "the sample's"
           } else {
             "as it is now"
@@ -127,7 +127,7 @@ view SheetRow(sheet: Sheet, chosen: Chosen?) {
       class="small ghost icon"
       aria-label="Download {sheet.file_name()}"
       data-tip="Download the one in use"
-      on.click={Files.download(File([state.files.text_of(sheet)], sheet.file_name()))}
+      on.click={Files.download(File([state.files.sheets.text_of(sheet)], sheet.file_name()))}
     >
       <Icon name={icons.download}/>
     </button>

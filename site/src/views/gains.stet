@@ -12,7 +12,7 @@ pub view Gains(gains: [Gain]) {
 
   <ul class="gains">
     for gain in changed key gain.student {
-      student = state.college.students[gain.student]
+      student = state.records.students[gain.student]
       <li>
         <StudentLink id={student.id} name={student.name}/><span>" {benefit(gain)}"</span>
         <span class="price">{price(gain)}</span>

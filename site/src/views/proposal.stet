@@ -19,8 +19,8 @@ var partners = List<Text>()
 var next_partner = ""
 var ours = ""
 
-live courses = labeled(state.college.courses.keys().sorted_by(course_label), course_label)
-live targets = labeled(state.college.catalog.keys().map(code => some(code)) + [none], target_name)
+live courses = labeled(state.records.courses.keys().sorted_by(course_label), course_label)
+live targets = labeled(state.records.catalog.keys().map(code => some(code)) + [none], target_name)
 
 live course = @courses.get(@theirs)
 live partner_labels = @courses.keys().filter(label => can_join(@courses[label], @course))
@@ -37,10 +37,10 @@ fn course_label(id: CourseId) -> Text { "{id.college} · {id.code} {course_title
 
 // Our courses in the same subject are the likeliest, so they come first. Elective credit is last.
 fn target_labels(chosen: CourseId?) -> List<Text> {
-  subject = chosen.map(id => state.college.courses[id].subject)
+  subject = chosen.map(id => state.records.courses[id].subject)
   @targets.keys().sorted_by(label => {
     code = @targets[label] else return true
-    subject != state.college.catalog[code].subject
+    subject != state.records.catalog[code].subject
   })
 }
 

@@ -47,7 +47,7 @@ fn row_for(of: Progress, at: Size, name: Str, courses: Str, met: Int) -> Require
 
 pub view RequirementTable() {
   var query = Query { page_size: 10 }
-  live rows = progress(state.college, state.trial.cohort, state.in_focus).flat_map(rows_for)
+  live rows = progress(state.records, state.trial.cohort, state.in_focus).flat_map(rows_for)
   live columns = [
     column("name", "Requirement"),
     column("major", "Major"),

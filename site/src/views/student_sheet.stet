@@ -18,8 +18,8 @@ pub view StudentLink(id: Str, name: Str, ...button) {
 }
 
 pub view StudentSheet() {
-  position = state.college.students.find_where(student => @shown_id == student.id) else return
-  student = state.college.students[position]
+  position = state.records.students.find_where(student => @shown_id == student.id) else return
+  student = state.records.students[position]
   total = state.trial.cohort.audits[position].total
 
   <dialog.Sheet side={:right} class="student" aria-label={student.name} on.close={@shown_id = none}>

@@ -39,7 +39,7 @@ fn row_for(standing: Standing) -> StudentRow {
 
 pub view StudentTable() {
   var query = Query { page_size: 10 }
-  live rows = standings(state.college.students, state.trial.cohort, state.in_focus).map(row_for)
+  live rows = standings(state.records.students, state.trial.cohort, state.in_focus).map(row_for)
   live columns = [
     column("name", "Student", also_shows: ["id"]),
     column("college", "From", cell_class: "wide-only"),

@@ -2,7 +2,7 @@ import ../state
 import ./words { amount, credit_count, percent }
 
 pub view Summary() {
-  live students = state.college.students.count(student => state.in_focus.shows_student(student))
+  live students = state.records.students.count(student => state.in_focus.shows_student(student))
 
   totals = state.totals
 

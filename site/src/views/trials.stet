@@ -47,7 +47,7 @@ pub view Trials() {
 }
 
 fn download() {
-  text = writing.equivalences_with(state.trial.effects, state.files) catch _ {
+  text = writing.equivalences_with(state.trial.effects, state.files.sheets) catch _ {
     panic("the files in use have been read before")
   }
 
@@ -83,7 +83,7 @@ view HeldBack(overload: Overload) {
 
   <div class="alert warning held-back">
     <span>
-      "{name} isn't being tried, since {too_many_for(state.college.students[overload.student])}. "
+      "{name} isn't being tried, since {too_many_for(state.records.students[overload.student])}. "
     </span>
     <button
       class="small"
