@@ -7,7 +7,7 @@ import ./rules/cohort { Cohort }
 import ./rules/equivalences { Equivalence }
 import ./rules/gaps
 import ./rules/limit
-import ./rules/plan { Plan, is_among }
+import ./rules/plan { Plan }
 import ./rules/focus { Facet, Focus, Group, total }
 
 data Opened { sheets: Sheets? = none }
@@ -29,20 +29,9 @@ pub live trial = @on_file.trying(@tried)
 
 pub live suggestions = gaps.suggestions(@records)
 
-// A gap that's ruled out is still measured until the trials next change, so that ruling it out
-// doesn't refit anyone.
-var just_ruled_out = List<Equivalence>()
-live unmeasured = @plan.ruled_out.filter(it => not @just_ruled_out.has(it))
-
-live measured =
-  gaps.measure(@suggestions.filter(it => not is_among(it, @unmeasured)), @trial.cohort)
-
-pub live missing = @measured.filter(gap => not is_among(gap.equivalence, @plan.ruled_out))
-
 pub var in_focus = Focus {}
 pub live totals = total(groups(:college, @in_focus))
 pub live totals_on_file = total(@in_focus.groups(:college, @records.students, @on_file.audits))
-pub live ranking = gaps.rank(@missing, @records, @in_focus)
 
 pub fn groups(facet: Facet, within: Focus) -> List<Group> {
   within.groups(facet, @records.students, @trial.cohort.audits)
@@ -60,27 +49,18 @@ pub fn open_files(sheets: Sheets?) {
   clear_focus()
 }
 
+pub fn change_plan(change: fn(edit Plan)) { @saved_plan.change(it => change(edit it)) }
+
 pub fn start_trial(equivalence: Equivalence) { start_trials([equivalence]) }
 
 pub fn start_trials(equivalences: [Equivalence]) {
-  @just_ruled_out = []
-  @saved_plan.change(it => {
+  change_plan(it => {
     for equivalence in equivalences { it.add_trial(equivalence) }
   })
 }
 
 pub fn stop_trials(equivalences: [Equivalence]) {
-  @just_ruled_out = []
-  @saved_plan.change(it => it.tried.retain(other => not equivalences.has(other)))
-}
-
-pub fn rule_out(equivalence: Equivalence) {
-  @just_ruled_out.push(equivalence)
-  @saved_plan.change(it => it.ruled_out.push(equivalence))
-}
-
-pub fn bring_back(equivalences: [Equivalence]) {
-  @saved_plan.change(it => it.ruled_out.retain(other => not equivalences.has(other)))
+  change_plan(it => it.tried.retain(other => not equivalences.has(other)))
 }
 
 pub fn toggle_focus(facet: Facet, name: Str) { @in_focus.toggle(facet, name) }

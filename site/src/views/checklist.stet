@@ -1,5 +1,6 @@
 // A student's requirements, each with the courses that meet it or what keeps it open.
 import icons { Icon }
+import ../open_gaps
 import ../rules/fit { fills }
 import ../rules/gaps
 import ../rules/reasons { missing_from }
@@ -61,7 +62,7 @@ view BegunSets(student: Size, place: Size) {
 }
 
 view Remedies(student: Size, place: Size) {
-  for (remedy, gain) in gaps.that_would_meet(state.missing, student, place) key remedy {
+  for (remedy, gain) in gaps.that_would_meet(open_gaps.all, student, place) key remedy {
     <span class="remedy">
       <span>
         " Met if {their_titles(remedy)} counts as {remedy.counts_as else ""}{price(gain)} "

@@ -1,5 +1,6 @@
 // The missing equivalences, with the costliest first.
 import icons { Icon }
+import ../open_gaps
 import ../rules/effect { Effect }
 import ../state
 import ./equivalence_name { EquivalenceName, short_name }
@@ -12,16 +13,16 @@ pub view Ranking() {
     <p class="hint">
       "These courses look like ours, but aren't on file as ours. The ones that make students repeat the most come first. Click one to see who."
     </p>
-    if state.ranking.is_empty() {
+    if open_gaps.ranking.is_empty() {
       <p class="empty">"No lookalike course costs these students anything."</p>
     }
     <ol tabindex="-1">
-      for at, gap in state.ranking key gap.equivalence {
-        <Gap gap={gap} rank={at + 1} most={state.ranking.first()?.spared() else 0}/>
+      for at, gap in open_gaps.ranking key gap.equivalence {
+        <Gap gap={gap} rank={at + 1} most={open_gaps.ranking.first()?.spared() else 0}/>
       }
     </ol>
     if not state.plan.ruled_out.is_empty() {
-      <button class="small ghost" on.click={state.bring_back(copy state.plan.ruled_out)}>
+      <button class="small ghost" on.click={open_gaps.bring_back(copy state.plan.ruled_out)}>
         "Bring back {state.plan.ruled_out.size} ruled out"
       </button>
     }
@@ -48,7 +49,7 @@ view Gap(gap: Effect, rank: Int, most: Int) {
         class="small ghost icon"
         aria-label="Rule out {name}"
         data-tip="They aren't the same course"
-        on.click={state.rule_out(gap.equivalence)}
+        on.click={open_gaps.rule_out(gap.equivalence)}
       >
         <Icon name={icons.x}/>
       </button>
