@@ -7,7 +7,7 @@ import ./duplicates { has_rivals, is_largest, is_settled, no_rivals_are_settled,
 import ./equivalences { Equivalences }
 import ./fit { Pairing, best_fit, fills, has_no_clash }
 import ./most_credit { Contest }
-import ./ways { Way, awarded_with, options_for }
+import ./ways { Way, awarded_with, is_covered, options_for }
 
 // `splits` has an item for each line of the transcript.
 pub data Audit { fit: List<Pairing>, awarded: List<Award> = [], splits: List<Split>, total: Split }
@@ -28,15 +28,16 @@ pub fn Audit.new(case: Case, equivalences: Equivalences, earlier: [Pairing] = []
       is_right_outcome(case, done, split, fit, awarded, equivalences)
     }
 
-    prove every pairing in fit {
-      if pairing.award.lines.has(at) { case.refusal(at, equivalences) is none }
+    // No line with an award is refused, so only the others have to be looked up.
+    prove every award in awarded {
+      if award.lines.has(at) { case.refusal(at, equivalences) is none }
     } by {
-      uses_no_refused_line(case, pairing.award, equivalences, at)
+      uses_no_refused_line(case, award, equivalences, at)
     }
 
     split = if fit.any(pairing => pairing.award.lines.has(at)) {
       Split { required: attempt.credits }
-    } else if not case.keeps(at, awarded, equivalences) {
+    } else if not is_covered(at, awarded) and not case.keeps(at, awarded, equivalences) {
       Split { refused: attempt.credits }
     } else {
       elective = min(attempt.credits, case.degree.elective_room - total.elective)
@@ -53,7 +54,7 @@ pub fn Audit.new(case: Case, equivalences: Equivalences, earlier: [Pairing] = []
 fn best_way(case: Case, equivalences: Equivalences, earlier: [Pairing]) -> Way {
   proved require has_no_clash(earlier)
   claim case.is_best(result.fit, equivalences) and settles(case, result, equivalences)
-  claim every pairing in result.fit { result.awarded.has(pairing.award) }
+  claim case.allows_way(result, equivalences)
   claim case.has_complete_set(equivalences)
     or every pairing in earlier { fills(result.fit, pairing.place) }
 

@@ -1,20 +1,11 @@
 // Musical chairs, which is matching by augmenting paths. The fit and the prices both play it. Seats
 // and seekers are numbers, and `wants` has the seats that each seeker would take.
 
-// Which seat a seeker takes, if it could have several. That never changes who ends up seated, but
-// it does change where, so network.stet needs both.
-pub type Manner = easiest_to_free | first_wanted
-
 // A seat has been tried, since anyone was last seated, if it has the present round.
-pub type Chairs {
-  pub readonly holders: List<Size?>,
-  manner: Manner,
-  tried_in: List<Size>,
-  round: Size = 1,
-}
+pub type Chairs { pub readonly holders: List<Size?>, tried_in: List<Size>, round: Size = 1 }
 
-pub fn Chairs.new(take holders: List<Size?>, manner: Manner = :easiest_to_free) -> Chairs {
-  Chairs { tried_in: holders.map(_ => Size(0)), holders, manner }
+pub fn Chairs.new(take holders: List<Size?>) -> Chairs {
+  Chairs { tried_in: List.filled(holders.size, 0), holders }
 }
 
 // Takes a seat that's free, or whose holder can move to another. If there's none, nobody moves, and
@@ -25,18 +16,21 @@ pub fn Chairs.seat(edit self, seeker: Size, wants: [List<Size>]) -> Bool {
   is_seated
 }
 
+// The same, but each seeker takes the first seat that it can get, however many have to move. That
+// never changes who is seated, but it does change where, and network.stet needs both orders. This
+// isn't a flag for `move`, which runs millions of times in a trial and was slower for having one.
+pub fn Chairs.seat_in_order(edit self, seeker: Size, wants: [List<Size>]) {
+  if @move_in_order(seeker, wants) { @round += 1 }
+}
+
 pub fn Chairs.was_tried(self, seat: Size) -> Bool { @tried_in[seat] == @round }
 
 fn Chairs.move(edit self, seeker: Size, wants: [List<Size>]) -> Bool {
-  if @manner == :easiest_to_free {
-    for seat in wants[seeker] {
-      if @holders[seat] is some(holder) and (holder != seat or not @vacate(seat, wants)) {
-        continue
-      }
-
-      @holders[seat] = seeker
-      return true
-    }
+  // The seats that are easiest to free come first.
+  for seat in wants[seeker] {
+    if @holders[seat] is some(holder) and (holder != seat or not @vacate(seat, wants)) { continue }
+    @holders[seat] = seeker
+    return true
   }
 
   for seat in wants[seeker] {
@@ -52,4 +46,16 @@ fn Chairs.vacate(edit self, seat: Size, wants: [List<Size>]) -> Bool {
   if @was_tried(seat) { return false }
   @tried_in[seat] = @round
   @move(@holders[seat] else return true, wants)
+}
+
+fn Chairs.move_in_order(edit self, seeker: Size, wants: [List<Size>]) -> Bool {
+  for seat in wants[seeker] {
+    if @was_tried(seat) { continue }
+    @tried_in[seat] = @round
+    if @holders[seat] is some(holder) and not @move_in_order(holder, wants) { continue }
+    @holders[seat] = seeker
+    return true
+  }
+
+  false
 }

@@ -26,14 +26,14 @@ pub fn Choice.propose(self, earlier: [Pairing]) -> Way {
   if chosen.fit == @first and earlier.all(it => @first.has(it)) { return chosen }
 
   unopposed = @options.filter(option => {
-    chosen.awarded.all(it => it.counts_as != option.award.counts_as or it == option.award)
+    chosen.awarded.all(it => it.counts_as != option.award.counts_as or it == option.award.value)
   })
 
   way = @refit(chosen, unopposed, earlier)
   if earlier.all(it => fills(way.fit, it.place)) { return way }
 
   // What's in the fit can still trade our courses, so as to keep a requirement that was met.
-  spare = way.awarded.filter(award => not way.fit.any(it => it.award == award))
+  spare = way.awarded.filter(award => not way.fit.any(it => it.award.value == award))
   trades = @options.filter(option => {
     way.fit.any(it => it.award.lines == option.award.lines)
       and not spare.any(it => it.counts_as == option.award.counts_as)
@@ -60,7 +60,7 @@ fn Choice.choose_in_turn(self) -> Way {
     if credit_of(awarded, @contest.stakes) >= @goal { return Way { fit, awarded } }
 
     undecided = open.filter(award => awarded.has(award) and open.any(it => it.excludes(award)))
-    next = undecided.first_where(award => fit.any(it => it.award == award))
+    next = undecided.first_where(award => fit.any(it => it.award.value == award))
       else undecided.first()
       else panic("the search can't reach the most credit")
     granted = open.filter(it => not it.excludes(next))
@@ -70,7 +70,7 @@ fn Choice.choose_in_turn(self) -> Way {
     }
 
     open.retain(it => it != next)
-    if fit.any(it => it.award == next) {
+    if fit.any(it => it.award.value == next) {
       fit = packing.fit_alone(options_among(open, @contest), @contest.credits, [])
     }
   }

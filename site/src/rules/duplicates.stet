@@ -142,7 +142,11 @@ fn are_in_order(awarded: [Award], candidates: [Award], credits: [Int]) -> Bool {
 pub fn has_rivals(candidates: [Award]) -> Bool {
   claim result or candidates.all_distinct(it => it.counts_as)
 
-  Set.of(candidates.map(it => it.counts_as)).size != candidates.size
+  for at, award in candidates {
+    if candidates[..at].any(it => it.counts_as == award.counts_as) { return true }
+  }
+
+  false
 }
 
 // If nothing has a rival, any fit leaves an award for everything else, so there's nothing to

@@ -98,7 +98,7 @@ test "in a trial, the first of equals wins though the other met the requirement"
   case = case_of(passes([3, 3]), [["Y"], ["X"]])
   earlier = Audit(case, on_file([award([1], "X")])).fit
   expect Audit(case, on_file([award([1], "X"), award([0], "X")]), earlier: earlier).fit
-    == [Pairing { award: award([0], "X"), place: 1 }]
+    == [Pairing { award: Frozen.of(award([0], "X")), place: 1 }]
 }
 
 test "in a trial, courses keep the requirements that they met, though a new fit would meet others" {

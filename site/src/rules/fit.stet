@@ -4,8 +4,9 @@ import ./awards { Award, Lines, overlap }
 import ./packing
 
 // One way to use a course or a set: it counts as one of our courses, and so fills a place in the
-// degree. `place` is a position among the degree's places.
-pub data Pairing { award: Award, place: Size }
+// degree, which is given by its position. The searches copy and compare a great many of these, so
+// those for one award share it.
+pub data Pairing { place: Size, award: Frozen<Award> }
 
 // Something that a fit can use only once.
 pub type Resource = line(Size) | equivalent(Text) | place(Size)
@@ -124,7 +125,7 @@ fn is_under(option: Pairing, ceiling: Ceiling) -> Bool {
       is_under(option, outside)
     }
     :either(set, used, unused) => {
-      if not overlap(set, option.award.lines) {
+      if not overlap(option.award.lines, set) {
         is_under(option, used) and is_under(option, unused)
       } else if option.award.lines == set {
         is_under(option, used)

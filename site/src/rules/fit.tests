@@ -2,7 +2,7 @@ import random
 import ./plain_fit { Route, plain_best }
 
 fn pairing(lines: Lines, counts_as: Str, place: Size) -> Pairing {
-  Pairing { award: Award { lines, counts_as }, place }
+  Pairing { award: Frozen.of(Award { lines, counts_as }), place }
 }
 
 expect best_fit([], [], []) == []

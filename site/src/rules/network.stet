@@ -34,53 +34,65 @@ pub type Network {
 }
 
 pub fn Network.new(options: [Pairing], credits: [Int], in_use: [Lines]) -> Network {
-  var uses = List<Use>(), codes = List<Text>(), places = List<List<Size>>()
-  var uses_to_codes = List<(Size, Size)>(), codes_to_places = List<(Size, Size)>()
-  var code: Size = 0, place_count: Size = 0
+  var uses = List<Use>(), codes = List<Text>(), place_count: Size = 0
   for at, option in options {
-    // The options for one award usually come together.
-    award = option.award
-    if at == 0 or award != options[at - 1].award {
-      code = codes.find(award.counts_as) else codes.size
-      if code == codes.size {
-        codes.push(award.counts_as)
-        places.push([])
-      }
-
-      use = uses.find_last_where(it => it.lines == award.lines) else uses.size
-      if use == uses.size { uses.push(Use(award.lines, credits, in_use)) }
-      uses_to_codes.push((use, code))
-    }
-
-    if places[code].has(option.place) { continue }
-    places[code].push(option.place)
-    codes_to_places.push((code, option.place))
     place_count = max(place_count, option.place + 1)
-  }
-
-  (first_code, first_place) = (uses.size, uses.size + codes.size)
-  var onward = List.filled_by(first_place + place_count, _ => List<Size>())
-  var back = List.filled_by(onward.size, _ => List<Size>())
-  var start: List<Size?> = List.filled(onward.size, none)
-  for (from, to) in uses_to_codes { link(from, first_code + to, edit onward, edit back) }
-  for (from, to) in codes_to_places {
-    link(first_code + from, first_place + to, edit onward, edit back)
-  }
-
-  for node in first_code..first_place {
-    link(node, node, edit onward, edit back)
-    start[node] = node
+    if not begins_award(options, at) { continue }
+    Award { lines, counts_as } = option.award.value
+    if position_of(lines, uses) is none { uses.push(Use(lines, credits, in_use)) }
+    if not codes.has(counts_as) { codes.push(counts_as) }
   }
 
   find_overlaps(edit uses)
-  var ranked = List.filled_by(uses.size, use => Size(use))
-  ranked.sort_with((a, b) => uses[a].is_ahead_of(uses[b]))
-  Network { uses, ranked, codes, onward, back, start }
+  size = uses.size + codes.size + place_count
+  var network = Network {
+    ranked: best_first(uses),
+    uses,
+    codes,
+    onward: List.filled_by(size, _ => List<Size>()),
+    back: List.filled_by(size, _ => List<Size>()),
+    start: List.filled(size, none),
+  }
+
+  network.connect(options)
+  network
 }
 
-fn link(from: Size, to: Size, edit onward: List<List<Size>>, edit back: List<List<Size>>) {
-  onward[from].push(to)
-  back[to].push(from)
+// The options for one award usually come together, so it's looked up just once.
+fn begins_award(options: [Pairing], at: Size) -> Bool {
+  at == 0 or options[at].award != options[at - 1].award
+}
+
+fn position_of(lines: Lines, uses: [Use]) -> Size? { uses.find_last_where(it => it.lines == lines) }
+
+fn best_first(uses: [Use]) -> List<Size> {
+  var ranked = List.filled_by(uses.size, use => Size(use))
+  ranked.sort_with((a, b) => uses[a].is_ahead_of(uses[b]))
+  ranked
+}
+
+fn Network.connect(edit self, options: [Pairing]) {
+  first_place = @first_place()
+  var code: Size = 0
+  for at, option in options {
+    if begins_award(options, at) {
+      code = @uses.size + (@codes.find(option.award.counts_as) else panic("each was listed"))
+      @link(position_of(option.award.lines, @uses) else panic("each was listed"), code)
+    }
+
+    @link(code, first_place + option.place)
+  }
+
+  for node in @uses.size..first_place {
+    @link(node, node)
+    @start[node] = node
+  }
+}
+
+fn Network.link(edit self, from: Size, to: Size) {
+  if @onward[from].has(to) { return }
+  @onward[from].push(to)
+  @back[to].push(from)
 }
 
 fn find_overlaps(edit uses: List<Use>) {
@@ -200,8 +212,8 @@ pub fn Network.fit_by_uses(self, chosen: [Size], places: [Size]) -> List<Pairing
 // This is for the rest, in a network of just the chosen uses. The places arrive in turn, and each
 // takes its first option, even from a place that then has to move.
 pub fn Network.fit_by_places(self, places: [Size]) -> List<Pairing> {
-  var chairs = Chairs(@start, manner: :first_wanted)
-  for place in places { _ = chairs.seat(@first_place() + place, @back) }
+  var chairs = Chairs(@start)
+  for place in places { chairs.seat_in_order(@first_place() + place, @back) }
   List.filled_by(@uses.size, use => {
     code = chairs.holders[use] else panic("each of the uses can have a place")
     node = chairs.holders[code] else panic("it was turned out")
@@ -211,5 +223,8 @@ pub fn Network.fit_by_places(self, places: [Size]) -> List<Pairing> {
 
 // `use` and `code` are nodes.
 fn Network.pairing(self, use: Size, code: Size, place: Size) -> Pairing {
-  Pairing { award: Award { lines: @uses[use].lines, counts_as: @codes[code - @uses.size] }, place }
+  Pairing {
+    award: Frozen.of(Award { lines: @uses[use].lines, counts_as: @codes[code - @uses.size] }),
+    place,
+  }
 }

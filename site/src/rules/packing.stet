@@ -24,42 +24,58 @@ fn pack(
   earlier: [Pairing],
   must_show: Bool,
 ) -> (List<Pairing>, Ceiling) {
+  if options.is_empty() { return ([], :bottlenecks([])) }
   if not options.any(it => is_set(it.award.lines)) {
     (fit, bottlenecks) = search.propose(options, credits, earlier)
     return (fit, :bottlenecks(bottlenecks))
   }
 
   network = Network(options, credits, earlier.map(it => it.award.lines))
-  var parts = List<Part>(), packed = List<Size>()
-  for use in network.ranked {
-    if not is_set(network.uses[use].lines) or parts.any(it => it.uses.has(use)) { continue }
-    (uses, places) = network.linked_to(use)
-    packed += places
-    parts.push(Part { uses, places })
-  }
-
+  parts = parts_of(network)
+  packed = parts.flat_map(it => it.places)
   var (fit, ceiling) = propose(
     options.filter(it => not packed.has(it.place)),
     credits,
     earlier.filter(it => not packed.has(it.place)),
   )
-  for part in take parts {
-    kept = earlier.filter(it => part.places.has(it.place))
-    var packer = Packer(network, part.places, credits, kept, kept.all(it => options.has(it)))
-    inside = packer.enter(part.uses, must_show)
-    fit += if packer.best is some(best) {
-      network.fit_by_uses(best.chosen, network.filled_by(best.chosen, packer.places))
-    } else {
-      kept
-    }
-
+  for part in parts {
+    (best, inside) = part.pack(network, options, credits, earlier, must_show)
+    fit += best
     ceiling = :apart(part.places, inside, ceiling)
   }
 
   (fit, ceiling)
 }
 
+// Some uses, and the places that they compete for.
 data Part { uses: List<Size>, places: List<Size> }
+
+// Just the parts that have a set in them.
+fn parts_of(network: Network) -> List<Part> {
+  var parts = List<Part>()
+  for use in network.ranked {
+    if not is_set(network.uses[use].lines) or parts.any(it => it.uses.has(use)) { continue }
+    (uses, places) = network.linked_to(use)
+    parts.push(Part { uses, places })
+  }
+
+  parts
+}
+
+fn Part.pack(
+  self,
+  network: Network,
+  options: [Pairing],
+  credits: [Int],
+  earlier: [Pairing],
+  must_show: Bool,
+) -> (List<Pairing>, Ceiling) {
+  kept = earlier.filter(it => @places.has(it.place))
+  var packer = Packer(network, @places, credits, kept, kept.all(it => options.has(it)))
+  ceiling = packer.enter(@uses, must_show)
+  best = packer.best else return (kept, ceiling)
+  (network.fit_by_uses(best.chosen, network.filled_by(best.chosen, packer.places)), ceiling)
+}
 
 // What settles a tie in size and credit: the places that are kept, which places they are, and which
 // courses.

@@ -37,20 +37,27 @@ pub fn options_for(candidates: [Award], degree: Degree) -> List<Pairing> {
     result.has(pairing) == (candidates.has(pairing.award) and asks_for(degree, pairing))
   }
 
-  candidates.flat_map(award => options_as(award, degree))
-}
-
-fn options_as(award: Award, degree: Degree) -> List<Pairing> {
-  claim every pairing: Pairing {
-    result.has(pairing) == (pairing.award == award and asks_for(degree, pairing))
-  }
-
   var options = List<Pairing>()
-  for place, wanted in degree.places {
-    if wanted.courses.has(award.counts_as) { options.push(Pairing { award, place }) }
+  for at, award in candidates {
+    invariant every pairing: Pairing {
+      options.has(pairing) == (candidates[..at].has(pairing.award) and asks_for(degree, pairing))
+    }
+
+    add_options(Frozen.of(award), degree, edit options)
   }
 
   options
+}
+
+fn add_options(award: Frozen<Award>, degree: Degree, edit options: List<Pairing>) {
+  claim every pairing: Pairing {
+    options.has(pairing)
+      == ((old options).has(pairing) or (pairing.award == award and asks_for(degree, pairing)))
+  }
+
+  for place, wanted in degree.places {
+    if wanted.courses.has(award.counts_as) { options.push(Pairing { award, place }) }
+  }
 }
 
 // Each of our courses goes to one course or set at most, and each of those gets one at most.
@@ -88,12 +95,12 @@ pub fn awarded_with(fit: [Pairing], candidates: [Award]) -> List<Award> {
   claim if has_no_clash(fit) { is_one_to_one(result) }
   claim every pairing in fit { result.has(pairing.award) }
   claim every award in result {
-    candidates.has(award) or any it in fit { award == it.award }
+    candidates.has(award) or any it in fit { award == it.award.value }
   }
 
   claim every award in candidates { is_decided(award, result) }
 
-  var awarded = fit.map(it => it.award)
+  var awarded = fit.map(it => it.award.value)
   for award in candidates {
     invariant if has_no_clash(fit) { is_one_to_one(awarded) }
 
