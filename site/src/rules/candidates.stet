@@ -128,11 +128,6 @@ pub proof fn uses_no_refused_line(
 ) {
   require case.earns(award, equivalences) and award.lines.has(line)
   claim line < case.transcript.size and case.refusal(line, equivalences) is none
-
-  sets = equivalences.sets_with(case.transcript[award.lines[0]].course.id)
-  if sets.first_where(it => case.counts_by(award, it)) is some(set) {
-    prove case.lines_among(set, case.transcript.size).has(line)
-  }
 }
 
 pub proof fn a_complete_set_earns(

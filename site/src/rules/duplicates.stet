@@ -160,13 +160,14 @@ pub proof fn no_rivals_are_settled(way: Way, candidates: [Award], contest: Conte
 
   spec stakes = contest.stakes
 
-  // Every line that any way could cover is covered, so no other is worth more.
+  // Every line that any way could cover is covered.
   prove every award in candidates {
     every line: Size {
       if award.lines.has(line) { is_covered(line, way.awarded) }
     }
   }
 
+  // So no other way is worth more.
   prove every other: Way {
     if other.is_among(candidates, contest.degree) {
       credit_among(other.awarded, stakes, stakes.size)

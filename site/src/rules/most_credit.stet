@@ -1,7 +1,7 @@
 // Works out the most credit that any way of settling a student's duplicates could accept.
 import ./awards { Award, is_set }
 import ./ways { Way, awarded_with, credit_among, credit_of, is_one_to_one, options_for }
-import ./fit { Pairing, best_fit, is_fit }
+import ./fit { Pairing, best_fit }
 import ./prices { Price }
 import ./records { Degree }
 
@@ -41,13 +41,7 @@ pub fn Contest.most_credit(self, candidates: [Award], fit: [Pairing], floor: Int
   if not fit.all(pairing => candidates.has(pairing.award)) {
     options = options_for(candidates, @degree)
     refit = best_fit(options, @credits, [])
-    if refit.size < fit.size {
-      prove every way: Way {
-        if way.is_among(candidates, @degree) { is_fit(way.fit, options) }
-      }
-
-      return floor
-    }
+    if refit.size < fit.size { return floor }
 
     if refit.size > fit.size { panic("the fit wasn't the largest") }
     return @most_credit(candidates, refit, floor)

@@ -38,13 +38,7 @@ pub fn options_for(candidates: [Award], degree: Degree) -> List<Pairing> {
   }
 
   var options = List<Pairing>()
-  for at, award in candidates {
-    invariant every pairing: Pairing {
-      options.has(pairing) == (candidates[..at].has(pairing.award) and asks_for(degree, pairing))
-    }
-
-    add_options(Frozen.of(award), degree, edit options)
-  }
+  for award in candidates { add_options(Frozen.of(award), degree, edit options) }
 
   options
 }
@@ -102,8 +96,6 @@ pub fn awarded_with(fit: [Pairing], candidates: [Award]) -> List<Award> {
 
   var awarded = fit.map(it => it.award.value)
   for award in candidates {
-    invariant if has_no_clash(fit) { is_one_to_one(awarded) }
-
     if not awarded.any(it => it.counts_as == award.counts_as or it.lines == award.lines) {
       awarded.push(award)
     }

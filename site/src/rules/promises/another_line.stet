@@ -207,7 +207,6 @@ proof fn a_course_stays_kept(change: Lengthening, before: [Award], after: [Award
 
   if before.first_where(it => it.lines.has(at)) is some(award)
       and after.first_where(it => change.is_carried(award, it)) is some(carried) {
-    uses_best_passes(change.longer, carried, change.equivalences)
     prove has_course(change.longer, carried, course)
   }
 }

@@ -16,6 +16,8 @@ pub proof fn no_way_accepts_more(case: Case, audit: Audit, equivalences: Equival
 
   what_is_settled(case, audit.way(), equivalences)
   accepted_is_kept(case, audit, equivalences, case.transcript.size)
+
+  // Both ways accept the same plain electives, so they differ only in what their awards win.
   kept_is_electives_and_stakes(case, audit.awarded, equivalences, case.transcript.size)
   kept_is_electives_and_stakes(case, other.awarded, equivalences, case.transcript.size)
 }

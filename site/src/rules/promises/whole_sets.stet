@@ -48,8 +48,6 @@ proof fn each_course_is_spent(
       audit.fit[at].award.lines.has(line)
         and audit.splits[line].required == case.transcript[line].credits
     }
-  } by {
-    prove case.lines_among(set, size).has(line)
   }
 
   prove every line in 0..size {
