@@ -1,4 +1,4 @@
-import test_tabs { BrowserTab, css, open_tab }
+import test_tabs { css, open_tab }
 import ../builders { equivalence }
 import ../page_helpers {
   bar_width, choose, open_college, outcomes, scores, store_files, store_trials,
