@@ -23,7 +23,19 @@ pub proof fn the_same_lines_are_equal(a: Lines, b: Lines) {
 }
 
 pub fn is_set(lines: Lines) -> Bool { lines.size > 1 }
-pub fn overlap(a: Lines, b: Lines) -> Bool { a.any(line => b.has(line)) }
+
+// Checking a fit asks this very often, and plain loops are quicker than `any` in a browser.
+pub fn overlap(a: Lines, b: Lines) -> Bool {
+  claim result == any line in a { b.has(line) }
+
+  for line in a {
+    for other in b {
+      if line == other { return true }
+    }
+  }
+
+  false
+}
 
 // `credits` has each line's, in hundredths.
 pub fn credits_on(lines: Lines, credits: [Int]) -> Int { lines.sum(line => credits[line]) }

@@ -1,7 +1,7 @@
 // Musical chairs, which is matching by augmenting paths. The fit and the prices both play it. Seats
 // and seekers are numbers, and `wants` has the seats that each seeker would take.
 
-// A seat has been tried, since anyone was last seated, if it has the present round.
+// A seat has been tried, since anyone was last seated, if it has at least the present round.
 pub type Chairs { pub readonly holders: List<Size?>, tried_in: List<Size>, round: Size = 1 }
 
 pub fn Chairs.new(take holders: List<Size?>) -> Chairs {
@@ -23,7 +23,13 @@ pub fn Chairs.seat_in_order(edit self, seeker: Size, wants: [List<Size>]) {
   if @move_in_order(seeker, wants) { @round += 1 }
 }
 
-pub fn Chairs.was_tried(self, seat: Size) -> Bool { @tried_in[seat] == @round }
+// Takes a seat out of the game. Each round fills a seat, so this counts as tried in all of them.
+pub fn Chairs.remove(edit self, seat: Size) {
+  @holders[seat] = seat
+  @tried_in[seat] = @holders.size + 1
+}
+
+pub fn Chairs.was_tried(self, seat: Size) -> Bool { @tried_in[seat] >= @round }
 
 fn Chairs.move(edit self, seeker: Size, wants: [List<Size>]) -> Bool {
   // The seats that are easiest to free come first.

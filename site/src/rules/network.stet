@@ -176,12 +176,16 @@ pub fn Network.bottlenecks(
 // fill.
 pub fn Network.filled_by(self, chosen: [Size], places: [Size]) -> List<Size> {
   if chosen.size == places.size { return places }
-  var holders = copy @start
+  var chairs = Chairs(@start), filled = List<Size>()
   for use in 0..@uses.size {
-    if not chosen.has(use) { holders[use] = use }
+    if not chosen.has(use) { chairs.remove(use) }
   }
 
-  var chairs = Chairs(holders), filled = List<Size>()
+  // Nor is it worth trying a course of ours that none of the chosen counts as.
+  for code in @uses.size..@first_place() {
+    if @back[code].all(seat => seat == code or chairs.was_tried(seat)) { chairs.remove(code) }
+  }
+
   for place in places {
     if filled.size == chosen.size { break }
     if chairs.seat(@first_place() + place, @back) { filled.push(place) }
@@ -196,12 +200,11 @@ pub fn Network.filled_by(self, chosen: [Size], places: [Size]) -> List<Size> {
 //
 // This is for uses that a set can affect. They arrive in turn, and are seated in just these places.
 pub fn Network.fit_by_uses(self, chosen: [Size], places: [Size]) -> List<Pairing> {
-  var holders = copy @start
-  for node in @first_place()..holders.size {
-    if not places.has(node - @first_place()) { holders[node] = node }
+  var chairs = Chairs(@start)
+  for place in @places() {
+    if not places.has(place) { chairs.remove(@first_place() + place) }
   }
 
-  var chairs = Chairs(holders)
   for use in chosen { _ = chairs.seat(use, @onward) }
   places.map(place => {
     code = chairs.holders[@first_place() + place] else panic("each of the places can be filled")
