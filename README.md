@@ -304,18 +304,18 @@ the same files without the sets. `stet build && slow/waits.mjs` measures them.
 
 | Each student has | Open | Try | Rule out |
 |-|-|-|-|
-| The same three sets | 1.2 (0.8) | 0.6 (0.5) | 0.01 (0.01) |
-| Three sets of ten, with credits and an order of their own | 1.5 (1.0) | 0.9 (0.6) | 0.01 (0.01) |
-| Those, where each lecture counts as the same course as its set | 1.8 (1.2) | 1.2 (0.8) | 0.01 (0.01) |
-| Those three, and another course that counts as the same as one set | 2.2 (1.2) | 1.3 (0.8) | 0.01 (0.01) |
-| The same six sets | 2.0 (1.4) | 0.8 (0.8) | 0.01 (0.01) |
-| Six sets of ten, with credits and an order of their own | 3.3 (1.5) | 1.7 (1.0) | 0.01 (0.01) |
+| The same three sets | 0.7 (0.5) | 0.4 (0.3) | 0.01 (0.01) |
+| Three sets of ten, with credits and an order of their own | 0.9 (0.5) | 0.7 (0.3) | 0.01 (0.01) |
+| Those, where each lecture counts as the same course as its set | 1.1 (0.6) | 0.8 (0.3) | 0.01 (0.01) |
+| Those three, and another course that counts as the same as one set | 1.2 (0.5) | 0.9 (0.3) | 0.01 (0.01) |
+| The same six sets | 1.1 (0.6) | 0.5 (0.3) | 0.01 (0.01) |
+| Six sets of ten, with credits and an order of their own | 1.6 (0.7) | 0.9 (0.4) | 0.01 (0.01) |
 
-Sets that have rivals can more than double a wait, since the student is then fitted more than once.
-The fourth row has been up to 2.8 times its figure without sets, and more rivals take longer. So do
-more gaps: with 3,000 students from 25 colleges, and three sets each, opening took about 3 seconds,
-a Try up to 2.5, and ruling out 0.3. Long lists of courses slow a Try too. With 1,000 gaps, and six
-requirements that list 200 courses each, it has taken 4 to 5 seconds.
+The same machine has taken twice as long when it was busy. Three sets can about double a wait. With
+rivals they can triple it, since the student is then fitted more than once, and more rivals take
+longer. So do more gaps: with 3,000 students from 25 colleges, and three sets each, opening has
+taken about 3 seconds, a Try up to 2.5, and ruling out 0.3. Long lists of courses slow a Try too.
+With 1,000 gaps, and six requirements that list 200 courses each, it has taken up to 5 seconds.
 
 ## A map of the code
 

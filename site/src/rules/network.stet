@@ -181,7 +181,7 @@ pub fn Network.filled_by(self, chosen: [Size], places: [Size]) -> List<Size> {
     if not chosen.has(use) { chairs.remove(use) }
   }
 
-  // Nor is it worth trying a course of ours that none of the chosen counts as.
+  // This only saves time. No place can be filled as a course that none of the chosen counts as.
   for code in @uses.size..@first_place() {
     if @back[code].all(seat => seat == code or chairs.was_tried(seat)) { chairs.remove(code) }
   }
